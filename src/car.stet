@@ -2,6 +2,7 @@
 // the library only tells a car where it's wanted, so the rules about motion are all kept here.
 
 import ./direction { Direction }
+import ./refusal { Refusal }
 import ./settings { Settings }
 
 // What the simulator is to do with a car.
@@ -28,15 +29,6 @@ pub type CarEvent =
   | blocked
   // The car now carries this load.
   | weighed(Int)
-
-// Why a report was refused. A refused report changes nothing.
-pub type Refusal =
-  | no_such_floor
-  | negative_load
-  // The car wasn't told to do what it's said to have done.
-  | out_of_turn
-  // A car arrived at some floor other than the next one.
-  | wrong_floor
 
 // A car is only `arriving` or `obstructed` between a report and the answer to it.
 pub type Phase = standing | moving | arriving | stopping | opening | open | closing | obstructed

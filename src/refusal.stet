@@ -1,0 +1,11 @@
+// Why a report was refused. A refused report changes nothing.
+pub type Refusal =
+  // Its time is before that of an earlier report.
+  | time_ran_backward
+  | no_such_car
+  | no_such_floor
+  | negative_load
+  // The car wasn't told to do what it's said to have done.
+  | out_of_turn
+  // A car arrived at some floor other than the next one.
+  | wrong_floor
