@@ -1,7 +1,10 @@
 // Runs a bank of elevators for a simulator, which keeps the clock, the people and the motion. The
 // simulator passes each thing that happens to `Bank.report`, and carries out the reply.
 
+import ./src/assign { assign_calls }
+import ./src/call { Call, Calls, Notice, Waiting, report_changes }
 import ./src/car { Action, Car, CarEvent }
+import ./src/goals { goals_for }
 import ./src/refusal { Refusal }
 import ./src/settings { BadSetup, CarSpec, Settings }
 
@@ -11,14 +14,21 @@ pub type Event =
   // Only time has passed. Doors close on the first report after their time is up, so send this as
   // often as you want them to be punctual.
   | tick
+  | call(Call)
   | car(CarReport)
 
 pub data Instruction { car: Int, action: Action }
 
-// A reply has at most one instruction for each car.
-pub data Reply { instructions: List<Instruction> }
+// A reply has at most one instruction for each car, and one notice for each call.
+pub data Reply { instructions: List<Instruction> = [], notices: List<Notice> = [] }
 
-pub type Bank { settings: Settings, cars: List<Car>, now: Moment }
+pub type Bank {
+  settings: Settings,
+  top_floor: Int,
+  cars: List<Car>,
+  calls: Calls = Map(),
+  now: Moment = Moment.epoch(),
+}
 
 // Makes a bank whose cars all serve floors 0 to `floors - 1`. They're numbered from 0 in the order
 // given, and begin empty, with their doors closed, at time 0.
@@ -33,13 +43,19 @@ export fn Bank.new(floors: Int, cars: [CarSpec], settings: Settings) -> Bank fai
     fleet.push(Car.new(spec.capacity, spec.start_floor, floors - 1))
   }
 
-  Bank { settings, cars: fleet, now: Moment.epoch() }
+  Bank { settings, top_floor: floors - 1, cars: fleet }
 }
 
 // Tells the bank what happened at the time `now`, and returns what's to be done about it.
 export fn Bank.report(edit self, now: Moment, event: Event) -> Reply fails Refusal {
+  before = copy @calls
   @record(now, event)
-  Reply { instructions: @steer_cars() }
+  assign_calls(edit @calls, @cars)
+
+  var reply = Reply {}
+  for index in 0..@cars.size { @steer(index, edit reply) }
+  report_changes(before, @calls, edit reply.notices)
+  reply
 }
 
 fn Bank.record(edit self, now: Moment, event: Event) fails Refusal {
@@ -47,6 +63,7 @@ fn Bank.record(edit self, now: Moment, event: Event) fails Refusal {
 
   match event {
     :tick => {}
+    :call(call) => @add_call(call)
     :car(report) => {
       if not 0 <= report.car < @cars.size { fail :no_such_car }
       @cars[report.car].record(report.event, now, @settings)
@@ -56,12 +73,20 @@ fn Bank.record(edit self, now: Moment, event: Event) fails Refusal {
   @now = now
 }
 
-fn Bank.steer_cars(edit self) -> List<Instruction> {
-  var instructions = List<Instruction>()
-  for index in 0..@cars.size {
-    action = @cars[index].steer(@now) else continue
-    instructions.push(Instruction { car: index, action })
-  }
+fn Bank.add_call(edit self, call: Call) fails Refusal {
+  if not 0 <= call.floor <= @top_floor { fail :no_such_floor }
+  if call.floor == if call.direction is :up { @top_floor } else { 0 } { fail :no_such_button }
+  if not @calls.has(call) { @calls[call] = Waiting {} }
+}
 
-  instructions
+fn Bank.steer(edit self, index: Int, edit reply: Reply) {
+  goals = goals_for(index, @cars[index], @calls)
+  action = @cars[index].steer(goals, @now, @settings) else return
+  reply.instructions.push(Instruction { car: index, action })
+
+  if action is :board(direction) {
+    call = Call { floor: @cars[index].floor, direction }
+    @calls.swap_remove(call)
+    reply.notices.push(Notice { call, status: :answered(index) })
+  }
 }

@@ -1,3 +1,5 @@
+import ./src/call { Status }
+
 const top = 7
 
 // Returns a bank with eight floors, and a car for ten people at each of the given floors.
@@ -9,10 +11,31 @@ fn Bank.tell(edit self, car: Int, event: CarEvent) -> Reply {
   @report(@now, :car(CarReport { car, event }))
 }
 
+fn Bank.press(edit self, call: Call) -> Reply { @report(@now, :call(call)) }
+
 fn Bank.wait(edit self, time: Duration) -> Reply { @report(@now + time, :tick) }
 
 fn Reply.to(self, car: Int) -> Action? {
   @instructions.first_where(each => each.car == car)?.action
+}
+
+fn Reply.about(self, call: Call) -> Status? {
+  @notices.first_where(each => each.call == call)?.status
+}
+
+fn up(floor: Int) -> Call { Call { floor, direction: :up } }
+fn down(floor: Int) -> Call { Call { floor, direction: :down } }
+
+// Has a car that was told to stop do that and open its doors, and returns the last reply.
+fn Bank.stop_and_open(edit self, car: Int) -> Reply {
+  expect @tell(car, :stopped).to(car) == :open
+  @tell(car, :opened)
+}
+
+// Lets an open car's time run out and its doors close, and returns the last reply.
+fn Bank.close(edit self, car: Int) -> Reply {
+  expect @wait(@settings.dwell).to(car) == :close
+  @tell(car, :closed)
 }
 
 test "each car follows its own passengers" {
@@ -37,4 +60,66 @@ test "a refused report doesn't move the clock" {
   expect bank.report(later, :car(CarReport { car: each(-1, 1), event: :opened })) fails :no_such_car
   expect bank.wait(1s) succeeds
   expect bank.report(Moment.epoch(), :tick) fails :time_ran_backward
+}
+
+test "a call is assigned once, and answered when its car has opened" {
+  var bank = bank_at([0, 5])
+  reply = bank.press(up(4))
+  expect reply.about(up(4)) == :assigned(1) and reply.to(1) == :move(:down)
+  expect bank.press(up(4)) == Reply {}
+  expect bank.tell(1, :arrived(4)).to(1) == :stop
+  expect bank.stop_and_open(1) == Reply {
+    instructions: [Instruction { car: 1, action: :board(:up) }],
+    notices: [Notice { call: up(4), status: :answered(1) }],
+  }
+}
+
+test "a car stops for calls that go its way, and comes back for the others" {
+  var bank = bank_at([0])
+  _ = [bank.tell(0, :pressed(3)), bank.press(down(1)), bank.press(up(2))]
+  expect bank.tell(0, :arrived(1)).to(0) == :move(:up)
+  expect bank.tell(0, :arrived(2)).to(0) == :stop and bank.stop_and_open(0).to(0) == :board(:up)
+  expect bank.close(0).to(0) == :move(:up)
+  expect bank.tell(0, :arrived(3)).to(0) == :stop and bank.stop_and_open(0).to(0) is none
+  expect bank.close(0).to(0) == :move(:down)
+}
+
+test "a car boards one direction at a time" {
+  var bank = bank_at([3])
+  _ = [bank.press(up(3)), bank.press(down(3))]
+  expect bank.tell(0, :opened).to(0) == :board(:up) and bank.wait(1s) == Reply {}
+  expect bank.close(0).to(0) == :open and bank.tell(0, :opened).to(0) == :board(:down)
+}
+
+test "pressing again and again doesn't keep a car from its other work" {
+  var bank = bank_at([3])
+  _ = [bank.press(up(3)), bank.tell(0, :opened), bank.press(up(each(0, 5))), bank.wait(3s)]
+  expect bank.press(up(3)).about(up(3)) == :answered(0)
+  expect bank.wait(1s).to(0) == :close
+  expect bank.press(up(3)).about(up(3)) == :assigned(0)
+  expect bank.tell(0, :closed).to(0) is some(:move(_))
+}
+
+test "a call outlives the cars that go out of service" {
+  var bank = bank_at([0, 5])
+  expect bank.press(up(3)).about(up(3)) == :assigned(1)
+  expect bank.tell(1, :out_of_service).about(up(3)) == :assigned(0)
+  expect bank.tell(0, :out_of_service).about(up(3)) == :unservable
+  expect bank.press(up(2)).about(up(2)) == :unservable
+  expect bank.tell(1, :arrived(4)).to(1) == :stop
+
+  reply = bank.tell(1, :in_service)
+  expect reply.about(up(3)) == :assigned(1) and reply.about(up(2)) == :assigned(1)
+}
+
+test "a car that's out of service lets its passengers out, and nobody in" {
+  var bank = bank_at([0])
+  _ = [bank.tell(0, :pressed(1)), bank.press(up(1)), bank.tell(0, :out_of_service)]
+  expect bank.tell(0, :arrived(1)).to(0) == :stop and bank.stop_and_open(0) == Reply {}
+}
+
+test "a button that isn't there is refused" {
+  var bank = bank_at([0])
+  expect bank.press(each(up(-1), down(top + 1))) fails :no_such_floor
+  expect bank.press(each(up(top), down(0))) fails :no_such_button
 }

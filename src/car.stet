@@ -13,6 +13,9 @@ pub type Action =
   | stop
   // Open the doors, and report `opened`.
   | open
+  // Show the hall which way the car will go, and let people in who are going that way. This needs
+  // no report. Nobody should get into a car that has opened without it.
+  | board(Direction)
   // Close the doors, and report `closed`, or `blocked` if something is in the way.
   | close
 
@@ -29,6 +32,26 @@ pub type CarEvent =
   | blocked
   // The car now carries this load.
   | weighed(Int)
+  // The car is to take no more calls. It still gets instructions for its passengers' stops, which
+  // a broken car can leave until it's mended.
+  | out_of_service
+  | in_service
+
+// Where a car is wanted, apart from its passengers' stops.
+pub data Goals {
+  above: Bool = false,
+  below: Bool = false,
+  here_going_up: Bool = false,
+  here_going_down: Bool = false,
+}
+
+fn Goals.lie_toward(self, direction: Direction) -> Bool {
+  if direction is :up { @above } else { @below }
+}
+
+fn Goals.wait_here(self, direction: Direction) -> Bool {
+  if direction is :up { @here_going_up } else { @here_going_down }
+}
 
 // A car is only `arriving` or `obstructed` between a report and the answer to it.
 pub type Phase = standing | moving | arriving | stopping | opening | open | closing | obstructed
@@ -42,6 +65,9 @@ pub type Car {
   pub readonly phase: Phase = :standing,
   pub readonly stops: Set<Int> = Set(),
   pub readonly load: Int = 0,
+  // Whether the car has let people in at this floor, for the way that it's heading.
+  pub readonly has_boarded: Bool = false,
+  pub readonly is_in_service: Bool = true,
   closes_at: Moment = Moment.epoch(),
 }
   claim 0 <= @floor <= @top_floor and @capacity > 0 and @load >= 0
@@ -66,10 +92,12 @@ pub fn Car.next_floor(self) -> Int {
   if @phase is not :moving { @floor } else if @heading is :up { @floor + 1 } else { @floor - 1 }
 }
 
+pub fn Car.is_working(self) -> Bool { @is_in_service }
+
 fn Car.is_overloaded(self) -> Bool { @load > @capacity }
 
-fn Car.has_stop_toward(self, direction: Direction) -> Bool {
-  @stops.any(stop => direction.leads(@floor, stop))
+fn Car.is_wanted_toward(self, direction: Direction, goals: Goals) -> Bool {
+  goals.lie_toward(direction) or @stops.any(stop => direction.leads(@floor, stop))
 }
 
 // Takes in a report from the simulator.
@@ -108,20 +136,30 @@ pub fn Car.record(edit self, event: CarEvent, now: Moment, settings: Settings) f
       if load < 0 { fail :negative_load }
       @load = load
     }
+    :out_of_service => @is_in_service = false
+    :in_service => @is_in_service = true
   }
 }
 
 fn Car.hold_doors(edit self, until: Moment) { @closes_at = max(@closes_at, until) }
 
 // Returns what the car should do next, if anything, and takes it that the simulator will do that.
-pub fn Car.steer(edit self, now: Moment) -> Action? {
-  action = try @choose_action(now)
+pub fn Car.steer(edit self, goals: Goals, now: Moment, settings: Settings) -> Action? {
+  require not (goals.above and @floor == @top_floor) and not (goals.below and @floor == 0)
+
+  action = try @choose_action(goals, now)
   match action {
-    :move(direction) => (@heading, @phase) = (direction, :moving)
+    :move(direction) => (@heading, @phase, @has_boarded) = (direction, :moving, false)
     :stop => @phase = :stopping
     :open => {
+      if @phase is :standing { @has_boarded = false }
       @phase = :opening
       @stops.swap_remove(@floor)
+    }
+    :board(direction) => {
+      // Latecomers don't add to the time, or a steady stream of them would keep the car here.
+      if not @has_boarded { @hold_doors(now + settings.dwell) }
+      (@heading, @has_boarded) = (direction, true)
     }
     :close => @phase = :closing
   }
@@ -129,26 +167,39 @@ pub fn Car.steer(edit self, now: Moment) -> Action? {
   action
 }
 
-fn Car.choose_action(self, now: Moment) -> Action? {
+fn Car.choose_action(self, goals: Goals, now: Moment) -> Action? {
   match @phase {
     :moving | :stopping | :opening | :closing => none
     :obstructed => :open
-    :open => if now >= @closes_at and not @is_overloaded() { :close } else { none }
-    :arriving => if not @stops.has(@floor) and @has_stop_toward(@heading) {
-      :move(@heading)
-    } else {
-      :stop
+    :open => {
+      if @way_to_board(goals) is some(direction) { return :board(direction) }
+      if now >= @closes_at and not @is_overloaded() { :close } else { none }
     }
-    :standing => if @stops.has(@floor) or @is_overloaded() {
-      :open
-    } else {
-      :move(try @way_to_go())
+    :arriving => {
+      if @stops.has(@floor) or @way_to_board(goals) is not none { return :stop }
+      if @is_wanted_toward(@heading, goals) { :move(@heading) } else { :stop }
+    }
+    :standing => {
+      if @stops.has(@floor) or @is_overloaded() { return :open }
+
+      // A car that's wanted elsewhere doesn't reopen for the people that it has just left behind.
+      (boarding, way) = (@way_to_board(goals), @way_to_go(goals))
+      has_had_turn = @has_boarded and boarding == @heading and way is not none
+      if boarding is not none and not has_had_turn { :open } else { :move(try way) }
     }
   }
 }
 
 // A car keeps its heading for as long as there's anything ahead of it.
-fn Car.way_to_go(self) -> Direction? {
-  if @has_stop_toward(@heading) { return @heading }
-  if @has_stop_toward(@heading.opposite()) { @heading.opposite() } else { none }
+fn Car.way_to_go(self, goals: Goals) -> Direction? {
+  if @is_wanted_toward(@heading, goals) { return @heading }
+  if @is_wanted_toward(@heading.opposite(), goals) { @heading.opposite() } else { none }
+}
+
+fn Car.way_to_board(self, goals: Goals) -> Direction? {
+  if goals.wait_here(@heading) { return @heading }
+
+  // Until the doors close, people who have just got in may still press a floor that's ahead.
+  is_committed = @is_wanted_toward(@heading, goals) or (@has_boarded and @has_open_doors())
+  if goals.wait_here(@heading.opposite()) and not is_committed { @heading.opposite() } else { none }
 }

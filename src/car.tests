@@ -3,8 +3,10 @@ fn at(seconds: Int) -> Moment { Moment.from_seconds(seconds) }
 // Reports an event, and returns the answer.
 fn Car.hear(edit self, event: CarEvent, seconds: Int = 0) -> Action? {
   @record(event, at(seconds), Settings {})
-  @steer(at(seconds))
+  @tick(seconds)
 }
+
+fn Car.tick(edit self, seconds: Int) -> Action? { @steer(Goals {}, at(seconds), Settings {}) }
 
 fn car_open_at(floor: Int) -> Car {
   var car = Car.new(10, floor, 5)
@@ -19,8 +21,8 @@ test "a car takes a passenger to their floor" {
   expect car.hear(:arrived(2)) == :stop
   expect car.hear(:stopped) == :open
   expect car.hear(:opened, 10) is none
-  expect car.steer(at(13)) is none
-  expect car.steer(at(14)) == :close
+  expect car.tick(13) is none
+  expect car.tick(14) == :close
   expect car.hear(:closed, 16) is none
 }
 
@@ -29,20 +31,20 @@ test "a car finishes the stops ahead before it turns" {
   expect car.hear(:pressed(4)) == :move(:up)
   expect car.hear(:pressed(2)) is none and car.hear(:pressed(3)) is none
   expect car.hear(:arrived(3)) == :stop and car.hear(:stopped) == :open
-  expect car.hear(:opened) is none and car.steer(at(4)) == :close
+  expect car.hear(:opened) is none and car.tick(4) == :close
   expect car.hear(:closed, 5) == :move(:up)
   expect car.hear(:arrived(4), 6) == :stop and car.hear(:stopped, 7) == :open
-  expect car.hear(:opened, 8) is none and car.steer(at(12)) == :close
+  expect car.hear(:opened, 8) is none and car.tick(12) == :close
   expect car.hear(:closed, 13) == :move(:down)
 }
 
 test "blocked doors stay open, or open again, and the car waits for them" {
   var car = car_open_at(0)
   expect car.hear(:pressed(3)) is none and car.hear(:blocked, 3) is none
-  expect car.steer(at(6)) is none and car.steer(at(7)) == :close
+  expect car.tick(6) is none and car.tick(7) == :close
   expect car.hear(:blocked, 8) == :open
   expect car.hear(:closed, 8) fails :out_of_turn
-  expect car.hear(:opened, 9) is none and car.steer(at(13)) == :close
+  expect car.hear(:opened, 9) is none and car.tick(13) == :close
   expect car.hear(:closed, 15) == :move(:up)
 }
 
@@ -57,7 +59,7 @@ test "an overloaded car keeps its doors open until someone gets out" {
 test "the button for this floor reopens the doors only once they have begun to close" {
   var car = car_open_at(1)
   expect car.hear(:pressed(1)) is none and car.stops.is_empty()
-  expect car.steer(at(4)) == :close and car.hear(:pressed(1), 5) is none
+  expect car.tick(4) == :close and car.hear(:pressed(1), 5) is none
   expect car.hear(:closed, 6) == :open
 }
 

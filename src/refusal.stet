@@ -4,6 +4,8 @@ pub type Refusal =
   | time_ran_backward
   | no_such_car
   | no_such_floor
+  // There's no button for going up from the top floor, or down from floor 0.
+  | no_such_button
   | negative_load
   // The car wasn't told to do what it's said to have done.
   | out_of_turn

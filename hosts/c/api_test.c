@@ -52,6 +52,19 @@ static void test_a_ride(void) {
   dispatcher_drop_Bank(&bank);
 }
 
+static void test_a_call(void) {
+  dispatcher_Bank bank = make_bank(4).ok;
+  dispatcher_Call call = {.floor = 3, .direction = dispatcher_Direction_down};
+  dispatcher_Reply reply = report(&bank, 0, (dispatcher_Event){.kind = dispatcher_Event_call, .call = call});
+  CHECK(reply.notices.size == 1);
+
+  dispatcher_Notice notice = reply.notices.data[0];
+  CHECK(notice.call.floor == 3 && notice.call.direction == dispatcher_Direction_down);
+  CHECK(notice.status.kind == dispatcher_Status_assigned && notice.status.assigned == 1);
+  dispatcher_drop_Reply(&reply);
+  dispatcher_drop_Bank(&bank);
+}
+
 // A bad number is refused, and doesn't end the simulator's process.
 static void test_refusals(void) {
   dispatcher_BankOrBadSetup bad = make_bank(3);
@@ -71,6 +84,7 @@ static void test_refusals(void) {
 
 int main(void) {
   test_a_ride();
+  test_a_call();
   test_refusals();
   puts("api_test: passed");
 }

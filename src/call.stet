@@ -1,0 +1,33 @@
+import ./direction { Direction }
+
+// A button in a hall. Pressing it again while its call is waiting changes nothing.
+pub data Call { floor: Int, direction: Direction }
+
+// A call that hasn't been answered yet. It has no owner if no car can serve it.
+pub data Waiting { owner: Int? = none }
+
+pub type Calls = Map<Call, Waiting>
+
+pub type Status =
+  // The call now belongs to this car, and to no other.
+  | assigned(Int)
+  // No car can serve the call. It goes on waiting, and is assigned as soon as one can.
+  | unservable
+  // This car is at the floor with its doors open, and the call is over. Anyone who doesn't get in
+  // has to press again.
+  | answered(Int)
+
+// News of a call, which is given whenever its status changes.
+pub data Notice { call: Call, status: Status }
+
+pub fn Waiting.status(self) -> Status {
+  if @owner is some(car) { :assigned(car) } else { :unservable }
+}
+
+// Adds a notice for each call that's new or has changed hands.
+pub fn report_changes(before: Calls, after: Calls, edit notices: List<Notice>) {
+  for call, waiting in after {
+    if before.get(call) is some(earlier) and earlier.owner == waiting.owner { continue }
+    notices.push(Notice { call, status: waiting.status() })
+  }
+}
