@@ -1,0 +1,90 @@
+// Lets anything happen in any order, in front of the referee. Then everything is mended, and
+// everyone who's still waiting has to be served.
+
+import random
+import /src/call { Call }
+import /src/settings { CarSpec, Settings }
+import ./referee { Referee }
+
+// Each number is wrapped to fit the bank.
+type Step =
+  | call(u8, Bool)
+  | press(u8, u8)
+  | finish(u8)
+  | block(u8)
+  | weigh(u8, u8)
+  | serve(u8, Bool)
+  | wait(u8)
+
+type Floors = Int where 2 <= it <= 7
+type Fleet = Int where 1 <= it <= 4
+
+fn new_referee(floors: Floors, fleet: Fleet) -> Referee {
+  specs = List.filled_by(fleet, i => CarSpec { capacity: 10 - 2 * i, start_floor: 2 * i % floors })
+  Referee.new(floors, specs, Settings {})
+}
+
+fn take_step(edit referee: Referee, step: Step) {
+  (fleet, floors) = (referee.cars.size, referee.floors)
+  match step {
+    :call(number, is_up) => {
+      floor = Int(number) % (floors - 1) + Int(not is_up)
+      referee.press(Call { floor, direction: if is_up { :up } else { :down } })
+    }
+    :press(car, floor) => referee.tell(Int(car) % fleet, :pressed(Int(floor) % floors))
+    :finish(car) => referee.finish_task(Int(car) % fleet)
+    :block(car) => if not referee.cars[Int(car) % fleet].doors_are_shut {
+      referee.tell(Int(car) % fleet, :blocked)
+    }
+    :weigh(car, load) => referee.tell(Int(car) % fleet, :weighed(max(Int(load) % 16 - 4, 0)))
+    :serve(car, is_on) => {
+      referee.tell(Int(car) % fleet, if is_on { :in_service } else { :out_of_service })
+    }
+    :wait(seconds) => referee.wait(1s * (Int(seconds) % 100))
+  }
+}
+
+// Mostly lets the cars get on with their work, which a generated list seldom does for long.
+fn likely_step(edit rng: random.Rng) -> Step {
+  (a, b) = (u8(rng.below(256)), u8(rng.below(256)))
+  match rng.below(32) {
+    0..=3 => :call(a, b % 2 == 0)
+    4..=5 => :press(a, b)
+    6 => :block(a)
+    7..=9 => :weigh(a, b)
+    10 => :serve(a, b % 4 != 0)
+    11..=15 => :wait(if b == 0 { a } else { a % 5 })
+    else => :finish(a)
+  }
+}
+
+fn expect_everyone_served(edit referee: Referee) {
+  for car in 0..referee.cars.size {
+    referee.tell(car, :in_service)
+    referee.tell(car, :weighed(0))
+  }
+
+  for _ in 0..300 {
+    referee.wait(2s)
+    is_quiet = referee.cars.all(car => car.task is none and car.doors_are_shut)
+    if is_quiet { break }
+    for car in 0..referee.cars.size { referee.finish_task(car) }
+  }
+
+  expect referee.calls.is_empty()
+  for car in referee.cars {
+    expect car.stops.is_empty() and car.doors_are_shut and car.task is none
+  }
+}
+
+test "the rules hold whatever happens" (floors: Floors, fleet: Fleet, steps: List<Step>) {
+  var referee = new_referee(floors, fleet)
+  for step in steps { take_step(edit referee, step) }
+  expect_everyone_served(edit referee)
+}
+
+test "the rules hold through a long, busy day" (floors: Floors, fleet: Fleet, seed: u64) {
+  var referee = new_referee(floors, fleet), rng = random.new(seed)
+  for _ in 0..600 { take_step(edit referee, likely_step(edit rng)) }
+  expect_everyone_served(edit referee)
+}

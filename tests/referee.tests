@@ -1,0 +1,145 @@
+// A plain model of what a simulator can see. It follows only the events and the replies, and
+// expects the rules in NOTES.md of each reply.
+
+import /dispatcher { Bank, CarReport, Event, Instruction }
+import /src/call { Call, Notice, Status }
+import /src/car { Action, CarEvent }
+import /src/direction { Direction }
+import /src/settings { CarSpec, Settings }
+
+pub data SeenCar {
+  capacity: Int,
+  floor: Int,
+  direction: Direction? = none,
+  // The instruction that the car hasn't finished yet.
+  task: Action? = none,
+  is_at_rest: Bool = true,
+  doors_are_shut: Bool = true,
+  stops: Set<Int> = Set(),
+  load: Int = 0,
+  is_in_service: Bool = true,
+}
+
+pub data Referee {
+  bank: Bank,
+  floors: Int,
+  settings: Settings,
+  cars: List<SeenCar>,
+  // A call's status is none until there has been a notice of it.
+  calls: Map<Call, Status?> = Map(),
+  now: Moment = Moment.epoch(),
+}
+
+pub fn Referee.new(floors: Int, specs: [CarSpec], settings: Settings) -> Referee {
+  cars = specs.map(spec => SeenCar { capacity: spec.capacity, floor: spec.start_floor })
+  Referee { bank: Bank.new(floors, specs, settings), floors, settings, cars }
+}
+
+pub fn Referee.tell(edit self, car: Int, event: CarEvent) {
+  @cars[car].see(event)
+  @report(:car(CarReport { car, event }))
+}
+
+pub fn Referee.press(edit self, call: Call) {
+  if not @calls.has(call) { @calls[call] = none }
+  @report(:call(call))
+}
+
+pub fn Referee.wait(edit self, time: Duration) {
+  @now += time
+  @report(:tick)
+}
+
+// Has the car finish what it was told to do, if anything.
+pub fn Referee.finish_task(edit self, car: Int) {
+  floor = @cars[car].floor
+  match @cars[car].task {
+    some(:move(:up)) => @tell(car, :arrived(floor + 1))
+    some(:move(:down)) => @tell(car, :arrived(floor - 1))
+    some(:stop) => @tell(car, :stopped)
+    some(:open) => @tell(car, :opened)
+    some(:close) => @tell(car, :closed)
+    some(:board(_)) | none => {}
+  }
+}
+
+fn SeenCar.see(edit self, event: CarEvent) {
+  match event {
+    :pressed(floor) => if floor != @floor or @doors_are_shut or @task == :close {
+      @stops.add(floor)
+    }
+    :arrived(floor) => (@floor, @task) = (floor, none)
+    :stopped => (@is_at_rest, @task) = (true, none)
+    :opened => @task = none
+    :closed => (@doors_are_shut, @task) = (true, none)
+    :blocked => if @task == :close { @task = none }
+    :weighed(load) => @load = load
+    :out_of_service => @is_in_service = false
+    :in_service => @is_in_service = true
+  }
+}
+
+fn Referee.report(edit self, event: Event) {
+  reply = @bank.report(@now, event)
+  expect Set.of(reply.instructions.map(each => each.car)).size == reply.instructions.size
+  expect Set.of(reply.notices.map(each => each.call)).size == reply.notices.size
+
+  for instruction in reply.instructions { @cars[instruction.car].obey(instruction.action, @floors) }
+  for notice in reply.notices { @read(notice, reply.instructions) }
+
+  // A car can't be left hanging between floors.
+  for car in @cars { expect car.is_at_rest or car.task is not none }
+
+  for _, status in @calls {
+    match status {
+      some(:assigned(car)) => expect @cars[car].is_in_service
+      some(:unservable) => expect not @cars.any(car => car.is_in_service)
+      some(:answered(_)) | none => panic("a call is waiting, and there has been no word of it")
+    }
+  }
+}
+
+fn SeenCar.obey(edit self, action: Action, floors: Int) {
+  expect @task is none
+  if action is not :board(_) { @task = action }
+
+  match action {
+    :move(direction) => {
+      expect @doors_are_shut and not @stops.has(@floor)
+      expect @floor != if direction is :up { floors - 1 } else { 0 }
+      expect not @is_at_rest or @load <= @capacity
+      expect @is_at_rest or @direction == direction
+      @turn(direction)
+      @is_at_rest = false
+    }
+    :stop => expect not @is_at_rest
+    :open => {
+      expect @is_at_rest
+      @doors_are_shut = false
+      @stops.swap_remove(@floor)
+    }
+    :board(direction) => {
+      expect not @doors_are_shut and @is_in_service
+      @turn(direction)
+    }
+    :close => expect not @doors_are_shut
+  }
+}
+
+fn SeenCar.turn(edit self, direction: Direction) {
+  if @direction == :up and direction == :down { expect @stops.all(stop => stop <= @floor) }
+  if @direction == :down and direction == :up { expect @stops.all(stop => stop >= @floor) }
+  @direction = direction
+}
+
+fn Referee.read(edit self, notice: Notice, instructions: [Instruction]) {
+  call = notice.call
+  expect @calls.has(call) and @calls[call] != notice.status
+  @calls[call] = notice.status
+
+  if notice.status is :answered(car) {
+    expect @cars[car].floor == call.floor
+    expect instructions.has(Instruction { car, action: :board(call.direction) })
+    @calls.swap_remove(call)
+  }
+}
