@@ -10,3 +10,11 @@ compile() {
 
 compile api_test
 dist/api_test
+
+# The simulator fails if a rule is broken or anyone is stranded. Its arguments are floors, cars,
+# people and a seed.
+compile stadium
+dist/stadium
+for stadium in "2 1 1" "2 3 200" "6 1 300" "6 2 1000" "12 16 5000" "30 4 400"; do
+  for seed in 1 2 3; do dist/stadium $stadium $seed >/dev/null; done
+done

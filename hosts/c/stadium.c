@@ -1,0 +1,280 @@
+// A small crowd simulator, which shows how to call the dispatcher. It fills a stadium and empties
+// it, prints how long people waited, and exits with 1 if a rule is broken or anyone is stranded.
+//
+//   stadium [FLOORS CARS PEOPLE [SEED]]
+
+#include "dispatcher.h"
+#include <stdio.h>
+#include <stdlib.h>
+
+// Times are in microseconds, and loads are in standing places.
+#define SECOND INT64_C(1000000)
+#define MINUTE (60 * SECOND)
+#define STEP (SECOND / 10)
+enum { CAPACITY = 20, UP = dispatcher_Direction_up, DOWN = dispatcher_Direction_down, NONE = -1 };
+
+typedef struct Person {
+  int from, to;
+  int64_t appears_at, waited;
+  struct Person *next;
+} Person;
+
+// The people who are waiting behind one button.
+typedef struct {
+  Person *first, *last;
+  bool is_lit;
+} Queue;
+
+typedef struct {
+  int floor, load;
+  int direction;    // The way that it last moved or boarded.
+  int task;         // The kind of action that it's carrying out, or NONE.
+  int64_t free_at;  // When that task, or a person's step through the doors, is over.
+  bool is_moving, doors_are_shut, is_boarding;
+  Person *riders;
+} Car;
+
+static int floors = 6, car_count = 8, crowd = 1500;
+static uint64_t seed = 1;
+
+static dispatcher_Bank bank;
+static int64_t now;
+static Car *cars;
+static Queue (*queues)[2];
+static int delivered;
+
+static void require(bool holds, const char *problem) {
+  if (holds) return;
+  fprintf(stderr, "stadium: at %.1f s, %s\n", (double)now / SECOND, problem);
+  exit(1);
+}
+
+static void *allocate(int count, size_t size) {
+  void *memory = calloc((size_t)count, size);
+  require(memory != NULL, "there's no memory left");
+  return memory;
+}
+
+static int random_below(int limit) {
+  seed = seed * 6364136223846793005u + 1442695040888963407u;
+  return (int)((seed >> 33) % (uint64_t)limit);
+}
+
+// ---- Talking to the dispatcher ----
+
+static void turn(Car *car, int direction) {
+  for (Person *rider = car->riders; rider && direction != car->direction; rider = rider->next) {
+    require(car->direction == UP ? rider->to <= car->floor : rider->to >= car->floor,
+            "a car reversed with a stop ahead");
+  }
+  car->direction = direction;
+}
+
+static void obey(Car *car, dispatcher_Action action) {
+  int64_t time = 2 * SECOND;
+  switch (action.kind) {
+  case dispatcher_Action_move:
+    require(car->doors_are_shut, "a car was told to move with its doors open");
+    turn(car, action.move);
+    time = car->is_moving ? 2 * SECOND : 3 * SECOND;
+    car->is_moving = true;
+    break;
+  case dispatcher_Action_stop:
+    break;
+  case dispatcher_Action_open:
+    car->doors_are_shut = false;
+    break;
+  case dispatcher_Action_board:
+    turn(car, action.board);
+    car->is_boarding = true;
+    return;
+  case dispatcher_Action_close:
+    car->is_boarding = false;
+    break;
+  }
+  car->task = action.kind;
+  car->free_at = now + time;
+}
+
+static void report(dispatcher_Event event) {
+  dispatcher_ReplyOrRefusal result = dispatcher_Bank_report(&bank, now, &event);
+  require(result.kind == dispatcher_ReplyOrRefusal_ok, "a report was refused");
+
+  dispatcher_Reply reply = result.ok;
+  for (size_t i = 0; i < reply.instructions.size; i++) {
+    obey(&cars[reply.instructions.data[i].car], reply.instructions.data[i].action);
+  }
+  for (size_t i = 0; i < reply.notices.size; i++) {
+    dispatcher_Notice notice = reply.notices.data[i];
+    queues[notice.call.floor][notice.call.direction].is_lit = notice.status.kind != dispatcher_Status_answered;
+  }
+  dispatcher_drop_Reply(&reply);
+}
+
+// Reports a car's event, given as the fields of a dispatcher_CarEvent.
+#define TELL(which, ...) \
+  report((dispatcher_Event){.kind = dispatcher_Event_car, .car = {.car = (which) - cars, .event = {__VA_ARGS__}}})
+
+// ---- Cars and people ----
+
+static void finish_task(Car *car) {
+  int task = car->task;
+  car->task = NONE;
+  switch (task) {
+  case dispatcher_Action_move:
+    car->floor += car->direction == UP ? 1 : -1;
+    TELL(car, .kind = dispatcher_CarEvent_arrived, .arrived = car->floor);
+    break;
+  case dispatcher_Action_stop:
+    car->is_moving = false;
+    TELL(car, .kind = dispatcher_CarEvent_stopped);
+    break;
+  case dispatcher_Action_open:
+    TELL(car, .kind = dispatcher_CarEvent_opened);
+    break;
+  case dispatcher_Action_close:
+    car->doors_are_shut = random_below(20) != 0;  // Now and then, a bag is caught in them.
+    TELL(car, .kind = car->doors_are_shut ? dispatcher_CarEvent_closed : dispatcher_CarEvent_blocked);
+    break;
+  }
+}
+
+static void step_through_doors(Car *car, int places) {
+  car->load += places;
+  car->free_at = now + SECOND * abs(places);
+  TELL(car, .kind = dispatcher_CarEvent_blocked);
+  TELL(car, .kind = dispatcher_CarEvent_weighed, .weighed = car->load);
+}
+
+static bool let_one_out(Car *car) {
+  for (Person **link = &car->riders; *link; link = &(*link)->next) {
+    Person *rider = *link;
+    if (rider->to != car->floor) continue;
+    *link = rider->next;
+    delivered++;
+    step_through_doors(car, -1);
+    return true;
+  }
+  return false;
+}
+
+static void let_one_in(Car *car) {
+  Queue *queue = &queues[car->floor][car->direction];
+  Person *person = queue->first;
+  if (!person || car->load == CAPACITY) return;
+
+  queue->first = person->next;
+  person->next = car->riders;
+  car->riders = person;
+  person->waited = now - person->appears_at;
+  step_through_doors(car, 1);
+  TELL(car, .kind = dispatcher_CarEvent_pressed, .pressed = person->to);
+}
+
+static void run_car(Car *car) {
+  if (now < car->free_at) return;
+  if (car->task != NONE) finish_task(car);
+  else if (!car->doors_are_shut && !let_one_out(car) && car->is_boarding) let_one_in(car);
+}
+
+static void join_queue(Person *person) {
+  Queue *queue = &queues[person->from][person->to > person->from ? UP : DOWN];
+  if (queue->first) queue->last->next = person;
+  else queue->first = person;
+  queue->last = person;
+}
+
+// People press a button that isn't lit, unless a car is open for them.
+static void press_button(int floor, int direction) {
+  Queue *queue = &queues[floor][direction];
+  if (!queue->first || queue->is_lit) return;
+  for (Car *car = cars; car < cars + car_count; car++) {
+    if (car->is_boarding && car->floor == floor && car->direction == direction) return;
+  }
+  report((dispatcher_Event){.kind = dispatcher_Event_call, .call = {.floor = floor, .direction = direction}});
+}
+
+// ---- A rush ----
+
+static void print_waits(const char *label, const Person *people, int floor) {
+  int64_t count = 0, total = 0, longest = 0;
+  for (const Person *person = people; person < people + crowd; person++) {
+    if (floor != NONE && person->from != floor) continue;
+    count++;
+    total += person->waited;
+    if (person->waited > longest) longest = person->waited;
+  }
+  if (count == 0) return;
+  printf("  %-12s %7d %9.0f %12.0f\n", label, (int)count, (double)total / count / SECOND, (double)longest / SECOND);
+}
+
+// The crowd turns up evenly over `length`. One in twenty is going somewhere else in the stadium.
+static void run_rush(const char *name, bool is_leaving, int64_t length) {
+  int64_t start = now;
+  Person *people = allocate(crowd, sizeof *people);
+  for (int i = 0; i < crowd; i++) {
+    int seat = 1 + random_below(floors - 1), gate = 0;
+    if (random_below(20) == 0) gate = (seat + 1 + random_below(floors - 1)) % floors;
+    people[i] = (Person){.from = is_leaving ? seat : gate, .to = is_leaving ? gate : seat,
+                         .appears_at = start + length / crowd * i};
+  }
+
+  delivered = 0;
+  for (int appeared = 0; delivered < crowd; now += STEP) {
+    require(now - start < length + MINUTE * (crowd + floors), "someone is stranded");
+    while (appeared < crowd && people[appeared].appears_at <= now) join_queue(&people[appeared++]);
+    for (int button = 0; button < 2 * floors; button++) press_button(button / 2, button % 2);
+    for (Car *car = cars; car < cars + car_count; car++) run_car(car);
+    report((dispatcher_Event){.kind = dispatcher_Event_tick});
+  }
+
+  printf("%s: %d people turned up in %d min, and were carried in %.1f min\n", name, crowd,
+         (int)(length / MINUTE), (double)(now - start) / MINUTE);
+  printf("  %-12s %7s %9s %12s\n", "waiting at", "people", "mean (s)", "longest (s)");
+  for (int floor = 0; floor < floors; floor++) {
+    char label[32];
+    snprintf(label, sizeof label, "floor %d", floor);
+    print_waits(label, people, floor);
+  }
+  print_waits("all floors", people, NONE);
+  free(people);
+}
+
+static int read_count(const char *text, int least) {
+  char *end;
+  long count = strtol(text, &end, 10);
+  if (*text && !*end && least <= count && count <= 10000000) return (int)count;
+  fprintf(stderr, "stadium: %s isn't a number from %d to 10000000\n", text, least);
+  exit(2);
+}
+
+int main(int argc, char **argv) {
+  if (argc != 1 && argc != 4 && argc != 5) {
+    fputs("usage: stadium [FLOORS CARS PEOPLE [SEED]]\n", stderr);
+    return 2;
+  }
+  if (argc > 1) floors = read_count(argv[1], 2), car_count = read_count(argv[2], 1), crowd = read_count(argv[3], 1);
+  if (argc > 4) seed = (uint64_t)read_count(argv[4], 0);
+
+  cars = allocate(car_count, sizeof *cars);
+  queues = allocate(floors, sizeof *queues);
+  dispatcher_CarSpec *specs = allocate(car_count, sizeof *specs);
+  for (int i = 0; i < car_count; i++) {
+    specs[i] = (dispatcher_CarSpec){.capacity = CAPACITY, .start_floor = 0};
+    cars[i] = (Car){.task = NONE, .doors_are_shut = true};
+  }
+
+  dispatcher_Settings settings = dispatcher_Settings_standard();
+  dispatcher_BankOrBadSetup made = dispatcher_Bank_new(floors, (dispatcher_CarSpecSlice){specs, car_count}, &settings);
+  require(made.kind == dispatcher_BankOrBadSetup_ok, "the bank was refused");
+  bank = made.ok;
+
+  run_rush("Arrival", false, 30 * MINUTE);
+  now += 120 * MINUTE;  // The show.
+  run_rush("Exit", true, 15 * MINUTE);
+
+  dispatcher_drop_Bank(&bank);
+  free(specs);
+  free(queues);
+  free(cars);
+}
