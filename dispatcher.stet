@@ -22,12 +22,16 @@ pub data Instruction { car: Int, action: Action }
 // A reply has at most one instruction for each car, and one notice for each call.
 pub data Reply { instructions: List<Instruction> = [], notices: List<Notice> = [] }
 
+// Cars get ahead and fall behind, so every call is weighed up again this often.
+const review_interval = 1s
+
 pub type Bank {
   settings: Settings,
   top_floor: Int,
   cars: List<Car>,
   calls: Calls = Map(),
   now: Moment = Moment.epoch(),
+  reviewed_at: Moment = Moment.epoch(),
 }
 
 // Makes a bank whose cars all serve floors 0 to `floors - 1`. They're numbered from 0 in the order
@@ -50,7 +54,10 @@ export fn Bank.new(floors: Int, cars: [CarSpec], settings: Settings) -> Bank fai
 export fn Bank.report(edit self, now: Moment, event: Event) -> Reply fails Refusal {
   before = copy @calls
   @record(now, event)
-  assign_calls(edit @calls, @cars)
+
+  is_review = now - @reviewed_at >= review_interval
+  if is_review { @reviewed_at = now }
+  assign_calls(edit @calls, @cars, @settings, is_review)
 
   var reply = Reply {}
   for index in 0..@cars.size { @steer(index, edit reply) }

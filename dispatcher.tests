@@ -74,6 +74,22 @@ test "a call is assigned once, and answered when its car has opened" {
   }
 }
 
+test "a call goes to the car that will get there first, which may not be the nearest" {
+  var bank = bank_at([0, 3])
+  _ = bank.tell(1, :pressed(top))
+  expect bank.press(down(2)).about(down(2)) == :assigned(0)
+}
+
+test "a call moves when its car has become much the slower, and not for a small gain" {
+  var bank = bank_at([2, 1])
+  expect bank.press(down(6)).about(down(6)) == :assigned(0)
+  _ = [bank.tell(1, :pressed(6)), bank.tell(1, :arrived(2)), bank.tell(1, :arrived(3))]
+  expect bank.wait(1s).notices == []
+
+  _ = bank.tell(0, :pressed(4))
+  expect bank.wait(1s).about(down(6)) == :assigned(1)
+}
+
 test "a car stops for calls that go its way, and comes back for the others" {
   var bank = bank_at([0])
   _ = [bank.tell(0, :pressed(3)), bank.press(down(1)), bank.press(up(2))]

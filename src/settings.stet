@@ -8,6 +8,10 @@ pub data CarSpec { capacity: Int, start_floor: Int }
 pub data Settings {
   // How long doors stay open after they have opened, announced a direction or been blocked.
   dwell: Duration = 4s,
+  // About how long a car takes to travel one floor, and how much a stop adds to its trip. These
+  // are only for comparing cars, since the simulator keeps the motion.
+  floor_time: Duration = 2s,
+  stop_time: Duration = 14s,
 }
 
 // Why a bank couldn't be made.
@@ -22,4 +26,4 @@ pub type BadSetup =
 // Returns the settings to start from.
 export fn Settings.standard() -> Settings { Settings {} }
 
-pub fn Settings.is_valid(self) -> Bool { @dwell > 0s }
+pub fn Settings.is_valid(self) -> Bool { @dwell > 0s and @floor_time > 0s and @stop_time > 0s }

@@ -1,0 +1,88 @@
+// Guesses how long a car would take to reach a call. A bad guess makes people wait longer, but
+// can't break a rule.
+
+import ./call { Call, Calls }
+import ./car { Car }
+import ./settings { Settings }
+
+// A car sweeps on to its furthest stop, back to the other end, and then forward again.
+type Sweep = ahead | back | behind
+
+// A place on a car's route. Its height is its floor, negated if the car is heading down, so that
+// the first sweep always climbs.
+data Place { sweep: Sweep, height: F64 }
+
+fn height_of(floor: Int, car: Car) -> F64 {
+  if car.heading is :up { F64(floor) } else { -F64(floor) }
+}
+
+fn place_of_stop(floor: Int, car: Car) -> Place {
+  is_behind = car.heading.leads(floor, car.next_floor())
+  Place { sweep: if is_behind { :back } else { :ahead }, height: height_of(floor, car) }
+}
+
+fn place_of_call(call: Call, car: Car) -> Place {
+  height = height_of(call.floor, car)
+  if call.direction != car.heading { return Place { sweep: :back, height } }
+
+  is_leaving = call.floor == car.floor and car.has_boarded and car.phase is :closing | :standing
+  is_behind = is_leaving or car.heading.leads(call.floor, car.next_floor())
+  Place { sweep: if is_behind { :behind } else { :ahead }, height }
+}
+
+fn Place.comes_before(self, other: Place) -> Bool {
+  if @sweep != other.sweep { return Int(@sweep) < Int(other.sweep) }
+  if @sweep is :back { @height > other.height } else { @height < other.height }
+}
+
+// What a car has to do before it can answer a call.
+data Route {
+  goal: Place,
+  // The heights at which the car turns around.
+  highest: F64,
+  lowest: F64,
+  stops_before: F64 = 0.0,
+}
+
+fn Route.visit(edit self, place: Place) {
+  if not place.comes_before(@goal) { return }
+  @reach(place.height)
+
+  // A car that stops at the call's floor anyway can usually answer it in the same stop.
+  if place.height != @goal.height { @stops_before += 1.0 }
+}
+
+fn Route.reach(edit self, height: F64) {
+  (@highest, @lowest) = (max(@highest, height), min(@lowest, height))
+}
+
+fn Route.floors_from(self, start: F64) -> F64 {
+  match @goal.sweep {
+    :ahead => @goal.height - start
+    :back => (@highest - start) + (@highest - @goal.height)
+    :behind => (@highest - start) + (@highest - @lowest) + (@goal.height - @lowest)
+  }
+}
+
+// Returns the cost in seconds of giving the call to the car, which is number `index`.
+pub fn cost_of(call: Call, index: Int, car: Car, calls: Calls, settings: Settings) -> F64 {
+  (goal, start) = (place_of_call(call, car), height_of(car.next_floor(), car))
+  var route = Route { goal, highest: start, lowest: start }
+  if goal.sweep is :back { route.reach(goal.height) } else { route.lowest = goal.height }
+
+  for stop in car.stops { route.visit(place_of_stop(stop, car)) }
+  for other, waiting in calls {
+    if waiting.owner != index or other == call { continue }
+    place = place_of_call(other, car)
+    route.visit(place)
+
+    // Nobody knows yet where those people are going, so allow for the end of the shaft.
+    if place.sweep != goal.sweep and place.comes_before(goal) {
+      route.reach(height_of(if other.direction is :up { car.top_floor } else { 0 }, car))
+    }
+  }
+
+  stop_under_way = if car.has_open_doors() and call.floor != car.floor { 0.5 } else { 0.0 }
+  route.floors_from(start) * settings.floor_time.float_seconds()
+    + (route.stops_before + stop_under_way) * settings.stop_time.float_seconds()
+}
