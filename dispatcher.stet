@@ -1,9 +1,10 @@
 // Runs a bank of elevators for a simulator, which keeps the clock, the people and the motion. The
 // simulator passes each thing that happens to `Bank.report`, and carries out the reply.
 
-import ./src/assign { assign_calls }
+import ./src/assign { assign_calls, reassign_passed }
 import ./src/call { Call, Calls, Notice, Waiting, report_changes }
 import ./src/car { Action, Car, CarEvent }
+import ./src/estimate { Outlook }
 import ./src/goals { goals_for }
 import ./src/refusal { Refusal }
 import ./src/settings { BadSetup, CarSpec, Settings }
@@ -44,7 +45,7 @@ export fn Bank.new(floors: Int, cars: [CarSpec], settings: Settings) -> Bank fai
   var fleet = List<Car>()
   for spec in cars {
     if spec.capacity <= 0 or not 0 <= spec.start_floor < floors { fail :bad_car }
-    fleet.push(Car.new(spec.capacity, spec.start_floor, floors - 1))
+    fleet.push(Car.new(spec, floors - 1, settings))
   }
 
   Bank { settings, top_floor: floors - 1, cars: fleet }
@@ -54,10 +55,7 @@ export fn Bank.new(floors: Int, cars: [CarSpec], settings: Settings) -> Bank fai
 export fn Bank.report(edit self, now: Moment, event: Event) -> Reply fails Refusal {
   before = copy @calls
   @record(now, event)
-
-  is_review = now - @reviewed_at >= review_interval
-  if is_review { @reviewed_at = now }
-  assign_calls(edit @calls, @cars, @settings, is_review)
+  @assign(event)
 
   var reply = Reply {}
   for index in 0..@cars.size { @steer(index, edit reply) }
@@ -70,7 +68,7 @@ fn Bank.record(edit self, now: Moment, event: Event) fails Refusal {
 
   match event {
     :tick => {}
-    :call(call) => @add_call(call)
+    :call(call) => @add_call(call, now)
     :car(report) => {
       if not 0 <= report.car < @cars.size { fail :no_such_car }
       @cars[report.car].record(report.event, now, @settings)
@@ -80,14 +78,25 @@ fn Bank.record(edit self, now: Moment, event: Event) fails Refusal {
   @now = now
 }
 
-fn Bank.add_call(edit self, call: Call) fails Refusal {
+fn Bank.add_call(edit self, call: Call, now: Moment) fails Refusal {
   if not 0 <= call.floor <= @top_floor { fail :no_such_floor }
   if call.floor == if call.direction is :up { @top_floor } else { 0 } { fail :no_such_button }
-  if not @calls.has(call) { @calls[call] = Waiting {} }
+  if not @calls.has(call) { @calls[call] = Waiting { due: now + @settings.long_wait } }
+}
+
+fn Bank.assign(edit self, event: Event) {
+  is_review = @now - @reviewed_at >= review_interval
+  if is_review { @reviewed_at = @now }
+
+  outlook = Outlook { settings: @settings, now: @now }
+  assign_calls(edit @calls, @cars, outlook, is_review)
+  if event is :car(report) and @cars[report.car].is_passing_full(report.event) {
+    reassign_passed(edit @calls, report.car, @cars, outlook)
+  }
 }
 
 fn Bank.steer(edit self, index: Int, edit reply: Reply) {
-  goals = goals_for(index, @cars[index], @calls)
+  goals = goals_for(index, @cars[index], @calls, @now)
   action = @cars[index].steer(goals, @now, @settings) else return
   reply.instructions.push(Instruction { car: index, action })
 

@@ -52,6 +52,7 @@ test "a bank that makes no sense is refused" {
   expect Bank.new(2, [car, CarSpec { ..car, capacity: 0 }], Settings {}) fails :bad_car
   expect Bank.new(2, [CarSpec { ..car, start_floor: each(-1, 2) }], Settings {}) fails :bad_car
   expect Bank.new(2, [car], Settings { dwell: 0s }) fails :bad_setting
+  expect Bank.new(2, [car], Settings { full_percent: each(0, 101) }) fails :bad_setting
 }
 
 test "a refused report doesn't move the clock" {
@@ -138,4 +139,58 @@ test "a button that isn't there is refused" {
   var bank = bank_at([0])
   expect bank.press(each(up(-1), down(top + 1))) fails :no_such_floor
   expect bank.press(each(up(top), down(0))) fails :no_such_button
+}
+
+test "a call that a full car passes goes to another car" {
+  var bank = bank_at([5, 0])
+  _ = bank.tell(0, :pressed(0))
+  expect bank.press(down(4)).about(down(4)) == :assigned(0)
+  _ = bank.tell(0, :weighed(8))
+
+  reply = bank.tell(0, :arrived(4))
+  expect reply.to(0) == :move(:down)
+  expect reply.about(down(4)) == :assigned(1) and reply.to(1) == :move(:up)
+}
+
+test "a car that's nearly full still stops" {
+  var bank = bank_at([5])
+  _ = [bank.tell(0, :pressed(0)), bank.press(down(4)), bank.tell(0, :weighed(7))]
+  expect bank.tell(0, :arrived(4)).to(0) == :stop
+}
+
+test "a lone car comes back for the call that it passed, before it fills up again" {
+  var bank = bank_at([2])
+  _ = [
+    bank.tell(0, :pressed(0)),
+    bank.tell(0, :weighed(10)),
+    bank.press(down(2)),
+    bank.press(down(1)),
+  ]
+  expect bank.tell(0, :arrived(1))
+    == Reply { instructions: [Instruction { car: 0, action: :move(:down) }] }
+  _ = [bank.tell(0, :arrived(0)), bank.stop_and_open(0), bank.tell(0, :weighed(0)), bank.close(0)]
+  expect bank.tell(0, :arrived(1)).to(0) == :stop
+  expect bank.stop_and_open(0).about(down(1)) == :answered(0)
+}
+
+test "a car keeps room for a call once that has waited long" {
+  var bank = bank_at([5])
+  _ = [bank.press(down(2)), bank.press(down(3))]
+  _ = [bank.wait(each(89s, 90s)), bank.tell(0, :arrived(4))]
+  is_due = bank.now >= Moment.from_seconds(90)
+  expect bank.tell(0, :arrived(3)).to(0) == if is_due { :move(:down) } else { :stop }
+}
+
+test "a car that arrives full takes people in once it has emptied" {
+  var bank = bank_at([1])
+  _ = [bank.tell(0, :pressed(0)), bank.tell(0, :weighed(10)), bank.press(up(0))]
+  expect bank.tell(0, :arrived(0)).to(0) == :stop and bank.stop_and_open(0) == Reply {}
+  expect bank.tell(0, :weighed(7)).about(up(0)) == :answered(0)
+}
+
+test "a full car with nowhere to go can't own a call" {
+  var bank = bank_at([0])
+  _ = bank.tell(0, :weighed(9))
+  expect bank.press(up(3)) == Reply { notices: [Notice { call: up(3), status: :unservable }] }
+  expect bank.tell(0, :pressed(1)).about(up(3)) == :assigned(0)
 }

@@ -3,8 +3,13 @@ import ./direction { Direction }
 // A button in a hall. Pressing it again while its call is waiting changes nothing.
 pub data Call { floor: Int, direction: Direction }
 
-// A call that hasn't been answered yet. It has no owner if no car can serve it.
-pub data Waiting { owner: Int? = none }
+// A call that hasn't been answered yet.
+pub data Waiting {
+  // This is none if no car can serve the call.
+  owner: Int? = none,
+  // From this time on, the owner keeps room for the call.
+  due: Moment,
+}
 
 pub type Calls = Map<Call, Waiting>
 
@@ -19,6 +24,12 @@ pub type Status =
 
 // News of a call, which is given whenever its status changes.
 pub data Notice { call: Call, status: Status }
+
+// Returns true if people who got in for this call could still be there when the car reaches the
+// other.
+pub fn Call.is_upstream_of(self, other: Call) -> Bool {
+  @direction == other.direction and @direction.leads(@floor, other.floor)
+}
 
 pub fn Waiting.status(self) -> Status {
   if @owner is some(car) { :assigned(car) } else { :unservable }

@@ -3,7 +3,7 @@
 
 import ./direction { Direction }
 import ./refusal { Refusal }
-import ./settings { Settings }
+import ./settings { CarSpec, Settings }
 
 // What the simulator is to do with a car.
 pub type Action =
@@ -58,6 +58,8 @@ pub type Phase = standing | moving | arriving | stopping | opening | open | clos
 
 pub type Car {
   pub readonly capacity: Int,
+  // The least load at which the car is full.
+  pub readonly full_load: Int,
   pub readonly top_floor: Int,
   // The floor that the car is at, or the last one that it reached.
   pub readonly floor: Int,
@@ -78,10 +80,11 @@ pub type Car {
     @floor != if @heading is :up { @top_floor } else { 0 }
   }
 
-pub fn Car.new(capacity: Int, floor: Int, top_floor: Int) -> Car {
-  require capacity > 0 and 0 <= floor <= top_floor
+pub fn Car.new(spec: CarSpec, top_floor: Int, settings: Settings) -> Car {
+  require spec.capacity > 0 and 0 <= spec.start_floor <= top_floor and settings.is_valid()
 
-  Car { capacity, floor, top_floor }
+  full_load = Int((i128(spec.capacity) * settings.full_percent + 99) / 100)
+  Car { capacity: spec.capacity, full_load, top_floor, floor: spec.start_floor }
 }
 
 // Returns true from when the doors are told to open until they're reported closed.
@@ -93,6 +96,16 @@ pub fn Car.next_floor(self) -> Int {
 }
 
 pub fn Car.is_working(self) -> Bool { @is_in_service }
+
+pub fn Car.is_full(self) -> Bool { @load >= @full_load }
+
+// Returns false if the car's load has nowhere to go, as when a trolley has been left in it.
+pub fn Car.may_unload(self) -> Bool { not @stops.is_empty() or @has_open_doors() }
+
+// Returns true if the car has just reached or shut its doors at a floor where it can't take anyone.
+pub fn Car.is_passing_full(self, event: CarEvent) -> Bool {
+  @is_full() and event is :arrived(_) | :closed and not @stops.has(@floor)
+}
 
 fn Car.is_overloaded(self) -> Bool { @load > @capacity }
 

@@ -8,14 +8,18 @@ fn Car.hear(edit self, event: CarEvent, seconds: Int = 0) -> Action? {
 
 fn Car.tick(edit self, seconds: Int) -> Action? { @steer(Goals {}, at(seconds), Settings {}) }
 
+fn car_at(floor: Int) -> Car {
+  Car.new(CarSpec { capacity: 10, start_floor: floor }, 5, Settings {})
+}
+
 fn car_open_at(floor: Int) -> Car {
-  var car = Car.new(10, floor, 5)
+  var car = car_at(floor)
   expect car.hear(:pressed(floor)) == :open and car.hear(:opened) is none
   car
 }
 
 test "a car takes a passenger to their floor" {
-  var car = Car.new(10, 0, 5)
+  var car = car_at(0)
   expect car.hear(:pressed(2)) == :move(:up)
   expect car.hear(:arrived(1)) == :move(:up)
   expect car.hear(:arrived(2)) == :stop
@@ -27,7 +31,7 @@ test "a car takes a passenger to their floor" {
 }
 
 test "a car finishes the stops ahead before it turns" {
-  var car = Car.new(10, 2, 5)
+  var car = car_at(2)
   expect car.hear(:pressed(4)) == :move(:up)
   expect car.hear(:pressed(2)) is none and car.hear(:pressed(3)) is none
   expect car.hear(:arrived(3)) == :stop and car.hear(:stopped) == :open
@@ -64,10 +68,17 @@ test "the button for this floor reopens the doors only once they have begun to c
 }
 
 test "a report that can't be true is refused" {
-  var car = Car.new(10, 0, 5)
+  var car = car_at(0)
   expect car.hear(each(:arrived(1), :stopped, :opened, :closed, :blocked)) fails :out_of_turn
   expect car.hear(:pressed(each(-1, 6))) fails :no_such_floor
   expect car.hear(:weighed(-1)) fails :negative_load
   expect car.hear(:pressed(5)) == :move(:up)
   expect car.hear(:arrived(each(-1, 0, 2))) fails :wrong_floor
+}
+
+test "the load that fills a car is rounded up, whatever its capacity" {
+  settings = Settings { full_percent: 50 }
+  expect Car.new(CarSpec { capacity: 1, start_floor: 0 }, 1, settings).full_load == 1
+  expect Car.new(CarSpec { capacity: Int.max_value(), start_floor: 0 }, 1, settings).full_load
+    == 1 << 62
 }

@@ -5,6 +5,9 @@ import ./call { Call, Calls }
 import ./car { Car }
 import ./settings { Settings }
 
+// What a guess draws on, apart from the cars and their calls.
+pub data Outlook { settings: Settings, now: Moment }
+
 // A car sweeps on to its furthest stop, back to the other end, and then forward again.
 type Sweep = ahead | back | behind
 
@@ -26,8 +29,20 @@ fn place_of_call(call: Call, car: Car) -> Place {
   if call.direction != car.heading { return Place { sweep: :back, height } }
 
   is_leaving = call.floor == car.floor and car.has_boarded and car.phase is :closing | :standing
-  is_behind = is_leaving or car.heading.leads(call.floor, car.next_floor())
+  is_behind = is_leaving
+    or car.heading.leads(call.floor, car.next_floor())
+    or load_past(call.floor, car) >= F64(car.full_load)
   Place { sweep: if is_behind { :behind } else { :ahead }, height }
+}
+
+// Guesses how much of the car's load is going beyond a floor that's ahead, by sharing it out among
+// the car's stops.
+fn load_past(floor: Int, car: Car) -> F64 {
+  if car.stops.is_empty() {
+    return if car.has_boarded { F64(car.load) } else { 0.0 }
+  }
+
+  F64(car.load) * F64(car.stops.count(stop => car.heading.leads(floor, stop))) / F64(car.stops.size)
 }
 
 fn Place.comes_before(self, other: Place) -> Bool {
@@ -42,6 +57,8 @@ data Route {
   highest: F64,
   lowest: F64,
   stops_before: F64 = 0.0,
+  // How many calls, this one or others, would have to wait for another round of the building.
+  extra_rounds: F64 = 0.0,
 }
 
 fn Route.visit(edit self, place: Place) {
@@ -65,7 +82,8 @@ fn Route.floors_from(self, start: F64) -> F64 {
 }
 
 // Returns the cost in seconds of giving the call to the car, which is number `index`.
-pub fn cost_of(call: Call, index: Int, car: Car, calls: Calls, settings: Settings) -> F64 {
+pub fn cost_of(call: Call, index: Int, car: Car, calls: Calls, outlook: Outlook) -> F64 {
+  is_due = calls.get(call) is some(own) and own.due <= outlook.now
   (goal, start) = (place_of_call(call, car), height_of(car.next_floor(), car))
   var route = Route { goal, highest: start, lowest: start }
   if goal.sweep is :back { route.reach(goal.height) } else { route.lowest = goal.height }
@@ -76,6 +94,9 @@ pub fn cost_of(call: Call, index: Int, car: Car, calls: Calls, settings: Setting
     place = place_of_call(other, car)
     route.visit(place)
 
+    is_kept_from_call = waiting.due <= outlook.now and call.is_upstream_of(other)
+    if is_kept_from_call or (is_due and other.is_upstream_of(call)) { route.extra_rounds += 1.0 }
+
     // Nobody knows yet where those people are going, so allow for the end of the shaft.
     if place.sweep != goal.sweep and place.comes_before(goal) {
       route.reach(height_of(if other.direction is :up { car.top_floor } else { 0 }, car))
@@ -83,6 +104,8 @@ pub fn cost_of(call: Call, index: Int, car: Car, calls: Calls, settings: Setting
   }
 
   stop_under_way = if car.has_open_doors() and call.floor != car.floor { 0.5 } else { 0.0 }
-  route.floors_from(start) * settings.floor_time.float_seconds()
-    + (route.stops_before + stop_under_way) * settings.stop_time.float_seconds()
+  floors = route.floors_from(start) + route.extra_rounds * 2.0 * F64(car.top_floor)
+  stops = route.stops_before + stop_under_way + route.extra_rounds * 2.0
+  floors * outlook.settings.floor_time.float_seconds()
+    + stops * outlook.settings.stop_time.float_seconds()
 }

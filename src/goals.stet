@@ -1,16 +1,18 @@
 // Turns a car's calls into the places where it's wanted.
 
-import ./call { Calls }
+import ./call { Call, Calls }
 import ./car { Car, Goals }
 
-pub fn goals_for(index: Int, car: Car, calls: Calls) -> Goals {
+pub fn goals_for(index: Int, car: Car, calls: Calls, now: Moment) -> Goals {
   var goals = Goals {}
-  if not car.is_working() { return goals }
+  if not car.is_working() or car.is_full() { return goals }
 
+  kept_for = most_overdue(index, calls, now)
   for call, waiting in calls {
     // People get into whichever car is open in front of them.
     is_in_reach = call.floor == car.floor and car.phase is :open
     if waiting.owner != index and not is_in_reach { continue }
+    if kept_for is some(overdue) and call.is_upstream_of(overdue) { continue }
 
     if call.floor > car.floor {
       goals.above = true
@@ -24,4 +26,16 @@ pub fn goals_for(index: Int, car: Car, calls: Calls) -> Goals {
   }
 
   goals
+}
+
+// Returns the call that a car keeps its room for. Without this, a crowd at the top would fill every
+// car, and the floors below would wait until it had gone.
+fn most_overdue(index: Int, calls: Calls, now: Moment) -> Call? {
+  var first: Call? = none, earliest = now
+  for call, waiting in calls {
+    is_earlier = if first is none { waiting.due <= now } else { waiting.due < earliest }
+    if waiting.owner == index and is_earlier { (first, earliest) = (call, waiting.due) }
+  }
+
+  first
 }

@@ -12,6 +12,11 @@ pub data Settings {
   // are only for comparing cars, since the simulator keeps the motion.
   floor_time: Duration = 2s,
   stop_time: Duration = 14s,
+  // A car is full, and stops for no more calls, once it carries this much of its capacity. It's
+  // from 1 to 100.
+  full_percent: Int = 80,
+  // A call that has waited this long is due, and its car keeps room for it.
+  long_wait: Duration = 90s,
 }
 
 // Why a bank couldn't be made.
@@ -26,4 +31,6 @@ pub type BadSetup =
 // Returns the settings to start from.
 export fn Settings.standard() -> Settings { Settings {} }
 
-pub fn Settings.is_valid(self) -> Bool { @dwell > 0s and @floor_time > 0s and @stop_time > 0s }
+pub fn Settings.is_valid(self) -> Bool {
+  [@dwell, @floor_time, @stop_time, @long_wait].all(time => time > 0s) and 1 <= @full_percent <= 100
+}

@@ -90,13 +90,17 @@ fn Referee.report(edit self, event: Event) {
   // A car can't be left hanging between floors.
   for car in @cars { expect car.is_at_rest or car.task is not none }
 
-  for _, status in @calls {
+  for call, status in @calls {
     match status {
       some(:assigned(car)) => expect @cars[car].is_in_service
-      some(:unservable) => expect not @cars.any(car => car.is_in_service)
+      some(:unservable) => expect not @cars.any(car => car.is_in_service and @has_room(car, call))
       some(:answered(_)) | none => panic("a call is waiting, and there has been no word of it")
     }
   }
+}
+
+fn Referee.has_room(self, car: SeenCar, _call: Call) -> Bool {
+  car.load * 100 < car.capacity * @settings.full_percent
 }
 
 fn SeenCar.obey(edit self, action: Action, floors: Int) {
@@ -138,7 +142,7 @@ fn Referee.read(edit self, notice: Notice, instructions: [Instruction]) {
   @calls[call] = notice.status
 
   if notice.status is :answered(car) {
-    expect @cars[car].floor == call.floor
+    expect @cars[car].floor == call.floor and @has_room(@cars[car], call)
     expect instructions.has(Instruction { car, action: :board(call.direction) })
     @calls.swap_remove(call)
   }
