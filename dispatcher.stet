@@ -2,7 +2,7 @@
 // simulator passes each thing that happens to `Bank.report`, and carries out the reply.
 
 import ./src/assign { assign_calls, reassign_passed }
-import ./src/call { Call, Calls, Notice, Waiting, report_changes }
+import ./src/call { Call, Calls, Need, Notice, Waiting, report_changes }
 import ./src/car { Action, Car, CarEvent }
 import ./src/estimate { Outlook }
 import ./src/goals { goals_for }
@@ -44,7 +44,7 @@ export fn Bank.new(floors: Int, cars: [CarSpec], settings: Settings) -> Bank fai
 
   var fleet = List<Car>()
   for spec in cars {
-    if spec.capacity <= 0 or not 0 <= spec.start_floor < floors { fail :bad_car }
+    if not spec.is_valid(floors - 1) { fail :bad_car }
     fleet.push(Car.new(spec, floors - 1, settings))
   }
 
@@ -81,7 +81,10 @@ fn Bank.record(edit self, now: Moment, event: Event) fails Refusal {
 fn Bank.add_call(edit self, call: Call, now: Moment) fails Refusal {
   if not 0 <= call.floor <= @top_floor { fail :no_such_floor }
   if call.floor == if call.direction is :up { @top_floor } else { 0 } { fail :no_such_button }
-  if not @calls.has(call) { @calls[call] = Waiting { due: now + @settings.long_wait } }
+  if @calls.has(call) { return }
+
+  due = if call.need is :wheelchair { now } else { now + @settings.long_wait }
+  @calls[call] = Waiting { due }
 }
 
 fn Bank.assign(edit self, event: Event) {
@@ -99,10 +102,17 @@ fn Bank.steer(edit self, index: Int, edit reply: Reply) {
   goals = goals_for(index, @cars[index], @calls, @now)
   action = @cars[index].steer(goals, @now, @settings) else return
   reply.instructions.push(Instruction { car: index, action })
+  if action is :board(_) { @answer_calls(index, edit reply.notices) }
+}
 
-  if action is :board(direction) {
-    call = Call { floor: @cars[index].floor, direction }
+// Ends the calls that a boarding car has room for, whichever car they belonged to.
+fn Bank.answer_calls(edit self, index: Int, edit notices: List<Notice>) {
+  edit car = @cars[index]
+  for need in Need.all {
+    call = Call { floor: car.floor, direction: car.heading, need }
+    if not car.has_room_for(need) or not @calls.has(call) { continue }
     @calls.swap_remove(call)
-    reply.notices.push(Notice { call, status: :answered(index) })
+    notices.push(Notice { call, status: :answered(index) })
+    if need is :wheelchair { car.hold_doors(@now + @settings.wheelchair_dwell) }
   }
 }

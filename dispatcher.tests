@@ -4,7 +4,8 @@ const top = 7
 
 // Returns a bank with eight floors, and a car for ten people at each of the given floors.
 fn bank_at(floors: [Int], settings: Settings = Settings {}) -> Bank {
-  Bank.new(top + 1, floors.map(floor => CarSpec { capacity: 10, start_floor: floor }), settings)
+  cars = floors.map(floor => CarSpec { capacity: 10, start_floor: floor, wheelchair_space: 4 })
+  Bank.new(top + 1, cars, settings)
 }
 
 fn Bank.tell(edit self, car: Int, event: CarEvent) -> Reply {
@@ -25,6 +26,7 @@ fn Reply.about(self, call: Call) -> Status? {
 
 fn up(floor: Int) -> Call { Call { floor, direction: :up } }
 fn down(floor: Int) -> Call { Call { floor, direction: :down } }
+fn wheelchair(call: Call) -> Call { Call { ..call, need: :wheelchair } }
 
 // Has a car that was told to stop do that and open its doors, and returns the last reply.
 fn Bank.stop_and_open(edit self, car: Int) -> Reply {
@@ -51,6 +53,11 @@ test "a bank that makes no sense is refused" {
   expect Bank.new(2, [], Settings {}) fails :no_cars
   expect Bank.new(2, [car, CarSpec { ..car, capacity: 0 }], Settings {}) fails :bad_car
   expect Bank.new(2, [CarSpec { ..car, start_floor: each(-1, 2) }], Settings {}) fails :bad_car
+  expect Bank.new(
+    2,
+    [CarSpec { ..car, wheelchair_space: each(-1, 11) }],
+    Settings {},
+  ) fails :bad_car
   expect Bank.new(2, [car], Settings { dwell: 0s }) fails :bad_setting
   expect Bank.new(2, [car], Settings { full_percent: each(0, 101) }) fails :bad_setting
 }
@@ -193,4 +200,53 @@ test "a full car with nowhere to go can't own a call" {
   _ = bank.tell(0, :weighed(9))
   expect bank.press(up(3)) == Reply { notices: [Notice { call: up(3), status: :unservable }] }
   expect bank.tell(0, :pressed(1)).about(up(3)) == :assigned(0)
+}
+
+test "a wheelchair gets an empty car, though one with a passenger is nearer" {
+  var bank = bank_at([5, 0])
+  _ = [bank.tell(0, :pressed(0)), bank.tell(0, :weighed(1))]
+  expect bank.press(wheelchair(down(3))).about(wheelchair(down(3))) == :assigned(1)
+}
+
+test "without empty cars, a wheelchair gets one that has its space free" {
+  var bank = bank_at([5], Settings { send_empty_car: false })
+  load = each(6, 7)
+  _ = [bank.tell(0, :pressed(0)), bank.tell(0, :weighed(load)), bank.press(wheelchair(down(4)))]
+  expect bank.tell(0, :arrived(4)).to(0) == if load == 6 { :stop } else { :move(:down) }
+}
+
+test "a car on its way to a wheelchair picks up nobody else, and then waits longer" {
+  var bank = bank_at([0])
+  _ = [bank.press(up(1)), bank.press(wheelchair(down(2))), bank.press(down(2))]
+  expect bank.tell(0, :arrived(1)).to(0) == :move(:up) and bank.tell(0, :arrived(2)).to(0) == :stop
+
+  reply = bank.stop_and_open(0)
+  expect reply.about(wheelchair(down(2))) == :answered(0) and reply.about(down(2)) == :answered(0)
+  expect bank.wait(11s).to(0) is none and bank.wait(1s).to(0) == :close
+}
+
+test "a crowd isn't let in ahead of a wheelchair while the car is still emptying" {
+  var bank = bank_at([1])
+  _ = [
+    bank.tell(0, :pressed(0)),
+    bank.tell(0, :weighed(3)),
+    bank.press(up(0)),
+    bank.press(wheelchair(up(0))),
+  ]
+  expect bank.tell(0, :arrived(0)).to(0) == :stop and bank.stop_and_open(0) == Reply {}
+  expect bank.tell(0, :weighed(1)) == Reply {}
+  expect bank.tell(0, :weighed(0)).notices.size == 2
+}
+
+test "a wheelchair call is unservable while no car that can take one works" {
+  narrow = CarSpec { capacity: 10, start_floor: 3 }
+  var bank = Bank.new(
+    4,
+    [narrow, CarSpec { capacity: 10, start_floor: 0, wheelchair_space: 4 }],
+    Settings {},
+  )
+  expect bank.press(wheelchair(down(3))).about(wheelchair(down(3))) == :assigned(1)
+  expect bank.tell(1, :out_of_service).about(wheelchair(down(3))) == :unservable
+  expect bank.press(down(3)).to(0) == :open
+  expect bank.tell(0, :opened).notices == [Notice { call: down(3), status: :answered(0) }]
 }

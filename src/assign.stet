@@ -1,40 +1,45 @@
 // Decides which car each call belongs to.
 
-import ./call { Call, Calls, Waiting }
+import ./call { Call, Calls, Need, Waiting }
 import ./car { Car }
 import ./estimate { Outlook, cost_of }
 
-// A full car can still own a call, so long as somebody is going to get out of it.
-fn can_serve(car: Car) -> Bool { car.is_working() and (not car.is_full() or car.may_unload()) }
+// A car with no room can still own a call, so long as somebody is going to get out of it.
+fn can_serve(car: Car, call: Call) -> Bool {
+  may_make_room = car.limit_for(call.need) > 0 and car.may_unload()
+  car.is_working() and (car.has_room_for(call.need) or may_make_room)
+}
+
+// A car that's taking people in may fill too, and two such cars could trade a call forever.
+fn can_relieve(car: Car, call: Call) -> Bool {
+  car.is_working() and car.has_room_for(call.need) and not car.has_boarded
+}
 
 // Finds an owner for each call whose car can't serve it. In a review, the others may move too.
 pub fn assign_calls(edit calls: Calls, cars: [Car], outlook: Outlook, is_review: Bool) {
   for call in calls.keys() {
-    if not is_review and calls[call].owner is some(owner) and can_serve(cars[owner]) { continue }
-    calls[call].owner = best_car(call, calls, cars, outlook, car => can_serve(car))
+    if not is_review and calls[call].owner is some(owner) and can_serve(cars[owner], call) {
+      continue
+    }
+
+    calls[call].owner = best_car(call, calls, cars, outlook, car => can_serve(car, call))
   }
 }
 
-// Makes up for a full car going past: the call there is due at once, and if it was that car's, it
-// goes to one with room.
+// Makes up for a full car going past: the calls there are due at once, and those that were that
+// car's go to cars with room.
 pub fn reassign_passed(edit calls: Calls, index: Int, cars: [Car], outlook: Outlook) {
-  call = Call { floor: cars[index].floor, direction: cars[index].heading }
-  waiting = calls.get(call) else return
+  for need in Need.all {
+    call = Call { floor: cars[index].floor, direction: cars[index].heading, need }
+    waiting = calls.get(call) else continue
+    relief = if waiting.owner == index {
+      best_car(call, calls, cars, outlook, car => can_relieve(car, call))
+    } else {
+      none
+    }
 
-  // A car that's taking people in may fill too, and two such cars could trade the call forever.
-  relief = if waiting.owner == index {
-    best_car(
-      call,
-      calls,
-      cars,
-      outlook,
-      car => car.is_working() and not car.is_full() and not car.has_boarded,
-    )
-  } else {
-    none
+    calls[call] = Waiting { owner: relief else waiting.owner, due: min(waiting.due, outlook.now) }
   }
-
-  calls[call] = Waiting { owner: relief else waiting.owner, due: min(waiting.due, outlook.now) }
 }
 
 fn best_car(

@@ -1,7 +1,9 @@
 import ./direction { Direction }
 
+pub type Need = standard | wheelchair
+
 // A button in a hall. Pressing it again while its call is waiting changes nothing.
-pub data Call { floor: Int, direction: Direction }
+pub data Call { floor: Int, direction: Direction, need: Need = :standard }
 
 // A call that hasn't been answered yet.
 pub data Waiting {
@@ -29,6 +31,14 @@ pub data Notice { call: Call, status: Status }
 // other.
 pub fn Call.is_upstream_of(self, other: Call) -> Bool {
   @direction == other.direction and @direction.leads(@floor, other.floor)
+}
+
+// Returns true if a car that's keeping room for this call mustn't stop for the other.
+pub fn Call.shuts_out(self, other: Call) -> Bool {
+  match @need {
+    :standard => other.is_upstream_of(self)
+    :wheelchair => other != self
+  }
 }
 
 pub fn Waiting.status(self) -> Status {

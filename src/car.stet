@@ -1,6 +1,7 @@
 // One car: where it is, what its doors are doing, and where its passengers are going. The rest of
 // the library only tells a car where it's wanted, so the rules about motion are all kept here.
 
+import ./call { Need }
 import ./direction { Direction }
 import ./refusal { Refusal }
 import ./settings { CarSpec, Settings }
@@ -60,6 +61,8 @@ pub type Car {
   pub readonly capacity: Int,
   // The least load at which the car is full.
   pub readonly full_load: Int,
+  // The least load at which it has no room for a wheelchair, which is 0 if it never has.
+  pub readonly wheelchair_limit: Int,
   pub readonly top_floor: Int,
   // The floor that the car is at, or the last one that it reached.
   pub readonly floor: Int,
@@ -81,10 +84,18 @@ pub type Car {
   }
 
 pub fn Car.new(spec: CarSpec, top_floor: Int, settings: Settings) -> Car {
-  require spec.capacity > 0 and 0 <= spec.start_floor <= top_floor and settings.is_valid()
+  require spec.is_valid(top_floor) and settings.is_valid()
 
   full_load = Int((i128(spec.capacity) * settings.full_percent + 99) / 100)
-  Car { capacity: spec.capacity, full_load, top_floor, floor: spec.start_floor }
+  wheelchair_limit = if spec.wheelchair_space == 0 {
+    0
+  } else if settings.send_empty_car {
+    1
+  } else {
+    min(spec.capacity - spec.wheelchair_space + 1, full_load)
+  }
+
+  Car { capacity: spec.capacity, full_load, wheelchair_limit, top_floor, floor: spec.start_floor }
 }
 
 // Returns true from when the doors are told to open until they're reported closed.
@@ -98,6 +109,16 @@ pub fn Car.next_floor(self) -> Int {
 pub fn Car.is_working(self) -> Bool { @is_in_service }
 
 pub fn Car.is_full(self) -> Bool { @load >= @full_load }
+
+// Returns the least load at which the car has no room for such a call.
+pub fn Car.limit_for(self, need: Need) -> Int {
+  match need {
+    :standard => @full_load
+    :wheelchair => @wheelchair_limit
+  }
+}
+
+pub fn Car.has_room_for(self, need: Need) -> Bool { @load < @limit_for(need) }
 
 // Returns false if the car's load has nowhere to go, as when a trolley has been left in it.
 pub fn Car.may_unload(self) -> Bool { not @stops.is_empty() or @has_open_doors() }
@@ -154,7 +175,7 @@ pub fn Car.record(edit self, event: CarEvent, now: Moment, settings: Settings) f
   }
 }
 
-fn Car.hold_doors(edit self, until: Moment) { @closes_at = max(@closes_at, until) }
+pub fn Car.hold_doors(edit self, until: Moment) { @closes_at = max(@closes_at, until) }
 
 // Returns what the car should do next, if anything, and takes it that the simulator will do that.
 pub fn Car.steer(edit self, goals: Goals, now: Moment, settings: Settings) -> Action? {

@@ -31,7 +31,7 @@ fn place_of_call(call: Call, car: Car) -> Place {
   is_leaving = call.floor == car.floor and car.has_boarded and car.phase is :closing | :standing
   is_behind = is_leaving
     or car.heading.leads(call.floor, car.next_floor())
-    or load_past(call.floor, car) >= F64(car.full_load)
+    or load_past(call.floor, car) >= F64(car.limit_for(call.need))
   Place { sweep: if is_behind { :behind } else { :ahead }, height }
 }
 
@@ -90,12 +90,15 @@ pub fn cost_of(call: Call, index: Int, car: Car, calls: Calls, outlook: Outlook)
 
   for stop in car.stops { route.visit(place_of_stop(stop, car)) }
   for other, waiting in calls {
-    if waiting.owner != index or other == call { continue }
+    if waiting.owner != index or (other.floor, other.direction) == (call.floor, call.direction) {
+      continue
+    }
+
     place = place_of_call(other, car)
     route.visit(place)
 
-    is_kept_from_call = waiting.due <= outlook.now and call.is_upstream_of(other)
-    if is_kept_from_call or (is_due and other.is_upstream_of(call)) { route.extra_rounds += 1.0 }
+    is_kept_from_call = waiting.due <= outlook.now and other.shuts_out(call)
+    if is_kept_from_call or (is_due and call.shuts_out(other)) { route.extra_rounds += 1.0 }
 
     // Nobody knows yet where those people are going, so allow for the end of the shaft.
     if place.sweep != goal.sweep and place.comes_before(goal) {

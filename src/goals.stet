@@ -5,14 +5,15 @@ import ./car { Car, Goals }
 
 pub fn goals_for(index: Int, car: Car, calls: Calls, now: Moment) -> Goals {
   var goals = Goals {}
-  if not car.is_working() or car.is_full() { return goals }
+  if not car.is_working() { return goals }
 
   kept_for = most_overdue(index, calls, now)
   for call, waiting in calls {
     // People get into whichever car is open in front of them.
     is_in_reach = call.floor == car.floor and car.phase is :open
     if waiting.owner != index and not is_in_reach { continue }
-    if kept_for is some(overdue) and call.is_upstream_of(overdue) { continue }
+    if not car.has_room_for(call.need) { continue }
+    if kept_for is some(overdue) and overdue.shuts_out(call) { continue }
 
     if call.floor > car.floor {
       goals.above = true

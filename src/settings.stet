@@ -2,12 +2,19 @@
 
 // One car of the bank. Its capacity, and every other load, is in a unit of your choice, such as
 // kilograms or standing places.
-pub data CarSpec { capacity: Int, start_floor: Int }
+pub data CarSpec {
+  capacity: Int,
+  start_floor: Int,
+  // How much of the capacity a wheelchair needs, or 0 if the car can't take one.
+  wheelchair_space: Int = 0,
+}
 
 // Every time has to be more than zero.
 pub data Settings {
   // How long doors stay open after they have opened, announced a direction or been blocked.
   dwell: Duration = 4s,
+  // How long they stay open after a wheelchair call is answered.
+  wheelchair_dwell: Duration = 12s,
   // About how long a car takes to travel one floor, and how much a stop adds to its trip. These
   // are only for comparing cars, since the simulator keeps the motion.
   floor_time: Duration = 2s,
@@ -17,20 +24,29 @@ pub data Settings {
   full_percent: Int = 80,
   // A call that has waited this long is due, and its car keeps room for it.
   long_wait: Duration = 90s,
+  // Whether a wheelchair call gets a car whose load is 0. If not, it gets one that isn't full and
+  // has its `wheelchair_space` free.
+  send_empty_car: Bool = true,
 }
 
 // Why a bank couldn't be made.
 pub type BadSetup =
   | too_few_floors
   | no_cars
-  // A car has no capacity, or starts at a floor that isn't there.
+  // A car has no capacity, starts at a floor that isn't there, or has a `wheelchair_space` that's
+  // negative or more than its capacity.
   | bad_car
   // A setting is outside the range that its comment gives.
   | bad_setting
+
+pub fn CarSpec.is_valid(self, top_floor: Int) -> Bool {
+  @capacity > 0 and 0 <= @start_floor <= top_floor and 0 <= @wheelchair_space <= @capacity
+}
 
 // Returns the settings to start from.
 export fn Settings.standard() -> Settings { Settings {} }
 
 pub fn Settings.is_valid(self) -> Bool {
-  [@dwell, @floor_time, @stop_time, @long_wait].all(time => time > 0s) and 1 <= @full_percent <= 100
+  [@dwell, @wheelchair_dwell, @floor_time, @stop_time, @long_wait].all(time => time > 0s)
+    and 1 <= @full_percent <= 100
 }

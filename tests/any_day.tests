@@ -2,13 +2,13 @@
 // everyone who's still waiting has to be served.
 
 import random
-import /src/call { Call }
+import /src/call { Call, Need }
 import /src/settings { CarSpec, Settings }
 import ./referee { Referee }
 
 // Each number is wrapped to fit the bank.
 type Step =
-  | call(u8, Bool)
+  | call(u8, Bool, Need)
   | press(u8, u8)
   | finish(u8)
   | block(u8)
@@ -18,18 +18,25 @@ type Step =
 
 type Floors = Int where 2 <= it <= 7
 type Fleet = Int where 1 <= it <= 4
+data Building { floors: Floors, fleet: Fleet, send_empty_car: Bool }
 
-fn new_referee(floors: Floors, fleet: Fleet) -> Referee {
-  specs = List.filled_by(fleet, i => CarSpec { capacity: 10 - 2 * i, start_floor: 2 * i % floors })
-  Referee.new(floors, specs, Settings {})
+// The cars differ in size, and every other one can take a wheelchair.
+fn new_referee(building: Building) -> Referee {
+  specs = List.filled_by(building.fleet, i => CarSpec {
+    capacity: 10 - 2 * i,
+    start_floor: 2 * i % building.floors,
+    wheelchair_space: if i % 2 == 0 { 4 } else { 0 },
+  })
+
+  Referee.new(building.floors, specs, Settings { send_empty_car: building.send_empty_car })
 }
 
 fn take_step(edit referee: Referee, step: Step) {
   (fleet, floors) = (referee.cars.size, referee.floors)
   match step {
-    :call(number, is_up) => {
+    :call(number, is_up, need) => {
       floor = Int(number) % (floors - 1) + Int(not is_up)
-      referee.press(Call { floor, direction: if is_up { :up } else { :down } })
+      referee.press(Call { floor, direction: if is_up { :up } else { :down }, need })
     }
     :press(car, floor) => referee.tell(Int(car) % fleet, :pressed(Int(floor) % floors))
     :finish(car) => referee.finish_task(Int(car) % fleet)
@@ -48,7 +55,7 @@ fn take_step(edit referee: Referee, step: Step) {
 fn likely_step(edit rng: random.Rng) -> Step {
   (a, b) = (u8(rng.below(256)), u8(rng.below(256)))
   match rng.below(32) {
-    0..=3 => :call(a, b % 2 == 0)
+    0..=3 => :call(a, b % 2 == 0, if b < 50 { :wheelchair } else { :standard })
     4..=5 => :press(a, b)
     6 => :block(a)
     7..=9 => :weigh(a, b)
@@ -77,14 +84,14 @@ fn expect_everyone_served(edit referee: Referee) {
   }
 }
 
-test "the rules hold whatever happens" (floors: Floors, fleet: Fleet, steps: List<Step>) {
-  var referee = new_referee(floors, fleet)
+test "the rules hold whatever happens" (building: Building, steps: List<Step>) {
+  var referee = new_referee(building)
   for step in steps { take_step(edit referee, step) }
   expect_everyone_served(edit referee)
 }
 
-test "the rules hold through a long, busy day" (floors: Floors, fleet: Fleet, seed: u64) {
-  var referee = new_referee(floors, fleet), rng = random.new(seed)
+test "the rules hold through a long, busy day" (building: Building, seed: u64) {
+  var referee = new_referee(building), rng = random.new(seed)
   for _ in 0..600 { take_step(edit referee, likely_step(edit rng)) }
   expect_everyone_served(edit referee)
 }

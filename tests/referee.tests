@@ -9,6 +9,7 @@ import /src/settings { CarSpec, Settings }
 
 pub data SeenCar {
   capacity: Int,
+  wheelchair_space: Int,
   floor: Int,
   direction: Direction? = none,
   // The instruction that the car hasn't finished yet.
@@ -31,7 +32,12 @@ pub data Referee {
 }
 
 pub fn Referee.new(floors: Int, specs: [CarSpec], settings: Settings) -> Referee {
-  cars = specs.map(spec => SeenCar { capacity: spec.capacity, floor: spec.start_floor })
+  cars = specs.map(spec => SeenCar {
+    capacity: spec.capacity,
+    wheelchair_space: spec.wheelchair_space,
+    floor: spec.start_floor,
+  })
+
   Referee { bank: Bank.new(floors, specs, settings), floors, settings, cars }
 }
 
@@ -92,15 +98,25 @@ fn Referee.report(edit self, event: Event) {
 
   for call, status in @calls {
     match status {
-      some(:assigned(car)) => expect @cars[car].is_in_service
+      some(:assigned(car)) => {
+        expect @cars[car].is_in_service
+        expect call.need is :standard or @cars[car].wheelchair_space > 0
+      }
       some(:unservable) => expect not @cars.any(car => car.is_in_service and @has_room(car, call))
       some(:answered(_)) | none => panic("a call is waiting, and there has been no word of it")
     }
   }
 }
 
-fn Referee.has_room(self, car: SeenCar, _call: Call) -> Bool {
-  car.load * 100 < car.capacity * @settings.full_percent
+fn Referee.has_room(self, car: SeenCar, call: Call) -> Bool {
+  if car.load * 100 >= car.capacity * @settings.full_percent { return false }
+  if call.need is :standard { return true }
+  if car.wheelchair_space == 0 { return false }
+  if @settings.send_empty_car {
+    car.load == 0
+  } else {
+    car.load + car.wheelchair_space <= car.capacity
+  }
 }
 
 fn SeenCar.obey(edit self, action: Action, floors: Int) {

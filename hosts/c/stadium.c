@@ -11,10 +11,12 @@
 #define SECOND INT64_C(1000000)
 #define MINUTE (60 * SECOND)
 #define STEP (SECOND / 10)
-enum { CAPACITY = 20, UP = dispatcher_Direction_up, DOWN = dispatcher_Direction_down, NONE = -1 };
+enum { CAPACITY = 20, WHEELCHAIR_SPACE = 5, NONE = -1 };
+enum { UP = dispatcher_Direction_up, DOWN = dispatcher_Direction_down };
+enum { STANDARD = dispatcher_Need_standard, WHEELCHAIR = dispatcher_Need_wheelchair };
 
 typedef struct Person {
-  int from, to;
+  int from, to, need;
   int64_t appears_at, waited;
   struct Person *next;
 } Person;
@@ -40,7 +42,7 @@ static uint64_t seed = 1;
 static dispatcher_Bank bank;
 static int64_t now;
 static Car *cars;
-static Queue (*queues)[2];
+static Queue (*queues)[2][2];  // By floor, direction and need.
 static int delivered;
 
 static void require(bool holds, const char *problem) {
@@ -106,7 +108,11 @@ static void report(dispatcher_Event event) {
   }
   for (size_t i = 0; i < reply.notices.size; i++) {
     dispatcher_Notice notice = reply.notices.data[i];
-    queues[notice.call.floor][notice.call.direction].is_lit = notice.status.kind != dispatcher_Status_answered;
+    bool is_answered = notice.status.kind == dispatcher_Status_answered;
+    queues[notice.call.floor][notice.call.direction][notice.call.need].is_lit = !is_answered;
+    if (is_answered && notice.call.need == WHEELCHAIR) {
+      require(cars[notice.status.answered].load == 0, "a wheelchair's car wasn't empty");
+    }
   }
   dispatcher_drop_Reply(&reply);
 }
@@ -139,6 +145,8 @@ static void finish_task(Car *car) {
   }
 }
 
+static int places_for(int need) { return need == WHEELCHAIR ? WHEELCHAIR_SPACE : 1; }
+
 static void step_through_doors(Car *car, int places) {
   car->load += places;
   car->free_at = now + SECOND * abs(places);
@@ -152,54 +160,61 @@ static bool let_one_out(Car *car) {
     if (rider->to != car->floor) continue;
     *link = rider->next;
     delivered++;
-    step_through_doors(car, -1);
+    step_through_doors(car, -places_for(rider->need));
     return true;
   }
   return false;
 }
 
-static void let_one_in(Car *car) {
-  Queue *queue = &queues[car->floor][car->direction];
+static bool let_one_in(Car *car, int need) {
+  Queue *queue = &queues[car->floor][car->direction][need];
   Person *person = queue->first;
-  if (!person || car->load == CAPACITY) return;
+  if (!person || car->load + places_for(need) > CAPACITY) return false;
 
   queue->first = person->next;
   person->next = car->riders;
   car->riders = person;
   person->waited = now - person->appears_at;
-  step_through_doors(car, 1);
+  step_through_doors(car, places_for(need));
   TELL(car, .kind = dispatcher_CarEvent_pressed, .pressed = person->to);
+  return true;
 }
 
 static void run_car(Car *car) {
-  if (now < car->free_at) return;
-  if (car->task != NONE) finish_task(car);
-  else if (!car->doors_are_shut && !let_one_out(car) && car->is_boarding) let_one_in(car);
+  if (car->task != NONE) {
+    if (now >= car->free_at) finish_task(car);
+  } else if (now < car->free_at) {
+    TELL(car, .kind = dispatcher_CarEvent_blocked);  // Someone is still in the doorway.
+  } else if (!car->doors_are_shut && !let_one_out(car) && car->is_boarding) {
+    if (!let_one_in(car, WHEELCHAIR)) let_one_in(car, STANDARD);
+  }
 }
 
 static void join_queue(Person *person) {
-  Queue *queue = &queues[person->from][person->to > person->from ? UP : DOWN];
+  Queue *queue = &queues[person->from][person->to > person->from ? UP : DOWN][person->need];
   if (queue->first) queue->last->next = person;
   else queue->first = person;
   queue->last = person;
 }
 
-// People press a button that isn't lit, unless a car is open for them.
-static void press_button(int floor, int direction) {
-  Queue *queue = &queues[floor][direction];
+// People press a button that isn't lit, unless a car that they fit in is open for them.
+static void press_button(int floor, int direction, int need) {
+  Queue *queue = &queues[floor][direction][need];
   if (!queue->first || queue->is_lit) return;
   for (Car *car = cars; car < cars + car_count; car++) {
-    if (car->is_boarding && car->floor == floor && car->direction == direction) return;
+    bool is_here = car->is_boarding && car->floor == floor && car->direction == direction;
+    if (is_here && car->load + places_for(need) <= CAPACITY) return;
   }
-  report((dispatcher_Event){.kind = dispatcher_Event_call, .call = {.floor = floor, .direction = direction}});
+  dispatcher_Call call = {.floor = floor, .direction = direction, .need = need};
+  report((dispatcher_Event){.kind = dispatcher_Event_call, .call = call});
 }
 
 // ---- A rush ----
 
-static void print_waits(const char *label, const Person *people, int floor) {
+static void print_waits(const char *label, const Person *people, int floor, int need) {
   int64_t count = 0, total = 0, longest = 0;
   for (const Person *person = people; person < people + crowd; person++) {
-    if (floor != NONE && person->from != floor) continue;
+    if ((floor != NONE && person->from != floor) || (need != NONE && person->need != need)) continue;
     count++;
     total += person->waited;
     if (person->waited > longest) longest = person->waited;
@@ -208,7 +223,8 @@ static void print_waits(const char *label, const Person *people, int floor) {
   printf("  %-12s %7d %9.0f %12.0f\n", label, (int)count, (double)total / count / SECOND, (double)longest / SECOND);
 }
 
-// The crowd turns up evenly over `length`. One in twenty is going somewhere else in the stadium.
+// The crowd turns up evenly over `length`. One in twenty is going between two other floors, and
+// one in fifty uses a wheelchair.
 static void run_rush(const char *name, bool is_leaving, int64_t length) {
   int64_t start = now;
   Person *people = allocate(crowd, sizeof *people);
@@ -216,6 +232,7 @@ static void run_rush(const char *name, bool is_leaving, int64_t length) {
     int seat = 1 + random_below(floors - 1), gate = 0;
     if (random_below(20) == 0) gate = (seat + 1 + random_below(floors - 1)) % floors;
     people[i] = (Person){.from = is_leaving ? seat : gate, .to = is_leaving ? gate : seat,
+                         .need = random_below(50) == 0 ? WHEELCHAIR : STANDARD,
                          .appears_at = start + length / crowd * i};
   }
 
@@ -223,7 +240,7 @@ static void run_rush(const char *name, bool is_leaving, int64_t length) {
   for (int appeared = 0; delivered < crowd; now += STEP) {
     require(now - start < length + MINUTE * (crowd + floors), "someone is stranded");
     while (appeared < crowd && people[appeared].appears_at <= now) join_queue(&people[appeared++]);
-    for (int button = 0; button < 2 * floors; button++) press_button(button / 2, button % 2);
+    for (int button = 0; button < 4 * floors; button++) press_button(button / 4, button / 2 % 2, button % 2);
     for (Car *car = cars; car < cars + car_count; car++) run_car(car);
     report((dispatcher_Event){.kind = dispatcher_Event_tick});
   }
@@ -234,9 +251,10 @@ static void run_rush(const char *name, bool is_leaving, int64_t length) {
   for (int floor = 0; floor < floors; floor++) {
     char label[32];
     snprintf(label, sizeof label, "floor %d", floor);
-    print_waits(label, people, floor);
+    print_waits(label, people, floor, NONE);
   }
-  print_waits("all floors", people, NONE);
+  print_waits("wheelchairs", people, NONE, WHEELCHAIR);
+  print_waits("everyone", people, NONE, NONE);
   free(people);
 }
 
@@ -260,7 +278,7 @@ int main(int argc, char **argv) {
   queues = allocate(floors, sizeof *queues);
   dispatcher_CarSpec *specs = allocate(car_count, sizeof *specs);
   for (int i = 0; i < car_count; i++) {
-    specs[i] = (dispatcher_CarSpec){.capacity = CAPACITY, .start_floor = 0};
+    specs[i] = (dispatcher_CarSpec){.capacity = CAPACITY, .start_floor = 0, .wheelchair_space = WHEELCHAIR_SPACE};
     cars[i] = (Car){.task = NONE, .doors_are_shut = true};
   }
 
