@@ -76,6 +76,7 @@ fn Bank.record(edit self, now: Moment, event: Event) fails Refusal {
   }
 
   @now = now
+  for edit car in @cars { car.watch_progress(now, @settings) }
 }
 
 fn Bank.add_call(edit self, call: Call, now: Moment) fails Refusal {

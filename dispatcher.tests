@@ -58,7 +58,7 @@ test "a bank that makes no sense is refused" {
     [CarSpec { ..car, wheelchair_space: each(-1, 11) }],
     Settings {},
   ) fails :bad_car
-  expect Bank.new(2, [car], Settings { dwell: 0s }) fails :bad_setting
+  expect Bank.new(2, [car], Settings { dwell: each(0s, 60s) }) fails :bad_setting
   expect Bank.new(2, [car], Settings { full_percent: each(0, 101) }) fails :bad_setting
 }
 
@@ -249,4 +249,32 @@ test "a wheelchair call is unservable while no car that can take one works" {
   expect bank.tell(1, :out_of_service).about(wheelchair(down(3))) == :unservable
   expect bank.press(down(3)).to(0) == :open
   expect bank.tell(0, :opened).notices == [Notice { call: down(3), status: :answered(0) }]
+}
+
+test "a car whose doors are held loses its calls, until they shut" {
+  var bank = bank_at([0])
+  _ = [bank.tell(0, :pressed(0)), bank.tell(0, :opened), bank.press(up(3))]
+  is_by_button = each(false, true)
+  for _ in 0..11 {
+    expect bank.wait(5s) == Reply { instructions: [Instruction { car: 0, action: :close }] }
+    if is_by_button { _ = bank.tell(0, :pressed(0)) }
+    expect bank.tell(0, if is_by_button { :closed } else { :blocked }).to(0) == :open
+    _ = bank.tell(0, :opened)
+  }
+
+  expect bank.wait(5s).about(up(3)) == :unservable
+  reply = bank.tell(0, :closed)
+  expect reply.about(up(3)) == :assigned(0) and reply.to(0) == :move(:up)
+}
+
+test "a car that never arrives loses its calls" {
+  var bank = bank_at([3, 0])
+  expect bank.press(up(4)).about(up(4)) == :assigned(0)
+  expect bank.wait(59s) == Reply {} and bank.wait(1s).about(up(4)) == :assigned(1)
+}
+
+test "a car that has stood idle for hours isn't stalled" {
+  var bank = bank_at([0])
+  expect bank.report(Moment.from_seconds(9000), :call(up(0))).about(up(0)) == :assigned(0)
+  expect bank.tell(0, :opened).to(0) == :board(:up)
 }

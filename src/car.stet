@@ -54,8 +54,8 @@ fn Goals.wait_here(self, direction: Direction) -> Bool {
   if direction is :up { @here_going_up } else { @here_going_down }
 }
 
-// A car is only `arriving` or `obstructed` between a report and the answer to it.
-pub type Phase = standing | moving | arriving | stopping | opening | open | closing | obstructed
+// A car is only `arriving` or `reopening` between a report and the answer to it.
+pub type Phase = standing | moving | arriving | stopping | opening | open | closing | reopening
 
 pub type Car {
   pub readonly capacity: Int,
@@ -73,6 +73,8 @@ pub type Car {
   // Whether the car has let people in at this floor, for the way that it's heading.
   pub readonly has_boarded: Bool = false,
   pub readonly is_in_service: Bool = true,
+  pub readonly is_stalled: Bool = false,
+  progressed_at: Moment = Moment.epoch(),
   closes_at: Moment = Moment.epoch(),
 }
   claim 0 <= @floor <= @top_floor and @capacity > 0 and @load >= 0
@@ -99,14 +101,14 @@ pub fn Car.new(spec: CarSpec, top_floor: Int, settings: Settings) -> Car {
 }
 
 // Returns true from when the doors are told to open until they're reported closed.
-pub fn Car.has_open_doors(self) -> Bool { @phase is :opening | :open | :closing | :obstructed }
+pub fn Car.has_open_doors(self) -> Bool { @phase is :opening | :open | :closing | :reopening }
 
 // Returns the first floor at which the car could stop.
 pub fn Car.next_floor(self) -> Int {
   if @phase is not :moving { @floor } else if @heading is :up { @floor + 1 } else { @floor - 1 }
 }
 
-pub fn Car.is_working(self) -> Bool { @is_in_service }
+pub fn Car.is_working(self) -> Bool { @is_in_service and not @is_stalled }
 
 pub fn Car.is_full(self) -> Bool { @load >= @full_load }
 
@@ -129,6 +131,8 @@ pub fn Car.is_passing_full(self, event: CarEvent) -> Bool {
 }
 
 fn Car.is_overloaded(self) -> Bool { @load > @capacity }
+
+fn Car.must_open(self) -> Bool { @stops.has(@floor) or @is_overloaded() }
 
 fn Car.is_wanted_toward(self, direction: Direction, goals: Goals) -> Bool {
   goals.lie_toward(direction) or @stops.any(stop => direction.leads(@floor, stop))
@@ -159,11 +163,11 @@ pub fn Car.record(edit self, event: CarEvent, now: Moment, settings: Settings) f
     }
     :closed => {
       if @phase is not :closing { fail :out_of_turn }
-      @phase = :standing
+      @phase = if @must_open() { :reopening } else { :standing }
     }
     :blocked => {
       if not @has_open_doors() { fail :out_of_turn }
-      if @phase is :closing { @phase = :obstructed }
+      if @phase is :closing { @phase = :reopening }
       @hold_doors(now + settings.dwell)
     }
     :weighed(load) => {
@@ -173,6 +177,13 @@ pub fn Car.record(edit self, event: CarEvent, now: Moment, settings: Settings) f
     :out_of_service => @is_in_service = false
     :in_service => @is_in_service = true
   }
+}
+
+// Notices whether the car is getting anywhere. This covers doors that are held, an overload that
+// nobody relieves, and a breakdown that nobody reports.
+pub fn Car.watch_progress(edit self, now: Moment, settings: Settings) {
+  if @phase is :standing | :arriving { @progressed_at = now }
+  @is_stalled = now - @progressed_at >= settings.stall_time
 }
 
 pub fn Car.hold_doors(edit self, until: Moment) { @closes_at = max(@closes_at, until) }
@@ -204,7 +215,7 @@ pub fn Car.steer(edit self, goals: Goals, now: Moment, settings: Settings) -> Ac
 fn Car.choose_action(self, goals: Goals, now: Moment) -> Action? {
   match @phase {
     :moving | :stopping | :opening | :closing => none
-    :obstructed => :open
+    :reopening => :open
     :open => {
       if @way_to_board(goals) is some(direction) { return :board(direction) }
       if now >= @closes_at and not @is_overloaded() { :close } else { none }
@@ -214,7 +225,7 @@ fn Car.choose_action(self, goals: Goals, now: Moment) -> Action? {
       if @is_wanted_toward(@heading, goals) { :move(@heading) } else { :stop }
     }
     :standing => {
-      if @stops.has(@floor) or @is_overloaded() { return :open }
+      if @must_open() { return :open }
 
       // A car that's wanted elsewhere doesn't reopen for the people that it has just left behind.
       (boarding, way) = (@way_to_board(goals), @way_to_go(goals))

@@ -3,7 +3,7 @@ import ./car { Goals }
 import ./direction { Direction }
 import ./settings { CarSpec }
 
-const times = Settings { floor_time: 1s, stop_time: 100s }
+const times = Settings { floor_time: 1s, stop_time: 100s, stall_time: 1h }
 
 // The cost for a car that has just left floor 3 of 0 to 9 for its first stop. It also owns
 // `others`.

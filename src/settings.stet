@@ -24,6 +24,9 @@ pub data Settings {
   full_percent: Int = 80,
   // A call that has waited this long is due, and its car keeps room for it.
   long_wait: Duration = 90s,
+  // A car that takes this long to reach the next floor, or to get its doors shut at one, counts as
+  // not working until it has. It has to be longer than both dwells, `floor_time` and `stop_time`.
+  stall_time: Duration = 60s,
   // Whether a wheelchair call gets a car whose load is 0. If not, it gets one that isn't full and
   // has its `wheelchair_space` free.
   send_empty_car: Bool = true,
@@ -47,6 +50,7 @@ pub fn CarSpec.is_valid(self, top_floor: Int) -> Bool {
 export fn Settings.standard() -> Settings { Settings {} }
 
 pub fn Settings.is_valid(self) -> Bool {
-  [@dwell, @wheelchair_dwell, @floor_time, @stop_time, @long_wait].all(time => time > 0s)
+  [@dwell, @wheelchair_dwell, @floor_time, @stop_time].all(time => 0s < time < @stall_time)
+    and @long_wait > 0s
     and 1 <= @full_percent <= 100
 }

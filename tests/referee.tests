@@ -19,6 +19,8 @@ pub data SeenCar {
   stops: Set<Int> = Set(),
   load: Int = 0,
   is_in_service: Bool = true,
+  // When the car last reached a floor, or was free to leave one.
+  free_at: Moment = Moment.epoch(),
 }
 
 pub data Referee {
@@ -42,7 +44,14 @@ pub fn Referee.new(floors: Int, specs: [CarSpec], settings: Settings) -> Referee
 }
 
 pub fn Referee.tell(edit self, car: Int, event: CarEvent) {
-  @cars[car].see(event)
+  edit seen = @cars[car]
+  seen.see(event)
+
+  must_reopen = seen.stops.has(seen.floor) or seen.load > seen.capacity
+  if event is :arrived(_) | :stopped or (event is :closed and not must_reopen) {
+    seen.free_at = @now
+  }
+
   @report(:car(CarReport { car, event }))
 }
 
@@ -53,6 +62,10 @@ pub fn Referee.press(edit self, call: Call) {
 
 pub fn Referee.wait(edit self, time: Duration) {
   @now += time
+  for edit car in @cars {
+    if car.task is none and car.doors_are_shut { car.free_at = @now }
+  }
+
   @report(:tick)
 }
 
@@ -99,13 +112,17 @@ fn Referee.report(edit self, event: Event) {
   for call, status in @calls {
     match status {
       some(:assigned(car)) => {
-        expect @cars[car].is_in_service
+        expect @is_working(@cars[car])
         expect call.need is :standard or @cars[car].wheelchair_space > 0
       }
-      some(:unservable) => expect not @cars.any(car => car.is_in_service and @has_room(car, call))
+      some(:unservable) => expect not @cars.any(car => @is_working(car) and @has_room(car, call))
       some(:answered(_)) | none => panic("a call is waiting, and there has been no word of it")
     }
   }
+}
+
+fn Referee.is_working(self, car: SeenCar) -> Bool {
+  car.is_in_service and @now - car.free_at < @settings.stall_time
 }
 
 fn Referee.has_room(self, car: SeenCar, call: Call) -> Bool {
