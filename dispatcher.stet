@@ -4,6 +4,7 @@
 import ./src/assign { assign_calls, reassign_passed }
 import ./src/call { Call, Calls, Need, Notice, Waiting, report_changes }
 import ./src/car { Action, Car, CarEvent }
+import ./src/demand { Demand }
 import ./src/estimate { Outlook }
 import ./src/goals { goals_for }
 import ./src/refusal { Refusal }
@@ -31,6 +32,7 @@ pub type Bank {
   top_floor: Int,
   cars: List<Car>,
   calls: Calls = Map(),
+  demand: Demand = Demand.new(),
   now: Moment = Moment.epoch(),
   reviewed_at: Moment = Moment.epoch(),
 }
@@ -71,7 +73,11 @@ fn Bank.record(edit self, now: Moment, event: Event) fails Refusal {
     :call(call) => @add_call(call, now)
     :car(report) => {
       if not 0 <= report.car < @cars.size { fail :no_such_car }
-      @cars[report.car].record(report.event, now, @settings)
+      edit car = @cars[report.car]
+      car.record(report.event, now, @settings)
+      if report.event is :closed and car.phase is :standing and car.has_boarded {
+        @demand.note_departure(car)
+      }
     }
   }
 
@@ -86,13 +92,17 @@ fn Bank.add_call(edit self, call: Call, now: Moment) fails Refusal {
 
   due = if call.need is :wheelchair { now } else { now + @settings.long_wait }
   @calls[call] = Waiting { due }
+  @demand.note_call(call)
 }
 
 fn Bank.assign(edit self, event: Event) {
   is_review = @now - @reviewed_at >= review_interval
-  if is_review { @reviewed_at = @now }
+  if is_review {
+    @demand.fade(@now - @reviewed_at, @settings.demand_half_life)
+    @reviewed_at = @now
+  }
 
-  outlook = Outlook { settings: @settings, now: @now }
+  outlook = Outlook { settings: @settings, demand: @demand, now: @now }
   assign_calls(edit @calls, @cars, outlook, is_review)
   if event is :car(report) and @cars[report.car].is_passing_full(report.event) {
     reassign_passed(edit @calls, report.car, @cars, outlook)

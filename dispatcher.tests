@@ -278,3 +278,19 @@ test "a car that has stood idle for hours isn't stalled" {
   expect bank.report(Moment.from_seconds(9000), :call(up(0))).about(up(0)) == :assigned(0)
   expect bank.tell(0, :opened).to(0) == :board(:up)
 }
+
+// Has the car, which is standing at the call's floor, take on a load there and shut its doors.
+fn Bank.carry_off(edit self, car: Int, call: Call, load: Int, to: Int) -> Reply {
+  expect @press(call).to(car) == :open and @tell(car, :opened).about(call) == :answered(car)
+  _ = [@tell(car, :weighed(load)), @tell(car, :pressed(to))]
+  @close(car)
+}
+
+test "a car that's expected to fill up at one floor isn't given the call below it" {
+  var bank = bank_at([top, 6, 0])
+  load = each(1, 10)
+  _ = [bank.carry_off(0, down(top), load, 0), bank.tell(0, :out_of_service)]
+  _ = bank.tell(2, :pressed(0))  // Its open doors make car 2 a little slower than car 1.
+  expect bank.press(down(top)).about(down(top)) == :assigned(1)
+  expect bank.press(down(6)).about(down(6)) == :assigned(if load == 10 { 2 } else { 1 })
+}

@@ -31,7 +31,7 @@ pub type CarEvent =
   | closed
   // Something is in the doorway, while the doors are opening, open or closing.
   | blocked
-  // The car now carries this load.
+  // The car now carries this load. Report a boarding's load before the doors are `closed`.
   | weighed(Int)
   // The car is to take no more calls. It still gets instructions for its passengers' stops, which
   // a broken car can leave until it's mended.
@@ -70,6 +70,8 @@ pub type Car {
   pub readonly phase: Phase = :standing,
   pub readonly stops: Set<Int> = Set(),
   pub readonly load: Int = 0,
+  // The least load since boarding began, which is what's left once people have got out.
+  least_load: Int = 0,
   // Whether the car has let people in at this floor, for the way that it's heading.
   pub readonly has_boarded: Bool = false,
   pub readonly is_in_service: Bool = true,
@@ -77,7 +79,7 @@ pub type Car {
   progressed_at: Moment = Moment.epoch(),
   closes_at: Moment = Moment.epoch(),
 }
-  claim 0 <= @floor <= @top_floor and @capacity > 0 and @load >= 0
+  claim 0 <= @floor <= @top_floor and @capacity > 0 and 0 <= @least_load <= @load
   claim every stop in @stops { 0 <= stop <= @top_floor }
 
   // **Safe travel.** A moving car has a floor to arrive at.
@@ -111,6 +113,8 @@ pub fn Car.next_floor(self) -> Int {
 pub fn Car.is_working(self) -> Bool { @is_in_service and not @is_stalled }
 
 pub fn Car.is_full(self) -> Bool { @load >= @full_load }
+
+pub fn Car.load_boarded(self) -> Int { @load - @least_load }
 
 // Returns the least load at which the car has no room for such a call.
 pub fn Car.limit_for(self, need: Need) -> Int {
@@ -172,7 +176,7 @@ pub fn Car.record(edit self, event: CarEvent, now: Moment, settings: Settings) f
     }
     :weighed(load) => {
       if load < 0 { fail :negative_load }
-      @load = load
+      (@load, @least_load) = (load, min(load, @least_load))
     }
     :out_of_service => @is_in_service = false
     :in_service => @is_in_service = true
@@ -203,7 +207,11 @@ pub fn Car.steer(edit self, goals: Goals, now: Moment, settings: Settings) -> Ac
     }
     :board(direction) => {
       // Latecomers don't add to the time, or a steady stream of them would keep the car here.
-      if not @has_boarded { @hold_doors(now + settings.dwell) }
+      if not @has_boarded {
+        @hold_doors(now + settings.dwell)
+        @least_load = @load
+      }
+
       (@heading, @has_boarded) = (direction, true)
     }
     :close => @phase = :closing

@@ -3,10 +3,11 @@
 
 import ./call { Call, Calls }
 import ./car { Car }
+import ./demand { Demand }
 import ./settings { Settings }
 
 // What a guess draws on, apart from the cars and their calls.
-pub data Outlook { settings: Settings, now: Moment }
+pub data Outlook { settings: Settings, demand: read Demand, now: Moment }
 
 // A car sweeps on to its furthest stop, back to the other end, and then forward again.
 type Sweep = ahead | back | behind
@@ -24,25 +25,27 @@ fn place_of_stop(floor: Int, car: Car) -> Place {
   Place { sweep: if is_behind { :back } else { :ahead }, height: height_of(floor, car) }
 }
 
-fn place_of_call(call: Call, car: Car) -> Place {
+fn place_of_call(call: Call, car: Car, demand: Demand) -> Place {
   height = height_of(call.floor, car)
   if call.direction != car.heading { return Place { sweep: :back, height } }
 
   is_leaving = call.floor == car.floor and car.has_boarded and car.phase is :closing | :standing
   is_behind = is_leaving
     or car.heading.leads(call.floor, car.next_floor())
-    or load_past(call.floor, car) >= F64(car.limit_for(call.need))
+    or load_past(call.floor, car, demand) >= F64(car.limit_for(call.need))
   Place { sweep: if is_behind { :behind } else { :ahead }, height }
 }
 
 // Guesses how much of the car's load is going beyond a floor that's ahead, by sharing it out among
 // the car's stops.
-fn load_past(floor: Int, car: Car) -> F64 {
+fn load_past(floor: Int, car: Car, demand: Demand) -> F64 {
+  is_boarding = car.has_boarded and car.phase is :open
+  load = max(F64(car.load), if is_boarding { demand.crowd_at(car.floor, car.heading) } else { 0.0 })
   if car.stops.is_empty() {
-    return if car.has_boarded { F64(car.load) } else { 0.0 }
+    return if car.has_boarded { load } else { 0.0 }
   }
 
-  F64(car.load) * F64(car.stops.count(stop => car.heading.leads(floor, stop))) / F64(car.stops.size)
+  load * F64(car.stops.count(stop => car.heading.leads(floor, stop))) / F64(car.stops.size)
 }
 
 fn Place.comes_before(self, other: Place) -> Bool {
@@ -81,28 +84,37 @@ fn Route.floors_from(self, start: F64) -> F64 {
   }
 }
 
+// Returns true if a car that owned both calls would have to leave the second for another round,
+// because it was keeping room for the first, or had filled up there.
+fn crowds_out(first: Call, second: Call, car: Car, calls: Calls, outlook: Outlook) -> Bool {
+  is_due = calls.get(first) is some(waiting) and waiting.due <= outlook.now
+  if is_due and first.shuts_out(second) { return true }
+
+  first.is_upstream_of(second)
+    and outlook.demand.crowd_at(first.floor, first.direction) >= F64(car.limit_for(second.need))
+}
+
 // Returns the cost in seconds of giving the call to the car, which is number `index`.
 pub fn cost_of(call: Call, index: Int, car: Car, calls: Calls, outlook: Outlook) -> F64 {
-  is_due = calls.get(call) is some(own) and own.due <= outlook.now
-  (goal, start) = (place_of_call(call, car), height_of(car.next_floor(), car))
+  (goal, start) = (place_of_call(call, car, outlook.demand), height_of(car.next_floor(), car))
   var route = Route { goal, highest: start, lowest: start }
   if goal.sweep is :back { route.reach(goal.height) } else { route.lowest = goal.height }
 
   for stop in car.stops { route.visit(place_of_stop(stop, car)) }
   for other, waiting in calls {
-    if waiting.owner != index or (other.floor, other.direction) == (call.floor, call.direction) {
-      continue
-    }
-
-    place = place_of_call(other, car)
+    if waiting.owner != index { continue }
+    if other.floor == call.floor and other.direction == call.direction { continue }
+    place = place_of_call(other, car, outlook.demand)
     route.visit(place)
-
-    is_kept_from_call = waiting.due <= outlook.now and other.shuts_out(call)
-    if is_kept_from_call or (is_due and call.shuts_out(other)) { route.extra_rounds += 1.0 }
 
     // Nobody knows yet where those people are going, so allow for the end of the shaft.
     if place.sweep != goal.sweep and place.comes_before(goal) {
       route.reach(height_of(if other.direction is :up { car.top_floor } else { 0 }, car))
+    }
+
+    if crowds_out(other, call, car, calls, outlook)
+        or crowds_out(call, other, car, calls, outlook) {
+      route.extra_rounds += 1.0
     }
   }
 

@@ -16,8 +16,10 @@ fn cost(floor: Int, direction: Direction, stops: [Int], others: [Call] = [], loa
   }
 
   calls = Map.of(others, call => (call, Waiting { owner: 0, due: Moment.from_seconds(90) }))
+  demand = Demand.new()
   cost_of(Call { floor, direction }, 0, car, calls, Outlook {
     settings: times,
+    demand,
     now: Moment.epoch(),
   })
 }

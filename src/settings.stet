@@ -27,6 +27,8 @@ pub data Settings {
   // A car that takes this long to reach the next floor, or to get its doors shut at one, counts as
   // not working until it has. It has to be longer than both dwells, `floor_time` and `stop_time`.
   stall_time: Duration = 60s,
+  // How quickly the bank forgets where people were.
+  demand_half_life: Duration = 2m,
   // Whether a wheelchair call gets a car whose load is 0. If not, it gets one that isn't full and
   // has its `wheelchair_space` free.
   send_empty_car: Bool = true,
@@ -52,5 +54,6 @@ export fn Settings.standard() -> Settings { Settings {} }
 pub fn Settings.is_valid(self) -> Bool {
   [@dwell, @wheelchair_dwell, @floor_time, @stop_time].all(time => 0s < time < @stall_time)
     and @long_wait > 0s
+    and @demand_half_life > 0s
     and 1 <= @full_percent <= 100
 }
