@@ -7,6 +7,7 @@ import ./src/car { Action, Car, CarEvent }
 import ./src/demand { Demand }
 import ./src/estimate { Outlook }
 import ./src/goals { goals_for }
+import ./src/parking { park_idle_cars }
 import ./src/refusal { Refusal }
 import ./src/settings { BadSetup, CarSpec, Settings }
 
@@ -107,6 +108,8 @@ fn Bank.assign(edit self, event: Event) {
   if event is :car(report) and @cars[report.car].is_passing_full(report.event) {
     reassign_passed(edit @calls, report.car, @cars, outlook)
   }
+
+  if is_review { park_idle_cars(edit @cars, @calls, @demand) }
 }
 
 fn Bank.steer(edit self, index: Int, edit reply: Reply) {

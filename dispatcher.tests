@@ -294,3 +294,35 @@ test "a car that's expected to fill up at one floor isn't given the call below i
   expect bank.press(down(top)).about(down(top)) == :assigned(1)
   expect bank.press(down(6)).about(down(6)) == :assigned(if load == 10 { 2 } else { 1 })
 }
+
+test "idle cars go to wait where a car left full, and not where one person got in" {
+  var bank = bank_at([5, 0, 1])
+  load = each(1, 10)
+  _ = bank.carry_off(0, down(5), load, 4)
+  moves = bank.wait(1s).instructions.map(each => (each.car, each.action))
+  expect moves == if load == 10 { [(1, Action.move(:up)), (2, :move(:up))] } else { List() }
+}
+
+test "a parking car stops with its doors shut, and stays" {
+  var bank = bank_at([5, 4])
+  _ = bank.carry_off(0, down(5), 10, 0)
+  expect bank.wait(1s).to(1) == :move(:up) and bank.tell(1, :arrived(5)).to(1) == :stop
+  expect bank.tell(1, :stopped) == Reply {} and bank.wait(1h) == Reply {}
+}
+
+test "a parking car turns back for a call" {
+  var bank = bank_at([5, 1])
+  _ = bank.carry_off(0, down(5), 10, 0)
+  expect bank.wait(1s).to(1) == :move(:up) and bank.press(down(1)).about(down(1)) == :assigned(1)
+  expect bank.tell(1, :arrived(2)).to(1) == :stop and bank.tell(1, :stopped).to(1) == :move(:down)
+}
+
+test "idle cars are shared between two busy floors" {
+  var bank = bank_at([2, 6, 4, 4])
+  for car in [2, 3] { _ = bank.tell(car, :out_of_service) }
+  _ = [bank.carry_off(1, down(6), 10, 0), bank.carry_off(0, down(2), 10, 0)]
+  for car in [2, 3] { _ = bank.tell(car, :in_service) }
+
+  reply = bank.wait(1s)
+  expect reply.to(2) == :move(:down) and reply.to(3) == :move(:up)
+}

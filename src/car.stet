@@ -76,6 +76,8 @@ pub type Car {
   pub readonly has_boarded: Bool = false,
   pub readonly is_in_service: Bool = true,
   pub readonly is_stalled: Bool = false,
+  // Where the car is to wait while it's idle.
+  pub readonly parks_at: Int? = none,
   progressed_at: Moment = Moment.epoch(),
   closes_at: Moment = Moment.epoch(),
 }
@@ -189,6 +191,8 @@ pub fn Car.watch_progress(edit self, now: Moment, settings: Settings) {
   if @phase is :standing | :arriving { @progressed_at = now }
   @is_stalled = now - @progressed_at >= settings.stall_time
 }
+
+pub fn Car.park_at(edit self, floor: Int?) { @parks_at = floor }
 
 pub fn Car.hold_doors(edit self, until: Moment) { @closes_at = max(@closes_at, until) }
 

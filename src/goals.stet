@@ -2,6 +2,7 @@
 
 import ./call { Call, Calls }
 import ./car { Car, Goals }
+import ./parking { is_idle }
 
 pub fn goals_for(index: Int, car: Car, calls: Calls, now: Moment) -> Goals {
   var goals = Goals {}
@@ -24,6 +25,11 @@ pub fn goals_for(index: Int, car: Car, calls: Calls, now: Moment) -> Goals {
     } else {
       goals.here_going_down = true
     }
+  }
+
+  // A parking place gives way to any call that an open car could answer.
+  if car.parks_at is some(floor) and not car.has_open_doors() and is_idle(index, car, calls) {
+    (goals.above, goals.below) = (floor > car.floor, floor < car.floor)
   }
 
   goals
