@@ -113,7 +113,7 @@ fn Bank.assign(edit self, event: Event) {
 }
 
 fn Bank.steer(edit self, index: Int, edit reply: Reply) {
-  goals = goals_for(index, @cars[index], @calls, @now)
+  goals = goals_for(index, @cars, @calls, @demand, @now)
   action = @cars[index].steer(goals, @now, @settings) else return
   reply.instructions.push(Instruction { car: index, action })
   if action is :board(_) { @answer_calls(index, edit reply.notices) }

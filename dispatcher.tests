@@ -326,3 +326,17 @@ test "idle cars are shared between two busy floors" {
   reply = bank.wait(1s)
   expect reply.to(2) == :move(:down) and reply.to(3) == :move(:up)
 }
+
+test "after a car has left full, a second opens beside the next, until one leaves with room" {
+  var bank = bank_at([0, 0, 0, 0])
+  _ = bank.carry_off(0, up(0), 10, top)
+  expect bank.press(up(0)).instructions == [Instruction { car: 1, action: :open }]
+
+  reply = bank.tell(1, :opened)
+  expect reply.to(1) == :board(:up) and reply.to(2) == :open and reply.to(3) is none
+  expect bank.tell(2, :opened)
+    == Reply { instructions: [Instruction { car: 2, action: :board(:up) }] }
+
+  _ = [bank.close(1), bank.tell(2, :closed), bank.press(up(0))]
+  expect bank.tell(1, :opened).instructions == [Instruction { car: 1, action: :board(:up) }]
+}

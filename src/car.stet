@@ -107,6 +107,11 @@ pub fn Car.new(spec: CarSpec, top_floor: Int, settings: Settings) -> Car {
 // Returns true from when the doors are told to open until they're reported closed.
 pub fn Car.has_open_doors(self) -> Bool { @phase is :opening | :open | :closing | :reopening }
 
+pub fn Car.is_boarding(self) -> Bool { @has_boarded and @phase is :open }
+
+// Returns true if the car hasn't finished its last instruction, and so can't be given another.
+pub fn Car.is_busy(self) -> Bool { @phase is :moving | :stopping | :opening | :closing }
+
 // Returns the first floor at which the car could stop.
 pub fn Car.next_floor(self) -> Int {
   if @phase is not :moving { @floor } else if @heading is :up { @floor + 1 } else { @floor - 1 }

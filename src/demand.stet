@@ -10,11 +10,18 @@ import ./direction { Direction }
 const demand_of_a_call = 0.1
 const least_demand = 0.02
 
+// The people who want to go one way from one floor.
+data Crowd {
+  // The load that the next car is expected to take on.
+  load: Int = 0,
+  // How many cars in a row have left full.
+  full_cars: F64 = 0.0,
+}
+
 pub type Demand {
   // How many people have lately set out from each floor.
   pub readonly by_floor: Map<Int, F64> = Map(),
-  // The load that the last car took on at a floor, for each direction.
-  crowds: Map<(Int, Direction), Int> = Map(),
+  crowds: Map<(Int, Direction), Crowd> = Map(),
 }
 
 pub fn Demand.new() -> Demand { Demand {} }
@@ -28,12 +35,24 @@ pub fn Demand.note_call(edit self, call: Call) {
 pub fn Demand.note_departure(edit self, car: Car) {
   carloads = F64(car.load_boarded()) / F64(car.capacity)
   @by_floor.get_or_insert(car.floor, 0.0) += if car.is_full() { carloads + 1.0 } else { carloads }
-  @crowds[(car.floor, car.heading)] = if car.is_full() { car.load } else { car.load_boarded() }
+
+  edit crowd = @crowds.get_or_insert((car.floor, car.heading), Crowd {})
+  crowd = if car.is_full() {
+    Crowd { load: car.load, full_cars: crowd.full_cars + 1.0 }
+  } else {
+    Crowd { load: car.load_boarded() }
+  }
 }
 
 // Returns the load that's expected to get into the next car that boards there.
 pub fn Demand.crowd_at(self, floor: Int, direction: Direction) -> F64 {
-  F64(@crowds.get((floor, direction)) else 0)
+  F64(@crowds.get((floor, direction))?.load else 0)
+}
+
+// Returns true if a crowd could fill another car, beside those that are open for it. Each car in a
+// row that leaves full adds one, and the first to leave with room ends that.
+pub fn Demand.could_fill_another(self, floor: Int, direction: Direction, open_cars: Int) -> Bool {
+  @crowds.get((floor, direction)) is some(crowd) and F64(open_cars) <= crowd.full_cars
 }
 
 pub fn Demand.fade(edit self, elapsed: Duration, half_life: Duration) {

@@ -39,8 +39,8 @@ fn place_of_call(call: Call, car: Car, demand: Demand) -> Place {
 // Guesses how much of the car's load is going beyond a floor that's ahead, by sharing it out among
 // the car's stops.
 fn load_past(floor: Int, car: Car, demand: Demand) -> F64 {
-  is_boarding = car.has_boarded and car.phase is :open
-  load = max(F64(car.load), if is_boarding { demand.crowd_at(car.floor, car.heading) } else { 0.0 })
+  expected = if car.is_boarding() { demand.crowd_at(car.floor, car.heading) } else { 0.0 }
+  load = max(F64(car.load), expected)
   if car.stops.is_empty() {
     return if car.has_boarded { load } else { 0.0 }
   }

@@ -2,11 +2,14 @@
 
 import ./call { Call, Calls }
 import ./car { Car, Goals }
+import ./demand { Demand }
+import ./direction { Direction }
 import ./parking { is_idle }
 
-pub fn goals_for(index: Int, car: Car, calls: Calls, now: Moment) -> Goals {
+pub fn goals_for(index: Int, cars: [Car], calls: Calls, demand: Demand, now: Moment) -> Goals {
+  car = cars[index]
   var goals = Goals {}
-  if not car.is_working() { return goals }
+  if not car.is_working() or car.is_busy() { return goals }
 
   kept_for = most_overdue(index, calls, now)
   for call, waiting in calls {
@@ -27,12 +30,35 @@ pub fn goals_for(index: Int, car: Car, calls: Calls, now: Moment) -> Goals {
     }
   }
 
-  // A parking place gives way to any call that an open car could answer.
-  if car.parks_at is some(floor) and not car.has_open_doors() and is_idle(index, car, calls) {
+  if not is_idle(index, car, calls) { return goals }
+
+  if is_needed_for_crowd(index, :up, cars, demand) { goals.here_going_up = true }
+  if is_needed_for_crowd(index, :down, cars, demand) { goals.here_going_down = true }
+
+  // A parking place gives way to anyone who could get in here.
+  is_wanted_here = car.has_open_doors() or goals.here_going_up or goals.here_going_down
+  if car.parks_at is some(floor) and not is_wanted_here {
     (goals.above, goals.below) = (floor > car.floor, floor < car.floor)
   }
 
   goals
+}
+
+// Returns true if an idle car should board beside one that's boarding already. Nobody presses the
+// button while a car is open for them, so otherwise a crowd would all go through one doorway.
+fn is_needed_for_crowd(index: Int, direction: Direction, cars: [Car], demand: Demand) -> Bool {
+  car = cars[index]
+  if car.is_boarding() { return false }
+
+  var open_cars = 0, is_any_boarding = false
+  for other_index, other in cars {
+    if other_index == index or other.floor != car.floor { continue }
+    is_boarding = other.is_boarding() and other.heading == direction
+    if is_boarding { is_any_boarding = true }
+    if is_boarding or other.phase is :opening { open_cars += 1 }
+  }
+
+  is_any_boarding and demand.could_fill_another(car.floor, direction, open_cars)
 }
 
 // Returns the call that a car keeps its room for. Without this, a crowd at the top would fill every
