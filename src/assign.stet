@@ -18,11 +18,14 @@ fn can_relieve(car: Car, call: Call) -> Bool {
 // Finds an owner for each call whose car can't serve it. In a review, the others may move too.
 pub fn assign_calls(edit calls: Calls, cars: [Car], outlook: Outlook, is_review: Bool) {
   for call in calls.keys() {
-    if not is_review and calls[call].owner is some(owner) and can_serve(cars[owner], call) {
-      continue
-    }
+    waiting = calls[call]
+    is_served = waiting.owner is some(owner) and can_serve(cars[owner], call)
+    is_due = waiting.due <= outlook.now
+    if is_served and (not is_review or (is_due and waiting.moves_left == 0)) { continue }
 
-    calls[call].owner = best_car(call, calls, cars, outlook, car => can_serve(car, call))
+    best = best_car(call, calls, cars, outlook, car => can_serve(car, call))
+    moves_used = Int(is_served and is_due and best != waiting.owner)
+    calls[call] = Waiting { ..waiting, owner: best, moves_left: waiting.moves_left - moves_used }
   }
 }
 
@@ -38,7 +41,11 @@ pub fn reassign_passed(edit calls: Calls, index: Int, cars: [Car], outlook: Outl
       none
     }
 
-    calls[call] = Waiting { owner: relief else waiting.owner, due: min(waiting.due, outlook.now) }
+    calls[call] = Waiting {
+      ..waiting,
+      owner: relief else waiting.owner,
+      due: min(waiting.due, outlook.now),
+    }
   }
 }
 

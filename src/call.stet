@@ -11,6 +11,9 @@ pub data Waiting {
   owner: Int? = none,
   // From this time on, the owner keeps room for the call.
   due: Moment,
+  // How many more times a review may move the call once it's due. Without a limit, cars can pass
+  // it back and forth forever, each one being freed for a crowd just before it gets there.
+  moves_left: Size = 2,
 }
 
 pub type Calls = Map<Call, Waiting>

@@ -16,6 +16,7 @@ pub data SeenCar {
   task: Action? = none,
   is_at_rest: Bool = true,
   doors_are_shut: Bool = true,
+  is_boarding: Bool = false,
   stops: Set<Int> = Set(),
   load: Int = 0,
   is_in_service: Bool = true,
@@ -139,6 +140,7 @@ fn Referee.has_room(self, car: SeenCar, call: Call) -> Bool {
 fn SeenCar.obey(edit self, action: Action, floors: Int) {
   expect @task is none
   if action is not :board(_) { @task = action }
+  @is_boarding = action is :board(_)
 
   match action {
     :move(direction) => {
