@@ -9,6 +9,7 @@ import ./src/estimate { Outlook }
 import ./src/goals { goals_for }
 import ./src/parking { park_idle_cars }
 import ./src/refusal { Refusal }
+import ./src/rules
 import ./src/settings { BadSetup, CarSpec, Settings }
 
 pub data CarReport { car: Int, event: CarEvent }
@@ -37,6 +38,7 @@ pub type Bank {
   now: Moment = Moment.epoch(),
   reviewed_at: Moment = Moment.epoch(),
 }
+  claim every car in @cars { car.top_floor == @top_floor }
 
 // Makes a bank whose cars all serve floors 0 to `floors - 1`. They're numbered from 0 in the order
 // given, and begin empty, with their doors closed, at time 0.
@@ -56,17 +58,70 @@ export fn Bank.new(floors: Int, cars: [CarSpec], settings: Settings) -> Bank fai
 
 // Tells the bank what happened at the time `now`, and returns what's to be done about it.
 export fn Bank.report(edit self, now: Moment, event: Event) -> Reply fails Refusal {
+  claim if fails { identical(self, old self) }
+  claim @cars.size == old @cars.size
+
+  claim if succeeds {
+    every index, car in @cars {
+      (earlier, heard, told) =
+        ((old @cars)[index], heard_by(index, event), told_to(index, result.instructions))
+      rules.minds_doors(earlier, heard, told, car)
+        and rules.keeps_going(earlier, heard, told, car)
+        and rules.keeps_stops(earlier, heard, told, car)
+        and rules.travels_safely(earlier, told, car)
+        and rules.is_as_reported(earlier, heard, car)
+    }
+  }
+
+  // Each instruction is for a different car, so the rules above cover them all.
+  claim if succeeds {
+    every each in result.instructions {
+      0 <= each.car < @cars.size and told_to(each.car, result.instructions) == each.action
+    }
+  }
+
   before = copy @calls
   @record(now, event)
   @assign(event)
 
   var reply = Reply {}
-  for index in 0..@cars.size { @steer(index, edit reply) }
+  spec unsteered = @cars
+  for index in 0..@cars.size {
+    invariant @cars.size == unsteered.size
+    invariant every at in index..@cars.size { identical(@cars[at], unsteered[at]) }
+    invariant every at in 0..index {
+      rules.was_steered(unsteered[at], told_to(at, reply.instructions), @cars[at])
+    }
+
+    invariant every each in reply.instructions {
+      0 <= each.car < index and told_to(each.car, reply.instructions) == each.action
+    }
+
+    @steer(index, edit reply)
+  }
+
   report_changes(before, @calls, edit reply.notices)
   reply
 }
 
+spec fn heard_by(car: Int, event: Event) -> CarEvent? {
+  if event is :car(report) and report.car == car { report.event } else { none }
+}
+
+spec fn told_to(car: Int, instructions: [Instruction]) -> Action? {
+  last = try instructions.last()
+  if last.car == car { last.action } else { told_to(car, instructions[..instructions.size - 1]) }
+}
+
 fn Bank.record(edit self, now: Moment, event: Event) fails Refusal {
+  claim if fails { identical(self, old self) }
+  claim @cars.size == old @cars.size
+  claim if succeeds {
+    every index, car in @cars {
+      rules.has_heard((old @cars)[index], heard_by(index, event), car)
+    }
+  }
+
   if now < @now { fail :time_ran_backward }
 
   match event {

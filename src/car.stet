@@ -4,6 +4,7 @@
 import ./call { Need }
 import ./direction { Direction }
 import ./refusal { Refusal }
+import ./rules { has_heard, was_steered }
 import ./settings { CarSpec, Settings }
 
 // What the simulator is to do with a car.
@@ -152,6 +153,7 @@ fn Car.is_wanted_toward(self, direction: Direction, goals: Goals) -> Bool {
 // Takes in a report from the simulator.
 pub fn Car.record(edit self, event: CarEvent, now: Moment, settings: Settings) fails Refusal {
   claim if fails { identical(self, old self) }
+  claim if succeeds { has_heard(old self, event, self) }
 
   match event {
     :pressed(floor) => {
@@ -204,6 +206,8 @@ pub fn Car.hold_doors(edit self, until: Moment) { @closes_at = max(@closes_at, u
 // Returns what the car should do next, if anything, and takes it that the simulator will do that.
 pub fn Car.steer(edit self, goals: Goals, now: Moment, settings: Settings) -> Action? {
   require not (goals.above and @floor == @top_floor) and not (goals.below and @floor == 0)
+
+  claim was_steered(old self, result, self)
 
   action = try @choose_action(goals, now)
   match action {

@@ -1,0 +1,76 @@
+// The rules of NOTES.md, as terms for the claims on `Bank.report`. Each rule about a car relates
+// the car before a report, what was reported of it, what it was told, and the car afterward.
+
+import ./car { Action, Car, CarEvent }
+
+// **Doors.** They count as open from an `open` until the next `closed`, and no `move` comes then.
+pub spec fn minds_doors(before: Car, heard: CarEvent?, told: Action?, after: Car) -> Bool {
+  were_open = before.has_open_doors() and heard != :closed
+  after.has_open_doors() == (were_open or told == :open)
+    and not (were_open and told is some(:move(_)))
+}
+
+// **No turning back.** A car is where it last arrived, and heads the way that it last moved or
+// boarded. That only changes when it has no stop further on.
+pub spec fn keeps_going(before: Car, heard: CarEvent?, told: Action?, after: Car) -> Bool {
+  floor = if heard is some(:arrived(reached)) { reached } else { before.floor }
+  heading = if told is some(:move(way) | :board(way)) { way } else { before.heading }
+  after.floor == floor
+    and after.heading == heading
+    and (heading == before.heading or every stop in after.stops {
+      if before.heading is :up { stop <= floor } else { stop >= floor }
+    })
+}
+
+// **Nobody is forgotten.** A stop lasts until the doors open there, and the car doesn't go past it.
+pub spec fn keeps_stops(before: Car, heard: CarEvent?, told: Action?, after: Car) -> Bool {
+  (every stop in before.stops { is_kept(stop, after) })
+    and (if heard is some(:pressed(stop)) { is_kept(stop, after) })
+    and not (told is some(:move(_)) and after.stops.has(after.floor))
+}
+
+spec fn is_kept(stop: Int, car: Car) -> Bool {
+  car.stops.has(stop) or (car.floor == stop and car.has_open_doors())
+}
+
+// **Safe travel.** A car isn't sent out of its shaft, or away from rest with too great a load.
+pub spec fn travels_safely(before: Car, told: Action?, after: Car) -> Bool {
+  if told is some(:move(way)) {
+    (if way is :up { after.floor < after.top_floor } else { after.floor > 0 })
+      and (before.phase is :moving | :arriving or after.load <= after.capacity)
+  }
+}
+
+// A car's load and its being in service are as last reported, and its build never changes.
+pub spec fn is_as_reported(before: Car, heard: CarEvent?, after: Car) -> Bool {
+  after.load == (if heard is some(:weighed(load)) { load } else { before.load })
+    and after.is_in_service
+      == (heard == :in_service or (before.is_in_service and heard != :out_of_service))
+    and (after.capacity, after.top_floor) == (before.capacity, before.top_floor)
+    and (after.full_load, after.wheelchair_limit) == (before.full_load, before.wheelchair_limit)
+}
+
+// The rest only serve the proof, by splitting a report into its two halves.
+
+pub spec fn has_heard(before: Car, heard: CarEvent?, after: Car) -> Bool {
+  is_as_reported(before, heard, after)
+    and keeps_going(before, heard, none, after)
+    and keeps_stops(before, heard, none, after)
+    and (if heard == :closed {
+      after.phase is :standing | :reopening
+    } else {
+      after.has_open_doors() == before.has_open_doors()
+    })
+    and (after.phase is not :arriving or before.phase is :moving | :arriving)
+}
+
+pub spec fn was_steered(before: Car, told: Action?, after: Car) -> Bool {
+  is_as_reported(before, none, after)
+    and minds_doors(before, none, told, after)
+    and keeps_going(before, none, told, after)
+    and keeps_stops(before, none, told, after)
+    and travels_safely(before, told, after)
+    and after.is_stalled == before.is_stalled
+    and (before.phase is not :reopening or told == :open)
+    and (before.phase is not :moving or told is none)
+}
