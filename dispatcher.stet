@@ -80,12 +80,41 @@ export fn Bank.report(edit self, now: Moment, event: Event) -> Reply fails Refus
     }
   }
 
+  // Every waiting call has one working owner, or can't be served.
+  claim if succeeds {
+    every call, waiting in @calls { rules.is_well_owned(call, waiting.owner, @cars) }
+  }
+
+  // The simulator is told of each call that's new, has changed hands or is over, and told the
+  // truth.
+  claim if succeeds {
+    every call, waiting in @calls {
+      ((old @calls).get(call) is some(earlier) and earlier.owner == waiting.owner)
+        or rules.mentions(result.notices, call)
+    }
+  }
+
+  claim if succeeds {
+    every call, _ in old @calls { @calls.has(call) or rules.mentions(result.notices, call) }
+  }
+
+  claim if succeeds and event is :call(call) {
+    @calls.has(call) or rules.mentions(result.notices, call)
+  }
+
+  claim if succeeds {
+    every notice in result.notices { rules.is_true(notice, @calls, @cars) }
+  }
+
   before = copy @calls
   @record(now, event)
   @assign(event)
 
   var reply = Reply {}
   spec unsteered = @cars
+  spec assigned = @calls
+  prove every call, _ in before { assigned.has(call) }
+  prove if event is :call(call) { assigned.has(call) }
   for index in 0..@cars.size {
     invariant @cars.size == unsteered.size
     invariant every at in index..@cars.size { identical(@cars[at], unsteered[at]) }
@@ -97,10 +126,20 @@ export fn Bank.report(edit self, now: Moment, event: Event) -> Reply fails Refus
       0 <= each.car < index and told_to(each.car, reply.instructions) == each.action
     }
 
+    invariant every call, waiting in @calls {
+      assigned.has(call) and assigned[call].owner == waiting.owner
+    }
+
+    invariant every call, _ in assigned { @calls.has(call) or rules.mentions(reply.notices, call) }
+    invariant every notice in reply.notices {
+      notice.status is :answered(car) and car < index and rules.is_true(notice, @calls, @cars)
+    }
+
     @steer(index, edit reply)
   }
 
   report_changes(before, @calls, edit reply.notices)
+  prove every call, _ in assigned { @calls.has(call) or rules.mentions(reply.notices, call) }
   reply
 }
 
@@ -121,6 +160,9 @@ fn Bank.record(edit self, now: Moment, event: Event) fails Refusal {
       rules.has_heard((old @cars)[index], heard_by(index, event), car)
     }
   }
+
+  claim every call, _ in old @calls { @calls.has(call) }
+  claim if succeeds and event is :call(call) { @calls.has(call) }
 
   if now < @now { fail :time_ran_backward }
 
@@ -152,6 +194,9 @@ fn Bank.add_call(edit self, call: Call, now: Moment) fails Refusal {
 }
 
 fn Bank.assign(edit self, event: Event) {
+  claim every call, _ in old @calls { @calls.has(call) }
+  claim every call, waiting in @calls { rules.is_well_owned(call, waiting.owner, @cars) }
+
   is_review = @now - @reviewed_at >= review_interval
   if is_review {
     @demand.fade(@now - @reviewed_at, @settings.demand_half_life)

@@ -3,6 +3,7 @@
 import ./call { Call, Calls, Need, Waiting }
 import ./car { Car }
 import ./estimate { Outlook, cost_of }
+import ./rules { is_well_owned }
 
 // A car with no room can still own a call, so long as somebody is going to get out of it.
 fn can_serve(car: Car, call: Call) -> Bool {
@@ -17,7 +18,14 @@ fn can_relieve(car: Car, call: Call) -> Bool {
 
 // Finds an owner for each call whose car can't serve it. In a review, the others may move too.
 pub fn assign_calls(edit calls: Calls, cars: [Car], outlook: Outlook, is_review: Bool) {
-  for call in calls.keys() {
+  claim every call: Call { calls.has(call) == (old calls).has(call) }
+  claim every call, waiting in calls { is_well_owned(call, waiting.owner, cars) }
+
+  keys = calls.keys()
+  for at, call in keys {
+    invariant every other: Call { calls.has(other) == (old calls).has(other) }
+    invariant every done in keys[..at] { is_well_owned(done, calls[done].owner, cars) }
+
     waiting = calls[call]
     is_served = waiting.owner is some(owner) and can_serve(cars[owner], call)
     is_due = waiting.due <= outlook.now
@@ -32,6 +40,10 @@ pub fn assign_calls(edit calls: Calls, cars: [Car], outlook: Outlook, is_review:
 // Makes up for a full car going past: the calls there are due at once, and those that were that
 // car's go to cars with room.
 pub fn reassign_passed(edit calls: Calls, index: Int, cars: [Car], outlook: Outlook) {
+  proved require every call, waiting in calls { is_well_owned(call, waiting.owner, cars) }
+  claim every call: Call { calls.has(call) == (old calls).has(call) }
+  claim every call, waiting in calls { is_well_owned(call, waiting.owner, cars) }
+
   for need in Need.all {
     call = Call { floor: cars[index].floor, direction: cars[index].heading, need }
     waiting = calls.get(call) else continue
@@ -56,6 +68,12 @@ fn best_car(
   outlook: Outlook,
   is_fit: pure fn(Car) -> Bool,
 ) -> Int? {
+  claim if result is some(index) {
+    0 <= index < cars.size and is_fit(cars[index])
+  } else {
+    every car in cars { not is_fit(car) }
+  }
+
   // The owner gets a head start, so that a call doesn't go back and forth between similar cars.
   owner = calls.get(call)?.owner
   head_start = outlook.settings.stop_time.float_seconds() / 2.0

@@ -50,6 +50,17 @@ pub fn Waiting.status(self) -> Status {
 
 // Adds a notice for each call that's new or has changed hands.
 pub fn report_changes(before: Calls, after: Calls, edit notices: List<Notice>) {
+  claim (old notices).is_prefix_of(notices)
+  claim every notice in notices {
+    (old notices).has(notice)
+      or (after.has(notice.call) and notice.status == after[notice.call].status())
+  }
+
+  claim every call, waiting in after {
+    (before.get(call) is some(earlier) and earlier.owner == waiting.owner)
+      or notices.has(Notice { call, status: waiting.status() })
+  }
+
   for call, waiting in after {
     if before.get(call) is some(earlier) and earlier.owner == waiting.owner { continue }
     notices.push(Notice { call, status: waiting.status() })

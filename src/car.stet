@@ -93,6 +93,22 @@ pub type Car {
 pub fn Car.new(spec: CarSpec, top_floor: Int, settings: Settings) -> Car {
   require spec.is_valid(top_floor) and settings.is_valid()
 
+  // **Room to get in.**
+  claim every load: Int {
+    (load < result.full_load) == (load * 100 < spec.capacity * settings.full_percent)
+  }
+
+  claim every load: Size {
+    (load < result.wheelchair_limit)
+      == (spec.wheelchair_space > 0
+        and load < result.full_load
+        and if settings.send_empty_car {
+          load == 0
+        } else {
+          load + spec.wheelchair_space <= spec.capacity
+        })
+  }
+
   full_load = Int((i128(spec.capacity) * settings.full_percent + 99) / 100)
   wheelchair_limit = if spec.wheelchair_space == 0 {
     0

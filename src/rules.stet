@@ -1,14 +1,16 @@
 // The rules of NOTES.md, as terms for the claims on `Bank.report`. Each rule about a car relates
 // the car before a report, what was reported of it, what it was told, and the car afterward.
 
+import ./call { Call, Calls, Notice }
 import ./car { Action, Car, CarEvent }
 
 // **Doors.** They count as open from an `open` until the next `closed`, and no `move` comes then.
 pub spec fn minds_doors(before: Car, heard: CarEvent?, told: Action?, after: Car) -> Bool {
-  were_open = before.has_open_doors() and heard != :closed
-  after.has_open_doors() == (were_open or told == :open)
-    and not (were_open and told is some(:move(_)))
+  were_open = is_open(before) and heard != :closed
+  is_open(after) == (were_open or told == :open) and not (were_open and told is some(:move(_)))
 }
+
+spec fn is_open(car: Car) -> Bool { car.phase is not :standing | :moving | :arriving | :stopping }
 
 // **No turning back.** A car is where it last arrived, and heads the way that it last moved or
 // boarded. That only changes when it has no stop further on.
@@ -30,7 +32,7 @@ pub spec fn keeps_stops(before: Car, heard: CarEvent?, told: Action?, after: Car
 }
 
 spec fn is_kept(stop: Int, car: Car) -> Bool {
-  car.stops.has(stop) or (car.floor == stop and car.has_open_doors())
+  car.stops.has(stop) or (car.floor == stop and is_open(car))
 }
 
 // **Safe travel.** A car isn't sent out of its shaft, or away from rest with too great a load.
@@ -50,6 +52,49 @@ pub spec fn is_as_reported(before: Car, heard: CarEvent?, after: Car) -> Bool {
     and (after.full_load, after.wheelchair_limit) == (before.full_load, before.wheelchair_limit)
 }
 
+// **Room to get in.** `Car.new` claims what these limits are.
+spec fn has_room(car: Car, call: Call) -> Bool {
+  car.load < if call.need is :wheelchair { car.wheelchair_limit } else { car.full_load }
+}
+
+// **One car for each call.** An owner works, and is built to take the call. A call has none only
+// if no working car has room for it.
+pub spec fn is_well_owned(call: Call, owner: Int?, cars: [Car]) -> Bool {
+  if owner is some(index) {
+    0 <= index < cars.size
+      and cars[index].is_in_service
+      and not cars[index].is_stalled
+      and (call.need is :standard or cars[index].wheelchair_limit > 0)
+  } else {
+    every car in cars {
+      not car.is_in_service or car.is_stalled or not has_room(car, call)
+    }
+  }
+}
+
+// A notice tells the truth. In particular, a call is only answered by a car that's at its floor,
+// open, going its way and has room.
+pub spec fn is_true(notice: Notice, calls: Calls, cars: [Car]) -> Bool {
+  call = notice.call
+  match notice.status {
+    :assigned(index) => calls.has(call) and calls[call].owner == index
+    :unservable => calls.has(call) and calls[call].owner is none
+    :answered(index) =>
+      not calls.has(call) and 0 <= index < cars.size and is_open_for(cars[index], call)
+  }
+}
+
+pub spec fn is_open_for(car: Car, call: Call) -> Bool {
+  car.floor == call.floor
+    and car.phase is :open
+    and car.heading == call.direction
+    and has_room(car, call)
+}
+
+pub spec fn mentions(notices: [Notice], call: Call) -> Bool {
+  any notice in notices { notice.call == call }
+}
+
 // The rest only serve the proof, by splitting a report into its two halves.
 
 pub spec fn has_heard(before: Car, heard: CarEvent?, after: Car) -> Bool {
@@ -59,7 +104,7 @@ pub spec fn has_heard(before: Car, heard: CarEvent?, after: Car) -> Bool {
     and (if heard == :closed {
       after.phase is :standing | :reopening
     } else {
-      after.has_open_doors() == before.has_open_doors()
+      is_open(after) == is_open(before)
     })
     and (after.phase is not :arriving or before.phase is :moving | :arriving)
 }
