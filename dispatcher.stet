@@ -1,6 +1,9 @@
 // Runs a bank of elevators for a simulator, which keeps the clock, the people and the motion. The
 // simulator passes each thing that happens to `Bank.report`, and carries out the reply.
 
+// A panic would end the simulator's process.
+must not panic
+
 import ./src/assign { assign_calls, reassign_passed }
 import ./src/call { Call, Calls, Need, Notice, Waiting, report_changes }
 import ./src/car { Action, Car, CarEvent }
@@ -39,6 +42,11 @@ pub type Bank {
   reviewed_at: Moment = Moment.epoch(),
 }
   claim every car in @cars { car.top_floor == @top_floor }
+  claim every call, _ in @calls { 0 <= call.floor <= @top_floor }
+  claim every _, waiting in @calls {
+    if waiting.owner is some(owner) { 0 <= owner < @cars.size }
+  }
+  claim every floor, _ in @demand.by_floor { 0 <= floor <= @top_floor }
 
 // Makes a bank whose cars all serve floors 0 to `floors - 1`. They're numbered from 0 in the order
 // given, and begin empty, with their doors closed, at time 0.
@@ -194,6 +202,8 @@ fn Bank.add_call(edit self, call: Call, now: Moment) fails Refusal {
 }
 
 fn Bank.assign(edit self, event: Event) {
+  require if event is :car(report) { 0 <= report.car < @cars.size }
+
   claim every call, _ in old @calls { @calls.has(call) }
   claim every call, waiting in @calls { rules.is_well_owned(call, waiting.owner, @cars) }
 
@@ -213,6 +223,8 @@ fn Bank.assign(edit self, event: Event) {
 }
 
 fn Bank.steer(edit self, index: Int, edit reply: Reply) {
+  require 0 <= index < @cars.size
+
   goals = goals_for(index, @cars, @calls, @demand, @now)
   action = @cars[index].steer(goals, @now, @settings) else return
   reply.instructions.push(Instruction { car: index, action })
@@ -221,6 +233,8 @@ fn Bank.steer(edit self, index: Int, edit reply: Reply) {
 
 // Ends the calls that a boarding car has room for, whichever car they belonged to.
 fn Bank.answer_calls(edit self, index: Int, edit notices: List<Notice>) {
+  require 0 <= index < @cars.size
+
   edit car = @cars[index]
   for need in Need.all {
     call = Call { floor: car.floor, direction: car.heading, need }

@@ -18,12 +18,20 @@ fn can_relieve(car: Car, call: Call) -> Bool {
 
 // Finds an owner for each call whose car can't serve it. In a review, the others may move too.
 pub fn assign_calls(edit calls: Calls, cars: [Car], outlook: Outlook, is_review: Bool) {
+  proved require every _, waiting in calls {
+    if waiting.owner is some(owner) { 0 <= owner < cars.size }
+  }
+
   claim every call: Call { calls.has(call) == (old calls).has(call) }
   claim every call, waiting in calls { is_well_owned(call, waiting.owner, cars) }
 
   keys = calls.keys()
   for at, call in keys {
     invariant every other: Call { calls.has(other) == (old calls).has(other) }
+    invariant every _, each in calls {
+      if each.owner is some(owner) { 0 <= owner < cars.size }
+    }
+
     invariant every done in keys[..at] { is_well_owned(done, calls[done].owner, cars) }
 
     waiting = calls[call]
@@ -40,6 +48,7 @@ pub fn assign_calls(edit calls: Calls, cars: [Car], outlook: Outlook, is_review:
 // Makes up for a full car going past: the calls there are due at once, and those that were that
 // car's go to cars with room.
 pub fn reassign_passed(edit calls: Calls, index: Int, cars: [Car], outlook: Outlook) {
+  require 0 <= index < cars.size
   proved require every call, waiting in calls { is_well_owned(call, waiting.owner, cars) }
   claim every call: Call { calls.has(call) == (old calls).has(call) }
   claim every call, waiting in calls { is_well_owned(call, waiting.owner, cars) }

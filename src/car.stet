@@ -84,6 +84,7 @@ pub type Car {
 }
   claim 0 <= @floor <= @top_floor and @capacity > 0 and 0 <= @least_load <= @load
   claim every stop in @stops { 0 <= stop <= @top_floor }
+  claim if @parks_at is some(floor) { 0 <= floor <= @top_floor }
 
   // **Safe travel.** A moving car has a floor to arrive at.
   claim if @phase is :moving {
@@ -215,7 +216,11 @@ pub fn Car.watch_progress(edit self, now: Moment, settings: Settings) {
   @is_stalled = now - @progressed_at >= settings.stall_time
 }
 
-pub fn Car.park_at(edit self, floor: Int?) { @parks_at = floor }
+pub fn Car.park_at(edit self, floor: Int?) {
+  require if floor is some(wanted) { 0 <= wanted <= @top_floor }
+
+  @parks_at = floor
+}
 
 pub fn Car.hold_doors(edit self, until: Moment) { @closes_at = max(@closes_at, until) }
 

@@ -7,6 +7,8 @@ import ./direction { Direction }
 import ./parking { is_idle }
 
 pub fn goals_for(index: Int, cars: [Car], calls: Calls, demand: Demand, now: Moment) -> Goals {
+  require 0 <= index < cars.size
+
   car = cars[index]
   var goals = Goals {}
   if not car.is_working() or car.is_busy() { return goals }
@@ -47,6 +49,8 @@ pub fn goals_for(index: Int, cars: [Car], calls: Calls, demand: Demand, now: Mom
 // Returns true if an idle car should board beside one that's boarding already. Nobody presses the
 // button while a car is open for them, so otherwise a crowd would all go through one doorway.
 fn is_needed_for_crowd(index: Int, direction: Direction, cars: [Car], demand: Demand) -> Bool {
+  require 0 <= index < cars.size
+
   car = cars[index]
   if car.is_boarding() { return false }
 

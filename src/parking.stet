@@ -20,30 +20,32 @@ pub fn is_idle(index: Int, car: Car, calls: Calls) -> Bool {
 
 // Shares out the idle cars among the floors, roughly in proportion to their demand.
 pub fn park_idle_cars(edit cars: [Car], calls: Calls, demand: Demand) {
-  var waiting_at = List<Int?>()
-  for index, car in cars {
-    waiting_at.push(
-      if is_idle(index, car, calls) { car.parks_at else car.next_floor() } else { none }
-    )
+  proved require every car in cars {
+    every floor, _ in demand.by_floor { 0 <= floor <= car.top_floor }
+  }
+
+  for index, edit car in cars {
+    car.park_at(if is_idle(index, car, calls) { car.parks_at else car.next_floor() } else { none })
   }
 
   for index in 0..cars.size {
-    if waiting_at[index] is some(current) {
-      waiting_at[index] = better_floor(current, waiting_at, demand) else current
-    }
-
-    cars[index].park_at(waiting_at[index])
+    current = cars[index].parks_at else continue
+    if better_floor(current, cars, demand) is some(floor) { cars[index].park_at(floor) }
   }
 }
 
-fn better_floor(current: Int, waiting_at: [Int?], demand: Demand) -> Int? {
-  share_now = (demand.by_floor.get(current) else 0.0) / F64(waiting_at.count(at => at == current))
+fn better_floor(current: Int, cars: [Car], demand: Demand) -> Int? {
+  claim if result is some(floor) { demand.by_floor.has(floor) }
+
+  share_now = (demand.by_floor.get(current) else 0.0) / cars_parking_at(current, cars)
 
   var best: Int? = none, most = max(share_now * least_gain, least_share)
   for floor, carloads in demand.by_floor {
-    share = carloads / (F64(waiting_at.count(at => at == floor)) + 1.0)
+    share = carloads / (cars_parking_at(floor, cars) + 1.0)
     if share > most { (best, most) = (floor, share) }
   }
 
   best
 }
+
+fn cars_parking_at(floor: Int, cars: [Car]) -> F64 { F64(cars.count(car => car.parks_at == floor)) }
