@@ -51,12 +51,32 @@ pub type Bank {
 // Makes a bank whose cars all serve floors 0 to `floors - 1`. They're numbered from 0 in the order
 // given, and begin empty, with their doors closed, at time 0.
 export fn Bank.new(floors: Int, cars: [CarSpec], settings: Settings) -> Bank fails BadSetup {
+  claim if succeeds {
+    result.top_floor == floors - 1 and result.calls.is_empty() and result.cars.size == cars.size
+  }
+
+  claim if succeeds {
+    every index, car in result.cars {
+      rules.is_built_to(cars[index], settings, car)
+        and car.floor == cars[index].start_floor
+        and car.phase is :standing
+    }
+  }
+
   if floors < 2 { fail :too_few_floors }
   if cars.is_empty() { fail :no_cars }
   if not settings.is_valid() { fail :bad_setting }
 
   var fleet = List<Car>()
-  for spec in cars {
+  for at, spec in cars {
+    invariant every index, car in fleet {
+      rules.is_built_to(cars[index], settings, car)
+        and car.floor == cars[index].start_floor
+        and car.phase is :standing
+    }
+
+    invariant fleet.size == at
+
     if not spec.is_valid(floors - 1) { fail :bad_car }
     fleet.push(Car.new(spec, floors - 1, settings))
   }
@@ -66,6 +86,8 @@ export fn Bank.new(floors: Int, cars: [CarSpec], settings: Settings) -> Bank fai
 
 // Tells the bank what happened at the time `now`, and returns what's to be done about it.
 export fn Bank.report(edit self, now: Moment, event: Event) -> Reply fails Refusal {
+  // Only a report that can't be true is refused, and that changes nothing.
+  claim succeeds == (now >= old @now and (old self).could_happen(event))
   claim if fails { identical(self, old self) }
   claim @cars.size == old @cars.size
 
@@ -151,6 +173,19 @@ export fn Bank.report(edit self, now: Moment, event: Event) -> Reply fails Refus
   reply
 }
 
+spec fn Bank.could_happen(self, event: Event) -> Bool {
+  match event {
+    :tick => true
+    :call(call) => if call.direction is :up {
+      0 <= call.floor < @top_floor
+    } else {
+      0 < call.floor <= @top_floor
+    }
+    :car(report) =>
+      0 <= report.car < @cars.size and rules.could_happen(report.event, @cars[report.car])
+  }
+}
+
 spec fn heard_by(car: Int, event: Event) -> CarEvent? {
   if event is :car(report) and report.car == car { report.event } else { none }
 }
@@ -161,6 +196,7 @@ spec fn told_to(car: Int, instructions: [Instruction]) -> Action? {
 }
 
 fn Bank.record(edit self, now: Moment, event: Event) fails Refusal {
+  claim succeeds == (now >= old @now and (old self).could_happen(event))
   claim if fails { identical(self, old self) }
   claim @cars.size == old @cars.size
   claim if succeeds {

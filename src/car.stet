@@ -4,7 +4,7 @@
 import ./call { Need }
 import ./direction { Direction }
 import ./refusal { Refusal }
-import ./rules { has_heard, was_steered }
+import ./rules { could_happen, has_heard, is_built_to, was_steered }
 import ./settings { CarSpec, Settings }
 
 // What the simulator is to do with a car.
@@ -94,21 +94,7 @@ pub type Car {
 pub fn Car.new(spec: CarSpec, top_floor: Int, settings: Settings) -> Car {
   require spec.is_valid(top_floor) and settings.is_valid()
 
-  // **Room to get in.**
-  claim every load: Int {
-    (load < result.full_load) == (load * 100 < spec.capacity * settings.full_percent)
-  }
-
-  claim every load: Size {
-    (load < result.wheelchair_limit)
-      == (spec.wheelchair_space > 0
-        and load < result.full_load
-        and if settings.send_empty_car {
-          load == 0
-        } else {
-          load + spec.wheelchair_space <= spec.capacity
-        })
-  }
+  claim is_built_to(spec, settings, result)
 
   full_load = Int((i128(spec.capacity) * settings.full_percent + 99) / 100)
   wheelchair_limit = if spec.wheelchair_space == 0 {
@@ -169,6 +155,7 @@ fn Car.is_wanted_toward(self, direction: Direction, goals: Goals) -> Bool {
 
 // Takes in a report from the simulator.
 pub fn Car.record(edit self, event: CarEvent, now: Moment, settings: Settings) fails Refusal {
+  claim succeeds == could_happen(event, old self)
   claim if fails { identical(self, old self) }
   claim if succeeds { has_heard(old self, event, self) }
 

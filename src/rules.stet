@@ -3,6 +3,7 @@
 
 import ./call { Call, Calls, Notice }
 import ./car { Action, Car, CarEvent }
+import ./settings { CarSpec, Settings }
 
 // **Doors.** They count as open from an `open` until the next `closed`, and no `move` comes then.
 pub spec fn minds_doors(before: Car, heard: CarEvent?, told: Action?, after: Car) -> Bool {
@@ -52,7 +53,21 @@ pub spec fn is_as_reported(before: Car, heard: CarEvent?, after: Car) -> Bool {
     and (after.full_load, after.wheelchair_limit) == (before.full_load, before.wheelchair_limit)
 }
 
-// **Room to get in.** `Car.new` claims what these limits are.
+// **Room to get in.** A car's limits are the ones that the planner asked for.
+pub spec fn is_built_to(spec: CarSpec, settings: Settings, car: Car) -> Bool {
+  car.capacity == spec.capacity and every load: Size {
+    is_full = load * 100 >= spec.capacity * settings.full_percent
+    fits = if settings.send_empty_car {
+      load == 0
+    } else {
+      load + spec.wheelchair_space <= spec.capacity
+    }
+
+    (load < car.full_load) == not is_full
+      and (load < car.wheelchair_limit) == (spec.wheelchair_space > 0 and fits and not is_full)
+  }
+}
+
 spec fn has_room(car: Car, call: Call) -> Bool {
   car.load < if call.need is :wheelchair { car.wheelchair_limit } else { car.full_load }
 }
@@ -93,6 +108,21 @@ pub spec fn is_open_for(car: Car, call: Call) -> Bool {
 
 pub spec fn mentions(notices: [Notice], call: Call) -> Bool {
   any notice in notices { notice.call == call }
+}
+
+// Returns true if a report could be true of this car.
+pub spec fn could_happen(event: CarEvent, car: Car) -> Bool {
+  match event {
+    :pressed(floor) => 0 <= floor <= car.top_floor
+    :arrived(floor) => car.phase is :moving
+      and floor - car.floor == if car.heading is :up { 1 } else { -1 }
+    :stopped => car.phase is :stopping
+    :opened => car.phase is :opening
+    :closed => car.phase is :closing
+    :blocked => is_open(car)
+    :weighed(load) => load >= 0
+    :out_of_service | :in_service => true
+  }
 }
 
 // The rest only serve the proof, by splitting a report into its two halves.
