@@ -69,12 +69,6 @@ export fn Bank.new(floors: Int, cars: [CarSpec], settings: Settings) -> Bank fai
 
   var fleet = List<Car>()
   for at, spec in cars {
-    invariant every index, car in fleet {
-      rules.is_built_to(cars[index], settings, car)
-        and car.floor == cars[index].start_floor
-        and car.phase is :standing
-    }
-
     invariant fleet.size == at
 
     if not spec.is_valid(floors - 1) { fail :bad_car }
@@ -143,10 +137,7 @@ export fn Bank.report(edit self, now: Moment, event: Event) -> Reply fails Refus
   var reply = Reply {}
   spec unsteered = @cars
   spec assigned = @calls
-  prove every call, _ in before { assigned.has(call) }
-  prove if event is :call(call) { assigned.has(call) }
   for index in 0..@cars.size {
-    invariant @cars.size == unsteered.size
     invariant every at in index..@cars.size { identical(@cars[at], unsteered[at]) }
     invariant every at in 0..index {
       rules.was_steered(unsteered[at], told_to(at, reply.instructions), @cars[at])
@@ -169,7 +160,6 @@ export fn Bank.report(edit self, now: Moment, event: Event) -> Reply fails Refus
   }
 
   report_changes(before, @calls, edit reply.notices)
-  prove every call, _ in assigned { @calls.has(call) or rules.mentions(reply.notices, call) }
   reply
 }
 

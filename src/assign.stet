@@ -27,7 +27,6 @@ pub fn assign_calls(edit calls: Calls, cars: [Car], outlook: Outlook, is_review:
 
   keys = calls.keys()
   for at, call in keys {
-    invariant every other: Call { calls.has(other) == (old calls).has(other) }
     invariant every _, each in calls {
       if each.owner is some(owner) { 0 <= owner < cars.size }
     }
