@@ -20,3 +20,28 @@
 5. **Room to get in.** A call is only answered by a car with room for it, and a wheelchair gets an
    empty car if the planner asked for that.
 6. **Safe travel.** A car is never sent past the end of its shaft, and never sets off overloaded.
+
+## Other rules
+The numbers here are the standard settings, or constants where there's no setting.
+
+- A car that's out of service or stalled takes no calls, but is still told to deliver its passengers.
+- A car is stalled after 60 s without reaching a floor or getting away from one, until it does.
+- A car is full at 80% of its capacity, and is empty only at a load of exactly 0.
+- A car with no room can own a call while it has stops or open doors. Otherwise it can't, so a call
+  is unservable if every working car is standing shut with a load that leaves no room.
+- An unservable call goes on waiting, and is assigned as soon as a car can serve it.
+- Any working car that's boarding answers the calls there that it has room for, whoever owned them.
+- Calls are reviewed every second, and move to a car that would be at least half a stop quicker.
+- A call is due after 90 s, or at once if it's for a wheelchair or a full car has passed it. Reviews
+  move a due call at most twice.
+- A car keeps room for the call of its own that fell due first. For a wheelchair it picks up nobody
+  else, and for any other call, nobody who's going the same way from an earlier floor.
+- A call that its own car passes full goes to another car that has room and isn't boarding. If
+  there's none, it stays until a review finds a quicker car.
+- A car that has boarded and shut its doors doesn't reopen for the same call if it has other work.
+- Doors stay open while a car is overloaded, and for 4 s after they were last blocked.
+- Demand at a floor is the load that cars took on there, plus a carload for each that left full and a
+  tenth for each new call. It halves every 2 minutes.
+- An idle car goes to park, with its doors shut, where it would have over a quarter of a carload of
+  demand to itself, and over twice what it has now. Otherwise it stays where it is.
+- For each car in a row that leaves a floor full, one more idle car there opens beside the next.

@@ -85,6 +85,7 @@ export fn Bank.report(edit self, now: Moment, event: Event) -> Reply fails Refus
   claim if fails { identical(self, old self) }
   claim @cars.size == old @cars.size
 
+  // Every car keeps the rules about doors, direction, stops and safe travel.
   claim if succeeds {
     every index, car in @cars {
       (earlier, heard, told) =
@@ -134,6 +135,7 @@ export fn Bank.report(edit self, now: Moment, event: Event) -> Reply fails Refus
   @record(now, event)
   @assign(event)
 
+  // Steering answers calls, and changes nothing that decided who owns the others.
   var reply = Reply {}
   spec unsteered = @cars
   spec assigned = @calls

@@ -18,3 +18,4 @@ dist/stadium
 for stadium in "2 1 1" "2 3 200" "6 1 300" "6 2 1000" "12 16 5000" "30 4 400"; do
   for seed in 1 2 3; do dist/stadium $stadium $seed >/dev/null; done
 done
+dist/stadium 12 40 100000 >/dev/null
