@@ -39,7 +39,8 @@ The numbers here are the standard settings, or constants where there's no settin
 - A call that its own car passes full goes to another car that has room and isn't boarding. If
   there's none, it stays until a review finds a quicker car.
 - A car that has boarded and shut its doors doesn't reopen for the same call if it has other work.
-- Doors stay open while a car is overloaded, and for 4 s after they were last blocked.
+- Doors stay open while a car is overloaded, and for 4 s after they were last blocked, or the
+  car's button for that floor was pressed.
 - Demand at a floor is the load that cars took on there, plus a carload for each that left full and a
   tenth for each new call. It halves every 2 minutes.
 - An idle car goes to park, with its doors shut, where it would have over a quarter of a carload of

@@ -162,7 +162,11 @@ pub fn Car.record(edit self, event: CarEvent, now: Moment, settings: Settings) f
   match event {
     :pressed(floor) => {
       if not 0 <= floor <= @top_floor { fail :no_such_floor }
-      if floor != @floor or @phase is not :opening | :open { @stops.add(floor) }
+      if floor == @floor and @phase is :opening | :open {
+        @hold_doors(now + settings.dwell)
+      } else {
+        @stops.add(floor)
+      }
     }
     :arrived(floor) => {
       if @phase is not :moving { fail :out_of_turn }

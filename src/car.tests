@@ -67,6 +67,11 @@ test "the button for this floor reopens the doors only once they have begun to c
   expect car.hear(:closed, 6) == :open
 }
 
+test "the button for this floor holds doors that were just about to close" {
+  var car = car_open_at(1)
+  expect car.hear(:pressed(1), 4) is none and car.tick(7) is none and car.tick(8) == :close
+}
+
 test "a report that can't be true is refused" {
   var car = car_at(0)
   expect car.hear(each(:arrived(1), :stopped, :opened, :closed, :blocked)) fails :out_of_turn
