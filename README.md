@@ -73,7 +73,7 @@ These hold for every report, whatever came before it. The claims are on `Bank.ne
 
 - A car is never told to move between being told to open and being reported closed.
 - A car never moves or boards the opposite way to the last time while it has a stop further on.
-- A passenger's stop lasts until the doors open at that floor, and the car isn't sent past it.
+- A passenger's stop lasts until the doors are open at that floor, and the car isn't sent past it.
 - A car is never sent out of its shaft, and never sets off from rest with more than its capacity.
 - Every waiting call has exactly one owner, which is in service and not stalled, or else it's
   unservable, and then no such car has room for it. There's a notice whenever that changes.

@@ -36,11 +36,15 @@ spec fn is_kept(stop: Int, car: Car) -> Bool {
   car.stops.has(stop) or (car.floor == stop and is_open(car))
 }
 
-// **Safe travel.** A car isn't sent out of its shaft, or away from rest with too great a load.
+// **Safe travel.** A car isn't sent out of its shaft, and only carries on with too great a load if
+// it has been told nothing since its last `move`.
 pub spec fn travels_safely(before: Car, told: Action?, after: Car) -> Bool {
+  was_under_way = before.phase is :moving | :arriving
   if told is some(:move(way)) {
     (if way is :up { after.floor < after.top_floor } else { after.floor > 0 })
-      and (before.phase is :moving | :arriving or after.load <= after.capacity)
+      and (was_under_way or after.load <= after.capacity)
+  } else {
+    after.phase is not :moving | :arriving or (was_under_way and told is none)
   }
 }
 
@@ -136,7 +140,7 @@ pub spec fn has_heard(before: Car, heard: CarEvent?, after: Car) -> Bool {
     } else {
       is_open(after) == is_open(before)
     })
-    and (after.phase is not :arriving or before.phase is :moving | :arriving)
+    and (after.phase is not :moving | :arriving or before.phase is :moving | :arriving)
 }
 
 pub spec fn was_steered(before: Car, told: Action?, after: Car) -> Bool {
