@@ -51,15 +51,15 @@ pub type Bank {
 // Makes a bank whose cars all serve floors 0 to `floors - 1`. They're numbered from 0 in the order
 // given, and begin empty, with their doors closed, at time 0.
 export fn Bank.new(floors: Int, cars: [CarSpec], settings: Settings) -> Bank fails BadSetup {
+  claim succeeds == rules.makes_sense(floors, cars, settings)
+  claim if succeeds { result.settings == settings and result.now == Moment.epoch() }
   claim if succeeds {
     result.top_floor == floors - 1 and result.calls.is_empty() and result.cars.size == cars.size
   }
 
   claim if succeeds {
     every index, car in result.cars {
-      rules.is_built_to(cars[index], settings, car)
-        and car.floor == cars[index].start_floor
-        and car.phase is :standing
+      rules.is_built_to(cars[index], settings, car) and rules.is_new(cars[index], car)
     }
   }
 
@@ -83,7 +83,8 @@ export fn Bank.report(edit self, now: Moment, event: Event) -> Reply fails Refus
   // Only a report that can't be true is refused, and that changes nothing.
   claim succeeds == (now >= old @now and (old self).could_happen(event))
   claim if fails { identical(self, old self) }
-  claim @cars.size == old @cars.size
+  claim if succeeds { @now == now }
+  claim @cars.size == old @cars.size and @top_floor == old @top_floor and @settings == old @settings
 
   // Every car keeps the rules about doors, direction, stops and safe travel.
   claim if succeeds {
@@ -190,6 +191,7 @@ spec fn told_to(car: Int, instructions: [Instruction]) -> Action? {
 fn Bank.record(edit self, now: Moment, event: Event) fails Refusal {
   claim succeeds == (now >= old @now and (old self).could_happen(event))
   claim if fails { identical(self, old self) }
+  claim if succeeds { @now == now }
   claim @cars.size == old @cars.size
   claim if succeeds {
     every index, car in @cars {

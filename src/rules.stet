@@ -57,6 +57,34 @@ pub spec fn is_as_reported(before: Car, heard: CarEvent?, after: Car) -> Bool {
     and (after.full_load, after.wheelchair_limit) == (before.full_load, before.wheelchair_limit)
 }
 
+// Returns true if a setup is within the ranges that the header gives.
+pub spec fn makes_sense(floors: Int, cars: [CarSpec], settings: Settings) -> Bool {
+  floors >= 2
+    and cars.size >= 1
+    and 0s < settings.dwell < settings.stall_time
+    and 0s < settings.wheelchair_dwell < settings.stall_time
+    and 0s < settings.floor_time < settings.stall_time
+    and 0s < settings.stop_time < settings.stall_time
+    and settings.long_wait > 0s
+    and settings.demand_half_life > 0s
+    and 1 <= settings.full_percent <= 100
+    and every car in cars {
+      car.capacity > 0
+        and 0 <= car.start_floor < floors
+        and 0 <= car.wheelchair_space <= car.capacity
+    }
+}
+
+// A car begins at rest and shut, empty, in service and without stops.
+pub spec fn is_new(spec: CarSpec, car: Car) -> Bool {
+  car.floor == spec.start_floor
+    and car.phase is :standing
+    and car.load == 0
+    and car.is_in_service
+    and not car.is_stalled
+    and car.stops.is_empty()
+}
+
 // **Room to get in.** A car's limits are the ones that the planner asked for.
 pub spec fn is_built_to(spec: CarSpec, settings: Settings, car: Car) -> Bool {
   car.capacity == spec.capacity and every load: Size {
