@@ -41,7 +41,9 @@ pub type Bank {
   now: Moment = Moment.epoch(),
   reviewed_at: Moment = Moment.epoch(),
 }
+  claim @settings.stall_time > 0s
   claim every car in @cars { car.top_floor == @top_floor }
+  claim every car in @cars { not (car.phase is :standing and car.is_stalled) }
   claim every call, _ in @calls { 0 <= call.floor <= @top_floor }
   claim every _, waiting in @calls {
     if waiting.owner is some(owner) { 0 <= owner < @cars.size }
@@ -96,6 +98,20 @@ export fn Bank.report(edit self, now: Moment, event: Event) -> Reply fails Refus
         and rules.keeps_stops(earlier, heard, told, car)
         and rules.travels_safely(earlier, told, car)
         and rules.is_as_reported(earlier, heard, car)
+    }
+  }
+
+  // A car is stalled just when it has got nowhere for `stall_time`.
+  claim if succeeds {
+    every index, car in @cars {
+      rules.is_timed((old @cars)[index], heard_by(index, event), car, now, @settings)
+    }
+  }
+
+  // So no call is unservable while a car with room for it stands idle in service.
+  claim if succeeds {
+    every call, waiting in @calls {
+      waiting.owner is not none or every car in @cars { not rules.stands_ready(car, call) }
     }
   }
 
@@ -195,7 +211,8 @@ fn Bank.record(edit self, now: Moment, event: Event) fails Refusal {
   claim @cars.size == old @cars.size
   claim if succeeds {
     every index, car in @cars {
-      rules.has_heard((old @cars)[index], heard_by(index, event), car)
+      (earlier, heard) = ((old @cars)[index], heard_by(index, event))
+      rules.has_heard(earlier, heard, car) and rules.is_timed(earlier, heard, car, now, @settings)
     }
   }
 
@@ -254,6 +271,11 @@ fn Bank.assign(edit self, event: Event) {
 
 fn Bank.steer(edit self, index: Int, edit reply: Reply) {
   require 0 <= index < @cars.size
+  proved require every each in reply.instructions { each.car < index }
+
+  claim @cars.size == old @cars.size
+  claim rules.was_steered((old @cars)[index], told_to(index, reply.instructions), @cars[index])
+  claim every other, car in @cars { other == index or identical(car, (old @cars)[other]) }
 
   goals = goals_for(index, @cars, @calls, @demand, @now)
   action = @cars[index].steer(goals, @now, @settings) else return

@@ -79,7 +79,8 @@ pub type Car {
   pub readonly is_stalled: Bool = false,
   // Where the car is to wait while it's idle.
   pub readonly parks_at: Int? = none,
-  progressed_at: Moment = Moment.epoch(),
+  // When the car last reached a floor, or was free to leave one.
+  pub readonly progressed_at: Moment = Moment.epoch(),
   closes_at: Moment = Moment.epoch(),
 }
   claim 0 <= @floor <= @top_floor and @capacity > 0 and 0 <= @least_load <= @load

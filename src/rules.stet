@@ -48,6 +48,26 @@ pub spec fn travels_safely(before: Car, told: Action?, after: Car) -> Bool {
   }
 }
 
+// A car gets somewhere when it reaches a floor, comes to rest, stands shut, or shuts its doors with
+// no cause to reopen them. It's stalled once it has done none of those for `stall_time`.
+pub spec fn is_timed(
+  before: Car,
+  heard: CarEvent?,
+  after: Car,
+  now: Moment,
+  settings: Settings,
+) -> Bool {
+  progressed_at = if gets_somewhere(before, heard) { now } else { before.progressed_at }
+  after.progressed_at == progressed_at
+    and after.is_stalled == (now - progressed_at >= settings.stall_time)
+}
+
+spec fn gets_somewhere(car: Car, heard: CarEvent?) -> Bool {
+  car.phase is :standing | :arriving
+    or heard is some(:arrived(_) | :stopped)
+    or (heard == :closed and not car.stops.has(car.floor) and car.load <= car.capacity)
+}
+
 // A car's load and its being in service are as last reported, and its build never changes.
 pub spec fn is_as_reported(before: Car, heard: CarEvent?, after: Car) -> Bool {
   after.load == (if heard is some(:weighed(load)) { load } else { before.load })
@@ -82,6 +102,7 @@ pub spec fn is_new(spec: CarSpec, car: Car) -> Bool {
     and car.load == 0
     and car.is_in_service
     and not car.is_stalled
+    and car.progressed_at == Moment.epoch()
     and car.stops.is_empty()
 }
 
@@ -102,6 +123,10 @@ pub spec fn is_built_to(spec: CarSpec, settings: Settings, car: Car) -> Bool {
 
 spec fn has_room(car: Car, call: Call) -> Bool {
   car.load < if call.need is :wheelchair { car.wheelchair_limit } else { car.full_load }
+}
+
+pub spec fn stands_ready(car: Car, call: Call) -> Bool {
+  car.phase is :standing and car.is_in_service and has_room(car, call)
 }
 
 // **One car for each call.** An owner works, and is built to take the call. A call has none only
@@ -177,7 +202,7 @@ pub spec fn was_steered(before: Car, told: Action?, after: Car) -> Bool {
     and keeps_going(before, none, told, after)
     and keeps_stops(before, none, told, after)
     and travels_safely(before, told, after)
-    and after.is_stalled == before.is_stalled
+    and (after.is_stalled, after.progressed_at) == (before.is_stalled, before.progressed_at)
     and (before.phase is not :reopening or told == :open)
     and (before.phase is not :moving or told is none)
 }
