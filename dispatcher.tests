@@ -202,6 +202,13 @@ test "a full car with nowhere to go can't own a call" {
   expect bank.tell(0, :pressed(1)).about(up(3)) == :assigned(0)
 }
 
+test "a car loses its calls when it shuts its doors on a full load with nowhere to go" {
+  var bank = bank_at([0])
+  _ = [bank.tell(0, :pressed(0)), bank.tell(0, :opened), bank.tell(0, :weighed(9))]
+  expect bank.press(up(3)).about(up(3)) == :assigned(0)
+  expect bank.close(0) == Reply { notices: [Notice { call: up(3), status: :unservable }] }
+}
+
 test "a wheelchair gets an empty car, though one with a passenger is nearer" {
   var bank = bank_at([5, 0])
   _ = [bank.tell(0, :pressed(0)), bank.tell(0, :weighed(1))]

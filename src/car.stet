@@ -84,6 +84,7 @@ pub type Car {
   closes_at: Moment = Moment.epoch(),
 }
   claim 0 <= @floor <= @top_floor and @capacity > 0 and 0 <= @least_load <= @load
+  claim 0 < @full_load <= @capacity
   claim every stop in @stops { 0 <= stop <= @top_floor }
   claim if @parks_at is some(floor) { 0 <= floor <= @top_floor }
 

@@ -129,19 +129,23 @@ pub spec fn stands_ready(car: Car, call: Call) -> Bool {
   car.phase is :standing and car.is_in_service and has_room(car, call)
 }
 
-// **One car for each call.** An owner works, and is built to take the call. A call has none only
-// if no working car has room for it.
+// **One car for each call.** Its owner could serve it, and it has none only if no car could. Owners
+// are chosen before cars are steered, so doors that are still opening may not have counted yet.
 pub spec fn is_well_owned(call: Call, owner: Int?, cars: [Car]) -> Bool {
   if owner is some(index) {
-    0 <= index < cars.size
-      and cars[index].is_in_service
-      and not cars[index].is_stalled
-      and (call.need is :standard or cars[index].wheelchair_limit > 0)
+    0 <= index < cars.size and could_serve(cars[index], call, is_open(cars[index]))
   } else {
-    every car in cars {
-      not car.is_in_service or car.is_stalled or not has_room(car, call)
-    }
+    every car in cars { not could_serve(car, call, car.phase is :open | :closing) }
   }
+}
+
+// A car has to work, and be built to take the call. If it has no room, it needs a stop or open
+// doors, by which somebody could get out.
+spec fn could_serve(car: Car, call: Call, counts_as_open: Bool) -> Bool {
+  car.is_in_service
+    and not car.is_stalled
+    and (call.need is :standard or car.wheelchair_limit > 0)
+    and (has_room(car, call) or not car.stops.is_empty() or counts_as_open)
 }
 
 // A notice tells the truth. In particular, a call is only answered by a car that's at its floor,

@@ -112,14 +112,22 @@ fn Referee.report(edit self, event: Event) {
 
   for call, status in @calls {
     match status {
-      some(:assigned(car)) => {
-        expect @is_working(@cars[car])
-        expect call.need is :standard or @cars[car].wheelchair_space > 0
+      some(:assigned(car)) => expect @could_serve(@cars[car], call)
+      some(:unservable) => for car in @cars {
+        is_only_opening = car.task == :open and car.stops.is_empty() and not @has_room(car, call)
+        expect is_only_opening or not @could_serve(car, call)
       }
-      some(:unservable) => expect not @cars.any(car => @is_working(car) and @has_room(car, call))
       some(:answered(_)) | none => panic("a call is waiting, and there has been no word of it")
     }
   }
+}
+
+fn Referee.could_serve(self, car: SeenCar, call: Call) -> Bool {
+  if not @is_working(car) or (call.need is :wheelchair and car.wheelchair_space == 0) {
+    return false
+  }
+
+  @has_room(car, call) or not car.stops.is_empty() or not car.doors_are_shut
 }
 
 fn Referee.is_working(self, car: SeenCar) -> Bool {
