@@ -101,6 +101,16 @@ export fn Bank.report(edit self, now: Moment, event: Event) -> Reply fails Refus
     }
   }
 
+  // Doors are only worked at rest, and a car is given one thing to do at a time.
+  claim if succeeds {
+    every index, car in @cars {
+      (earlier, heard, told) =
+        ((old @cars)[index], heard_by(index, event), told_to(index, result.instructions))
+      rules.opens_at_rest(earlier, heard, told, car)
+        and rules.takes_turns(earlier, heard, told, car)
+    }
+  }
+
   // A car is stalled just when it has got nowhere for `stall_time`.
   claim if succeeds {
     every index, car in @cars {

@@ -13,6 +13,51 @@ pub spec fn minds_doors(before: Car, heard: CarEvent?, told: Action?, after: Car
 
 spec fn is_open(car: Car) -> Bool { car.phase is not :standing | :moving | :arriving | :stopping }
 
+// **Doors open at rest.** A car is at rest from a `stopped` until the next `move`. Its doors are
+// only worked then, and until then it goes on the same way and is never left without a task.
+pub spec fn opens_at_rest(before: Car, heard: CarEvent?, told: Action?, after: Car) -> Bool {
+  was_at_rest = is_at_rest(before) or heard == :stopped
+  is_at_rest(after) == (was_at_rest and told is not some(:move(_))) and match told {
+    some(:move(way)) => was_at_rest or way == before.heading
+    some(:stop) => not was_at_rest
+    some(:open) => was_at_rest
+    some(:board(_) | :close) => was_at_rest and is_open(before) and heard != :closed
+    none => was_at_rest or task_of(after) is not none
+  }
+}
+
+spec fn is_at_rest(car: Car) -> Bool { car.phase is not :moving | :arriving | :stopping }
+
+// **One thing at a time.** Any instruction but `board` is a car's task until it's reported as over,
+// and the car is told nothing else meanwhile.
+pub spec fn takes_turns(before: Car, heard: CarEvent?, told: Action?, after: Car) -> Bool {
+  if task_of(before) is some(task) and not ends(task, heard) {
+    told is none and task_of(after) == task
+  } else {
+    task_of(after) == if told is some(:board(_)) { none } else { told }
+  }
+}
+
+spec fn task_of(car: Car) -> Action? {
+  match car.phase {
+    :moving => :move(car.heading)
+    :stopping => :stop
+    :opening => :open
+    :closing => :close
+    :standing | :arriving | :open | :reopening => none
+  }
+}
+
+spec fn ends(task: Action, heard: CarEvent?) -> Bool {
+  match task {
+    :move(_) => heard is some(:arrived(_))
+    :stop => heard == :stopped
+    :open => heard == :opened
+    :board(_) => true
+    :close => heard is some(:closed | :blocked)
+  }
+}
+
 // **No turning back.** A car is where it last arrived, and heads the way that it last moved or
 // boarded. That only changes when it has no stop further on.
 pub spec fn keeps_going(before: Car, heard: CarEvent?, told: Action?, after: Car) -> Bool {
@@ -192,21 +237,24 @@ pub spec fn has_heard(before: Car, heard: CarEvent?, after: Car) -> Bool {
   is_as_reported(before, heard, after)
     and keeps_going(before, heard, none, after)
     and keeps_stops(before, heard, none, after)
-    and (if heard == :closed {
-      after.phase is :standing | :reopening
-    } else {
-      is_open(after) == is_open(before)
-    })
-    and (after.phase is not :moving | :arriving or before.phase is :moving | :arriving)
+    and match heard {
+      some(:arrived(_)) => before.phase is :moving and after.phase is :arriving
+      some(:stopped) => before.phase is :stopping and after.phase is :standing
+      some(:opened) => before.phase is :opening and after.phase is :open
+      some(:closed) => before.phase is :closing and after.phase is :standing | :reopening
+      some(:blocked) if before.phase is :closing => after.phase is :reopening
+      else => after.phase == before.phase
+    }
 }
 
 pub spec fn was_steered(before: Car, told: Action?, after: Car) -> Bool {
   is_as_reported(before, none, after)
     and minds_doors(before, none, told, after)
+    and opens_at_rest(before, none, told, after)
+    and takes_turns(before, none, told, after)
     and keeps_going(before, none, told, after)
     and keeps_stops(before, none, told, after)
     and travels_safely(before, told, after)
     and (after.is_stalled, after.progressed_at) == (before.is_stalled, before.progressed_at)
     and (before.phase is not :reopening or told == :open)
-    and (before.phase is not :moving or told is none)
 }
