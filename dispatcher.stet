@@ -126,6 +126,7 @@ export fn Bank.report(edit self, now: Moment, event: Event) -> Reply fails Refus
   }
 
   // Each instruction is for a different car, so the rules above cover them all.
+  claim if succeeds { is_in_order_of_car(result.instructions) }
   claim if succeeds {
     every each in result.instructions {
       0 <= each.car < @cars.size and told_to(each.car, result.instructions) == each.action
@@ -158,6 +159,25 @@ export fn Bank.report(edit self, now: Moment, event: Event) -> Reply fails Refus
     every notice in result.notices { rules.is_true(notice, @calls, @cars) }
   }
 
+  // A notice is always news, and there's one at most for each call.
+  claim if succeeds { rules.has_no_repeats(result.notices) }
+  claim if succeeds {
+    every notice in result.notices {
+      if (old @calls).get(notice.call) is some(earlier) { rules.is_news(notice.status, earlier) }
+    }
+  }
+
+  // A call is only answered by a car that this reply tells to board for it.
+  claim if succeeds {
+    every notice in result.notices { comes_with_board(notice, result.instructions) }
+  }
+
+  // No call waits, or is spoken of, unless somebody pressed it.
+  claim every call, _ in @calls { (old @calls).has(call) or event == :call(call) }
+  claim if succeeds {
+    every notice in result.notices { (old @calls).has(notice.call) or event == :call(notice.call) }
+  }
+
   before = copy @calls
   @record(now, event)
   @assign(event)
@@ -170,6 +190,11 @@ export fn Bank.report(edit self, now: Moment, event: Event) -> Reply fails Refus
     invariant every at in index..@cars.size { identical(@cars[at], unsteered[at]) }
     invariant every at in 0..index {
       rules.was_steered(unsteered[at], told_to(at, reply.instructions), @cars[at])
+    }
+
+    invariant is_in_order_of_car(reply.instructions) and rules.has_no_repeats(reply.notices)
+    invariant every notice in reply.notices {
+      assigned.has(notice.call) and comes_with_board(notice, reply.instructions)
     }
 
     invariant every each in reply.instructions {
@@ -214,6 +239,18 @@ spec fn told_to(car: Int, instructions: [Instruction]) -> Action? {
   if last.car == car { last.action } else { told_to(car, instructions[..instructions.size - 1]) }
 }
 
+spec fn is_in_order_of_car(instructions: [Instruction]) -> Bool {
+  every later in 0..instructions.size {
+    every earlier in 0..later { instructions[earlier].car < instructions[later].car }
+  }
+}
+
+spec fn comes_with_board(notice: Notice, instructions: [Instruction]) -> Bool {
+  if notice.status is :answered(car) {
+    instructions.has(Instruction { car, action: :board(notice.call.direction) })
+  }
+}
+
 fn Bank.record(edit self, now: Moment, event: Event) fails Refusal {
   claim succeeds == (now >= old @now and (old self).could_happen(event))
   claim if fails { identical(self, old self) }
@@ -228,6 +265,7 @@ fn Bank.record(edit self, now: Moment, event: Event) fails Refusal {
 
   claim every call, _ in old @calls { @calls.has(call) }
   claim if succeeds and event is :call(call) { @calls.has(call) }
+  claim every call, _ in @calls { (old @calls).has(call) or event == :call(call) }
 
   if now < @now { fail :time_ran_backward }
 
@@ -261,7 +299,7 @@ fn Bank.add_call(edit self, call: Call, now: Moment) fails Refusal {
 fn Bank.assign(edit self, event: Event) {
   require if event is :car(report) { 0 <= report.car < @cars.size }
 
-  claim every call, _ in old @calls { @calls.has(call) }
+  claim every call: Call { @calls.has(call) == (old @calls).has(call) }
   claim every call, waiting in @calls { rules.is_well_owned(call, waiting.owner, @cars) }
 
   is_review = @now - @reviewed_at >= review_interval

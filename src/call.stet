@@ -1,4 +1,5 @@
 import ./direction { Direction }
+import ./rules { has_no_repeats, is_news }
 
 pub type Need = standard | wheelchair
 
@@ -50,7 +51,14 @@ pub fn Waiting.status(self) -> Status {
 
 // Adds a notice for each call that's new or has changed hands.
 pub fn report_changes(before: Calls, after: Calls, edit notices: List<Notice>) {
-  claim (old notices).is_prefix_of(notices)
+  proved require has_no_repeats(notices), every notice in notices { not after.has(notice.call) }
+
+  claim (old notices).is_prefix_of(notices) and has_no_repeats(notices)
+  claim every notice in notices {
+    (old notices).has(notice)
+      or if before.get(notice.call) is some(earlier) { is_news(notice.status, earlier) }
+  }
+
   claim every notice in notices {
     (old notices).has(notice)
       or (after.has(notice.call) and notice.status == after[notice.call].status())
@@ -62,6 +70,8 @@ pub fn report_changes(before: Calls, after: Calls, edit notices: List<Notice>) {
   }
 
   for call, waiting in after {
+    invariant has_no_repeats(notices), every notice in notices { not _rest.has(notice.call) }
+
     if before.get(call) is some(earlier) and earlier.owner == waiting.owner { continue }
     notices.push(Notice { call, status: waiting.status() })
   }

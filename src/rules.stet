@@ -1,7 +1,7 @@
 // The rules of NOTES.md, as terms for the claims on `Bank.report`. Each rule about a car relates
 // the car before a report, what was reported of it, what it was told, and the car afterward.
 
-import ./call { Call, Calls, Notice }
+import ./call { Call, Calls, Notice, Status, Waiting }
 import ./car { Action, Car, CarEvent }
 import ./settings { CarSpec, Settings }
 
@@ -71,10 +71,12 @@ pub spec fn keeps_going(before: Car, heard: CarEvent?, told: Action?, after: Car
 }
 
 // **Nobody is forgotten.** A stop lasts until the doors open there, and the car doesn't go past it.
+// It ends then, and there's none that nobody pressed.
 pub spec fn keeps_stops(before: Car, heard: CarEvent?, told: Action?, after: Car) -> Bool {
   (every stop in before.stops { is_kept(stop, after) })
     and (if heard is some(:pressed(stop)) { is_kept(stop, after) })
-    and not (told is some(:move(_)) and after.stops.has(after.floor))
+    and not (told is some(:move(_) | :open) and after.stops.has(after.floor))
+    and every stop in after.stops { before.stops.has(stop) or heard == :pressed(stop) }
 }
 
 spec fn is_kept(stop: Int, car: Car) -> Bool {
@@ -210,6 +212,20 @@ pub spec fn is_open_for(car: Car, call: Call) -> Bool {
     and car.phase is :open
     and car.heading == call.direction
     and has_room(car, call)
+}
+
+pub spec fn is_news(status: Status, earlier: Waiting) -> Bool {
+  match status {
+    :assigned(index) => earlier.owner != index
+    :unservable => earlier.owner is not none
+    :answered(_) => true
+  }
+}
+
+pub spec fn has_no_repeats(notices: [Notice]) -> Bool {
+  every later in 0..notices.size {
+    every earlier in 0..later { notices[earlier].call != notices[later].call }
+  }
 }
 
 pub spec fn mentions(notices: [Notice], call: Call) -> Bool {
