@@ -31,6 +31,7 @@ The numbers here are the standard settings, or constants where there's no settin
   is unservable if every working car is standing shut with a load that leaves no room.
 - An unservable call goes on waiting, and is assigned as soon as a car can serve it.
 - Any working car that's boarding answers the calls there that it has room for, whoever owned them.
+  A missed call may need more room, as below.
 - Calls are reviewed every second, and move to a car that would be at least half a stop quicker.
 - A call is due after 90 s, or at once if it's for a wheelchair or a full car has passed it. Reviews
   move a due call at most twice.
@@ -38,6 +39,12 @@ The numbers here are the standard settings, or constants where there's no settin
   else, and for any other call, nobody who's going the same way from an earlier floor.
 - A call that its own car passes full goes to another car that has room and isn't boarding. If
   there's none, it stays until a review finds a quicker car.
+- A loaded car that boards and shuts its doors without taking on any load has *missed* the standard
+  call there. If that's waiting, or is pressed within a minute and before a car has taken anyone
+  from there, it's due at once and its car is chosen anew. An empty car never misses.
+- A missed call waits for a car with more room than any that missed it, by a quarter of that car's
+  capacity if it still has stops. If every car keeps a load, such as a trolley, that leaves no more,
+  one of them opens for the call anyway.
 - A car that has boarded and shut its doors doesn't reopen for the same call if it has other work.
 - Doors stay open while a car is overloaded, and for 4 s after they were last blocked, or the
   car's button for that floor was pressed.

@@ -9,7 +9,8 @@ import ./src/call { Call, Calls, Need, Notice, Waiting, report_changes }
 import ./src/car { Action, Car, CarEvent }
 import ./src/demand { Demand }
 import ./src/estimate { Outlook }
-import ./src/goals { goals_for }
+import ./src/goals { can_answer, goals_for }
+import ./src/misses { Misses }
 import ./src/parking { park_idle_cars }
 import ./src/refusal { Refusal }
 import ./src/rules
@@ -38,6 +39,7 @@ pub type Bank {
   cars: List<Car>,
   calls: Calls = Map(),
   demand: Demand = Demand.new(),
+  misses: Misses = Misses.new(),
   now: Moment = Moment.epoch(),
   reviewed_at: Moment = Moment.epoch(),
 }
@@ -278,6 +280,7 @@ fn Bank.record(edit self, now: Moment, event: Event) fails Refusal {
       car.record(report.event, now, @settings)
       if report.event is :closed and car.phase is :standing and car.has_boarded {
         @demand.note_departure(car)
+        @misses.note_departure(car, edit @calls, now)
       }
     }
   }
@@ -293,6 +296,7 @@ fn Bank.add_call(edit self, call: Call, now: Moment) fails Refusal {
 
   due = if call.need is :wheelchair { now } else { now + @settings.long_wait }
   @calls[call] = Waiting { due }
+  @misses.make_up_for(call, edit @calls, now)
   @demand.note_call(call)
 }
 
@@ -338,7 +342,8 @@ fn Bank.answer_calls(edit self, index: Int, edit notices: List<Notice>) {
   edit car = @cars[index]
   for need in Need.all {
     call = Call { floor: car.floor, direction: car.heading, need }
-    if not car.has_room_for(need) or not @calls.has(call) { continue }
+    waiting = @calls.get(call) else continue
+    if not can_answer(index, car, call, waiting) { continue }
     @calls.swap_remove(call)
     notices.push(Notice { call, status: :answered(index) })
     if need is :wheelchair { car.hold_doors(@now + @settings.wheelchair_dwell) }

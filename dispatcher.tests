@@ -188,6 +188,58 @@ test "a car keeps room for a call once that has waited long" {
   expect bank.tell(0, :arrived(3)).to(0) == if is_due { :move(:down) } else { :stop }
 }
 
+// Has a car that's standing at floor 4 take a load down, and answer a call at floor 3 in vain.
+fn Bank.miss_floor_3(edit self, car: Int, load: Int) {
+  _ = [@tell(car, :pressed(0)), @tell(car, :weighed(load)), @press(down(3))]
+  expect @tell(car, :arrived(3)).to(car) == :stop
+  expect @stop_and_open(car).about(down(3)) == :answered(car)
+  expect @close(car).to(car) == :move(:down)
+  _ = @tell(car, :out_of_service)
+}
+
+// Returns true if a car that's standing at floor 4 and takes a load down stops for a call at
+// floor 3.
+fn Bank.stops_at_3(edit self, car: Int, load: Int) -> Bool {
+  _ = [@tell(car, :pressed(0)), @tell(car, :weighed(load)), @press(down(3))]
+  @tell(car, :arrived(3)).to(car) == :stop
+}
+
+test "after a car took nobody, only one with a quarter of its capacity more room stops" {
+  var bank = bank_at([4, 4], Settings { full_percent: 100 })
+  bank.miss_floor_3(0, 9)
+  load = each(0..=10)
+  expect bank.stops_at_3(1, load) == (load <= 7)
+  expect bank.calls[down(3)].due == bank.now
+}
+
+test "a miss is forgotten after a minute" {
+  var bank = bank_at([4, 4])
+  bank.miss_floor_3(0, 7)
+  delay = each(60s, 61s)
+  _ = bank.wait(delay)
+  expect bank.stops_at_3(1, 7) == (delay > 60s)
+}
+
+test "a miss is forgotten once somebody has got in" {
+  var bank = bank_at([4, 4, 3])
+  _ = bank.tell(2, :out_of_service)
+  bank.miss_floor_3(0, 7)
+  _ = [bank.tell(2, :in_service), bank.carry_off(2, down(3), 1, 0), bank.tell(2, :out_of_service)]
+  expect bank.stops_at_3(1, 7)
+}
+
+test "an empty car that takes nobody isn't a miss" {
+  var bank = bank_at([4, 4])
+  bank.miss_floor_3(0, 0)
+  expect bank.stops_at_3(1, 7)
+}
+
+test "a lone car with a trolley in it still opens for the next person" {
+  var bank = bank_at([3])
+  _ = [bank.tell(0, :weighed(7)), bank.press(down(3)), bank.tell(0, :opened), bank.close(0)]
+  expect bank.press(down(3)).to(0) == :open and bank.tell(0, :opened).about(down(3)) == :answered(0)
+}
+
 test "a car that arrives full takes people in once it has emptied" {
   var bank = bank_at([1])
   _ = [bank.tell(0, :pressed(0)), bank.tell(0, :weighed(10)), bank.press(up(0))]

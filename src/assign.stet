@@ -3,6 +3,7 @@
 import ./call { Call, Calls, Need, Waiting }
 import ./car { Car }
 import ./estimate { Outlook, cost_of }
+import ./misses { is_too_tight, stays_too_tight }
 import ./rules { is_well_owned }
 
 // A car with no room can still own a call, so long as somebody is going to get out of it.
@@ -11,9 +12,15 @@ fn can_serve(car: Car, call: Call) -> Bool {
   car.is_working() and (car.has_room_for(call.need) or may_make_room)
 }
 
+// These cars come first, or one with a trolley in it could open in vain while the others stood by.
+fn is_promising(car: Car, call: Call, waiting: Waiting) -> Bool {
+  can_serve(car, call) and not stays_too_tight(car, waiting)
+}
+
 // A car that's taking people in may fill too, and two such cars could trade a call forever.
-fn can_relieve(car: Car, call: Call) -> Bool {
-  car.is_working() and car.has_room_for(call.need) and not car.has_boarded
+fn can_relieve(car: Car, call: Call, waiting: Waiting) -> Bool {
+  has_room = car.has_room_for(call.need) and not is_too_tight(car, waiting)
+  car.is_working() and has_room and not car.has_boarded
 }
 
 // Finds an owner for each call whose car can't serve it. In a review, the others may move too.
@@ -38,7 +45,8 @@ pub fn assign_calls(edit calls: Calls, cars: [Car], outlook: Outlook, is_review:
     is_due = waiting.due <= outlook.now
     if is_served and (not is_review or (is_due and waiting.moves_left == 0)) { continue }
 
-    best = best_car(call, calls, cars, outlook, car => can_serve(car, call))
+    best = best_car(call, calls, cars, outlook, car => is_promising(car, call, waiting))
+      else best_car(call, calls, cars, outlook, car => can_serve(car, call))
     moves_used = Int(is_served and is_due and best != waiting.owner)
     calls[call] = Waiting { ..waiting, owner: best, moves_left: waiting.moves_left - moves_used }
   }
@@ -56,7 +64,7 @@ pub fn reassign_passed(edit calls: Calls, index: Int, cars: [Car], outlook: Outl
     call = Call { floor: cars[index].floor, direction: cars[index].heading, need }
     waiting = calls.get(call) else continue
     relief = if waiting.owner == index {
-      best_car(call, calls, cars, outlook, car => can_relieve(car, call))
+      best_car(call, calls, cars, outlook, car => can_relieve(car, call, waiting))
     } else {
       none
     }

@@ -6,6 +6,9 @@ pub type Need = standard | wheelchair
 // A button in a hall. Pressing it again while its call is waiting changes nothing.
 pub data Call { floor: Int, direction: Direction, need: Need = :standard }
 
+// The part of a car's capacity that's free.
+pub type Room = Int where it >= 0
+
 // A call that hasn't been answered yet.
 pub data Waiting {
   // This is none if no car can serve the call.
@@ -15,6 +18,8 @@ pub data Waiting {
   // How many more times a review may move the call once it's due. Without a limit, cars can pass
   // it back and forth forever, each one being freed for a crowd just before it gets there.
   moves_left: Size = 2,
+  // The room in the last car to answer this button, if nobody got into it.
+  too_little_room: Room? = none,
 }
 
 pub type Calls = Map<Call, Waiting>

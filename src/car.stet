@@ -73,6 +73,8 @@ pub type Car {
   pub readonly load: Int = 0,
   // The least load since boarding began, which is what's left once people have got out.
   least_load: Int = 0,
+  // The load that stayed in when the car last had nowhere to go, such as an attendant or a trolley.
+  pub readonly fixed_load: Int = 0,
   // Whether the car has let people in at this floor, for the way that it's heading.
   pub readonly has_boarded: Bool = false,
   pub readonly is_in_service: Bool = true,
@@ -84,7 +86,7 @@ pub type Car {
   closes_at: Moment = Moment.epoch(),
 }
   claim 0 <= @floor <= @top_floor and @capacity > 0 and 0 <= @least_load <= @load
-  claim 0 < @full_load <= @capacity
+  claim 0 < @full_load <= @capacity and 0 <= @fixed_load <= @load
   claim every stop in @stops { 0 <= stop <= @top_floor }
   claim if @parks_at is some(floor) { 0 <= floor <= @top_floor }
 
@@ -196,10 +198,13 @@ pub fn Car.record(edit self, event: CarEvent, now: Moment, settings: Settings) f
     :weighed(load) => {
       if load < 0 { fail :negative_load }
       (@load, @least_load) = (load, min(load, @least_load))
+      @fixed_load = min(load, @fixed_load)
     }
     :out_of_service => @is_in_service = false
     :in_service => @is_in_service = true
   }
+
+  if not @may_unload() { @fixed_load = @load }
 }
 
 // Notices whether the car is getting anywhere. This covers doors that are held, an overload that

@@ -1,9 +1,10 @@
 // Turns a car's calls into the places where it's wanted.
 
-import ./call { Call, Calls }
+import ./call { Call, Calls, Waiting }
 import ./car { Car, Goals }
 import ./demand { Demand }
 import ./direction { Direction }
+import ./misses { is_too_tight }
 import ./parking { is_idle }
 
 pub fn goals_for(index: Int, cars: [Car], calls: Calls, demand: Demand, now: Moment) -> Goals {
@@ -18,7 +19,7 @@ pub fn goals_for(index: Int, cars: [Car], calls: Calls, demand: Demand, now: Mom
     // People get into whichever car is open in front of them.
     is_in_reach = call.floor == car.floor and car.phase is :open
     if waiting.owner != index and not is_in_reach { continue }
-    if not car.has_room_for(call.need) { continue }
+    if not can_answer(index, car, call, waiting) { continue }
     if kept_for is some(overdue) and overdue.shuts_out(call) { continue }
 
     if call.floor > car.floor {
@@ -44,6 +45,13 @@ pub fn goals_for(index: Int, cars: [Car], calls: Calls, demand: Demand, now: Mom
   }
 
   goals
+}
+
+// Returns true if the car, which is number `index`, should stop for the call as it's loaded now.
+// An owner with no stops left offers whatever room it has, or the call would wait forever.
+pub fn can_answer(index: Int, car: Car, call: Call, waiting: Waiting) -> Bool {
+  is_last_resort = waiting.owner == index and car.stops.is_empty()
+  car.has_room_for(call.need) and (is_last_resort or not is_too_tight(car, waiting))
 }
 
 // Returns true if an idle car should board beside one that's boarding already. Nobody presses the

@@ -1,0 +1,226 @@
+// Rushes that never end, with any settings, cars that differ and people of different weights. An
+// answer is no use to someone who doesn't fit, so a wait here lasts until they have got in.
+
+import random
+import /src/call { Call }
+import /src/settings { CarSpec, Settings }
+import ./referee { Referee }
+
+data Person { to: Int, weight: Int }
+
+// The people behind one button, who all go to the same floor.
+data Queue {
+  call: Call,
+  to: Int,
+  // Their weights, in a cycle.
+  weights: List<Int>,
+  // When the one at the front got there, or will.
+  front_since: Moment = Moment.epoch(),
+  // How long after one has got in the next turns up.
+  gap: Duration = 0s,
+  carried: Int = 0,
+  last_lit_at: Moment = Moment.epoch(),
+}
+
+// What people do when they don't fit.
+data Habits { presses_again_after: Duration = 0s, steps_in_and_out: Bool = false }
+
+data Rush { referee: Referee, queues: List<Queue>, habits: Habits, riders: List<List<Person>> }
+
+fn Queue.new(from: Int, to: Int, take weights: List<Int>) -> Queue {
+  Queue { call: Call { floor: from, direction: if to > from { :up } else { :down } }, to, weights }
+}
+
+fn Queue.front(self) -> Person {
+  Person { to: @to, weight: @weights[@carried % @weights.size] }
+}
+
+fn Rush.new(take referee: Referee, take queues: List<Queue>, habits: Habits = Habits {}) -> Rush {
+  riders = List.filled(referee.cars.size, List<Person>())
+  Rush { referee, queues, habits, riders }
+}
+
+// Runs for long enough to show that nobody stays at the front of a queue for over `limit`.
+fn Rush.expect_waits_within(edit self, limit: Duration) {
+  while @referee.now - Moment.epoch() < limit * 2 {
+    @press_buttons()
+    @referee.wait(2s)
+    for car in 0..@riders.size {
+      @referee.finish_task(car)
+      if not @referee.cars[car].doors_are_shut and @referee.cars[car].task is none { @let_out(car) }
+    }
+
+    @let_in()
+    for queue in @queues { expect @referee.now - queue.front_since <= limit }
+  }
+}
+
+fn Rush.press_buttons(edit self) {
+  now = @referee.now
+  for edit queue in @queues {
+    if @referee.calls.has(queue.call) {
+      queue.last_lit_at = now
+    } else if now >= max(queue.front_since, queue.last_lit_at + @habits.presses_again_after) {
+      @referee.press(queue.call)
+    }
+  }
+}
+
+fn Rush.let_out(edit self, car: Int) {
+  (floor, load) = (@referee.cars[car].floor, @referee.cars[car].load)
+  leaving = @riders[car].filter(rider => rider.to == floor).sum(rider => rider.weight)
+  @riders[car].retain(rider => rider.to != floor)
+  if leaving > 0 { @referee.tell(car, :weighed(load - leaving)) }
+}
+
+// A report about one car can make another board, so this goes on until nobody moves.
+fn Rush.let_in(edit self) {
+  var has_moved = true
+  while has_moved {
+    has_moved = false
+    for car in 0..@riders.size {
+      if @let_one_in(car) { has_moved = true }
+    }
+  }
+}
+
+// Whoever has waited longest for this car tries to get in. Returns true if they do.
+fn Rush.let_one_in(edit self, car: Int) -> Bool {
+  seen = @referee.cars[car]
+  if not seen.is_boarding { return false }
+
+  var longest: Int? = none
+  for at, queue in @queues {
+    if queue.call.floor != seen.floor or queue.call.direction != seen.direction { continue }
+    if queue.front_since > @referee.now { continue }
+    if longest is some(other) and @queues[other].front_since <= queue.front_since { continue }
+    longest = at
+  }
+
+  first = longest else return false
+  edit queue = @queues[first]
+  person = queue.front()
+  if seen.load + person.weight > seen.capacity {
+    if @habits.steps_in_and_out {
+      for load in [seen.load + person.weight, seen.load] { @referee.tell(car, :weighed(load)) }
+    }
+
+    return false
+  }
+
+  (queue.carried, queue.front_since) = (queue.carried + 1, @referee.now + queue.gap)
+  @riders[car].push(person)
+  @referee.tell(car, :weighed(seen.load + person.weight))
+  @referee.tell(car, :pressed(person.to))
+  true
+}
+
+fn car_of(capacity: Int) -> CarSpec { CarSpec { capacity, start_floor: 0 } }
+
+// Someone on floor 2, who turns up below a crowd on floor 5. They're all going to floor 0.
+fn below_a_crowd(weight: Int) -> List<Queue> {
+  [
+    Queue(5, 0, [75]),
+    Queue { ..Queue(2, 0, [weight]), front_since: Moment.from_seconds(30), gap: 24h },
+  ]
+}
+
+test "someone below a crowd gets in, though each car arrives 25 kg short of full" {
+  settings = Settings { full_percent: each(80, 99, 100) }
+  referee = Referee.new(6, List.filled(each(1..=4), car_of(1600)), settings)
+  habits = Habits { presses_again_after: each(0s, 10s, 30s), steps_in_and_out: each(false, true) }
+  var rush = Rush(referee, below_a_crowd(75), habits)
+  rush.expect_waits_within(3m)
+}
+
+test "so does someone who needs more of a small car than the standard settings keep free" {
+  var rush = Rush(Referee.new(6, [car_of(290)], Settings {}), below_a_crowd(each(75, 290)))
+  rush.expect_waits_within(3m)
+}
+
+test "a car with a trolley left in it doesn't keep another from coming" {
+  cars = [CarSpec { capacity: 1600, start_floor: 2 }, car_of(1600)]
+  var rush = Rush(Referee.new(6, cars, Settings { full_percent: 100 }), below_a_crowd(75))
+  rush.habits.presses_again_after = each(0s, 10s)
+  rush.referee.tell(0, :weighed(1550))
+  rush.expect_waits_within(3m)
+}
+
+fn pick<T: Plain>(edit rng: random.Rng, choices: [T]) -> T { choices[rng.below(choices.size)] }
+
+fn any_settings(edit rng: random.Rng) -> Settings {
+  Settings {
+    dwell: pick(edit rng, [1s, 4s, 8s]),
+    wheelchair_dwell: pick(edit rng, [1s, 12s]),
+    floor_time: pick(edit rng, [1s, 2s, 10s]),
+    stop_time: pick(edit rng, [1s, 14s]),
+    full_percent: pick(edit rng, [1, 50, 80, 95, 100, 100]),
+    long_wait: pick(edit rng, [1s, 30s, 90s, 5m]),
+    stall_time: pick(edit rng, [15s, 30s, 60s, 1h]),
+    demand_half_life: pick(edit rng, [1s, 2m, 1h]),
+    send_empty_car: pick(edit rng, [false, true]),
+  }
+}
+
+const wheelchair_weight = 250
+
+// The first car can always take a wheelchair.
+fn any_cars(edit rng: random.Rng, floors: Int) -> List<CarSpec> {
+  List.filled_by(1 + rng.below(4), index => CarSpec {
+    capacity: pick(edit rng, [320, 630, 1000, 1600]),
+    start_floor: rng.below(floors),
+    wheelchair_space: if index == 0 or rng.below(2) == 0 { wheelchair_weight } else { 0 },
+  })
+}
+
+fn any_queues(edit rng: random.Rng, floors: Int) -> List<Queue> {
+  var queues = List<Queue>()
+  for _ in 0..2 + rng.below(6) {
+    from = rng.below(floors)
+    to = pick(edit rng, [0, 0, floors - 1, rng.below(floors)])
+    var queue = Queue(from, to, List.filled_by(1 + rng.below(5), _ => 30 + rng.below(120)))
+    queue.gap = pick(edit rng, [0s, 0s, 0s, 4s, 1m])
+    if rng.below(6) == 0 {
+      (queue.call.need, queue.weights) = (:wheelchair, [wheelchair_weight])
+    }
+
+    if to != from and not queues.any(other => other.call == queue.call) { queues.push(queue) }
+  }
+
+  queues
+}
+
+fn expect_everyone_gets_in(seed: u64) {
+  var rng = random.new(seed)
+  floors = 3 + rng.below(4)
+  var referee = Referee.new(floors, any_cars(edit rng, floors), any_settings(edit rng))
+
+  // Any car but the first may have an attendant or a trolley that never gets out.
+  for car in 1..referee.cars.size {
+    load = pick(edit rng, [80, referee.cars[car].capacity - 10 - rng.below(100)])
+    if rng.below(4) == 0 { referee.tell(car, :weighed(load)) }
+  }
+
+  habits = Habits {
+    presses_again_after: pick(edit rng, [0s, 10s, 30s]),
+    steps_in_and_out: pick(edit rng, [false, true]),
+  }
+
+  // This is README.md's limit. A round takes each floor both ways, with two stops.
+  var rush = Rush(referee, any_queues(edit rng, floors), habits)
+  settings = rush.referee.settings
+  round = 4s * floors + (6s + max(settings.dwell, settings.wheelchair_dwell)) * 2
+  rush.expect_waits_within(
+    (settings.long_wait + habits.presses_again_after + round * (rush.queues.size + 1)) * 2
+  )
+}
+
+test "everyone gets in, whatever the settings, the cars and the weights" (seed: u64) {
+  expect_everyone_gets_in(seed)
+}
+
+test "a car with a trolley doesn't take a call back while it's open for another" {
+  expect_everyone_gets_in(each(28, 1508))
+}
+
+test "two cars with trolleys don't take turns to open in vain" { expect_everyone_gets_in(14185) }
