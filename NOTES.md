@@ -35,6 +35,10 @@ The numbers here are the standard settings, or constants where there's no settin
 - Calls are reviewed every second, and move to a car that would be at least half a stop quicker.
 - A call is due after 90 s, or at once if it's for a wheelchair or a full car has passed it. Reviews
   move a due call at most twice.
+- Once three owners of a due call have stalled or gone out of service, it belongs to the
+  lowest-numbered car that can serve it, and goes back to that car whenever it works again.
+- A car that was left shut with no stops, and still has a load that leaves no room for a call, is the
+  last choice for that call.
 - A car keeps room for the call of its own that fell due first. For a wheelchair it picks up nobody
   else, and for any other call, nobody who's going the same way from an earlier floor.
 - A call that its own car passes full goes to another car that has room and isn't boarding. If

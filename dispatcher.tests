@@ -332,6 +332,22 @@ test "a car that never arrives loses its calls" {
   expect bank.wait(59s) == Reply {} and bank.wait(1s).about(up(4)) == :assigned(1)
 }
 
+test "a due call that has lost three owners keeps to the first car that can serve it" {
+  var bank = bank_at([0, 0, 6, 6])
+  (call, losses) = (wheelchair(down(top)), each(2, 3))
+
+  // Car 0 has a trolley in it, and so will never be empty, though its doors are opening.
+  _ = [bank.tell(0, :weighed(1)), bank.tell(0, :pressed(0)), bank.press(call)]
+  for _ in 0..losses {
+    owner = bank.calls[call].owner else panic("three cars could serve the call")
+    _ = [bank.tell(owner, :out_of_service), bank.tell(owner, :in_service)]
+  }
+
+  expect bank.calls[call].owner == if losses == 3 { 1 } else { 2 }
+  _ = bank.tell(1, :out_of_service)
+  expect bank.tell(1, :in_service).about(call) == if losses == 3 { :assigned(1) } else { none }
+}
+
 test "a car that has stood idle for hours isn't stalled" {
   var bank = bank_at([0])
   expect bank.report(Moment.from_seconds(9000), :call(up(0))).about(up(0)) == :assigned(0)

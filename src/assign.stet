@@ -14,7 +14,8 @@ fn can_serve(car: Car, call: Call) -> Bool {
 
 // These cars come first, or one with a trolley in it could open in vain while the others stood by.
 fn is_promising(car: Car, call: Call, waiting: Waiting) -> Bool {
-  can_serve(car, call) and not stays_too_tight(car, waiting)
+  will_have_room = car.fixed_load < car.limit_for(call.need)
+  can_serve(car, call) and will_have_room and not stays_too_tight(car, waiting)
 }
 
 // A car that's taking people in may fill too, and two such cars could trade a call forever.
@@ -40,15 +41,42 @@ pub fn assign_calls(edit calls: Calls, cars: [Car], outlook: Outlook, is_review:
 
     invariant every done in keys[..at] { is_well_owned(done, calls[done].owner, cars) }
 
-    waiting = calls[call]
-    is_served = waiting.owner is some(owner) and can_serve(cars[owner], call)
-    is_due = waiting.due <= outlook.now
-    if is_served and (not is_review or (is_due and waiting.moves_left == 0)) { continue }
+    calls[call] = with_owner(call, calls[call], calls, cars, outlook, is_review)
+  }
+}
 
-    best = best_car(call, calls, cars, outlook, car => is_promising(car, call, waiting))
-      else best_car(call, calls, cars, outlook, car => can_serve(car, call))
-    moves_used = Int(is_served and is_due and best != waiting.owner)
-    calls[call] = Waiting { ..waiting, owner: best, moves_left: waiting.moves_left - moves_used }
+fn with_owner(
+  call: Call,
+  waiting: Waiting,
+  calls: Calls,
+  cars: [Car],
+  outlook: Outlook,
+  is_review: Bool,
+) -> Waiting {
+  require if waiting.owner is some(owner) { 0 <= owner < cars.size }
+
+  claim is_well_owned(call, result.owner, cars)
+
+  // The same car gets the call back after each stall, and so gets there in the end.
+  if waiting.losses_left == 0
+      and cars.find_where(car => is_promising(car, call, waiting)) is some(first) {
+    return Waiting { ..waiting, owner: first }
+  }
+
+  is_served = waiting.owner is some(owner) and can_serve(cars[owner], call)
+  is_due = waiting.due <= outlook.now
+  if is_served and (not is_review or (is_due and waiting.moves_left == 0)) { return waiting }
+
+  best = best_car(call, calls, cars, outlook, car => is_promising(car, call, waiting))
+    else best_car(call, calls, cars, outlook, car => can_serve(car, call))
+  is_lost = waiting.owner is some(owner) and not cars[owner].is_working()
+  moves_used = Int(is_served and is_due and best != waiting.owner)
+  losses_used = Int(is_lost and is_due and waiting.losses_left > 0)
+  Waiting {
+    ..waiting,
+    owner: best,
+    moves_left: waiting.moves_left - moves_used,
+    losses_left: waiting.losses_left - losses_used,
   }
 }
 

@@ -224,3 +224,7 @@ test "a car with a trolley doesn't take a call back while it's open for another"
 }
 
 test "two cars with trolleys don't take turns to open in vain" { expect_everyone_gets_in(14185) }
+
+test "cars that stall at each busy stop don't hand a call around forever" {
+  expect_everyone_gets_in(45182)
+}
