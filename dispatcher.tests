@@ -212,6 +212,43 @@ test "after a car took nobody, only one with a quarter of its capacity more room
   expect bank.calls[down(3)].due == bank.now
 }
 
+test "a second miss by a tighter car doesn't undo what the first showed" {
+  var bank = bank_at([4, 4, 3], Settings { full_percent: 100 })
+  for car in [1, 2] { _ = bank.tell(car, :out_of_service) }
+  bank.miss_floor_3(0, 7)
+  _ = [bank.tell(2, :weighed(9)), bank.tell(2, :in_service), bank.press(down(3))]
+  _ = [bank.tell(2, :opened), bank.close(2), bank.tell(1, :in_service)]
+  load = each(5, 6)
+  expect bank.stops_at_3(1, load) == (load == 5)
+}
+
+test "an open car with no stops answers another's missed call if it has any more room" {
+  var bank = bank_at([4, 4, 3], Settings { full_percent: 100 })
+  load = each(8, 9)
+  _ = [bank.tell(2, :out_of_service), bank.tell(2, :weighed(load))]
+  bank.miss_floor_3(0, 9)
+  _ = [bank.press(down(3)), bank.tell(2, :pressed(3)), bank.tell(2, :opened)]
+  expect bank.tell(2, :in_service).about(down(3)) == if load == 8 { :answered(2) } else { none }
+}
+
+test "a full car only hands a missed call to one that's roomy enough" {
+  var bank = bank_at([4, 4, top], Settings { full_percent: 100 })
+  bank.miss_floor_3(0, 9)
+  load = each(7, 8)
+  _ = [bank.tell(2, :pressed(0)), bank.tell(2, :weighed(load)), bank.press(down(3))]
+  expect not bank.stops_at_3(1, 10)
+  expect bank.calls[down(3)].owner == if load == 7 { 2 } else { 1 }
+}
+
+test "a car that boards for a wheelchair doesn't end a missed call that it's too tight for" {
+  var bank = bank_at([4, 4], Settings { send_empty_car: false })
+  bank.miss_floor_3(0, 6)
+  _ = bank.press(wheelchair(down(3)))
+  expect bank.stops_at_3(1, 6)
+  expect bank.stop_and_open(1).notices
+    == [Notice { call: wheelchair(down(3)), status: :answered(1) }]
+}
+
 test "a miss is forgotten after a minute" {
   var bank = bank_at([4, 4])
   bank.miss_floor_3(0, 7)

@@ -44,6 +44,7 @@ fn Rush.new(take referee: Referee, take queues: List<Queue>, habits: Habits = Ha
 fn Rush.expect_waits_within(edit self, limit: Duration) {
   while @referee.now - Moment.epoch() < limit * 2 {
     @press_buttons()
+    @let_in()  // A press may be answered at once, by a car whose doors will close within the step.
     @referee.wait(2s)
     for car in 0..@riders.size {
       @referee.finish_task(car)
