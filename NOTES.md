@@ -34,7 +34,7 @@ The numbers here are the standard settings, or constants where there's no settin
   A missed call may need more room, as below.
 - Calls are reviewed every second, and move to a car that would be at least half a stop quicker.
 - A call is due after 90 s, or at once if it's for a wheelchair or a full car has passed it. Reviews
-  move a due call at most twice.
+  move a due call at most twice, and after that only away from a last choice.
 - Once three owners of a due call have stalled or gone out of service, it belongs to the
   lowest-numbered car that can serve it, and goes back to that car whenever it works again.
 - A car that was left shut with no stops, and still has a load that leaves no room for a call, is the
@@ -45,10 +45,12 @@ The numbers here are the standard settings, or constants where there's no settin
   there's none, it stays until a review finds a quicker car.
 - A loaded car that boards and shuts its doors without taking on any load has *missed* the standard
   call there. If that's waiting, or is pressed within a minute and before a car has taken anyone
-  from there, it's due at once and its car is chosen anew. An empty car never misses.
-- A missed call waits for a car with more room than any that missed it, by a quarter of that car's
-  capacity if it still has stops. If every car keeps a load, such as a trolley, that leaves no more,
-  one of them opens for the call anyway.
+  from there, it's due since the first of those misses, and its car is chosen anew. An empty car
+  never misses.
+- A missed call waits for a car that has more room than any that missed it, or is over half empty.
+  While that car has stops, it needs a further quarter of its capacity free.
+- If every working car keeps a load, such as a trolley, that leaves too little for a missed call, one
+  opens for it anyway. It first pauses for as long as the misses have gone on, up to 5 minutes.
 - A car that has boarded and shut its doors doesn't reopen for the same call if it has other work.
 - Doors stay open while a car is overloaded, and for 4 s after they were last blocked, or the
   car's button for that floor was pressed.

@@ -343,7 +343,7 @@ fn Bank.answer_calls(edit self, index: Int, edit notices: List<Notice>) {
   for need in Need.all {
     call = Call { floor: car.floor, direction: car.heading, need }
     waiting = @calls.get(call) else continue
-    if not can_answer(index, car, call, waiting) { continue }
+    if not can_answer(index, car, call, waiting, @now) { continue }
     @calls.swap_remove(call)
     notices.push(Notice { call, status: :answered(index) })
     if need is :wheelchair { car.hold_doors(@now + @settings.wheelchair_dwell) }

@@ -277,6 +277,28 @@ test "a lone car with a trolley in it still opens for the next person" {
   expect bank.press(down(3)).to(0) == :open and bank.tell(0, :opened).about(down(3)) == :answered(0)
 }
 
+test "a car with a trolley pauses for as long as it has been trying, up to five minutes" {
+  var bank = bank_at([3])
+  _ = [bank.tell(0, :weighed(7)), bank.press(down(3)), bank.tell(0, :opened), bank.close(0)]
+  first_miss = bank.now
+  _ = bank.press(down(3))
+  for pause in [4s, 12s, 28s, 60s, 124s, 252s, 5m, 5m] {
+    _ = [bank.tell(0, :opened), bank.close(0)]
+    expect bank.press(down(3)).to(0) is none and bank.calls[down(3)].due == first_miss
+    expect bank.wait(pause - 1s).to(0) is none and bank.wait(1s).to(0) == :open
+  }
+}
+
+test "a car with a trolley keeps no room for a call that it missed" {
+  var bank = bank_at([3])
+  _ = bank.tell(0, :weighed(7))
+  for _ in 0..2 {
+    _ = [bank.press(down(3)), bank.tell(0, :opened), bank.close(0)]
+  }
+
+  expect bank.press(down(3)).to(0) is none and bank.press(down(5)).to(0) == :move(:up)
+}
+
 test "a car that arrives full takes people in once it has emptied" {
   var bank = bank_at([1])
   _ = [bank.tell(0, :pressed(0)), bank.tell(0, :weighed(10)), bank.press(up(0))]

@@ -65,7 +65,14 @@ fn with_owner(
 
   is_served = waiting.owner is some(owner) and can_serve(cars[owner], call)
   is_due = waiting.due <= outlook.now
-  if is_served and (not is_review or (is_due and waiting.moves_left == 0)) { return waiting }
+  if is_served and not is_review { return waiting }
+
+  // A call with no moves left still leaves a last resort, once there's something better.
+  if is_served and is_due and waiting.moves_left == 0 and waiting.owner is some(owner) {
+    if is_promising(cars[owner], call, waiting) { return waiting }
+    better = best_car(call, calls, cars, outlook, car => is_promising(car, call, waiting))
+    return Waiting { ..waiting, owner: better else owner }
+  }
 
   best = best_car(call, calls, cars, outlook, car => is_promising(car, call, waiting))
     else best_car(call, calls, cars, outlook, car => can_serve(car, call))

@@ -23,6 +23,8 @@ pub data Waiting {
   losses_left: Size = 3,
   // The room in the last car to answer this button, if nobody got into it.
   too_little_room: Room? = none,
+  // When a car that has no more room than that may try again.
+  retry_at: Moment = Moment.epoch(),
 }
 
 pub type Calls = Map<Call, Waiting>

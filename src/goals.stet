@@ -4,7 +4,7 @@ import ./call { Call, Calls, Waiting }
 import ./car { Car, Goals }
 import ./demand { Demand }
 import ./direction { Direction }
-import ./misses { is_too_tight }
+import ./misses { is_too_tight, stays_too_tight }
 import ./parking { is_idle }
 
 pub fn goals_for(index: Int, cars: [Car], calls: Calls, demand: Demand, now: Moment) -> Goals {
@@ -14,12 +14,12 @@ pub fn goals_for(index: Int, cars: [Car], calls: Calls, demand: Demand, now: Mom
   var goals = Goals {}
   if not car.is_working() or car.is_busy() { return goals }
 
-  kept_for = most_overdue(index, calls, now)
+  kept_for = most_overdue(index, car, calls, now)
   for call, waiting in calls {
     // People get into whichever car is open in front of them.
     is_in_reach = call.floor == car.floor and car.phase is :open
     if waiting.owner != index and not is_in_reach { continue }
-    if not can_answer(index, car, call, waiting) { continue }
+    if not can_answer(index, car, call, waiting, now) { continue }
     if kept_for is some(overdue) and overdue.shuts_out(call) { continue }
 
     if call.floor > car.floor {
@@ -48,9 +48,9 @@ pub fn goals_for(index: Int, cars: [Car], calls: Calls, demand: Demand, now: Mom
 }
 
 // Returns true if the car, which is number `index`, should stop for the call as it's loaded now.
-// An owner with no stops left offers whatever room it has, or the call would wait forever.
-pub fn can_answer(index: Int, car: Car, call: Call, waiting: Waiting) -> Bool {
-  is_last_resort = waiting.owner == index and car.stops.is_empty()
+// In the end an owner with no stops left offers what room it has, or the call could wait forever.
+pub fn can_answer(index: Int, car: Car, call: Call, waiting: Waiting, now: Moment) -> Bool {
+  is_last_resort = waiting.owner == index and car.stops.is_empty() and now >= waiting.retry_at
   car.has_room_for(call.need) and (is_last_resort or not is_too_tight(car, waiting))
 }
 
@@ -75,11 +75,12 @@ fn is_needed_for_crowd(index: Int, direction: Direction, cars: [Car], demand: De
 
 // Returns the call that a car keeps its room for. Without this, a crowd at the top would fill every
 // car, and the floors below would wait until it had gone.
-fn most_overdue(index: Int, calls: Calls, now: Moment) -> Call? {
+fn most_overdue(index: Int, car: Car, calls: Calls, now: Moment) -> Call? {
   var first: Call? = none, earliest = now
   for call, waiting in calls {
+    if waiting.owner != index or stays_too_tight(car, waiting) { continue }
     is_earlier = if first is none { waiting.due <= now } else { waiting.due < earliest }
-    if waiting.owner == index and is_earlier { (first, earliest) = (call, waiting.due) }
+    if is_earlier { (first, earliest) = (call, waiting.due) }
   }
 
   first

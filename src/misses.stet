@@ -8,10 +8,20 @@ import ./car { Car }
 // A press within this time of a miss is taken to be from someone who was left behind.
 const memory_span = 1m
 
-data Miss { at: Moment, room: Room }
+// Each answer in vain ends the call for a while, which can keep a roomier car from ever being sent.
+// So the pause before the next is as long as the misses have gone on, up to this.
+const longest_pause = 5m
 
-// The last miss at each button, with the most room of any in a row.
-pub type Misses { by_call: Map<Call, Miss> = Map() }
+// One or more misses in a row at one button.
+data Run {
+  began_at: Moment,
+  most_room: Room,
+  retry_at: Moment,
+  // This is none once the button has been pressed again.
+  forget_after: Moment?,
+}
+
+pub type Misses { by_call: Map<Call, Run> = Map() }
 
 pub fn Misses.new() -> Misses { Misses {} }
 
@@ -26,26 +36,40 @@ pub fn Misses.note_departure(edit self, car: Car, edit calls: Calls, now: Moment
     return
   }
 
-  room = max(car.capacity - car.load, @too_little_room(call, now) else 0)
-  @by_call[call] = Miss { at: now, room }
+  earlier = @run_at(call, now)
+  began_at = earlier?.began_at else now
+  @by_call[call] = Run {
+    began_at,
+    most_room: max(car.capacity - car.load, earlier?.most_room else 0),
+    retry_at: now + min(now - began_at, longest_pause),
+    forget_after: now + memory_span,
+  }
+
   @make_up_for(call, edit calls, now)
 }
 
-// If the call is waiting and was lately missed, makes it due, and has its car chosen anew.
+// If the call is waiting and was lately missed, makes it due since the first miss, and has its car
+// chosen anew.
 pub fn Misses.make_up_for(edit self, call: Call, edit calls: Calls, now: Moment) {
   waiting = calls.get(call) else return
-  too_little_room = @too_little_room(call, now) else return
-  calls[call] = Waiting { due: min(waiting.due, now), too_little_room }
+  run = @run_at(call, now) else return
+  calls[call] = Waiting {
+    due: min(waiting.due, run.began_at),
+    too_little_room: run.most_room,
+    retry_at: run.retry_at,
+  }
+
+  @by_call[call] = Run { ..run, forget_after: none }
 }
 
-fn Misses.too_little_room(self, call: Call, now: Moment) -> Room? {
-  miss = try @by_call.get(call)
-  if now - miss.at <= memory_span { miss.room } else { none }
+fn Misses.run_at(self, call: Call, now: Moment) -> Run? {
+  run = try @by_call.get(call)
+  if run.forget_after is some(limit) and now > limit { none } else { run }
 }
 
 // Returns true if the car, as it's loaded now, is likely to miss the call again.
 pub fn is_too_tight(car: Car, waiting: Waiting) -> Bool {
-  too_little = waiting.too_little_room else return false
+  too_little = too_little_in(car, waiting) else return false
   room = car.capacity - car.load
   if room <= too_little { return true }
 
@@ -56,5 +80,10 @@ pub fn is_too_tight(car: Car, waiting: Waiting) -> Bool {
 
 // Returns true if the car would miss the call again, even once its passengers had got out.
 pub fn stays_too_tight(car: Car, waiting: Waiting) -> Bool {
-  waiting.too_little_room is some(too_little) and car.capacity - car.fixed_load <= too_little
+  too_little_in(car, waiting) is some(too_little) and car.capacity - car.fixed_load <= too_little
+}
+
+// A roomy car most likely took nobody because nobody was there, which mustn't rule out every car.
+fn too_little_in(car: Car, waiting: Waiting) -> Room? {
+  min(try waiting.too_little_room, car.capacity / 2)
 }

@@ -22,10 +22,21 @@ data Queue {
   last_lit_at: Moment = Moment.epoch(),
 }
 
-// What people do when they don't fit.
-data Habits { presses_again_after: Duration = 0s, steps_in_and_out: Bool = false }
+data Habits {
+  presses_again_after: Duration = 0s,
+  // Whether someone who doesn't fit overloads the car before they give up.
+  steps_in_and_out: Bool = false,
+  // Whether each person blocks the doorway for 2 s, so that a busy stop can stall the car.
+  is_slow: Bool = false,
+}
 
-data Rush { referee: Referee, queues: List<Queue>, habits: Habits, riders: List<List<Person>> }
+data Rush {
+  referee: Referee,
+  queues: List<Queue>,
+  habits: Habits,
+  riders: List<List<Person>>,
+  blocked_cars: Set<Int> = Set(),
+}
 
 fn Queue.new(from: Int, to: Int, take weights: List<Int>) -> Queue {
   Queue { call: Call { floor: from, direction: if to > from { :up } else { :down } }, to, weights }
@@ -45,7 +56,7 @@ fn Rush.expect_waits_within(edit self, limit: Duration) {
   while @referee.now - Moment.epoch() < limit * 2 {
     @press_buttons()
     @let_in()  // A press may be answered at once, by a car whose doors will close within the step.
-    @referee.wait(2s)
+    @pass_two_seconds()
     for car in 0..@riders.size {
       @referee.finish_task(car)
       if not @referee.cars[car].doors_are_shut and @referee.cars[car].task is none { @let_out(car) }
@@ -54,6 +65,17 @@ fn Rush.expect_waits_within(edit self, limit: Duration) {
     @let_in()
     for queue in @queues { expect @referee.now - queue.front_since <= limit }
   }
+}
+
+// A doorway is reported as blocked for as long as someone is in it, and more often than any dwell.
+fn Rush.pass_two_seconds(edit self) {
+  slices = if @blocked_cars.is_empty() { 1 } else { 4 }
+  for _ in 0..slices {
+    @referee.wait(2s / slices)
+    for car in @blocked_cars { @referee.tell(car, :blocked) }
+  }
+
+  @blocked_cars.clear()
 }
 
 fn Rush.press_buttons(edit self) {
@@ -69,9 +91,20 @@ fn Rush.press_buttons(edit self) {
 
 fn Rush.let_out(edit self, car: Int) {
   (floor, load) = (@referee.cars[car].floor, @referee.cars[car].load)
-  leaving = @riders[car].filter(rider => rider.to == floor).sum(rider => rider.weight)
-  @riders[car].retain(rider => rider.to != floor)
+  var leaving = 0
+  while not @blocked_cars.has(car) {
+    at = @riders[car].find_where(rider => rider.to == floor) else break
+    leaving += @riders[car].remove(at).weight
+    @use_doorway(car)
+  }
+
   if leaving > 0 { @referee.tell(car, :weighed(load - leaving)) }
+}
+
+fn Rush.use_doorway(edit self, car: Int) {
+  if not @habits.is_slow { return }
+  @blocked_cars.add(car)
+  @referee.tell(car, :blocked)
 }
 
 // A report about one car can make another board, so this goes on until nobody moves.
@@ -88,7 +121,7 @@ fn Rush.let_in(edit self) {
 // Whoever has waited longest for this car tries to get in. Returns true if they do.
 fn Rush.let_one_in(edit self, car: Int) -> Bool {
   seen = @referee.cars[car]
-  if not seen.is_boarding { return false }
+  if not seen.is_boarding or @blocked_cars.has(car) { return false }
 
   var longest: Int? = none
   for at, queue in @queues {
@@ -191,7 +224,7 @@ fn any_queues(edit rng: random.Rng, floors: Int) -> List<Queue> {
   queues
 }
 
-fn expect_everyone_gets_in(seed: u64) {
+fn expect_everyone_gets_in(seed: u64, is_slow: Bool = false) {
   var rng = random.new(seed)
   floors = 3 + rng.below(4)
   var referee = Referee.new(floors, any_cars(edit rng, floors), any_settings(edit rng))
@@ -205,12 +238,15 @@ fn expect_everyone_gets_in(seed: u64) {
   habits = Habits {
     presses_again_after: pick(edit rng, [0s, 10s, 30s]),
     steps_in_and_out: pick(edit rng, [false, true]),
+    is_slow,
   }
 
   // This is README.md's limit. A round takes each floor both ways, with two stops.
   var rush = Rush(referee, any_queues(edit rng, floors), habits)
   settings = rush.referee.settings
-  round = 4s * floors + (6s + max(settings.dwell, settings.wheelchair_dwell)) * 2
+  most_riders = (rush.referee.cars.map(car => car.capacity).max() else 0) / 75
+  crowd_time = if is_slow { 2s * most_riders * 2 } else { 0s }
+  round = 4s * floors + (6s + crowd_time + max(settings.dwell, settings.wheelchair_dwell)) * 2
   rush.expect_waits_within(
     (settings.long_wait + habits.presses_again_after + round * (rush.queues.size + 1)) * 2
   )
@@ -218,6 +254,10 @@ fn expect_everyone_gets_in(seed: u64) {
 
 test "everyone gets in, whatever the settings, the cars and the weights" (seed: u64) {
   expect_everyone_gets_in(seed)
+}
+
+test "everyone gets in, though people are slow enough to stall the cars" (seed: u64) {
+  expect_everyone_gets_in(seed, is_slow: true)
 }
 
 test "a car with a trolley doesn't take a call back while it's open for another" {
@@ -228,4 +268,16 @@ test "two cars with trolleys don't take turns to open in vain" { expect_everyone
 
 test "cars that stall at each busy stop don't hand a call around forever" {
   expect_everyone_gets_in(45182)
+}
+
+test "cars that slow people stall don't hand a call around forever" {
+  expect_everyone_gets_in(each(12, 1685), is_slow: true)
+}
+
+test "a car with a trolley doesn't use a call up while a roomier one is stalled" {
+  expect_everyone_gets_in(each(1138, 2052, 5973, 8542, 33954), is_slow: true)
+}
+
+test "a roomy car that found nobody doesn't make every car seem too tight" {
+  expect_everyone_gets_in(each(17719, 35072, 43806, 81731), is_slow: true)
 }
