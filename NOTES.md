@@ -51,7 +51,8 @@ The numbers here are the standard settings, or constants where there's no settin
   While that car has stops, it needs a further quarter of its capacity free.
 - If every working car keeps a load, such as a trolley, that leaves too little for a missed call, one
   opens for it anyway. It first pauses for as long as the misses have gone on, up to 5 minutes.
-- A car that has boarded and shut its doors doesn't reopen for the same call if it has other work.
+- A car that has boarded and shut its doors doesn't reopen for the same call if it has other work,
+  which includes a call at that floor for the other way.
 - Doors stay open while a car is overloaded, and for 4 s after they were last blocked, or the
   car's button for that floor was pressed.
 - Demand at a floor is the load that cars took on there, plus a carload for each that left full and a

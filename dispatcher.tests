@@ -124,6 +124,16 @@ test "pressing again and again doesn't keep a car from its other work" {
   expect bank.tell(0, :closed).to(0) is some(:move(_))
 }
 
+test "pressing again doesn't keep a car from those at its floor who are going the other way" {
+  var bank = bank_at([3])
+  _ = [bank.press(up(3)), bank.press(down(3))]
+  for call in [up(3), down(3), up(3)] {
+    expect bank.tell(0, :opened).about(call) == :answered(0)
+    expect bank.wait(4s).to(0) == :close and bank.press(call).about(call) == :assigned(0)
+    expect bank.tell(0, :closed).to(0) == :open
+  }
+}
+
 test "a call outlives the cars that go out of service" {
   var bank = bank_at([0, 5])
   expect bank.press(up(3)).about(up(3)) == :assigned(1)

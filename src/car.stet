@@ -77,6 +77,9 @@ pub type Car {
   pub readonly fixed_load: Int = 0,
   // Whether the car has let people in at this floor, for the way that it's heading.
   pub readonly has_boarded: Bool = false,
+  // Whether it has opened again at the floor where it last boarded, so that it's the other way's
+  // turn.
+  is_other_ways_turn: Bool = false,
   pub readonly is_in_service: Bool = true,
   pub readonly is_stalled: Bool = false,
   // Where the car is to wait while it's idle.
@@ -230,10 +233,13 @@ pub fn Car.steer(edit self, goals: Goals, now: Moment, settings: Settings) -> Ac
 
   action = try @choose_action(goals, now)
   match action {
-    :move(direction) => (@heading, @phase, @has_boarded) = (direction, :moving, false)
+    :move(direction) => {
+      (@heading, @phase) = (direction, :moving)
+      (@has_boarded, @is_other_ways_turn) = (false, false)
+    }
     :stop => @phase = :stopping
     :open => {
-      if @phase is :standing { @has_boarded = false }
+      if @phase is :standing { (@has_boarded, @is_other_ways_turn) = (false, @has_boarded) }
       @phase = :opening
       @stops.swap_remove(@floor)
     }
@@ -282,9 +288,10 @@ fn Car.way_to_go(self, goals: Goals) -> Direction? {
 }
 
 fn Car.way_to_board(self, goals: Goals) -> Direction? {
-  if goals.wait_here(@heading) { return @heading }
+  if goals.wait_here(@heading) and not @is_other_ways_turn { return @heading }
 
   // Until the doors close, people who have just got in may still press a floor that's ahead.
   is_committed = @is_wanted_toward(@heading, goals) or (@has_boarded and @has_open_doors())
-  if goals.wait_here(@heading.opposite()) and not is_committed { @heading.opposite() } else { none }
+  if goals.wait_here(@heading.opposite()) and not is_committed { return @heading.opposite() }
+  if goals.wait_here(@heading) { @heading } else { none }
 }

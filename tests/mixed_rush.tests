@@ -281,3 +281,7 @@ test "a car with a trolley doesn't use a call up while a roomier one is stalled"
 test "a roomy car that found nobody doesn't make every car seem too tight" {
   expect_everyone_gets_in(each(17719, 35072, 43806, 81731), is_slow: true)
 }
+
+test "a car that's pressed for in vain still takes those who are going the other way" {
+  expect_everyone_gets_in(each(60917, 110312, 158833))
+}
