@@ -113,6 +113,13 @@ export fn Bank.report(edit self, now: Moment, event: Event) -> Reply fails Refus
     }
   }
 
+  // No passenger is left shut in a standing car, and nobody is let into one that isn't working.
+  claim if succeeds {
+    every index, car in @cars {
+      rules.strands_nobody(told_to(index, result.instructions), car)
+    }
+  }
+
   // A car is stalled just when it has got nowhere for `stall_time`.
   claim if succeeds {
     every index, car in @cars {

@@ -228,6 +228,7 @@ pub fn Car.hold_doors(edit self, until: Moment) { @closes_at = max(@closes_at, u
 // Returns what the car should do next, if anything, and takes it that the simulator will do that.
 pub fn Car.steer(edit self, goals: Goals, now: Moment, settings: Settings) -> Action? {
   require not (goals.above and @floor == @top_floor) and not (goals.below and @floor == 0)
+  proved require @is_working() or not (goals.here_going_up or goals.here_going_down)
 
   claim was_steered(old self, result, self)
 

@@ -83,6 +83,12 @@ spec fn is_kept(stop: Int, car: Car) -> Bool {
   car.stops.has(stop) or (car.floor == stop and is_open(car))
 }
 
+// A car that has a stop or an overload isn't left standing shut, and only a working car boards.
+pub spec fn strands_nobody(told: Action?, after: Car) -> Bool {
+  (if after.phase is :standing { after.stops.is_empty() and after.load <= after.capacity })
+    and (if told is some(:board(_)) { after.is_in_service and not after.is_stalled })
+}
+
 // **Safe travel.** A car isn't sent out of its shaft, and only carries on with too great a load if
 // it has been told nothing since its last `move`.
 pub spec fn travels_safely(before: Car, told: Action?, after: Car) -> Bool {
@@ -268,6 +274,7 @@ pub spec fn was_steered(before: Car, told: Action?, after: Car) -> Bool {
     and minds_doors(before, none, told, after)
     and opens_at_rest(before, none, told, after)
     and takes_turns(before, none, told, after)
+    and strands_nobody(told, after)
     and keeps_going(before, none, told, after)
     and keeps_stops(before, none, told, after)
     and travels_safely(before, told, after)
