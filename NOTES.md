@@ -36,7 +36,8 @@ The numbers here are the standard settings, or constants where there's no settin
 - A call is due after 90 s, or at once if it's for a wheelchair or a full car has passed it. Reviews
   move a due call at most twice, and after that only away from a last choice.
 - Once three owners of a due call have stalled or gone out of service, it belongs to the
-  lowest-numbered car that can serve it, and goes back to that car whenever it works again.
+  lowest-numbered car that can serve it, and goes back to that car whenever it works again. It
+  isn't handed on if that car passes it full.
 - A car that was left shut with no stops, and still has a load that leaves no room for a call, is the
   last choice for that call.
 - A car keeps room for the call of its own that fell due first. For a wheelchair it picks up nobody

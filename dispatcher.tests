@@ -309,6 +309,19 @@ test "a car with a trolley keeps no room for a call that it missed" {
   expect bank.press(down(3)).to(0) is none and bank.press(down(5)).to(0) == :move(:up)
 }
 
+test "a missed call leaves a car with a trolley for a better one, even with no moves left" {
+  var bank = bank_at([3, 0])
+  _ = [bank.tell(0, :weighed(7)), bank.tell(1, :out_of_service)]
+  for _ in 0..2 {
+    _ = [bank.press(down(3)), bank.tell(0, :opened), bank.close(0)]
+  }
+
+  expect bank.press(down(3)).about(down(3)) == :assigned(0)
+  bank.calls[down(3)].moves_left = 0
+  _ = bank.tell(1, :in_service)
+  expect bank.wait(1s).about(down(3)) == :assigned(1)
+}
+
 test "a car that arrives full takes people in once it has emptied" {
   var bank = bank_at([1])
   _ = [bank.tell(0, :pressed(0)), bank.tell(0, :weighed(10)), bank.press(up(0))]
@@ -415,6 +428,13 @@ test "a due call that has lost three owners keeps to the first car that can serv
   expect bank.calls[call].owner == if losses == 3 { 1 } else { 2 }
   _ = bank.tell(1, :out_of_service)
   expect bank.tell(1, :in_service).about(call) == if losses == 3 { :assigned(1) } else { none }
+}
+
+test "a call that's keeping to a car isn't handed on, only to come back, when that passes full" {
+  var bank = bank_at([5, 0])
+  _ = [bank.tell(0, :pressed(0)), bank.press(down(4)), bank.tell(0, :weighed(8))]
+  bank.calls[down(4)].losses_left = 0
+  expect bank.tell(0, :arrived(4)).notices == []
 }
 
 test "a car that has stood idle for hours isn't stalled" {

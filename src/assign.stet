@@ -45,6 +45,7 @@ pub fn assign_calls(edit calls: Calls, cars: [Car], outlook: Outlook, is_review:
   }
 }
 
+// Returns the call as it should be now, which is usually as it was.
 fn with_owner(
   call: Call,
   waiting: Waiting,
@@ -88,7 +89,7 @@ fn with_owner(
 }
 
 // Makes up for a full car going past: the calls there are due at once, and those that were that
-// car's go to cars with room.
+// car's go to cars with room, unless they're keeping to it.
 pub fn reassign_passed(edit calls: Calls, index: Int, cars: [Car], outlook: Outlook) {
   require 0 <= index < cars.size
   proved require every call, waiting in calls { is_well_owned(call, waiting.owner, cars) }
@@ -98,7 +99,7 @@ pub fn reassign_passed(edit calls: Calls, index: Int, cars: [Car], outlook: Outl
   for need in Need.all {
     call = Call { floor: cars[index].floor, direction: cars[index].heading, need }
     waiting = calls.get(call) else continue
-    relief = if waiting.owner == index {
+    relief = if waiting.owner == index and waiting.losses_left > 0 {
       best_car(call, calls, cars, outlook, car => can_relieve(car, call, waiting))
     } else {
       none
