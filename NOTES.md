@@ -9,6 +9,9 @@
   reports `stopped`, `opened`, `closed`, `out_of_service` and `in_service`.
 - **Does every car serve every floor?** It's taken that a bank's cars do. Express cars are a
   second bank.
+- **What if someone doesn't fit in a car that isn't full?** A button doesn't say what they weigh, so
+  their call is answered. It's taken that they press again within a minute, and that anyone fits in
+  half of any car. If only a car with a trolley in it works, their call is still not unservable.
 
 ## Rules that must always hold
 1. **Doors.** A car is never told to move while its doors are open.

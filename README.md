@@ -59,7 +59,9 @@ Each reply has instructions for cars, and notices that a call is `assigned`, `an
 Also report each hall `call`, each floor that's `pressed` in a car, each new load (`weighed`), a
 doorway that's `blocked`, and a car that goes `out_of_service` or back `in_service`. Send a `tick` at
 least once a second, since doors close and plans change only on a report. People who don't get into
-the car that answered them have to press again.
+the car that answered them have to press again, within a minute of its doors shutting. Report the
+load once people have got out as well as once they have got in, since that's how the library sees
+that nobody could.
 
 A report that can't be true, such as one about a car that isn't there, is refused. But a `kind` or
 other enum that isn't in the header, or a time beyond 18,000 years, aborts the process. Use a bank
@@ -69,25 +71,59 @@ finer rules.
 ## What's proved
 
 These hold for every report, whatever came before it. The claims are on `Bank.new` and
-`Bank.report`, and their terms are in src/rules.stet.
+`Bank.report`, and their terms are in src/rules.stet. They're about what the library is told and
+what it replies, so they rely on the simulator to report truly and to do as it's told.
 
-- A car is never told to move between being told to open and being reported closed.
+- A bank is made just when its setup is in range. It has the settings that you gave and no calls,
+  its clock is at 0, and its cars stand shut at their floors, empty, in service and without stops.
+- Only a report that can't be true is refused, and it changes nothing. Any other sets the clock to
+  its time. The library's own code never panics.
+- A car is never told to move between being told to open and being reported closed. It's only told
+  to open at rest, and to board or close once it has opened.
+- A reply has one instruction at most for each car, and none for a car that hasn't finished its last.
+  A car that's under way always has one to carry out.
 - A car never moves or boards the opposite way to the last time while it has a stop further on.
-- A passenger's stop lasts until the doors are open at that floor, and the car isn't sent past it.
+- A passenger's stop lasts until the doors are open at that floor. The car isn't sent past it, or
+  left standing shut while it has one.
 - A car is never sent out of its shaft, and never sets off from rest with more than its capacity.
-- Every waiting call has exactly one owner, which is in service and not stalled, or else it's
-  unservable, and then no such car has room for it. There's a notice whenever that changes.
-- A call only ends with a notice that names a car which is open at its floor, is going its way and
-  has room. For a wheelchair that's an empty car, or one with its space free if you chose that.
-- Only a report that can't be true is refused, and it changes nothing. The library's own code never
-  panics.
+- A car is stalled just when `stall_time` has passed since it last reached a floor, came to rest,
+  stood shut, or shut its doors with no stop there and no overload. It's working if it's in service
+  and not stalled, and only then is it told to board.
+- Every waiting call has exactly one owner or is unservable. An owner is working and is built for the
+  call. It has room for it, or else has a stop or open doors by which somebody could get out. A call
+  is only unservable if there's no such car, not counting doors that are still opening.
+- There's a notice just when a call is new, changes hands or ends, and a reply has one at most for
+  each call.
+- A call only ends with an `answered` notice, in the reply that tells that car to board. The car is
+  open at the call's floor, is going its way and has room, which means that it's under
+  `full_percent`. For a wheelchair it's empty, or has its space free if you chose that.
+- No call, notice or stop appears for a button that nobody pressed.
 
 ## What's only tested
 
-- That cars do come, so that everyone is served and no floor is starved, even in an endless rush.
-- When a car counts as stalled, how long doors stay open, and that they only open at rest.
+- That cars do come and people get in. The proofs would let a call wait forever with an owner, or be
+  answered by a car that isn't full but is too tight for the next person. See "How long people wait".
+- How long doors stay open, and which `Refusal` or `BadSetup` is given.
 - Which car gets a call, the handing on of passed calls, what's learned, and where cars park.
-- The C callers, and the passing of values to and from C.
+- The C callers, and the passing of values to and from C. An enum or a time that's out of range is
+  caught at run time, as above.
 
 tests/ runs generated days and rushes in front of a referee that sees only what a simulator would.
 test/hosts.sh builds and runs the C callers.
+
+## How long people wait
+
+If a loaded car opens for a call and nobody gets in, the next press is due at once, and waits for a
+roomier car. tests/mixed_rush.tests runs rushes that never end, and expects whoever is at the front
+of each queue to get in within
+
+    2 × (long_wait + their delay in pressing again + (busy buttons + 1) × a round trip)
+
+where a round trip takes in every floor and two stops. That limit is tested, and not proved. The
+rushes have 3 to 6 floors, 1 to 4 cars of 320 to 1,600 kg, people of 30 to 149 kg, wheelchairs,
+trolleys that are left in cars, doorways slow enough to stall a car, and a few values of every
+setting, with `full_percent` from 1 to 100.
+
+There's no limit for someone further back in a queue, for someone whom others keep pushing past, or
+for a load of more than half a car. The library sees only buttons and loads, so it takes an empty car
+that nobody got into as a sign that they have gone.

@@ -102,7 +102,8 @@ pub spec fn travels_safely(before: Car, told: Action?, after: Car) -> Bool {
 }
 
 // A car gets somewhere when it reaches a floor, comes to rest, stands shut, or shuts its doors with
-// no cause to reopen them. It's stalled once it has done none of those for `stall_time`.
+// no cause to reopen them. It's stalled once it has done none of those for `stall_time`. No car
+// is left `arriving` between reports, by `opens_at_rest`.
 pub spec fn is_timed(
   before: Car,
   heard: CarEvent?,
