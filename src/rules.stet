@@ -73,14 +73,17 @@ pub spec fn keeps_going(before: Car, heard: CarEvent?, told: Action?, after: Car
 // **Nobody is forgotten.** A stop lasts until the doors open there, and the car doesn't go past it.
 // It ends then, and there's none that nobody pressed.
 pub spec fn keeps_stops(before: Car, heard: CarEvent?, told: Action?, after: Car) -> Bool {
-  (every stop in before.stops { is_kept(stop, after) })
-    and (if heard is some(:pressed(stop)) { is_kept(stop, after) })
+  (every stop in before.stops { is_kept(stop, after, told == :open) })
+    and (if heard is some(:pressed(stop)) {
+      is_kept(stop, after, told == :open or before.phase is :opening | :open)
+    })
     and not (told is some(:move(_) | :open) and after.stops.has(after.floor))
     and every stop in after.stops { before.stops.has(stop) or heard == :pressed(stop) }
 }
 
-spec fn is_kept(stop: Int, car: Car) -> Bool {
-  car.stops.has(stop) or (car.floor == stop and is_open(car))
+// Doors that are closing let nobody out, so they don't end a stop.
+spec fn is_kept(stop: Int, car: Car, lets_out: Bool) -> Bool {
+  car.stops.has(stop) or (car.floor == stop and is_open(car) and lets_out)
 }
 
 // A car that has a stop or an overload isn't left standing shut, and only a working car boards.
