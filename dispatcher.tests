@@ -379,6 +379,14 @@ test "a crowd isn't let in ahead of a wheelchair while the car is still emptying
   expect bank.tell(0, :weighed(0)).notices.size == 2
 }
 
+test "a car with an attendant takes others, though a wheelchair is waiting for an empty one" {
+  var bank = bank_at([3])
+  _ = bank.tell(0, :weighed(1))
+  expect bank.press(wheelchair(down(5))).about(wheelchair(down(5))) == :unservable
+  expect bank.press(down(3)).to(0) == :open
+  expect bank.tell(0, :opened).about(down(3)) == :answered(0)
+}
+
 test "a wheelchair call is unservable while no car that can take one works" {
   narrow = CarSpec { capacity: 10, start_floor: 3 }
   var bank = Bank.new(
