@@ -18,6 +18,8 @@ data Queue {
   front_since: Moment = Moment.epoch(),
   // How long after one has got in the next turns up.
   gap: Duration = 0s,
+  // Whether no car will do for them. They go on pressing, and mustn't hold up anyone else.
+  is_left_out: Bool = false,
   carried: Int = 0,
   last_lit_at: Moment = Moment.epoch(),
 }
@@ -63,7 +65,9 @@ fn Rush.expect_waits_within(edit self, limit: Duration) {
     }
 
     @let_in()
-    for queue in @queues { expect @referee.now - queue.front_since <= limit }
+    for queue in @queues {
+      expect queue.is_left_out or @referee.now - queue.front_since <= limit
+    }
   }
 }
 
@@ -126,7 +130,7 @@ fn Rush.let_one_in(edit self, car: Int) -> Bool {
   var longest: Int? = none
   for at, queue in @queues {
     if queue.call.floor != seen.floor or queue.call.direction != seen.direction { continue }
-    if queue.front_since > @referee.now { continue }
+    if queue.front_since > @referee.now or queue.is_left_out { continue }
     if longest is some(other) and @queues[other].front_since <= queue.front_since { continue }
     longest = at
   }
@@ -224,16 +228,18 @@ fn any_queues(edit rng: random.Rng, floors: Int) -> List<Queue> {
   queues
 }
 
-fn expect_everyone_gets_in(seed: u64, is_slow: Bool = false) {
+fn expect_everyone_gets_in(seed: u64, is_slow: Bool = false, has_attendant: Bool = false) {
   var rng = random.new(seed)
   floors = 3 + rng.below(4)
   var referee = Referee.new(floors, any_cars(edit rng, floors), any_settings(edit rng))
 
-  // Any car but the first may have an attendant or a trolley that never gets out.
+  // Any car may have an attendant who never gets out, and any but the first may have a trolley.
   for car in 1..referee.cars.size {
     load = pick(edit rng, [80, referee.cars[car].capacity - 10 - rng.below(100)])
     if rng.below(4) == 0 { referee.tell(car, :weighed(load)) }
   }
+
+  if has_attendant { referee.tell(0, :weighed(80)) }
 
   habits = Habits {
     presses_again_after: pick(edit rng, [0s, 10s, 30s]),
@@ -241,8 +247,13 @@ fn expect_everyone_gets_in(seed: u64, is_slow: Bool = false) {
     is_slow,
   }
 
+  var queues = any_queues(edit rng, floors)
+  for edit queue in queues {
+    queue.is_left_out = not referee.cars.any(car => referee.has_room(car, queue.call))
+  }
+
   // This is README.md's limit. A round takes each floor both ways, with two stops.
-  var rush = Rush(referee, any_queues(edit rng, floors), habits)
+  var rush = Rush(referee, queues, habits)
   settings = rush.referee.settings
   most_riders = (rush.referee.cars.map(car => car.capacity).max() else 0) / 75
   crowd_time = if is_slow { 2s * most_riders * 2 } else { 0s }
@@ -258,6 +269,10 @@ test "everyone gets in, whatever the settings, the cars and the weights" (seed: 
 
 test "everyone gets in, though people are slow enough to stall the cars" (seed: u64) {
   expect_everyone_gets_in(seed, is_slow: true)
+}
+
+test "everyone that a car could take gets in, though no car may ever be empty" (seed: u64) {
+  expect_everyone_gets_in(seed, has_attendant: true)
 }
 
 test "a car with a trolley doesn't take a call back while it's open for another" {

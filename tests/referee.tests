@@ -134,7 +134,7 @@ fn Referee.is_working(self, car: SeenCar) -> Bool {
   car.is_in_service and @now - car.free_at < @settings.stall_time
 }
 
-fn Referee.has_room(self, car: SeenCar, call: Call) -> Bool {
+pub fn Referee.has_room(self, car: SeenCar, call: Call) -> Bool {
   if car.load * 100 >= car.capacity * @settings.full_percent { return false }
   if call.need is :standard { return true }
   if car.wheelchair_space == 0 { return false }
