@@ -44,7 +44,8 @@ The numbers here are the standard settings, or constants where there's no settin
 - A car that was left shut with no stops, and still has a load that leaves no room for a call, is the
   last choice for that call.
 - A car keeps room for the call of its own that fell due first. For a wheelchair it picks up nobody
-  else, and for any other call, nobody who's going the same way from an earlier floor.
+  else, and for any other call, nobody who's going the same way from an earlier floor. It keeps none
+  for a call that it's the last choice for.
 - A call that its own car passes full goes to another car that has room and isn't boarding. If
   there's none, it stays until a review finds a quicker car.
 - A loaded car that boards and shuts its doors without taking on any load has *missed* the standard

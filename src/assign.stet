@@ -3,7 +3,7 @@
 import ./call { Call, Calls, Need, Waiting }
 import ./car { Car }
 import ./estimate { Outlook, cost_of }
-import ./misses { is_too_tight, stays_too_tight }
+import ./misses { is_too_tight, will_have_room }
 import ./rules { is_well_owned }
 
 // A car with no room can still own a call, so long as somebody is going to get out of it.
@@ -14,8 +14,7 @@ fn can_serve(car: Car, call: Call) -> Bool {
 
 // These cars come first, or one with a trolley in it could open in vain while the others stood by.
 fn is_promising(car: Car, call: Call, waiting: Waiting) -> Bool {
-  will_have_room = car.fixed_load < car.limit_for(call.need)
-  can_serve(car, call) and will_have_room and not stays_too_tight(car, waiting)
+  can_serve(car, call) and will_have_room(car, call, waiting)
 }
 
 // A car that's taking people in may fill too, and two such cars could trade a call forever.

@@ -4,7 +4,7 @@ import ./call { Call, Calls, Waiting }
 import ./car { Car, Goals }
 import ./demand { Demand }
 import ./direction { Direction }
-import ./misses { is_too_tight, stays_too_tight }
+import ./misses { is_too_tight, will_have_room }
 import ./parking { is_idle }
 
 pub fn goals_for(index: Int, cars: [Car], calls: Calls, demand: Demand, now: Moment) -> Goals {
@@ -78,7 +78,7 @@ fn is_needed_for_crowd(index: Int, direction: Direction, cars: [Car], demand: De
 fn most_overdue(index: Int, car: Car, calls: Calls, now: Moment) -> Call? {
   var first: Call? = none, earliest = now
   for call, waiting in calls {
-    if waiting.owner != index or stays_too_tight(car, waiting) { continue }
+    if waiting.owner != index or not will_have_room(car, call, waiting) { continue }
     is_earlier = if first is none { waiting.due <= now } else { waiting.due < earliest }
     if is_earlier { (first, earliest) = (call, waiting.due) }
   }

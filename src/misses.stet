@@ -78,9 +78,12 @@ pub fn is_too_tight(car: Car, waiting: Waiting) -> Bool {
   room - too_little < car.capacity / 4 and not car.stops.is_empty()
 }
 
-// Returns true if the car would miss the call again, even once its passengers had got out.
-pub fn stays_too_tight(car: Car, waiting: Waiting) -> Bool {
-  too_little_in(car, waiting) is some(too_little) and car.capacity - car.fixed_load <= too_little
+// Returns true if the car could take the call, without missing it again, once its passengers had
+// got out.
+pub fn will_have_room(car: Car, call: Call, waiting: Waiting) -> Bool {
+  if car.fixed_load >= car.limit_for(call.need) { return false }
+  too_little = too_little_in(car, waiting) else return true
+  car.capacity - car.fixed_load > too_little
 }
 
 // A roomy car most likely took nobody because nobody was there, which mustn't rule out every car.
