@@ -134,6 +134,14 @@ test "pressing again doesn't keep a car from those at its floor who are going th
   }
 }
 
+test "nor does it make a car turn back without those who are going that way" {
+  var bank = bank_at([3])
+  _ = [bank.press(up(3)), bank.press(down(3)), bank.press(up(0)), bank.tell(0, :opened)]
+  expect bank.wait(4s).to(0) == :close and bank.press(up(3)).about(up(3)) == :assigned(0)
+  expect bank.tell(0, :closed).to(0) == :open
+  expect bank.tell(0, :opened).about(down(3)) == :answered(0)
+}
+
 test "a call outlives the cars that go out of service" {
   var bank = bank_at([0, 5])
   expect bank.press(up(3)).about(up(3)) == :assigned(1)
