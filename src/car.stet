@@ -232,6 +232,11 @@ pub fn Car.steer(edit self, goals: Goals, now: Moment, settings: Settings) -> Ac
 
   claim was_steered(old self, result, self)
 
+  // A car doesn't leave without those here who are going its way, unless it has boarded for them.
+  claim if result is some(:move(way)) and goals.wait_here(way) {
+    old @has_boarded and old @heading == way
+  }
+
   action = try @choose_action(goals, now)
   match action {
     :move(direction) => {
