@@ -57,7 +57,7 @@ The numbers here are the standard settings, or constants where there's no settin
 - If every working car keeps a load, such as a trolley, that leaves too little for a missed call, one
   opens for it anyway. It first pauses for as long as the misses have gone on, up to 5 minutes.
 - A car that has boarded and shut its doors doesn't reopen for the same call if it has other work,
-  which includes a call at that floor for the other way.
+  which includes a call at that floor for the other way. It opens for that before it turns back.
 - Doors stay open while a car is overloaded, and for 4 s after they were last blocked, or the
   car's button for that floor was pressed.
 - Demand at a floor is the load that cars took on there, plus a carload for each that left full and a

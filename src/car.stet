@@ -281,8 +281,8 @@ fn Car.choose_action(self, goals: Goals, now: Moment) -> Action? {
 
       // A car that's wanted elsewhere doesn't reopen for the people that it has just left behind.
       (boarding, way) = (@way_to_board(goals), @way_to_go(goals))
-      has_had_turn = @has_boarded and boarding == @heading and way is not none
-      if boarding is not none and not has_had_turn { :open } else { :move(try way) }
+      is_leaving = @has_boarded and boarding == @heading and way is not none
+      if boarding is not none and not is_leaving { :open } else { :move(try way) }
     }
   }
 }
@@ -294,7 +294,8 @@ fn Car.way_to_go(self, goals: Goals) -> Direction? {
 }
 
 fn Car.way_to_board(self, goals: Goals) -> Direction? {
-  if goals.wait_here(@heading) and not @is_other_ways_turn { return @heading }
+  has_had_turn = @is_other_ways_turn or (@has_boarded and @phase is :standing)
+  if goals.wait_here(@heading) and not has_had_turn { return @heading }
 
   // Until the doors close, people who have just got in may still press a floor that's ahead.
   is_committed = @is_wanted_toward(@heading, goals) or (@has_boarded and @has_open_doors())
