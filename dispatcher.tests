@@ -317,6 +317,13 @@ test "a car with a trolley keeps no room for a call that it missed" {
   expect bank.press(down(3)).to(0) is none and bank.press(down(5)).to(0) == :move(:up)
 }
 
+test "a load that never fits beside an attendant doesn't keep the car from the floors above" {
+  var bank = bank_at([3])
+  _ = [bank.tell(0, :weighed(1)), bank.press(down(3)), bank.tell(0, :opened), bank.press(down(5))]
+  expect bank.wait(4s).to(0) == :close and bank.press(down(3)).about(down(3)) == :assigned(0)
+  expect bank.tell(0, :closed).to(0) == :move(:up)
+}
+
 test "a missed call leaves a car with a trolley for a better one, even with no moves left" {
   var bank = bank_at([3, 0])
   _ = [bank.tell(0, :weighed(7)), bank.tell(1, :out_of_service)]
