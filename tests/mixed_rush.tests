@@ -228,7 +228,12 @@ fn any_queues(edit rng: random.Rng, floors: Int) -> List<Queue> {
   queues
 }
 
-fn expect_everyone_gets_in(seed: u64, is_slow: Bool = false, has_attendant: Bool = false) {
+fn expect_everyone_gets_in(
+  seed: u64,
+  is_slow: Bool = false,
+  has_attendant: Bool = false,
+  has_freight: Bool = false,
+) {
   var rng = random.new(seed)
   floors = 3 + rng.below(4)
   var referee = Referee.new(floors, any_cars(edit rng, floors), any_settings(edit rng))
@@ -252,6 +257,9 @@ fn expect_everyone_gets_in(seed: u64, is_slow: Bool = false, has_attendant: Bool
     queue.is_left_out = not referee.cars.any(car => referee.has_room(car, queue.call))
   }
 
+  // One queue has loads that are too big for any car.
+  if has_freight and not queues.is_empty() { queues[rng.below(queues.size)].is_left_out = true }
+
   // This is README.md's limit. A round takes each floor both ways, with two stops.
   var rush = Rush(referee, queues, habits)
   settings = rush.referee.settings
@@ -273,6 +281,10 @@ test "everyone gets in, though people are slow enough to stall the cars" (seed: 
 
 test "everyone that a car could take gets in, though no car may ever be empty" (seed: u64) {
   expect_everyone_gets_in(seed, has_attendant: true)
+}
+
+test "everyone else gets in, though someone who never fits keeps pressing" (seed: u64) {
+  expect_everyone_gets_in(seed, has_attendant: each(false, true), has_freight: true)
 }
 
 test "a car with a trolley doesn't take a call back while it's open for another" {
