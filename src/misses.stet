@@ -31,7 +31,7 @@ pub fn Misses.note_departure(edit self, car: Car, edit calls: Calls, now: Moment
   require car.load <= car.capacity
 
   call = Call { floor: car.floor, direction: car.heading }
-  if car.load == 0 or car.load_boarded() > 0 {
+  if is_as_good_as_empty(car) or car.load_boarded() > 0 {
     @by_call.swap_remove(call)
     return
   }
@@ -46,6 +46,11 @@ pub fn Misses.note_departure(edit self, car: Car, edit calls: Calls, now: Moment
   }
 
   @make_up_for(call, edit calls, now)
+}
+
+// Such a car won't get any emptier, so keeping its room for the call would only hold up the others.
+fn is_as_good_as_empty(car: Car) -> Bool {
+  car.load == car.fixed_load and car.capacity - car.load > car.capacity / 2
 }
 
 // If the call is waiting and was lately missed, makes it due since the first miss, and has its car
