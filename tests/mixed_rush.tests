@@ -30,6 +30,8 @@ data Habits {
   steps_in_and_out: Bool = false,
   // Whether each person blocks the doorway for 2 s, so that a busy stop can stall the car.
   is_slow: Bool = false,
+  // Whether riders only press their floors once the doors have shut.
+  presses_late: Bool = false,
 }
 
 data Rush {
@@ -60,7 +62,9 @@ fn Rush.expect_waits_within(edit self, limit: Duration) {
     @let_in()  // A press may be answered at once, by a car whose doors will close within the step.
     @pass_two_seconds()
     for car in 0..@riders.size {
+      was_closing = @referee.cars[car].task == :close
       @referee.finish_task(car)
+      if was_closing and @habits.presses_late { @press_floors(car) }
       if not @referee.cars[car].doors_are_shut and @referee.cars[car].task is none { @let_out(car) }
     }
 
@@ -90,6 +94,12 @@ fn Rush.press_buttons(edit self) {
     } else if now >= max(queue.front_since, queue.last_lit_at + @habits.presses_again_after) {
       @referee.press(queue.call)
     }
+  }
+}
+
+fn Rush.press_floors(edit self, car: Int) {
+  for rider in @riders[car] {
+    if not @referee.cars[car].stops.has(rider.to) { @referee.tell(car, :pressed(rider.to)) }
   }
 }
 
@@ -149,7 +159,7 @@ fn Rush.let_one_in(edit self, car: Int) -> Bool {
   (queue.carried, queue.front_since) = (queue.carried + 1, @referee.now + queue.gap)
   @riders[car].push(person)
   @referee.tell(car, :weighed(seen.load + person.weight))
-  @referee.tell(car, :pressed(person.to))
+  if not @habits.presses_late { @referee.tell(car, :pressed(person.to)) }
   true
 }
 
@@ -182,6 +192,23 @@ test "a car with a trolley left in it doesn't keep another from coming" {
   rush.habits.presses_again_after = each(0s, 10s)
   rush.referee.tell(0, :weighed(1550))
   rush.expect_waits_within(3m)
+}
+
+fn Queue.wheelchairs(from: Int, to: Int) -> Queue {
+  var queue = Queue(from, to, [wheelchair_weight])
+  queue.call.need = :wheelchair
+  queue
+}
+
+test "no floor is starved when riders only press once the doors have shut" {
+  (fleet, queues) = each(
+    (2, [Queue(2, 1, [75]), Queue.wheelchairs(1, 2), Queue(0, 1, [75])]),
+    (3, [Queue(0, 2, [75]), Queue(2, 0, [75]), Queue.wheelchairs(1, 2)]),
+  )
+
+  cars = List.filled(fleet, CarSpec { ..car_of(1000), wheelchair_space: wheelchair_weight })
+  var rush = Rush(Referee.new(3, cars, Settings {}), queues, Habits { presses_late: true })
+  rush.expect_waits_within(10m)
 }
 
 fn pick<T: Plain>(edit rng: random.Rng, choices: [T]) -> T { choices[rng.below(choices.size)] }
