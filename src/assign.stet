@@ -57,6 +57,14 @@ fn with_owner(
 
   claim is_well_owned(call, result.owner, cars)
 
+  // A due call can't be handed around forever. Whatever makes it leave an owner uses something up.
+  claim result.moves_left <= waiting.moves_left and result.losses_left <= waiting.losses_left
+  claim if waiting.due <= outlook.now and waiting.losses_left > 0 and waiting.owner is not none {
+    result.owner == waiting.owner
+      or result.moves_left < waiting.moves_left
+      or result.losses_left < waiting.losses_left
+  }
+
   // The same car gets the call back after each stall, and so gets there in the end.
   if waiting.losses_left == 0
       and cars.find_where(car => is_promising(car, call, waiting)) is some(first) {

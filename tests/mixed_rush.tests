@@ -260,6 +260,7 @@ fn expect_everyone_gets_in(
   is_slow: Bool = false,
   has_attendant: Bool = false,
   has_freight: Bool = false,
+  presses_late: Bool = false,
 ) {
   var rng = random.new(seed)
   floors = 3 + rng.below(4)
@@ -277,6 +278,7 @@ fn expect_everyone_gets_in(
     presses_again_after: pick(edit rng, [0s, 10s, 30s]),
     steps_in_and_out: pick(edit rng, [false, true]),
     is_slow,
+    presses_late,
   }
 
   var queues = any_queues(edit rng, floors)
@@ -312,6 +314,10 @@ test "everyone that a car could take gets in, though no car may ever be empty" (
 
 test "everyone else gets in, though someone who never fits keeps pressing" (seed: u64) {
   expect_everyone_gets_in(seed, has_attendant: each(false, true), has_freight: true)
+}
+
+test "everyone gets in, though riders only press once the doors have shut" (seed: u64) {
+  expect_everyone_gets_in(seed, is_slow: each(false, true), presses_late: true)
 }
 
 test "a car with a trolley doesn't take a call back while it's open for another" {
