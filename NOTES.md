@@ -38,11 +38,11 @@ The numbers here are the standard settings, or constants where there's no settin
 - Calls are reviewed every second, and move to a car that would be at least half a stop quicker.
 - A call is due after 90 s, or at once if it's for a wheelchair or a full car has passed it. Reviews
   move a due call at most twice, and after that only away from a last choice.
-- Once three owners of a due call have stalled or gone out of service, it belongs to the
-  lowest-numbered car that can serve it, and goes back to that car whenever it works again. It
-  isn't handed on if that car passes it full.
+- Once a due call has lost three owners in other ways, as when they stall, go out of service or
+  stand shut with no room, it belongs to the lowest-numbered car that can serve it, and goes back to
+  that car whenever it can again. It isn't handed on if that car passes it full.
 - A car that was left shut with no stops, and still has a load that leaves no room for a call, is the
-  last choice for that call.
+  last choice for that call. Once a floor is pressed in it, those who last got in no longer count.
 - A car keeps room for the call of its own that fell due first. For a wheelchair it picks up nobody
   else, and for any other call, nobody who's going the same way from an earlier floor. It keeps none
   for a call that it's the last choice for.

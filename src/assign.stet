@@ -76,23 +76,27 @@ fn with_owner(
   if is_served and not is_review { return waiting }
 
   // A call with no moves left still leaves a last resort, once there's something better.
-  if is_served and is_due and waiting.moves_left == 0 and waiting.owner is some(owner) {
-    if is_promising(cars[owner], call, waiting) { return waiting }
-    better = best_car(call, calls, cars, outlook, car => is_promising(car, call, waiting))
-    return Waiting { ..waiting, owner: better else owner }
+  is_settled = is_served and is_due and waiting.moves_left == 0
+  if is_settled and waiting.owner is some(owner) and is_promising(cars[owner], call, waiting) {
+    return waiting
   }
 
   best = best_car(call, calls, cars, outlook, car => is_promising(car, call, waiting))
-    else best_car(call, calls, cars, outlook, car => can_serve(car, call))
-  is_lost = waiting.owner is some(owner) and not cars[owner].is_working()
-  moves_used = Int(is_served and is_due and best != waiting.owner)
-  losses_used = Int(is_lost and is_due and waiting.losses_left > 0)
-  Waiting {
-    ..waiting,
-    owner: best,
-    moves_left: waiting.moves_left - moves_used,
-    losses_left: waiting.losses_left - losses_used,
+    else if is_settled {
+      waiting.owner
+    } else {
+      best_car(call, calls, cars, outlook, car => can_serve(car, call))
+    }
+
+  var next = Waiting { ..waiting, owner: best }
+  if not is_due or waiting.owner is none or best == waiting.owner { return next }
+  if is_served and next.moves_left > 0 {
+    next.moves_left -= 1
+  } else if next.losses_left > 0 {
+    next.losses_left -= 1
   }
+
+  next
 }
 
 // Makes up for a full car going past: the calls there are due at once, and those that were that

@@ -18,8 +18,9 @@ pub data Waiting {
   // How many more times a review may move the call once it's due. Without a limit, cars can pass
   // it back and forth forever, each one being freed for a crowd just before it gets there.
   moves_left: Size = 2,
-  // How many more of its owners may stop working, once it's due, before it keeps to the first car
-  // that can serve it. Cars that stall at each busy stop could otherwise hand it around forever.
+  // How many more owners it may lose in other ways, once it's due, before it keeps to the first car
+  // that can serve it. Cars that stall at each busy stop, or fill and shut before anyone has
+  // pressed a floor, could otherwise hand it around forever.
   losses_left: Size = 3,
   // The room in the last car to answer this button, if nobody got into it.
   too_little_room: Room? = none,

@@ -71,7 +71,7 @@ pub type Car {
   pub readonly phase: Phase = :standing,
   pub readonly stops: Set<Int> = Set(),
   pub readonly load: Int = 0,
-  // The least load since boarding began, which is what's left once people have got out.
+  // The load apart from those who last boarded, which is what was left once people had got out.
   least_load: Int = 0,
   // The load that stayed in when the car last had nowhere to go, such as an attendant or a trolley.
   pub readonly fixed_load: Int = 0,
@@ -169,6 +169,9 @@ pub fn Car.record(edit self, event: CarEvent, now: Moment, settings: Settings) f
   match event {
     :pressed(floor) => {
       if not 0 <= floor <= @top_floor { fail :no_such_floor }
+
+      // Those who last got in are going somewhere, even if the doors shut before they said so.
+      @fixed_load = min(@fixed_load, @least_load)
       if floor == @floor and @phase is :opening | :open {
         @hold_doors(now + settings.dwell)
       } else {
@@ -200,7 +203,7 @@ pub fn Car.record(edit self, event: CarEvent, now: Moment, settings: Settings) f
     }
     :weighed(load) => {
       if load < 0 { fail :negative_load }
-      (@load, @least_load) = (load, min(load, @least_load))
+      (@load, @least_load) = (load, if @has_open_doors() { min(load, @least_load) } else { load })
       @fixed_load = min(load, @fixed_load)
     }
     :out_of_service => @is_in_service = false
