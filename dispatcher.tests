@@ -177,6 +177,13 @@ test "a call that a full car passes goes to another car" {
   expect reply.about(down(4)) == :assigned(1) and reply.to(1) == :move(:up)
 }
 
+test "a passed call goes to an idle car that last opened for nobody" {
+  var bank = bank_at([5, 0])
+  _ = [bank.press(up(0)), bank.tell(1, :opened), bank.close(1), bank.wait(1h)]
+  _ = [bank.tell(0, :pressed(0)), bank.press(down(4)), bank.tell(0, :weighed(8))]
+  expect bank.tell(0, :arrived(4)).about(down(4)) == :assigned(1)
+}
+
 test "a car that's nearly full still stops" {
   var bank = bank_at([5])
   _ = [bank.tell(0, :pressed(0)), bank.press(down(4)), bank.tell(0, :weighed(7))]
