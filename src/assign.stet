@@ -107,6 +107,19 @@ pub fn reassign_passed(edit calls: Calls, index: Int, cars: [Car], outlook: Outl
   claim every call: Call { calls.has(call) == (old calls).has(call) }
   claim every call, waiting in calls { is_well_owned(call, waiting.owner, cars) }
 
+  // Nobody is left waiting for the full car while another that works is shut and has room for them.
+  claim every call, earlier in old calls {
+    is_passed = call.floor == cars[index].floor and call.direction == cars[index].heading
+    is_free_to_go = earlier.losses_left > 0 and earlier.too_little_room is none
+    has_relief = any car in cars {
+      car.is_working() and not car.has_open_doors() and car.has_room_for(call.need)
+    }
+
+    if is_passed and earlier.owner == index and is_free_to_go and has_relief {
+      calls[call].owner is some(owner) and cars[owner].has_room_for(call.need)
+    }
+  }
+
   for need in Need.all {
     call = Call { floor: cars[index].floor, direction: cars[index].heading, need }
     waiting = calls.get(call) else continue
