@@ -20,7 +20,7 @@ fn is_promising(car: Car, call: Call, waiting: Waiting) -> Bool {
 // A car that's taking people in may fill too, and two such cars could trade a call forever.
 fn can_relieve(car: Car, call: Call, waiting: Waiting) -> Bool {
   has_room = car.has_room_for(call.need) and not is_too_tight(car, waiting)
-  car.is_working() and has_room and not car.has_boarded
+  car.is_working() and has_room and not (car.has_boarded and car.has_open_doors())
 }
 
 // Finds an owner for each call whose car can't serve it. In a review, the others may move too.
