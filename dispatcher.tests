@@ -388,6 +388,15 @@ test "a car on its way to a wheelchair picks up nobody else, and then waits long
   expect bank.wait(11s).to(0) is none and bank.wait(1s).to(0) == :close
 }
 
+test "pressing the wheelchair button again only adds time if somebody has got in" {
+  var bank = bank_at([3], Settings { send_empty_car: false })
+  (call, load) = (wheelchair(down(3)), each(0, 4))
+  _ = [bank.press(call), bank.tell(0, :opened), bank.tell(0, :weighed(load)), bank.wait(11s)]
+  expect bank.press(call).about(call) == :answered(0)
+  if load > 0 { expect bank.wait(11s).to(0) is none }
+  expect bank.wait(1s).to(0) == :close
+}
+
 test "a crowd isn't let in ahead of a wheelchair while the car is still emptying" {
   var bank = bank_at([1])
   _ = [

@@ -345,3 +345,7 @@ test "a roomy car that found nobody doesn't make every car seem too tight" {
 test "a car that's pressed for in vain still takes those who are going the other way" {
   expect_everyone_gets_in(each(60917, 110312, 158833))
 }
+
+test "a wheelchair that never fits doesn't hold a car until it stalls" {
+  expect_everyone_gets_in(each(55, 875), has_freight: true)
+}
