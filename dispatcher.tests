@@ -124,6 +124,19 @@ test "pressing again and again doesn't keep a car from its other work" {
   expect bank.tell(0, :closed).to(0) is some(:move(_))
 }
 
+test "no pressing in the hall holds a car that nobody gets into" (presses: List<(u8, Bool, Need)>) {
+  var bank = bank_at([3])
+  _ = [bank.press(up(3)), bank.tell(0, :opened)]
+  for (gap, is_up, need) in presses {
+    for _ in 0..gap % 12 {
+      if bank.wait(1s).to(0) == :close { return }
+      expect bank.now - Moment.epoch() < bank.settings.dwell + bank.settings.wheelchair_dwell
+    }
+
+    _ = bank.press(Call { floor: 3, direction: if is_up { :up } else { :down }, need })
+  }
+}
+
 test "pressing again doesn't keep a car from those at its floor who are going the other way" {
   var bank = bank_at([3])
   _ = [bank.press(up(3)), bank.press(down(3))]
