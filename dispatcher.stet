@@ -353,6 +353,6 @@ fn Bank.answer_calls(edit self, index: Int, edit notices: List<Notice>) {
     if not can_answer(index, car, call, waiting, @now) { continue }
     @calls.swap_remove(call)
     notices.push(Notice { call, status: :answered(index) })
-    if need is :wheelchair { car.hold_doors(@now + @settings.wheelchair_dwell) }
+    if need is :wheelchair { car.hold_for_wheelchair(@now + @settings.wheelchair_dwell) }
   }
 }

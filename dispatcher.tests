@@ -410,6 +410,14 @@ test "pressing the wheelchair button again only adds time if somebody has got in
   expect bank.wait(1s).to(0) == :close
 }
 
+test "a wheelchair gets its time at each boarding, though the last one never got in" {
+  var bank = bank_at([3])
+  for _ in 0..2 {
+    _ = [bank.press(wheelchair(down(3))), bank.tell(0, :opened)]
+    expect bank.wait(11s).to(0) is none and bank.close(0).to(0) is none
+  }
+}
+
 test "a crowd isn't let in ahead of a wheelchair while the car is still emptying" {
   var bank = bank_at([1])
   _ = [

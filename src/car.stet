@@ -87,6 +87,8 @@ pub type Car {
   // When the car last reached a floor, or was free to leave one.
   pub readonly progressed_at: Moment = Moment.epoch(),
   closes_at: Moment = Moment.epoch(),
+  // The load that had got in when the doors were last held for a wheelchair, in this boarding.
+  boarded_at_hold: Int? = none,
 }
   claim 0 <= @floor <= @top_floor and @capacity > 0 and 0 <= @least_load <= @load
   claim 0 < @full_load <= @capacity and 0 <= @fixed_load <= @load
@@ -226,7 +228,14 @@ pub fn Car.park_at(edit self, floor: Int?) {
   @parks_at = floor
 }
 
-pub fn Car.hold_doors(edit self, until: Moment) { @closes_at = max(@closes_at, until) }
+fn Car.hold_doors(edit self, until: Moment) { @closes_at = max(@closes_at, until) }
+
+// Does nothing a second time unless somebody has got in, or pressing in vain would hold the car.
+pub fn Car.hold_for_wheelchair(edit self, until: Moment) {
+  if @boarded_at_hold is some(earlier) and @load_boarded() <= earlier { return }
+  @boarded_at_hold = @load_boarded()
+  @hold_doors(until)
+}
 
 // Returns what the car should do next, if anything, and takes it that the simulator will do that.
 pub fn Car.steer(edit self, goals: Goals, now: Moment, settings: Settings) -> Action? {
@@ -256,7 +265,7 @@ pub fn Car.steer(edit self, goals: Goals, now: Moment, settings: Settings) -> Ac
       // Latecomers don't add to the time, or a steady stream of them would keep the car here.
       if not @has_boarded {
         @hold_doors(now + settings.dwell)
-        @least_load = @load
+        (@least_load, @boarded_at_hold) = (@load, none)
       }
 
       (@heading, @has_boarded) = (direction, true)
