@@ -260,6 +260,18 @@ test "a second miss by a tighter car doesn't undo what the first showed" {
   expect bank.stops_at_3(1, load) == (load == 5)
 }
 
+test "a call is due since its first miss, unless a car that's over half empty has missed it" {
+  var bank = bank_at([4, 4])
+  load = each(4, 5)
+  _ = bank.tell(1, :out_of_service)
+  bank.miss_floor_3(0, 7)
+  first_miss = bank.now
+  _ = bank.tell(1, :in_service)
+  bank.miss_floor_3(1, load)
+  _ = bank.press(down(3))
+  expect bank.calls[down(3)].due == if load == 4 { bank.now } else { first_miss }
+}
+
 test "an open car with no stops answers another's missed call if it has any more room" {
   var bank = bank_at([4, 4, 3], Settings { full_percent: 100 })
   load = each(8, 9)

@@ -349,3 +349,7 @@ test "a car that's pressed for in vain still takes those who are going the other
 test "a wheelchair that never fits doesn't hold a car until it stalls" {
   expect_everyone_gets_in(each(55, 875), has_freight: true)
 }
+
+test "someone who never fits doesn't outrank everyone, though each car comes with a rider" {
+  expect_everyone_gets_in(35848, has_freight: true)
+}
