@@ -51,7 +51,8 @@ The numbers here are the standard settings, or constants where there's no settin
 - A loaded car that boards and shuts its doors without taking on any load has *missed* the standard
   call there. If that's waiting, or is pressed within a minute and before a car has taken anyone
   from there, it's due since the first of those misses, and its car is chosen anew. An empty car
-  never misses, and nor does one that has no stops and is over half empty.
+  never misses, and nor does one that has no stops and is over half empty. If it has stops, its miss
+  counts as the first.
 - A missed call waits for a car that has more room than any that missed it, or is over half empty.
   While that car has stops, it needs a further quarter of its capacity free.
 - If every working car keeps a load, such as a trolley, that leaves too little for a missed call, one

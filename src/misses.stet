@@ -31,13 +31,16 @@ pub fn Misses.note_departure(edit self, car: Car, edit calls: Calls, now: Moment
   require car.load <= car.capacity
 
   call = Call { floor: car.floor, direction: car.heading }
-  if is_as_good_as_empty(car) or car.load_boarded() > 0 {
+  is_roomy = car.capacity - car.load > car.capacity / 2
+  is_as_good_as_empty = is_roomy and car.load == car.fixed_load
+  if is_as_good_as_empty or car.load_boarded() > 0 {
     @by_call.swap_remove(call)
     return
   }
 
+  // Someone who can't use a roomy car may never fit, and so mustn't stay ahead of everyone else.
   earlier = @run_at(call, now)
-  began_at = earlier?.began_at else now
+  began_at = if is_roomy { now } else { earlier?.began_at else now }
   @by_call[call] = Run {
     began_at,
     most_room: max(car.capacity - car.load, earlier?.most_room else 0),
@@ -46,11 +49,6 @@ pub fn Misses.note_departure(edit self, car: Car, edit calls: Calls, now: Moment
   }
 
   @make_up_for(call, edit calls, now)
-}
-
-// Such a car won't get any emptier, so keeping its room for the call would only hold up the others.
-fn is_as_good_as_empty(car: Car) -> Bool {
-  car.load == car.fixed_load and car.capacity - car.load > car.capacity / 2
 }
 
 // If the call is waiting and was lately missed, makes it due since the first miss, and has its car
