@@ -12,6 +12,17 @@
 - **What if someone doesn't fit in a car that isn't full?** A button doesn't say what they weigh, so
   their call is answered. It's taken that they press again within a minute, and that anyone fits in
   half of any car. If only a car with a trolley in it works, their call is still not unservable.
+  Someone who's slower to press can be starved by a crowd, and a load that only the largest car
+  takes can be sent a small one forever. A setting for the minute, or a weight on a call, would help.
+- **Should a wheelchair have a car to itself?** One `board` answers both buttons at its floor, so a
+  crowd that pushes in first can take every empty car. It's taken that the simulator lets the
+  wheelchair in first. Otherwise `board` would have to say whom it's for.
+- **Is a car with an attendant empty?** It's taken not to be. If every wheelchair car has one, and
+  `send_empty_car` is on, no wheelchair is served, and its call shows as assigned while such a car is
+  busy. It could be unservable throughout, or "empty" could allow for a load that the planner gives.
+- **How long does a car wait for a floor to be pressed?** Only until its doors have shut. It may then
+  set off the other way, and take a rider who presses late the long way round. Riders who keep
+  pressing only after their floor has gone by can starve another floor.
 
 ## Rules that must always hold
 1. **Doors.** A car is never told to move while its doors are open.
@@ -51,8 +62,8 @@ The numbers here are the standard settings, or constants where there's no settin
 - A loaded car that boards and shuts its doors without taking on any load has *missed* the standard
   call there. If that's waiting, or is pressed within a minute and before a car has taken anyone
   from there, it's due since the first of those misses, and its car is chosen anew. An empty car
-  never misses, and nor does one that has no stops and is over half empty. If it has stops, its miss
-  counts as the first.
+  never misses. A car that's over half empty only misses if it has stops, and that counts as the
+  first miss.
 - A missed call waits for a car that has more room than any that missed it, or is over half empty.
   While that car has stops, it needs a further quarter of its capacity free.
 - If every working car keeps a load, such as a trolley, that leaves too little for a missed call, one

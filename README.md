@@ -83,8 +83,8 @@ what it replies, so they rely on the simulator to report truly and to do as it's
 - A reply has one instruction at most for each car, and none for a car that hasn't finished its last.
   A car that's under way always has one to carry out.
 - A car never moves or boards the opposite way to the last time while it has a stop further on.
-- A passenger's stop lasts until the doors are open at that floor. The car isn't sent past it, or
-  left standing shut while it has one.
+- A passenger's stop lasts until the doors are told to open at that floor. The car isn't sent past
+  it, or left standing shut while it has one.
 - A car is never sent out of its shaft, and never sets off from rest with more than its capacity.
 - A car is stalled just when `stall_time` has passed since it last reached a floor, came to rest,
   stood shut, or shut its doors with no stop there and no overload. It's working if it's in service
@@ -99,12 +99,22 @@ what it replies, so they rely on the simulator to report truly and to do as it's
   `full_percent`. For a wheelchair it's empty, or has its space free if you chose that.
 - No call, notice or stop appears for a button that nobody pressed.
 
+Three smaller steps have claims of their own. How `Bank.report` uses them is only tested.
+
+- A car that's wanted at its floor doesn't set off that way without having boarded there.
+- In choosing owners, a due call only changes hands by using up one of its moves or losses, until it
+  has lost three owners and keeps to one car.
+- When a full car hands on a call that it passed, the call goes to a car with room if a working car
+  is shut and has room. That leaves out a call that was missed, or is keeping to its car.
+
 ## What's only tested
 
 - That cars do come and people get in. The proofs would let a call wait forever with an owner, or be
-  answered by a car that isn't full but is too tight for the next person. See "How long people wait".
+  answered by a car that isn't full but is too tight for the next person. An owner may also never
+  have room, as when a wheelchair needs an empty car and each has an attendant. See "How long people
+  wait".
 - How long doors stay open, and which `Refusal` or `BadSetup` is given.
-- Which car gets a call, the handing on of passed calls, what's learned, and where cars park.
+- Which car gets a call, noticing that a full car has passed one, what's learned, and where cars park.
 - The C callers, and the passing of values to and from C. An enum or a time that's out of range is
   caught at run time, as above.
 
@@ -122,8 +132,11 @@ of each queue to get in within
 where a round trip takes in every floor and two stops. That limit is tested, and not proved. The
 rushes have 3 to 6 floors, 1 to 4 cars of 320 to 1,600 kg, people of 30 to 149 kg, wheelchairs,
 trolleys that are left in cars, doorways slow enough to stall a car, and a few values of every
-setting, with `full_percent` from 1 to 100.
+setting, with `full_percent` from 1 to 100. Some have an attendant in the first car, someone who never
+fits and keeps pressing, or riders who only press their floors once the doors have shut.
 
-There's no limit for someone further back in a queue, for someone whom others keep pushing past, or
-for a load of more than half a car. The library sees only buttons and loads, so it takes an empty car
-that nobody got into as a sign that they have gone.
+There's no limit for someone further back in a queue, for someone whom others keep pushing past, for
+someone who takes over a minute to press again, or for a load of more than half a car. The library
+sees only buttons and loads, so it takes an empty car that nobody got into as a sign that they have
+gone. If your cars have attendants, leave them out of the loads or turn `send_empty_car` off, or no
+car will ever be empty for a wheelchair.
