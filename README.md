@@ -102,8 +102,8 @@ what it replies, so they rely on the simulator to report truly and to do as it's
 Three smaller steps have claims of their own. How `Bank.report` uses them is only tested.
 
 - A car that's wanted at its floor doesn't set off that way without having boarded there.
-- In choosing owners, a due call only changes hands by using up one of its moves or losses, until it
-  has lost three owners and keeps to one car.
+- When owners are chosen, each time that a due call leaves one counts toward NOTES.md's limits, after
+  which it keeps to one car. A miss starts that count again, and a full car's handing on isn't counted.
 - When a full car hands on a call that it passed, the call goes to a car with room if a working car
   is shut and has room. That leaves out a call that was missed, or is keeping to its car.
 

@@ -57,7 +57,7 @@ fn with_owner(
 
   claim is_well_owned(call, result.owner, cars)
 
-  // A due call can't be handed around forever. Whatever makes it leave an owner uses something up.
+  // Whatever makes a due call leave its owner uses something up, until it keeps to one car.
   claim result.moves_left <= waiting.moves_left and result.losses_left <= waiting.losses_left
   claim if waiting.due <= outlook.now and waiting.losses_left > 0 and waiting.owner is not none {
     result.owner == waiting.owner
