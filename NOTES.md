@@ -1,28 +1,12 @@
 # Notes
 
 ## Open questions
-- **What counts as reversing?** A car's direction is the one that it last moved in or announced to
-  a hall. So a rider who gets into a car that was announced as going down, and presses a higher
-  floor, is taken there after the stops below.
-- **What else does the simulator report?** SPEC.md lists presses, arrivals, loads and blocked doors.
-  The rules can't be kept without knowing that doors have shut and which cars work, so it also
-  reports `stopped`, `opened`, `closed`, `out_of_service` and `in_service`.
-- **Does every car serve every floor?** It's taken that a bank's cars do. Express cars are a
-  second bank.
-- **What if someone doesn't fit in a car that isn't full?** A button doesn't say what they weigh, so
-  their call is answered. It's taken that they press again within a minute, and that anyone fits in
-  half of any car. If only a car with a trolley in it works, their call is still not unservable.
-  Someone who's slower to press can be starved by a crowd, and a load that only the largest car
-  takes can be sent a small one forever. A setting for the minute, or a weight on a call, would help.
 - **Should a wheelchair have a car to itself?** One `board` answers both buttons at its floor, so a
   crowd that pushes in first can take every empty car. It's taken that the simulator lets the
   wheelchair in first. Otherwise `board` would have to say whom it's for.
 - **Is a car with an attendant empty?** It's taken not to be. If every wheelchair car has one, and
   `send_empty_car` is on, no wheelchair is served, and its call shows as assigned while such a car is
   busy. It could be unservable throughout, or "empty" could allow for a load that the planner gives.
-- **How long does a car wait for a floor to be pressed?** Only until its doors have shut. It may then
-  set off the other way, and take a rider who presses late the long way round. Riders who keep
-  pressing only after their floor has gone by can starve another floor.
 
 ## Rules that must always hold
 1. **Doors.** A car is never told to move while its doors are open.
@@ -38,6 +22,12 @@
 ## Other rules
 The numbers here are the standard settings, or constants where there's no setting.
 
+- Reversing is judged by the way that a car last moved or announced to a hall. So a rider who gets
+  into a car that's going down, and presses a higher floor, is taken there after the stops below.
+- A car waits for a floor to be pressed only until its doors have shut. It may then set off the other
+  way, and take a rider who presses late the long way round.
+- A call carries no weight, so it's answered even if the next person doesn't fit. Someone who's left
+  behind is taken to press again within a minute, and to fit in half of any car.
 - A car that's out of service or stalled takes no calls, but is still told to deliver its passengers.
 - A car is stalled after 60 s without reaching a floor or getting away from one, until it does.
 - A car is full at 80% of its capacity, and is empty only at a load of exactly 0.

@@ -45,6 +45,8 @@ int main(void) {
 }
 ```
 
+Every car of a bank serves every floor, so make express cars a second bank.
+
 Each reply has instructions for cars, and notices that a call is `assigned`, `answered` or
 `unservable`. A car gets no further instruction until you report that it has finished the last.
 
@@ -136,7 +138,8 @@ setting, with `full_percent` from 1 to 100. Some have an attendant in the first 
 fits and keeps pressing, or riders who only press their floors once the doors have shut.
 
 There's no limit for someone further back in a queue, for someone whom others keep pushing past, for
-someone who takes over a minute to press again, or for a load of more than half a car. The library
+someone who takes over a minute to press again, or for a load of more than half a car. Riders who
+keep pressing their floors only after those have gone by can starve another floor. The library
 sees only buttons and loads, so it takes an empty car that nobody got into as a sign that they have
 gone. If your cars have attendants, leave them out of the loads or turn `send_empty_car` off, or no
 car will ever be empty for a wheelchair.
