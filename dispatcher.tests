@@ -451,6 +451,36 @@ test "a car with an attendant takes others, though a wheelchair is waiting for a
   expect bank.tell(0, :opened).about(down(3)) == :answered(0)
 }
 
+const lift = CarSpec { capacity: 1600, start_floor: 5, wheelchair_space: 450 }
+
+// Returns a bank with six floors and one car.
+fn bank_of(car: CarSpec, settings: Settings = Settings {}) -> Bank { Bank.new(6, [car], settings) }
+
+test "a car counts as empty for a wheelchair up to its empty load" {
+  var bank = bank_of(CarSpec { ..lift, empty_load: 80 })
+  call = wheelchair(down(4))
+  _ = bank.tell(0, :weighed(81))
+  expect bank.press(call).about(call) == :unservable
+
+  reply = bank.tell(0, :weighed(80))
+  expect reply.about(call) == :assigned(0) and reply.to(0) == :move(:down)
+  expect bank.tell(0, :arrived(4)).to(0) == :stop
+  expect bank.stop_and_open(0).about(call) == :answered(0)
+}
+
+test "an empty load has to leave the wheelchair's space free" {
+  settings = Settings { send_empty_car: each(false, true) }
+  expect bank_of(CarSpec { ..lift, empty_load: 1150 }, settings) succeeds
+  expect bank_of(CarSpec { ..lift, empty_load: each(1151, -1) }, settings) fails :bad_car
+}
+
+test "a full car has no room for a wheelchair, whatever its empty load" {
+  var bank = bank_of(CarSpec { ..lift, empty_load: 1150 }, Settings { full_percent: 50 })
+  (call, load) = (wheelchair(down(4)), each(799, 800))
+  _ = bank.tell(0, :weighed(load))
+  expect bank.press(call).about(call) == if load == 799 { :assigned(0) } else { :unservable }
+}
+
 test "a wheelchair call is unservable while no car that can take one works" {
   narrow = CarSpec { capacity: 10, start_floor: 3 }
   var bank = Bank.new(

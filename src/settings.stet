@@ -7,6 +7,9 @@ pub data CarSpec {
   start_floor: Int,
   // How much of the capacity a wheelchair needs, or 0 if the car can't take one.
   wheelchair_space: Int = 0,
+  // The most that it may carry and still count as empty for `send_empty_car`, such as an attendant.
+  // It's from 0 to the capacity less the `wheelchair_space`.
+  empty_load: Int = 0,
 }
 
 // Every time has to be more than zero.

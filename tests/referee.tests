@@ -24,6 +24,9 @@ pub data SeenCar {
   free_at: Moment = Moment.epoch(),
 }
 
+// When a wheelchair call was answered, and what the car carried then.
+pub data Answer { at: Moment, load: Int }
+
 pub data Referee {
   bank: Bank,
   floors: Int,
@@ -31,6 +34,7 @@ pub data Referee {
   cars: List<SeenCar>,
   // A call's status is none until there has been a notice of it.
   calls: Map<Call, Status?> = Map(),
+  wheelchair_answers: List<Answer> = [],
   now: Moment = Moment.epoch(),
 }
 
@@ -188,5 +192,8 @@ fn Referee.read(edit self, notice: Notice, instructions: [Instruction]) {
     expect @cars[car].floor == call.floor and @has_room(@cars[car], call)
     expect instructions.has(Instruction { car, action: :board(call.direction) })
     @calls.swap_remove(call)
+    if call.need is :wheelchair {
+      @wheelchair_answers.push(Answer { at: @now, load: @cars[car].load })
+    }
   }
 }
