@@ -149,6 +149,7 @@ pub spec fn makes_sense(floors: Int, cars: [CarSpec], settings: Settings) -> Boo
       car.capacity > 0
         and 0 <= car.start_floor < floors
         and 0 <= car.wheelchair_space <= car.capacity
+        and 0 <= car.empty_load <= car.capacity - car.wheelchair_space
     }
 }
 
@@ -167,11 +168,8 @@ pub spec fn is_new(spec: CarSpec, car: Car) -> Bool {
 pub spec fn is_built_to(spec: CarSpec, settings: Settings, car: Car) -> Bool {
   car.capacity == spec.capacity and every load: Size {
     is_full = load * 100 >= spec.capacity * settings.full_percent
-    fits = if settings.send_empty_car {
-      load == 0
-    } else {
-      load + spec.wheelchair_space <= spec.capacity
-    }
+    fits = load + spec.wheelchair_space <= spec.capacity
+      and (if settings.send_empty_car { load <= spec.empty_load })
 
     (load < car.full_load) == not is_full
       and (load < car.wheelchair_limit) == (spec.wheelchair_space > 0 and fits and not is_full)

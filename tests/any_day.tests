@@ -18,7 +18,8 @@ type Step =
 
 type Floors = Int where 2 <= it <= 7
 type Fleet = Int where 1 <= it <= 4
-data Building { floors: Floors, fleet: Fleet, send_empty_car: Bool }
+type EmptyLoad = Int where 0 <= it <= 2
+data Building { floors: Floors, fleet: Fleet, send_empty_car: Bool, empty_load: EmptyLoad }
 
 // The cars differ in size, and every other one can take a wheelchair.
 fn new_referee(building: Building) -> Referee {
@@ -26,6 +27,7 @@ fn new_referee(building: Building) -> Referee {
     capacity: 10 - 2 * i,
     start_floor: 2 * i % building.floors,
     wheelchair_space: if i % 2 == 0 { 4 } else { 0 },
+    empty_load: building.empty_load,
   })
 
   Referee.new(building.floors, specs, Settings { send_empty_car: building.send_empty_car })

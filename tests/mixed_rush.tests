@@ -261,10 +261,14 @@ fn expect_everyone_gets_in(
   has_attendant: Bool = false,
   has_freight: Bool = false,
   presses_late: Bool = false,
+  empty_load: Int = 0,
 ) {
   var rng = random.new(seed)
   floors = 3 + rng.below(4)
-  var referee = Referee.new(floors, any_cars(edit rng, floors), any_settings(edit rng))
+  cars = any_cars(edit rng, floors)
+    .map(car => CarSpec { ..car, empty_load: min(empty_load, car.capacity - car.wheelchair_space) })
+
+  var referee = Referee.new(floors, cars, any_settings(edit rng))
 
   // Any car may have an attendant who never gets out, and any but the first may have a trolley.
   for car in 1..referee.cars.size {
@@ -310,6 +314,10 @@ test "everyone gets in, though people are slow enough to stall the cars" (seed: 
 
 test "everyone that a car could take gets in, though no car may ever be empty" (seed: u64) {
   expect_everyone_gets_in(seed, has_attendant: true)
+}
+
+test "wheelchairs get in beside an attendant that the planner allowed for" (seed: u64) {
+  expect_everyone_gets_in(seed, has_attendant: true, empty_load: each(80, 1600))
 }
 
 test "everyone else gets in, though someone who never fits keeps pressing" (seed: u64) {

@@ -10,6 +10,7 @@ import /src/settings { CarSpec, Settings }
 pub data SeenCar {
   capacity: Int,
   wheelchair_space: Int,
+  empty_load: Int,
   floor: Int,
   direction: Direction? = none,
   // The instruction that the car hasn't finished yet.
@@ -42,6 +43,7 @@ pub fn Referee.new(floors: Int, specs: [CarSpec], settings: Settings) -> Referee
   cars = specs.map(spec => SeenCar {
     capacity: spec.capacity,
     wheelchair_space: spec.wheelchair_space,
+    empty_load: spec.empty_load,
     floor: spec.start_floor,
   })
 
@@ -143,7 +145,7 @@ pub fn Referee.has_room(self, car: SeenCar, call: Call) -> Bool {
   if call.need is :standard { return true }
   if car.wheelchair_space == 0 { return false }
   if @settings.send_empty_car {
-    car.load == 0
+    car.load <= car.empty_load
   } else {
     car.load + car.wheelchair_space <= car.capacity
   }
