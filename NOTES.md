@@ -4,9 +4,6 @@
 - **Should a wheelchair have a car to itself?** One `board` answers both buttons at its floor, so a
   crowd that pushes in first can take every empty car. It's taken that the simulator lets the
   wheelchair in first. Otherwise `board` would have to say whom it's for.
-- **Is a car with an attendant empty?** It's taken not to be. If every wheelchair car has one, and
-  `send_empty_car` is on, no wheelchair is served, and its call shows as assigned while such a car is
-  busy. It could be unservable throughout, or "empty" could allow for a load that the planner gives.
 
 ## Rules that must always hold
 1. **Doors.** A car is never told to move while its doors are open.
@@ -15,8 +12,8 @@
    reported as unservable.
 4. **Nobody is forgotten.** A call or a stop lasts until a car opens its doors there, and while
    cars work, everyone gets where they're going.
-5. **Room to get in.** A call is only answered by a car with room for it, and a wheelchair gets an
-   empty car if the planner asked for that.
+5. **Room to get in.** A call is only answered by a car with room for it, and with
+   `send_empty_car` on, a wheelchair call only by one that carries no more than its empty load.
 6. **Safe travel.** A car is never sent past the end of its shaft, and never sets off overloaded.
 
 ## Other rules
@@ -30,7 +27,7 @@ The numbers here are the standard settings, or constants where there's no settin
   behind is taken to press again within a minute, and to fit in half of any car.
 - A car that's out of service or stalled takes no calls, but is still told to deliver its passengers.
 - A car is stalled after 60 s without reaching a floor or getting away from one, until it does.
-- A car is full at 80% of its capacity, and is empty only at a load of exactly 0.
+- A car is full at 80% of its capacity, and its empty load counts toward that and an overload.
 - A car with no room can own a call while it has stops or open doors. Otherwise it can't, so a call
   is unservable if every working car is standing shut with a load that leaves no room.
 - An unservable call goes on waiting, and is assigned as soon as a car can serve it.

@@ -98,7 +98,8 @@ what it replies, so they rely on the simulator to report truly and to do as it's
   each call.
 - A call only ends with an `answered` notice, in the reply that tells that car to board. The car is
   open at the call's floor, is going its way and has room, which means that it's under
-  `full_percent`. For a wheelchair it's empty, or has its space free if you chose that.
+  `full_percent`. For a wheelchair it also has its space free, and with `send_empty_car` on, it
+  carries no more than its `empty_load`.
 - No call, notice or stop appears for a button that nobody pressed.
 
 Three smaller steps have claims of their own. How `Bank.report` uses them is only tested.
@@ -113,8 +114,8 @@ Three smaller steps have claims of their own. How `Bank.report` uses them is onl
 
 - That cars do come and people get in. The proofs would let a call wait forever with an owner, or be
   answered by a car that isn't full but is too tight for the next person. An owner may also never
-  have room, as when a wheelchair needs an empty car and each has an attendant. See "How long people
-  wait".
+  have room, as when a wheelchair needs an empty car and each keeps more than its `empty_load`. See
+  "How long people wait".
 - How long doors stay open, and which `Refusal` or `BadSetup` is given.
 - Which car gets a call, noticing that a full car has passed one, what's learned, and where cars park.
 - The C callers, and the passing of values to and from C. An enum or a time that's out of range is
@@ -141,5 +142,9 @@ There's no limit for someone further back in a queue, for someone whom others ke
 someone who takes over a minute to press again, or for a load of more than half a car. Riders who
 keep pressing their floors only after those have gone by can starve another floor. The library
 sees only buttons and loads, so it takes an empty car that nobody got into as a sign that they have
-gone. If your cars have attendants, leave them out of the loads or turn `send_empty_car` off, or no
-car will ever be empty for a wheelchair.
+gone.
+
+If a car has an attendant, or a scale that doesn't read 0, allow for that in its `empty_load`. A car
+that keeps more than that is never empty for a wheelchair. If every wheelchair car does, and
+`send_empty_car` is on, no wheelchair is served, though its call shows as assigned whenever such a
+car has stops or open doors.

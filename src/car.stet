@@ -106,13 +106,13 @@ pub fn Car.new(spec: CarSpec, top_floor: Int, settings: Settings) -> Car {
   claim is_built_to(spec, settings, result)
 
   full_load = Int((i128(spec.capacity) * settings.full_percent + 99) / 100)
-  wheelchair_limit = if spec.wheelchair_space == 0 {
-    0
-  } else if settings.send_empty_car {
-    1
+  most_load = if settings.send_empty_car {
+    spec.empty_load
   } else {
-    min(spec.capacity - spec.wheelchair_space + 1, full_load)
+    spec.capacity - spec.wheelchair_space
   }
+
+  wheelchair_limit = if spec.wheelchair_space == 0 { 0 } else { min(most_load + 1, full_load) }
 
   Car { capacity: spec.capacity, full_load, wheelchair_limit, top_floor, floor: spec.start_floor }
 }

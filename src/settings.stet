@@ -33,8 +33,8 @@ pub data Settings {
   stall_time: Duration = 60s,
   // How quickly the bank forgets where people were.
   demand_half_life: Duration = 2m,
-  // Whether a wheelchair call gets a car whose load is 0. If not, it gets one that isn't full and
-  // has its `wheelchair_space` free.
+  // Whether a wheelchair call gets a car that carries no more than its `empty_load`. If not, it
+  // gets one that has its `wheelchair_space` free. Either way, a full car has no room.
   send_empty_car: Bool = true,
 }
 
@@ -42,14 +42,17 @@ pub data Settings {
 pub type BadSetup =
   | too_few_floors
   | no_cars
-  // A car has no capacity, starts at a floor that isn't there, or has a `wheelchair_space` that's
-  // negative or more than its capacity.
+  // A car has no capacity, or starts at a floor that isn't there. Or its `wheelchair_space` or
+  // `empty_load` is negative, or together they're more than its capacity.
   | bad_car
   // A setting is outside the range that its comment gives.
   | bad_setting
 
 pub fn CarSpec.is_valid(self, top_floor: Int) -> Bool {
-  @capacity > 0 and 0 <= @start_floor <= top_floor and 0 <= @wheelchair_space <= @capacity
+  @capacity > 0
+    and 0 <= @start_floor <= top_floor
+    and 0 <= @wheelchair_space <= @capacity
+    and 0 <= @empty_load <= @capacity - @wheelchair_space
 }
 
 // Returns the settings to start from.

@@ -65,6 +65,18 @@ static void test_a_call(void) {
   dispatcher_drop_Bank(&bank);
 }
 
+static void test_an_empty_load(void) {
+  dispatcher_Settings settings = dispatcher_Settings_standard();
+  dispatcher_CarSpec car = {.capacity = 1600, .wheelchair_space = 450, .empty_load = 1150};
+  dispatcher_BankOrBadSetup bank = dispatcher_Bank_new(6, (dispatcher_CarSpecSlice){&car, 1}, &settings);
+  CHECK(bank.kind == dispatcher_BankOrBadSetup_ok);
+  dispatcher_drop_Bank(&bank.ok);
+
+  car.empty_load++;
+  bank = dispatcher_Bank_new(6, (dispatcher_CarSpecSlice){&car, 1}, &settings);
+  CHECK(bank.kind == dispatcher_BankOrBadSetup_failed && bank.failed == dispatcher_BadSetup_bad_car);
+}
+
 // A bad number is refused, and doesn't end the simulator's process.
 static void test_refusals(void) {
   dispatcher_BankOrBadSetup bad = make_bank(3);
@@ -85,6 +97,7 @@ static void test_refusals(void) {
 int main(void) {
   test_a_ride();
   test_a_call();
+  test_an_empty_load();
   test_refusals();
   puts("api_test: passed");
 }
