@@ -55,8 +55,10 @@ Each reply has instructions for cars, and notices that a call is `assigned`, `an
 | `move` | takes the car one floor up or down | `arrived`, while the car can still stop there |
 | `stop` | brings it to rest at that floor | `stopped` |
 | `open` | opens the doors, and lets people out | `opened` |
-| `board` | lets in the people who are going its way | nothing |
+| `board` | lets in those going its way whom it's for: `everyone`, or `wheelchairs_only` | nothing |
 | `close` | closes the doors | `closed`, or `blocked` |
+
+A `board` stands until that car's next `board` or `close`.
 
 Also report each hall `call`, each floor that's `pressed` in a car, each new load (`weighed`), a
 doorway that's `blocked`, and a car that goes `out_of_service` or back `in_service`. Send a `tick` at

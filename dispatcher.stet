@@ -256,7 +256,8 @@ spec fn is_in_order_of_car(instructions: [Instruction]) -> Bool {
 
 spec fn comes_with_board(notice: Notice, instructions: [Instruction]) -> Bool {
   if notice.status is :answered(car) {
-    instructions.has(Instruction { car, action: :board(notice.call.direction) })
+    told_to(car, instructions) is some(:board(boarding))
+      and boarding.direction == notice.call.direction
   }
 }
 

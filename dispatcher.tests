@@ -1,4 +1,6 @@
+import ./src/boarding { Boarding }
 import ./src/call { Status }
+import ./src/direction { Direction }
 
 const top = 7
 
@@ -27,6 +29,10 @@ fn Reply.about(self, call: Call) -> Status? {
 fn up(floor: Int) -> Call { Call { floor, direction: :up } }
 fn down(floor: Int) -> Call { Call { floor, direction: :down } }
 fn wheelchair(call: Call) -> Call { Call { ..call, need: :wheelchair } }
+
+fn for_everyone(direction: Direction) -> Action {
+  :board(Boarding { direction, audience: :everyone })
+}
 
 // Has a car that was told to stop do that and open its doors, and returns the last reply.
 fn Bank.stop_and_open(edit self, car: Int) -> Reply {
@@ -77,7 +83,7 @@ test "a call is assigned once, and answered when its car has opened" {
   expect bank.press(up(4)) == Reply {}
   expect bank.tell(1, :arrived(4)).to(1) == :stop
   expect bank.stop_and_open(1) == Reply {
-    instructions: [Instruction { car: 1, action: :board(:up) }],
+    instructions: [Instruction { car: 1, action: for_everyone(:up) }],
     notices: [Notice { call: up(4), status: :answered(1) }],
   }
 }
@@ -102,7 +108,8 @@ test "a car stops for calls that go its way, and comes back for the others" {
   var bank = bank_at([0])
   _ = [bank.tell(0, :pressed(3)), bank.press(down(1)), bank.press(up(2))]
   expect bank.tell(0, :arrived(1)).to(0) == :move(:up)
-  expect bank.tell(0, :arrived(2)).to(0) == :stop and bank.stop_and_open(0).to(0) == :board(:up)
+  expect bank.tell(0, :arrived(2)).to(0) == :stop
+    and bank.stop_and_open(0).to(0) == for_everyone(:up)
   expect bank.close(0).to(0) == :move(:up)
   expect bank.tell(0, :arrived(3)).to(0) == :stop and bank.stop_and_open(0).to(0) is none
   expect bank.close(0).to(0) == :move(:down)
@@ -111,8 +118,8 @@ test "a car stops for calls that go its way, and comes back for the others" {
 test "a car boards one direction at a time" {
   var bank = bank_at([3])
   _ = [bank.press(up(3)), bank.press(down(3))]
-  expect bank.tell(0, :opened).to(0) == :board(:up) and bank.wait(1s) == Reply {}
-  expect bank.close(0).to(0) == :open and bank.tell(0, :opened).to(0) == :board(:down)
+  expect bank.tell(0, :opened).to(0) == for_everyone(:up) and bank.wait(1s) == Reply {}
+  expect bank.close(0).to(0) == :open and bank.tell(0, :opened).to(0) == for_everyone(:down)
 }
 
 test "pressing again and again doesn't keep a car from its other work" {
@@ -542,7 +549,7 @@ test "a call that's keeping to a car isn't handed on, only to come back, when th
 test "a car that has stood idle for hours isn't stalled" {
   var bank = bank_at([0])
   expect bank.report(Moment.from_seconds(9000), :call(up(0))).about(up(0)) == :assigned(0)
-  expect bank.tell(0, :opened).to(0) == :board(:up)
+  expect bank.tell(0, :opened).to(0) == for_everyone(:up)
 }
 
 // Has the car, which is standing at the call's floor, take on a load there and shut its doors.
@@ -599,10 +606,10 @@ test "after a car has left full, a second opens beside the next, until one leave
   expect bank.press(up(0)).instructions == [Instruction { car: 1, action: :open }]
 
   reply = bank.tell(1, :opened)
-  expect reply.to(1) == :board(:up) and reply.to(2) == :open and reply.to(3) is none
+  expect reply.to(1) == for_everyone(:up) and reply.to(2) == :open and reply.to(3) is none
   expect bank.tell(2, :opened)
-    == Reply { instructions: [Instruction { car: 2, action: :board(:up) }] }
+    == Reply { instructions: [Instruction { car: 2, action: for_everyone(:up) }] }
 
   _ = [bank.close(1), bank.tell(2, :closed), bank.press(up(0))]
-  expect bank.tell(1, :opened).instructions == [Instruction { car: 1, action: :board(:up) }]
+  expect bank.tell(1, :opened).instructions == [Instruction { car: 1, action: for_everyone(:up) }]
 }

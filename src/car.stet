@@ -1,6 +1,7 @@
 // One car: where it is, what its doors are doing, and where its passengers are going. The rest of
 // the library only tells a car where it's wanted, so the rules about motion are all kept here.
 
+import ./boarding { Boarding }
 import ./call { Need }
 import ./direction { Direction }
 import ./refusal { Refusal }
@@ -15,9 +16,10 @@ pub type Action =
   | stop
   // Open the doors, and report `opened`.
   | open
-  // Show the hall which way the car will go, and let people in who are going that way. This needs
-  // no report. Nobody should get into a car that has opened without it.
-  | board(Direction)
+  // Show the hall which way the car will go, and let in those that it's for, until the car's next
+  // `board` or `close`. This needs no report. Nobody should get into a car that has opened without
+  // it.
+  | board(Boarding)
   // Close the doors, and report `closed`, or `blocked` if something is in the way.
   | close
 
@@ -261,14 +263,14 @@ pub fn Car.steer(edit self, goals: Goals, now: Moment, settings: Settings) -> Ac
       @phase = :opening
       @stops.swap_remove(@floor)
     }
-    :board(direction) => {
+    :board(boarding) => {
       // Latecomers don't add to the time, or a steady stream of them would keep the car here.
       if not @has_boarded {
         @hold_doors(now + settings.dwell)
         (@least_load, @boarded_at_hold) = (@load, none)
       }
 
-      (@heading, @has_boarded) = (direction, true)
+      (@heading, @has_boarded) = (boarding.direction, true)
     }
     :close => @phase = :closing
   }
@@ -281,7 +283,10 @@ fn Car.choose_action(self, goals: Goals, now: Moment) -> Action? {
     :moving | :stopping | :opening | :closing => none
     :reopening => :open
     :open => {
-      if @way_to_board(goals) is some(direction) { return :board(direction) }
+      if @way_to_board(goals) is some(direction) {
+        return :board(Boarding { direction, audience: :everyone })
+      }
+
       if now >= @closes_at and not @is_overloaded() { :close } else { none }
     }
     :arriving => {

@@ -62,7 +62,12 @@ spec fn ends(task: Action, heard: CarEvent?) -> Bool {
 // boarded. That only changes when it has no stop further on.
 pub spec fn keeps_going(before: Car, heard: CarEvent?, told: Action?, after: Car) -> Bool {
   floor = if heard is some(:arrived(reached)) { reached } else { before.floor }
-  heading = if told is some(:move(way) | :board(way)) { way } else { before.heading }
+  heading = match told {
+    some(:move(way)) => way
+    some(:board(boarding)) => boarding.direction
+    else => before.heading
+  }
+
   after.floor == floor
     and after.heading == heading
     and (heading == before.heading or every stop in after.stops {

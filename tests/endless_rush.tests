@@ -7,6 +7,7 @@ import ./referee { Referee }
 
 const floors = 5
 const capacity = 4
+const wheelchair_space = 2
 type Fleet = Int where 1 <= it <= 3
 
 // Returns about half of the building's buttons.
@@ -22,27 +23,30 @@ fn crowded_buttons(edit rng: random.Rng) -> List<Call> {
   buttons
 }
 
-// Lets people out of an open car, and fills it if it's boarding. Riders are their destinations.
+// Lets people out of an open car, and fills it if it's boarding. Riders are the destination of
+// each place that's taken.
 fn exchange(edit referee: Referee, car: Int, edit riders: List<Int>, edit rng: random.Rng) {
   floor = referee.cars[car].floor
   riders.retain(to => to != floor)
   referee.tell(car, :weighed(riders.size))
 
-  while referee.cars[car].is_boarding and riders.size < capacity {
+  while referee.cars[car].audience is some(audience) {
+    places = if audience is :everyone { 1 } else { wheelchair_space }
+    if riders.size + places > capacity { break }
     to = if referee.cars[car].direction == :up {
       floor + 1 + rng.below(floors - 1 - floor)
     } else {
       rng.below(floor)
     }
 
-    riders.push(to)
+    riders.grow_by(places, to)
     referee.tell(car, :weighed(riders.size))
     referee.tell(car, :pressed(to))
   }
 }
 
 fn expect_nobody_starved(fleet: Fleet, seed: u64) {
-  spec = CarSpec { capacity, start_floor: 0, wheelchair_space: 2 }
+  spec = CarSpec { capacity, start_floor: 0, wheelchair_space }
   var referee = Referee.new(floors, List.filled(fleet, spec), Settings {}), rng = random.new(seed)
   var riders = List.filled(fleet, List<Int>()), pressed_at = Map<Call, Moment>()
   buttons = crowded_buttons(edit rng)

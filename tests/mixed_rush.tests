@@ -135,12 +135,13 @@ fn Rush.let_in(edit self) {
 // Whoever has waited longest for this car tries to get in. Returns true if they do.
 fn Rush.let_one_in(edit self, car: Int) -> Bool {
   seen = @referee.cars[car]
-  if not seen.is_boarding or @blocked_cars.has(car) { return false }
+  if seen.audience is none or @blocked_cars.has(car) { return false }
 
   var longest: Int? = none
   for at, queue in @queues {
     if queue.call.floor != seen.floor or queue.call.direction != seen.direction { continue }
     if queue.front_since > @referee.now or queue.is_left_out { continue }
+    if not seen.lets_in(queue.call.need) { continue }
     if longest is some(other) and @queues[other].front_since <= queue.front_since { continue }
     longest = at
   }

@@ -2,7 +2,8 @@
 // expects the rules in NOTES.md of each reply.
 
 import /dispatcher { Bank, CarReport, Event, Instruction }
-import /src/call { Call, Notice, Status }
+import /src/boarding { Audience }
+import /src/call { Call, Need, Notice, Status }
 import /src/car { Action, CarEvent }
 import /src/direction { Direction }
 import /src/settings { CarSpec, Settings }
@@ -17,7 +18,8 @@ pub data SeenCar {
   task: Action? = none,
   is_at_rest: Bool = true,
   doors_are_shut: Bool = true,
-  is_boarding: Bool = false,
+  // Whom its `board` is for, while one stands.
+  audience: Audience? = none,
   stops: Set<Int> = Set(),
   load: Int = 0,
   is_in_service: Bool = true,
@@ -89,6 +91,10 @@ pub fn Referee.finish_task(edit self, car: Int) {
   }
 }
 
+pub fn SeenCar.lets_in(self, need: Need) -> Bool {
+  @audience == :everyone or (@audience == :wheelchairs_only and need is :wheelchair)
+}
+
 fn SeenCar.see(edit self, event: CarEvent) {
   match event {
     :pressed(floor) => if floor != @floor or @doors_are_shut or @task == :close {
@@ -154,7 +160,7 @@ pub fn Referee.has_room(self, car: SeenCar, call: Call) -> Bool {
 fn SeenCar.obey(edit self, action: Action, floors: Int) {
   expect @task is none
   if action is not :board(_) { @task = action }
-  @is_boarding = action is :board(_)
+  @audience = if action is :board(boarding) { boarding.audience } else { none }
 
   match action {
     :move(direction) => {
@@ -171,9 +177,9 @@ fn SeenCar.obey(edit self, action: Action, floors: Int) {
       @doors_are_shut = false
       @stops.swap_remove(@floor)
     }
-    :board(direction) => {
+    :board(boarding) => {
       expect not @doors_are_shut and @is_in_service
-      @turn(direction)
+      @turn(boarding.direction)
     }
     :close => expect not @doors_are_shut
   }
@@ -192,7 +198,8 @@ fn Referee.read(edit self, notice: Notice, instructions: [Instruction]) {
 
   if notice.status is :answered(car) {
     expect @cars[car].floor == call.floor and @has_room(@cars[car], call)
-    expect instructions.has(Instruction { car, action: :board(call.direction) })
+    expect instructions.any(each => each.car == car and each.action is :board(_))
+    expect @cars[car].direction == call.direction and @cars[car].lets_in(call.need)
     @calls.swap_remove(call)
     if call.need is :wheelchair {
       @wheelchair_answers.push(Answer { at: @now, load: @cars[car].load })

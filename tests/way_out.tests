@@ -70,7 +70,7 @@ fn Exit.let_out(edit self, car: Int) {
 fn Exit.let_in(edit self, car: Int, need: Need) -> Bool {
   seen = @referee.cars[car]
   call = Call { floor: seen.floor, direction: :down, need }
-  if not seen.is_boarding or not @is_waiting(call) { return false }
+  if not seen.lets_in(need) or not @is_waiting(call) { return false }
 
   person = @queues[call][0]
   if seen.load + person.weight() > seen.capacity { return false }

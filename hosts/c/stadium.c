@@ -14,6 +14,7 @@
 enum { CAPACITY = 20, WHEELCHAIR_SPACE = 5, NONE = -1 };
 enum { UP = dispatcher_Direction_up, DOWN = dispatcher_Direction_down };
 enum { STANDARD = dispatcher_Need_standard, WHEELCHAIR = dispatcher_Need_wheelchair };
+enum { EVERYONE = dispatcher_Audience_everyone, WHEELCHAIRS_ONLY = dispatcher_Audience_wheelchairs_only };
 
 typedef struct Person {
   int from, to, need;
@@ -32,7 +33,8 @@ typedef struct {
   int direction;    // The way that it last moved or boarded.
   int task;         // The kind of action that it's carrying out, or NONE.
   int64_t free_at;  // When that task, or a person's step through the doors, is over.
-  bool is_moving, doors_are_shut, is_boarding;
+  int audience;     // Whom its `board` is for, or NONE.
+  bool is_moving, doors_are_shut;
   Person *riders;
 } Car;
 
@@ -87,11 +89,11 @@ static void obey(Car *car, dispatcher_Action action) {
     car->doors_are_shut = false;
     break;
   case dispatcher_Action_board:
-    turn(car, action.board);
-    car->is_boarding = true;
+    turn(car, action.board.direction);
+    car->audience = action.board.audience;
     return;
   case dispatcher_Action_close:
-    car->is_boarding = false;
+    car->audience = NONE;
     break;
   }
   car->task = action.kind;
@@ -166,10 +168,15 @@ static bool let_one_out(Car *car) {
   return false;
 }
 
+static bool may_get_in(const Car *car, int need) {
+  bool is_invited = car->audience == EVERYONE || (car->audience == WHEELCHAIRS_ONLY && need == WHEELCHAIR);
+  return is_invited && car->load + places_for(need) <= CAPACITY;
+}
+
 static bool let_one_in(Car *car, int need) {
   Queue *queue = &queues[car->floor][car->direction][need];
   Person *person = queue->first;
-  if (!person || car->load + places_for(need) > CAPACITY) return false;
+  if (!person || !may_get_in(car, need)) return false;
 
   queue->first = person->next;
   person->next = car->riders;
@@ -185,7 +192,7 @@ static void run_car(Car *car) {
     if (now >= car->free_at) finish_task(car);
   } else if (now < car->free_at) {
     TELL(car, .kind = dispatcher_CarEvent_blocked);  // Someone is still in the doorway.
-  } else if (!car->doors_are_shut && !let_one_out(car) && car->is_boarding) {
+  } else if (!car->doors_are_shut && !let_one_out(car)) {
     if (!let_one_in(car, WHEELCHAIR)) let_one_in(car, STANDARD);
   }
 }
@@ -202,8 +209,7 @@ static void press_button(int floor, int direction, int need) {
   Queue *queue = &queues[floor][direction][need];
   if (!queue->first || queue->is_lit) return;
   for (Car *car = cars; car < cars + car_count; car++) {
-    bool is_here = car->is_boarding && car->floor == floor && car->direction == direction;
-    if (is_here && car->load + places_for(need) <= CAPACITY) return;
+    if (car->floor == floor && car->direction == direction && may_get_in(car, need)) return;
   }
   dispatcher_Call call = {.floor = floor, .direction = direction, .need = need};
   report((dispatcher_Event){.kind = dispatcher_Event_call, .call = call});
@@ -279,7 +285,7 @@ int main(int argc, char **argv) {
   dispatcher_CarSpec *specs = allocate(car_count, sizeof *specs);
   for (int i = 0; i < car_count; i++) {
     specs[i] = (dispatcher_CarSpec){.capacity = CAPACITY, .start_floor = 0, .wheelchair_space = WHEELCHAIR_SPACE};
-    cars[i] = (Car){.task = NONE, .doors_are_shut = true};
+    cars[i] = (Car){.task = NONE, .audience = NONE, .doors_are_shut = true};
   }
 
   dispatcher_Settings settings = dispatcher_Settings_standard();
