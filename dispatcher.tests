@@ -34,6 +34,10 @@ fn for_everyone(direction: Direction) -> Action {
   :board(Boarding { direction, audience: :everyone })
 }
 
+fn for_wheelchairs(direction: Direction) -> Action {
+  :board(Boarding { direction, audience: :wheelchairs_only })
+}
+
 // Has a car that was told to stop do that and open its doors, and returns the last reply.
 fn Bank.stop_and_open(edit self, car: Int) -> Reply {
   expect @tell(car, :stopped).to(car) == :open
@@ -486,6 +490,111 @@ test "a full car has no room for a wheelchair, whatever its empty load" {
   (call, load) = (wheelchair(down(4)), each(799, 800))
   _ = bank.tell(0, :weighed(load))
   expect bank.press(call).about(call) == if load == 799 { :assigned(0) } else { :unservable }
+}
+
+// Ticks each second until the given one. Only the last tick may get a reply, which is returned.
+fn Bank.tick_until(edit self, seconds: Int) -> Reply {
+  while @now + 1s < Moment.from_seconds(seconds) { expect @wait(1s) == Reply {} }
+  @wait(1s)
+}
+
+// Returns a reply that tells car 0 to board, and answers just these calls.
+fn answers(action: Action, calls: [Call]) -> Reply {
+  Reply {
+    instructions: [Instruction { car: 0, action }],
+    notices: calls.map(call => Notice { call, status: :answered(0) }),
+  }
+}
+
+// Returns a bank at 2 s, whose car has just opened for both down buttons at floor 5.
+fn kept_bank(car: CarSpec = lift, settings: Settings = Settings {}) -> Bank {
+  var bank = bank_of(car, settings)
+  _ = [bank.press(down(5)), bank.press(wheelchair(down(5))), bank.tick_until(2)]
+  expect bank.tell(0, :opened) == answers(for_wheelchairs(:down), [wheelchair(down(5))])
+  bank
+}
+
+test "a car is kept for a wheelchair until that's in, and then boards for everyone" {
+  var bank = kept_bank()
+  expect bank.tick_until(7) == Reply {}
+  expect bank.tell(0, :weighed(300)) == answers(for_everyone(:down), [down(5)])
+  expect bank.tick_until(14).to(0) == :close
+}
+
+test "or until its time is up, however often the wheelchair button is pressed" {
+  var bank = kept_bank()
+  (call, presses_again) = (wheelchair(down(5)), each(false, true))
+  for _ in 3..=13 {
+    expect bank.wait(1s) == Reply {}
+    if presses_again {
+      expect bank.press(call) == answers(for_wheelchairs(:down), [call])
+    }
+  }
+
+  expect bank.wait(1s) == answers(for_everyone(:down), [down(5)])
+  expect bank.tick_until(18).to(0) == :close
+}
+
+test "a car whose time ran out isn't kept again at that stop" {
+  var bank = kept_bank()
+  (call, load) = (wheelchair(down(5)), each(0, 75))
+  _ = [bank.tick_until(14), bank.tell(0, :weighed(load)), bank.tell(0, :weighed(0))]
+  expect bank.press(call) == answers(for_everyone(:down), [call])
+  expect bank.tick_until(18).to(0) == :close and bank.tell(0, :blocked).to(0) == :open
+  _ = bank.press(call)
+  expect bank.tell(0, :opened) == answers(for_everyone(:down), [call])
+}
+
+test "a car that a wheelchair fills doesn't board for everyone" {
+  var bank = kept_bank(CarSpec { ..lift, capacity: 500 })
+  expect bank.tick_until(7) == Reply {} and bank.tell(0, :weighed(450)) == Reply {}
+  expect bank.tick_until(14).to(0) == :close and bank.calls.has(down(5))
+}
+
+test "a car that's boarding for everyone is kept for a wheelchair too" {
+  var bank = bank_of(lift, Settings { send_empty_car: false })
+  call = wheelchair(down(5))
+  _ = [bank.press(down(5)), bank.tick_until(2)]
+  expect bank.tell(0, :opened) == answers(for_everyone(:down), [down(5)])
+  _ = [bank.tick_until(3), bank.tell(0, :weighed(600)), bank.tell(0, :pressed(0))]
+  expect bank.press(call) == answers(for_wheelchairs(:down), [call])
+  expect bank.tick_until(4) == Reply {}
+  expect bank.press(down(5)) == Reply { notices: [Notice { call: down(5), status: :assigned(0) }] }
+  expect bank.tick_until(5) == Reply {} and bank.tell(0, :weighed(525)) == Reply {}
+  expect bank.tick_until(7) == Reply {}
+  expect bank.tell(0, :weighed(each(526, 825))) == answers(for_everyone(:down), [down(5)])
+}
+
+test "a second wheelchair is kept for as well, once the first is in" {
+  var bank = kept_bank(settings: Settings { send_empty_car: false })
+  call = wheelchair(down(5))
+  _ = [bank.tick_until(7), bank.tell(0, :weighed(300))]
+  expect bank.press(call) == answers(for_wheelchairs(:down), [call])
+  expect bank.press(down(5)).about(down(5)) == :assigned(0)
+  expect bank.tick_until(19) == answers(for_everyone(:down), [down(5)])
+}
+
+test "someone who presses after the wheelchair is in gets a whole dwell" {
+  var bank = bank_of(lift)
+  _ = [bank.press(wheelchair(down(5))), bank.tell(0, :opened)]
+  expect bank.tell(0, :weighed(300)) == Reply {} and bank.tick_until(11) == Reply {}
+  expect bank.press(down(5)) == answers(for_everyone(:down), [down(5)])
+  expect bank.tick_until(15).to(0) == :close
+}
+
+test "those who stood aside get in, though the car is wanted for another wheelchair" {
+  var bank = kept_bank()
+  expect bank.press(wheelchair(down(3))).about(wheelchair(down(3))) == :assigned(0)
+  expect bank.tick_until(14) == answers(for_everyone(:down), [down(5)])
+}
+
+test "a car that only boarded for wheelchairs hasn't missed anyone else" {
+  var bank = bank_at([4, 4], Settings { send_empty_car: false })
+  _ = [bank.tell(1, :out_of_service), bank.tell(0, :pressed(0)), bank.tell(0, :weighed(6))]
+  _ = [bank.press(wheelchair(down(3))), bank.tell(0, :arrived(3)), bank.stop_and_open(0)]
+  expect bank.wait(12s).to(0) == :close and bank.tell(0, :closed).to(0) == :move(:down)
+  _ = [bank.tell(0, :out_of_service), bank.tell(1, :in_service)]
+  expect bank.stops_at_3(1, 6)
 }
 
 test "a wheelchair call is unservable while no car that can take one works" {

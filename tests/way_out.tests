@@ -91,3 +91,11 @@ test "a wheelchair is served in a rush, though every car has an attendant" {
   [answer] = exit.referee.wheelchair_answers else panic("the call should be answered once")
   expect answer.at <= at(60) + 5m and answer.load == 80
 }
+
+test "a wheelchair gets into the first car that answers it, ahead of a thousand people" {
+  crowd = List.filled(1000, Person { floor: 5, appears_at: at(0) })
+  wheelchair = Person { floor: 5, appears_at: at(30), need: :wheelchair }
+  exit = carry_out(Referee.new(6, [lift], Settings {}), crowd + [wheelchair])
+  [answer] = exit.referee.wheelchair_answers else panic("the call should be answered once")
+  expect answer.at <= at(30) + 2m
+}

@@ -193,7 +193,7 @@ static void run_car(Car *car) {
   } else if (now < car->free_at) {
     TELL(car, .kind = dispatcher_CarEvent_blocked);  // Someone is still in the doorway.
   } else if (!car->doors_are_shut && !let_one_out(car)) {
-    if (!let_one_in(car, WHEELCHAIR)) let_one_in(car, STANDARD);
+    if (!let_one_in(car, STANDARD)) let_one_in(car, WHEELCHAIR);  // The crowd pushes in first.
   }
 }
 
@@ -204,11 +204,14 @@ static void join_queue(Person *person) {
   queue->last = person;
 }
 
-// People press a button that isn't lit, unless a car that they fit in is open for them.
+// People press a button that isn't lit, unless a car that they fit in is open for them. A wheelchair
+// user doesn't count on a car that a crowd may fill first.
 static void press_button(int floor, int direction, int need) {
   Queue *queue = &queues[floor][direction][need];
   if (!queue->first || queue->is_lit) return;
+  bool is_behind_crowd = need == WHEELCHAIR && queues[floor][direction][STANDARD].first;
   for (Car *car = cars; car < cars + car_count; car++) {
+    if (is_behind_crowd && car->audience == EVERYONE) continue;
     if (car->floor == floor && car->direction == direction && may_get_in(car, need)) return;
   }
   dispatcher_Call call = {.floor = floor, .direction = direction, .need = need};
