@@ -20,6 +20,12 @@ pub data SeenCar {
   doors_are_shut: Bool = true,
   // Whom its `board` is for, while one stands.
   audience: Audience? = none,
+  // When it stops being kept for a wheelchair, while it is.
+  kept_until: Moment? = none,
+  // Whether that time has run out at this stop.
+  has_timed_out: Bool = false,
+  // The doors mustn't be told to close before this.
+  open_until: Moment = Moment.epoch(),
   stops: Set<Int> = Set(),
   load: Int = 0,
   is_in_service: Bool = true,
@@ -58,7 +64,7 @@ pub fn Referee.tell(edit self, car: Int, event: CarEvent) {
 
   must_reopen = seen.stops.has(seen.floor) or seen.load > seen.capacity
   if event is :arrived(_) | :stopped or (event is :closed and not must_reopen) {
-    seen.free_at = @now
+    (seen.free_at, seen.has_timed_out) = (@now, false)
   }
 
   @report(:car(CarReport { car, event }))
@@ -73,6 +79,9 @@ pub fn Referee.wait(edit self, time: Duration) {
   @now += time
   for edit car in @cars {
     if car.task is none and car.doors_are_shut { car.free_at = @now }
+    if car.kept_until is some(until) and @now >= until {
+      (car.kept_until, car.has_timed_out) = (none, true)
+    }
   }
 
   @report(:tick)
@@ -105,7 +114,10 @@ fn SeenCar.see(edit self, event: CarEvent) {
     :opened => @task = none
     :closed => (@doors_are_shut, @task) = (true, none)
     :blocked => if @task == :close { @task = none }
-    :weighed(load) => @load = load
+    :weighed(load) => {
+      if load > @load { @kept_until = none }
+      @load = load
+    }
     :out_of_service => @is_in_service = false
     :in_service => @is_in_service = true
   }
@@ -116,11 +128,23 @@ fn Referee.report(edit self, event: Event) {
   expect Set.of(reply.instructions.map(each => each.car)).size == reply.instructions.size
   expect Set.of(reply.notices.map(each => each.call)).size == reply.notices.size
 
-  for instruction in reply.instructions { @cars[instruction.car].obey(instruction.action, @floors) }
+  for instruction in reply.instructions {
+    @mind_wheelchairs(instruction, reply.notices)
+    @cars[instruction.car].obey(instruction.action, @floors)
+  }
+
   for notice in reply.notices { @read(notice, reply.instructions) }
 
   // A car can't be left hanging between floors.
   for car in @cars { expect car.is_at_rest or car.task is not none }
+
+  // Those who stood aside get in next. A missed call may need three quarters of the car.
+  for car in @cars {
+    if car.audience != :wheelchairs_only or car.kept_until is not none { continue }
+    call = Call { floor: car.floor, direction: car.direction else panic("it has boarded") }
+    has_room = @has_room(car, call) and car.load <= car.capacity / 4
+    expect not (@calls.has(call) and has_room and @is_working(car))
+  }
 
   for call, status in @calls {
     match status {
@@ -131,6 +155,29 @@ fn Referee.report(edit self, event: Event) {
       }
       some(:answered(_)) | none => panic("a call is waiting, and there has been no word of it")
     }
+  }
+}
+
+// Expects a car to be kept just when it answers a wheelchair call, and to let nobody else in then.
+fn Referee.mind_wheelchairs(edit self, instruction: Instruction, notices: [Notice]) {
+  edit car = @cars[instruction.car]
+  :board(boarding) = instruction.action else {
+    expect car.kept_until is none and @now >= car.open_until
+    return
+  }
+
+  answers_wheelchair =
+    notices.any(each => each.call.need is :wheelchair and each.status == :answered(instruction.car))
+  expect (boarding.audience is :wheelchairs_only) == (answers_wheelchair and not car.has_timed_out)
+
+  if boarding.audience is :everyone {
+    expect car.kept_until is none
+    if car.audience == :wheelchairs_only {
+      car.open_until = max(car.open_until, @now + @settings.dwell)
+    }
+  } else if car.kept_until is none {
+    car.kept_until = @now + @settings.wheelchair_dwell
+    car.open_until = max(car.open_until, @now + @settings.wheelchair_dwell)
   }
 }
 

@@ -1,5 +1,6 @@
 // Crowds that leave for floor 0, and push in ahead of wheelchair users whenever they may.
 
+import random
 import /src/call { Call, Need }
 import /src/settings { CarSpec, Settings }
 import ./referee { Referee }
@@ -98,4 +99,15 @@ test "a wheelchair gets into the first car that answers it, ahead of a thousand 
   exit = carry_out(Referee.new(6, [lift], Settings {}), crowd + [wheelchair])
   [answer] = exit.referee.wheelchair_answers else panic("the call should be answered once")
   expect answer.at <= at(30) + 2m
+}
+
+type Fleet = Int where 1 <= it <= 3
+
+test "no crowd takes a wheelchair's car" (fleet: Fleet, send_empty_car: Bool, seed: u64) {
+  var rng = random.new(seed)
+  crowd =
+    List.filled_by(100, _ => Person { floor: 3 + rng.below(3), appears_at: at(rng.below(60)) })
+  wheelchair = Person { floor: 3 + rng.below(3), appears_at: at(rng.below(120)), need: :wheelchair }
+  referee = Referee.new(6, List.filled(fleet, lift), Settings { send_empty_car })
+  expect carry_out(referee, crowd + [wheelchair]).referee.wheelchair_answers.size == 1
 }
