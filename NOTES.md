@@ -1,9 +1,9 @@
 # Notes
 
 ## Open questions
-- **Should a wheelchair have a car to itself?** One `board` answers both buttons at its floor, so a
-  crowd that pushes in first can take every empty car. It's taken that the simulator lets the
-  wheelchair in first. Otherwise `board` would have to say whom it's for.
+- **May a stream of wheelchairs keep the others at its floor out?** Wheelchairs get in first, so they
+  could fill every car, which would break rule 4. It's taken that they may not: after 90 s, the
+  others get one car first, as below. That costs the next wheelchair user a car.
 
 ## Rules that must always hold
 1. **Doors.** A car is never told to move while its doors are open.
@@ -15,6 +15,9 @@
 5. **Room to get in.** A call is only answered by a car with room for it, and with
    `send_empty_car` on, a wheelchair call only by one that carries no more than its empty load.
 6. **Safe travel.** A car is never sent past the end of its shaft, and never sets off overloaded.
+7. **Kept means kept.** While a car is kept for a wheelchair, nobody else is told to get into it.
+8. **No holding a car.** However often the wheelchair button is pressed in vain, the others on that
+   floor still get in, and the car still leaves.
 
 ## Other rules
 The numbers here are the standard settings, or constants where there's no setting.
@@ -32,7 +35,19 @@ The numbers here are the standard settings, or constants where there's no settin
   is unservable if every working car is standing shut with a load that leaves no room.
 - An unservable call goes on waiting, and is assigned as soon as a car can serve it.
 - Any working car that's boarding answers the calls there that it has room for, whoever owned them.
-  A missed call may need more room, as below.
+  A missed call may need more room, and one button may go ahead of the other, as below.
+- A car that answers a wheelchair call boards for wheelchair users only, even if it was boarding for
+  everyone. It's *kept* until it reports a load that's higher than the last, or for 12 s. Pressing
+  again meanwhile adds no time.
+- Then it boards for everyone if a standard call waits there that it has room for, even if it's
+  keeping room for another call. They get at least 4 s.
+- If the 12 s run out, the car isn't kept again at that stop, and answers wheelchair calls with a
+  `board` for everyone. A stop lasts until the doors have shut and needn't reopen.
+- A wheelchair call holds the doors for 12 s. Another at that stop only does so if the car is kept
+  for it afresh, or somebody has got in since.
+- If cars that answered wheelchairs have been leaving without the others there for 90 s, and those
+  are still pressing, the next car boards for everyone and leaves the wheelchair call waiting. That
+  ends once a car has taken some of them, or has let them in and stayed over half empty.
 - Calls are reviewed every second, and move to a car that would be at least half a stop quicker.
 - A call is due after 90 s, or at once if it's for a wheelchair or a full car has passed it. Reviews
   move a due call at most twice, and after that only away from a last choice.
@@ -46,11 +61,11 @@ The numbers here are the standard settings, or constants where there's no settin
   for a call that it's the last choice for.
 - A call that its own car passes full goes to another car that has room and isn't boarding. If
   there's none, it stays until a review finds a quicker car.
-- A loaded car that boards and shuts its doors without taking on any load has *missed* the standard
-  call there. If that's waiting, or is pressed within a minute and before a car has taken anyone
-  from there, it's due since the first of those misses, and its car is chosen anew. An empty car
-  never misses. A car that's over half empty only misses if it has stops, and that counts as the
-  first miss.
+- A loaded car that boards for everyone, and shuts its doors without taking on any more load, has
+  *missed* the standard call there. If that's waiting, or is pressed within a minute and before a
+  car has taken any of them, it's due since the first of those misses, and its car is chosen anew.
+  An empty car never misses. A car that's over half empty only misses if it has stops, and that
+  counts as the first miss.
 - A missed call waits for a car that has more room than any that missed it, or is over half empty.
   While that car has stops, it needs a further quarter of its capacity free.
 - If every working car keeps a load, such as a trolley, that leaves too little for a missed call, one

@@ -15,6 +15,7 @@ import ./src/parking { park_idle_cars }
 import ./src/refusal { Refusal }
 import ./src/rules
 import ./src/settings { BadSetup, CarSpec, Settings }
+import ./src/turns { Turns }
 
 pub data CarReport { car: Int, event: CarEvent }
 
@@ -40,6 +41,7 @@ pub type Bank {
   calls: Calls = Map(),
   demand: Demand = Demand.new(),
   misses: Misses = Misses.new(),
+  turns: Turns = Turns.new(),
   now: Moment = Moment.epoch(),
   reviewed_at: Moment = Moment.epoch(),
 }
@@ -289,12 +291,16 @@ fn Bank.record(edit self, now: Moment, event: Event) fails Refusal {
       if report.event is :closed and car.phase is :standing and car.has_boarded {
         @demand.note_departure(car)
         @misses.note_departure(car, edit @calls, now)
+        @turns.note_departure(car, @calls, now, @settings)
       }
     }
   }
 
   @now = now
-  for edit car in @cars { car.watch_progress(now, @settings) }
+  for edit car in @cars {
+    car.watch_progress(now, @settings)
+    car.watch_keeping(now)
+  }
 }
 
 fn Bank.add_call(edit self, call: Call, now: Moment) fails Refusal {
@@ -305,6 +311,7 @@ fn Bank.add_call(edit self, call: Call, now: Moment) fails Refusal {
   due = if call.need is :wheelchair { now } else { now + @settings.long_wait }
   @calls[call] = Waiting { due }
   @misses.make_up_for(call, edit @calls, now)
+  @turns.note_call(call, now)
   @demand.note_call(call)
 }
 
@@ -337,7 +344,7 @@ fn Bank.steer(edit self, index: Int, edit reply: Reply) {
   claim rules.was_steered((old @cars)[index], told_to(index, reply.instructions), @cars[index])
   claim every other, car in @cars { other == index or identical(car, (old @cars)[other]) }
 
-  goals = goals_for(index, @cars, @calls, @demand, @now)
+  goals = goals_for(index, @cars, @calls, @demand, @turns, @now)
   action = @cars[index].steer(goals, @now, @settings) else return
   reply.instructions.push(Instruction { car: index, action })
   if action is :board(_) { @answer_calls(index, edit reply.notices) }
@@ -347,13 +354,12 @@ fn Bank.steer(edit self, index: Int, edit reply: Reply) {
 fn Bank.answer_calls(edit self, index: Int, edit notices: List<Notice>) {
   require 0 <= index < @cars.size
 
-  edit car = @cars[index]
+  car = @cars[index]
   for need in Need.all {
     call = Call { floor: car.floor, direction: car.heading, need }
     waiting = @calls.get(call) else continue
     if not can_answer(index, car, call, waiting, @now) { continue }
     @calls.swap_remove(call)
     notices.push(Notice { call, status: :answered(index) })
-    if need is :wheelchair { car.hold_for_wheelchair(@now + @settings.wheelchair_dwell) }
   }
 }

@@ -141,7 +141,7 @@ test "no pressing in the hall holds a car that nobody gets into" (presses: List<
   for (gap, is_up, need) in presses {
     for _ in 0..gap % 12 {
       if bank.wait(1s).to(0) == :close { return }
-      expect bank.now - Moment.epoch() < bank.settings.dwell + bank.settings.wheelchair_dwell
+      expect bank.now - Moment.epoch() < bank.settings.dwell * 2 + bank.settings.wheelchair_dwell
     }
 
     _ = bank.press(Call { floor: 3, direction: if is_up { :up } else { :down }, need })
@@ -419,8 +419,8 @@ test "a car on its way to a wheelchair picks up nobody else, and then waits long
   _ = [bank.press(up(1)), bank.press(wheelchair(down(2))), bank.press(down(2))]
   expect bank.tell(0, :arrived(1)).to(0) == :move(:up) and bank.tell(0, :arrived(2)).to(0) == :stop
 
-  reply = bank.stop_and_open(0)
-  expect reply.about(wheelchair(down(2))) == :answered(0) and reply.about(down(2)) == :answered(0)
+  expect bank.stop_and_open(0) == answers(for_wheelchairs(:down), [wheelchair(down(2))])
+  expect bank.tell(0, :weighed(4)) == answers(for_everyone(:down), [down(2)])
   expect bank.wait(11s).to(0) is none and bank.wait(1s).to(0) == :close
 }
 
@@ -451,7 +451,8 @@ test "a crowd isn't let in ahead of a wheelchair while the car is still emptying
   ]
   expect bank.tell(0, :arrived(0)).to(0) == :stop and bank.stop_and_open(0) == Reply {}
   expect bank.tell(0, :weighed(1)) == Reply {}
-  expect bank.tell(0, :weighed(0)).notices.size == 2
+  expect bank.tell(0, :weighed(0)) == answers(for_wheelchairs(:up), [wheelchair(up(0))])
+  expect bank.tell(0, :weighed(4)) == answers(for_everyone(:up), [up(0)])
 }
 
 test "a car with an attendant takes others, though a wheelchair is waiting for an empty one" {
@@ -595,6 +596,30 @@ test "a car that only boarded for wheelchairs hasn't missed anyone else" {
   expect bank.wait(12s).to(0) == :close and bank.tell(0, :closed).to(0) == :move(:down)
   _ = [bank.tell(0, :out_of_service), bank.tell(1, :in_service)]
   expect bank.stops_at_3(1, 6)
+}
+
+// Has car 0, which is open at floor 5, fill up and carry its load to floor 4. It then comes back,
+// and opens at the given time. Returns the last reply.
+fn Bank.shuttle(edit self, seconds: Int) -> Reply {
+  _ = [@tell(0, :weighed(450)), @tell(0, :pressed(4)), @wait(12s), @tell(0, :closed)]
+  _ = [@press(down(5)), @press(wheelchair(down(5))), @tell(0, :arrived(4)), @stop_and_open(0)]
+  _ = [@tell(0, :weighed(0)), @close(0), @report(Moment.from_seconds(seconds), :tick)]
+  expect @tell(0, :arrived(5)).to(0) == :stop
+  @stop_and_open(0)
+}
+
+test "people whom wheelchairs have kept out for a long wait get one car first" {
+  var bank = kept_bank(CarSpec { ..lift, capacity: 500 })
+  kept = answers(for_wheelchairs(:down), [wheelchair(down(5))])
+
+  // The first car left without them at 14 s.
+  expect bank.shuttle(60) == kept
+  if each(false, true) {
+    expect bank.shuttle(103) == kept
+  } else {
+    expect bank.shuttle(104) == answers(for_everyone(:down), [down(5)])
+    expect bank.wait(1s) == Reply {} and bank.shuttle(150) == kept
+  }
 }
 
 test "a wheelchair call is unservable while no car that can take one works" {

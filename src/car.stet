@@ -1,7 +1,7 @@
 // One car: where it is, what its doors are doing, and where its passengers are going. The rest of
 // the library only tells a car where it's wanted, so the rules about motion are all kept here.
 
-import ./boarding { Boarding }
+import ./boarding { Audience, Boarding, Keeping }
 import ./call { Need }
 import ./direction { Direction }
 import ./refusal { Refusal }
@@ -47,6 +47,9 @@ pub data Goals {
   below: Bool = false,
   here_going_up: Bool = false,
   here_going_down: Bool = false,
+  // Whose call is answered ahead of the other button's, if the car boards here.
+  first_going_up: Need? = none,
+  first_going_down: Need? = none,
 }
 
 fn Goals.lie_toward(self, direction: Direction) -> Bool {
@@ -55,6 +58,10 @@ fn Goals.lie_toward(self, direction: Direction) -> Bool {
 
 fn Goals.wait_here(self, direction: Direction) -> Bool {
   if direction is :up { @here_going_up } else { @here_going_down }
+}
+
+fn Goals.first(self, direction: Direction) -> Need? {
+  if direction is :up { @first_going_up } else { @first_going_down }
 }
 
 // A car is only `arriving` or `reopening` between a report and the answer to it.
@@ -79,6 +86,9 @@ pub type Car {
   pub readonly fixed_load: Int = 0,
   // Whether the car has let people in at this floor, for the way that it's heading.
   pub readonly has_boarded: Bool = false,
+  // Whom it last boarded for, at this stop.
+  pub readonly audience: Audience = :everyone,
+  pub readonly keeping: Keeping = :free,
   // Whether it has opened again at the floor where it last boarded, so that it's the other way's
   // turn.
   is_other_ways_turn: Bool = false,
@@ -91,6 +101,8 @@ pub type Car {
   closes_at: Moment = Moment.epoch(),
   // The load that had got in when the doors were last held for a wheelchair, in this boarding.
   boarded_at_hold: Int? = none,
+  // The least load since the car last began to let everyone in, if it has in this boarding.
+  load_before_others: Int? = none,
 }
   claim 0 <= @floor <= @top_floor and @capacity > 0 and 0 <= @least_load <= @load
   claim 0 < @full_load <= @capacity and 0 <= @fixed_load <= @load
@@ -123,6 +135,19 @@ pub fn Car.new(spec: CarSpec, top_floor: Int, settings: Settings) -> Car {
 pub fn Car.has_open_doors(self) -> Bool { @phase is :opening | :open | :closing | :reopening }
 
 pub fn Car.is_boarding(self) -> Bool { @has_boarded and @phase is :open }
+
+pub fn Car.is_kept(self) -> Bool { @keeping is :until(_) }
+
+// Returns true if the car mustn't answer such a call, because it's boarding for the other kind.
+pub fn Car.holds_back(self, need: Need) -> Bool {
+  if need is :standard { @is_kept() } else { @keeping is :yielded and @phase is :open }
+}
+
+pub fn Car.has_answered_wheelchair(self) -> Bool { @boarded_at_hold is not none }
+
+pub fn Car.has_invited_others(self) -> Bool { @load_before_others is not none }
+
+pub fn Car.has_taken_others(self) -> Bool { @load_before_others is some(load) and @load > load }
 
 // Returns true if the car hasn't finished its last instruction, and so can't be given another.
 pub fn Car.is_busy(self) -> Bool { @phase is :moving | :stopping | :opening | :closing }
@@ -207,8 +232,10 @@ pub fn Car.record(edit self, event: CarEvent, now: Moment, settings: Settings) f
     }
     :weighed(load) => {
       if load < 0 { fail :negative_load }
+      if load > @load and @keeping is :until(end) and now < end { @keeping = :free }
       (@load, @least_load) = (load, if @has_open_doors() { min(load, @least_load) } else { load })
       @fixed_load = min(load, @fixed_load)
+      if @load_before_others is some(least) { @load_before_others = min(load, least) }
     }
     :out_of_service => @is_in_service = false
     :in_service => @is_in_service = true
@@ -224,6 +251,10 @@ pub fn Car.watch_progress(edit self, now: Moment, settings: Settings) {
   @is_stalled = now - @progressed_at >= settings.stall_time
 }
 
+pub fn Car.watch_keeping(edit self, now: Moment) {
+  if @keeping is :until(end) and now >= end { @keeping = :spent }
+}
+
 pub fn Car.park_at(edit self, floor: Int?) {
   require if floor is some(wanted) { 0 <= wanted <= @top_floor }
 
@@ -233,7 +264,7 @@ pub fn Car.park_at(edit self, floor: Int?) {
 fn Car.hold_doors(edit self, until: Moment) { @closes_at = max(@closes_at, until) }
 
 // Does nothing a second time unless somebody has got in, or pressing in vain would hold the car.
-pub fn Car.hold_for_wheelchair(edit self, until: Moment) {
+fn Car.hold_for_wheelchair(edit self, until: Moment) {
   if @boarded_at_hold is some(earlier) and @load_boarded() <= earlier { return }
   @boarded_at_hold = @load_boarded()
   @hold_doors(until)
@@ -259,23 +290,44 @@ pub fn Car.steer(edit self, goals: Goals, now: Moment, settings: Settings) -> Ac
     }
     :stop => @phase = :stopping
     :open => {
-      if @phase is :standing { (@has_boarded, @is_other_ways_turn) = (false, @has_boarded) }
+      if @phase is :standing {
+        (@has_boarded, @is_other_ways_turn) = (false, @has_boarded)
+        (@audience, @keeping) = (:everyone, :free)
+      }
+
       @phase = :opening
       @stops.swap_remove(@floor)
     }
-    :board(boarding) => {
-      // Latecomers don't add to the time, or a steady stream of them would keep the car here.
-      if not @has_boarded {
-        @hold_doors(now + settings.dwell)
-        (@least_load, @boarded_at_hold) = (@load, none)
-      }
-
-      (@heading, @has_boarded) = (boarding.direction, true)
-    }
+    :board(boarding) => @board(boarding, goals, now, settings)
     :close => @phase = :closing
   }
 
   action
+}
+
+fn Car.board(edit self, boarding: Boarding, goals: Goals, now: Moment, settings: Settings) {
+  proved require @phase is :open
+
+  if not @has_boarded {
+    (@least_load, @boarded_at_hold, @load_before_others) = (@load, none, none)
+  }
+
+  // Latecomers don't add to the time, or a steady stream of them would keep the car here.
+  were_held_back = @audience is :wheelchairs_only and boarding.audience is :everyone
+  if were_held_back or not @has_boarded {
+    @hold_doors(now + settings.dwell)
+    if boarding.audience is :everyone { @load_before_others = @load }
+  }
+
+  (first, end) = (goals.first(boarding.direction), now + settings.wheelchair_dwell)
+  if first == :standard and @keeping is :free { @keeping = :yielded }
+  if first == :wheelchair { @hold_for_wheelchair(end) }
+  if boarding.audience is :wheelchairs_only and not @is_kept() {
+    @keeping = :until(end)
+    @hold_doors(end)
+  }
+
+  (@heading, @audience, @has_boarded) = (boarding.direction, boarding.audience, true)
 }
 
 fn Car.choose_action(self, goals: Goals, now: Moment) -> Action? {
@@ -284,7 +336,7 @@ fn Car.choose_action(self, goals: Goals, now: Moment) -> Action? {
     :reopening => :open
     :open => {
       if @way_to_board(goals) is some(direction) {
-        return :board(Boarding { direction, audience: :everyone })
+        return :board(Boarding { direction, audience: @audience_for(direction, goals) })
       }
 
       if now >= @closes_at and not @is_overloaded() { :close } else { none }
@@ -301,6 +353,14 @@ fn Car.choose_action(self, goals: Goals, now: Moment) -> Action? {
       is_leaving = @has_boarded and boarding == @heading and way is not none
       if boarding is not none and not is_leaving { :open } else { :move(try way) }
     }
+  }
+}
+
+fn Car.audience_for(self, direction: Direction, goals: Goals) -> Audience {
+  match @keeping {
+    :free => if goals.first(direction) == :wheelchair { :wheelchairs_only } else { :everyone }
+    :until(_) => :wheelchairs_only
+    :spent | :yielded => :everyone
   }
 }
 

@@ -1,26 +1,42 @@
 // Turns a car's calls into the places where it's wanted.
 
-import ./call { Call, Calls, Waiting }
+import ./call { Call, Calls, Need, Waiting }
 import ./car { Car, Goals }
 import ./demand { Demand }
 import ./direction { Direction }
 import ./misses { is_too_tight, will_have_room }
 import ./parking { is_idle }
+import ./turns { Turns }
 
-pub fn goals_for(index: Int, cars: [Car], calls: Calls, demand: Demand, now: Moment) -> Goals {
+pub fn goals_for(
+  index: Int,
+  cars: [Car],
+  calls: Calls,
+  demand: Demand,
+  turns: Turns,
+  now: Moment,
+) -> Goals {
   require 0 <= index < cars.size
 
   car = cars[index]
   var goals = Goals {}
   if not car.is_working() or car.is_busy() { return goals }
 
-  kept_for = most_overdue(index, car, calls, now)
+  if car.phase is :open {
+    goals.first_going_up = first_in_line(index, car, :up, calls, turns, now)
+    goals.first_going_down = first_in_line(index, car, :down, calls, turns, now)
+  }
+
+  room_for = most_overdue(index, car, calls, now)
   for call, waiting in calls {
     // People get into whichever car is open in front of them.
     is_in_reach = call.floor == car.floor and car.phase is :open
     if waiting.owner != index and not is_in_reach { continue }
     if not can_answer(index, car, call, waiting, now) { continue }
-    if kept_for is some(overdue) and overdue.shuts_out(call) { continue }
+
+    // Those who stood aside for a wheelchair would otherwise have been let in with it.
+    is_owed = is_in_reach and car.audience is :wheelchairs_only
+    if room_for is some(overdue) and overdue.shuts_out(call) and not is_owed { continue }
 
     if call.floor > car.floor {
       goals.above = true
@@ -50,8 +66,29 @@ pub fn goals_for(index: Int, cars: [Car], calls: Calls, demand: Demand, now: Mom
 // Returns true if the car, which is number `index`, should stop for the call as it's loaded now.
 // In the end an owner with no stops left offers what room it has, or the call could wait forever.
 pub fn can_answer(index: Int, car: Car, call: Call, waiting: Waiting, now: Moment) -> Bool {
+  if car.holds_back(call.need) { return false }
+
   is_last_resort = waiting.owner == index and car.stops.is_empty() and now >= waiting.retry_at
   car.has_room_for(call.need) and (is_last_resort or not is_too_tight(car, waiting))
+}
+
+// Returns whose call an open car would answer ahead of the other button's.
+fn first_in_line(
+  index: Int,
+  car: Car,
+  direction: Direction,
+  calls: Calls,
+  turns: Turns,
+  now: Moment,
+) -> Need? {
+  for need in Need.all {
+    call = Call { floor: car.floor, direction, need }
+    waiting = calls.get(call) else continue
+    may_go_first = need is :wheelchair or (car.keeping is :free and turns.goes_first(call, now))
+    if may_go_first and can_answer(index, car, call, waiting, now) { return need }
+  }
+
+  none
 }
 
 // Returns true if an idle car should board beside one that's boarding already. Nobody presses the

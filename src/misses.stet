@@ -1,12 +1,12 @@
-// A miss is a loaded car that boards and takes nobody. It wasn't full, but may have had too little
-// room for the next person. If their call began afresh each time that they pressed again, it would
-// never fall due, and they could wait for as long as a crowd lasted.
+// A miss is a loaded car that boards for everyone and takes nobody. It wasn't full, but may have
+// had too little room for the next person. If their call began afresh each time that they pressed
+// again, it would never fall due, and they could wait for as long as a crowd lasted.
 
 import ./call { Call, Calls, Room, Waiting }
 import ./car { Car }
 
 // A press within this time of a miss is taken to be from someone who was left behind.
-const memory_span = 1m
+pub const memory_span = 1m
 
 // Each answer in vain ends the call for a while, which can keep a roomier car from ever being sent.
 // So the pause before the next is as long as the misses have gone on, up to this.
@@ -30,17 +30,19 @@ pub fn Misses.new() -> Misses { Misses {} }
 pub fn Misses.note_departure(edit self, car: Car, edit calls: Calls, now: Moment) {
   require car.load <= car.capacity
 
+  // It says nothing about those who weren't let in.
+  if not car.has_invited_others() { return }
+
   call = Call { floor: car.floor, direction: car.heading }
-  is_roomy = car.capacity - car.load > car.capacity / 2
-  is_as_good_as_empty = is_roomy and car.load == car.fixed_load
-  if is_as_good_as_empty or car.load_boarded() > 0 {
+  is_as_good_as_empty = is_roomy(car) and car.load == car.fixed_load
+  if is_as_good_as_empty or car.has_taken_others() {
     @by_call.swap_remove(call)
     return
   }
 
   // Someone who can't use a roomy car may never fit, and so mustn't stay ahead of everyone else.
   earlier = @run_at(call, now)
-  began_at = if is_roomy { now } else { earlier?.began_at else now }
+  began_at = if is_roomy(car) { now } else { earlier?.began_at else now }
   @by_call[call] = Run {
     began_at,
     most_room: max(car.capacity - car.load, earlier?.most_room else 0),
@@ -69,6 +71,9 @@ fn Misses.run_at(self, call: Call, now: Moment) -> Run? {
   run = try @by_call.get(call)
   if run.forget_after is some(limit) and now > limit { none } else { run }
 }
+
+// Returns true if the car is over half empty, so that anyone is taken to fit.
+pub fn is_roomy(car: Car) -> Bool { car.capacity - car.load > car.capacity / 2 }
 
 // Returns true if the car, as it's loaded now, is likely to miss the call again.
 pub fn is_too_tight(car: Car, waiting: Waiting) -> Bool {

@@ -16,8 +16,8 @@ pub data CarSpec {
 pub data Settings {
   // How long doors stay open after they have opened, announced a direction or been blocked.
   dwell: Duration = 4s,
-  // How long they stay open after a wheelchair call is answered. Another at the same stop only adds
-  // time if somebody has got in since.
+  // How long they stay open after a wheelchair call is answered, and the longest that the car is
+  // kept for wheelchair users only. Pressing again while it's kept adds no time.
   wheelchair_dwell: Duration = 12s,
   // About how long a car takes to travel one floor, and how much a stop adds to its trip. These
   // are only for comparing cars, since the simulator keeps the motion.

@@ -362,3 +362,15 @@ test "a wheelchair that never fits doesn't hold a car until it stalls" {
 test "someone who never fits doesn't outrank everyone, though each car comes with a rider" {
   expect_everyone_gets_in(35848, has_freight: true)
 }
+
+test "a stream of wheelchairs doesn't keep out the others at its floor" {
+  cars = [CarSpec { ..car_of(each(320, 1600)), wheelchair_space: wheelchair_weight }]
+  referee = Referee.new(3, cars, Settings { full_percent: each(1, 80) })
+  habits = Habits { presses_again_after: each(0s, 30s) }
+  var rush = Rush(referee, [Queue.wheelchairs(2, 0), Queue(2, 0, [75])], habits)
+  rush.expect_waits_within(4m)
+}
+
+test "a wheelchair that gets in doesn't hide that the others there didn't fit" {
+  expect_everyone_gets_in(each(14358, 57311))
+}

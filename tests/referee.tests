@@ -33,8 +33,8 @@ pub data SeenCar {
   free_at: Moment = Moment.epoch(),
 }
 
-// When a wheelchair call was answered, and what the car carried then.
-pub data Answer { at: Moment, load: Int }
+// A wheelchair call, when it was answered, and what the car carried then.
+pub data Answer { call: Call, at: Moment, load: Int }
 
 pub data Referee {
   bank: Bank,
@@ -137,6 +137,16 @@ fn Referee.report(edit self, event: Event) {
 
   // A car can't be left hanging between floors.
   for car in @cars { expect car.is_at_rest or car.task is not none }
+
+  // A crowd only goes ahead of a wheelchair if another was there a long wait before.
+  for instruction in reply.instructions {
+    :board(boarding) = instruction.action else continue
+    car = @cars[instruction.car]
+    call = Call { floor: car.floor, direction: boarding.direction, need: :wheelchair }
+    if not @calls.has(call) or not @has_room(car, call) { continue }
+    long_ago = @now - @settings.long_wait
+    expect @wheelchair_answers.any(each => each.call == call and each.at <= long_ago)
+  }
 
   // Those who stood aside get in next. A missed call may need three quarters of the car.
   for car in @cars {
@@ -249,7 +259,7 @@ fn Referee.read(edit self, notice: Notice, instructions: [Instruction]) {
     expect @cars[car].direction == call.direction and @cars[car].lets_in(call.need)
     @calls.swap_remove(call)
     if call.need is :wheelchair {
-      @wheelchair_answers.push(Answer { at: @now, load: @cars[car].load })
+      @wheelchair_answers.push(Answer { call, at: @now, load: @cars[car].load })
     }
   }
 }

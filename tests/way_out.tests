@@ -109,5 +109,7 @@ test "no crowd takes a wheelchair's car" (fleet: Fleet, send_empty_car: Bool, se
     List.filled_by(100, _ => Person { floor: 3 + rng.below(3), appears_at: at(rng.below(60)) })
   wheelchair = Person { floor: 3 + rng.below(3), appears_at: at(rng.below(120)), need: :wheelchair }
   referee = Referee.new(6, List.filled(fleet, lift), Settings { send_empty_car })
-  expect carry_out(referee, crowd + [wheelchair]).referee.wheelchair_answers.size == 1
+
+  // They may get into some other car before any has answered them.
+  expect carry_out(referee, crowd + [wheelchair]).referee.wheelchair_answers.size <= 1
 }
