@@ -18,14 +18,24 @@ pub fn goals_for(
 ) -> Goals {
   require 0 <= index < cars.size
 
+  var goals = places_wanted(index, cars, calls, demand, now)
+  if goals.here_going_up {
+    goals.first_going_up = first_in_line(index, cars[index], :up, calls, turns, now)
+  }
+
+  if goals.here_going_down {
+    goals.first_going_down = first_in_line(index, cars[index], :down, calls, turns, now)
+  }
+
+  goals
+}
+
+fn places_wanted(index: Int, cars: [Car], calls: Calls, demand: Demand, now: Moment) -> Goals {
+  require 0 <= index < cars.size
+
   car = cars[index]
   var goals = Goals {}
   if not car.is_working() or car.is_busy() { return goals }
-
-  if car.phase is :open {
-    goals.first_going_up = first_in_line(index, car, :up, calls, turns, now)
-    goals.first_going_down = first_in_line(index, car, :down, calls, turns, now)
-  }
 
   room_for = most_overdue(index, car, calls, now)
   for call, waiting in calls {
@@ -72,7 +82,7 @@ pub fn can_answer(index: Int, car: Car, call: Call, waiting: Waiting, now: Momen
   car.has_room_for(call.need) and (is_last_resort or not is_too_tight(car, waiting))
 }
 
-// Returns whose call an open car would answer ahead of the other button's.
+// Returns whose call the car would answer ahead of the other button's, if it boarded here.
 fn first_in_line(
   index: Int,
   car: Car,
