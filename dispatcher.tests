@@ -575,6 +575,33 @@ test "a second wheelchair is kept for as well, once the first is in" {
   expect bank.tick_until(19) == answers(for_everyone(:down), [down(5)])
 }
 
+test "a wheelchair that backs out again gets a second try, and then the others get in" {
+  var bank = kept_bank()
+  call = wheelchair(down(5))
+  _ = [bank.tick_until(5), bank.tell(0, :weighed(1700)), bank.tell(0, :weighed(0))]
+  expect bank.press(call) == answers(for_wheelchairs(:down), [call])
+  _ = [bank.tick_until(16), bank.tell(0, :weighed(1700)), bank.tell(0, :weighed(0))]
+  expect bank.press(call) == answers(for_everyone(:down), [call])
+  expect bank.tick_until(20).to(0) == :close
+}
+
+test "no going in and out holds a car" (tries: List<(u8, u16)>, send_empty_car: Bool) {
+  var bank = kept_bank(lift, Settings { send_empty_car })
+  deadline = bank.now + (bank.settings.wheelchair_dwell + bank.settings.dwell) * 2
+  for (gap, weight) in tries {
+    for _ in 0..gap % 12 {
+      if bank.wait(1s).to(0) == :close { return }
+      expect bank.now < deadline
+    }
+
+    for load in [Int(weight), 0] {
+      if bank.tell(0, :weighed(load)).to(0) == :close { return }
+    }
+
+    _ = [bank.press(wheelchair(down(5))), bank.press(down(5))]
+  }
+}
+
 test "someone who presses after the wheelchair is in gets a whole dwell" {
   var bank = bank_of(lift)
   _ = [bank.press(wheelchair(down(5))), bank.tell(0, :opened)]
