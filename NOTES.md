@@ -4,6 +4,8 @@
 - **May a stream of wheelchairs keep the others at its floor out?** Wheelchairs get in first, so they
   could fill every car, which would break rule 4. It's taken that they may not: after 90 s, the
   others get one car first, as below. That costs the next wheelchair user a car.
+- **Has someone who goes in and backs out again got in?** Their load ends the keeping, so they could
+  have the car kept afresh forever, which would break rule 8. It's taken that they get two tries.
 
 ## Rules that must always hold
 1. **Doors.** A car is never told to move while its doors are open.
@@ -43,6 +45,8 @@ The numbers here are the standard settings, or constants where there's no settin
   keeping room for another call. They get at least 4 s.
 - If the 12 s run out, the car isn't kept again at that stop, and answers wheelchair calls with a
   `board` for everyone. A stop lasts until the doors have shut and needn't reopen.
+- If whoever got in has got out again, the car is kept once more. After that, it goes on as if its
+  time had run out, unless it has taken on more load than when it was kept before.
 - A wheelchair call holds the doors for 12 s. Another at that stop only does so if the car is kept
   for it afresh, or somebody has got in since.
 - If cars that answered wheelchairs have been leaving without the others there for 90 s, and those

@@ -101,6 +101,8 @@ pub type Car {
   closes_at: Moment = Moment.epoch(),
   // The load that had got in when the doors were last held for a wheelchair, in this boarding.
   boarded_at_hold: Int? = none,
+  // Whether the car has been kept afresh in this boarding, with no more load than the time before.
+  has_retried: Bool = false,
   // The least load since the car last began to let everyone in, if it has in this boarding.
   load_before_others: Int? = none,
 }
@@ -263,11 +265,14 @@ pub fn Car.park_at(edit self, floor: Int?) {
 
 fn Car.hold_doors(edit self, until: Moment) { @closes_at = max(@closes_at, until) }
 
-// Does nothing a second time unless somebody has got in, or pressing in vain would hold the car.
-fn Car.hold_for_wheelchair(edit self, until: Moment) {
-  if @boarded_at_hold is some(earlier) and @load_boarded() <= earlier { return }
-  @boarded_at_hold = @load_boarded()
-  @hold_doors(until)
+// Returns true if a wheelchair call has been answered here, and nobody has got in and stayed since.
+fn Car.has_waited_in_vain(self) -> Bool {
+  @boarded_at_hold is some(earlier) and @load_boarded() <= earlier
+}
+
+// Someone who backs out again gets one more try, or they could hold the car by trying forever.
+fn Car.may_be_kept(self) -> Bool {
+  @keeping is :free and not (@has_retried and @has_waited_in_vain())
 }
 
 // Returns what the car should do next, if anything, and takes it that the simulator will do that.
@@ -292,7 +297,8 @@ pub fn Car.steer(edit self, goals: Goals, now: Moment, settings: Settings) -> Ac
     :open => {
       if @phase is :standing {
         (@has_boarded, @is_other_ways_turn) = (false, @has_boarded)
-        (@audience, @keeping) = (:everyone, :free)
+        (@audience, @keeping, @has_retried) = (:everyone, :free, false)
+        (@boarded_at_hold, @load_before_others) = (none, none)
       }
 
       @phase = :opening
@@ -308,9 +314,7 @@ pub fn Car.steer(edit self, goals: Goals, now: Moment, settings: Settings) -> Ac
 fn Car.board(edit self, boarding: Boarding, goals: Goals, now: Moment, settings: Settings) {
   proved require @phase is :open
 
-  if not @has_boarded {
-    (@least_load, @boarded_at_hold, @load_before_others) = (@load, none, none)
-  }
+  if not @has_boarded { @least_load = @load }
 
   // Latecomers don't add to the time, or a steady stream of them would keep the car here.
   were_held_back = @audience is :wheelchairs_only and boarding.audience is :everyone
@@ -319,15 +323,29 @@ fn Car.board(edit self, boarding: Boarding, goals: Goals, now: Moment, settings:
     if boarding.audience is :everyone { @load_before_others = @load }
   }
 
-  (first, end) = (goals.first(boarding.direction), now + settings.wheelchair_dwell)
-  if first == :standard and @keeping is :free { @keeping = :yielded }
-  if first == :wheelchair { @hold_for_wheelchair(end) }
-  if boarding.audience is :wheelchairs_only and not @is_kept() {
-    @keeping = :until(end)
-    @hold_doors(end)
+  match goals.first(boarding.direction) {
+    some(:wheelchair) => @wait_for_wheelchair(now + settings.wheelchair_dwell)
+    some(:standard) => if @keeping is :free { @keeping = :yielded }
+    none => {}
   }
 
   (@heading, @audience, @has_boarded) = (boarding.direction, boarding.audience, true)
+}
+
+// Pressing in vain adds no time, apart from the second try.
+fn Car.wait_for_wheelchair(edit self, until: Moment) {
+  if @may_be_kept() {
+    if @has_waited_in_vain() { @has_retried = true }
+    @keeping = :until(until)
+    @hold_doors(until)
+  } else if @keeping is :free {
+    @keeping = :spent
+  }
+
+  if not @has_waited_in_vain() {
+    @boarded_at_hold = @load_boarded()
+    @hold_doors(until)
+  }
 }
 
 fn Car.choose_action(self, goals: Goals, now: Moment) -> Action? {
@@ -357,11 +375,8 @@ fn Car.choose_action(self, goals: Goals, now: Moment) -> Action? {
 }
 
 fn Car.audience_for(self, direction: Direction, goals: Goals) -> Audience {
-  match @keeping {
-    :free => if goals.first(direction) == :wheelchair { :wheelchairs_only } else { :everyone }
-    :until(_) => :wheelchairs_only
-    :spent | :yielded => :everyone
-  }
+  is_to_be_kept = goals.first(direction) == :wheelchair and @may_be_kept()
+  if is_to_be_kept or @is_kept() { :wheelchairs_only } else { :everyone }
 }
 
 // A car keeps its heading for as long as there's anything ahead of it.

@@ -22,8 +22,10 @@ pub data SeenCar {
   audience: Audience? = none,
   // When it stops being kept for a wheelchair, while it is.
   kept_until: Moment? = none,
-  // Whether that time has run out at this stop.
-  has_timed_out: Bool = false,
+  // Whether it has been kept in vain at this stop, and mustn't be again.
+  is_spent: Bool = false,
+  times_kept: Int = 0,
+  has_lost_load_since_kept: Bool = false,
   // The doors mustn't be told to close before this.
   open_until: Moment = Moment.epoch(),
   stops: Set<Int> = Set(),
@@ -64,7 +66,8 @@ pub fn Referee.tell(edit self, car: Int, event: CarEvent) {
 
   must_reopen = seen.stops.has(seen.floor) or seen.load > seen.capacity
   if event is :arrived(_) | :stopped or (event is :closed and not must_reopen) {
-    (seen.free_at, seen.has_timed_out) = (@now, false)
+    seen.free_at = @now
+    (seen.is_spent, seen.times_kept, seen.has_lost_load_since_kept) = (false, 0, false)
   }
 
   @report(:car(CarReport { car, event }))
@@ -80,7 +83,7 @@ pub fn Referee.wait(edit self, time: Duration) {
   for edit car in @cars {
     if car.task is none and car.doors_are_shut { car.free_at = @now }
     if car.kept_until is some(until) and @now >= until {
-      (car.kept_until, car.has_timed_out) = (none, true)
+      (car.kept_until, car.is_spent) = (none, true)
     }
   }
 
@@ -116,6 +119,7 @@ fn SeenCar.see(edit self, event: CarEvent) {
     :blocked => if @task == :close { @task = none }
     :weighed(load) => {
       if load > @load { @kept_until = none }
+      if load < @load and @times_kept > 0 { @has_lost_load_since_kept = true }
       @load = load
     }
     :out_of_service => @is_in_service = false
@@ -178,7 +182,11 @@ fn Referee.mind_wheelchairs(edit self, instruction: Instruction, notices: [Notic
 
   answers_wheelchair =
     notices.any(each => each.call.need is :wheelchair and each.status == :answered(instruction.car))
-  expect (boarding.audience is :wheelchairs_only) == (answers_wheelchair and not car.has_timed_out)
+
+  // Someone may have gone in and backed out twice, which only the exact loads would tell.
+  may_give_up = car.times_kept >= 2 and car.has_lost_load_since_kept
+  if answers_wheelchair and may_give_up and boarding.audience is :everyone { car.is_spent = true }
+  expect (boarding.audience is :wheelchairs_only) == (answers_wheelchair and not car.is_spent)
 
   if boarding.audience is :everyone {
     expect car.kept_until is none
@@ -186,6 +194,7 @@ fn Referee.mind_wheelchairs(edit self, instruction: Instruction, notices: [Notic
       car.open_until = max(car.open_until, @now + @settings.dwell)
     }
   } else if car.kept_until is none {
+    car.times_kept += 1
     car.kept_until = @now + @settings.wheelchair_dwell
     car.open_until = max(car.open_until, @now + @settings.wheelchair_dwell)
   }

@@ -42,7 +42,11 @@ fn carry_out(take referee: Referee, people: [Person]) -> Exit {
 
 fn Exit.pass_a_second(edit self) {
   for call in @queues.keys() {
-    if @is_waiting(call) and not @referee.calls.has(call) { @referee.press(call) }
+    has_own_car = call.need is :wheelchair
+      and @referee.cars.any(car => car.floor == call.floor and car.kept_until is not none)
+    if @is_waiting(call) and not @referee.calls.has(call) and not has_own_car {
+      @referee.press(call)
+    }
   }
 
   for car in 0..@riders.size {
