@@ -374,3 +374,15 @@ test "a stream of wheelchairs doesn't keep out the others at its floor" {
 test "a wheelchair that gets in doesn't hide that the others there didn't fit" {
   expect_everyone_gets_in(each(14358, 57311))
 }
+
+test "the others get in, and the car leaves, though the wheelchair button is pressed in vain" {
+  settings = Settings { send_empty_car: false, wheelchair_dwell: each(1s, 12s, 59s) }
+  cars = [CarSpec { ..car_of(1000), wheelchair_space: wheelchair_weight }]
+  var referee = Referee.new(3, cars, settings)
+  referee.tell(0, :weighed(each(0, 80, 700)))
+
+  in_vain = Queue { ..Queue.wheelchairs(1, 0), is_left_out: true }
+  queues = [Queue(1, 0, [75]), in_vain, Queue(1, 2, [75]), Queue(2, 0, [75])]
+  var rush = Rush(referee, queues, Habits { presses_again_after: each(0s, 10s, 30s) })
+  rush.expect_waits_within(10m)
+}
