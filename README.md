@@ -102,6 +102,11 @@ what it replies, so they rely on the simulator to report truly and to do as it's
   open at the call's floor, is going its way and has room, which means that it's under
   `full_percent`. For a wheelchair it also has its space free, and with `send_empty_car` on, it
   carries no more than its `empty_load`.
+- A standard call is only answered with a `board` for everyone. A wheelchair call is answered with
+  one for wheelchair users only, unless that car has already boarded for them at that stop.
+- After a `board` for wheelchair users only, the car is kept until it reports a higher load or
+  `wheelchair_dwell` has passed. Meanwhile it's told nothing but that same kind of `board`, which
+  doesn't put off the end. So nobody else is told to get into it.
 - No call, notice or stop appears for a button that nobody pressed.
 
 Three smaller steps have claims of their own. How `Bank.report` uses them is only tested.
@@ -118,7 +123,9 @@ Three smaller steps have claims of their own. How `Bank.report` uses them is onl
   answered by a car that isn't full but is too tight for the next person. An owner may also never
   have room, as when a wheelchair needs an empty car and each keeps more than its `empty_load`. See
   "How long people wait".
-- How long doors stay open, and which `Refusal` or `BadSetup` is given.
+- That the others get in after a wheelchair, and that the car leaves however often that button is
+  pressed. Also whether a car is kept a second time at a stop, and when a crowd gets a car first.
+- How long doors stay open otherwise, and which `Refusal` or `BadSetup` is given.
 - Which car gets a call, noticing that a full car has passed one, what's learned, and where cars park.
 - The C callers, and the passing of values to and from C. An enum or a time that's out of range is
   caught at run time, as above.

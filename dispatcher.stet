@@ -122,6 +122,16 @@ export fn Bank.report(edit self, now: Moment, event: Event) -> Reply fails Refus
     }
   }
 
+  // While a car is kept for a wheelchair, nobody else is told to get in.
+  claim if succeeds {
+    every index, car in @cars {
+      (earlier, heard, told) =
+        ((old @cars)[index], heard_by(index, event), told_to(index, result.instructions))
+      rules.stays_kept(earlier, heard, told, car, now, @settings)
+        and rules.remembers_keeping(earlier, heard, told, car)
+    }
+  }
+
   // A car is stalled just when it has got nowhere for `stall_time`.
   claim if succeeds {
     every index, car in @cars {
@@ -183,6 +193,11 @@ export fn Bank.report(edit self, now: Moment, event: Event) -> Reply fails Refus
     every notice in result.notices { comes_with_board(notice, result.instructions) }
   }
 
+  // No crowd is let in with the first wheelchair that a car answers at a stop.
+  claim if succeeds {
+    every notice in result.notices { keeps_out_crowd(notice, result.instructions, old @cars) }
+  }
+
   // No call waits, or is spoken of, unless somebody pressed it.
   claim every call, _ in @calls { (old @calls).has(call) or event == :call(call) }
   claim if succeeds {
@@ -201,6 +216,20 @@ export fn Bank.report(edit self, now: Moment, event: Event) -> Reply fails Refus
     invariant every at in index..@cars.size { identical(@cars[at], unsteered[at]) }
     invariant every at in 0..index {
       rules.was_steered(unsteered[at], told_to(at, reply.instructions), @cars[at])
+    }
+
+    invariant every at in 0..index {
+      told = told_to(at, reply.instructions)
+      rules.was_steered_for_wheelchairs(
+        unsteered[at],
+        told,
+        @cars[at],
+        now + @settings.wheelchair_dwell,
+      )
+    }
+
+    invariant every notice in reply.notices {
+      keeps_out_crowd(notice, reply.instructions, unsteered)
     }
 
     invariant is_in_order_of_car(reply.instructions) and rules.has_no_repeats(reply.notices)
@@ -260,6 +289,14 @@ spec fn comes_with_board(notice: Notice, instructions: [Instruction]) -> Bool {
   if notice.status is :answered(car) {
     told_to(car, instructions) is some(:board(boarding))
       and boarding.direction == notice.call.direction
+      and (notice.call.need is :wheelchair or boarding.audience is :everyone)
+  }
+}
+
+spec fn keeps_out_crowd(notice: Notice, instructions: [Instruction], cars_before: [Car]) -> Bool {
+  if notice.status is :answered(car) and notice.call.need is :wheelchair {
+    rules.is_for_wheelchairs(told_to(car, instructions))
+      or (0 <= car < cars_before.size and cars_before[car].has_answered_wheelchair())
   }
 }
 
@@ -271,7 +308,9 @@ fn Bank.record(edit self, now: Moment, event: Event) fails Refusal {
   claim if succeeds {
     every index, car in @cars {
       (earlier, heard) = ((old @cars)[index], heard_by(index, event))
-      rules.has_heard(earlier, heard, car) and rules.is_timed(earlier, heard, car, now, @settings)
+      rules.has_heard(earlier, heard, car)
+        and rules.is_timed(earlier, heard, car, now, @settings)
+        and rules.has_watched_keeping(earlier, heard, car, now)
     }
   }
 
@@ -339,10 +378,31 @@ fn Bank.assign(edit self, event: Event) {
 fn Bank.steer(edit self, index: Int, edit reply: Reply) {
   require 0 <= index < @cars.size
   proved require every each in reply.instructions { each.car < index }
+  proved require if @cars[index].keeping is :until(end) { @now < end }
 
   claim @cars.size == old @cars.size
   claim rules.was_steered((old @cars)[index], told_to(index, reply.instructions), @cars[index])
+  claim rules.was_steered_for_wheelchairs(
+    (old @cars)[index],
+    told_to(index, reply.instructions),
+    @cars[index],
+    @now + @settings.wheelchair_dwell,
+  )
   claim every other, car in @cars { other == index or identical(car, (old @cars)[other]) }
+  claim every other: Int {
+    other == index or told_to(other, reply.instructions) == told_to(other, old reply.instructions)
+  }
+
+  claim every call, waiting in @calls {
+    (old @calls).has(call) and (old @calls)[call].owner == waiting.owner
+  }
+
+  claim every notice in reply.notices {
+    (old reply.notices).has(notice)
+      or (notice.status == :answered(index)
+        and comes_with_board(notice, reply.instructions)
+        and keeps_out_crowd(notice, reply.instructions, old @cars))
+  }
 
   goals = goals_for(index, @cars, @calls, @demand, @turns, @now)
   action = @cars[index].steer(goals, @now, @settings) else return

@@ -5,7 +5,7 @@ import ./boarding { Audience, Boarding, Keeping }
 import ./call { Need }
 import ./direction { Direction }
 import ./refusal { Refusal }
-import ./rules { could_happen, has_heard, is_built_to, was_steered }
+import ./rules { could_happen, has_heard, is_built_to, was_steered, was_steered_for_wheelchairs }
 import ./settings { CarSpec, Settings }
 
 // What the simulator is to do with a car.
@@ -110,6 +110,11 @@ pub type Car {
   claim 0 < @full_load <= @capacity and 0 <= @fixed_load <= @load
   claim every stop in @stops { 0 <= stop <= @top_floor }
   claim if @parks_at is some(floor) { 0 <= floor <= @top_floor }
+  claim if @keeping is :until(end) {
+    @phase is :open and end <= @closes_at and @boarded_at_hold is not none
+  }
+  claim if @has_open_doors() and @boarded_at_hold is not none { @has_boarded }
+  claim if @keeping is :spent or @has_retried { @boarded_at_hold is not none }
 
   // **Safe travel.** A moving car has a floor to arrive at.
   claim if @phase is :moving {
@@ -279,8 +284,13 @@ fn Car.may_be_kept(self) -> Bool {
 pub fn Car.steer(edit self, goals: Goals, now: Moment, settings: Settings) -> Action? {
   require not (goals.above and @floor == @top_floor) and not (goals.below and @floor == 0)
   proved require @is_working() or not (goals.here_going_up or goals.here_going_down)
+  proved require if @keeping is :until(end) { now < end }
+  proved require if @holds_back(:wheelchair) {
+    goals.first_going_up != :wheelchair and goals.first_going_down != :wheelchair
+  }
 
   claim was_steered(old self, result, self)
+  claim was_steered_for_wheelchairs(old self, result, self, now + settings.wheelchair_dwell)
 
   // A car doesn't leave without those here who are going its way, unless it has boarded for them.
   claim if result is some(:move(way)) and goals.wait_here(way) {
@@ -323,28 +333,25 @@ fn Car.board(edit self, boarding: Boarding, goals: Goals, now: Moment, settings:
     if boarding.audience is :everyone { @load_before_others = @load }
   }
 
+  (@heading, @audience, @has_boarded) = (boarding.direction, boarding.audience, true)
   match goals.first(boarding.direction) {
     some(:wheelchair) => @wait_for_wheelchair(now + settings.wheelchair_dwell)
     some(:standard) => if @keeping is :free { @keeping = :yielded }
     none => {}
   }
-
-  (@heading, @audience, @has_boarded) = (boarding.direction, boarding.audience, true)
 }
 
 // Pressing in vain adds no time, apart from the second try.
 fn Car.wait_for_wheelchair(edit self, until: Moment) {
-  if @may_be_kept() {
-    if @has_waited_in_vain() { @has_retried = true }
-    @keeping = :until(until)
-    @hold_doors(until)
+  proved require @is_boarding()
+
+  (is_to_be_kept, is_in_vain) = (@may_be_kept(), @has_waited_in_vain())
+  if is_to_be_kept or not is_in_vain { @hold_doors(until) }
+  if not is_in_vain { @boarded_at_hold = @load_boarded() }
+  if is_to_be_kept {
+    (@keeping, @has_retried) = (:until(until), @has_retried or is_in_vain)
   } else if @keeping is :free {
     @keeping = :spent
-  }
-
-  if not @has_waited_in_vain() {
-    @boarded_at_hold = @load_boarded()
-    @hold_doors(until)
   }
 }
 

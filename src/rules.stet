@@ -139,6 +139,55 @@ pub spec fn is_as_reported(before: Car, heard: CarEvent?, after: Car) -> Bool {
     and (after.full_load, after.wheelchair_limit) == (before.full_load, before.wheelchair_limit)
 }
 
+// **Kept means kept.** A car is kept from a `board` for wheelchairs until it reports a higher load,
+// or its time is up. Pressing again doesn't move that time, and the car is told nothing else before
+// it.
+pub spec fn stays_kept(
+  before: Car,
+  heard: CarEvent?,
+  told: Action?,
+  after: Car,
+  now: Moment,
+  settings: Settings,
+) -> Bool {
+  follows_keeping(
+    still_kept_until(before, heard, now),
+    told,
+    after,
+    now + settings.wheelchair_dwell,
+  )
+}
+
+spec fn follows_keeping(until: Moment?, told: Action?, after: Car, fresh_end: Moment) -> Bool {
+  if is_for_wheelchairs(told) {
+    kept_until(after) == (until else fresh_end)
+  } else {
+    kept_until(after) == until and (until is none or told is none)
+  }
+}
+
+spec fn still_kept_until(car: Car, heard: CarEvent?, now: Moment) -> Moment? {
+  end = try kept_until(car)
+  if now >= end or (heard is some(:weighed(load)) and load > car.load) { none } else { end }
+}
+
+spec fn kept_until(car: Car) -> Moment? {
+  if car.keeping is :until(end) { end } else { none }
+}
+
+pub spec fn is_for_wheelchairs(told: Action?) -> Bool {
+  told is some(:board(boarding)) and boarding.audience is :wheelchairs_only
+}
+
+// A car only counts as having answered a wheelchair after a `board` for wheelchairs, and no longer
+// once it has shut its doors and got somewhere, and opens again.
+pub spec fn remembers_keeping(before: Car, heard: CarEvent?, told: Action?, after: Car) -> Bool {
+  is_new_stop = told == :open and gets_somewhere(before, heard)
+  if after.has_answered_wheelchair() {
+    is_for_wheelchairs(told) or (before.has_answered_wheelchair() and not is_new_stop)
+  }
+}
+
 // Returns true if a setup is within the ranges that the header gives.
 pub spec fn makes_sense(floors: Int, cars: [CarSpec], settings: Settings) -> Bool {
   floors >= 2
@@ -167,6 +216,8 @@ pub spec fn is_new(spec: CarSpec, car: Car) -> Bool {
     and not car.is_stalled
     and car.progressed_at == Moment.epoch()
     and car.stops.is_empty()
+    and car.keeping is :free
+    and not car.has_answered_wheelchair()
 }
 
 // **Room to get in.** A car's limits are the ones that the planner asked for.
@@ -287,4 +338,23 @@ pub spec fn was_steered(before: Car, told: Action?, after: Car) -> Bool {
     and travels_safely(before, told, after)
     and (after.is_stalled, after.progressed_at) == (before.is_stalled, before.progressed_at)
     and (before.phase is not :reopening or told == :open)
+}
+
+pub spec fn has_watched_keeping(before: Car, heard: CarEvent?, after: Car, now: Moment) -> Bool {
+  kept_until(after) == still_kept_until(before, heard, now)
+    and after.has_answered_wheelchair() == before.has_answered_wheelchair()
+    and (if gets_somewhere(before, heard) { after.phase is not :reopening })
+}
+
+pub spec fn was_steered_for_wheelchairs(
+  before: Car,
+  told: Action?,
+  after: Car,
+  end: Moment,
+) -> Bool {
+  follows_keeping(kept_until(before), told, after, end)
+    and if after.has_answered_wheelchair() {
+      is_for_wheelchairs(told)
+        or (before.has_answered_wheelchair() and (told != :open or before.phase is :reopening))
+    }
 }
