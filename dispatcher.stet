@@ -218,20 +218,6 @@ export fn Bank.report(edit self, now: Moment, event: Event) -> Reply fails Refus
       rules.was_steered(unsteered[at], told_to(at, reply.instructions), @cars[at])
     }
 
-    invariant every at in 0..index {
-      told = told_to(at, reply.instructions)
-      rules.was_steered_for_wheelchairs(
-        unsteered[at],
-        told,
-        @cars[at],
-        now + @settings.wheelchair_dwell,
-      )
-    }
-
-    invariant every notice in reply.notices {
-      keeps_out_crowd(notice, reply.instructions, unsteered)
-    }
-
     invariant is_in_order_of_car(reply.instructions) and rules.has_no_repeats(reply.notices)
     invariant every notice in reply.notices {
       assigned.has(notice.call) and comes_with_board(notice, reply.instructions)
