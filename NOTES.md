@@ -49,9 +49,10 @@ The numbers here are the standard settings, or constants where there's no settin
   time had run out, unless it has taken on more load than when it was kept before.
 - A wheelchair call holds the doors for 12 s. Another at that stop only does so if the car is kept
   for it afresh, or somebody has got in since.
-- If cars that answered wheelchairs have been leaving without the others there for 90 s, and those
-  are still pressing, the next car boards for everyone and leaves the wheelchair call waiting. That
-  ends once a car has taken some of them, or has let them in and stayed over half empty.
+- When a car that answered a wheelchair leaves without any of the others who wanted it, they're owed
+  a car after 90 s, if they keep pressing. The next then boards for everyone, and leaves any
+  wheelchair call waiting. They're owed nothing once a car has taken any of them, or has let them in
+  until its doors closed and is still over half empty.
 - Calls are reviewed every second, and move to a car that would be at least half a stop quicker.
 - A call is due after 90 s, or at once if it's for a wheelchair or a full car has passed it. Reviews
   move a due call at most twice, and after that only away from a last choice.
@@ -65,11 +66,11 @@ The numbers here are the standard settings, or constants where there's no settin
   for a call that it's the last choice for.
 - A call that its own car passes full goes to another car that has room and isn't boarding. If
   there's none, it stays until a review finds a quicker car.
-- A loaded car that boards for everyone, and shuts its doors without taking on any more load, has
-  *missed* the standard call there. If that's waiting, or is pressed within a minute and before a
-  car has taken any of them, it's due since the first of those misses, and its car is chosen anew.
-  An empty car never misses. A car that's over half empty only misses if it has stops, and that
-  counts as the first miss.
+- A loaded car that boards for everyone, and takes on no load while it does, has *missed* the
+  standard call there once it shuts its doors. If that's waiting, or is pressed within a minute and
+  before a car has taken any of them, it's due since the first of those misses, and its car is chosen
+  anew. An empty car never misses. A car that's over half empty only misses if it has stops, and
+  that counts as the first miss.
 - A missed call waits for a car that has more room than any that missed it, or is over half empty.
   While that car has stops, it needs a further quarter of its capacity free.
 - If every working car keeps a load, such as a trolley, that leaves too little for a missed call, one

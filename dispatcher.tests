@@ -649,6 +649,18 @@ test "people whom wheelchairs have kept out for a long wait get one car first" {
   }
 }
 
+test "a crowd isn't owed a car if some of them got in before the wheelchair" {
+  var bank = bank_of(
+    CarSpec { ..lift, capacity: 500, wheelchair_space: 300 },
+    Settings { send_empty_car: false },
+  )
+  load = each(0, 75)
+  _ = [bank.press(down(5)), bank.tell(0, :opened), bank.tell(0, :weighed(load))]
+  expect bank.press(wheelchair(down(5))).to(0) == for_wheelchairs(:down)
+  expect bank.shuttle(120).to(0)
+    == if load == 0 { for_everyone(:down) } else { for_wheelchairs(:down) }
+}
+
 test "a wheelchair call is unservable while no car that can take one works" {
   narrow = CarSpec { capacity: 10, start_floor: 3 }
   var bank = Bank.new(

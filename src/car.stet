@@ -103,13 +103,14 @@ pub type Car {
   boarded_at_hold: Int? = none,
   // Whether the car has been kept afresh in this boarding, with no more load than the time before.
   has_retried: Bool = false,
-  // The least load since the car last began to let everyone in, if it has in this boarding.
-  load_before_others: Int? = none,
+  // The load that has got in while everyone could, or none if they couldn't yet in this boarding.
+  load_of_others: Int? = none,
 }
   claim 0 <= @floor <= @top_floor and @capacity > 0 and 0 <= @least_load <= @load
   claim 0 < @full_load <= @capacity and 0 <= @fixed_load <= @load
   claim every stop in @stops { 0 <= stop <= @top_floor }
   claim if @parks_at is some(floor) { 0 <= floor <= @top_floor }
+  claim if @load_of_others is some(others) { 0 <= others <= @load }
   claim if @keeping is :until(end) {
     @phase is :open and end <= @closes_at and @boarded_at_hold is not none
   }
@@ -152,9 +153,9 @@ pub fn Car.holds_back(self, need: Need) -> Bool {
 
 pub fn Car.has_answered_wheelchair(self) -> Bool { @boarded_at_hold is not none }
 
-pub fn Car.has_invited_others(self) -> Bool { @load_before_others is not none }
+pub fn Car.has_invited_others(self) -> Bool { @load_of_others is not none }
 
-pub fn Car.has_taken_others(self) -> Bool { @load_before_others is some(load) and @load > load }
+pub fn Car.has_taken_others(self) -> Bool { @load_of_others is some(others) and others > 0 }
 
 // Returns true if the car hasn't finished its last instruction, and so can't be given another.
 pub fn Car.is_busy(self) -> Bool { @phase is :moving | :stopping | :opening | :closing }
@@ -239,16 +240,30 @@ pub fn Car.record(edit self, event: CarEvent, now: Moment, settings: Settings) f
     }
     :weighed(load) => {
       if load < 0 { fail :negative_load }
-      if load > @load and @keeping is :until(end) and now < end { @keeping = :free }
-      (@load, @least_load) = (load, if @has_open_doors() { min(load, @least_load) } else { load })
-      @fixed_load = min(load, @fixed_load)
-      if @load_before_others is some(least) { @load_before_others = min(load, least) }
+      @weigh(load, now)
     }
     :out_of_service => @is_in_service = false
     :in_service => @is_in_service = true
   }
 
   if not @may_unload() { @fixed_load = @load }
+}
+
+fn Car.weigh(edit self, load: Int, now: Moment) {
+  require load >= 0
+
+  if load > @load and @keeping is :until(end) and now < end { @keeping = :free }
+  @least_load = if @has_open_doors() { min(load, @least_load) } else { load }
+  @fixed_load = min(load, @fixed_load)
+  if @load_of_others is some(others) {
+    @load_of_others = if @audience is :everyone {
+      max(load - (@load - others), 0)
+    } else {
+      min(others, load)
+    }
+  }
+
+  @load = load
 }
 
 // Notices whether the car is getting anywhere. This covers doors that are held, an overload that
@@ -258,6 +273,7 @@ pub fn Car.watch_progress(edit self, now: Moment, settings: Settings) {
   @is_stalled = now - @progressed_at >= settings.stall_time
 }
 
+// Notices that the time for which the car was kept has run out.
 pub fn Car.watch_keeping(edit self, now: Moment) {
   if @keeping is :until(end) and now >= end { @keeping = :spent }
 }
@@ -308,7 +324,7 @@ pub fn Car.steer(edit self, goals: Goals, now: Moment, settings: Settings) -> Ac
       if @phase is :standing {
         (@has_boarded, @is_other_ways_turn) = (false, @has_boarded)
         (@audience, @keeping, @has_retried) = (:everyone, :free, false)
-        (@boarded_at_hold, @load_before_others) = (none, none)
+        (@boarded_at_hold, @load_of_others) = (none, none)
       }
 
       @phase = :opening
@@ -328,10 +344,8 @@ fn Car.board(edit self, boarding: Boarding, goals: Goals, now: Moment, settings:
 
   // Latecomers don't add to the time, or a steady stream of them would keep the car here.
   were_held_back = @audience is :wheelchairs_only and boarding.audience is :everyone
-  if were_held_back or not @has_boarded {
-    @hold_doors(now + settings.dwell)
-    if boarding.audience is :everyone { @load_before_others = @load }
-  }
+  if were_held_back or not @has_boarded { @hold_doors(now + settings.dwell) }
+  if boarding.audience is :everyone and @load_of_others is none { @load_of_others = 0 }
 
   (@heading, @audience, @has_boarded) = (boarding.direction, boarding.audience, true)
   match goals.first(boarding.direction) {

@@ -20,7 +20,7 @@ pub fn Turns.new() -> Turns { Turns {} }
 // Learns from a car that has just shut its doors after boarding.
 pub fn Turns.note_departure(edit self, car: Car, calls: Calls, now: Moment, settings: Settings) {
   call = Call { floor: car.floor, direction: car.heading }
-  if car.audience is :everyone and (car.has_taken_others() or is_roomy(car)) {
+  if car.has_taken_others() or (car.audience is :everyone and is_roomy(car)) {
     @by_call.swap_remove(call)
     return
   }
