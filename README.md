@@ -58,7 +58,10 @@ Each reply has instructions for cars, and notices that a call is `assigned`, `an
 | `board` | lets in those going its way whom it's for: `everyone`, or `wheelchairs_only` | nothing |
 | `close` | closes the doors | `closed`, or `blocked` |
 
-A `board` stands until that car's next `board` or `close`.
+A `board` has a `direction` and an `audience`, and stands until that car's next `board` or `close`.
+A car that answers a wheelchair call boards for wheelchair users only, even if it was boarding for
+everyone. Once its load has risen, or `wheelchair_dwell` has passed, it boards for everyone if the
+standard button is lit and there's room. So have those who were cut off press again.
 
 Also report each hall `call`, each floor that's `pressed` in a car, each new load (`weighed`), a
 doorway that's `blocked`, and a car that goes `out_of_service` or back `in_service`. Send a `tick` at
@@ -152,6 +155,10 @@ someone who takes over a minute to press again, or for a load of more than half 
 keep pressing their floors only after those have gone by can starve another floor. The library
 sees only buttons and loads, so it takes an empty car that nobody got into as a sign that they have
 gone.
+
+A crowd follows the first wheelchair in, so with `send_empty_car` on, a line of wheelchair users at a
+busy floor mostly gets one car each. If wheelchairs have kept the others at a floor out for
+`long_wait`, the others get one car first, and the wheelchair call waits for the next.
 
 If a car has an attendant, or a scale that doesn't read 0, allow for that in its `empty_load`. A car
 that keeps more than that is never empty for a wheelchair. If every wheelchair car does, and

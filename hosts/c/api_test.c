@@ -15,7 +15,8 @@ static void check(bool holds, const char *text, int line) {
 }
 
 static dispatcher_BankOrBadSetup make_bank(int64_t floors) {
-  dispatcher_CarSpec cars[] = {{.capacity = 1000, .start_floor = 0}, {.capacity = 1000, .start_floor = 3}};
+  dispatcher_CarSpec cars[] = {{.capacity = 1000, .start_floor = 0},
+                               {.capacity = 1000, .start_floor = 3, .wheelchair_space = 450}};
   dispatcher_Settings settings = dispatcher_Settings_standard();
   return dispatcher_Bank_new(floors, (dispatcher_CarSpecSlice){cars, 2}, &settings);
 }
@@ -65,6 +66,26 @@ static void test_a_call(void) {
   dispatcher_drop_Bank(&bank);
 }
 
+static void test_a_wheelchair(void) {
+  dispatcher_Bank bank = make_bank(4).ok;
+  dispatcher_Need needs[] = {dispatcher_Need_standard, dispatcher_Need_wheelchair};
+  for (int i = 0; i < 2; i++) {
+    dispatcher_Call call = {.floor = 3, .direction = dispatcher_Direction_down, .need = needs[i]};
+    dispatcher_Reply reply = report(&bank, 0, (dispatcher_Event){.kind = dispatcher_Event_call, .call = call});
+    dispatcher_drop_Reply(&reply);
+  }
+
+  dispatcher_CarEvent opened = {.kind = dispatcher_CarEvent_opened};
+  dispatcher_Action first = only_action(&bank, 2 * second, opened);
+  CHECK(first.kind == dispatcher_Action_board && first.board.direction == dispatcher_Direction_down);
+  CHECK(first.board.audience == dispatcher_Audience_wheelchairs_only);
+
+  dispatcher_CarEvent weighed = {.kind = dispatcher_CarEvent_weighed, .weighed = 300};
+  dispatcher_Action next = only_action(&bank, 7 * second, weighed);
+  CHECK(next.kind == dispatcher_Action_board && next.board.audience == dispatcher_Audience_everyone);
+  dispatcher_drop_Bank(&bank);
+}
+
 static void test_an_empty_load(void) {
   dispatcher_Settings settings = dispatcher_Settings_standard();
   dispatcher_CarSpec car = {.capacity = 1600, .wheelchair_space = 450, .empty_load = 1150};
@@ -97,6 +118,7 @@ static void test_refusals(void) {
 int main(void) {
   test_a_ride();
   test_a_call();
+  test_a_wheelchair();
   test_an_empty_load();
   test_refusals();
   puts("api_test: passed");
