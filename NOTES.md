@@ -1,11 +1,7 @@
 # Notes
 
 ## Open questions
-- **May a stream of wheelchairs keep the others at its floor out?** Wheelchairs get in first, so they
-  could fill every car, which would break rule 4. It's taken that they may not: after 90 s, the
-  others get one car first, as below. That costs the next wheelchair user a car.
-- **Has someone who goes in and backs out again got in?** Their load ends the keeping, so they could
-  have the car kept afresh forever, which would break rule 8. It's taken that they get two tries.
+None.
 
 ## Rules that must always hold
 1. **Doors.** A car is never told to move while its doors are open.
@@ -20,10 +16,23 @@
 7. **Kept means kept.** While a car is kept for a wheelchair, nobody else is told to get into it.
 8. **No holding a car.** However often the wheelchair button is pressed in vain, the others on that
    floor still get in, and the car still leaves.
+9. **Skipped means skipped.** A car never stops or opens at a floor that it skips.
+10. **The right car.** A call is only ever assigned to, or answered by, a car that suits it.
+11. **No crowding out.** Nobody is kept waiting forever because cars that can't carry them keep
+    coming, or because a crowd wants the only car that can.
 
 ## Other rules
 The numbers here are the standard settings, or constants where there's no setting.
 
+- A car *serves* the floors that it doesn't skip. It *suits* a call if it serves the call's floor and
+  its destination, or with no destination, that floor and every floor beyond it that way.
+- A car that loses its reason to travel stops at the next floor that it serves. It never goes beyond
+  its highest or lowest, parks only at one that it serves, and never boards for a way in which it
+  serves none.
+- Calls that differ in destination are different calls. A destination makes no stop.
+- What a car does at a floor counts only for the calls that it suits. For the others it's no miss and
+  no full car passing, and it neither earns them a turn nor uses one up. So below, a call's cars are
+  those that suit it, and a car's calls are those that it suits.
 - Reversing is judged by the way that a car last moved or announced to a hall. So a rider who gets
   into a car that's going down, and presses a higher floor, is taken there after the stops below.
 - A car waits for a floor to be pressed only until its doors have shut. It may then set off the other
@@ -36,8 +45,9 @@ The numbers here are the standard settings, or constants where there's no settin
 - A car with no room can own a call while it has stops or open doors. Otherwise it can't, so a call
   is unservable if every working car is standing shut with a load that leaves no room.
 - An unservable call goes on waiting, and is assigned as soon as a car can serve it.
-- Any working car that's boarding answers the calls there that it has room for, whoever owned them.
-  A missed call may need more room, and one button may go ahead of the other, as below.
+- Any working car that's boarding answers the calls there that it has room for, whoever owned them
+  and whatever their destinations. A missed call may need more room, and a wheelchair call may go
+  ahead of a standard one or behind it, as below.
 - A car that answers a wheelchair call boards for wheelchair users only, even if it was boarding for
   everyone. It's *kept* until it reports a load that's higher than the last, or for 12 s. Pressing
   again meanwhile adds no time.
@@ -45,14 +55,16 @@ The numbers here are the standard settings, or constants where there's no settin
   keeping room for another call. They get at least 4 s.
 - If the 12 s run out, the car isn't kept again at that stop, and answers wheelchair calls with a
   `board` for everyone. A stop lasts until the doors have shut and needn't reopen.
-- If whoever got in has got out again, the car is kept once more. After that, it goes on as if its
-  time had run out, unless it has taken on more load than when it was kept before.
+- Someone who goes in and backs out again gets two tries, so the car is kept once more. After that,
+  it goes on as if its time had run out, unless it has taken on more load than when it was kept before.
 - A wheelchair call holds the doors for 12 s. Another at that stop only does so if the car is kept
   for it afresh, or somebody has got in since.
-- When a car that answered a wheelchair leaves without any of the others who wanted it, they're owed
-  a car after 90 s, if they keep pressing. The next then boards for everyone, and leaves any
-  wheelchair call waiting. They're owed nothing once a car has taken any of them, or has let them in
-  until its doors closed and is still over half empty.
+- A stream of wheelchairs may not keep the others at its floor out. When a car that answered a
+  wheelchair leaves without any of the others who wanted it, they're owed a *turn* after 90 s, if they
+  keep pressing. The next car then boards for everyone, and leaves any wheelchair call waiting.
+  They're owed nothing once a car has taken any of them, or has let them in until its doors closed
+  and is still over half empty.
+- A crowd follows the first wheelchair in, so a line of wheelchair users may get one car each.
 - Calls are reviewed every second, and move to a car that would be at least half a stop quicker.
 - A call is due after 90 s, or at once if it's for a wheelchair or a full car has passed it. Reviews
   move a due call at most twice, and after that only away from a last choice.
