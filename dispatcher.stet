@@ -54,8 +54,8 @@ pub type Bank {
   }
   claim every floor, _ in @demand.by_floor { 0 <= floor <= @top_floor }
 
-// Makes a bank whose cars all serve floors 0 to `floors - 1`. They're numbered from 0 in the order
-// given, and begin empty, with their doors closed, at time 0.
+// Makes a bank with floors 0 to `floors - 1`. Its cars are numbered from 0 in the order given, and
+// begin empty, with their doors closed, at time 0.
 export fn Bank.new(floors: Int, cars: [CarSpec], settings: Settings) -> Bank fails BadSetup {
   claim succeeds == rules.makes_sense(floors, cars, settings)
   claim if succeeds { result.settings == settings and result.now == Moment.epoch() }
@@ -315,8 +315,10 @@ fn Bank.record(edit self, now: Moment, event: Event) fails Refusal {
       car.record(report.event, now, @settings)
       if report.event is :closed and car.phase is :standing and car.has_boarded {
         @demand.note_departure(car)
-        @misses.note_departure(car, edit @calls, now)
-        @turns.note_departure(car, @calls, now, @settings)
+        if car.suits(Call { floor: car.floor, direction: car.heading }) {
+          @misses.note_departure(car, edit @calls, now)
+          @turns.note_departure(car, @calls, now, @settings)
+        }
       }
     }
   }

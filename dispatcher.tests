@@ -786,3 +786,81 @@ test "after a car has left full, a second opens beside the next, until one leave
   _ = [bank.close(1), bank.tell(2, :closed), bank.press(up(0))]
   expect bank.tell(1, :opened).instructions == [Instruction { car: 1, action: for_everyone(:up) }]
 }
+
+const service_car = CarSpec { ..lift, start_floor: 0 }
+const low_car = CarSpec { ..service_car, skips: [4, 5] }
+const express = CarSpec { ..service_car, skips: [1, 2, 3] }
+
+// Returns a bank with six floors and these cars.
+fn bank_with(cars: [CarSpec]) -> Bank { Bank.new(6, cars, Settings {}) }
+
+test "a car has to serve its start floor and one more, and only skips floors that are there" {
+  skips: List<Int> = each([6], [-1], [0], [1, 2, 3, 4, 5])
+  expect bank_of(CarSpec { ..service_car, skips }) fails :bad_car
+  expect bank_of(CarSpec { ..service_car, skips: [3, 1, 3] }) succeeds
+  expect bank_of(CarSpec { ..service_car, skips: [1, 1, 2, 2, 3, 3, 5] }) succeeds
+}
+
+test "a bank of any height can have cars that skip its ends" {
+  floors = Int.max_value()
+  car = CarSpec { capacity: 10, start_floor: 1, skips: [0, floors - 1] }
+  var bank = Bank.new(floors, [car], Settings {})
+  expect bank.press(each(up(1), down(2))).notices[0].status == :unservable
+  expect bank.tell(0, :pressed(floors - 2)).to(0) == :move(:up)
+}
+
+test "a floor that the car skips can't be pressed in it" {
+  var bank = bank_of(express)
+  expect bank.tell(0, :pressed(each(1, 2, 3))) fails :floor_not_served
+  expect bank.tell(0, :pressed(each(-1, 6))) fails :no_such_floor
+}
+
+test "an express that loses its call stops at the next floor that it serves" {
+  var bank = bank_of(express)
+  expect bank.press(up(4)).to(0) == :move(:up)
+  expect bank.tell(0, :out_of_service).about(up(4)) == :unservable
+  for floor in 1..=3 { expect bank.tell(0, :arrived(floor)).to(0) == :move(:up) }
+  expect bank.tell(0, :arrived(4)).to(0) == :stop
+  expect bank.tell(0, :stopped) == Reply {} and bank.tick_until(60) == Reply {}
+}
+
+test "an express only turns back for a passenger at a floor that it serves" {
+  var bank = bank_of(express)
+  _ = [bank.press(up(4)), bank.tell(0, :out_of_service), bank.tell(0, :pressed(0))]
+  for floor in 1..=3 { expect bank.tell(0, :arrived(floor)).to(0) == :move(:up) }
+  expect bank.tell(0, :arrived(4)).to(0) == :stop and bank.tell(0, :stopped).to(0) == :move(:down)
+}
+
+test "a call with no destination needs a car that serves every floor that way" {
+  var bank = bank_with([low_car, express])
+  expect bank.press(each(up(0), up(3), down(4))).notices[0].status == :unservable
+  expect bank.press(down(2)).about(down(2)) == :assigned(0)
+  expect bank.press(up(4)).about(up(4)) == :assigned(1)
+}
+
+test "a car that's open doesn't board for a call that it doesn't suit" {
+  var bank = bank_of(low_car)
+  _ = [bank.tell(0, :pressed(0)), bank.press(each(up(0), wheelchair(up(0))))]
+  expect bank.tell(0, :opened) == Reply {} and bank.close(0) == Reply {}
+}
+
+test "an express that has set off isn't taken to be near the floor that it left" {
+  var bank = bank_with([CarSpec { ..express, start_floor: 4 }, service_car])
+  _ = [bank.tell(0, :pressed(0)), bank.tell(0, :arrived(3))]
+  expect bank.cars[0].soonest_stop() == 0
+  expect bank.press(up(4)).about(up(4)) == :assigned(1)
+}
+
+test "an idle car only goes to park at a floor that it serves" {
+  var bank = bank_with([CarSpec { ..service_car, start_floor: 2 }, express, low_car])
+  _ = bank.carry_off(0, down(2), 1600, 0)
+  expect bank.wait(1s).instructions == [Instruction { car: 2, action: :move(:up) }]
+}
+
+test "an idle car doesn't open beside another for a way in which it serves no floor" {
+  (any_floor, low) =
+    (CarSpec { ..service_car, start_floor: 3 }, CarSpec { ..low_car, start_floor: 3 })
+  var bank = bank_with([any_floor, any_floor, low])
+  _ = [bank.carry_off(0, up(3), 1600, 5), bank.press(up(3))]
+  expect bank.tell(1, :opened).instructions == [Instruction { car: 1, action: for_everyone(:up) }]
+}

@@ -9,7 +9,7 @@ import ./rules { is_well_owned }
 // A car with no room can still own a call, so long as somebody is going to get out of it.
 fn can_serve(car: Car, call: Call) -> Bool {
   may_make_room = car.limit_for(call.need) > 0 and car.may_unload()
-  car.is_working() and (car.has_room_for(call.need) or may_make_room)
+  car.is_working() and car.suits(call) and (car.has_room_for(call.need) or may_make_room)
 }
 
 // These cars come first, or one with a trolley in it could open in vain while the others stood by.
@@ -20,7 +20,7 @@ fn is_promising(car: Car, call: Call, waiting: Waiting) -> Bool {
 // A car that's taking people in may fill too, and two such cars could trade a call forever.
 fn can_relieve(car: Car, call: Call, waiting: Waiting) -> Bool {
   has_room = car.has_room_for(call.need) and not is_too_tight(car, waiting)
-  car.is_working() and has_room and not (car.has_boarded and car.has_open_doors())
+  can_serve(car, call) and has_room and not (car.has_boarded and car.has_open_doors())
 }
 
 // Finds an owner for each call whose car can't serve it. In a review, the others may move too.
@@ -123,6 +123,7 @@ pub fn reassign_passed(edit calls: Calls, index: Int, cars: [Car], outlook: Outl
   for need in Need.all {
     call = Call { floor: cars[index].floor, direction: cars[index].heading, need }
     waiting = calls.get(call) else continue
+    if not cars[index].suits(call) { continue }
     relief = if waiting.owner == index and waiting.losses_left > 0 {
       best_car(call, calls, cars, outlook, car => can_relieve(car, call, waiting))
     } else {

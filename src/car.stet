@@ -2,10 +2,11 @@
 // the library only tells a car where it's wanted, so the rules about motion are all kept here.
 
 import ./boarding { Audience, Boarding, Keeping }
-import ./call { Need }
+import ./call { Call, Need }
 import ./direction { Direction }
 import ./refusal { Refusal }
 import ./rules { could_happen, has_heard, is_built_to, was_steered, was_steered_for_wheelchairs }
+import ./service { Service }
 import ./settings { CarSpec, Settings }
 
 // What the simulator is to do with a car.
@@ -74,6 +75,7 @@ pub type Car {
   // The least load at which it has no room for a wheelchair, which is 0 if it never has.
   pub readonly wheelchair_limit: Int,
   pub readonly top_floor: Int,
+  pub readonly service: Service,
   // The floor that the car is at, or the last one that it reached.
   pub readonly floor: Int,
   pub readonly heading: Direction = :up,
@@ -106,10 +108,11 @@ pub type Car {
   // The load that has got in while everyone could, or none if they couldn't yet in this boarding.
   load_of_others: Int? = none,
 }
-  claim 0 <= @floor <= @top_floor and @capacity > 0 and 0 <= @least_load <= @load
+  claim @service.lowest <= @floor <= @service.highest <= @top_floor
+  claim @capacity > 0 and 0 <= @least_load <= @load
   claim 0 < @full_load <= @capacity and 0 <= @fixed_load <= @load
-  claim every stop in @stops { 0 <= stop <= @top_floor }
-  claim if @parks_at is some(floor) { 0 <= floor <= @top_floor }
+  claim every stop in @stops { @service.serves(stop) }
+  claim if @parks_at is some(floor) { @service.serves(floor) }
   claim if @load_of_others is some(others) { 0 <= others <= @load }
   claim if @keeping is :until(end) {
     @phase is :open and end <= @closes_at and @boarded_at_hold is not none
@@ -118,9 +121,10 @@ pub type Car {
   claim if @keeping is :spent or @has_retried { @boarded_at_hold is not none }
 
   // **Safe travel.** A moving car has a floor to arrive at.
-  claim if @phase is :moving {
-    @floor != if @heading is :up { @top_floor } else { 0 }
-  }
+  claim if @phase is :moving { @floor != @service.end(@heading) }
+
+  // **Skipped means skipped.** A car is only at such a floor on its way past.
+  claim @phase is :moving | :arriving or @service.serves(@floor)
 
 pub fn Car.new(spec: CarSpec, top_floor: Int, settings: Settings) -> Car {
   require spec.is_valid(top_floor) and settings.is_valid()
@@ -136,7 +140,14 @@ pub fn Car.new(spec: CarSpec, top_floor: Int, settings: Settings) -> Car {
 
   wheelchair_limit = if spec.wheelchair_space == 0 { 0 } else { min(most_load + 1, full_load) }
 
-  Car { capacity: spec.capacity, full_load, wheelchair_limit, top_floor, floor: spec.start_floor }
+  Car {
+    capacity: spec.capacity,
+    full_load,
+    wheelchair_limit,
+    top_floor,
+    service: Service(spec.skips, spec.start_floor, top_floor),
+    floor: spec.start_floor,
+  }
 }
 
 // Returns true from when the doors are told to open until they're reported closed.
@@ -160,10 +171,15 @@ pub fn Car.has_taken_others(self) -> Bool { @load_of_others is some(others) and 
 // Returns true if the car hasn't finished its last instruction, and so can't be given another.
 pub fn Car.is_busy(self) -> Bool { @phase is :moving | :stopping | :opening | :closing }
 
-// Returns the first floor at which the car could stop.
-pub fn Car.next_floor(self) -> Int {
+// Returns the floor that the car is at, or that it's to reach next.
+fn Car.next_floor(self) -> Int {
   if @phase is not :moving { @floor } else if @heading is :up { @floor + 1 } else { @floor - 1 }
 }
+
+// Returns the first floor at which the car could stop.
+pub fn Car.soonest_stop(self) -> Int { @service.first_from(@next_floor(), @heading) }
+
+pub fn Car.suits(self, call: Call) -> Bool { @service.suits(call) }
 
 pub fn Car.is_working(self) -> Bool { @is_in_service and not @is_stalled }
 
@@ -206,6 +222,7 @@ pub fn Car.record(edit self, event: CarEvent, now: Moment, settings: Settings) f
   match event {
     :pressed(floor) => {
       if not 0 <= floor <= @top_floor { fail :no_such_floor }
+      if not @service.serves(floor) { fail :floor_not_served }
 
       // Those who last got in are going somewhere, even if the doors shut before they said so.
       @fixed_load = min(@fixed_load, @least_load)
@@ -279,7 +296,7 @@ pub fn Car.watch_keeping(edit self, now: Moment) {
 }
 
 pub fn Car.park_at(edit self, floor: Int?) {
-  require if floor is some(wanted) { 0 <= wanted <= @top_floor }
+  require if floor is some(wanted) { @service.serves(wanted) }
 
   @parks_at = floor
 }
@@ -298,7 +315,8 @@ fn Car.may_be_kept(self) -> Bool {
 
 // Returns what the car should do next, if anything, and takes it that the simulator will do that.
 pub fn Car.steer(edit self, goals: Goals, now: Moment, settings: Settings) -> Action? {
-  require not (goals.above and @floor == @top_floor) and not (goals.below and @floor == 0)
+  require not (goals.above and @floor == @service.highest)
+  require not (goals.below and @floor == @service.lowest)
   proved require @is_working() or not (goals.here_going_up or goals.here_going_down)
   proved require if @keeping is :until(end) { now < end }
   proved require if @holds_back(:wheelchair) {
@@ -381,6 +399,7 @@ fn Car.choose_action(self, goals: Goals, now: Moment) -> Action? {
       if now >= @closes_at and not @is_overloaded() { :close } else { none }
     }
     :arriving => {
+      if not @service.serves(@floor) { return :move(@heading) }
       if @stops.has(@floor) or @way_to_board(goals) is not none { return :stop }
       if @is_wanted_toward(@heading, goals) { :move(@heading) } else { :stop }
     }

@@ -21,7 +21,7 @@ fn height_of(floor: Int, car: Car) -> F64 {
 }
 
 fn place_of_stop(floor: Int, car: Car) -> Place {
-  is_behind = car.heading.leads(floor, car.next_floor())
+  is_behind = car.heading.leads(floor, car.soonest_stop())
   Place { sweep: if is_behind { :back } else { :ahead }, height: height_of(floor, car) }
 }
 
@@ -31,7 +31,7 @@ fn place_of_call(call: Call, car: Car, demand: Demand) -> Place {
 
   is_leaving = call.floor == car.floor and car.has_boarded and car.phase is :closing | :standing
   is_behind = is_leaving
-    or car.heading.leads(call.floor, car.next_floor())
+    or car.heading.leads(call.floor, car.soonest_stop())
     or load_past(call.floor, car, demand) >= F64(car.limit_for(call.need))
   Place { sweep: if is_behind { :behind } else { :ahead }, height }
 }
@@ -96,7 +96,7 @@ fn crowds_out(first: Call, second: Call, car: Car, calls: Calls, outlook: Outloo
 
 // Returns the cost in seconds of giving the call to the car, which is number `index`.
 pub fn cost_of(call: Call, index: Int, car: Car, calls: Calls, outlook: Outlook) -> F64 {
-  (goal, start) = (place_of_call(call, car, outlook.demand), height_of(car.next_floor(), car))
+  (goal, start) = (place_of_call(call, car, outlook.demand), height_of(car.soonest_stop(), car))
   var route = Route { goal, highest: start, lowest: start }
   if goal.sweep is :back { route.reach(goal.height) } else { route.lowest = goal.height }
 
@@ -107,9 +107,9 @@ pub fn cost_of(call: Call, index: Int, car: Car, calls: Calls, outlook: Outlook)
     place = place_of_call(other, car, outlook.demand)
     route.visit(place)
 
-    // Nobody knows yet where those people are going, so allow for the end of the shaft.
+    // Nobody knows yet where those people are going, so allow for the end of the car's travel.
     if place.sweep != goal.sweep and place.comes_before(goal) {
-      route.reach(height_of(if other.direction is :up { car.top_floor } else { 0 }, car))
+      route.reach(height_of(car.service.end(other.direction), car))
     }
 
     if crowds_out(other, call, car, calls, outlook)
@@ -119,7 +119,8 @@ pub fn cost_of(call: Call, index: Int, car: Car, calls: Calls, outlook: Outlook)
   }
 
   stop_under_way = if car.has_open_doors() and call.floor != car.floor { 0.5 } else { 0.0 }
-  floors = route.floors_from(start) + route.extra_rounds * 2.0 * F64(car.top_floor)
+  travel = F64(car.service.highest - car.service.lowest)
+  floors = route.floors_from(start) + route.extra_rounds * 2.0 * travel
   stops = route.stops_before + stop_under_way + route.extra_rounds * 2.0
   floors * outlook.settings.floor_time.float_seconds()
     + stops * outlook.settings.stop_time.float_seconds()

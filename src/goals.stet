@@ -76,7 +76,7 @@ fn places_wanted(index: Int, cars: [Car], calls: Calls, demand: Demand, now: Mom
 // Returns true if the car, which is number `index`, should stop for the call as it's loaded now.
 // In the end an owner with no stops left offers what room it has, or the call could wait forever.
 pub fn can_answer(index: Int, car: Car, call: Call, waiting: Waiting, now: Moment) -> Bool {
-  if car.holds_back(call.need) { return false }
+  if not car.suits(call) or car.holds_back(call.need) { return false }
 
   is_last_resort = waiting.owner == index and car.stops.is_empty() and now >= waiting.retry_at
   car.has_room_for(call.need) and (is_last_resort or not is_too_tight(car, waiting))
@@ -107,7 +107,7 @@ fn is_needed_for_crowd(index: Int, direction: Direction, cars: [Car], demand: De
   require 0 <= index < cars.size
 
   car = cars[index]
-  if car.is_boarding() { return false }
+  if car.is_boarding() or not car.suits(Call { floor: car.floor, direction }) { return false }
 
   var open_cars = 0, is_any_boarding = false
   for other_index, other in cars {

@@ -20,27 +20,28 @@ pub fn is_idle(index: Int, car: Car, calls: Calls) -> Bool {
 
 // Shares out the idle cars among the floors, roughly in proportion to their demand.
 pub fn park_idle_cars(edit cars: [Car], calls: Calls, demand: Demand) {
-  proved require every car in cars {
-    every floor, _ in demand.by_floor { 0 <= floor <= car.top_floor }
-  }
-
   for index, edit car in cars {
-    car.park_at(if is_idle(index, car, calls) { car.parks_at else car.next_floor() } else { none })
+    car.park_at(
+      if is_idle(index, car, calls) { car.parks_at else car.soonest_stop() } else { none }
+    )
   }
 
   for index in 0..cars.size {
     current = cars[index].parks_at else continue
-    if better_floor(current, cars, demand) is some(floor) { cars[index].park_at(floor) }
+    if better_floor(cars[index], current, cars, demand) is some(floor) {
+      cars[index].park_at(floor)
+    }
   }
 }
 
-fn better_floor(current: Int, cars: [Car], demand: Demand) -> Int? {
-  claim if result is some(floor) { demand.by_floor.has(floor) }
+fn better_floor(car: Car, current: Int, cars: [Car], demand: Demand) -> Int? {
+  claim if result is some(floor) { car.service.serves(floor) }
 
   share_now = (demand.by_floor.get(current) else 0.0) / cars_parking_at(current, cars)
 
   var best: Int? = none, most = max(share_now * least_gain, least_share)
   for floor, carloads in demand.by_floor {
+    if not car.service.serves(floor) { continue }
     share = carloads / (cars_parking_at(floor, cars) + 1.0)
     if share > most { (best, most) = (floor, share) }
   }

@@ -11,3 +11,5 @@ pub type Refusal =
   | out_of_turn
   // A car arrived at some floor other than the next one.
   | wrong_floor
+  // The floor that was pressed is one that the car skips.
+  | floor_not_served

@@ -204,6 +204,8 @@ pub spec fn makes_sense(floors: Int, cars: [CarSpec], settings: Settings) -> Boo
         and 0 <= car.start_floor < floors
         and 0 <= car.wheelchair_space <= car.capacity
         and 0 <= car.empty_load <= car.capacity - car.wheelchair_space
+        and (every floor in car.skips { 0 <= floor < floors and floor != car.start_floor })
+        and any floor in 0..floors { floor != car.start_floor and not car.skips.has(floor) }
     }
 }
 
@@ -299,7 +301,7 @@ pub spec fn mentions(notices: [Notice], call: Call) -> Bool {
 // Returns true if a report could be true of this car.
 pub spec fn could_happen(event: CarEvent, car: Car) -> Bool {
   match event {
-    :pressed(floor) => 0 <= floor <= car.top_floor
+    :pressed(floor) => 0 <= floor <= car.top_floor and not car.service.skips.has(floor)
     :arrived(floor) => car.phase is :moving
       and floor - car.floor == if car.heading is :up { 1 } else { -1 }
     :stopped => car.phase is :stopping

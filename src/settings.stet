@@ -1,5 +1,7 @@
 // What a planner can choose.
 
+import ./service { Service }
+
 // One car of the bank. Its capacity, and every other load, is in a unit of your choice, such as
 // kilograms or standing places.
 pub data CarSpec {
@@ -10,6 +12,8 @@ pub data CarSpec {
   // The most that it may carry and still count as empty for `send_empty_car`, such as an attendant.
   // It's from 0 to the capacity less the `wheelchair_space`.
   empty_load: Int = 0,
+  // The floors that it never stops at, in any order, with repeats allowed. It serves the rest.
+  skips: List<Int> = [],
 }
 
 // Every time has to be more than zero.
@@ -43,7 +47,8 @@ pub type BadSetup =
   | too_few_floors
   | no_cars
   // A car has no capacity, or starts at a floor that isn't there. Or its `wheelchair_space` or
-  // `empty_load` is negative, or together they're more than its capacity.
+  // `empty_load` is negative, or together they're more than its capacity. Or it skips a floor that
+  // isn't there, skips its start floor, or serves fewer than two.
   | bad_car
   // A setting is outside the range that its comment gives.
   | bad_setting
@@ -53,6 +58,9 @@ pub fn CarSpec.is_valid(self, top_floor: Int) -> Bool {
     and 0 <= @start_floor <= top_floor
     and 0 <= @wheelchair_space <= @capacity
     and 0 <= @empty_load <= @capacity - @wheelchair_space
+    and @skips.all(floor => 0 <= floor <= top_floor)
+    and not @skips.has(@start_floor)
+    and Service(@skips, @start_floor, top_floor).has_two_floors()
 }
 
 // Returns the settings to start from.
