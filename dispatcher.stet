@@ -247,9 +247,9 @@ spec fn Bank.could_happen(self, event: Event) -> Bool {
   match event {
     :tick => true
     :call(call) => if call.direction is :up {
-      0 <= call.floor < @top_floor
+      0 <= call.floor < (call.destination else @top_floor) <= @top_floor
     } else {
-      0 < call.floor <= @top_floor
+      0 <= (call.destination else 0) < call.floor <= @top_floor
     }
     :car(report) =>
       0 <= report.car < @cars.size and rules.could_happen(report.event, @cars[report.car])
@@ -332,7 +332,9 @@ fn Bank.record(edit self, now: Moment, event: Event) fails Refusal {
 
 fn Bank.add_call(edit self, call: Call, now: Moment) fails Refusal {
   if not 0 <= call.floor <= @top_floor { fail :no_such_floor }
-  if call.floor == if call.direction is :up { @top_floor } else { 0 } { fail :no_such_button }
+  furthest = call.destination else if call.direction is :up { @top_floor } else { 0 }
+  if not 0 <= furthest <= @top_floor { fail :no_such_floor }
+  if not call.direction.leads(call.floor, furthest) { fail :no_such_button }
   if @calls.has(call) { return }
 
   due = if call.need is :wheelchair { now } else { now + @settings.long_wait }
@@ -398,16 +400,18 @@ fn Bank.steer(edit self, index: Int, edit reply: Reply) {
   if action is :board(_) { @answer_calls(index, edit reply.notices) }
 }
 
-// Ends the calls that a boarding car has room for, whichever car they belonged to.
+// Ends the calls that a boarding car suits and has room for, whichever car they belonged to.
 fn Bank.answer_calls(edit self, index: Int, edit notices: List<Notice>) {
   require 0 <= index < @cars.size
 
   car = @cars[index]
   for need in Need.all {
-    call = Call { floor: car.floor, direction: car.heading, need }
-    waiting = @calls.get(call) else continue
-    if not can_answer(index, car, call, waiting, @now) { continue }
-    @calls.swap_remove(call)
-    notices.push(Notice { call, status: :answered(index) })
+    for call in @calls.keys() {
+      if call.need != need or not car.meets(call) { continue }
+      waiting = @calls.get(call) else continue
+      if not can_answer(index, car, call, waiting, @now) { continue }
+      @calls.swap_remove(call)
+      notices.push(Notice { call, status: :answered(index) })
+    }
   }
 }

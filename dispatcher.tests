@@ -28,6 +28,11 @@ fn Reply.about(self, call: Call) -> Status? {
 
 fn up(floor: Int) -> Call { Call { floor, direction: :up } }
 fn down(floor: Int) -> Call { Call { floor, direction: :down } }
+
+fn trip(from: Int, to: Int) -> Call {
+  Call { floor: from, direction: if to > from { :up } else { :down }, destination: to }
+}
+
 fn wheelchair(call: Call) -> Call { Call { ..call, need: :wheelchair } }
 
 fn for_everyone(direction: Direction) -> Action {
@@ -817,8 +822,9 @@ test "a floor that the car skips can't be pressed in it" {
 
 test "an express that loses its call stops at the next floor that it serves" {
   var bank = bank_of(express)
-  expect bank.press(up(4)).to(0) == :move(:up)
-  expect bank.tell(0, :out_of_service).about(up(4)) == :unservable
+  call = each(up(4), trip(5, 0))
+  expect bank.press(call).to(0) == :move(:up)
+  expect bank.tell(0, :out_of_service).about(call) == :unservable
   for floor in 1..=3 { expect bank.tell(0, :arrived(floor)).to(0) == :move(:up) }
   expect bank.tell(0, :arrived(4)).to(0) == :stop
   expect bank.tell(0, :stopped) == Reply {} and bank.tick_until(60) == Reply {}
@@ -863,4 +869,90 @@ test "an idle car doesn't open beside another for a way in which it serves no fl
   var bank = bank_with([any_floor, any_floor, low])
   _ = [bank.carry_off(0, up(3), 1600, 5), bank.press(up(3))]
   expect bank.tell(1, :opened).instructions == [Instruction { car: 1, action: for_everyone(:up) }]
+}
+
+test "a destination has to be a floor that lies the call's way" {
+  var bank = bank_of(service_car)
+  expect bank.press(Call { ..each(up(2), down(2)), destination: each(6, -1) }) fails :no_such_floor
+  expect bank.press(Call { ..up(2), destination: each(2, 1) }) fails :no_such_button
+  expect bank.press(Call { ..down(2), destination: each(2, 3) }) fails :no_such_button
+}
+
+test "calls at one floor go to the cars that serve their destinations" {
+  var bank = bank_with([low_car, express])
+  for car, call in [trip(0, 2), trip(0, 5)] {
+    reply = bank.press(call)
+    expect reply.about(call) == :assigned(car) and reply.to(car) == :open
+  }
+
+  expect bank.tell(1, :opened) == Reply {
+    instructions: [Instruction { car: 1, action: for_everyone(:up) }],
+    notices: [Notice { call: trip(0, 5), status: :answered(1) }],
+  }
+
+  expect bank.tell(1, :pressed(2)) fails :floor_not_served
+  expect bank.tell(1, :pressed(5)) == Reply {} and bank.tick_until(4).to(1) == :close
+  expect bank.tell(1, :closed).to(1) == :move(:up)
+  for floor in 1..=4 { expect bank.tell(1, :arrived(floor)).to(1) == :move(:up) }
+  expect bank.tell(1, :arrived(5)).to(1) == :stop
+}
+
+test "a call is unservable until a car that suits it is in service" {
+  var bank = bank_with([low_car, express, service_car])
+  _ = bank.tell(2, :out_of_service)
+  for call in [trip(2, 5), up(0)] { expect bank.press(call).about(call) == :unservable }
+  expect bank.press(down(2)).about(down(2)) == :assigned(0)
+  expect bank.tell(2, :in_service).notices
+    == [trip(2, 5), up(0)].map(call => Notice { call, status: :assigned(2) })
+}
+
+test "one board answers the calls for every destination, and they make no stops" {
+  var bank = bank_of(service_car)
+  calls = [trip(0, 2), trip(0, 4), up(0)]
+  for call in calls {
+    expect bank.press(call).notices == [Notice { call, status: :assigned(0) }]
+  }
+
+  expect bank.press(trip(0, 4)) == Reply {}
+  expect bank.tell(0, :opened) == answers(for_everyone(:up), calls)
+  expect bank.tick_until(4).to(0) == :close
+  expect bank.tell(0, :closed) == Reply {} and bank.tick_until(600) == Reply {}
+}
+
+test "a car is only kept for a wheelchair call that it suits" {
+  var bank = bank_with([low_car, CarSpec { ..express, wheelchair_space: 0 }])
+  (far, near) = (wheelchair(trip(0, 5)), wheelchair(trip(0, 3)))
+  expect bank.press(far).about(far) == :unservable and bank.press(trip(0, 2)).to(0) == :open
+  expect bank.tell(0, :opened) == answers(for_everyone(:up), [trip(0, 2)])
+  expect bank.press(near) == answers(for_wheelchairs(:up), [near])
+  expect bank.calls.keys() == [far]
+}
+
+test "a car is kept once for all the wheelchair calls, and then takes all the others" {
+  var bank = bank_of(service_car)
+  others = [trip(0, 2), trip(0, 5)]
+  for call in others.map(wheelchair) + others { _ = bank.press(call) }
+  expect bank.tell(0, :opened) == answers(for_wheelchairs(:up), others.map(wheelchair))
+
+  reply = bank.tell(0, :weighed(300))
+  expect reply.to(0) == for_everyone(:up) and others.all(call => reply.about(call) == :answered(0))
+}
+
+test "a full car only passes the calls that it suits" {
+  var bank = bank_with([CarSpec { ..express, start_floor: 5 }, service_car])
+  calls = [trip(4, 0), wheelchair(trip(4, 0)), trip(4, 2), down(4), trip(3, 0)]
+  _ = [bank.tell(0, :pressed(0)), bank.tell(0, :weighed(1600))]
+  for call in calls { _ = bank.press(call) }
+  _ = [bank.tell(0, :arrived(4)), bank.tell(0, :arrived(3))]
+  expect calls.map(call => bank.calls[call].due == bank.now) == [true, true, false, false, false]
+}
+
+test "a full car hands on each call that it passes, to a car that suits it" {
+  var bank = bank_with([lift, express, CarSpec { ..service_car, skips: [0, 1], start_floor: 2 }])
+  _ = [bank.tell(0, :pressed(0)), bank.press(trip(4, 0)), bank.press(trip(4, 2))]
+  _ = [bank.press(trip(4, 1)), bank.tell(0, :weighed(1600))]
+  expect bank.tell(0, :arrived(4)).notices == [
+    Notice { call: trip(4, 0), status: :assigned(1) },
+    Notice { call: trip(4, 2), status: :assigned(2) },
+  ]
 }

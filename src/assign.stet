@@ -1,6 +1,6 @@
 // Decides which car each call belongs to.
 
-import ./call { Call, Calls, Need, Waiting }
+import ./call { Call, Calls, Waiting }
 import ./car { Car }
 import ./estimate { Outlook, cost_of }
 import ./misses { is_too_tight, will_have_room }
@@ -99,8 +99,8 @@ fn with_owner(
   next
 }
 
-// Makes up for a full car going past: the calls there are due at once, and those that were that
-// car's go to cars with room, unless they're keeping to it.
+// Makes up for a full car going past: the calls that it meets are due at once, and those that were
+// its own go to cars with room, unless they're keeping to it.
 pub fn reassign_passed(edit calls: Calls, index: Int, cars: [Car], outlook: Outlook) {
   require 0 <= index < cars.size
   proved require every call, waiting in calls { is_well_owned(call, waiting.owner, cars) }
@@ -120,10 +120,9 @@ pub fn reassign_passed(edit calls: Calls, index: Int, cars: [Car], outlook: Outl
     }
   }
 
-  for need in Need.all {
-    call = Call { floor: cars[index].floor, direction: cars[index].heading, need }
-    waiting = calls.get(call) else continue
-    if not cars[index].suits(call) { continue }
+  for call in calls.keys() {
+    if not cars[index].meets(call) { continue }
+    waiting = calls[call]
     relief = if waiting.owner == index and waiting.losses_left > 0 {
       best_car(call, calls, cars, outlook, car => can_relieve(car, call, waiting))
     } else {

@@ -4,7 +4,14 @@ import ./rules { has_no_repeats, is_news }
 pub type Need = standard | wheelchair
 
 // A button in a hall. Pressing it again while its call is waiting changes nothing.
-pub data Call { floor: Int, direction: Direction, need: Need = :standard }
+pub data Call {
+  floor: Int,
+  direction: Direction,
+  need: Need = :standard,
+  // Where the caller is going. It decides which cars suit the call, and makes no stop. Calls that
+  // differ in it are different calls.
+  destination: Int? = none,
+}
 
 // The part of a car's capacity that's free.
 pub type Room = Int where it >= 0
@@ -42,6 +49,10 @@ pub type Status =
 // News of a call, which is given whenever its status changes.
 pub data Notice { call: Call, status: Status }
 
+pub fn Call.is_at(self, floor: Int, direction: Direction) -> Bool {
+  @floor == floor and @direction == direction
+}
+
 // Returns true if people who got in for this call could still be there when the car reaches the
 // other.
 pub fn Call.is_upstream_of(self, other: Call) -> Bool {
@@ -52,7 +63,7 @@ pub fn Call.is_upstream_of(self, other: Call) -> Bool {
 pub fn Call.shuts_out(self, other: Call) -> Bool {
   match @need {
     :standard => other.is_upstream_of(self)
-    :wheelchair => other != self
+    :wheelchair => other.need is :standard or not other.is_at(@floor, @direction)
   }
 }
 

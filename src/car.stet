@@ -181,6 +181,9 @@ pub fn Car.soonest_stop(self) -> Int { @service.first_from(@next_floor(), @headi
 
 pub fn Car.suits(self, call: Call) -> Bool { @service.suits(call) }
 
+// Returns true if the call is one that the car suits, at its floor and going its way.
+pub fn Car.meets(self, call: Call) -> Bool { call.is_at(@floor, @heading) and @suits(call) }
+
 pub fn Car.is_working(self) -> Bool { @is_in_service and not @is_stalled }
 
 pub fn Car.is_full(self) -> Bool { @load >= @full_load }

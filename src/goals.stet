@@ -91,14 +91,20 @@ fn first_in_line(
   turns: Turns,
   now: Moment,
 ) -> Need? {
-  for need in Need.all {
-    call = Call { floor: car.floor, direction, need }
-    waiting = calls.get(call) else continue
-    may_go_first = need is :wheelchair or (car.keeping is :free and turns.goes_first(call, now))
-    if may_go_first and can_answer(index, car, call, waiting, now) { return need }
+  var first: Need? = none
+  for call, waiting in calls {
+    if not call.is_at(car.floor, direction) or not can_answer(index, car, call, waiting, now) {
+      continue
+    }
+
+    if call.need is :wheelchair {
+      first = :wheelchair
+    } else if car.keeping is :free and turns.goes_first(call, now) {
+      return :standard
+    }
   }
 
-  none
+  first
 }
 
 // Returns true if an idle car should board beside one that's boarding already. Nobody presses the

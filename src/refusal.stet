@@ -4,7 +4,8 @@ pub type Refusal =
   | time_ran_backward
   | no_such_car
   | no_such_floor
-  // There's no button for going up from the top floor, or down from floor 0.
+  // There's no button for going up from the top floor, or down from floor 0, or for a
+  // destination that doesn't lie the call's way.
   | no_such_button
   | negative_load
   // The car wasn't told to do what it's said to have done.

@@ -38,7 +38,10 @@ pub fn Service.first_from(self, floor: Int, direction: Direction) -> Int {
 
 // Returns true if the car could carry anyone who might have made the call.
 pub fn Service.suits(self, call: Call) -> Bool {
-  @serves(call.floor) and not @skips.any(floor => call.direction.leads(call.floor, floor))
+  @serves(call.floor) and match call.destination {
+    some(destination) => @serves(destination)
+    none => not @skips.any(floor => call.direction.leads(call.floor, floor))
+  }
 }
 
 // Returns the first floor that isn't skipped on the way from one to the other, or else the last.
