@@ -33,6 +33,8 @@ The numbers here are the standard settings, or constants where there's no settin
 - What a car does at a floor counts only for the calls that it suits. For the others it's no miss and
   no full car passing, and it neither earns them a turn nor uses one up. So below, a call's cars are
   those that suit it, and a car's calls are those that it suits.
+- A stop counts for such a call whether or not it's waiting, so long as it has no destination, or
+  one that has been named at that floor before.
 - Reversing is judged by the way that a car last moved or announced to a hall. So a rider who gets
   into a car that's going down, and presses a higher floor, is taken there after the stops below.
 - A car waits for a floor to be pressed only until its doors have shut. It may then set off the other

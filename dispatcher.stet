@@ -5,6 +5,7 @@
 must not panic
 
 import ./src/assign { assign_calls, reassign_passed }
+import ./src/buttons { Buttons }
 import ./src/call { Call, Calls, Need, Notice, Waiting, report_changes }
 import ./src/car { Action, Car, CarEvent }
 import ./src/demand { Demand }
@@ -39,6 +40,7 @@ pub type Bank {
   top_floor: Int,
   cars: List<Car>,
   calls: Calls = Map(),
+  buttons: Buttons = Buttons.new(),
   demand: Demand = Demand.new(),
   misses: Misses = Misses.new(),
   turns: Turns = Turns.new(),
@@ -315,9 +317,9 @@ fn Bank.record(edit self, now: Moment, event: Event) fails Refusal {
       car.record(report.event, now, @settings)
       if report.event is :closed and car.phase is :standing and car.has_boarded {
         @demand.note_departure(car)
-        if car.suits(Call { floor: car.floor, direction: car.heading }) {
-          @misses.note_departure(car, edit @calls, now)
-          @turns.note_departure(car, @calls, now, @settings)
+        for call in @buttons.met_by(car) {
+          @misses.note_departure(car, call, edit @calls, now)
+          @turns.note_departure(car, call, @calls, now, @settings)
         }
       }
     }
@@ -342,6 +344,7 @@ fn Bank.add_call(edit self, call: Call, now: Moment) fails Refusal {
   @misses.make_up_for(call, edit @calls, now)
   @turns.note_call(call, now)
   @demand.note_call(call)
+  @buttons.note_call(call)
 }
 
 fn Bank.assign(edit self, event: Event) {

@@ -956,3 +956,82 @@ test "a full car hands on each call that it passes, to a car that suits it" {
     Notice { call: trip(4, 2), status: :assigned(2) },
   ]
 }
+
+// Has a car that's standing at floor 4 answer a call there, go from one load to another, and shut
+// its doors. It's then taken out of service.
+fn Bank.call_at_4(edit self, car: Int, call: Call, load: Int, new_load: Int) {
+  _ = [@tell(car, :weighed(load)), @tell(car, :in_service), @press(call)]
+  expect @tell(car, :opened).about(call) == :answered(car)
+  _ = [@tell(car, :weighed(new_load)), @tell(car, :pressed(0)), @wait(12s), @tell(car, :closed)]
+  _ = @tell(car, :out_of_service)
+}
+
+// Returns a bank whose cars stand at floor 4, out of service, where people have lately called for
+// floors 0 and 2. Car 0 took them.
+fn bank_at_4(cars: [CarSpec]) -> Bank {
+  var bank = bank_with(([service_car] + cars).map(car => CarSpec { ..car, start_floor: 4 }))
+  for car in 0..=cars.size { _ = bank.tell(car, :out_of_service) }
+  _ = bank.press(trip(4, 2))
+  bank.call_at_4(0, trip(4, 0), 0, 75)
+  bank
+}
+
+// Presses each button, and returns whether its call is due at once.
+fn Bank.are_due(edit self, calls: [Call]) -> List<Bool> {
+  for call in calls { _ = @press(call) }
+  calls.map(call => @calls[call].due <= @now)
+}
+
+test "a car only misses the calls that it suits" {
+  is_express = each(false, true)
+  var bank = bank_at_4([if is_express { express } else { service_car }])
+  if each(false, true) and is_express { _ = bank.press(trip(4, 2)) }
+  bank.call_at_4(1, trip(4, 0), 1200, 1200)
+  expect bank.are_due([trip(4, 0), trip(4, 2), down(4)]) == [true, not is_express, not is_express]
+}
+
+test "a car that takes people only makes up for the misses of the calls that it suits" {
+  var bank = bank_at_4([service_car, express])
+  bank.call_at_4(1, trip(4, 2), 1200, 1200)
+  bank.call_at_4(2, trip(4, 0), 0, 75)
+  expect bank.are_due([trip(4, 0), trip(4, 2), down(4)]) == [false, true, true]
+}
+
+// Has a wheelchair fill a car that's standing at floor 4, while people wait for floors 0 and 2.
+fn Bank.keep_out_at_4(edit self, car: Int) {
+  _ = [@press(trip(4, 0)), @press(trip(4, 2))]
+  @call_at_4(car, wheelchair(trip(4, 0)), 0, 1500)
+}
+
+// Returns whom a car that's standing at floor 4 boards for, if a wheelchair wants it too.
+fn Bank.audience_at_4(edit self, car: Int) -> Action? {
+  _ = [@press(wheelchair(trip(4, 2))), @tell(car, :in_service)]
+  @tell(car, :opened).to(car)
+}
+
+const skips_0 = CarSpec { ..service_car, skips: [0] }
+
+test "a wheelchair's car only earns a turn for the calls that it suits" {
+  is_express = each(false, true)
+  var bank = bank_at_4([if is_express { express } else { service_car }, skips_0])
+  bank.keep_out_at_4(1)
+  _ = bank.wait(90s)
+  expect bank.audience_at_4(2)
+    == if is_express { for_wheelchairs(:down) } else { for_everyone(:down) }
+}
+
+test "a turn is owed by any car that suits the call, whichever earned it" {
+  var bank = bank_at_4([express, service_car])
+  bank.keep_out_at_4(1)
+  _ = bank.wait(90s)
+  expect bank.audience_at_4(2) == for_everyone(:down)
+  expect bank.calls.keys() == [wheelchair(trip(4, 2))]
+}
+
+test "a car only uses up the turns of the calls that it suits" {
+  var bank = bank_at_4([service_car, express, service_car])
+  bank.keep_out_at_4(1)
+  _ = bank.wait(90s)
+  bank.call_at_4(2, trip(4, 0), 0, 75)
+  expect bank.audience_at_4(3) == for_everyone(:down)
+}

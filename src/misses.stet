@@ -25,15 +25,14 @@ pub type Misses { by_call: Map<Call, Run> = Map() }
 
 pub fn Misses.new() -> Misses { Misses {} }
 
-// Learns from a car that has just shut its doors after boarding. This is only about standard calls,
-// since the planner has said how much room a wheelchair needs.
-pub fn Misses.note_departure(edit self, car: Car, edit calls: Calls, now: Moment) {
+// Learns from a car that has just shut its doors after boarding, about a call that it met. This is
+// only for standard calls, since the planner has said how much room a wheelchair needs.
+pub fn Misses.note_departure(edit self, car: Car, call: Call, edit calls: Calls, now: Moment) {
   require car.load <= car.capacity
 
   // It says nothing about those who weren't let in.
   if not car.has_invited_others() { return }
 
-  call = Call { floor: car.floor, direction: car.heading }
   is_as_good_as_empty = is_roomy(car) and car.load == car.fixed_load
   if is_as_good_as_empty or car.has_taken_others() {
     @by_call.swap_remove(call)

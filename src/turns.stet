@@ -17,9 +17,15 @@ pub type Turns { by_call: Map<Call, Turn> = Map() }
 
 pub fn Turns.new() -> Turns { Turns {} }
 
-// Learns from a car that has just shut its doors after boarding.
-pub fn Turns.note_departure(edit self, car: Car, calls: Calls, now: Moment, settings: Settings) {
-  call = Call { floor: car.floor, direction: car.heading }
+// Learns from a car that has just shut its doors after boarding, about a standard call that it met.
+pub fn Turns.note_departure(
+  edit self,
+  car: Car,
+  call: Call,
+  calls: Calls,
+  now: Moment,
+  settings: Settings,
+) {
   if car.has_taken_others() or (car.audience is :everyone and is_roomy(car)) {
     @by_call.swap_remove(call)
     return
