@@ -98,3 +98,4 @@ The numbers here are the standard settings, or constants where there's no settin
 - An idle car goes to park, with its doors shut, where it would have over a quarter of a carload of
   demand to itself, and over twice what it has now. Otherwise it stays where it is.
 - For each car in a row that leaves a floor full, one more idle car there opens beside the next.
+  That's counted for each call, among the cars that suit it.

@@ -316,8 +316,9 @@ fn Bank.record(edit self, now: Moment, event: Event) fails Refusal {
       edit car = @cars[report.car]
       car.record(report.event, now, @settings)
       if report.event is :closed and car.phase is :standing and car.has_boarded {
-        @demand.note_departure(car)
-        for call in @buttons.met_by(car) {
+        met = @buttons.met_by(car)
+        @demand.note_departure(car, met)
+        for call in met {
           @misses.note_departure(car, call, edit @calls, now)
           @turns.note_departure(car, call, @calls, now, @settings)
         }

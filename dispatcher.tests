@@ -1035,3 +1035,17 @@ test "a car only uses up the turns of the calls that it suits" {
   bank.call_at_4(2, trip(4, 0), 0, 75)
   expect bank.audience_at_4(3) == for_everyone(:down)
 }
+
+test "a second car only opens for a crowd that it could carry" {
+  var bank = bank_with([express, express, low_car, express])
+  _ = [bank.carry_off(0, trip(0, 5), 1600, 5), bank.press(trip(0, 5))]
+  expect bank.tell(1, :opened).instructions
+    == [Instruction { car: 1, action: for_everyone(:up) }, Instruction { car: 3, action: :open }]
+}
+
+test "a car that can't carry a crowd doesn't show that it has gone" {
+  var bank = bank_with([express, express, low_car, express])
+  _ = [bank.carry_off(0, trip(0, 5), 1600, 5), bank.carry_off(2, trip(0, 2), 75, 2)]
+  _ = bank.press(trip(0, 5))
+  expect bank.tell(1, :opened).to(3) == :open
+}

@@ -25,22 +25,21 @@ fn place_of_stop(floor: Int, car: Car) -> Place {
   Place { sweep: if is_behind { :back } else { :ahead }, height: height_of(floor, car) }
 }
 
-fn place_of_call(call: Call, car: Car, demand: Demand) -> Place {
+fn place_of_call(call: Call, car: Car, crowd: F64) -> Place {
   height = height_of(call.floor, car)
   if call.direction != car.heading { return Place { sweep: :back, height } }
 
   is_leaving = call.floor == car.floor and car.has_boarded and car.phase is :closing | :standing
   is_behind = is_leaving
     or car.heading.leads(call.floor, car.soonest_stop())
-    or load_past(call.floor, car, demand) >= F64(car.limit_for(call.need))
+    or load_past(call.floor, car, crowd) >= F64(car.limit_for(call.need))
   Place { sweep: if is_behind { :behind } else { :ahead }, height }
 }
 
 // Guesses how much of the car's load is going beyond a floor that's ahead, by sharing it out among
-// the car's stops.
-fn load_past(floor: Int, car: Car, demand: Demand) -> F64 {
-  expected = if car.is_boarding() { demand.crowd_at(car.floor, car.heading) } else { 0.0 }
-  load = max(F64(car.load), expected)
+// the car's stops. The crowd is the load that it's expected to leave with, if it's boarding.
+fn load_past(floor: Int, car: Car, crowd: F64) -> F64 {
+  load = max(F64(car.load), crowd)
   if car.stops.is_empty() {
     return if car.has_boarded { load } else { 0.0 }
   }
@@ -90,13 +89,13 @@ fn crowds_out(first: Call, second: Call, car: Car, calls: Calls, outlook: Outloo
   is_due = calls.get(first) is some(waiting) and waiting.due <= outlook.now
   if is_due and first.shuts_out(second) { return true }
 
-  first.is_upstream_of(second)
-    and outlook.demand.crowd_at(first.floor, first.direction) >= F64(car.limit_for(second.need))
+  first.is_upstream_of(second) and outlook.demand.crowd_at(first) >= F64(car.limit_for(second.need))
 }
 
 // Returns the cost in seconds of giving the call to the car, which is number `index`.
 pub fn cost_of(call: Call, index: Int, car: Car, calls: Calls, outlook: Outlook) -> F64 {
-  (goal, start) = (place_of_call(call, car, outlook.demand), height_of(car.soonest_stop(), car))
+  crowd = if car.is_boarding() { outlook.demand.crowd_for(car) } else { 0.0 }
+  (goal, start) = (place_of_call(call, car, crowd), height_of(car.soonest_stop(), car))
   var route = Route { goal, highest: start, lowest: start }
   if goal.sweep is :back { route.reach(goal.height) } else { route.lowest = goal.height }
 
@@ -104,7 +103,7 @@ pub fn cost_of(call: Call, index: Int, car: Car, calls: Calls, outlook: Outlook)
   for other, waiting in calls {
     if waiting.owner != index { continue }
     if other.floor == call.floor and other.direction == call.direction { continue }
-    place = place_of_call(other, car, outlook.demand)
+    place = place_of_call(other, car, crowd)
     route.visit(place)
 
     // Nobody knows yet where those people are going, so allow for the end of the car's travel.

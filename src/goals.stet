@@ -113,17 +113,29 @@ fn is_needed_for_crowd(index: Int, direction: Direction, cars: [Car], demand: De
   require 0 <= index < cars.size
 
   car = cars[index]
-  if car.is_boarding() or not car.suits(Call { floor: car.floor, direction }) { return false }
-
-  var open_cars = 0, is_any_boarding = false
-  for other_index, other in cars {
-    if other_index == index or other.floor != car.floor { continue }
-    is_boarding = other.is_boarding() and other.heading == direction
-    if is_boarding { is_any_boarding = true }
-    if is_boarding or other.phase is :opening { open_cars += 1 }
+  if car.is_boarding() or not cars.any(other => boards_at(other, car.floor, direction)) {
+    return false
   }
 
-  is_any_boarding and demand.could_fill_another(car.floor, direction, open_cars)
+  demand.crowded_calls(car.floor, direction)
+    .any(call => car.suits(call) and lacks_a_doorway(call, cars, demand))
+}
+
+// Returns true if the call's crowd is getting into a car, and could fill another.
+fn lacks_a_doorway(call: Call, cars: [Car], demand: Demand) -> Bool {
+  var open_cars = 0, is_any_boarding = false
+  for car in cars {
+    if car.floor != call.floor or not car.suits(call) { continue }
+    is_boarding = boards_at(car, call.floor, call.direction)
+    if is_boarding { is_any_boarding = true }
+    if is_boarding or car.phase is :opening { open_cars += 1 }
+  }
+
+  is_any_boarding and demand.could_fill_another(call, open_cars)
+}
+
+fn boards_at(car: Car, floor: Int, direction: Direction) -> Bool {
+  car.is_boarding() and car.floor == floor and car.heading == direction
 }
 
 // Returns the call that a car keeps its room for. Without this, a crowd at the top would fill every
