@@ -98,6 +98,31 @@ static void test_an_empty_load(void) {
   CHECK(bank.kind == dispatcher_BankOrBadSetup_failed && bank.failed == dispatcher_BadSetup_bad_car);
 }
 
+static void test_an_express(void) {
+  int64_t skips[] = {3, 1, 3};
+  dispatcher_Settings settings = dispatcher_Settings_standard();
+  dispatcher_CarSpec car = {.capacity = 1600, .skips = {.data = skips, .size = 3}};
+  dispatcher_BankOrBadSetup bank = dispatcher_Bank_new(6, (dispatcher_CarSpecSlice){&car, 1}, &settings);
+  CHECK(bank.kind == dispatcher_BankOrBadSetup_ok);
+  skips[1] = 2;  // The bank has its own copy.
+
+  for (int64_t to = 1; to <= 2; to++) {
+    dispatcher_Call call = {.floor = 0, .direction = dispatcher_Direction_up, .destination = {.is_some = true, .value = to}};
+    dispatcher_Reply reply = report(&bank.ok, 0, (dispatcher_Event){.kind = dispatcher_Event_call, .call = call});
+    CHECK(reply.notices.size == 1);
+
+    dispatcher_Notice notice = reply.notices.data[0];
+    CHECK(notice.call.destination.is_some && notice.call.destination.value == to);
+    CHECK(notice.status.kind == (to == 1 ? dispatcher_Status_unservable : dispatcher_Status_assigned));
+    dispatcher_drop_Reply(&reply);
+  }
+
+  dispatcher_Event press = about_car(0, (dispatcher_CarEvent){.kind = dispatcher_CarEvent_pressed, .pressed = 1});
+  dispatcher_ReplyOrRefusal reply = dispatcher_Bank_report(&bank.ok, 0, &press);
+  CHECK(reply.kind == dispatcher_ReplyOrRefusal_failed && reply.failed == dispatcher_Refusal_floor_not_served);
+  dispatcher_drop_Bank(&bank.ok);
+}
+
 // A bad number is refused, and doesn't end the simulator's process.
 static void test_refusals(void) {
   dispatcher_BankOrBadSetup bad = make_bank(3);
@@ -120,6 +145,7 @@ int main(void) {
   test_a_call();
   test_a_wheelchair();
   test_an_empty_load();
+  test_an_express();
   test_refusals();
   puts("api_test: passed");
 }

@@ -1,11 +1,16 @@
 // A small crowd simulator, which shows how to call the dispatcher. It fills a stadium and empties
 // it, prints how long people waited, and exits with 1 if a rule is broken or anyone is stranded.
 //
-//   stadium [FLOORS CARS PEOPLE [SEED]]
+//   stadium [FLOORS CARS PEOPLE [SEED [SKIPS...]]]
+//
+// Each SKIPS gives the floors that one car skips, in order of car, as in 4,5 or 1-3,7 or none. Any
+// further cars skip none. If SKIPS are given, people name their destinations.
 
 #include "dispatcher.h"
+#include <ctype.h>
 #include <stdio.h>
 #include <stdlib.h>
+#include <string.h>
 
 // Times are in microseconds, and loads are in standing places.
 #define SECOND INT64_C(1000000)
@@ -19,11 +24,13 @@ enum { EVERYONE = dispatcher_Audience_everyone, WHEELCHAIRS_ONLY = dispatcher_Au
 typedef struct Person {
   int from, to, need;
   int64_t appears_at, waited;
+  bool has_no_car;  // No car serves both of their floors.
   struct Person *next;
 } Person;
 
 // The people who are waiting behind one button.
 typedef struct {
+  dispatcher_Call call;
   Person *first, *last;
   bool is_lit;
 } Queue;
@@ -35,17 +42,20 @@ typedef struct {
   int64_t free_at;  // When that task, or a person's step through the doors, is over.
   int audience;     // Whom its `board` is for, or NONE.
   bool is_moving, doors_are_shut;
+  bool *skips;      // By floor.
   Person *riders;
 } Car;
 
 static int floors = 6, car_count = 8, crowd = 1500;
 static uint64_t seed = 1;
+static bool names_destinations;
 
 static dispatcher_Bank bank;
 static int64_t now;
 static Car *cars;
-static Queue (*queues)[2][2];  // By floor, direction and need.
-static int delivered;
+static Queue *queues;  // By floor, then destination or else direction, and then need.
+static int queues_per_floor;
+static int delivered, left_out;
 
 static void require(bool holds, const char *problem) {
   if (holds) return;
@@ -62,6 +72,13 @@ static void *allocate(int count, size_t size) {
 static int random_below(int limit) {
   seed = seed * 6364136223846793005u + 1442695040888963407u;
   return (int)((seed >> 33) % (uint64_t)limit);
+}
+
+static Queue *queues_at(int floor) { return queues + (size_t)floor * queues_per_floor; }
+
+static Queue *queue_for(dispatcher_Call call) {
+  int64_t way = call.destination.is_some ? call.destination.value : call.direction;
+  return &queues_at(call.floor)[2 * way + call.need];
 }
 
 // ---- Talking to the dispatcher ----
@@ -84,6 +101,7 @@ static void obey(Car *car, dispatcher_Action action) {
     car->is_moving = true;
     break;
   case dispatcher_Action_stop:
+    require(!car->skips[car->floor], "a car was told to stop at a floor that it skips");
     break;
   case dispatcher_Action_open:
     car->doors_are_shut = false;
@@ -111,7 +129,7 @@ static void report(dispatcher_Event event) {
   for (size_t i = 0; i < reply.notices.size; i++) {
     dispatcher_Notice notice = reply.notices.data[i];
     bool is_answered = notice.status.kind == dispatcher_Status_answered;
-    queues[notice.call.floor][notice.call.direction][notice.call.need].is_lit = !is_answered;
+    queue_for(notice.call)->is_lit = !is_answered;
     if (is_answered && notice.call.need == WHEELCHAIR) {
       require(cars[notice.status.answered].load == 0, "a wheelchair's car wasn't empty");
     }
@@ -168,16 +186,29 @@ static bool let_one_out(Car *car) {
   return false;
 }
 
-static bool may_get_in(const Car *car, int need) {
+// Returns true if the front of the queue is at the car's floor, and may get in.
+static bool may_get_in(const Car *car, const Queue *queue) {
+  int need = queue->call.need;
   bool is_invited = car->audience == EVERYONE || (car->audience == WHEELCHAIRS_ONLY && need == WHEELCHAIR);
-  return is_invited && car->load + places_for(need) <= CAPACITY;
+  if (!is_invited || car->floor != queue->call.floor || car->direction != queue->call.direction) return false;
+  return !car->skips[queue->first->to] && car->load + places_for(need) <= CAPACITY;
+}
+
+// Returns the queue of whoever has waited longest, of those with this need who may get in.
+static Queue *next_in_line(const Car *car, int need) {
+  Queue *next = NULL;
+  for (int at = need; at < queues_per_floor; at += 2) {
+    Queue *queue = &queues_at(car->floor)[at];
+    if (queue->first && may_get_in(car, queue) && (!next || queue->first < next->first)) next = queue;
+  }
+  return next;
 }
 
 static bool let_one_in(Car *car, int need) {
-  Queue *queue = &queues[car->floor][car->direction][need];
-  Person *person = queue->first;
-  if (!person || !may_get_in(car, need)) return false;
+  Queue *queue = next_in_line(car, need);
+  if (!queue) return false;
 
+  Person *person = queue->first;
   queue->first = person->next;
   person->next = car->riders;
   car->riders = person;
@@ -197,8 +228,21 @@ static void run_car(Car *car) {
   }
 }
 
+// Nobody changes cars, so someone whom no single car can carry is left out.
 static void join_queue(Person *person) {
-  Queue *queue = &queues[person->from][person->to > person->from ? UP : DOWN][person->need];
+  person->has_no_car = true;
+  for (Car *car = cars; car < cars + car_count; car++) {
+    if (!car->skips[person->from] && !car->skips[person->to]) person->has_no_car = false;
+  }
+  if (person->has_no_car) {
+    left_out++;
+    return;
+  }
+
+  dispatcher_Call call = {.floor = person->from, .direction = person->to > person->from ? UP : DOWN,
+                          .need = person->need, .destination = {.is_some = names_destinations, .value = person->to}};
+  Queue *queue = queue_for(call);
+  queue->call = call;
   if (queue->first) queue->last->next = person;
   else queue->first = person;
   queue->last = person;
@@ -206,16 +250,13 @@ static void join_queue(Person *person) {
 
 // People press a button that isn't lit, unless a car that they fit in is open for them. A wheelchair
 // user doesn't count on a car that a crowd may fill first.
-static void press_button(int floor, int direction, int need) {
-  Queue *queue = &queues[floor][direction][need];
+static void press_button(const Queue *queue) {
   if (!queue->first || queue->is_lit) return;
-  bool is_behind_crowd = need == WHEELCHAIR && queues[floor][direction][STANDARD].first;
   for (Car *car = cars; car < cars + car_count; car++) {
-    if (is_behind_crowd && car->audience == EVERYONE) continue;
-    if (car->floor == floor && car->direction == direction && may_get_in(car, need)) return;
+    if (!may_get_in(car, queue)) continue;
+    if (queue->call.need == STANDARD || !next_in_line(car, STANDARD)) return;
   }
-  dispatcher_Call call = {.floor = floor, .direction = direction, .need = need};
-  report((dispatcher_Event){.kind = dispatcher_Event_call, .call = call});
+  report((dispatcher_Event){.kind = dispatcher_Event_call, .call = queue->call});
 }
 
 // ---- A rush ----
@@ -223,6 +264,7 @@ static void press_button(int floor, int direction, int need) {
 static void print_waits(const char *label, const Person *people, int floor, int need) {
   int64_t count = 0, total = 0, longest = 0;
   for (const Person *person = people; person < people + crowd; person++) {
+    if (person->has_no_car) continue;
     if ((floor != NONE && person->from != floor) || (need != NONE && person->need != need)) continue;
     count++;
     total += person->waited;
@@ -245,11 +287,11 @@ static void run_rush(const char *name, bool is_leaving, int64_t length) {
                          .appears_at = start + length / crowd * i};
   }
 
-  delivered = 0;
-  for (int appeared = 0; delivered < crowd; now += STEP) {
+  delivered = left_out = 0;
+  for (int appeared = 0; delivered + left_out < crowd; now += STEP) {
     require(now - start < length + MINUTE * (crowd + floors), "someone is stranded");
     while (appeared < crowd && people[appeared].appears_at <= now) join_queue(&people[appeared++]);
-    for (int button = 0; button < 4 * floors; button++) press_button(button / 4, button / 2 % 2, button % 2);
+    for (Queue *queue = queues; queue < queues_at(floors); queue++) press_button(queue);
     for (Car *car = cars; car < cars + car_count; car++) run_car(car);
     report((dispatcher_Event){.kind = dispatcher_Event_tick});
   }
@@ -264,6 +306,7 @@ static void run_rush(const char *name, bool is_leaving, int64_t length) {
   }
   print_waits("wheelchairs", people, NONE, WHEELCHAIR);
   print_waits("everyone", people, NONE, NONE);
+  if (left_out > 0) printf("  %-12s %7d\n", "no car", left_out);
   free(people);
 }
 
@@ -275,21 +318,57 @@ static int read_count(const char *text, int least) {
   exit(2);
 }
 
-int main(int argc, char **argv) {
-  if (argc != 1 && argc != 4 && argc != 5) {
-    fputs("usage: stadium [FLOORS CARS PEOPLE [SEED]]\n", stderr);
-    return 2;
+// Marks the floors in a list such as 1-3,7. Returns false if it isn't one.
+static bool read_skips(char *text, bool *skips) {
+  if (strcmp(text, "none") == 0) return true;
+  do {
+    if (!isdigit((unsigned char)*text)) return false;
+    long first = strtol(text, &text, 10), last = first;
+    if (*text == '-' && isdigit((unsigned char)text[1])) last = strtol(text + 1, &text, 10);
+    if (first > last || last >= floors) return false;
+    for (long floor = first; floor <= last; floor++) skips[floor] = true;
+  } while (*text++ == ',');
+  return text[-1] == '\0';
+}
+
+// Sets up a car at the lowest floor that it serves. The caller frees its skips, and the spec's.
+static dispatcher_CarSpec set_up_car(Car *car, char *skips) {
+  *car = (Car){.task = NONE, .audience = NONE, .doors_are_shut = true, .skips = allocate(floors, sizeof(bool))};
+  if (!read_skips(skips, car->skips)) {
+    fprintf(stderr, "stadium: %s isn't a list of floors from 0 to %d, such as 1-3,7 or none\n", skips, floors - 1);
+    exit(2);
   }
+
+  dispatcher_IntList skipped = {.data = allocate(floors, sizeof(int64_t))};
+  for (int floor = floors - 1; floor >= 0; floor--) {
+    if (car->skips[floor]) skipped.data[skipped.size++] = floor;
+    else car->floor = floor;
+  }
+  if ((size_t)floors - skipped.size < 2) {
+    fprintf(stderr, "stadium: a car that skips %s serves fewer than two floors\n", skips);
+    exit(2);
+  }
+  return (dispatcher_CarSpec){.capacity = CAPACITY, .start_floor = car->floor,
+                              .wheelchair_space = WHEELCHAIR_SPACE, .skips = skipped};
+}
+
+static int explain_usage(void) {
+  fputs("usage: stadium [FLOORS CARS PEOPLE [SEED [SKIPS...]]], with one SKIPS at most for each car\n", stderr);
+  return 2;
+}
+
+int main(int argc, char **argv) {
+  if (argc == 2 || argc == 3) return explain_usage();
   if (argc > 1) floors = read_count(argv[1], 2), car_count = read_count(argv[2], 1), crowd = read_count(argv[3], 1);
   if (argc > 4) seed = (uint64_t)read_count(argv[4], 0);
+  if (argc - 5 > car_count) return explain_usage();
+  names_destinations = argc > 5;
 
   cars = allocate(car_count, sizeof *cars);
-  queues = allocate(floors, sizeof *queues);
+  queues_per_floor = 2 * (names_destinations ? floors : 2);
+  queues = allocate(floors, queues_per_floor * sizeof *queues);
   dispatcher_CarSpec *specs = allocate(car_count, sizeof *specs);
-  for (int i = 0; i < car_count; i++) {
-    specs[i] = (dispatcher_CarSpec){.capacity = CAPACITY, .start_floor = 0, .wheelchair_space = WHEELCHAIR_SPACE};
-    cars[i] = (Car){.task = NONE, .audience = NONE, .doors_are_shut = true};
-  }
+  for (int i = 0; i < car_count; i++) specs[i] = set_up_car(&cars[i], 5 + i < argc ? argv[5 + i] : "none");
 
   dispatcher_Settings settings = dispatcher_Settings_standard();
   dispatcher_BankOrBadSetup made = dispatcher_Bank_new(floors, (dispatcher_CarSpecSlice){specs, car_count}, &settings);
@@ -301,6 +380,7 @@ int main(int argc, char **argv) {
   run_rush("Exit", true, 15 * MINUTE);
 
   dispatcher_drop_Bank(&bank);
+  for (int i = 0; i < car_count; i++) free(cars[i].skips), free(specs[i].skips.data);
   free(specs);
   free(queues);
   free(cars);
