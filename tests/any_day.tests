@@ -1,14 +1,17 @@
 // Lets anything happen in any order, in front of the referee. Then everything is mended, and
 // everyone who's still waiting has to be served.
 
+import arrays
 import random
 import /src/call { Call, Need }
+import /src/direction { Direction }
 import /src/settings { CarSpec, Settings }
 import ./referee { Referee }
 
 // Each number is wrapped to fit the bank.
 type Step =
   | call(u8, Bool, Need)
+  | call_for(u8, u8, Need)
   | press(u8, u8)
   | finish(u8)
   | block(u8)
@@ -22,12 +25,19 @@ type EmptyLoad = Int where 0 <= it <= 2
 data Building { floors: Floors, fleet: Fleet, send_empty_car: Bool, empty_load: EmptyLoad }
 
 // The cars differ in size, and every other one can take a wheelchair.
-fn new_referee(building: Building) -> Referee {
-  specs = List.filled_by(building.fleet, i => CarSpec {
-    capacity: 10 - 2 * i,
-    start_floor: 2 * i % building.floors,
-    wheelchair_space: if i % 2 == 0 { 4 } else { 0 },
-    empty_load: building.empty_load,
+// Each skips the floors whose bits are set for it, if that leaves it two.
+fn new_referee(building: Building, skip_bits: [u8; 4] = [0; 4]) -> Referee {
+  floors = List.filled_by(building.floors, floor => floor)
+  specs = List.filled_by(building.fleet, i => {
+    start_floor = 2 * i % building.floors
+    skips = floors.filter(floor => floor != start_floor and (skip_bits[i] >> floor) % 2 == 1)
+    CarSpec {
+      capacity: 10 - 2 * i,
+      start_floor,
+      wheelchair_space: if i % 2 == 0 { 4 } else { 0 },
+      empty_load: building.empty_load,
+      skips: if skips.size <= floors.size - 2 { skips } else { [] },
+    }
   })
 
   Referee.new(building.floors, specs, Settings { send_empty_car: building.send_empty_car })
@@ -40,7 +50,16 @@ fn take_step(edit referee: Referee, step: Step) {
       floor = Int(number) % (floors - 1) + Int(not is_up)
       referee.press(Call { floor, direction: if is_up { :up } else { :down }, need })
     }
-    :press(car, floor) => referee.tell(Int(car) % fleet, :pressed(Int(floor) % floors))
+    :call_for(from, step_count, need) => {
+      floor = Int(from) % floors
+      destination = (floor + 1 + Int(step_count) % (floors - 1)) % floors
+      direction: Direction = if destination > floor { :up } else { :down }
+      referee.press(Call { floor, direction, need, destination })
+    }
+    :press(car, number) => {
+      served = referee.cars[Int(car) % fleet].served
+      referee.tell(Int(car) % fleet, :pressed(served[Int(number) % served.size]))
+    }
     :finish(car) => referee.finish_task(Int(car) % fleet)
     :block(car) => if not referee.cars[Int(car) % fleet].doors_are_shut {
       referee.tell(Int(car) % fleet, :blocked)
@@ -80,7 +99,11 @@ fn expect_everyone_served(edit referee: Referee) {
     for car in 0..referee.cars.size { referee.finish_task(car) }
   }
 
-  expect referee.calls.is_empty()
+  // Only the calls that no car is built for are left.
+  for call, _ in referee.calls {
+    expect not referee.cars.any(car => referee.suits(car, call) and referee.has_room(car, call))
+  }
+
   for car in referee.cars {
     expect car.stops.is_empty() and car.doors_are_shut and car.task is none
   }
@@ -95,5 +118,26 @@ test "the rules hold whatever happens" (building: Building, steps: List<Step>) {
 test "the rules hold through a long, busy day" (building: Building, seed: u64) {
   var referee = new_referee(building), rng = random.new(seed)
   for _ in 0..600 { take_step(edit referee, likely_step(edit rng)) }
+  expect_everyone_served(edit referee)
+}
+
+test "the rules hold whatever cars skip" (building: Building, skips: [u8; 4], steps: List<Step>) {
+  var referee = new_referee(building, skips)
+  for step in steps { take_step(edit referee, step) }
+  expect_everyone_served(edit referee)
+}
+
+test "the rules hold through a long day of skips and destinations" (building: Building, seed: u64) {
+  var rng = random.new(seed)
+  var referee = new_referee(building, arrays.map([0; 4], _ => u8(rng.below(256) & rng.below(256))))
+  for _ in 0..600 {
+    var step = likely_step(edit rng)
+    if step is :call(floor, _, need) and rng.below(4) != 0 {
+      step = :call_for(floor, u8(rng.below(256)), need)
+    }
+
+    take_step(edit referee, step)
+  }
+
   expect_everyone_served(edit referee)
 }

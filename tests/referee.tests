@@ -12,6 +12,8 @@ pub data SeenCar {
   capacity: Int,
   wheelchair_space: Int,
   empty_load: Int,
+  // The floors that it serves, from the lowest up.
+  served: List<Int>,
   floor: Int,
   direction: Direction? = none,
   // The instruction that the car hasn't finished yet.
@@ -54,6 +56,7 @@ pub fn Referee.new(floors: Int, specs: [CarSpec], settings: Settings) -> Referee
     capacity: spec.capacity,
     wheelchair_space: spec.wheelchair_space,
     empty_load: spec.empty_load,
+    served: List.filled_by(floors, floor => floor).filter(floor => not spec.skips.has(floor)),
     floor: spec.start_floor,
   })
 
@@ -107,6 +110,24 @@ pub fn SeenCar.lets_in(self, need: Need) -> Bool {
   @audience == :everyone or (@audience == :wheelchairs_only and need is :wheelchair)
 }
 
+pub fn Referee.suits(self, car: SeenCar, call: Call) -> Bool {
+  if not car.served.has(call.floor) { return false }
+  if call.destination is some(floor) { return car.served.has(floor) }
+
+  floors_beyond = if call.direction is :up { @floors - 1 - call.floor } else { call.floor }
+  car.served_toward(call.direction, call.floor) == floors_beyond
+}
+
+// Returns how many floors the car serves that way.
+fn SeenCar.served_toward(self, direction: Direction, from: Int) -> Int {
+  @served.count(floor => if direction is :up { floor > from } else { floor < from })
+}
+
+// Returns true if the call is at the car's floor and going its way, and the car suits it.
+fn Referee.meets(self, car: SeenCar, call: Call) -> Bool {
+  call.floor == car.floor and call.direction == car.direction and @suits(car, call)
+}
+
 fn SeenCar.see(edit self, event: CarEvent) {
   match event {
     :pressed(floor) => if floor != @floor or @doors_are_shut or @task == :close {
@@ -134,7 +155,7 @@ fn Referee.report(edit self, event: Event) {
 
   for instruction in reply.instructions {
     @mind_wheelchairs(instruction, reply.notices)
-    @cars[instruction.car].obey(instruction.action, @floors)
+    @cars[instruction.car].obey(instruction.action)
   }
 
   for notice in reply.notices { @read(notice, reply.instructions) }
@@ -142,22 +163,14 @@ fn Referee.report(edit self, event: Event) {
   // A car can't be left hanging between floors.
   for car in @cars { expect car.is_at_rest or car.task is not none }
 
-  // A crowd only goes ahead of a wheelchair if another was there a long wait before.
   for instruction in reply.instructions {
-    :board(boarding) = instruction.action else continue
-    car = @cars[instruction.car]
-    call = Call { floor: car.floor, direction: boarding.direction, need: :wheelchair }
-    if not @calls.has(call) or not @has_room(car, call) { continue }
-    long_ago = @now - @settings.long_wait
-    expect @wheelchair_answers.any(each => each.call == call and each.at <= long_ago)
+    if instruction.action is :board(_) { @mind_calls_left(@cars[instruction.car]) }
   }
 
-  // Those who stood aside get in next. A missed call may need three quarters of the car.
+  // Those who stood aside get in next.
   for car in @cars {
     if car.audience != :wheelchairs_only or car.kept_until is not none { continue }
-    call = Call { floor: car.floor, direction: car.direction else panic("it has boarded") }
-    has_room = @has_room(car, call) and car.load <= car.capacity / 4
-    expect not (@calls.has(call) and has_room and @is_working(car))
+    expect not (@leaves_others_out(car) and @is_working(car))
   }
 
   for call, status in @calls {
@@ -169,6 +182,29 @@ fn Referee.report(edit self, event: Event) {
       }
       some(:answered(_)) | none => panic("a call is waiting, and there has been no word of it")
     }
+  }
+}
+
+// Returns true if the car meets a standard call that's still waiting, and surely has room for it. A
+// missed call may need three quarters of the car.
+fn Referee.leaves_others_out(self, car: SeenCar) -> Bool {
+  car.load <= car.capacity / 4
+    and @calls.any(
+      (call, _) => call.need is :standard and @meets(car, call) and @has_room(car, call)
+    )
+}
+
+// Expects a `board` to have answered every call that it could, whatever its destination.
+fn Referee.mind_calls_left(self, car: SeenCar) {
+  expect car.audience == :wheelchairs_only or not @leaves_others_out(car)
+
+  // A crowd only goes ahead of a wheelchair if another was there a long wait before.
+  for call, _ in @calls {
+    if call.need is :standard or not @meets(car, call) or not @has_room(car, call) { continue }
+    expect @wheelchair_answers.any(each => {
+      (each.call.floor, each.call.direction) == (call.floor, call.direction)
+        and each.at <= @now - @settings.long_wait
+    })
   }
 }
 
@@ -205,7 +241,7 @@ fn Referee.could_serve(self, car: SeenCar, call: Call) -> Bool {
     return false
   }
 
-  @has_room(car, call) or not car.stops.is_empty() or not car.doors_are_shut
+  @suits(car, call) and (@has_room(car, call) or not car.stops.is_empty() or not car.doors_are_shut)
 }
 
 fn Referee.is_working(self, car: SeenCar) -> Bool {
@@ -223,15 +259,16 @@ pub fn Referee.has_room(self, car: SeenCar, call: Call) -> Bool {
   }
 }
 
-fn SeenCar.obey(edit self, action: Action, floors: Int) {
+fn SeenCar.obey(edit self, action: Action) {
   expect @task is none
+  expect action is :move(_) or @served.has(@floor)
   if action is not :board(_) { @task = action }
   @audience = if action is :board(boarding) { boarding.audience } else { none }
 
   match action {
     :move(direction) => {
       expect @doors_are_shut and not @stops.has(@floor)
-      expect @floor != if direction is :up { floors - 1 } else { 0 }
+      expect @served_toward(direction, @floor) > 0
       expect not @is_at_rest or @load <= @capacity
       expect @is_at_rest or @direction == direction
       @turn(direction)
@@ -245,6 +282,7 @@ fn SeenCar.obey(edit self, action: Action, floors: Int) {
     }
     :board(boarding) => {
       expect not @doors_are_shut and @is_in_service
+      expect @served_toward(boarding.direction, @floor) > 0
       @turn(boarding.direction)
     }
     :close => expect not @doors_are_shut
@@ -263,9 +301,9 @@ fn Referee.read(edit self, notice: Notice, instructions: [Instruction]) {
   @calls[call] = notice.status
 
   if notice.status is :answered(car) {
-    expect @cars[car].floor == call.floor and @has_room(@cars[car], call)
+    expect @meets(@cars[car], call) and @has_room(@cars[car], call)
     expect instructions.any(each => each.car == car and each.action is :board(_))
-    expect @cars[car].direction == call.direction and @cars[car].lets_in(call.need)
+    expect @cars[car].lets_in(call.need)
     @calls.swap_remove(call)
     if call.need is :wheelchair {
       @wheelchair_answers.push(Answer { call, at: @now, load: @cars[car].load })
