@@ -1,7 +1,10 @@
 # Notes
 
 ## Open questions
-None.
+- **May turns keep taking the only car that suits a wheelchair call?** An express that fills with
+  wheelchairs earns the others a turn, which the service car then gives them. That can happen before
+  each of its visits, so a wheelchair that needs it would wait forever, which would break rule 11. It's
+  taken that they may not: such a call stands aside once, as below, and then goes first.
 
 ## Rules that must always hold
 1. **Doors.** A car is never told to move while its doors are open.
@@ -66,6 +69,8 @@ The numbers here are the standard settings, or constants where there's no settin
   keep pressing. The next car then boards for everyone, and leaves any wheelchair call waiting.
   They're owed nothing once a car has taken any of them, or has let them in until its doors closed
   and is still over half empty.
+- A wheelchair call that has stood aside for a turn only does so again if a car that suits it has
+  helped to earn that turn.
 - A crowd follows the first wheelchair in, so a line of wheelchair users may get one car each.
 - Calls are reviewed every second, and move to a car that would be at least half a stop quicker.
 - A call is due after 90 s, or at once if it's for a wheelchair or a full car has passed it. Reviews

@@ -318,6 +318,7 @@ fn Bank.record(edit self, now: Moment, event: Event) fails Refusal {
       if report.event is :closed and car.phase is :standing and car.has_boarded {
         met = @buttons.met_by(car)
         @demand.note_departure(car, met)
+        @turns.note_wheelchairs_left(car, @calls)
         for call in met {
           @misses.note_departure(car, call, edit @calls, now)
           @turns.note_departure(car, call, @calls, now, @settings)

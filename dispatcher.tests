@@ -1049,3 +1049,19 @@ test "a car that can't carry a crowd doesn't show that it has gone" {
   _ = bank.press(trip(0, 5))
   expect bank.tell(1, :opened).to(3) == :open
 }
+
+test "a wheelchair stands aside only once for turns that were earned by cars that don't suit it" {
+  is_express = each(false, true)
+  earner = if is_express { express } else { service_car }
+  var bank = bank_at_4([express, service_car, earner, service_car])
+  bank.keep_out_at_4(1)
+  _ = [bank.wait(90s), bank.press(wheelchair(trip(4, 2)))]
+  bank.call_at_4(2, trip(4, 0), 0, 1500)
+  expect bank.calls.has(wheelchair(trip(4, 2)))
+
+  // An express leaves that call waiting. A service car answers it, so the next is a new one.
+  bank.keep_out_at_4(3)
+  _ = bank.wait(90s)
+  expect bank.audience_at_4(4)
+    == if is_express { for_wheelchairs(:down) } else { for_everyone(:down) }
+}

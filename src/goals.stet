@@ -91,20 +91,18 @@ fn first_in_line(
   turns: Turns,
   now: Moment,
 ) -> Need? {
-  var first: Need? = none
+  var others = List<Call>(), wheelchairs = List<Call>()
   for call, waiting in calls {
-    if not call.is_at(car.floor, direction) or not can_answer(index, car, call, waiting, now) {
-      continue
-    }
-
-    if call.need is :wheelchair {
-      first = :wheelchair
-    } else if car.keeping is :free and turns.goes_first(call, now) {
-      return :standard
+    if call.is_at(car.floor, direction) and can_answer(index, car, call, waiting, now) {
+      if call.need is :wheelchair { wheelchairs.push(call) } else { others.push(call) }
     }
   }
 
-  first
+  if car.keeping is :free and others.any(call => turns.goes_first(call, wheelchairs, now)) {
+    return :standard
+  }
+
+  if wheelchairs.is_empty() { none } else { :wheelchair }
 }
 
 // Returns true if an idle car should board beside one that's boarding already. Nobody presses the

@@ -4,6 +4,7 @@
 import ./call { Call, Calls }
 import ./car { Car }
 import ./misses { is_roomy, memory_span }
+import ./service { Service }
 import ./settings { Settings }
 
 // What's owed to the people behind one standard button.
@@ -11,9 +12,15 @@ data Turn {
   begins_at: Moment,
   // This is none while their call is waiting.
   forget_after: Moment?,
+  // The kinds of car that have answered a wheelchair and left without them.
+  earned_by: List<Service>,
 }
 
-pub type Turns { by_call: Map<Call, Turn> = Map() }
+pub type Turns {
+  by_call: Map<Call, Turn> = Map(),
+  // The wheelchair calls that have stood aside for a turn, since they were last new.
+  stood_aside: Set<Call> = Set(),
+}
 
 pub fn Turns.new() -> Turns { Turns {} }
 
@@ -34,20 +41,41 @@ pub fn Turns.note_departure(
   earlier = @turn_at(call, now)
   were_there = calls.has(call) or car.has_invited_others()
   if not were_there or (earlier is none and not car.has_answered_wheelchair()) { return }
+
+  var earned_by: List<Service> = earlier?.earned_by else []
+  if car.has_answered_wheelchair() { earned_by.push_unique(car.service) }
   @by_call[call] = Turn {
     begins_at: earlier?.begins_at else now + settings.long_wait,
     forget_after: if calls.has(call) { none } else { now + memory_span },
+    earned_by,
+  }
+}
+
+// Learns which wheelchair calls were left waiting by a car that has just shut its doors.
+pub fn Turns.note_wheelchairs_left(edit self, car: Car, calls: Calls) {
+  if car.keeping is not :yielded { return }
+  for call, _ in calls {
+    if call.need is :wheelchair and car.meets(call) { @stood_aside.add(call) }
   }
 }
 
 pub fn Turns.note_call(edit self, call: Call, now: Moment) {
+  @stood_aside.swap_remove(call)
   turn = @turn_at(call, now) else return
   @by_call[call] = Turn { ..turn, forget_after: none }
 }
 
-// Returns true if the next car to answer this call should do so ahead of any wheelchair's.
-pub fn Turns.goes_first(self, call: Call, now: Moment) -> Bool {
-  @turn_at(call, now) is some(turn) and now >= turn.begins_at
+// Returns true if a car that could answer this standard call, or those wheelchair calls, should
+// answer this one.
+pub fn Turns.goes_first(self, call: Call, wheelchairs: [Call], now: Moment) -> Bool {
+  turn = @turn_at(call, now) else return false
+  now >= turn.begins_at and wheelchairs.all(wheelchair => @must_stand_aside(wheelchair, turn))
+}
+
+// Cars that are no use to a wheelchair could earn a new turn before each visit of the only one that
+// is. So it only stands aside once for those.
+fn Turns.must_stand_aside(self, wheelchair: Call, turn: Turn) -> Bool {
+  not @stood_aside.has(wheelchair) or turn.earned_by.any(service => service.suits(wheelchair))
 }
 
 fn Turns.turn_at(self, call: Call, now: Moment) -> Turn? {

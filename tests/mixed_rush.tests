@@ -4,7 +4,7 @@
 import random
 import /src/call { Call }
 import /src/settings { CarSpec, Settings }
-import ./referee { Referee }
+import ./referee { Referee, SeenCar }
 
 data Person { to: Int, weight: Int }
 
@@ -32,6 +32,8 @@ data Habits {
   is_slow: Bool = false,
   // Whether riders only press their floors once the doors have shut.
   presses_late: Bool = false,
+  // Whether the others get in ahead of wheelchair users whenever they may.
+  pushes_in: Bool = false,
 }
 
 data Rush {
@@ -132,7 +134,11 @@ fn Rush.let_in(edit self) {
   }
 }
 
-// Whoever has waited longest for this car tries to get in. Returns true if they do.
+fn Rush.place_of(self, queue: Queue) -> (Bool, Moment) {
+  (@habits.pushes_in and queue.call.need is :wheelchair, queue.front_since)
+}
+
+// Whoever is first in line for this car tries to get in. Returns true if they do.
 fn Rush.let_one_in(edit self, car: Int) -> Bool {
   seen = @referee.cars[car]
   if seen.audience is none or @blocked_cars.has(car) { return false }
@@ -141,8 +147,8 @@ fn Rush.let_one_in(edit self, car: Int) -> Bool {
   for at, queue in @queues {
     if queue.call.floor != seen.floor or queue.call.direction != seen.direction { continue }
     if queue.front_since > @referee.now or queue.is_left_out { continue }
-    if not seen.lets_in(queue.call.need) { continue }
-    if longest is some(other) and @queues[other].front_since <= queue.front_since { continue }
+    if not seen.lets_in(queue.call.need) or not seen.served.has(queue.to) { continue }
+    if longest is some(other) and @place_of(@queues[other]) <= @place_of(queue) { continue }
     longest = at
   }
 
@@ -239,21 +245,61 @@ fn any_cars(edit rng: random.Rng, floors: Int) -> List<CarSpec> {
   })
 }
 
+fn any_queue(edit rng: random.Rng, from: Int, to: Int, wheelchair_odds: Int) -> Queue {
+  var queue = Queue(from, to, List.filled_by(1 + rng.below(5), _ => 30 + rng.below(120)))
+  queue.gap = pick(edit rng, [0s, 0s, 0s, 4s, 1m])
+  if rng.below(wheelchair_odds) == 0 {
+    (queue.call.need, queue.weights) = (:wheelchair, [wheelchair_weight])
+  }
+
+  queue
+}
+
 fn any_queues(edit rng: random.Rng, floors: Int) -> List<Queue> {
   var queues = List<Queue>()
   for _ in 0..2 + rng.below(6) {
     from = rng.below(floors)
     to = pick(edit rng, [0, 0, floors - 1, rng.below(floors)])
-    var queue = Queue(from, to, List.filled_by(1 + rng.below(5), _ => 30 + rng.below(120)))
-    queue.gap = pick(edit rng, [0s, 0s, 0s, 4s, 1m])
-    if rng.below(6) == 0 {
-      (queue.call.need, queue.weights) = (:wheelchair, [wheelchair_weight])
-    }
-
+    queue = any_queue(edit rng, from, to, wheelchair_odds: 6)
     if to != from and not queues.any(other => other.call == queue.call) { queues.push(queue) }
   }
 
   queues
+}
+
+// Has most cars skip some floors.
+fn with_any_skips(edit rng: random.Rng, take car: CarSpec, floors: Int) -> CarSpec {
+  other_floor = (car.start_floor + 1 + rng.below(floors - 1)) % floors
+  odds = pick(edit rng, [0, 1, 2, 3])
+  for floor in 0..floors {
+    if floor != car.start_floor and floor != other_floor and rng.below(4) < odds {
+      car.skips.push(floor)
+    }
+  }
+
+  car
+}
+
+// Most of these name their destinations, and many share a floor.
+fn any_named_queues(edit rng: random.Rng, floors: Int) -> List<Queue> {
+  busy_floor = pick(edit rng, [0, floors - 1, rng.below(floors)])
+  var queues = List<Queue>()
+  for _ in 0..2 + rng.below(8) {
+    from = pick(edit rng, [busy_floor, rng.below(floors)])
+    to = (from + 1 + rng.below(floors - 1)) % floors
+    var queue = any_queue(edit rng, from, to, wheelchair_odds: 4)
+    if rng.below(6) != 0 { queue.call.destination = to }
+    if not queues.any(other => other.call == queue.call) { queues.push(queue) }
+  }
+
+  queues
+}
+
+// Returns true if the car suits the queue, and has room for each of them beside what stays in it.
+fn could_carry(referee: Referee, car: SeenCar, queue: Queue) -> Bool {
+  referee.suits(car, queue.call)
+    and referee.has_room(car, queue.call)
+    and queue.weights.all(weight => car.load + weight <= car.capacity)
 }
 
 fn expect_everyone_gets_in(
@@ -263,11 +309,14 @@ fn expect_everyone_gets_in(
   has_freight: Bool = false,
   presses_late: Bool = false,
   empty_load: Int = 0,
+  pushes_in: Bool = false,
+  has_skips: Bool = false,
 ) {
   var rng = random.new(seed)
   floors = 3 + rng.below(4)
   cars = any_cars(edit rng, floors)
     .map(car => CarSpec { ..car, empty_load: min(empty_load, car.capacity - car.wheelchair_space) })
+    .map(car => if has_skips { with_any_skips(edit rng, car, floors) } else { car })
 
   var referee = Referee.new(floors, cars, any_settings(edit rng))
 
@@ -284,11 +333,17 @@ fn expect_everyone_gets_in(
     steps_in_and_out: pick(edit rng, [false, true]),
     is_slow,
     presses_late,
+    pushes_in,
   }
 
-  var queues = any_queues(edit rng, floors)
+  var queues = if has_skips {
+    any_named_queues(edit rng, floors)
+  } else {
+    any_queues(edit rng, floors)
+  }
+
   for edit queue in queues {
-    queue.is_left_out = not referee.cars.any(car => referee.has_room(car, queue.call))
+    queue.is_left_out = not referee.cars.any(car => could_carry(referee, car, queue))
   }
 
   // One queue has loads that are too big for any car.
@@ -385,4 +440,22 @@ test "the others get in, and the car leaves, though the wheelchair button is pre
   queues = [Queue(1, 0, [75]), in_vain, Queue(1, 2, [75]), Queue(2, 0, [75])]
   var rush = Rush(referee, queues, Habits { presses_again_after: each(0s, 10s, 30s) })
   rush.expect_waits_within(10m)
+}
+
+test "everyone that a car suits gets in, whatever floors the cars skip" (seed: u64) {
+  expect_everyone_gets_in(seed, pushes_in: each(false, true), has_skips: true)
+}
+
+test "everyone gets in with skips, though people are slow or press late" (seed: u64) {
+  is_slow = each(false, true)
+  expect_everyone_gets_in(seed, is_slow: is_slow, presses_late: not is_slow, has_skips: true)
+}
+
+test "everyone else gets in with skips, an attendant and someone who never fits" (seed: u64) {
+  expect_everyone_gets_in(seed, has_attendant: true, has_freight: true, has_skips: true)
+}
+
+test "turns that another car keeps earning don't use up the only car for a wheelchair" {
+  expect_everyone_gets_in(1402, presses_late: true, pushes_in: true, has_skips: true)
+  expect_everyone_gets_in(10667041646557196280, pushes_in: true, has_skips: true)
 }
