@@ -5,6 +5,11 @@
   wheelchairs earns the others a turn, which the service car then gives them. That can happen before
   each of its visits, so a wheelchair that needs it would wait forever, which would break rule 11. It's
   taken that they may not: such a call stands aside once, as below, and then goes first.
+- **Should a bank with no skips also give a roomier car another try?** If a car misses a call by a
+  fluke, a tighter one with a trolley in it can then open in vain forever, while the first is ruled
+  out. That needs every other car to keep a trolley too, or to stall at each visit. It breaks rule 4,
+  and did before cars could skip floors. It's mended, as below, for a call that some car doesn't suit.
+  It's taken that other banks are left alone, since their replies were to stay the same.
 
 ## Rules that must always hold
 1. **Doors.** A car is never told to move while its doors are open.
@@ -91,7 +96,8 @@ The numbers here are the standard settings, or constants where there's no settin
   anew. An empty car never misses. A car that's over half empty only misses if it has stops, and
   that counts as the first miss.
 - A missed call waits for a car that has more room than any that missed it, or is over half empty.
-  While that car has stops, it needs a further quarter of its capacity free.
+  While that car has stops, it needs a further quarter of its capacity free. If some car of the bank
+  doesn't suit the call, and its misses have gone on for a minute, only the last one's room counts.
 - If every working car keeps a load, such as a trolley, that leaves too little for a missed call, one
   opens for it anyway. It first pauses for as long as the misses have gone on, up to 5 minutes.
 - A car that has boarded and shut its doors doesn't reopen for the same call if it has other work,

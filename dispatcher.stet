@@ -313,14 +313,15 @@ fn Bank.record(edit self, now: Moment, event: Event) fails Refusal {
     :call(call) => @add_call(call, now)
     :car(report) => {
       if not 0 <= report.car < @cars.size { fail :no_such_car }
-      edit car = @cars[report.car]
-      car.record(report.event, now, @settings)
+      @cars[report.car].record(report.event, now, @settings)
+      car = @cars[report.car]
       if report.event is :closed and car.phase is :standing and car.has_boarded {
         met = @buttons.met_by(car)
         @demand.note_departure(car, met)
         @turns.note_wheelchairs_left(car, @calls)
         for call in met {
-          @misses.note_departure(car, call, edit @calls, now)
+          has_few_cars = not @cars.all(each => each.suits(call))
+          @misses.note_departure(car, call, has_few_cars, edit @calls, now)
           @turns.note_departure(car, call, @calls, now, @settings)
         }
       }

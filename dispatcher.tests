@@ -1065,3 +1065,14 @@ test "a wheelchair stands aside only once for turns that were earned by cars tha
   expect bank.audience_at_4(4)
     == if is_express { for_wheelchairs(:down) } else { for_everyone(:down) }
 }
+
+test "where few cars suit a call, a tighter car's miss after a minute gives a roomier one a try" {
+  (is_split, is_late) = (each(false, true), each(false, true))
+  var bank =
+    bank_at_4([service_car, service_car, service_car, if is_split { express } else { lift }])
+  bank.call_at_4(1, trip(4, 2), 1000, 1000)
+  _ = [bank.press(trip(4, 2)), bank.wait(if is_late { 48s } else { 47s })]
+  bank.call_at_4(2, trip(4, 2), 1200, 1200)
+  _ = [bank.press(trip(4, 2)), bank.tell(3, :weighed(1000))]
+  expect bank.tell(3, :in_service).to(3) == if is_split and is_late { :open } else { none }
+}

@@ -12,6 +12,9 @@ pub const memory_span = 1m
 // So the pause before the next is as long as the misses have gone on, up to this.
 const longest_pause = 5m
 
+// Misses that have gone on for this long may have ruled out the wrong car.
+const doubt_after = 1m
+
 // One or more misses in a row at one button.
 data Run {
   began_at: Moment,
@@ -27,7 +30,14 @@ pub fn Misses.new() -> Misses { Misses {} }
 
 // Learns from a car that has just shut its doors after boarding, about a call that it met. This is
 // only for standard calls, since the planner has said how much room a wheelchair needs.
-pub fn Misses.note_departure(edit self, car: Car, call: Call, edit calls: Calls, now: Moment) {
+pub fn Misses.note_departure(
+  edit self,
+  car: Car,
+  call: Call,
+  has_few_cars: Bool,
+  edit calls: Calls,
+  now: Moment,
+) {
   require car.load <= car.capacity
 
   // It says nothing about those who weren't let in.
@@ -42,9 +52,14 @@ pub fn Misses.note_departure(edit self, car: Car, call: Call, edit calls: Calls,
   // Someone who can't use a roomy car may never fit, and so mustn't stay ahead of everyone else.
   earlier = @run_at(call, now)
   began_at = if is_roomy(car) { now } else { earlier?.began_at else now }
+
+  // A miss may be a fluke, and the car that made it the only one that's any use. So where not every
+  // car suits the call, a tighter car's miss in the end gives the roomier ones another try.
+  is_in_doubt = has_few_cars and now - began_at >= doubt_after
+  earlier_room = if is_in_doubt { 0 } else { earlier?.most_room else 0 }
   @by_call[call] = Run {
     began_at,
-    most_room: max(car.capacity - car.load, earlier?.most_room else 0),
+    most_room: max(car.capacity - car.load, earlier_room),
     retry_at: now + min(now - began_at, longest_pause),
     forget_after: now + memory_span,
   }

@@ -459,3 +459,8 @@ test "turns that another car keeps earning don't use up the only car for a wheel
   expect_everyone_gets_in(1402, presses_late: true, pushes_in: true, has_skips: true)
   expect_everyone_gets_in(10667041646557196280, pushes_in: true, has_skips: true)
 }
+
+test "a tight car that keeps opening in vain doesn't shut out the only one that's roomy enough" {
+  expect_everyone_gets_in(33502, is_slow: each(false, true), has_skips: true)
+  expect_everyone_gets_in(20453, is_slow: true, has_skips: true)
+}
