@@ -95,6 +95,8 @@ The numbers here are the standard settings, or constants where there's no settin
   before a car has taken any of them, it's due since the first of those misses, and its car is chosen
   anew. An empty car never misses. A car that's over half empty only misses if it has stops, and
   that counts as the first miss.
+- Where a car suits calls for more than one destination, it doesn't miss again one that it was too
+  tight to answer, and that waited all through its stop.
 - A missed call waits for a car that has more room than any that missed it, or is over half empty.
   While that car has stops, it needs a further quarter of its capacity free. If some car of the bank
   doesn't suit the call, and its misses have gone on for a minute, only the last one's room counts.

@@ -319,11 +319,8 @@ fn Bank.record(edit self, now: Moment, event: Event) fails Refusal {
         met = @buttons.met_by(car)
         @demand.note_departure(car, met)
         @turns.note_wheelchairs_left(car, @calls)
-        for call in met {
-          has_few_cars = not @cars.all(each => each.suits(call))
-          @misses.note_departure(car, call, has_few_cars, edit @calls, now)
-          @turns.note_departure(car, call, @calls, now, @settings)
-        }
+        @misses.note_departure(car, met, @cars, edit @calls, now)
+        for call in met { @turns.note_departure(car, call, @calls, now, @settings) }
       }
     }
   }

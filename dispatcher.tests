@@ -1076,3 +1076,15 @@ test "where few cars suit a call, a tighter car's miss after a minute gives a ro
   _ = [bank.press(trip(4, 2)), bank.tell(3, :weighed(1000))]
   expect bank.tell(3, :in_service).to(3) == if is_split and is_late { :open } else { none }
 }
+
+test "a car that opens for another destination doesn't miss again a call that it's too tight for" {
+  var bank = bank_at_4([service_car, express, service_car])
+  bank.call_at_4(1, trip(4, 2), 1200, 1200)
+  bank.call_at_4(2, trip(4, 0), 0, 75)
+  _ = [bank.press(trip(4, 2)), bank.wait(1s)]
+  retry_at = bank.now + 1m
+  bank.calls[trip(4, 2)].retry_at = retry_at
+
+  bank.call_at_4(3, trip(4, 0), 1200, 1200)
+  expect bank.calls[trip(4, 2)].retry_at == retry_at and bank.are_due([trip(4, 0)]) == [true]
+}

@@ -33,6 +33,8 @@ pub data Waiting {
   too_little_room: Room? = none,
   // When a car that has no more room than that may try again.
   retry_at: Moment = Moment.epoch(),
+  // Since when it has been waiting as a missed call, if it is one.
+  missed_since: Moment? = none,
 }
 
 pub type Calls = Map<Call, Waiting>

@@ -28,13 +28,13 @@ pub type Misses { by_call: Map<Call, Run> = Map() }
 
 pub fn Misses.new() -> Misses { Misses {} }
 
-// Learns from a car that has just shut its doors after boarding, about a call that it met. This is
-// only for standard calls, since the planner has said how much room a wheelchair needs.
+// Learns from a car that has just shut its doors after boarding, about the calls that it met. This
+// is only for standard calls, since the planner has said how much room a wheelchair needs.
 pub fn Misses.note_departure(
   edit self,
   car: Car,
-  call: Call,
-  has_few_cars: Bool,
+  met: [Call],
+  cars: [Car],
   edit calls: Calls,
   now: Moment,
 ) {
@@ -44,10 +44,24 @@ pub fn Misses.note_departure(
   if not car.has_invited_others() { return }
 
   is_as_good_as_empty = is_roomy(car) and car.load == car.fixed_load
-  if is_as_good_as_empty or car.has_taken_others() {
-    @by_call.swap_remove(call)
-    return
+  for call in met {
+    if is_as_good_as_empty or car.has_taken_others() {
+      @by_call.swap_remove(call)
+    } else if met.size == 1 or not was_passed_over(call, car, calls) {
+      @note_miss(car, call, cars, now)
+      @make_up_for(call, edit calls, now)
+    }
   }
+}
+
+// Returns true if a missed call has waited all through the car's stop. A tight car may keep opening
+// for other destinations, and mustn't each time take this call from the car that's keeping room.
+fn was_passed_over(call: Call, car: Car, calls: Calls) -> Bool {
+  calls.get(call)?.missed_since is some(since) and since < car.progressed_at
+}
+
+fn Misses.note_miss(edit self, car: Car, call: Call, cars: [Car], now: Moment) {
+  require car.load <= car.capacity
 
   // Someone who can't use a roomy car may never fit, and so mustn't stay ahead of everyone else.
   earlier = @run_at(call, now)
@@ -55,7 +69,7 @@ pub fn Misses.note_departure(
 
   // A miss may be a fluke, and the car that made it the only one that's any use. So where not every
   // car suits the call, a tighter car's miss in the end gives the roomier ones another try.
-  is_in_doubt = has_few_cars and now - began_at >= doubt_after
+  is_in_doubt = now - began_at >= doubt_after and not cars.all(each => each.suits(call))
   earlier_room = if is_in_doubt { 0 } else { earlier?.most_room else 0 }
   @by_call[call] = Run {
     began_at,
@@ -63,8 +77,6 @@ pub fn Misses.note_departure(
     retry_at: now + min(now - began_at, longest_pause),
     forget_after: now + memory_span,
   }
-
-  @make_up_for(call, edit calls, now)
 }
 
 // If the call is waiting and was lately missed, makes it due since the first miss, and has its car
@@ -76,6 +88,7 @@ pub fn Misses.make_up_for(edit self, call: Call, edit calls: Calls, now: Moment)
     due: min(waiting.due, run.began_at),
     too_little_room: run.most_room,
     retry_at: run.retry_at,
+    missed_since: now,
   }
 
   @by_call[call] = Run { ..run, forget_after: none }

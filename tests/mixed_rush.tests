@@ -464,3 +464,7 @@ test "a tight car that keeps opening in vain doesn't shut out the only one that'
   expect_everyone_gets_in(33502, is_slow: each(false, true), has_skips: true)
   expect_everyone_gets_in(20453, is_slow: true, has_skips: true)
 }
+
+test "a tight car that keeps coming for another destination doesn't put off a missed call forever" {
+  expect_everyone_gets_in(54813, is_slow: true, presses_late: true, has_skips: true)
+}
