@@ -397,6 +397,9 @@ fn Bank.steer(edit self, index: Int, edit reply: Reply) {
         and keeps_out_crowd(notice, reply.instructions, old @cars))
   }
 
+  // Most cars are busy at most reports, and so can be told nothing.
+  if @cars[index].is_busy() { return }
+
   goals = goals_for(index, @cars, @calls, @demand, @turns, @now)
   action = @cars[index].steer(goals, @now, @settings) else return
   reply.instructions.push(Instruction { car: index, action })
