@@ -92,6 +92,12 @@ fn crowds_out(first: Call, second: Call, car: Car, calls: Calls, outlook: Outloo
   first.is_upstream_of(second) and outlook.demand.crowd_at(first) >= F64(car.limit_for(second.need))
 }
 
+// Returns false if a call that only names another destination has been counted, and counts this
+// one.
+fn is_first(call: Call, edit counted: Set<Call>) -> Bool {
+  call.destination is none or counted.add(Call { ..call, destination: none })
+}
+
 // Returns the cost in seconds of giving the call to the car, which is number `index`.
 pub fn cost_of(call: Call, index: Int, car: Car, calls: Calls, outlook: Outlook) -> F64 {
   crowd = if car.is_boarding() { outlook.demand.crowd_for(car) } else { 0.0 }
@@ -100,20 +106,23 @@ pub fn cost_of(call: Call, index: Int, car: Car, calls: Calls, outlook: Outlook)
   if goal.sweep is :back { route.reach(goal.height) } else { route.lowest = goal.height }
 
   for stop in car.stops { route.visit(place_of_stop(stop, car)) }
+
+  // Calls for several destinations are answered together, and so count once.
+  var visited = Set<Call>(), crowded_out = Set<Call>()
   for other, waiting in calls {
-    if waiting.owner != index { continue }
-    if other.floor == call.floor and other.direction == call.direction { continue }
+    if waiting.owner != index or other.is_at(call.floor, call.direction) { continue }
+    if crowds_out(other, call, car, calls, outlook)
+        or crowds_out(call, other, car, calls, outlook) {
+      if is_first(other, edit crowded_out) { route.extra_rounds += 1.0 }
+    }
+
+    if not is_first(other, edit visited) { continue }
     place = place_of_call(other, car, crowd)
     route.visit(place)
 
     // Nobody knows yet where those people are going, so allow for the end of the car's travel.
     if place.sweep != goal.sweep and place.comes_before(goal) {
       route.reach(height_of(car.service.end(other.direction), car))
-    }
-
-    if crowds_out(other, call, car, calls, outlook)
-        or crowds_out(call, other, car, calls, outlook) {
-      route.extra_rounds += 1.0
     }
   }
 

@@ -44,3 +44,8 @@ test "a car that would still be full has to come around again" {
   expect cost(5, :up, [6], load: 7) == 1.0 and cost(5, :up, [6], load: 8) == 103.0
   expect cost(5, :up, [4, 6], load: 8) == 101.0
 }
+
+test "calls for several destinations are one stop" {
+  others = [5, 6, 9].map(floor => Call { floor: 4, direction: :up, destination: floor })
+  expect cost(5, :down, [6], others) == 209.0
+}
