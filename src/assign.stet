@@ -32,15 +32,20 @@ pub fn assign_calls(edit calls: Calls, cars: [Car], outlook: Outlook, is_review:
   claim every call: Call { calls.has(call) == (old calls).has(call) }
   claim every call, waiting in calls { is_well_owned(call, waiting.owner, cars) }
 
-  keys = calls.keys()
-  for at, call in keys {
+  before = copy calls
+  for call, waiting in before {
     invariant every _, each in calls {
       if each.owner is some(owner) { 0 <= owner < cars.size }
     }
 
-    invariant every done in keys[..at] { is_well_owned(done, calls[done].owner, cars) }
+    invariant every key: Call { calls.has(key) == before.has(key) }
+    invariant every key, each in calls {
+      if _rest.has(key) { each == before[key] } else { is_well_owned(key, each.owner, cars) }
+    }
 
-    calls[call] = with_owner(call, calls[call], calls, cars, outlook, is_review)
+    // Most reports leave most calls as they were, which saves looking them up.
+    next = with_owner(call, waiting, calls, cars, outlook, is_review)
+    if next != waiting { calls[call] = next }
   }
 }
 
