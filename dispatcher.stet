@@ -48,9 +48,9 @@ pub type Bank {
   reviewed_at: Moment = Moment.epoch(),
 }
   claim @settings.stall_time > 0s
-  claim every car in @cars { car.top_floor == @top_floor }
+  claim every car in @cars { car.service.top_floor == @top_floor }
   claim every car in @cars { not (car.phase is :standing and car.is_stalled) }
-  claim every call, _ in @calls { 0 <= call.floor <= @top_floor }
+  claim every call, _ in @calls { rules.could_be_called(call, @top_floor) }
   claim every _, waiting in @calls {
     if waiting.owner is some(owner) { 0 <= owner < @cars.size }
   }
@@ -117,6 +117,11 @@ export fn Bank.report(edit self, now: Moment, event: Event) -> Reply fails Refus
     }
   }
 
+  // A car never stops or opens at a floor that it skips.
+  claim if succeeds {
+    every index, car in @cars { rules.minds_skips(told_to(index, result.instructions), car) }
+  }
+
   // No passenger is left shut in a standing car, and nobody is let into one that isn't working.
   claim if succeeds {
     every index, car in @cars {
@@ -141,7 +146,7 @@ export fn Bank.report(edit self, now: Moment, event: Event) -> Reply fails Refus
     }
   }
 
-  // So no call is unservable while a car with room for it stands idle in service.
+  // So no call is unservable while a car that suits it and has room stands idle in service.
   claim if succeeds {
     every call, waiting in @calls {
       waiting.owner is not none or every car in @cars { not rules.stands_ready(car, call) }
@@ -156,7 +161,7 @@ export fn Bank.report(edit self, now: Moment, event: Event) -> Reply fails Refus
     }
   }
 
-  // Every waiting call has one working owner, or can't be served.
+  // Every waiting call has one working owner that suits it, or can't be served.
   claim if succeeds {
     every call, waiting in @calls { rules.is_well_owned(call, waiting.owner, @cars) }
   }
@@ -220,7 +225,22 @@ export fn Bank.report(edit self, now: Moment, event: Event) -> Reply fails Refus
       rules.was_steered(unsteered[at], told_to(at, reply.instructions), @cars[at])
     }
 
-    invariant is_in_order_of_car(reply.instructions) and rules.has_no_repeats(reply.notices)
+    invariant every at in 0..index {
+      rules.was_steered_for_wheelchairs(
+        unsteered[at],
+        told_to(at, reply.instructions),
+        @cars[at],
+        now + @settings.wheelchair_dwell,
+      )
+    }
+
+    invariant every at in index..@cars.size { told_to(at, reply.instructions) is none }
+    invariant is_in_order_of_car(reply.instructions)
+    invariant are_over(reply.notices, @calls)
+    invariant every notice in reply.notices {
+      keeps_out_crowd(notice, reply.instructions, unsteered)
+    }
+
     invariant every notice in reply.notices {
       assigned.has(notice.call) and comes_with_board(notice, reply.instructions)
     }
@@ -248,11 +268,7 @@ export fn Bank.report(edit self, now: Moment, event: Event) -> Reply fails Refus
 spec fn Bank.could_happen(self, event: Event) -> Bool {
   match event {
     :tick => true
-    :call(call) => if call.direction is :up {
-      0 <= call.floor < (call.destination else @top_floor) <= @top_floor
-    } else {
-      0 <= (call.destination else 0) < call.floor <= @top_floor
-    }
+    :call(call) => rules.could_be_called(call, @top_floor)
     :car(report) =>
       0 <= report.car < @cars.size and rules.could_happen(report.event, @cars[report.car])
   }
@@ -286,6 +302,33 @@ spec fn keeps_out_crowd(notice: Notice, instructions: [Instruction], cars_before
     rules.is_for_wheelchairs(told_to(car, instructions))
       or (0 <= car < cars_before.size and cars_before[car].has_answered_wheelchair())
   }
+}
+
+// Returns true if each notice is about a different call, which is no longer waiting.
+spec fn are_over(notices: [Notice], calls: Calls) -> Bool {
+  rules.has_no_repeats(notices) and every notice in notices { not calls.has(notice.call) }
+}
+
+// Returns true if the only change is that this car has answered some calls that it could.
+spec fn were_answered(
+  index: Int,
+  car: Car,
+  before: Calls,
+  after: Calls,
+  earlier: [Notice],
+  notices: [Notice],
+  now: Moment,
+) -> Bool {
+  earlier.is_prefix_of(notices)
+    and (every call, waiting in after { before.has(call) and before[call] == waiting })
+    and (every call, _ in before { after.has(call) or rules.mentions(notices, call) })
+    and every notice in notices {
+      earlier.has(notice)
+        or (notice.status == :answered(index)
+          and before.has(notice.call)
+          and rules.is_open_for(car, notice.call)
+          and can_answer(index, car, notice.call, before[notice.call], now))
+    }
 }
 
 fn Bank.record(edit self, now: Moment, event: Event) fails Refusal {
@@ -372,6 +415,7 @@ fn Bank.steer(edit self, index: Int, edit reply: Reply) {
   require 0 <= index < @cars.size
   proved require every each in reply.instructions { each.car < index }
   proved require if @cars[index].keeping is :until(end) { @now < end }
+  proved require are_over(reply.notices, @calls)
 
   claim @cars.size == old @cars.size
   claim rules.was_steered((old @cars)[index], told_to(index, reply.instructions), @cars[index])
@@ -390,9 +434,21 @@ fn Bank.steer(edit self, index: Int, edit reply: Reply) {
     (old @calls).has(call) and (old @calls)[call].owner == waiting.owner
   }
 
+  claim reply.instructions
+    == old reply.instructions
+      + if told_to(index, reply.instructions) is some(action) {
+        [Instruction { car: index, action }]
+      } else {
+        []
+      }
+
+  claim are_over(reply.notices, @calls) and (old reply.notices).is_prefix_of(reply.notices)
+  claim every call, _ in old @calls { @calls.has(call) or rules.mentions(reply.notices, call) }
   claim every notice in reply.notices {
     (old reply.notices).has(notice)
       or (notice.status == :answered(index)
+        and (old @calls).has(notice.call)
+        and rules.is_open_for(@cars[index], notice.call)
         and comes_with_board(notice, reply.instructions)
         and keeps_out_crowd(notice, reply.instructions, old @cars))
   }
@@ -409,10 +465,21 @@ fn Bank.steer(edit self, index: Int, edit reply: Reply) {
 // Ends the calls that a boarding car suits and has room for, whichever car they belonged to.
 fn Bank.answer_calls(edit self, index: Int, edit notices: List<Notice>) {
   require 0 <= index < @cars.size
+  proved require @cars[index].phase is :open
+  proved require are_over(notices, @calls)
+
+  claim are_over(notices, @calls)
+  claim were_answered(index, @cars[index], old @calls, @calls, old notices, notices, @now)
 
   car = @cars[index]
   for need in Need.all {
+    invariant are_over(notices, @calls)
+    invariant were_answered(index, car, old @calls, @calls, old notices, notices, @now)
+
     for call in @calls.keys() {
+      invariant are_over(notices, @calls)
+      invariant were_answered(index, car, old @calls, @calls, old notices, notices, @now)
+
       if call.need != need or not car.meets(call) { continue }
       waiting = @calls.get(call) else continue
       if not can_answer(index, car, call, waiting, @now) { continue }

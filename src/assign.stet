@@ -4,7 +4,7 @@ import ./call { Call, Calls, Waiting }
 import ./car { Car }
 import ./estimate { Outlook, cost_of }
 import ./misses { is_too_tight, will_have_room }
-import ./rules { is_well_owned }
+import ./rules { is_well_owned, suits }
 
 // A car with no room can still own a call, so long as somebody is going to get out of it.
 fn can_serve(car: Car, call: Call) -> Bool {
@@ -112,20 +112,21 @@ pub fn reassign_passed(edit calls: Calls, index: Int, cars: [Car], outlook: Outl
   claim every call: Call { calls.has(call) == (old calls).has(call) }
   claim every call, waiting in calls { is_well_owned(call, waiting.owner, cars) }
 
-  // Nobody is left waiting for the full car while another that works is shut and has room for them.
+  // It's no full car passing for those that it couldn't have carried.
   claim every call, earlier in old calls {
-    is_passed = call.floor == cars[index].floor and call.direction == cars[index].heading
-    is_free_to_go = earlier.losses_left > 0 and earlier.too_little_room is none
-    has_relief = any car in cars {
-      car.is_working() and not car.has_open_doors() and car.has_room_for(call.need)
-    }
-
-    if is_passed and earlier.owner == index and is_free_to_go and has_relief {
-      calls[call].owner is some(owner) and cars[owner].has_room_for(call.need)
-    }
+    suits(cars[index].service, call) or calls[call] == earlier
   }
 
-  for call in calls.keys() {
+  // Nobody is left waiting for the full car while another that suits them is shut and has room.
+  claim every call, earlier in old calls { is_relieved(call, earlier, calls[call], index, cars) }
+
+  keys = calls.keys()
+  for at, call in keys {
+    invariant every later in keys[at..] { calls[later] == (old calls)[later] }
+    invariant every done in keys[..at] {
+      is_relieved(done, (old calls)[done], calls[done], index, cars)
+    }
+
     if not cars[index].meets(call) { continue }
     waiting = calls[call]
     relief = if waiting.owner == index and waiting.losses_left > 0 {
@@ -139,6 +140,30 @@ pub fn reassign_passed(edit calls: Calls, index: Int, cars: [Car], outlook: Outl
       owner: relief else waiting.owner,
       due: min(waiting.due, outlook.now),
     }
+  }
+}
+
+spec fn is_relieved(
+  call: Call,
+  earlier: Waiting,
+  waiting: Waiting,
+  index: Int,
+  cars: [Car],
+) -> Bool {
+  is_passed = 0 <= index < cars.size
+    and call.floor == cars[index].floor
+    and call.direction == cars[index].heading
+    and suits(cars[index].service, call)
+  is_free_to_go = earlier.losses_left > 0 and earlier.too_little_room is none
+  has_relief = any car in cars {
+    car.is_working()
+      and suits(car.service, call)
+      and not car.has_open_doors()
+      and car.has_room_for(call.need)
+  }
+
+  if is_passed and earlier.owner == index and is_free_to_go and has_relief {
+    waiting.owner is some(owner) and 0 <= owner < cars.size and cars[owner].has_room_for(call.need)
   }
 }
 

@@ -74,7 +74,6 @@ pub type Car {
   pub readonly full_load: Int,
   // The least load at which it has no room for a wheelchair, which is 0 if it never has.
   pub readonly wheelchair_limit: Int,
-  pub readonly top_floor: Int,
   pub readonly service: Service,
   // The floor that the car is at, or the last one that it reached.
   pub readonly floor: Int,
@@ -108,7 +107,7 @@ pub type Car {
   // The load that has got in while everyone could, or none if they couldn't yet in this boarding.
   load_of_others: Int? = none,
 }
-  claim @service.lowest <= @floor <= @service.highest <= @top_floor
+  claim @service.lowest <= @floor <= @service.highest
   claim @capacity > 0 and 0 <= @least_load <= @load
   claim 0 < @full_load <= @capacity and 0 <= @fixed_load <= @load
   claim every stop in @stops { @service.serves(stop) }
@@ -144,7 +143,6 @@ pub fn Car.new(spec: CarSpec, top_floor: Int, settings: Settings) -> Car {
     capacity: spec.capacity,
     full_load,
     wheelchair_limit,
-    top_floor,
     service: Service(spec.skips, spec.start_floor, top_floor),
     floor: spec.start_floor,
   }
@@ -224,7 +222,7 @@ pub fn Car.record(edit self, event: CarEvent, now: Moment, settings: Settings) f
 
   match event {
     :pressed(floor) => {
-      if not 0 <= floor <= @top_floor { fail :no_such_floor }
+      if not 0 <= floor <= @service.top_floor { fail :no_such_floor }
       if not @service.serves(floor) { fail :floor_not_served }
 
       // Those who last got in are going somewhere, even if the doors shut before they said so.
@@ -320,6 +318,9 @@ fn Car.may_be_kept(self) -> Bool {
 pub fn Car.steer(edit self, goals: Goals, now: Moment, settings: Settings) -> Action? {
   require not (goals.above and @floor == @service.highest)
   require not (goals.below and @floor == @service.lowest)
+  proved require @service.serves(@floor) or not (goals.here_going_up or goals.here_going_down)
+  proved require not (goals.here_going_up and @floor == @service.highest)
+  proved require not (goals.here_going_down and @floor == @service.lowest)
   proved require @is_working() or not (goals.here_going_up or goals.here_going_down)
   proved require if @keeping is :until(end) { now < end }
   proved require if @holds_back(:wheelchair) {

@@ -91,6 +91,16 @@ fn first_in_line(
   turns: Turns,
   now: Moment,
 ) -> Need? {
+  claim if result == :standard { car.keeping is :free }
+  claim if result == :wheelchair { not car.holds_back(:wheelchair) }
+
+  // No wheelchair call that the car could answer is overlooked.
+  claim result is not none or every call, waiting in calls {
+    call.need is :standard
+      or not call.is_at(car.floor, direction)
+      or not can_answer(index, car, call, waiting, now)
+  }
+
   var others = List<Call>(), wheelchairs = List<Call>()
   for call, waiting in calls {
     if call.is_at(car.floor, direction) and can_answer(index, car, call, waiting, now) {
@@ -111,9 +121,8 @@ fn is_needed_for_crowd(index: Int, direction: Direction, cars: [Car], demand: De
   require 0 <= index < cars.size
 
   car = cars[index]
-  if car.is_boarding() or not cars.any(other => boards_at(other, car.floor, direction)) {
-    return false
-  }
+  if car.is_boarding() or car.floor == car.service.end(direction) { return false }
+  if not cars.any(other => boards_at(other, car.floor, direction)) { return false }
 
   demand.crowded_calls(car.floor, direction)
     .any(call => car.suits(call) and lacks_a_doorway(call, cars, demand))

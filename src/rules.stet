@@ -3,6 +3,8 @@
 
 import ./call { Call, Calls, Notice, Status, Waiting }
 import ./car { Action, Car, CarEvent }
+import ./direction { Direction }
+import ./service { Service }
 import ./settings { CarSpec, Settings }
 
 // **Doors.** They count as open from an `open` until the next `closed`, and no `move` comes then.
@@ -102,10 +104,61 @@ pub spec fn strands_nobody(told: Action?, after: Car) -> Bool {
 pub spec fn travels_safely(before: Car, told: Action?, after: Car) -> Bool {
   was_under_way = before.phase is :moving | :arriving
   if told is some(:move(way)) {
-    (if way is :up { after.floor < after.top_floor } else { after.floor > 0 })
+    (if way is :up { after.floor < after.service.top_floor } else { after.floor > 0 })
       and (was_under_way or after.load <= after.capacity)
   } else {
     after.phase is not :moving | :arriving or (was_under_way and told is none)
+  }
+}
+
+// **Skipped means skipped.** A car only stops, opens or parks at a floor that it serves, and only
+// moves or boards toward one.
+pub spec fn minds_skips(told: Action?, after: Car) -> Bool {
+  (if is_at_rest(after) { serves(after.service, after.floor) })
+    and (if after.parks_at is some(floor) { serves(after.service, floor) })
+    and match told {
+      some(:move(way)) => serves_beyond(after, way)
+      some(:board(boarding)) => serves_beyond(after, boarding.direction)
+      some(:stop | :open | :close) => serves(after.service, after.floor)
+      none => true
+    }
+}
+
+spec fn serves(service: Service, floor: Int) -> Bool {
+  0 <= floor <= service.top_floor and not service.skips.has(floor)
+}
+
+// Any floor that's served would do, and the car's own ends show that there is one.
+spec fn serves_beyond(car: Car, way: Direction) -> Bool {
+  if way is :up {
+    car.floor < car.service.highest and serves(car.service, car.service.highest)
+  } else {
+    car.floor > car.service.lowest and serves(car.service, car.service.lowest)
+  }
+}
+
+// **The right car.** A car suits a call if it serves the call's floor, and wherever the caller may
+// go.
+pub spec fn suits(service: Service, call: Call) -> Bool {
+  opaque
+
+  serves(service, call.floor)
+    and if call.destination is some(floor) {
+      serves(service, floor)
+    } else {
+      every floor in 0..=service.top_floor {
+        is_beyond = if call.direction is :up { floor > call.floor } else { floor < call.floor }
+        if is_beyond { serves(service, floor) }
+      }
+    }
+}
+
+// Returns true if the building has such a button.
+pub spec fn could_be_called(call: Call, top_floor: Int) -> Bool {
+  if call.direction is :up {
+    0 <= call.floor < (call.destination else top_floor) <= top_floor
+  } else {
+    0 <= (call.destination else 0) < call.floor <= top_floor
   }
 }
 
@@ -135,7 +188,8 @@ pub spec fn is_as_reported(before: Car, heard: CarEvent?, after: Car) -> Bool {
   after.load == (if heard is some(:weighed(load)) { load } else { before.load })
     and after.is_in_service
       == (heard == :in_service or (before.is_in_service and heard != :out_of_service))
-    and (after.capacity, after.top_floor) == (before.capacity, before.top_floor)
+    and after.capacity == before.capacity
+    and identical(after.service, before.service)
     and (after.full_load, after.wheelchair_limit) == (before.full_load, before.wheelchair_limit)
 }
 
@@ -222,9 +276,11 @@ pub spec fn is_new(spec: CarSpec, car: Car) -> Bool {
     and not car.has_answered_wheelchair()
 }
 
-// **Room to get in.** A car's limits are the ones that the planner asked for.
+// **Room to get in.** A car's limits, and the floors that it skips, are the ones that the planner
+// asked for.
 pub spec fn is_built_to(spec: CarSpec, settings: Settings, car: Car) -> Bool {
-  car.capacity == spec.capacity and every load: Size {
+  skips_as_asked = every floor: Int { car.service.skips.has(floor) == spec.skips.has(floor) }
+  skips_as_asked and car.capacity == spec.capacity and every load: Size {
     is_full = load * 100 >= spec.capacity * settings.full_percent
     fits = load + spec.wheelchair_space <= spec.capacity
       and (if settings.send_empty_car { load <= spec.empty_load })
@@ -239,7 +295,7 @@ spec fn has_room(car: Car, call: Call) -> Bool {
 }
 
 pub spec fn stands_ready(car: Car, call: Call) -> Bool {
-  car.phase is :standing and car.is_in_service and has_room(car, call)
+  car.phase is :standing and car.is_in_service and suits(car.service, call) and has_room(car, call)
 }
 
 // **One car for each call.** Its owner could serve it, and it has none only if no car could. Owners
@@ -252,17 +308,18 @@ pub spec fn is_well_owned(call: Call, owner: Int?, cars: [Car]) -> Bool {
   }
 }
 
-// A car has to work, and be built to take the call. If it has no room, it needs a stop or open
-// doors, by which somebody could get out.
+// A car has to work, suit the call and be built to take it. If it has no room, it needs a stop or
+// open doors, by which somebody could get out.
 spec fn could_serve(car: Car, call: Call, counts_as_open: Bool) -> Bool {
   car.is_in_service
     and not car.is_stalled
+    and suits(car.service, call)
     and (call.need is :standard or car.wheelchair_limit > 0)
     and (has_room(car, call) or not car.stops.is_empty() or counts_as_open)
 }
 
 // A notice tells the truth. In particular, a call is only answered by a car that's at its floor,
-// open, going its way and has room.
+// open, going its way, suits it and has room.
 pub spec fn is_true(notice: Notice, calls: Calls, cars: [Car]) -> Bool {
   call = notice.call
   match notice.status {
@@ -277,6 +334,7 @@ pub spec fn is_open_for(car: Car, call: Call) -> Bool {
   car.floor == call.floor
     and car.phase is :open
     and car.heading == call.direction
+    and suits(car.service, call)
     and has_room(car, call)
 }
 
@@ -301,7 +359,7 @@ pub spec fn mentions(notices: [Notice], call: Call) -> Bool {
 // Returns true if a report could be true of this car.
 pub spec fn could_happen(event: CarEvent, car: Car) -> Bool {
   match event {
-    :pressed(floor) => 0 <= floor <= car.top_floor and not car.service.skips.has(floor)
+    :pressed(floor) => serves(car.service, floor)
     :arrived(floor) => car.phase is :moving
       and floor - car.floor == if car.heading is :up { 1 } else { -1 }
     :stopped => car.phase is :stopping
@@ -338,6 +396,7 @@ pub spec fn was_steered(before: Car, told: Action?, after: Car) -> Bool {
     and keeps_going(before, none, told, after)
     and keeps_stops(before, none, told, after)
     and travels_safely(before, told, after)
+    and minds_skips(told, after)
     and (after.is_stalled, after.progressed_at) == (before.is_stalled, before.progressed_at)
     and (before.phase is not :reopening or told == :open)
 }
