@@ -34,10 +34,6 @@ pub fn assign_calls(edit calls: Calls, cars: [Car], outlook: Outlook, is_review:
 
   before = copy calls
   for call, waiting in before {
-    invariant every _, each in calls {
-      if each.owner is some(owner) { 0 <= owner < cars.size }
-    }
-
     invariant every key: Call { calls.has(key) == before.has(key) }
     invariant every key, each in calls {
       if _rest.has(key) { each == before[key] } else { is_well_owned(key, each.owner, cars) }
