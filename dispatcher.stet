@@ -361,15 +361,31 @@ fn Bank.record(edit self, now: Moment, event: Event) fails Refusal {
       if report.event is :closed and car.phase is :standing and car.has_boarded {
         met = @buttons.met_by(car)
         @demand.note_departure(car, met)
-        @turns.note_wheelchairs_left(car, @calls)
         @misses.note_departure(car, met, @cars, edit @calls, now)
-        for call in met { @turns.note_departure(car, call, @calls, now, @settings) }
+        @turns.note_departure(car, met, @calls, now, @settings)
       }
     }
   }
 
+  // Only the report's own car has changed, and its phase shows whether it got somewhere.
+  prove every index, car in @cars {
+    (earlier, heard) = ((old @cars)[index], heard_by(index, event))
+    rules.has_heard(earlier, heard, car)
+      and car.progressed_at == earlier.progressed_at
+      and (car.phase is :standing | :arriving) == rules.gets_somewhere(earlier, heard)
+  }
+
   @now = now
-  for edit car in @cars {
+  spec unwatched = @cars
+  for at, edit car in @cars {
+    invariant every later in at..@cars.size { identical(@cars[later], unwatched[later]) }
+    invariant every index in 0..at {
+      (earlier, heard) = ((old @cars)[index], heard_by(index, event))
+      rules.has_heard(earlier, heard, @cars[index])
+        and rules.is_timed(earlier, heard, @cars[index], now, @settings)
+        and rules.has_watched_keeping(earlier, heard, @cars[index], now)
+    }
+
     car.watch_progress(now, @settings)
     car.watch_keeping(now)
   }

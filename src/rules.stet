@@ -177,7 +177,7 @@ pub spec fn is_timed(
     and after.is_stalled == (now - progressed_at >= settings.stall_time)
 }
 
-spec fn gets_somewhere(car: Car, heard: CarEvent?) -> Bool {
+pub spec fn gets_somewhere(car: Car, heard: CarEvent?) -> Bool {
   car.phase is :standing | :arriving
     or heard is some(:arrived(_) | :stopped)
     or (heard == :closed and not car.stops.has(car.floor) and car.load <= car.capacity)

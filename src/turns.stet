@@ -24,15 +24,24 @@ pub type Turns {
 
 pub fn Turns.new() -> Turns { Turns {} }
 
-// Learns from a car that has just shut its doors after boarding, about a standard call that it met.
+// Learns from a car that has just shut its doors after boarding, and met these standard calls.
 pub fn Turns.note_departure(
   edit self,
   car: Car,
-  call: Call,
+  met: [Call],
   calls: Calls,
   now: Moment,
   settings: Settings,
 ) {
+  for call in met { @settle(call, car, calls, now, settings) }
+  if car.keeping is not :yielded { return }
+  for call, _ in calls {
+    if call.need is :wheelchair and car.meets(call) { @stood_aside.add(call) }
+  }
+}
+
+// Works out what's owed to a call, now that the car has left.
+fn Turns.settle(edit self, call: Call, car: Car, calls: Calls, now: Moment, settings: Settings) {
   if car.has_taken_others() or (car.audience is :everyone and is_roomy(car)) {
     @by_call.swap_remove(call)
     return
@@ -48,14 +57,6 @@ pub fn Turns.note_departure(
     begins_at: earlier?.begins_at else now + settings.long_wait,
     forget_after: if calls.has(call) { none } else { now + memory_span },
     earned_by,
-  }
-}
-
-// Learns which wheelchair calls were left waiting by a car that has just shut its doors.
-pub fn Turns.note_wheelchairs_left(edit self, car: Car, calls: Calls) {
-  if car.keeping is not :yielded { return }
-  for call, _ in calls {
-    if call.need is :wheelchair and car.meets(call) { @stood_aside.add(call) }
   }
 }
 
