@@ -4,6 +4,7 @@ A library for a crowd simulator in C. The simulator keeps the clock, the people 
 reports what happens. The library assigns hall calls to cars, and says when each is to move, stop,
 open, board and close. It reassigns the calls that a full car passes, learns where crowds are from
 the loads that cars leave with, parks idle cars there, and can send an empty car for a wheelchair.
+Cars can skip floors, and calls can say where they're going.
 
 ## Try it
 
@@ -14,8 +15,27 @@ the loads that cars leave with, parks idle cars there, and can send an empty car
 
 hosts/c/stadium.c is a small simulator to start from. It runs an arrival rush and an exit rush, and
 prints how long people waited at each floor. A run of 12 floors, 40 cars and 100,000 people takes
-about 5 seconds. The cost of a report grows with the square of the number of cars, so a bank of
-several hundred is slow.
+about 5 seconds, or 12 if they name their destinations. The cost of a report grows with the square of
+the number of cars, and of the calls that are waiting. So a bank of several hundred cars is slow, and
+100 floors, 40 cars and 30,000 people who name their destinations take a minute.
+
+After the seed, you can give the floors that each car skips. People then name their destinations, and
+those whom no car can carry are counted apart, as `no car`. Here are two low cars, two expresses and
+one for all floors. Five cars for all floors take 38.5 minutes over the same arrival.
+
+    $ out/stadium 6 5 1500 1 4,5 4,5 1-3 1-3 none
+    Arrival: 1500 people turned up in 30 min, and were carried in 31.9 min
+      waiting at    people  mean (s)  longest (s)
+      floor 0         1436        42          128
+      floor 1            9        32           79
+      floor 2           11        32           84
+      floor 3           12        27           82
+      floor 4           14        47          140
+      floor 5           18        75          160
+      wheelchairs       28        28          102
+      everyone        1500        42          160
+    Exit: 1500 people turned up in 15 min, and were carried in 25.3 min
+      ...
 
 ## Calling it
 
@@ -45,8 +65,6 @@ int main(void) {
 }
 ```
 
-Every car of a bank serves every floor, so make express cars a second bank.
-
 Each reply has instructions for cars, and notices that a call is `assigned`, `answered` or
 `unservable`. A car gets no further instruction until you report that it has finished the last.
 
@@ -55,7 +73,7 @@ Each reply has instructions for cars, and notices that a call is `assigned`, `an
 | `move` | takes the car one floor up or down | `arrived`, while the car can still stop there |
 | `stop` | brings it to rest at that floor | `stopped` |
 | `open` | opens the doors, and lets people out | `opened` |
-| `board` | lets in those going its way whom it's for: `everyone`, or `wheelchairs_only` | nothing |
+| `board` | lets in those going its way, to a floor that it serves, whom it's for: `everyone`, or `wheelchairs_only` | nothing |
 | `close` | closes the doors | `closed`, or `blocked` |
 
 A `board` has a `direction` and an `audience`, and stands until that car's next `board` or `close`.
@@ -75,6 +93,28 @@ other enum that isn't in the header, or a time beyond 18,000 years, aborts the p
 from one thread at a time. out/dispatcher.h describes every event and setting, and NOTES.md has the
 finer rules.
 
+### Skipped floors and destinations
+
+```c
+int64_t skips[] = {1, 2, 3};
+dispatcher_CarSpec express = {.capacity = 1600, .skips = {.data = skips, .size = 3}};
+dispatcher_Call call = {.floor = 0, .direction = dispatcher_Direction_up,
+                        .destination = {.is_some = true, .value = 5}};
+```
+
+A car *serves* the floors that it doesn't skip, which have to include its start floor and one more.
+It passes the others by `move` and `arrived`, and pressing one in the car is refused as
+`floor_not_served`.
+
+Only a car that *suits* a call gets it, and the call is unservable while there's none. A car has to
+serve the call's floor and its `destination`. If there's no destination, it has to serve every floor
+beyond that way, so name them in a bank that has no car for all floors. Calls that differ in
+destination have their own owners and notices, and one `board` can answer several. A destination makes
+no stop, so riders still press their floors.
+
+Nobody is routed through a change of cars. If no one car serves both of somebody's floors, your
+simulator has to make a call for each leg.
+
 ## What's proved
 
 These hold for every report, whatever came before it. The claims are on `Bank.new` and
@@ -83,6 +123,7 @@ what it replies, so they rely on the simulator to report truly and to do as it's
 
 - A bank is made just when its setup is in range. It has the settings that you gave and no calls,
   its clock is at 0, and its cars stand shut at their floors, empty, in service and without stops.
+  They skip just the floors that you gave.
 - Only a report that can't be true is refused, and it changes nothing. Any other sets the clock to
   its time. The library's own code never panics.
 - A car is never told to move between being told to open and being reported closed. It's only told
@@ -93,16 +134,18 @@ what it replies, so they rely on the simulator to report truly and to do as it's
 - A passenger's stop lasts until the doors are told to open at that floor. The car isn't sent past
   it, or left standing shut while it has one.
 - A car is never sent out of its shaft, and never sets off from rest with more than its capacity.
+- A car is never told to stop or open at a floor that it skips, and is never at rest at one or sent to
+  park at one. It's only told to move or board a way in which it serves a floor.
 - A car is stalled just when `stall_time` has passed since it last reached a floor, came to rest,
   stood shut, or shut its doors with no stop there and no overload. It's working if it's in service
   and not stalled, and only then is it told to board.
-- Every waiting call has exactly one owner or is unservable. An owner is working and is built for the
-  call. It has room for it, or else has a stop or open doors by which somebody could get out. A call
-  is only unservable if there's no such car, not counting doors that are still opening.
+- Every waiting call has exactly one owner or is unservable. An owner is working, suits the call and
+  is built for it. It has room for it, or else has a stop or open doors by which somebody could get
+  out. A call is only unservable if there's no such car, not counting doors that are still opening.
 - There's a notice just when a call is new, changes hands or ends, and a reply has one at most for
   each call.
-- A call only ends with an `answered` notice, in the reply that tells that car to board. The car is
-  open at the call's floor, is going its way and has room, which means that it's under
+- A call only ends with an `answered` notice, in the reply that tells that car to board. The car
+  suits the call, is open at its floor, is going its way and has room, which means that it's under
   `full_percent`. For a wheelchair it also has its space free, and with `send_empty_car` on, it
   carries no more than its `empty_load`.
 - A standard call is only answered with a `board` for everyone. A wheelchair call is answered with
@@ -118,7 +161,8 @@ Three smaller steps have claims of their own. How `Bank.report` uses them is onl
 - When owners are chosen, each time that a due call leaves one counts toward NOTES.md's limits, after
   which it keeps to one car. A miss starts that count again, and a full car's handing on isn't counted.
 - When a full car hands on a call that it passed, the call goes to a car with room if a working car
-  is shut and has room. That leaves out a call that was missed, or is keeping to its car.
+  that suits it is shut and has room. That leaves out a call that was missed, or is keeping to its
+  car. Calls that the full car doesn't suit are left as they were.
 
 ## What's only tested
 
@@ -126,6 +170,9 @@ Three smaller steps have claims of their own. How `Bank.report` uses them is onl
   answered by a car that isn't full but is too tight for the next person. An owner may also never
   have room, as when a wheelchair needs an empty car and each keeps more than its `empty_load`. See
   "How long people wait".
+- That nobody waits forever because cars that can't carry them keep coming, or a crowd wants the only
+  one that can. Also that one `board` answers every call that it could, that a car is only kept for a
+  wheelchair call that it suits, and that misses and turns only count for such calls.
 - That the others get in after a wheelchair, and that the car leaves however often that button is
   pressed. Also whether a car is kept a second time at a stop, and when a crowd gets a car first.
 - How long doors stay open otherwise, and which `Refusal` or `BadSetup` is given.
@@ -148,13 +195,15 @@ where a round trip takes in every floor and two stops. That limit is tested, and
 rushes have 3 to 6 floors, 1 to 4 cars of 320 to 1,600 kg, people of 30 to 149 kg, wheelchairs,
 trolleys that are left in cars, doorways slow enough to stall a car, and a few values of every
 setting, with `full_percent` from 1 to 100. Some have an attendant in the first car, someone who never
-fits and keeps pressing, or riders who only press their floors once the doors have shut.
+fits and keeps pressing, or riders who only press their floors once the doors have shut. Some have
+cars that skip floors, several destinations at one floor, and a crowd that pushes past wheelchairs.
 
 There's no limit for someone further back in a queue, for someone whom others keep pushing past, for
 someone who takes over a minute to press again, or for a load of more than half a car. Riders who
 keep pressing their floors only after those have gone by can starve another floor. The library
 sees only buttons and loads, so it takes an empty car that nobody got into as a sign that they have
-gone.
+gone. A `board` isn't for one destination, so everyone whom a car could carry counts as one queue.
+NOTES.md's open questions have one more case, in which trolleys are left in cars.
 
 A crowd follows the first wheelchair in, so with `send_empty_car` on, a line of wheelchair users at a
 busy floor mostly gets one car each. If wheelchairs have kept the others at a floor out for
