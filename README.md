@@ -73,7 +73,7 @@ Each reply has instructions for cars, and notices that a call is `assigned`, `an
 | `move` | takes the car one floor up or down | `arrived`, while the car can still stop there |
 | `stop` | brings it to rest at that floor | `stopped` |
 | `open` | opens the doors, and lets people out | `opened` |
-| `board` | lets in those going its way, to a floor that it serves, whom it's for: `everyone`, or `wheelchairs_only` | nothing |
+| `board` | lets in those whom it's for, `everyone` or `wheelchairs_only`, if they're going its way to a floor that the car serves | nothing |
 | `close` | closes the doors | `closed`, or `blocked` |
 
 A `board` has a `direction` and an `audience`, and stands until that car's next `board` or `close`.

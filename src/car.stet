@@ -17,9 +17,9 @@ pub type Action =
   | stop
   // Open the doors, and report `opened`.
   | open
-  // Show the hall which way the car will go, and let in those that it's for, until the car's next
-  // `board` or `close`. This needs no report. Nobody should get into a car that has opened without
-  // it.
+  // Show the hall which way the car will go, and let in those that it's for, if it serves their
+  // floor, until the car's next `board` or `close`. This needs no report. Nobody should get into a
+  // car that has opened without it.
   | board(Boarding)
   // Close the doors, and report `closed`, or `blocked` if something is in the way.
   | close
