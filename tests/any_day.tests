@@ -1,7 +1,6 @@
 // Lets anything happen in any order, in front of the referee. Then everything is mended, and
 // everyone who's still waiting has to be served.
 
-import arrays
 import random
 import /src/call { Call, Need }
 import /src/direction { Direction }
@@ -129,7 +128,10 @@ test "the rules hold whatever cars skip" (building: Building, skips: [u8; 4], st
 
 test "the rules hold through a long day of skips and destinations" (building: Building, seed: u64) {
   var rng = random.new(seed)
-  var referee = new_referee(building, arrays.map([0; 4], _ => u8(rng.below(256) & rng.below(256))))
+  var skips: [u8; 4] = [0; 4]
+  for edit bits in skips { bits = u8(rng.below(256) & rng.below(256)) }
+
+  var referee = new_referee(building, skips)
   for _ in 0..600 {
     var step = likely_step(edit rng)
     if step is :call(floor, _, need) and rng.below(4) != 0 {
