@@ -1,15 +1,10 @@
 # Notes
 
 ## Open questions
-- **May turns keep taking the only car that suits a wheelchair call?** An express that fills with
-  wheelchairs earns the others a turn, which the service car then gives them. That can happen before
-  each of its visits, so a wheelchair that needs it would wait forever, which would break rule 11. It's
-  taken that they may not: such a call stands aside once, as below, and then goes first.
-- **Should a bank with no skips also give a roomier car another try?** If a car misses a call by a
-  fluke, a tighter one with a trolley in it can then open in vain forever, while the first is ruled
-  out. That needs every other car to keep a trolley too, or to stall at each visit. It breaks rule 4,
-  and did before cars could skip floors. It's mended, as below, for a call that some car doesn't suit.
-  It's taken that other banks are left alone, since their replies were to stay the same.
+- **Should a load that keeps going up and down ever stall a car?** If someone steps in and out of a
+  blocked doorway without end, or a scale flickers while the doors are jammed, the car never stalls.
+  So it can keep a call at another floor for as long as that lasts, even with another car idle. It's
+  taken that every change counts, since the library can't tell those from people getting in and out.
 
 ## Rules that must always hold
 1. **Doors.** A car is never told to move while its doors are open.
@@ -28,6 +23,9 @@
 10. **The right car.** A call is only ever assigned to, or answered by, a car that suits it.
 11. **No crowding out.** Nobody is kept waiting forever because cars that can't carry them keep
     coming, or because a crowd wants the only car that can.
+12. **Busy isn't stalled.** A car isn't taken for stalled while a crowd is steadily getting in or out.
+13. **Jammed is stalled.** A car whose doors are jammed, with nobody getting in or out, stalls after
+    `stall_time`.
 
 ## Other rules
 The numbers here are the standard settings, or constants where there's no setting.
@@ -50,7 +48,10 @@ The numbers here are the standard settings, or constants where there's no settin
 - A call carries no weight, so it's answered even if the next person doesn't fit. Someone who's left
   behind is taken to press again within a minute, and to fit in half of any car.
 - A car that's out of service or stalled takes no calls, but is still told to deliver its passengers.
-- A car is stalled after 60 s without reaching a floor or getting away from one, until it does.
+- A car is stalled after 60 s without *getting somewhere*, until the report that it has. That's
+  reaching a floor, getting away from one, or a change of load, up or down, between its being told to
+  open and its being reported closed. The same load again counts for nothing, and nor does a blocked
+  doorway or a change of load while the doors are shut.
 - A car is full at 80% of its capacity, and its empty load counts toward that and an overload.
 - A car with no room can own a call while it has stops or open doors. Otherwise it can't, so a call
   is unservable if every working car is standing shut with a load that leaves no room.
@@ -74,8 +75,8 @@ The numbers here are the standard settings, or constants where there's no settin
   keep pressing. The next car then boards for everyone, and leaves any wheelchair call waiting.
   They're owed nothing once a car has taken any of them, or has let them in until its doors closed
   and is still over half empty.
-- A wheelchair call that has stood aside for a turn only does so again if a car that suits it has
-  helped to earn that turn.
+- A wheelchair call stands aside only once for turns that were earned by cars that don't suit it. It
+  only does so again if a car that suits it has helped to earn that turn.
 - A crowd follows the first wheelchair in, so a line of wheelchair users may get one car each.
 - Calls are reviewed every second, and move to a car that would be at least half a stop quicker.
 - A call is due after 90 s, or at once if it's for a wheelchair or a full car has passed it. Reviews
@@ -98,8 +99,8 @@ The numbers here are the standard settings, or constants where there's no settin
 - Where a car suits calls for more than one destination, it doesn't miss again one that it was too
   tight to answer, and that waited all through its stop.
 - A missed call waits for a car that has more room than any that missed it, or is over half empty.
-  While that car has stops, it needs a further quarter of its capacity free. If some car of the bank
-  doesn't suit the call, and its misses have gone on for a minute, only the last one's room counts.
+  While that car has stops, it needs a further quarter of its capacity free. Once the call's misses
+  have gone on for a minute, only the last one's room counts, whether or not every car suits it.
 - If every working car keeps a load, such as a trolley, that leaves too little for a missed call, one
   opens for it anyway. It first pauses for as long as the misses have gone on, up to 5 minutes.
 - A car that has boarded and shut its doors doesn't reopen for the same call if it has other work,
