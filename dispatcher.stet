@@ -361,7 +361,7 @@ fn Bank.record(edit self, now: Moment, event: Event) fails Refusal {
       if report.event is :closed and car.phase is :standing and car.has_boarded {
         met = @buttons.met_by(car)
         @demand.note_departure(car, met)
-        @misses.note_departure(car, met, @cars, edit @calls, now)
+        @misses.note_departure(car, met, edit @calls, now)
         @turns.note_departure(car, met, @calls, now, @settings)
       }
     }

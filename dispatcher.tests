@@ -1066,7 +1066,7 @@ test "a wheelchair stands aside only once for turns that were earned by cars tha
     == if is_express { for_wheelchairs(:down) } else { for_everyone(:down) }
 }
 
-test "where few cars suit a call, a tighter car's miss after a minute gives a roomier one a try" {
+test "a tighter car's miss after a minute gives a roomier one a try, whichever cars suit the call" {
   (is_split, is_late) = (each(false, true), each(false, true))
   var bank =
     bank_at_4([service_car, service_car, service_car, if is_split { express } else { lift }])
@@ -1074,7 +1074,7 @@ test "where few cars suit a call, a tighter car's miss after a minute gives a ro
   _ = [bank.press(trip(4, 2)), bank.wait(if is_late { 48s } else { 47s })]
   bank.call_at_4(2, trip(4, 2), 1200, 1200)
   _ = [bank.press(trip(4, 2)), bank.tell(3, :weighed(1000))]
-  expect bank.tell(3, :in_service).to(3) == if is_split and is_late { :open } else { none }
+  expect bank.tell(3, :in_service).to(3) == if is_late { :open } else { none }
 }
 
 test "a car that opens for another destination doesn't miss again a call that it's too tight for" {

@@ -30,14 +30,7 @@ pub fn Misses.new() -> Misses { Misses {} }
 
 // Learns from a car that has just shut its doors after boarding, about the calls that it met. This
 // is only for standard calls, since the planner has said how much room a wheelchair needs.
-pub fn Misses.note_departure(
-  edit self,
-  car: Car,
-  met: [Call],
-  cars: [Car],
-  edit calls: Calls,
-  now: Moment,
-) {
+pub fn Misses.note_departure(edit self, car: Car, met: [Call], edit calls: Calls, now: Moment) {
   require car.load <= car.capacity
 
   // It says nothing about those who weren't let in.
@@ -48,7 +41,7 @@ pub fn Misses.note_departure(
     if is_as_good_as_empty or car.has_taken_others() {
       @by_call.swap_remove(call)
     } else if met.size == 1 or not was_passed_over(call, car, calls) {
-      @note_miss(car, call, cars, now)
+      @note_miss(car, call, now)
       @make_up_for(call, edit calls, now)
     }
   }
@@ -60,16 +53,16 @@ fn was_passed_over(call: Call, car: Car, calls: Calls) -> Bool {
   calls.get(call)?.missed_since is some(since) and since < car.progressed_at
 }
 
-fn Misses.note_miss(edit self, car: Car, call: Call, cars: [Car], now: Moment) {
+fn Misses.note_miss(edit self, car: Car, call: Call, now: Moment) {
   require car.load <= car.capacity
 
   // Someone who can't use a roomy car may never fit, and so mustn't stay ahead of everyone else.
   earlier = @run_at(call, now)
   began_at = if is_roomy(car) { now } else { earlier?.began_at else now }
 
-  // A miss may be a fluke, and the car that made it the only one that's any use. So where not every
-  // car suits the call, a tighter car's miss in the end gives the roomier ones another try.
-  is_in_doubt = now - began_at >= doubt_after and not cars.all(each => each.suits(call))
+  // A miss may be a fluke, and the car that made it the only one that's any use. So in the end a
+  // tighter car's miss gives the roomier ones another try.
+  is_in_doubt = now - began_at >= doubt_after
   earlier_room = if is_in_doubt { 0 } else { earlier?.most_room else 0 }
   @by_call[call] = Run {
     began_at,
