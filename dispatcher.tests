@@ -1088,3 +1088,128 @@ test "a car that opens for another destination doesn't miss again a call that it
   bank.call_at_4(3, trip(4, 0), 1200, 1200)
   expect bank.calls[trip(4, 2)].retry_at == retry_at and bank.are_due([trip(4, 0)]) == [true]
 }
+
+const big_car = CarSpec { ..service_car, capacity: 5000 }
+
+// Reports someone going through car 0's doorway, and returns the reply to the load after that.
+fn Bank.pass_through(edit self, load: Int) -> Reply {
+  expect @tell(0, :blocked) == Reply {}
+  @tell(0, :weighed(load))
+}
+
+// Reports one of these loads every 2 s from the given time, and expects no reply meanwhile.
+fn Bank.pass_quietly(edit self, first_second: Int, loads: [Int]) {
+  for at, load in loads {
+    expect @tick_until(first_second + 2 * at) == Reply {} and @pass_through(load) == Reply {}
+  }
+}
+
+// Returns the load after each step from one number of people to another.
+fn loads_from(first: Int, last: Int) -> List<Int> {
+  List.filled_by((last - first).abs() + 1, at => 75 * (first + at * (last - first).sign()))
+}
+
+fn notice_of(call: Call, status: Status) -> Reply { Reply { notices: [Notice { call, status }] } }
+
+// Returns a bank at 3 s, whose big car has just taken one person at floor 0, and is wanted at 4.
+fn filling_bank() -> Bank {
+  var bank = bank_of(big_car)
+  expect bank.press(up(0)).to(0) == :open and bank.tick_until(2) == Reply {}
+  expect bank.tell(0, :opened) == answers(for_everyone(:up), [up(0)])
+  expect bank.press(down(4)) == notice_of(down(4), :assigned(0))
+  bank.pass_quietly(3, [75])
+  expect bank.tell(0, :pressed(5)) == Reply {}
+  bank
+}
+
+test "a car keeps its calls while a crowd is getting in" {
+  var bank = filling_bank()
+  bank.pass_quietly(5, loads_from(2, 45))
+  expect bank.tick_until(95) == Reply { instructions: [Instruction { car: 0, action: :close }] }
+}
+
+// Returns a bank at 71 s, whose big car has been letting 45 people out at floor 1, and has 12 left.
+fn emptying_bank() -> Bank {
+  var bank = bank_of(big_car)
+  _ = [bank.tell(0, :weighed(3375)), bank.tell(0, :pressed(1)), bank.tick_until(2)]
+  expect bank.tell(0, :arrived(1)).to(0) == :stop and bank.tick_until(3) == Reply {}
+  expect bank.tell(0, :stopped).to(0) == :open and bank.tick_until(5) == Reply {}
+  expect bank.tell(0, :opened) == Reply {}
+  bank.pass_quietly(6, loads_from(44, 12))
+  expect bank.tick_until(71) == Reply {}
+  bank
+}
+
+test "a car boards those in front of it, though a crowd has been getting out for over a minute" {
+  var bank = emptying_bank()
+  expect bank.press(up(1)) == answers(for_everyone(:up), [up(1)])
+}
+
+test "a wheelchair gets a car that a crowd is leaving, once the last of them is out" {
+  var bank = emptying_bank()
+  call = wheelchair(up(1))
+  expect bank.press(call) == notice_of(call, :assigned(0))
+  bank.pass_quietly(72, loads_from(11, 1))
+  expect bank.tick_until(94) == Reply {}
+  expect bank.pass_through(0) == answers(for_wheelchairs(:up), [call])
+}
+
+test "a car stalls a minute after the last person got in, and works again with the next" {
+  var bank = filling_bank()
+  bank.pass_quietly(5, loads_from(2, 10) + List.filled(29, 750))
+  expect bank.tick_until(81) == notice_of(down(4), :unservable)
+  expect bank.pass_through(750) == Reply {}
+  bank.pass_quietly(83, List.filled(9, 750))
+  expect bank.tick_until(101) == Reply {}
+  expect bank.pass_through(each(825, 675)) == notice_of(down(4), :assigned(0))
+}
+
+test "a car that's out of service takes no calls, however many get in" {
+  var bank = filling_bank()
+  bank.pass_quietly(5, loads_from(2, 4))
+  expect bank.tick_until(10) == Reply {}
+  expect bank.tell(0, :out_of_service) == notice_of(down(4), :unservable)
+  bank.pass_quietly(11, loads_from(5, 45))
+}
+
+test "a change of load doesn't keep a car that never arrives from stalling" {
+  var bank = bank_of(big_car)
+  expect bank.press(down(4)).to(0) == :move(:up)
+  for (second, load) in [(30, 75), (50, 150)] {
+    expect bank.tick_until(second) == Reply {} and bank.tell(0, :weighed(load)) == Reply {}
+  }
+
+  expect bank.tick_until(60) == notice_of(down(4), :unservable)
+}
+
+test "a change of load counts while the doors are opening or closing too" {
+  var bank = bank_of(big_car)
+  _ = [bank.tell(0, :pressed(0)), bank.press(down(4))]
+  if each(false, true) {
+    expect bank.tell(0, :opened) == Reply {} and bank.wait(4s).to(0) == :close
+  }
+
+  expect bank.tick_until(30) == Reply {} and bank.tell(0, :weighed(75)) == Reply {}
+  expect bank.tick_until(90) == notice_of(down(4), :unservable)
+}
+
+test "a stalled car boards those in front of it as soon as somebody gets out" {
+  var bank = bank_of(big_car)
+  _ = [bank.tell(0, :weighed(150)), bank.tell(0, :pressed(0)), bank.tell(0, :opened)]
+  bank.pass_quietly(2, List.filled(30, 150))
+  expect bank.press(up(0)) == notice_of(up(0), :unservable)
+  expect bank.pass_through(75) == answers(for_everyone(:up), [up(0)])
+}
+
+test "a car misses a call that's pressed again during its stop, though someone gets out later" {
+  var bank = bank_at_4([express, service_car, service_car])
+  bank.call_at_4(2, trip(4, 2), 1100, 1100)
+  first_miss = bank.now
+  bank.call_at_4(1, trip(4, 0), 0, 75)
+
+  _ = [bank.tell(3, :weighed(1275)), bank.tell(3, :in_service), bank.press(trip(4, 0))]
+  expect bank.tell(3, :opened).about(trip(4, 0)) == :answered(3)
+  _ = [bank.tell(3, :pressed(0)), bank.wait(1s), bank.press(trip(4, 2)), bank.wait(1s)]
+  _ = [bank.tell(3, :weighed(1200)), bank.close(3)]
+  expect bank.calls[trip(4, 2)].retry_at == bank.now + (bank.now - first_miss)
+}

@@ -35,7 +35,8 @@ pub type CarEvent =
   | closed
   // Something is in the doorway, while the doors are opening, open or closing.
   | blocked
-  // The car now carries this load. Report a boarding's load before the doors are `closed`.
+  // The car now carries this load. Report it as people get in or out, so that a long stop isn't
+  // taken for a stall, and report a boarding's load before the doors are `closed`.
   | weighed(Int)
   // The car is to take no more calls. It still gets instructions for its passengers' stops, which
   // a broken car can leave until it's mended.
@@ -97,7 +98,9 @@ pub type Car {
   pub readonly is_stalled: Bool = false,
   // Where the car is to wait while it's idle.
   pub readonly parks_at: Int? = none,
-  // When the car last reached a floor, or was free to leave one.
+  // When the car last reached a floor, or was free to leave one. A stop begins then.
+  pub readonly free_at: Moment = Moment.epoch(),
+  // When it last did that, or anyone got in or out.
   pub readonly progressed_at: Moment = Moment.epoch(),
   closes_at: Moment = Moment.epoch(),
   // The load that had got in when the doors were last held for a wheelchair, in this boarding.
@@ -270,6 +273,7 @@ pub fn Car.record(edit self, event: CarEvent, now: Moment, settings: Settings) f
 fn Car.weigh(edit self, load: Int, now: Moment) {
   require load >= 0
 
+  if load != @load and @has_open_doors() { @progressed_at = now }
   if load > @load and @keeping is :until(end) and now < end { @keeping = :free }
   @least_load = if @has_open_doors() { min(load, @least_load) } else { load }
   @fixed_load = min(load, @fixed_load)
@@ -287,7 +291,7 @@ fn Car.weigh(edit self, load: Int, now: Moment) {
 // Notices whether the car is getting anywhere. This covers doors that are held, an overload that
 // nobody relieves, and a breakdown that nobody reports.
 pub fn Car.watch_progress(edit self, now: Moment, settings: Settings) {
-  if @phase is :standing | :arriving { @progressed_at = now }
+  if @phase is :standing | :arriving { (@free_at, @progressed_at) = (now, now) }
   @is_stalled = now - @progressed_at >= settings.stall_time
 }
 

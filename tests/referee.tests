@@ -33,8 +33,8 @@ pub data SeenCar {
   stops: Set<Int> = Set(),
   load: Int = 0,
   is_in_service: Bool = true,
-  // When the car last reached a floor, or was free to leave one.
-  free_at: Moment = Moment.epoch(),
+  // When the car last reached a floor, was free to leave one, or had anyone get in or out.
+  got_somewhere_at: Moment = Moment.epoch(),
 }
 
 // A wheelchair call, when it was answered, and what the car carried then.
@@ -65,11 +65,15 @@ pub fn Referee.new(floors: Int, specs: [CarSpec], settings: Settings) -> Referee
 
 pub fn Referee.tell(edit self, car: Int, event: CarEvent) {
   edit seen = @cars[car]
+  if event is :weighed(load) and load != seen.load and not seen.doors_are_shut {
+    seen.got_somewhere_at = @now
+  }
+
   seen.see(event)
 
   must_reopen = seen.stops.has(seen.floor) or seen.load > seen.capacity
   if event is :arrived(_) | :stopped or (event is :closed and not must_reopen) {
-    seen.free_at = @now
+    seen.got_somewhere_at = @now
     (seen.is_spent, seen.times_kept, seen.has_lost_load_since_kept) = (false, 0, false)
   }
 
@@ -84,7 +88,7 @@ pub fn Referee.press(edit self, call: Call) {
 pub fn Referee.wait(edit self, time: Duration) {
   @now += time
   for edit car in @cars {
-    if car.task is none and car.doors_are_shut { car.free_at = @now }
+    if car.task is none and car.doors_are_shut { car.got_somewhere_at = @now }
     if car.kept_until is some(until) and @now >= until {
       (car.kept_until, car.is_spent) = (none, true)
     }
@@ -245,7 +249,7 @@ fn Referee.could_serve(self, car: SeenCar, call: Call) -> Bool {
 }
 
 fn Referee.is_working(self, car: SeenCar) -> Bool {
-  car.is_in_service and @now - car.free_at < @settings.stall_time
+  car.is_in_service and @now - car.got_somewhere_at < @settings.stall_time
 }
 
 pub fn Referee.has_room(self, car: SeenCar, call: Call) -> Bool {
