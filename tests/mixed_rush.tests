@@ -28,8 +28,10 @@ data Habits {
   presses_again_after: Duration = 0s,
   // Whether someone who doesn't fit overloads the car before they give up.
   steps_in_and_out: Bool = false,
-  // Whether each person blocks the doorway for 2 s, so that a busy stop can stall the car.
+  // Whether each person who gets out blocks the doorway for 2 s.
   is_slow: Bool = false,
+  // Whether the load is only reported once they're all out, so that a slow stop can stall the car.
+  weighs_late: Bool = false,
   // Whether riders only press their floors once the doors have shut.
   presses_late: Bool = false,
   // Whether the others get in ahead of wheelchair users whenever they may.
@@ -42,6 +44,8 @@ data Rush {
   habits: Habits,
   riders: List<List<Person>>,
   blocked_cars: Set<Int> = Set(),
+  // The weight that has got out of each car since its load was reported.
+  unreported: Map<Int, Int> = Map(),
 }
 
 fn Queue.new(from: Int, to: Int, take weights: List<Int>) -> Queue {
@@ -107,14 +111,18 @@ fn Rush.press_floors(edit self, car: Int) {
 
 fn Rush.let_out(edit self, car: Int) {
   (floor, load) = (@referee.cars[car].floor, @referee.cars[car].load)
-  var leaving = 0
+  var leaving = @unreported.swap_remove(car) else 0
   while not @blocked_cars.has(car) {
     at = @riders[car].find_where(rider => rider.to == floor) else break
     leaving += @riders[car].remove(at).weight
     @use_doorway(car)
   }
 
-  if leaving > 0 { @referee.tell(car, :weighed(load - leaving)) }
+  if @habits.weighs_late and @riders[car].any(rider => rider.to == floor) {
+    @unreported[car] = leaving
+  } else if leaving > 0 {
+    @referee.tell(car, :weighed(load - leaving))
+  }
 }
 
 fn Rush.use_doorway(edit self, car: Int) {
@@ -311,6 +319,7 @@ fn expect_everyone_gets_in(
   empty_load: Int = 0,
   pushes_in: Bool = false,
   has_skips: Bool = false,
+  weighs_late: Bool = false,
 ) {
   var rng = random.new(seed)
   floors = 3 + rng.below(4)
@@ -332,6 +341,7 @@ fn expect_everyone_gets_in(
     presses_again_after: pick(edit rng, [0s, 10s, 30s]),
     steps_in_and_out: pick(edit rng, [false, true]),
     is_slow,
+    weighs_late,
     presses_late,
     pushes_in,
   }
@@ -364,8 +374,19 @@ test "everyone gets in, whatever the settings, the cars and the weights" (seed: 
   expect_everyone_gets_in(seed)
 }
 
-test "everyone gets in, though people are slow enough to stall the cars" (seed: u64) {
+test "everyone gets in, though people are slow to get out" (seed: u64) {
   expect_everyone_gets_in(seed, is_slow: true)
+}
+
+test "everyone gets in, though people are slow enough to stall cars that weigh late" (seed: u64) {
+  (presses_late, has_skips) = (each(false, true), each(false, true))
+  expect_everyone_gets_in(
+    seed,
+    is_slow: true,
+    presses_late: presses_late,
+    has_skips: has_skips,
+    weighs_late: true,
+  )
 }
 
 test "everyone that a car could take gets in, though no car may ever be empty" (seed: u64) {
@@ -395,11 +416,15 @@ test "cars that stall at each busy stop don't hand a call around forever" {
 }
 
 test "cars that slow people stall don't hand a call around forever" {
-  expect_everyone_gets_in(each(12, 1685), is_slow: true)
+  expect_everyone_gets_in(each(12, 556, 1685, 1981), is_slow: true, weighs_late: each(false, true))
 }
 
 test "a car with a trolley doesn't use a call up while a roomier one is stalled" {
-  expect_everyone_gets_in(each(1138, 2052, 5973, 8542, 33954), is_slow: true)
+  expect_everyone_gets_in(
+    each(1138, 2052, 5973, 8542, 33954),
+    is_slow: true,
+    weighs_late: each(false, true),
+  )
 }
 
 test "a roomy car that found nobody doesn't make every car seem too tight" {
