@@ -19,6 +19,8 @@ data Exit {
   // How many people each car has, and their weight.
   riders: List<(Int, Int)>,
   delivered: Int = 0,
+  // For how long any call was unservable.
+  time_unservable: Duration = 0s,
 }
 
 const lift = CarSpec { capacity: 1600, start_floor: 5, wheelchair_space: 450 }
@@ -56,6 +58,7 @@ fn Exit.pass_a_second(edit self) {
   }
 
   @referee.wait(1s)
+  if @referee.calls.any((_, status) => status == :unservable) { @time_unservable += 1s }
 }
 
 fn Exit.is_waiting(self, call: Call) -> Bool {
@@ -103,6 +106,12 @@ test "a wheelchair gets into the first car that answers it, ahead of a thousand 
   exit = carry_out(Referee.new(6, [lift], Settings {}), crowd + [wheelchair])
   [answer] = exit.referee.wheelchair_answers else panic("the call should be answered once")
   expect answer.at <= at(30) + 2m
+}
+
+test "no call is unservable in an exit by two cars that take over a minute to fill" {
+  crowd = List.filled_by(1500, i => Person { floor: 1 + i % 5, appears_at: at(i * 900 / 1500) })
+  referee = Referee.new(6, List.filled(2, CarSpec { ..lift, capacity: 5000 }), Settings {})
+  expect carry_out(referee, crowd).time_unservable == 0s
 }
 
 type Fleet = Int where 1 <= it <= 3
