@@ -146,7 +146,16 @@ export fn Bank.report(edit self, now: Moment, event: Event) -> Reply fails Refus
     }
   }
 
-  // So no call is unservable while a car that suits it and has room stands idle in service.
+  // A crowd that keeps moving never stalls a car, and nothing hides jammed doors.
+  claim if succeeds {
+    every index, car in @cars {
+      (earlier, heard) = ((old @cars)[index], heard_by(index, event))
+      rules.spares_busy(earlier, car, now, @settings)
+        and rules.notices_jam(earlier, heard, car, now, @settings)
+    }
+  }
+
+  // No call is unservable while a car that suits it and has room stands idle in service.
   claim if succeeds {
     every call, waiting in @calls {
       waiting.owner is not none or every car in @cars { not rules.stands_ready(car, call) }
@@ -367,12 +376,13 @@ fn Bank.record(edit self, now: Moment, event: Event) fails Refusal {
     }
   }
 
-  // Only the report's own car has changed, and its phase shows whether it got somewhere.
+  // Only the report's own car has changed, and its phase shows whether it's free to go on.
   prove every index, car in @cars {
     (earlier, heard) = ((old @cars)[index], heard_by(index, event))
     rules.has_heard(earlier, heard, car)
-      and car.progressed_at == earlier.progressed_at
-      and (car.phase is :standing | :arriving) == rules.gets_somewhere(earlier, heard)
+      and car.progressed_at
+        == (if rules.lets_anyone_through(earlier, heard) { now } else { earlier.progressed_at })
+      and (car.phase is :standing | :arriving) == rules.is_free(earlier, heard)
   }
 
   @now = now

@@ -162,9 +162,8 @@ pub spec fn could_be_called(call: Call, top_floor: Int) -> Bool {
   }
 }
 
-// A car gets somewhere when it reaches a floor, comes to rest, stands shut, or shuts its doors with
-// no cause to reopen them. It's stalled once it has done none of those for `stall_time`. No car
-// is left `arriving` between reports, by `opens_at_rest`.
+// A car is stalled once it has gone for `stall_time` without being free to go on, and without
+// anyone getting in or out.
 pub spec fn is_timed(
   before: Car,
   heard: CarEvent?,
@@ -172,15 +171,45 @@ pub spec fn is_timed(
   now: Moment,
   settings: Settings,
 ) -> Bool {
-  progressed_at = if gets_somewhere(before, heard) { now } else { before.progressed_at }
+  gets_somewhere = is_free(before, heard) or lets_anyone_through(before, heard)
+  progressed_at = if gets_somewhere { now } else { before.progressed_at }
   after.progressed_at == progressed_at
     and after.is_stalled == (now - progressed_at >= settings.stall_time)
 }
 
-pub spec fn gets_somewhere(car: Car, heard: CarEvent?) -> Bool {
+// A car is free to go on when it reaches a floor, comes to rest, stands shut, or shuts its doors
+// with no cause to reopen them. No car is left `arriving` between reports, by `opens_at_rest`.
+pub spec fn is_free(car: Car, heard: CarEvent?) -> Bool {
   car.phase is :standing | :arriving
     or heard is some(:arrived(_) | :stopped)
     or (heard == :closed and not car.stops.has(car.floor) and car.load <= car.capacity)
+}
+
+pub spec fn lets_anyone_through(car: Car, heard: CarEvent?) -> Bool {
+  is_open(car) and heard is some(:weighed(load)) and load != car.load
+}
+
+// **Busy isn't stalled.** A car whose load changes at open doors has a whole `stall_time` from then
+// on, and no report cuts that short.
+pub spec fn spares_busy(before: Car, after: Car, now: Moment, settings: Settings) -> Bool {
+  (if is_open(before) and after.load != before.load {
+    not after.is_stalled and after.progressed_at == now
+  }) and (if now - before.progressed_at < settings.stall_time { not after.is_stalled })
+}
+
+// **Jammed is stalled.** While the doors don't shut and the load stays the same, no report puts off
+// a stall or ends one.
+pub spec fn notices_jam(
+  before: Car,
+  heard: CarEvent?,
+  after: Car,
+  now: Moment,
+  settings: Settings,
+) -> Bool {
+  if is_open(before) and heard != :closed and after.load == before.load {
+    after.progressed_at == before.progressed_at
+      and (if now - before.progressed_at >= settings.stall_time { after.is_stalled })
+  }
 }
 
 // A car's load and its being in service are as last reported, and its build never changes.
@@ -234,9 +263,9 @@ pub spec fn is_for_wheelchairs(told: Action?) -> Bool {
 }
 
 // A car only counts as having answered a wheelchair after a `board` for wheelchairs, and no longer
-// once it has shut its doors and got somewhere, and opens again.
+// once it has shut its doors and been free to go, and opens again.
 pub spec fn remembers_keeping(before: Car, heard: CarEvent?, told: Action?, after: Car) -> Bool {
-  is_new_stop = told == :open and gets_somewhere(before, heard)
+  is_new_stop = told == :open and is_free(before, heard)
   if after.has_answered_wheelchair() {
     is_for_wheelchairs(told) or (before.has_answered_wheelchair() and not is_new_stop)
   }
@@ -404,7 +433,7 @@ pub spec fn was_steered(before: Car, told: Action?, after: Car) -> Bool {
 pub spec fn has_watched_keeping(before: Car, heard: CarEvent?, after: Car, now: Moment) -> Bool {
   kept_until(after) == still_kept_until(before, heard, now)
     and after.has_answered_wheelchair() == before.has_answered_wheelchair()
-    and (if gets_somewhere(before, heard) { after.phase is not :reopening })
+    and (if is_free(before, heard) { after.phase is not :reopening })
 }
 
 pub spec fn was_steered_for_wheelchairs(
