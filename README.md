@@ -88,6 +88,12 @@ the car that answered them have to press again, within a minute of its doors shu
 load once people have got out as well as once they have got in, since that's how the library sees
 that nobody could.
 
+A car that gets nowhere for `stall_time` is *stalled*, and loses its calls. Any change of load between
+its `open` and its `closed` starts that time again, and ends a stall. So report the load as people go
+through the doors, and a big car can take as long as it needs to fill or empty. A `blocked` doorway
+or the same load again doesn't count, so jammed doors are still noticed. If you simulate a scale that
+flickers, smooth it, or it will hide them.
+
 A report that can't be true, such as one about a car that isn't there, is refused. But a `kind` or
 other enum that isn't in the header, or a time beyond 18,000 years, aborts the process. Use a bank
 from one thread at a time. out/dispatcher.h describes every event and setting, and NOTES.md has the
@@ -137,8 +143,11 @@ what it replies, so they rely on the simulator to report truly and to do as it's
 - A car is never told to stop or open at a floor that it skips, and is never at rest at one or sent to
   park at one. It's only told to move or board a way in which it serves a floor.
 - A car is stalled just when `stall_time` has passed since it last reached a floor, came to rest,
-  stood shut, or shut its doors with no stop there and no overload. It's working if it's in service
-  and not stalled, and only then is it told to board.
+  stood shut, shut its doors with no stop there and no overload, or reported a different load between
+  being told to open and being reported closed. It's working if it's in service and not stalled, and
+  only then is it told to board.
+- So a car is never stalled within `stall_time` of a change of load at its open doors. While its doors
+  don't shut and its load stays the same, no report puts off a stall or ends one.
 - Every waiting call has exactly one owner or is unservable. An owner is working, suits the call and
   is built for it. It has room for it, or else has a stop or open doors by which somebody could get
   out. A call is only unservable if there's no such car, not counting doors that are still opening.
@@ -193,17 +202,19 @@ of each queue to get in within
 
 where a round trip takes in every floor and two stops. That limit is tested, and not proved. The
 rushes have 3 to 6 floors, 1 to 4 cars of 320 to 1,600 kg, people of 30 to 149 kg, wheelchairs,
-trolleys that are left in cars, doorways slow enough to stall a car, and a few values of every
-setting, with `full_percent` from 1 to 100. Some have an attendant in the first car, someone who never
-fits and keeps pressing, or riders who only press their floors once the doors have shut. Some have
-cars that skip floors, several destinations at one floor, and a crowd that pushes past wheelchairs.
+trolleys that are left in cars, slow doorways, loads that are reported late enough to stall a car, and
+a few values of every setting, with `full_percent` from 1 to 100. Some have an attendant in the first
+car, someone who never fits and keeps pressing, or riders who only press their floors once the doors
+have shut. Some have cars that skip floors, several destinations at one floor, and a crowd that pushes
+past wheelchairs.
 
 There's no limit for someone further back in a queue, for someone whom others keep pushing past, for
 someone who takes over a minute to press again, or for a load of more than half a car. Riders who
 keep pressing their floors only after those have gone by can starve another floor. The library
 sees only buttons and loads, so it takes an empty car that nobody got into as a sign that they have
 gone. A `board` isn't for one destination, so everyone whom a car could carry counts as one queue.
-NOTES.md's open questions have one more case, in which trolleys are left in cars.
+Someone who keeps stepping in and out of a blocked doorway holds that car, and can hold up its calls,
+for as long as they do. NOTES.md has that as an open question.
 
 A crowd follows the first wheelchair in, so with `send_empty_car` on, a line of wheelchair users at a
 busy floor mostly gets one car each. If wheelchairs have kept the others at a floor out for
