@@ -84,7 +84,9 @@ fn Rush.expect_waits_within(edit self, limit: Duration) {
 // A doorway is reported as blocked for as long as someone is in it, and more often than any dwell.
 fn Rush.pass_two_seconds(edit self) {
   slices = if @blocked_cars.is_empty() { 1 } else { 4 }
-  for _ in 0..slices {
+  for slice in 0..slices {
+    // Another car may board and close between these ticks.
+    if slice > 0 { @let_in() }
     @referee.wait(2s / slices)
     for car in @blocked_cars { @referee.tell(car, :blocked) }
   }
@@ -441,6 +443,10 @@ test "a wheelchair that never fits doesn't hold a car until it stalls" {
 
 test "someone who never fits doesn't outrank everyone, though each car comes with a rider" {
   expect_everyone_gets_in(35848, has_freight: true)
+}
+
+test "the others get in during a short dwell after a wheelchair, while another car is emptying" {
+  expect_everyone_gets_in(each(19553, 30988), is_slow: true, has_freight: true)
 }
 
 test "a stream of wheelchairs doesn't keep out the others at its floor" {
