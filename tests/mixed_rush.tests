@@ -380,8 +380,11 @@ test "everyone gets in, though people are slow to get out" (seed: u64) {
   expect_everyone_gets_in(seed, is_slow: true)
 }
 
-test "everyone gets in, though people are slow enough to stall cars that weigh late" (seed: u64) {
-  (presses_late, has_skips) = (each(false, true), each(false, true))
+test "everyone gets in, though people are slow enough to stall cars that weigh late" (
+  seed: u64,
+  presses_late: Bool,
+  has_skips: Bool,
+) {
   expect_everyone_gets_in(
     seed,
     is_slow: true,
