@@ -123,65 +123,80 @@ simulator has to make a call for each leg.
 
 ## What's proved
 
-These hold for every report, whatever came before it. The claims are on `Bank.new` and
-`Bank.report`, and their terms are in src/rules.stet. They're about what the library is told and
-what it replies, so they rely on the simulator to report truly and to do as it's told.
+These hold for every report, whatever came before it. They say what the library never gets wrong, and
+not that a car ever comes or that anyone gets in. They also rely on the simulator to report truly and
+to do as it's told, so a car's load here is the last that you reported. The claims are on `Bank.new`
+and `Bank.report`, and their terms are in src/rules.stet.
 
+**Setups and reports**
 - A bank is made just when its setup is in range. It has the settings that you gave and no calls,
   its clock is at 0, and its cars stand shut at their floors, empty, in service and without stops.
   They skip just the floors that you gave.
 - Only a report that can't be true is refused, and it changes nothing. Any other sets the clock to
   its time. The library's own code never panics.
+- No call, notice or stop appears for a button that nobody pressed.
+
+**Doors and travel.** A *stop* is a floor that has been pressed in the car.
 - A car is never told to move between being told to open and being reported closed. It's only told
   to open at rest, and to board or close once it has opened.
 - A reply has one instruction at most for each car, and none for a car that hasn't finished its last.
   A car that's under way always has one to carry out.
-- A car never moves or boards the opposite way to the last time while it has a stop further on.
-- A passenger's stop lasts until the doors are told to open at that floor. The car isn't sent past
-  it, or left standing shut while it has one.
+- A car never turns back, or boards for the opposite way, while it has a stop ahead.
+- A stop lasts until the doors are told to open at that floor. The car isn't sent past it, or left
+  standing shut while it has one.
 - A car is never sent out of its shaft, and never sets off from rest with more than its capacity.
-- A car is never told to stop or open at a floor that it skips, and is never at rest at one or sent to
-  park at one. It's only told to move or board a way in which it serves a floor.
-- A car is stalled just when `stall_time` has passed since it last reached a floor, came to rest,
-  stood shut, shut its doors with no stop there and no overload, or reported a different load between
-  being told to open and being reported closed. It's working if it's in service and not stalled, and
-  only then is it told to board.
-- So a car is never stalled within `stall_time` of a change of load at its open doors. While its doors
-  don't shut and its load stays the same, no report puts off a stall or ends one.
-- Every waiting call has exactly one owner or is unservable. An owner is working, suits the call and
-  is built for it. It has room for it, or else has a stop or open doors by which somebody could get
-  out. A call is only unservable if there's no such car, not counting doors that are still opening.
+- A car is never told to stop, open or park at a floor that it skips. It's only told to move or board
+  toward a floor that it serves.
+
+**Stalls.** A car is *working* if it's in service and not stalled.
+- A car is stalled just when it has got nowhere for `stall_time`. It gets somewhere when:
+  - it reaches a floor, comes to rest or is standing shut
+  - its doors shut, with no stop there and no overload
+  - its load changes, by however little, between its `open` and its `closed`.
+- So a crowd that keeps changing the load never stalls a car. Doors that stay jammed do, so long as the
+  load stays the same.
+- Only a working car is told to board. But a `board` that it was given earlier still stands, so people
+  may go on getting into a car that has just gone out of service.
+
+**Calls.** A car has *room* if it's under `full_percent`. For a wheelchair it also needs its
+`wheelchair_space` free, and with `send_empty_car` on, no more than its `empty_load` aboard.
+- Every waiting call belongs to exactly one car, or is unservable. That car is working, suits the
+  call, and takes wheelchairs if the call is for one. It has room, or else has a stop or open doors by
+  which somebody could get out. A call is only unservable if there's no such car, not counting doors
+  that are still opening.
 - There's a notice just when a call is new, changes hands or ends, and a reply has one at most for
   each call.
 - A call only ends with an `answered` notice, in the reply that tells that car to board. The car
-  suits the call, is open at its floor, is going its way and has room, which means that it's under
-  `full_percent`. For a wheelchair it also has its space free, and with `send_empty_car` on, it
-  carries no more than its `empty_load`.
+  suits the call, is open at its floor, is going its way and has room.
 - A standard call is only answered with a `board` for everyone. A wheelchair call is answered with
-  one for wheelchair users only, unless that car has already boarded for them at that stop.
-- After a `board` for wheelchair users only, the car is kept until it reports a higher load or
-  `wheelchair_dwell` has passed. Meanwhile it's told nothing but that same kind of `board`, which
-  doesn't put off the end. So nobody else is told to get into it.
-- No call, notice or stop appears for a button that nobody pressed.
+  one for wheelchair users only, unless that car has already boarded for them at that visit.
+- After a `board` for wheelchair users only, the car isn't told to close, or to let anyone else in,
+  until it reports a higher load or `wheelchair_dwell` has passed. Pressing again adds no time. That
+  time runs even while riders are still getting out, so it can be over before the wheelchair could
+  get in (bug 1 in REVIEWS.md).
 
-Three smaller steps have claims of their own. How `Bank.report` uses them is only tested.
+Three smaller steps are proved by themselves. When `Bank.report` takes them is only tested.
 
-- A car that's wanted at its floor doesn't set off that way without having boarded there.
-- When owners are chosen, each time that a due call leaves one counts toward NOTES.md's limits, after
-  which it keeps to one car. A miss starts that count again, and a full car's handing on isn't counted.
-- When a full car hands on a call that it passed, the call goes to a car with room if a working car
-  that suits it is shut and has room. That leaves out a call that was missed, or is keeping to its
-  car. Calls that the full car doesn't suit are left as they were.
+- A car that has been chosen to pick people up at its floor doesn't leave their way until it has
+  boarded for them.
+- A call that's *due*, as after a long wait, only changes cars a few times before it keeps to one.
+  What's proved is that each change is counted, apart from a full car's handing it on. The limits, and
+  its keeping to one car afterward, are only tested. The count starts again if a loaded car opens for
+  it and nobody gets in.
+- When a full car passes its own call, the call goes to a car with room, if any working car that suits
+  it is shut and has room. That leaves out a call that's keeping to its car, or whose last car nobody
+  could get into. Calls that the full car doesn't suit are left as they were.
 
 ## What's only tested
 
-- That cars do come and people get in. The proofs would let a call wait forever with an owner, or be
-  answered by a car that isn't full but is too tight for the next person. An owner may also never
-  have room, as when a wheelchair needs an empty car and each keeps more than its `empty_load`. See
-  "How long people wait".
+- That cars do come, people get in, and riders reach their floors. The proofs would let a call wait
+  forever with its car, or be answered by one that isn't full but is too tight for the next person. Its
+  car may also never have room, as when a wheelchair needs an empty car and each keeps more than its
+  `empty_load`. See "How long people wait".
 - That nobody waits forever because cars that can't carry them keep coming, or a crowd wants the only
-  one that can. Also that one `board` answers every call that it could, that a car is only kept for a
-  wheelchair call that it suits, and that misses and turns only count for such calls.
+  one that can. With `send_empty_car` off, that's known to fail for a wheelchair (bug 1 in REVIEWS.md).
+- That one `board` answers every call that it could, that a car is only kept for a wheelchair call
+  that it suits, and that NOTES.md's misses and turns only count for calls that it suits.
 - That the others get in after a wheelchair, and that the car leaves however often that button is
   pressed. Also whether a car is kept a second time at a stop, and when a crowd gets a car first.
 - How long doors stay open otherwise, and which `Refusal` or `BadSetup` is given.
