@@ -26,7 +26,7 @@ lasts.**
   wheelchair users, and by rule 11 of NOTES.md nobody waits forever because a crowd wants the only car
   that can carry them. With `send_empty_car` on, the same wheelchair waits 114 s.
 - *What it did.* The car opens at floor 0 at 372 s, with 21 riders. At 382 s it boards for wheelchairs
-  only and answers the call, with 15 still to get out. At 394 s it boards for everyone, with 9 still to
+  only and answers the call, with 15 still to get out. At 394 s it boards for everyone, with 10 still to
   get out, so the wheelchair never had the doorway. The crowd fills the car, and later visits go the
   same way. **The wheelchair waited 6,942 s**, until all 750 had gone, and with an endless crowd it was
   still there after 24 hours. Each visit was reported as `answered`.
@@ -43,8 +43,8 @@ lasts.**
   moves. If the two cars are given in the other order, the wait is 2 s.
 - *What it did.* It assigned the call to car 0, which had over 4,500 kg still to get out, and never
   moved it. The call was answered at 275 s, **after 123 s**, and car 1 was told nothing.
-- The wait is the same if car 1 skips nothing, and so has parked one floor below. With cars of 1,600 kg
-  and 21 riders, it's 35 s.
+- The wait is the same if car 1 skips nothing, and so has parked one floor below. With cars of 1,600 kg,
+  21 riders and the call at 62 s, the wheelchair gets in after 35 s.
 
 ### For the owner to decide
 
@@ -59,7 +59,7 @@ README.md or NOTES.md names each of these, so they aren't bugs. I saw each, and 
   crowd on floor 5 who get in at once, someone on floor 2 who pressed again after 90 s wasn't carried in
   two hours. After 30 s, they waited 82 s.
 - **A load of over half a car.** 900 kg at floor 0 wasn't carried in two hours, with a 630 kg car and a
-  1,600 kg one both idle there.
+  1,600 kg one both starting there.
 - **A line of wheelchairs gets one car each.** Beside an endless crowd, with one car of 1,600 kg, the last
   of ten got in after 18 minutes.
 - **A due call only moves twice.** In one rush, such a call then waited 174 s in all, and for 55 s of that
