@@ -1130,11 +1130,8 @@ test "a car keeps its calls while a crowd is getting in" {
 
 // Returns a bank at 71 s, whose big car has been letting 45 people out at floor 1, and has 12 left.
 fn emptying_bank() -> Bank {
-  var bank = bank_of(big_car)
-  _ = [bank.tell(0, :weighed(3375)), bank.tell(0, :pressed(1)), bank.tick_until(2)]
-  expect bank.tell(0, :arrived(1)).to(0) == :stop and bank.tick_until(3) == Reply {}
-  expect bank.tell(0, :stopped).to(0) == :open and bank.tick_until(5) == Reply {}
-  expect bank.tell(0, :opened) == Reply {}
+  var bank = bank_opening_at_1(big_car, 3375)
+  expect bank.tick_until(5) == Reply {} and bank.tell(0, :opened) == Reply {}
   bank.pass_quietly(6, loads_from(44, 12))
   expect bank.tick_until(71) == Reply {}
   bank
@@ -1212,4 +1209,27 @@ test "a car misses a call that's pressed again during its stop, though someone g
   _ = [bank.tell(3, :pressed(0)), bank.wait(1s), bank.press(trip(4, 2)), bank.wait(1s)]
   _ = [bank.tell(3, :weighed(1200)), bank.close(3)]
   expect bank.calls[trip(4, 2)].retry_at == bank.now + (bank.now - first_miss)
+}
+
+// Returns a bank at 3 s, whose car has brought this load to floor 1, and has been told to open.
+fn bank_opening_at_1(car: CarSpec, load: Int, settings: Settings = Settings {}) -> Bank {
+  var bank = bank_of(car, settings)
+  _ = [bank.tell(0, :weighed(load)), bank.tell(0, :pressed(1)), bank.tick_until(2)]
+  expect bank.tell(0, :arrived(1)).to(0) == :stop and bank.tick_until(3) == Reply {}
+  expect bank.tell(0, :stopped).to(0) == :open
+  bank
+}
+
+// Returns a bank at 5 s, whose car has opened with 12 riders, and is kept for a wheelchair.
+fn bank_kept_with_riders() -> Bank {
+  var bank = bank_opening_at_1(service_car, 900, Settings { send_empty_car: false })
+  _ = [bank.tick_until(4), bank.press(up(1)), bank.press(wheelchair(up(1))), bank.tick_until(5)]
+  expect bank.tell(0, :opened) == answers(for_wheelchairs(:up), [wheelchair(up(1))])
+  bank
+}
+
+test "a wheelchair's time starts again with each rider who gets out" {
+  var bank = bank_kept_with_riders()
+  bank.pass_quietly(6, loads_from(11, 0))
+  expect bank.tick_until(40) == answers(for_everyone(:up), [up(1)])
 }

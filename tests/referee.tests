@@ -18,6 +18,7 @@ pub data SeenCar {
   direction: Direction? = none,
   // The instruction that the car hasn't finished yet.
   task: Action? = none,
+  told_at: Moment = Moment.epoch(),
   is_at_rest: Bool = true,
   doors_are_shut: Bool = true,
   // Whom its `board` is for, while one stands.
@@ -160,6 +161,7 @@ fn Referee.report(edit self, event: Event) {
   for instruction in reply.instructions {
     @mind_wheelchairs(instruction, reply.notices)
     @cars[instruction.car].obey(instruction.action)
+    @cars[instruction.car].told_at = @now
   }
 
   for notice in reply.notices { @read(notice, reply.instructions) }

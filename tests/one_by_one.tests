@@ -1,0 +1,120 @@
+// Rushes on six floors, in which each instruction takes 2 s, and so does each person who goes
+// through the doors. The crowd pushes ahead of a wheelchair whenever it may.
+
+import /src/call { Call, Need }
+import /src/direction { Direction }
+import /src/settings { CarSpec, Settings }
+import ./referee { Referee, SeenCar }
+
+// People who turn up together, and go to the same floor.
+data Party {
+  from: Int,
+  to: Int,
+  size: Int = 1,
+  need: Need = :standard,
+  appears_at: Moment = Moment.epoch(),
+}
+
+fn Party.call(self) -> Call {
+  direction: Direction = if @to > @from { :up } else { :down }
+  Call { floor: @from, direction, need: @need }
+}
+
+fn Party.weight_each(self) -> Int {
+  if @need is :wheelchair { 250 } else { 75 }
+}
+
+fn Party.may_get_into(self, car: SeenCar) -> Bool {
+  car.lets_in(@need)
+    and (car.floor, car.direction) == (@from, @call().direction)
+    and car.load + @weight_each() <= car.capacity
+}
+
+data Rider { to: Int, weight: Int }
+data Cabin { riders: List<Rider> = [], doorway_free_at: Moment = Moment.epoch() }
+data Hall { referee: Referee, parties: List<Party>, cabins: List<Cabin> }
+
+fn Hall.new(take referee: Referee, take parties: List<Party>) -> Hall {
+  Hall { cabins: List.filled(referee.cars.size, Cabin {}), referee, parties }
+}
+
+// Adds someone to the rush, and returns how long they wait to get in.
+fn Hall.wait_of(edit self, person: Party) -> Duration {
+  @parties.push(person)
+  loop {
+    @act()
+    waited = @referee.now - person.appears_at
+    if @parties[@parties.size - 1].size == 0 { return waited }
+    expect waited < 3h
+    @referee.wait(1s)
+  }
+}
+
+fn Hall.act(edit self) {
+  for party in @parties {
+    if @needs_to_press(party) { @referee.press(party.call()) }
+  }
+
+  for car in 0..@cabins.size {
+    if @referee.now >= @referee.cars[car].told_at + 2s { @referee.finish_task(car) }
+    seen = @referee.cars[car]
+    if seen.doors_are_shut or seen.task is not none { continue }
+    if @referee.now >= @cabins[car].doorway_free_at { _ = @let_out(car) or @let_in(car) }
+  }
+}
+
+fn Hall.is_waiting(self, party: Party) -> Bool {
+  party.size > 0 and party.appears_at <= @referee.now
+}
+
+// A wheelchair user only counts on a car that's kept for them.
+fn Hall.needs_to_press(self, party: Party) -> Bool {
+  has_a_car = @referee.cars.any(car => {
+    party.may_get_into(car) and (party.need is :standard or car.audience == :wheelchairs_only)
+  })
+
+  @is_waiting(party) and not @referee.calls.has(party.call()) and not has_a_car
+}
+
+// Returns true if someone gets out.
+fn Hall.let_out(edit self, car: Int) -> Bool {
+  floor = @referee.cars[car].floor
+  place = @cabins[car].riders.find_where(rider => rider.to == floor) else return false
+  rider = @cabins[car].riders.remove(place)
+  @use_doorway(car, -rider.weight)
+  true
+}
+
+// Returns true if someone gets in. Earlier parties push ahead of later ones.
+fn Hall.let_in(edit self, car: Int) -> Bool {
+  seen = @referee.cars[car]
+  first =
+    @parties.find_where(each => @is_waiting(each) and each.may_get_into(seen)) else return false
+  rider = Rider { to: @parties[first].to, weight: @parties[first].weight_each() }
+  @parties[first].size -= 1
+  @cabins[car].riders.push(rider)
+  @use_doorway(car, rider.weight)
+  @referee.tell(car, :pressed(rider.to))
+  true
+}
+
+fn Hall.use_doorway(edit self, car: Int, change: Int) {
+  @cabins[car].doorway_free_at = @referee.now + 2s
+  @referee.tell(car, :blocked)
+  @referee.tell(car, :weighed(@referee.cars[car].load + change))
+}
+
+const lift = CarSpec { capacity: 1600, start_floor: 0, wheelchair_space: 450 }
+
+fn at(seconds: Int) -> Moment { Moment.from_seconds(seconds) }
+
+fn two_crowds(fleet: Int, settings: Settings = Settings {}) -> Hall {
+  crowds = [Party { from: 0, to: 5, size: 750 }, Party { from: 5, to: 0, size: 750 }]
+  Hall(Referee.new(6, List.filled(fleet, lift), settings), crowds)
+}
+
+test "a wheelchair gets the doorway once the riders are out, with crowds going both ways" {
+  var hall = two_crowds(each(1..=4), Settings { send_empty_car: false })
+  expect hall.wait_of(Party { from: 0, to: 5, need: :wheelchair, appears_at: at(300) }) <= 120s
+  expect hall.referee.wheelchair_answers.size == 1
+}
