@@ -305,6 +305,14 @@ fn any_named_queues(edit rng: random.Rng, floors: Int) -> List<Queue> {
   queues
 }
 
+// Adds a crowd at each end of the building, bound for the other, and some wheelchairs anywhere.
+fn with_two_crowds(edit rng: random.Rng, queues: [Queue], floors: Int) -> List<Queue> {
+  from = rng.below(floors)
+  wheelchairs = Queue.wheelchairs(from, (from + 1 + rng.below(floors - 1)) % floors)
+  added = [Queue(0, floors - 1, [75]), Queue(floors - 1, 0, [75]), Queue { ..wheelchairs, gap: 1m }]
+  added + queues.filter(queue => not added.any(other => other.call == queue.call))
+}
+
 // Returns true if the car suits the queue, and has room for each of them beside what stays in it.
 fn could_carry(referee: Referee, car: SeenCar, queue: Queue) -> Bool {
   referee.suits(car, queue.call)
@@ -322,6 +330,7 @@ fn expect_everyone_gets_in(
   pushes_in: Bool = false,
   has_skips: Bool = false,
   weighs_late: Bool = false,
+  has_two_crowds: Bool = false,
 ) {
   var rng = random.new(seed)
   floors = 3 + rng.below(4)
@@ -329,7 +338,13 @@ fn expect_everyone_gets_in(
     .map(car => CarSpec { ..car, empty_load: min(empty_load, car.capacity - car.wheelchair_space) })
     .map(car => if has_skips { with_any_skips(edit rng, car, floors) } else { car })
 
-  var referee = Referee.new(floors, cars, any_settings(edit rng))
+  // README.md has no limit for a wheelchair whose time runs out between one rider and the next.
+  var settings = any_settings(edit rng)
+  if is_slow and pushes_in {
+    settings.wheelchair_dwell = max(settings.wheelchair_dwell, 3s)
+  }
+
+  var referee = Referee.new(floors, cars, settings)
 
   // Any car may have an attendant who never gets out, and any but the first may have a trolley.
   for car in 1..referee.cars.size {
@@ -354,6 +369,7 @@ fn expect_everyone_gets_in(
     any_queues(edit rng, floors)
   }
 
+  if has_two_crowds { queues = with_two_crowds(edit rng, queues, floors) }
   for edit queue in queues {
     queue.is_left_out = not referee.cars.any(car => could_carry(referee, car, queue))
   }
@@ -363,7 +379,6 @@ fn expect_everyone_gets_in(
 
   // This is README.md's limit. A round takes each floor both ways, with two stops.
   var rush = Rush(referee, queues, habits)
-  settings = rush.referee.settings
   most_riders = (rush.referee.cars.map(car => car.capacity).max() else 0) / 75
   crowd_time = if is_slow { 2s * most_riders * 2 } else { 0s }
   round = 4s * floors + (6s + crowd_time + max(settings.dwell, settings.wheelchair_dwell)) * 2
@@ -501,4 +516,12 @@ test "a tight car that keeps opening in vain doesn't shut out the only one that'
 
 test "a tight car that keeps coming for another destination doesn't put off a missed call forever" {
   expect_everyone_gets_in(54813, is_slow: true, presses_late: true, has_skips: true)
+}
+
+test "wheelchairs get in, though riders are slow to get out and crowds push in" (seed: u64) {
+  expect_everyone_gets_in(seed, is_slow: true, pushes_in: true, has_two_crowds: true)
+}
+
+test "a wheelchair's time doesn't run out at every visit, while riders are getting out" {
+  expect_everyone_gets_in(1169000073991494542, is_slow: true, pushes_in: true, has_two_crowds: true)
 }

@@ -1,6 +1,7 @@
 // Rushes on six floors, in which each instruction takes 2 s, and so does each person who goes
 // through the doors. The crowd pushes ahead of a wheelchair whenever it may.
 
+import random
 import /src/call { Call, Need }
 import /src/direction { Direction }
 import /src/settings { CarSpec, Settings }
@@ -117,4 +118,25 @@ test "a wheelchair gets the doorway once the riders are out, with crowds going b
   var hall = two_crowds(each(1..=4), Settings { send_empty_car: false })
   expect hall.wait_of(Party { from: 0, to: 5, need: :wheelchair, appears_at: at(300) }) <= 120s
   expect hall.referee.wheelchair_answers.size == 1
+}
+
+fn any_trip(edit rng: random.Rng) -> Party {
+  from = rng.below(6)
+  Party { from, to: (from + 1 + rng.below(5)) % 6 }
+}
+
+test "the first car that answers a wheelchair takes it, however many get out first" (seed: u64) {
+  var rng = random.new(seed)
+  cars = List.filled_by(1 + rng.below(3), _ => CarSpec { ..lift, capacity: 630 + rng.below(3000) })
+  settings = Settings {
+    send_empty_car: rng.below(4) == 0,
+    wheelchair_dwell: 1s * (3 + rng.below(20)),
+  }
+
+  // One crowd gets out where the wheelchair is waiting, and another is going its way.
+  trip = any_trip(edit rng)
+  crowds = [Party { ..trip, size: 750 }, Party { from: trip.to, to: trip.from, size: 750 }]
+  var hall = Hall(Referee.new(6, cars, settings), crowds)
+  _ = hall.wait_of(Party { ..trip, need: :wheelchair, appears_at: at(rng.below(400)) })
+  expect hall.referee.wheelchair_answers.size <= 1
 }
