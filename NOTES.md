@@ -60,8 +60,9 @@ The numbers here are the standard settings, or constants where there's no settin
   and whatever their destinations. A missed call may need more room, and a wheelchair call may go
   ahead of a standard one or behind it, as below.
 - A car that answers a wheelchair call boards for wheelchair users only, even if it was boarding for
-  everyone. It's *kept* until it reports a load that's higher than the last, or for 12 s. Pressing
-  again meanwhile adds no time.
+  everyone. It's *kept* until it reports a load that's higher than the last, or for 12 s. Each
+  load meanwhile that's lower than any before it at that stop starts the 12 s again, and pressing
+  again adds no time.
 - Then it boards for everyone if a standard call waits there that it has room for, even if it's
   keeping room for another call. They get at least 4 s.
 - If the 12 s run out, the car isn't kept again at that stop, and answers wheelchair calls with a

@@ -79,7 +79,8 @@ Each reply has instructions for cars, and notices that a call is `assigned`, `an
 A `board` has a `direction` and an `audience`, and stands until that car's next `board` or `close`.
 A car that answers a wheelchair call boards for wheelchair users only, even if it was boarding for
 everyone. Once its load has risen, or `wheelchair_dwell` has passed, it boards for everyone if the
-standard button is lit and there's room. So have those who were cut off press again.
+standard button is lit and there's room. So have those who were cut off press again. That time starts
+again with each load that's lower than any before it at that stop, so it waits for riders to get out.
 
 Also report each hall `call`, each floor that's `pressed` in a car, each new load (`weighed`), a
 doorway that's `blocked`, and a car that goes `out_of_service` or back `in_service`. Send a `tick` at

@@ -1233,3 +1233,20 @@ test "a wheelchair's time starts again with each rider who gets out" {
   bank.pass_quietly(6, loads_from(11, 0))
   expect bank.tick_until(40) == answers(for_everyone(:up), [up(1)])
 }
+
+test "only a load that's lower than any before it at that stop adds to a wheelchair's time" {
+  var bank = bank_opening_at_1(service_car, 900, Settings { send_empty_car: false })
+  call = wheelchair(up(1))
+  _ = [bank.tick_until(5), bank.tell(0, :opened)]
+  bank.pass_quietly(6, [750, 900])
+  expect bank.press(call) == answers(for_wheelchairs(:up), [call])
+  last = each(750, 749)
+  bank.pass_quietly(10, [825, last, last])
+  expect bank.tick_until(if last == 750 { 20 } else { 24 }).to(0) == :close
+}
+
+test "a rider who gets out once the time is up doesn't start it again" {
+  var bank = bank_kept_with_riders()
+  expect bank.report(Moment.from_seconds(17), :car(CarReport { car: 0, event: :weighed(825) }))
+    == answers(for_everyone(:up), [up(1)])
+}

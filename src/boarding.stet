@@ -11,7 +11,7 @@ pub data Boarding { direction: Direction, audience: Audience }
 pub type Keeping =
   // It will be, if it answers a wheelchair call.
   | free
-  // It is until this time, unless its load rises first.
+  // It is until this time, unless its load rises first. Riders who get out put the time off.
   | until(Moment)
   // It was kept in vain, and won't be again.
   | spent

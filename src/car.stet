@@ -82,6 +82,8 @@ pub type Car {
   pub readonly phase: Phase = :standing,
   pub readonly stops: Set<Int> = Set(),
   pub readonly load: Int = 0,
+  // The lowest load at this stop, including the one that the car opened with.
+  pub readonly lowest_load: Int = 0,
   // The load apart from those who last boarded, which is what was left once people had got out.
   least_load: Int = 0,
   // The load that stayed in when the car last had nowhere to go, such as an attendant or a trolley.
@@ -261,7 +263,7 @@ pub fn Car.record(edit self, event: CarEvent, now: Moment, settings: Settings) f
     }
     :weighed(load) => {
       if load < 0 { fail :negative_load }
-      @weigh(load, now)
+      @weigh(load, now, settings)
     }
     :out_of_service => @is_in_service = false
     :in_service => @is_in_service = true
@@ -270,11 +272,21 @@ pub fn Car.record(edit self, event: CarEvent, now: Moment, settings: Settings) f
   if not @may_unload() { @fixed_load = @load }
 }
 
-fn Car.weigh(edit self, load: Int, now: Moment) {
+fn Car.weigh(edit self, load: Int, now: Moment, settings: Settings) {
   require load >= 0
 
   if load != @load and @has_open_doors() { @progressed_at = now }
-  if load > @load and @keeping is :until(end) and now < end { @keeping = :free }
+  if @keeping is :until(end) and now < end {
+    if load > @load {
+      @keeping = :free
+    } else if load < @lowest_load {
+      // A wheelchair can't have the doorway until the riders are out.
+      @keeping = :until(now + settings.wheelchair_dwell)
+      @hold_doors(now + settings.wheelchair_dwell)
+    }
+  }
+
+  @lowest_load = min(load, @lowest_load)
   @least_load = if @has_open_doors() { min(load, @least_load) } else { load }
   @fixed_load = min(load, @fixed_load)
   if @load_of_others is some(others) {
@@ -351,6 +363,7 @@ pub fn Car.steer(edit self, goals: Goals, now: Moment, settings: Settings) -> Ac
         (@has_boarded, @is_other_ways_turn) = (false, @has_boarded)
         (@audience, @keeping, @has_retried) = (:everyone, :free, false)
         (@boarded_at_hold, @load_of_others) = (none, none)
+        @lowest_load = @load
       }
 
       @phase = :opening

@@ -20,8 +20,9 @@ pub data CarSpec {
 pub data Settings {
   // How long doors stay open after they have opened, announced a direction or been blocked.
   dwell: Duration = 4s,
-  // How long they stay open after a wheelchair call is answered, and the longest that the car is
-  // kept for wheelchair users only. Pressing again while it's kept adds no time.
+  // How long they stay open after a wheelchair call is answered, and how long the car is kept for
+  // wheelchair users only, if none gets in. While it's kept, each load that's lower than any before
+  // it at that stop starts this time again, and pressing again adds none.
   wheelchair_dwell: Duration = 12s,
   // About how long a car takes to travel one floor, and how much a stop adds to its trip. These
   // are only for comparing cars, since the simulator keeps the motion.

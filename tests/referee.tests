@@ -33,6 +33,8 @@ pub data SeenCar {
   open_until: Moment = Moment.epoch(),
   stops: Set<Int> = Set(),
   load: Int = 0,
+  // The load that it opened with at this stop, and each other that has been reported since.
+  loads_at_stop: List<Int> = [],
   is_in_service: Bool = true,
   // When the car last reached a floor, was free to leave one, or had anyone get in or out.
   got_somewhere_at: Moment = Moment.epoch(),
@@ -70,12 +72,21 @@ pub fn Referee.tell(edit self, car: Int, event: CarEvent) {
     seen.got_somewhere_at = @now
   }
 
+  if event is :weighed(load) and not seen.doors_are_shut {
+    if seen.kept_until is not none and seen.loads_at_stop.all(earlier => load < earlier) {
+      seen.keep_until(@now + @settings.wheelchair_dwell)
+    }
+
+    seen.loads_at_stop.push_unique(load)
+  }
+
   seen.see(event)
 
   must_reopen = seen.stops.has(seen.floor) or seen.load > seen.capacity
   if event is :arrived(_) | :stopped or (event is :closed and not must_reopen) {
     seen.got_somewhere_at = @now
     (seen.is_spent, seen.times_kept, seen.has_lost_load_since_kept) = (false, 0, false)
+    seen.loads_at_stop.clear()
   }
 
   @report(:car(CarReport { car, event }))
@@ -237,9 +248,12 @@ fn Referee.mind_wheelchairs(edit self, instruction: Instruction, notices: [Notic
     }
   } else if car.kept_until is none {
     car.times_kept += 1
-    car.kept_until = @now + @settings.wheelchair_dwell
-    car.open_until = max(car.open_until, @now + @settings.wheelchair_dwell)
+    car.keep_until(@now + @settings.wheelchair_dwell)
   }
+}
+
+fn SeenCar.keep_until(edit self, end: Moment) {
+  (@kept_until, @open_until) = (end, max(@open_until, end))
 }
 
 fn Referee.could_serve(self, car: SeenCar, call: Call) -> Bool {
@@ -284,6 +298,7 @@ fn SeenCar.obey(edit self, action: Action) {
     :open => {
       expect @is_at_rest
       @doors_are_shut = false
+      @loads_at_stop.push_unique(@load)
       @stops.swap_remove(@floor)
     }
     :board(boarding) => {
