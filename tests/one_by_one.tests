@@ -31,9 +31,24 @@ fn Party.may_get_into(self, car: SeenCar) -> Bool {
     and car.load + @weight_each() <= car.capacity
 }
 
+data Habits {
+  // Whether riders only press their floors once the doors have shut.
+  presses_late: Bool = false,
+  // If the load is reported again as soon as the doors have shut, how much higher it reads then.
+  reweighs_by: Int? = none,
+  // Whether one person can get in while another gets out.
+  shares_doorway: Bool = false,
+}
+
 data Rider { to: Int, weight: Int }
 data Cabin { riders: List<Rider> = [], doorway_free_at: Moment = Moment.epoch() }
-data Hall { referee: Referee, parties: List<Party>, cabins: List<Cabin> }
+
+data Hall {
+  referee: Referee,
+  parties: List<Party>,
+  cabins: List<Cabin>,
+  habits: Habits = Habits {},
+}
 
 fn Hall.new(take referee: Referee, take parties: List<Party>) -> Hall {
   Hall { cabins: List.filled(referee.cars.size, Cabin {}), referee, parties }
@@ -57,11 +72,28 @@ fn Hall.act(edit self) {
   }
 
   for car in 0..@cabins.size {
-    if @referee.now >= @referee.cars[car].told_at + 2s { @referee.finish_task(car) }
+    if @referee.now >= @referee.cars[car].told_at + 2s { @finish_task(car) }
     seen = @referee.cars[car]
     if seen.doors_are_shut or seen.task is not none { continue }
-    if @referee.now >= @cabins[car].doorway_free_at { _ = @let_out(car) or @let_in(car) }
+    if @referee.now < @cabins[car].doorway_free_at { continue }
+    if not @let_out(car) or @habits.shares_doorway { @let_in(car) }
   }
+}
+
+fn Hall.finish_task(edit self, car: Int) {
+  was_closing = @referee.cars[car].task == :close
+  @referee.finish_task(car)
+  if not was_closing { return }
+
+  load = @referee.cars[car].load
+  if @habits.reweighs_by is some(error) { @referee.tell(car, :weighed(load + error)) }
+  if @habits.presses_late {
+    for floor in Set.of(@cabins[car].riders.map(rider => rider.to)) {
+      @referee.tell(car, :pressed(floor))
+    }
+  }
+
+  if @referee.cars[car].load != load { @referee.tell(car, :weighed(load)) }
 }
 
 fn Hall.is_waiting(self, party: Party) -> Bool {
@@ -86,17 +118,15 @@ fn Hall.let_out(edit self, car: Int) -> Bool {
   true
 }
 
-// Returns true if someone gets in. Earlier parties push ahead of later ones.
-fn Hall.let_in(edit self, car: Int) -> Bool {
+// Earlier parties push ahead of later ones.
+fn Hall.let_in(edit self, car: Int) {
   seen = @referee.cars[car]
-  first =
-    @parties.find_where(each => @is_waiting(each) and each.may_get_into(seen)) else return false
+  first = @parties.find_where(each => @is_waiting(each) and each.may_get_into(seen)) else return
   rider = Rider { to: @parties[first].to, weight: @parties[first].weight_each() }
   @parties[first].size -= 1
   @cabins[car].riders.push(rider)
   @use_doorway(car, rider.weight)
-  @referee.tell(car, :pressed(rider.to))
-  true
+  if not @habits.presses_late { @referee.tell(car, :pressed(rider.to)) }
 }
 
 fn Hall.use_doorway(edit self, car: Int, change: Int) {
@@ -139,4 +169,21 @@ test "the first car that answers a wheelchair takes it, however many get out fir
   var hall = Hall(Referee.new(6, cars, settings), crowds)
   _ = hall.wait_of(Party { ..trip, need: :wheelchair, appears_at: at(rng.below(400)) })
   expect hall.referee.wheelchair_answers.size <= 1
+}
+
+// Returns how long a wheelchair waits between two crowds, whose riders press late.
+fn wait_between_crowds(fleet: Int, habits: Habits) -> Duration {
+  var hall = two_crowds(fleet)
+  hall.habits = Habits { ..habits, presses_late: true }
+  hall.wait_of(Party { from: 2, to: 0, need: :wheelchair, appears_at: at(300) })
+}
+
+test "room is kept for a wheelchair, though the load is reported again before riders press" {
+  fleet = each(1..=4)
+  wait = wait_between_crowds(fleet, Habits { reweighs_by: each(0, 1) })
+  expect wait < 300s and wait == wait_between_crowds(fleet, Habits {})
+}
+
+test "so it is if people get in while others are getting out" {
+  expect wait_between_crowds(each(1..=4), Habits { shares_doorway: true }) <= 300s
 }
