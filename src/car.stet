@@ -115,6 +115,8 @@ pub type Car {
   claim @service.lowest <= @floor <= @service.highest
   claim @capacity > 0 and 0 <= @least_load <= @load
   claim 0 < @full_load <= @capacity and 0 <= @fixed_load <= @load
+  claim @may_unload() or @fixed_load == @load
+  claim @lowest_load <= @load
   claim every stop in @stops { @service.serves(stop) }
   claim if @parks_at is some(floor) { @service.serves(floor) }
   claim if @load_of_others is some(others) { 0 <= others <= @load }
@@ -224,6 +226,9 @@ pub fn Car.record(edit self, event: CarEvent, now: Moment, settings: Settings) f
   claim succeeds == could_happen(event, old self)
   claim if fails { identical(self, old self) }
   claim if succeeds { has_heard(old self, event, self) }
+
+  // The same load again is no news.
+  claim if event == :weighed(old @load) { identical(self, old self) }
 
   match event {
     :pressed(floor) => {

@@ -2,6 +2,7 @@
 // everyone who's still waiting has to be served.
 
 import random
+import /dispatcher { CarReport }
 import /src/call { Call, Need }
 import /src/direction { Direction }
 import /src/settings { CarSpec, Settings }
@@ -142,4 +143,16 @@ test "the rules hold through a long day of skips and destinations" (building: Bu
   }
 
   expect_everyone_served(edit referee)
+}
+
+test "reporting the same load again does just what a tick would" (building: Building, seed: u64) {
+  var referee = new_referee(building), rng = random.new(seed)
+  for _ in 0..200 {
+    take_step(edit referee, likely_step(edit rng))
+    (car, now) = (rng.below(building.fleet), referee.now + 1s * rng.below(20))
+    again = CarReport { car, event: :weighed(referee.cars[car].load) }
+    var weighed = copy referee.bank, ticked = copy referee.bank
+    expect weighed.report(now, :car(again)) == ticked.report(now, :tick)
+    expect weighed == ticked
+  }
 }

@@ -36,6 +36,10 @@ data Habits {
   presses_late: Bool = false,
   // Whether the others get in ahead of wheelchair users whenever they may.
   pushes_in: Bool = false,
+  // Whether people get in while slow riders are still getting out.
+  shares_doorway: Bool = false,
+  // If the load is reported again before riders press late, how much higher it reads then.
+  reweighs_by: Int? = none,
 }
 
 data Rush {
@@ -106,6 +110,11 @@ fn Rush.press_buttons(edit self) {
 }
 
 fn Rush.press_floors(edit self, car: Int) {
+  load = @referee.cars[car].load
+  if @habits.reweighs_by is some(error) {
+    for reading in [load + error, load] { @referee.tell(car, :weighed(reading)) }
+  }
+
   for rider in @riders[car] {
     if not @referee.cars[car].stops.has(rider.to) { @referee.tell(car, :pressed(rider.to)) }
   }
@@ -151,7 +160,8 @@ fn Rush.place_of(self, queue: Queue) -> (Bool, Moment) {
 // Whoever is first in line for this car tries to get in. Returns true if they do.
 fn Rush.let_one_in(edit self, car: Int) -> Bool {
   seen = @referee.cars[car]
-  if seen.audience is none or @blocked_cars.has(car) { return false }
+  is_in_the_way = @blocked_cars.has(car) and not @habits.shares_doorway
+  if seen.audience is none or is_in_the_way { return false }
 
   var longest: Int? = none
   for at, queue in @queues {
@@ -331,6 +341,8 @@ fn expect_everyone_gets_in(
   has_skips: Bool = false,
   weighs_late: Bool = false,
   has_two_crowds: Bool = false,
+  shares_doorway: Bool = false,
+  reweighs_by: Int? = none,
 ) {
   var rng = random.new(seed)
   floors = 3 + rng.below(4)
@@ -361,6 +373,8 @@ fn expect_everyone_gets_in(
     weighs_late,
     presses_late,
     pushes_in,
+    shares_doorway,
+    reweighs_by,
   }
 
   var queues = if has_skips {
@@ -524,4 +538,18 @@ test "wheelchairs get in, though riders are slow to get out and crowds push in" 
 
 test "a wheelchair's time doesn't run out at every visit, while riders are getting out" {
   expect_everyone_gets_in(1169000073991494542, is_slow: true, pushes_in: true, has_two_crowds: true)
+}
+
+test "everyone gets in, however the load is reported before riders press late" (
+  seed: u64,
+  shares_doorway: Bool,
+) {
+  expect_everyone_gets_in(
+    seed,
+    is_slow: shares_doorway,
+    presses_late: true,
+    has_two_crowds: true,
+    shares_doorway: shares_doorway,
+    reweighs_by: if shares_doorway { none } else { Int(seed % 2) },
+  )
 }
