@@ -26,6 +26,7 @@
 12. **Busy isn't stalled.** A car isn't taken for stalled while a crowd is steadily getting in or out.
 13. **Jammed is stalled.** A car whose doors are jammed, with nobody getting in or out, stalls after
     `stall_time`.
+14. **The same load is no news.** Reporting it again never does more than a tick would.
 
 ## Other rules
 The numbers here are the standard settings, or constants where there's no setting.
@@ -87,6 +88,7 @@ The numbers here are the standard settings, or constants where there's no settin
   that car whenever it can again. It isn't handed on if that car passes it full.
 - A car that was left shut with no stops, and still has a load that leaves no room for a call, is the
   last choice for that call. Once a floor is pressed in it, those who last got in no longer count.
+  Only what's left of the load that it kept before they boarded does, as if they had pressed at once.
 - A car keeps room for the call of its own that fell due first. For a wheelchair it picks up nobody
   else, and for any other call, nobody who's going the same way from an earlier floor. It keeps none
   for a call that it's the last choice for.

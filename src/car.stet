@@ -88,6 +88,9 @@ pub type Car {
   least_load: Int = 0,
   // The load that stayed in when the car last had nowhere to go, such as an attendant or a trolley.
   pub readonly fixed_load: Int = 0,
+  // What's left of the fixed load from before the car last boarded. It can't be told from the least
+  // load, since people may get in while others are still getting out.
+  earlier_fixed_load: Int = 0,
   // Whether the car has let people in at this floor, for the way that it's heading.
   pub readonly has_boarded: Bool = false,
   // Whom it last boarded for, at this stop.
@@ -116,7 +119,7 @@ pub type Car {
   claim @capacity > 0 and 0 <= @least_load <= @load
   claim 0 < @full_load <= @capacity and 0 <= @fixed_load <= @load
   claim @may_unload() or @fixed_load == @load
-  claim @lowest_load <= @load
+  claim @lowest_load <= @load and 0 <= @earlier_fixed_load <= @load
   claim every stop in @stops { @service.serves(stop) }
   claim if @parks_at is some(floor) { @service.serves(floor) }
   claim if @load_of_others is some(others) { 0 <= others <= @load }
@@ -236,7 +239,7 @@ pub fn Car.record(edit self, event: CarEvent, now: Moment, settings: Settings) f
       if not @service.serves(floor) { fail :floor_not_served }
 
       // Those who last got in are going somewhere, even if the doors shut before they said so.
-      @fixed_load = min(@fixed_load, @least_load)
+      @fixed_load = min(@fixed_load, @earlier_fixed_load)
       if floor == @floor and @phase is :opening | :open {
         @hold_doors(now + settings.dwell)
       } else {
@@ -260,6 +263,7 @@ pub fn Car.record(edit self, event: CarEvent, now: Moment, settings: Settings) f
     :closed => {
       if @phase is not :closing { fail :out_of_turn }
       @phase = if @must_open() { :reopening } else { :standing }
+      if @phase is :standing and @stops.is_empty() { @fixed_load = @load }
     }
     :blocked => {
       if not @has_open_doors() { fail :out_of_turn }
@@ -273,8 +277,6 @@ pub fn Car.record(edit self, event: CarEvent, now: Moment, settings: Settings) f
     :out_of_service => @is_in_service = false
     :in_service => @is_in_service = true
   }
-
-  if not @may_unload() { @fixed_load = @load }
 }
 
 fn Car.weigh(edit self, load: Int, now: Moment, settings: Settings) {
@@ -292,8 +294,12 @@ fn Car.weigh(edit self, load: Int, now: Moment, settings: Settings) {
   }
 
   @lowest_load = min(load, @lowest_load)
-  @least_load = if @has_open_doors() { min(load, @least_load) } else { load }
-  @fixed_load = min(load, @fixed_load)
+  @least_load = min(load, @least_load)
+  @fixed_load = if @may_unload() { min(load, @fixed_load) } else { load }
+
+  // What's weighed in a shut car is fixed, unless riders may be in it who have yet to press.
+  is_all_fixed = not @has_open_doors() and @earlier_fixed_load == @load
+  @earlier_fixed_load = if is_all_fixed { load } else { min(load, @earlier_fixed_load) }
   if @load_of_others is some(others) {
     @load_of_others = if @audience is :everyone {
       max(load - (@load - others), 0)
@@ -384,7 +390,7 @@ pub fn Car.steer(edit self, goals: Goals, now: Moment, settings: Settings) -> Ac
 fn Car.board(edit self, boarding: Boarding, goals: Goals, now: Moment, settings: Settings) {
   proved require @phase is :open
 
-  if not @has_boarded { @least_load = @load }
+  if not @has_boarded { (@least_load, @earlier_fixed_load) = (@load, @fixed_load) }
 
   // Latecomers don't add to the time, or a steady stream of them would keep the car here.
   were_held_back = @audience is :wheelchairs_only and boarding.audience is :everyone

@@ -553,3 +553,7 @@ test "everyone gets in, however the load is reported before riders press late" (
     reweighs_by: if shares_doorway { none } else { Int(seed % 2) },
   )
 }
+
+test "riders who are weighed again before they press aren't taken for a trolley" {
+  expect_everyone_gets_in(254, presses_late: true, has_two_crowds: true, reweighs_by: each(0, 1))
+}

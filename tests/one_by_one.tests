@@ -86,7 +86,11 @@ fn Hall.finish_task(edit self, car: Int) {
   if not was_closing { return }
 
   load = @referee.cars[car].load
-  if @habits.reweighs_by is some(error) { @referee.tell(car, :weighed(load + error)) }
+  if @habits.reweighs_by is some(error) {
+    // An empty car that read any higher would have no room for a wheelchair.
+    @referee.tell(car, :weighed(if load == 0 { 0 } else { load + error }))
+  }
+
   if @habits.presses_late {
     for floor in Set.of(@cabins[car].riders.map(rider => rider.to)) {
       @referee.tell(car, :pressed(floor))
