@@ -1250,3 +1250,43 @@ test "a rider who gets out once the time is up doesn't start it again" {
   expect bank.report(Moment.from_seconds(17), :car(CarReport { car: 0, event: :weighed(825) }))
     == answers(for_everyone(:up), [up(1)])
 }
+
+// Returns a bank at 2 s with 12 floors. Car 0 has opened at floor 0 and taken on 750 kg, and has
+// the call from floor 1. Car 1 is idle at the top.
+fn bank_with_spare_car() -> Bank {
+  var bank = Bank.new(12, [service_car, CarSpec { ..service_car, start_floor: 11 }], Settings {})
+  _ = [bank.press(up(0)), bank.tick_until(2), bank.tell(0, :opened)]
+  _ = [bank.tell(0, :weighed(750)), bank.tell(0, :pressed(5))]
+  expect bank.press(up(1)) == notice_of(up(1), :assigned(0))
+  bank
+}
+
+// Has car 0 report these loads in a cycle, one each second, and never finish closing. Returns when
+// the call from floor 1 goes to car 1, if it does within ten minutes.
+fn Bank.jam_with(edit self, loads: [Int]) -> Moment? {
+  for second in 0..600 {
+    notices = @wait(1s).notices + @tell(0, :weighed(loads[second % loads.size])).notices
+    if notices.is_empty() { continue }
+    expect notices == [Notice { call: up(1), status: :assigned(1) }]
+    return @now
+  }
+
+  none
+}
+
+test "a load that flickers, steps in and out or overloads by turns doesn't hide jammed doors" {
+  var bank = bank_with_spare_car()
+  expect bank.jam_with([each(751, 825, 1700), 750]) == Moment.from_seconds(63)
+}
+
+test "a car that empties and fills only stalls once someone is just stepping out and in" {
+  var bank = bank_opening_at_1(big_car, 3375)
+  expect bank.tick_until(5) == Reply {} and bank.tell(0, :opened) == Reply {}
+  expect bank.press(up(1)) == answers(for_everyone(:up), [up(1)])
+  expect bank.press(down(4)) == notice_of(down(4), :assigned(0))
+  bank.pass_quietly(6, loads_from(44, 0) + [75])
+  expect bank.tell(0, :pressed(5)) == Reply {}
+  bank.pass_quietly(98, loads_from(2, 45))
+  bank.pass_quietly(186, List.filled_by(29, step => if step % 2 == 0 { 3300 } else { 3375 }))
+  expect bank.tick_until(244) == notice_of(down(4), :unservable)
+}
