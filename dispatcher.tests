@@ -1290,3 +1290,35 @@ test "a car that empties and fills only stalls once someone is just stepping out
   bank.pass_quietly(186, List.filled_by(29, step => if step % 2 == 0 { 3300 } else { 3375 }))
   expect bank.tick_until(244) == notice_of(down(4), :unservable)
 }
+
+type Loads = List<u16> where 1 <= it.size <= 8
+
+test "no loads that only go round hold a jammed car's calls" (loads: Loads) {
+  var bank = bank_with_spare_car()
+  latest = bank.now + 2s * loads.size + bank.settings.stall_time
+  expect bank.jam_with(loads.map(load => Int(load))) is some(moved_at) and moved_at <= latest
+}
+
+test "nor do they keep a car for a wheelchair, however often that's pressed" (loads: Loads) {
+  var bank = bank_kept_with_riders()
+  for step in 0..120 {
+    _ = [bank.wait(1s), bank.tell(0, :weighed(Int(loads[step % loads.size]) % 1200))]
+    _ = bank.press(wheelchair(up(1)))
+
+    // That's time for the loads to go round a few times, and for both of the wheelchair's tries.
+    if step >= 60 { expect not bank.cars[0].is_kept() }
+  }
+}
+
+type Steps = List<(u8, u8)> where it.size <= 20
+
+// Each step is the seconds until the next person goes through the doors, and their weight.
+test "a car that steadily empties and then fills never stalls" (out: Steps, into: Steps) {
+  var load = out.sum(((_, weight)) => 1 + Int(weight))
+  var bank = bank_opening_at_1(CarSpec { ..big_car, capacity: 10_000 }, load)
+  expect bank.press(down(4)) == notice_of(down(4), :assigned(0))
+  for step, (gap, weight) in out + into {
+    load += (1 + Int(weight)) * if step < out.size { -1 } else { 1 }
+    expect bank.wait(1s * (Int(gap) % 60)) == Reply {} and bank.pass_through(load) == Reply {}
+  }
+}
