@@ -1,10 +1,11 @@
 # Notes
 
 ## Open questions
-- **Should a load that keeps going up and down ever stall a car?** If someone steps in and out of a
-  blocked doorway without end, or a scale flickers while the doors are jammed, the car never stalls.
-  So it can keep a call at another floor for as long as that lasts, even with another car idle. It's
-  taken that every change counts, since the library can't tell those from people getting in and out.
+- **Should a car that fills and then steadily empties at one stop be spared a stall?** The ticket says
+  that a car that's "emptying or filling, or one and then the other" isn't stalled. But by its rule
+  for loads, those who get out again only count once the load is below the stop's lowest. It's taken
+  that the rule stands, and that the order meant is emptying and then filling. So a car stalls if a
+  crowd gets in, and then takes `stall_time` to get out again at the same stop.
 
 ## Rules that must always hold
 1. **Doors.** A car is never told to move while its doors are open.
@@ -23,9 +24,11 @@
 10. **The right car.** A call is only ever assigned to, or answered by, a car that suits it.
 11. **No crowding out.** Nobody is kept waiting forever because cars that can't carry them keep
     coming, or because a crowd wants the only car that can.
-12. **Busy isn't stalled.** A car isn't taken for stalled while a crowd is steadily getting in or out.
+12. **Busy isn't stalled.** A car that's steadily emptying or filling, or emptying and then filling,
+    isn't taken for stalled.
 13. **Jammed is stalled.** A car whose doors are jammed, with nobody getting in or out, stalls after
-    `stall_time`.
+    `stall_time`. A load that only goes back and forth can't hold a car's calls, or keep the car for a
+    wheelchair, without end.
 14. **The same load is no news.** Reporting it again never does more than a tick would.
 
 ## Other rules
@@ -50,9 +53,8 @@ The numbers here are the standard settings, or constants where there's no settin
   behind is taken to press again within a minute, and to fit in half of any car.
 - A car that's out of service or stalled takes no calls, but is still told to deliver its passengers.
 - A car is stalled after 60 s without *getting somewhere*, until the report that it has. That's
-  reaching a floor, getting away from one, or a change of load, up or down, between its being told to
-  open and its being reported closed. The same load again counts for nothing, and nor does a blocked
-  doorway or a change of load while the doors are shut.
+  reaching a floor, getting away from one, or a load that README.md says counts, between its being
+  told to open and its being reported closed. A change of load while the doors are shut never does.
 - A car is full at 80% of its capacity, and its empty load counts toward that and an overload.
 - A car with no room can own a call while it has stops or open doors. Otherwise it can't, so a call
   is unservable if every working car is standing shut with a load that leaves no room.

@@ -89,11 +89,18 @@ the car that answered them have to press again, within a minute of its doors shu
 load once people have got out as well as once they have got in, since that's how the library sees
 that nobody could.
 
-A car that gets nowhere for `stall_time` is *stalled*, and loses its calls. Any change of load between
-its `open` and its `closed` starts that time again, and ends a stall. So report the load as people go
-through the doors, and a big car can take as long as it needs to fill or empty. A `blocked` doorway
-or the same load again doesn't count, so jammed doors are still noticed. If you simulate a scale that
-flickers, smooth it, or it will hide them.
+A car that gets nowhere for `stall_time` is *stalled*, and loses its calls. A load between its `open`
+and its `closed` *counts*, so that it starts that time again and ends a stall, if it's:
+- lower than any before it at that stop, including the one that the car opened with, or
+- higher than any since that lowest was first reached.
+
+A stop lasts until the doors have shut and needn't reopen. So report the load as people go through the
+doors, and a big car can take as long as it needs to empty and then fill. A `blocked` doorway or a load
+that goes back and forth doesn't count, so jammed doors are still noticed. But loads can't tell every
+crowd from a jam:
+- An even exchange of people that lasts for `stall_time` is taken for a stall. So is a crowd that has
+  got in, and takes that long to get out again at the same stop.
+- A scale that keeps drifting one way can still hide a jam.
 
 A report that can't be true, such as one about a car that isn't there, is refused. But a `kind` or
 other enum that isn't in the header, or a time beyond 18,000 years, aborts the process. Use a bank
@@ -229,8 +236,8 @@ someone who takes over a minute to press again, or for a load of more than half 
 keep pressing their floors only after those have gone by can starve another floor. The library
 sees only buttons and loads, so it takes an empty car that nobody got into as a sign that they have
 gone. A `board` isn't for one destination, so everyone whom a car could carry counts as one queue.
-Someone who keeps stepping in and out of a blocked doorway holds that car, and can hold up its calls,
-for as long as they do. NOTES.md has that as an open question.
+Someone who keeps stepping in and out of a blocked doorway holds that car and its riders for as long
+as they do, but it stalls, and its calls go to other cars.
 
 A crowd follows the first wheelchair in, so with `send_empty_car` on, a line of wheelchair users at a
 busy floor mostly gets one car each. If wheelchairs have kept the others at a floor out for

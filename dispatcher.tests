@@ -1158,7 +1158,8 @@ test "a car stalls a minute after the last person got in, and works again with t
   expect bank.pass_through(750) == Reply {}
   bank.pass_quietly(83, List.filled(9, 750))
   expect bank.tick_until(101) == Reply {}
-  expect bank.pass_through(each(825, 675)) == notice_of(down(4), :assigned(0))
+  expect bank.pass_through(675) == Reply {} and bank.pass_through(750) == Reply {}
+  expect bank.pass_through(825) == notice_of(down(4), :assigned(0))
 }
 
 test "a car that's out of service takes no calls, however many get in" {
@@ -1251,12 +1252,12 @@ test "a rider who gets out once the time is up doesn't start it again" {
     == answers(for_everyone(:up), [up(1)])
 }
 
-// Returns a bank at 2 s with 12 floors. Car 0 has opened at floor 0 and taken on 750 kg, and has
-// the call from floor 1. Car 1 is idle at the top.
-fn bank_with_spare_car() -> Bank {
+// Returns a bank at 2 s with 12 floors. Car 0 has taken on 750 kg at floor 0, and has the call from
+// floor 1. If its riders are going there, it keeps that even when full. Car 1 is idle at the top.
+fn bank_with_spare_car(stop: Int) -> Bank {
   var bank = Bank.new(12, [service_car, CarSpec { ..service_car, start_floor: 11 }], Settings {})
   _ = [bank.press(up(0)), bank.tick_until(2), bank.tell(0, :opened)]
-  _ = [bank.tell(0, :weighed(750)), bank.tell(0, :pressed(5))]
+  _ = [bank.tell(0, :weighed(750)), bank.tell(0, :pressed(stop))]
   expect bank.press(up(1)) == notice_of(up(1), :assigned(0))
   bank
 }
@@ -1275,8 +1276,9 @@ fn Bank.jam_with(edit self, loads: [Int]) -> Moment? {
 }
 
 test "a load that flickers, steps in and out or overloads by turns doesn't hide jammed doors" {
-  var bank = bank_with_spare_car()
-  expect bank.jam_with([each(751, 825, 1700), 750]) == Moment.from_seconds(63)
+  (stop, load) = each((5, 751), (5, 825), (1, 1700))
+  var bank = bank_with_spare_car(stop)
+  expect bank.jam_with([load, 750]) == Moment.from_seconds(63)
 }
 
 test "a car that empties and fills only stalls once someone is just stepping out and in" {
@@ -1294,7 +1296,7 @@ test "a car that empties and fills only stalls once someone is just stepping out
 type Loads = List<u16> where 1 <= it.size <= 8
 
 test "no loads that only go round hold a jammed car's calls" (loads: Loads) {
-  var bank = bank_with_spare_car()
+  var bank = bank_with_spare_car(1)
   latest = bank.now + 2s * loads.size + bank.settings.stall_time
   expect bank.jam_with(loads.map(load => Int(load))) is some(moved_at) and moved_at <= latest
 }
@@ -1321,4 +1323,22 @@ test "a car that steadily empties and then fills never stalls" (out: Steps, into
     load += (1 + Int(weight)) * if step < out.size { -1 } else { 1 }
     expect bank.wait(1s * (Int(gap) % 60)) == Reply {} and bank.pass_through(load) == Reply {}
   }
+}
+
+test "a stop's loads still count for nothing once its doors have had to reopen" {
+  var bank = bank_with_spare_car(1)
+  expect bank.tick_until(6).to(0) == :close
+  _ = bank.tell(0, :weighed(1700))
+  expect bank.tell(0, each(:blocked, :closed)).to(0) == :open and bank.tell(0, :opened) == Reply {}
+  expect bank.jam_with([750, 1700]) == Moment.from_seconds(66)
+}
+
+test "the loads of one stop count again at the next" {
+  var bank = bank_with_spare_car(1)
+  _ = [bank.close(0), bank.tell(0, :arrived(1)), bank.stop_and_open(0), bank.press(down(3))]
+  _ = [bank.wait(30s), bank.tell(0, :weighed(675))]
+  _ = bank.wait(59s)
+  expect bank.cars[0].is_working()
+  _ = bank.wait(1s)
+  expect bank.cars[0].is_stalled
 }

@@ -84,6 +84,8 @@ pub type Car {
   pub readonly load: Int = 0,
   // The lowest load at this stop, including the one that the car opened with.
   pub readonly lowest_load: Int = 0,
+  // The highest load since that was first reached.
+  pub readonly highest_load: Int = 0,
   // The load apart from those who last boarded, which is what was left once people had got out.
   least_load: Int = 0,
   // The load that stayed in when the car last had nowhere to go, such as an attendant or a trolley.
@@ -105,7 +107,7 @@ pub type Car {
   pub readonly parks_at: Int? = none,
   // When the car last reached a floor, or was free to leave one. A stop begins then.
   pub readonly free_at: Moment = Moment.epoch(),
-  // When it last did that, or anyone got in or out.
+  // When it last did that, or had a new lowest or highest load at a stop.
   pub readonly progressed_at: Moment = Moment.epoch(),
   closes_at: Moment = Moment.epoch(),
   // The load that had got in when the doors were last held for a wheelchair, in this boarding.
@@ -119,7 +121,8 @@ pub type Car {
   claim @capacity > 0 and 0 <= @least_load <= @load
   claim 0 < @full_load <= @capacity and 0 <= @fixed_load <= @load
   claim @may_unload() or @fixed_load == @load
-  claim @lowest_load <= @load and 0 <= @earlier_fixed_load <= @load
+  claim 0 <= @earlier_fixed_load <= @load
+  claim if @has_open_doors() { @lowest_load <= @load <= @highest_load }
   claim every stop in @stops { @service.serves(stop) }
   claim if @parks_at is some(floor) { @service.serves(floor) }
   claim if @load_of_others is some(others) { 0 <= others <= @load }
@@ -282,7 +285,6 @@ pub fn Car.record(edit self, event: CarEvent, now: Moment, settings: Settings) f
 fn Car.weigh(edit self, load: Int, now: Moment, settings: Settings) {
   require load >= 0
 
-  if load != @load and @has_open_doors() { @progressed_at = now }
   if @keeping is :until(end) and now < end {
     if load > @load {
       @keeping = :free
@@ -293,7 +295,11 @@ fn Car.weigh(edit self, load: Int, now: Moment, settings: Settings) {
     }
   }
 
-  @lowest_load = min(load, @lowest_load)
+  // A load that only goes back and forth may be a flickering scale, and mustn't hide jammed doors.
+  if @has_open_doors() and not @lowest_load <= load <= @highest_load {
+    (@lowest_load, @highest_load, @progressed_at) = (min(load, @lowest_load), load, now)
+  }
+
   @least_load = min(load, @least_load)
   @fixed_load = if @may_unload() { min(load, @fixed_load) } else { load }
 
@@ -374,7 +380,7 @@ pub fn Car.steer(edit self, goals: Goals, now: Moment, settings: Settings) -> Ac
         (@has_boarded, @is_other_ways_turn) = (false, @has_boarded)
         (@audience, @keeping, @has_retried) = (:everyone, :free, false)
         (@boarded_at_hold, @load_of_others) = (none, none)
-        @lowest_load = @load
+        (@lowest_load, @highest_load) = (@load, @load)
       }
 
       @phase = :opening

@@ -34,9 +34,9 @@ pub data Settings {
   // A call that has waited this long is due, and its car keeps room for it.
   long_wait: Duration = 90s,
   // A car that takes this long to reach the next floor, or to get its doors shut at one, counts as
-  // not working until it has. Any change of load between its `open` and its `closed` starts the
-  // time again, and ends a stall. It has to be longer than both dwells, `floor_time` and
-  // `stop_time`.
+  // not working until it has. A load at open doors starts the time again, and ends a stall, if it's
+  // lower than any before it at that stop, or higher than any since that lowest was first reached.
+  // It has to be longer than both dwells, `floor_time` and `stop_time`.
   stall_time: Duration = 60s,
   // How quickly the bank forgets where people were.
   demand_half_life: Duration = 2m,

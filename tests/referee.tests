@@ -33,10 +33,10 @@ pub data SeenCar {
   open_until: Moment = Moment.epoch(),
   stops: Set<Int> = Set(),
   load: Int = 0,
-  // The load that it opened with at this stop, and each other that has been reported since.
+  // The load that it opened with at this stop, and each that has been reported since.
   loads_at_stop: List<Int> = [],
   is_in_service: Bool = true,
-  // When the car last reached a floor, was free to leave one, or had anyone get in or out.
+  // When the car last reached a floor, was free to leave one, or had a load that counts at a stop.
   got_somewhere_at: Moment = Moment.epoch(),
 }
 
@@ -68,16 +68,17 @@ pub fn Referee.new(floors: Int, specs: [CarSpec], settings: Settings) -> Referee
 
 pub fn Referee.tell(edit self, car: Int, event: CarEvent) {
   edit seen = @cars[car]
-  if event is :weighed(load) and load != seen.load and not seen.doors_are_shut {
-    seen.got_somewhere_at = @now
-  }
-
   if event is :weighed(load) and not seen.doors_are_shut {
-    if seen.kept_until is not none and seen.loads_at_stop.all(earlier => load < earlier) {
+    loads = seen.loads_at_stop
+    lowest_at = loads.find_min_by(each => each) else panic("a stop begins with a load")
+    is_lowest = loads.all(earlier => load < earlier)
+    is_highest = loads[lowest_at..].all(earlier => load > earlier)
+    if is_lowest or is_highest { seen.got_somewhere_at = @now }
+    if is_lowest and seen.kept_until is not none {
       seen.keep_until(@now + @settings.wheelchair_dwell)
     }
 
-    seen.loads_at_stop.push_unique(load)
+    seen.loads_at_stop.push(load)
   }
 
   seen.see(event)
@@ -298,7 +299,7 @@ fn SeenCar.obey(edit self, action: Action) {
     :open => {
       expect @is_at_rest
       @doors_are_shut = false
-      @loads_at_stop.push_unique(@load)
+      @loads_at_stop.push(@load)
       @stops.swap_remove(@floor)
     }
     :board(boarding) => {
