@@ -191,3 +191,13 @@ test "room is kept for a wheelchair, though the load is reported again before ri
 test "so it is if people get in while others are getting out" {
   expect wait_between_crowds(each(1..=4), Habits { shares_doorway: true }) <= 300s
 }
+
+test "a car with a trolley still comes to a floor where someone pressed and walked away" {
+  var referee = Referee.new(6, [lift], Settings {})
+  person = Party { from: 2, to: 5, appears_at: at(40) }
+  referee.tell(0, :weighed(each(800, 1000, 1200)))
+  referee.press(person.call())
+
+  var hall = Hall(referee, [Party { from: 0, to: 5, size: 750, appears_at: at(30) }])
+  expect hall.wait_of(person) <= 300s
+}
