@@ -343,6 +343,7 @@ fn expect_everyone_gets_in(
   has_two_crowds: Bool = false,
   shares_doorway: Bool = false,
   reweighs_by: Int? = none,
+  has_only_trolleys: Bool = false,
 ) {
   var rng = random.new(seed)
   floors = 3 + rng.below(4)
@@ -365,6 +366,11 @@ fn expect_everyone_gets_in(
   }
 
   if has_attendant { referee.tell(0, :weighed(80)) }
+  if has_only_trolleys {
+    for car in 0..cars.size {
+      referee.tell(car, :weighed(cars[car].capacity * pick(edit rng, [45, 50, 50, 60, 75]) / 100))
+    }
+  }
 
   habits = Habits {
     presses_again_after: pick(edit rng, [0s, 10s, 30s]),
@@ -386,6 +392,15 @@ fn expect_everyone_gets_in(
   if has_two_crowds { queues = with_two_crowds(edit rng, queues, floors) }
   for edit queue in queues {
     queue.is_left_out = not referee.cars.any(car => could_carry(referee, car, queue))
+  }
+
+  // Someone presses each of some buttons and walks away, a while before anyone else turns up there.
+  if has_only_trolleys {
+    for edit queue in queues {
+      if rng.below(2) == 0 { continue }
+      referee.press(queue.call)
+      queue.front_since += 1s * (20 + rng.below(100))
+    }
   }
 
   // One queue has loads that are too big for any car.
@@ -556,4 +571,17 @@ test "everyone gets in, however the load is reported before riders press late" (
 
 test "riders who are weighed again before they press aren't taken for a trolley" {
   expect_everyone_gets_in(254, presses_late: true, has_two_crowds: true, reweighs_by: each(0, 1))
+}
+
+test "everyone gets in, though every car has a trolley and some people walk away" (
+  seed: u64,
+  presses_late: Bool,
+  has_skips: Bool,
+) {
+  expect_everyone_gets_in(
+    seed,
+    presses_late: presses_late,
+    has_skips: has_skips,
+    has_only_trolleys: true,
+  )
 }
