@@ -355,7 +355,7 @@ test "a car with a trolley pauses for as long as it has been trying, up to five 
   }
 }
 
-test "a car with a trolley keeps no room for a call that it missed" {
+test "a car with a trolley keeps no room for a call that it missed, during its pause" {
   var bank = bank_at([3])
   _ = bank.tell(0, :weighed(7))
   for _ in 0..2 {

@@ -150,10 +150,18 @@ fn boards_at(car: Car, floor: Int, direction: Direction) -> Bool {
 fn most_overdue(index: Int, car: Car, calls: Calls, now: Moment) -> Call? {
   var first: Call? = none, earliest = now
   for call, waiting in calls {
-    if waiting.owner != index or not will_have_room(car, call, waiting) { continue }
-    is_earlier = if first is none { waiting.due <= now } else { waiting.due < earliest }
-    if is_earlier { (first, earliest) = (call, waiting.due) }
+    if waiting.owner != index { continue }
+    due = keeps_room_from(car, call, waiting) else continue
+    is_earlier = if first is none { due <= now } else { due < earliest }
+    if is_earlier { (first, earliest) = (call, due) }
   }
 
   first
+}
+
+// A car that's too tight for a missed call still has to get there with what room it has. That call
+// only counts from the end of its pause, so someone who never fits can't stay ahead of the others.
+fn keeps_room_from(car: Car, call: Call, waiting: Waiting) -> Moment? {
+  if car.fixed_load >= car.limit_for(call.need) { return none }
+  if will_have_room(car, call, waiting) { waiting.due } else { max(waiting.due, waiting.retry_at) }
 }

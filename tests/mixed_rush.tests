@@ -585,3 +585,7 @@ test "everyone gets in, though every car has a trolley and some people walk away
     has_only_trolleys: true,
   )
 }
+
+test "a car with a trolley keeps room for a call that it missed" {
+  expect_everyone_gets_in(85899346170, has_only_trolleys: true)
+}

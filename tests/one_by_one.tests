@@ -201,3 +201,16 @@ test "a car with a trolley still comes to a floor where someone pressed and walk
   var hall = Hall(referee, [Party { from: 0, to: 5, size: 750, appears_at: at(30) }])
   expect hall.wait_of(person) <= 300s
 }
+
+test "someone who never fits beside the trolley doesn't keep the car from a crowd" {
+  var referee = Referee.new(6, [lift], Settings {})
+  referee.tell(0, :weighed(800))
+  var hall = Hall(referee, [Party { from: 0, to: 5, size: 100 }])
+  in_vain = Call { floor: 2, direction: each(Direction.all) }
+  while hall.parties[0].size > 0 {
+    expect hall.referee.now < at(30 * 60)
+    hall.referee.press(in_vain)
+    hall.act()
+    hall.referee.wait(1s)
+  }
+}
