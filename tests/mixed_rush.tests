@@ -589,3 +589,9 @@ test "everyone gets in, though every car has a trolley and some people walk away
 test "a car with a trolley keeps room for a call that it missed" {
   expect_everyone_gets_in(85899346170, has_only_trolleys: true)
 }
+
+test "a missed call's car comes with room, though riders press once it has set off the other way" {
+  seed: u64 = each(4376, 12943, 15104, 40625)
+  expect_everyone_gets_in(seed, presses_late: true, has_only_trolleys: true)
+  expect_everyone_gets_in(1079, presses_late: true, has_skips: true, has_only_trolleys: true)
+}
