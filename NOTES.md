@@ -109,6 +109,8 @@ The numbers here are the standard settings, or constants where there's no settin
 - If every working car keeps a load, such as a trolley, that leaves too little for a missed call, one
   opens for it anyway. It first pauses for as long as the misses have gone on, up to 5 minutes.
   Then it keeps room for the call, as if that had fallen due when the pause ended.
+- Such a car picks up nobody elsewhere while it keeps that room, and nor does one that's keeping room
+  for any missed call that has waited 5 minutes.
 - A car that has boarded and shut its doors doesn't reopen for the same call if it has other work,
   which includes a call at that floor for the other way. It opens for that before it turns back.
 - Doors stay open while a car is overloaded, and for 4 s after they were last blocked, or the

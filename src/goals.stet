@@ -4,7 +4,7 @@ import ./call { Call, Calls, Need, Waiting }
 import ./car { Car, Goals }
 import ./demand { Demand }
 import ./direction { Direction }
-import ./misses { is_too_tight, will_have_room }
+import ./misses { is_too_tight, needs_whole_car, will_have_room }
 import ./parking { is_idle }
 import ./turns { Turns }
 
@@ -38,6 +38,9 @@ fn places_wanted(index: Int, cars: [Car], calls: Calls, demand: Demand, now: Mom
   if not car.is_working() or car.is_busy() { return goals }
 
   room_for = most_overdue(index, car, calls, now)
+  goes_straight = room_for is some(overdue)
+    and calls.get(overdue) is some(waiting)
+    and needs_whole_car(car, overdue, waiting, now)
   for call, waiting in calls {
     // People get into whichever car is open in front of them.
     is_in_reach = call.floor == car.floor and car.phase is :open
@@ -46,7 +49,10 @@ fn places_wanted(index: Int, cars: [Car], calls: Calls, demand: Demand, now: Mom
 
     // Those who stood aside for a wheelchair would otherwise have been let in with it.
     is_owed = is_in_reach and car.audience is :wheelchairs_only
-    if room_for is some(overdue) and overdue.shuts_out(call) and not is_owed { continue }
+    if room_for is some(overdue) and not is_owed {
+      is_elsewhere = not call.is_at(overdue.floor, overdue.direction)
+      if overdue.shuts_out(call) or (goes_straight and is_elsewhere) { continue }
+    }
 
     if call.floor > car.floor {
       goals.above = true

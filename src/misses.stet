@@ -114,6 +114,13 @@ pub fn will_have_room(car: Car, call: Call, waiting: Waiting) -> Bool {
   car.capacity - car.fixed_load > too_little
 }
 
+// Returns true if a car that's keeping room for a missed call should pick up nobody on its way. A
+// rider who presses late may be carried the long way round, and so leave it too tight each time.
+pub fn needs_whole_car(car: Car, call: Call, waiting: Waiting, now: Moment) -> Bool {
+  since = waiting.missed_since else return false
+  now - since >= longest_pause or not will_have_room(car, call, waiting)
+}
+
 // A roomy car most likely took nobody because nobody was there, which mustn't rule out every car.
 fn too_little_in(car: Car, waiting: Waiting) -> Room? {
   min(try waiting.too_little_room, car.capacity / 2)
