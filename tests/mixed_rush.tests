@@ -595,3 +595,8 @@ test "a missed call's car comes with room, though riders press once it has set o
   expect_everyone_gets_in(seed, presses_late: true, has_only_trolleys: true)
   expect_everyone_gets_in(1079, presses_late: true, has_skips: true, has_only_trolleys: true)
 }
+
+test "a tight car that takes others doesn't use up the turn of a missed call that it passes over" {
+  seed: u64 = each(4150, 12043, 36539, 54104)
+  expect_everyone_gets_in(seed, has_skips: true, has_only_trolleys: true)
+}
