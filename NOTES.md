@@ -78,7 +78,7 @@ The numbers here are the standard settings, or constants where there's no settin
   wheelchair leaves without any of the others who wanted it, they're owed a *turn* after 90 s, if they
   keep pressing. The next car then boards for everyone, and leaves any wheelchair call waiting.
   They're owed nothing once a car has taken any of them, or has let them in until its doors closed
-  and is still over half empty.
+  and is still over half empty, unless theirs is a missed call that waited all through its stop.
 - A wheelchair call stands aside only once for turns that were earned by cars that don't suit it. It
   only does so again if a car that suits it has helped to earn that turn.
 - A crowd follows the first wheelchair in, so a line of wheelchair users may get one car each.

@@ -3,7 +3,7 @@
 
 import ./call { Call, Calls }
 import ./car { Car }
-import ./misses { is_roomy, memory_span }
+import ./misses { is_roomy, memory_span, was_passed_over }
 import ./service { Service }
 import ./settings { Settings }
 
@@ -43,7 +43,8 @@ pub fn Turns.note_departure(
 // Works out what's owed to a call, now that the car has left.
 fn Turns.settle(edit self, call: Call, car: Car, calls: Calls, now: Moment, settings: Settings) {
   if car.has_taken_others() or (car.audience is :everyone and is_roomy(car)) {
-    @by_call.swap_remove(call)
+    // A car that was too tight to answer a missed call may have left whoever made it.
+    if not was_passed_over(call, car, calls) { @by_call.swap_remove(call) }
     return
   }
 
