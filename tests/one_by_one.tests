@@ -214,3 +214,23 @@ test "someone who never fits beside the trolley doesn't keep the car from a crow
     hall.referee.wait(1s)
   }
 }
+
+test "a wheelchair gets an idle car at its floor or the next, ahead of one that's emptying there" {
+  (idle, idle_floor) = (each(1, 0), each(1, 2))
+  var cars = List.filled(2, CarSpec { ..lift, capacity: 5000 })
+  (cars[idle].start_floor, cars[idle].skips) = (idle_floor, [0])
+  var hall = Hall(Referee.new(6, cars, Settings {}), [Party { from: 0, to: 1, size: 66 }])
+  while hall.referee.now < at(152) {
+    hall.act()
+    hall.referee.wait(1s)
+  }
+
+  emptying = hall.referee.cars[1 - idle]
+  expect emptying.floor == 1 and not emptying.doors_are_shut and emptying.load > 4500
+
+  person = Party { from: 1, to: 5, need: :wheelchair, appears_at: at(152) }
+  hall.referee.press(person.call())
+  expect hall.referee.calls[person.call()] == :assigned(idle)
+  expect hall.referee.cars[idle].task == if idle_floor == 1 { :open } else { :move(:down) }
+  expect hall.wait_of(person) == if idle_floor == 1 { 2s } else { 6s }
+}
