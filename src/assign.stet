@@ -4,7 +4,7 @@ import ./call { Call, Calls, Waiting }
 import ./car { Car }
 import ./estimate { Outlook, cost_of }
 import ./misses { is_too_tight, will_have_room }
-import ./rules { is_well_owned, suits }
+import ./rules { is_well_owned, stands_ready, suits }
 
 // A car with no room can still own a call, so long as somebody is going to get out of it.
 fn can_serve(car: Car, call: Call) -> Bool {
@@ -66,6 +66,17 @@ fn with_owner(
       or result.losses_left < waiting.losses_left
   }
 
+  // A wheelchair isn't left waiting for a car to empty beside an idle one, if its call may move.
+  spec may_move = waiting.losses_left > 0
+    and (waiting.owner is none or (is_review and waiting.moves_left > 0))
+  claim if call.need is :wheelchair and may_move {
+    every index, car in cars {
+      if stands_idle_beside(index, car, call, calls) {
+        result.owner is some(owner) and cars[owner].has_room_for(:wheelchair)
+      }
+    }
+  }
+
   // The same car gets the call back after each stall, and so gets there in the end.
   if waiting.losses_left == 0
       and cars.find_where(car => is_promising(car, call, waiting)) is some(first) {
@@ -98,6 +109,14 @@ fn with_owner(
   }
 
   next
+}
+
+spec fn stands_idle_beside(index: Int, car: Car, call: Call, calls: Calls) -> Bool {
+  stands_ready(car, call)
+    and not car.is_stalled
+    and car.stops.is_empty()
+    and -1 <= car.floor - call.floor <= 1
+    and every _, waiting in calls { waiting.owner != index }
 }
 
 // Makes up for a full car going past: the calls that it meets are due at once, and those that were

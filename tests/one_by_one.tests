@@ -234,3 +234,38 @@ test "a wheelchair gets an idle car at its floor or the next, ahead of one that'
   expect hall.referee.cars[idle].task == if idle_floor == 1 { :open } else { :move(:down) }
   expect hall.wait_of(person) == if idle_floor == 1 { 2s } else { 6s }
 }
+
+test "no wheelchair waits for a car to empty beside an idle one, whatever the times" (seed: u64) {
+  var rng = random.new(seed)
+  settings = Settings {
+    floor_time: 1s * (1 + rng.below(20)),
+    stop_time: 1s * (1 + rng.below(20)),
+    send_empty_car: rng.below(2) == 0,
+  }
+
+  // The idle car is out of service until a while before the wheelchair calls, or a while after.
+  (trip, idle) = (any_trip(edit rng), rng.below(2))
+  person = Party {
+    from: trip.to,
+    to: trip.from,
+    need: :wheelchair,
+    appears_at: at(8 + rng.below(8)),
+  }
+
+  back_at = at(rng.below(24))
+  var cars = List.filled(2, CarSpec { ..lift, capacity: 5000, start_floor: trip.from })
+  cars[idle].start_floor = (trip.to + rng.below(3) - 1).clamp(0, 5)
+  var hall = Hall(Referee.new(6, cars, settings), [])
+  hall.referee.tell(idle, :out_of_service)
+  hall.referee.tell(1 - idle, :pressed(trip.to))
+  hall.referee.tell(1 - idle, :weighed(66 * 75))
+  hall.cabins[1 - idle].riders = List.filled(66, Rider { to: trip.to, weight: 75 })
+
+  hall.parties.push(person)
+  while hall.parties[0].size > 0 {
+    if hall.referee.now == back_at { hall.referee.tell(idle, :in_service) }
+    hall.act()
+    expect hall.referee.now <= max(person.appears_at, back_at) + 7s
+    hall.referee.wait(1s)
+  }
+}
