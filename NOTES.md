@@ -83,6 +83,8 @@ The numbers here are the standard settings, or constants where there's no settin
   only does so again if a car that suits it has helped to earn that turn.
 - A crowd follows the first wheelchair in, so a line of wheelchair users may get one car each.
 - Calls are reviewed every second, and move to a car that would be at least half a stop quicker.
+- While an idle car that suits a wheelchair call and has room is at its floor or the next, a car that
+  has yet to make room doesn't get the call, and loses it at a review, within the limits below.
 - A call is due after 90 s, or at once if it's for a wheelchair or a full car has passed it. Reviews
   move a due call at most twice, and after that only away from a last choice.
 - Once a due call has lost three owners in other ways, as when they stall, go out of service or

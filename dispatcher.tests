@@ -1342,3 +1342,21 @@ test "the loads of one stop count again at the next" {
   _ = bank.wait(1s)
   expect bank.cars[0].is_stalled
 }
+
+test "a wheelchair call only leaves an emptying car for an idle one if it has a move left" {
+  var bank = bank_with([big_car, big_car])
+  (call, moves_left) = (wheelchair(up(0)), each(0, 1))
+  _ = [bank.tell(1, :out_of_service), bank.tell(0, :pressed(0)), bank.tell(0, :weighed(4500))]
+  expect bank.press(call).about(call) == :assigned(0)
+  bank.calls[call].moves_left = moves_left
+  _ = bank.tell(1, :in_service)
+  expect bank.wait(1s).about(call) == if moves_left == 1 { :assigned(1) } else { none }
+}
+
+test "a wheelchair call stays with an idle car at the next floor while that's working its doors" {
+  settings = Settings { floor_time: 10s, stop_time: 1s }
+  var bank = Bank.new(6, [big_car, CarSpec { ..big_car, start_floor: 1 }], settings)
+  call = wheelchair(up(0))
+  _ = [bank.tell(0, :pressed(0)), bank.tell(0, :weighed(4500)), bank.tell(1, :pressed(1))]
+  expect bank.press(call).about(call) == :assigned(1) and bank.tick_until(10) == Reply {}
+}

@@ -4,6 +4,7 @@ import ./call { Call, Calls, Waiting }
 import ./car { Car }
 import ./estimate { Outlook, cost_of }
 import ./misses { is_too_tight, will_have_room }
+import ./parking { is_idle }
 import ./rules { is_well_owned, stands_ready, suits }
 
 // A car with no room can still own a call, so long as somebody is going to get out of it.
@@ -21,6 +22,29 @@ fn is_promising(car: Car, call: Call, waiting: Waiting) -> Bool {
 fn can_relieve(car: Car, call: Call, waiting: Waiting) -> Bool {
   has_room = car.has_room_for(call.need) and not is_too_tight(car, waiting)
   can_serve(car, call) and has_room and not (car.has_boarded and car.has_open_doors())
+}
+
+// Returns true if a car with room and nothing else to do is at the call's floor or the next. The
+// call's own car counts too, or being given the call would lose it the call.
+fn has_car_at_hand(call: Call, waiting: Waiting, calls: Calls, cars: [Car]) -> Bool {
+  claim if result {
+    any car in cars { can_take_now(car, call) }
+  }
+
+  claim result or every index, car in cars { not stands_idle_beside(index, car, call, calls) }
+
+  for index, car in cars {
+    if not can_take_now(car, call) or (car.has_boarded and car.has_open_doors()) { continue }
+    is_near = call.floor - 1 <= car.soonest_stop() and car.soonest_stop() - 1 <= call.floor
+    is_own = waiting.owner == index and car.stops.is_empty()
+    if is_near and (is_own or is_idle(index, car, calls)) { return true }
+  }
+
+  false
+}
+
+fn can_take_now(car: Car, call: Call) -> Bool {
+  can_serve(car, call) and car.has_room_for(call.need)
 }
 
 // Finds an owner for each call whose car can't serve it. In a review, the others may move too.
@@ -67,8 +91,8 @@ fn with_owner(
   }
 
   // A wheelchair isn't left waiting for a car to empty beside an idle one, if its call may move.
-  spec may_move = waiting.losses_left > 0
-    and (waiting.owner is none or (is_review and waiting.moves_left > 0))
+  spec may_move =
+    waiting.losses_left > 0 and (waiting.owner is none or (is_review and waiting.moves_left > 0))
   claim if call.need is :wheelchair and may_move {
     every index, car in cars {
       if stands_idle_beside(index, car, call, calls) {
@@ -93,7 +117,14 @@ fn with_owner(
     return waiting
   }
 
-  best = best_car(call, calls, cars, outlook, car => is_promising(car, call, waiting))
+  // A guess allows nothing for riders to get out, though a wheelchair may wait for all of them.
+  first_choice = if call.need is :wheelchair and has_car_at_hand(call, waiting, calls, cars) {
+    best_car(call, calls, cars, outlook, car => can_take_now(car, call))
+  } else {
+    best_car(call, calls, cars, outlook, car => is_promising(car, call, waiting))
+  }
+
+  best = first_choice
     else if is_settled {
       waiting.owner
     } else {

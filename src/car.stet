@@ -121,7 +121,7 @@ pub type Car {
   claim @capacity > 0 and 0 <= @least_load <= @load
   claim 0 < @full_load <= @capacity and 0 <= @fixed_load <= @load
   claim @may_unload() or @fixed_load == @load
-  claim 0 <= @earlier_fixed_load <= @load
+  claim @wheelchair_limit <= @full_load and 0 <= @earlier_fixed_load <= @load
   claim if @has_open_doors() { @lowest_load <= @load <= @highest_load }
   claim every stop in @stops { @service.serves(stop) }
   claim if @parks_at is some(floor) { @service.serves(floor) }
