@@ -160,9 +160,9 @@ and `Bank.report`, and their terms are in src/rules.stet.
 - A car is stalled just when it has got nowhere for `stall_time`. It gets somewhere when:
   - it reaches a floor, comes to rest or is standing shut
   - its doors shut, with no stop there and no overload
-  - its load changes, by however little, between its `open` and its `closed`.
-- So a crowd that keeps changing the load never stalls a car. Doors that stay jammed do, so long as the
-  load stays the same.
+  - it reports a load that counts, by however little, between its `open` and its `closed`.
+- So a crowd that steadily empties a car, fills it, or empties and then fills it never stalls it. Doors
+  that stay jammed do, so long as the load stays between the stop's lowest and the highest since.
 - Only a working car is told to board. But a `board` that it was given earlier still stands, so people
   may go on getting into a car that has just gone out of service.
 
@@ -179,11 +179,10 @@ and `Bank.report`, and their terms are in src/rules.stet.
 - A standard call is only answered with a `board` for everyone. A wheelchair call is answered with
   one for wheelchair users only, unless that car has already boarded for them at that visit.
 - After a `board` for wheelchair users only, the car isn't told to close, or to let anyone else in,
-  until it reports a higher load or `wheelchair_dwell` has passed. Pressing again adds no time. That
-  time runs even while riders are still getting out, so it can be over before the wheelchair could
-  get in (bug 1 in REVIEWS.md).
+  until it reports a higher load or `wheelchair_dwell` has passed. That time starts again with each
+  load that's lower than any before it at that stop, and nothing else adds to it, such as pressing again.
 
-Three smaller steps are proved by themselves. When `Bank.report` takes them is only tested.
+Five smaller steps are proved by themselves. When `Bank.report` takes them is only tested.
 
 - A car that has been chosen to pick people up at its floor doesn't leave their way until it has
   boarded for them.
@@ -194,6 +193,11 @@ Three smaller steps are proved by themselves. When `Bank.report` takes them is o
 - When a full car passes its own call, the call goes to a car with room, if any working car that suits
   it is shut and has room. That leaves out a call that's keeping to its car, or whose last car nobody
   could get into. Calls that the full car doesn't suit are left as they were.
+- When a wheelchair call's car is chosen, it's one with room, if an idle car that suits it and has room
+  is standing shut at its floor or the next. That leaves out a call that has used up its moves, or is
+  keeping to its car.
+- A car that's given the same load again is left just as it was. That the whole report then does what a
+  tick would is only tested.
 
 ## What's only tested
 
@@ -202,13 +206,14 @@ Three smaller steps are proved by themselves. When `Bank.report` takes them is o
   car may also never have room, as when a wheelchair needs an empty car and each keeps more than its
   `empty_load`. See "How long people wait".
 - That nobody waits forever because cars that can't carry them keep coming, or a crowd wants the only
-  one that can. With `send_empty_car` off, that's known to fail for a wheelchair (bug 1 in REVIEWS.md).
+  one that can.
 - That one `board` answers every call that it could, that a car is only kept for a wheelchair call
   that it suits, and that NOTES.md's misses and turns only count for calls that it suits.
 - That the others get in after a wheelchair, and that the car leaves however often that button is
-  pressed. Also whether a car is kept a second time at a stop, and when a crowd gets a car first.
+  pressed, or its load goes back and forth. Also whether a car is kept a second time at a stop, and when a crowd gets a car first.
 - How long doors stay open otherwise, and which `Refusal` or `BadSetup` is given.
-- Which car gets a call, noticing that a full car has passed one, what's learned, and where cars park.
+- Which car gets a call otherwise, noticing that a full car has passed one, when a car keeps room,
+  telling riders from a trolley, what's learned, and where cars park.
 - The C callers, and the passing of values to and from C. An enum or a time that's out of range is
   caught at run time, as above.
 

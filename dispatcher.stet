@@ -47,7 +47,7 @@ pub type Bank {
   now: Moment = Moment.epoch(),
   reviewed_at: Moment = Moment.epoch(),
 }
-  claim @settings.stall_time > 0s
+  claim @settings.stall_time > 0s and @settings.wheelchair_dwell > 0s
   claim every car in @cars { car.service.top_floor == @top_floor }
   claim every car in @cars { not (car.phase is :standing and car.is_stalled) }
   claim every call, _ in @calls { rules.could_be_called(call, @top_floor) }
@@ -139,6 +139,14 @@ export fn Bank.report(edit self, now: Moment, event: Event) -> Reply fails Refus
     }
   }
 
+  // Each stop's lowest and highest loads are the ones that were reported.
+  claim if succeeds {
+    every index, car in @cars {
+      told = told_to(index, result.instructions)
+      rules.tracks_loads((old @cars)[index], heard_by(index, event), told, car)
+    }
+  }
+
   // A car is stalled just when it has got nowhere for `stall_time`.
   claim if succeeds {
     every index, car in @cars {
@@ -146,7 +154,7 @@ export fn Bank.report(edit self, now: Moment, event: Event) -> Reply fails Refus
     }
   }
 
-  // A crowd that keeps moving never stalls a car, and nothing hides jammed doors.
+  // A crowd that keeps moving never stalls a car, and no going back and forth hides jammed doors.
   claim if succeeds {
     every index, car in @cars {
       (earlier, heard) = ((old @cars)[index], heard_by(index, event))
@@ -350,7 +358,7 @@ fn Bank.record(edit self, now: Moment, event: Event) fails Refusal {
       (earlier, heard) = ((old @cars)[index], heard_by(index, event))
       rules.has_heard(earlier, heard, car)
         and rules.is_timed(earlier, heard, car, now, @settings)
-        and rules.has_watched_keeping(earlier, heard, car, now)
+        and rules.has_watched_keeping(earlier, heard, car, now, @settings)
     }
   }
 
@@ -376,13 +384,12 @@ fn Bank.record(edit self, now: Moment, event: Event) fails Refusal {
     }
   }
 
-  // Only the report's own car has changed, and its phase shows whether it's free to go on.
+  // Only the report's own car has changed.
   prove every index, car in @cars {
     (earlier, heard) = ((old @cars)[index], heard_by(index, event))
     rules.has_heard(earlier, heard, car)
       and car.progressed_at
         == (if rules.lets_anyone_through(earlier, heard) { now } else { earlier.progressed_at })
-      and (car.phase is :standing | :arriving) == rules.is_free(earlier, heard)
   }
 
   @now = now
@@ -393,7 +400,7 @@ fn Bank.record(edit self, now: Moment, event: Event) fails Refusal {
       (earlier, heard) = ((old @cars)[index], heard_by(index, event))
       rules.has_heard(earlier, heard, @cars[index])
         and rules.is_timed(earlier, heard, @cars[index], now, @settings)
-        and rules.has_watched_keeping(earlier, heard, @cars[index], now)
+        and rules.has_watched_keeping(earlier, heard, @cars[index], now, @settings)
     }
 
     car.watch_progress(now, @settings)

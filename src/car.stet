@@ -285,26 +285,27 @@ pub fn Car.record(edit self, event: CarEvent, now: Moment, settings: Settings) f
 fn Car.weigh(edit self, load: Int, now: Moment, settings: Settings) {
   require load >= 0
 
+  (is_open, may_unload) = (@has_open_doors(), @may_unload())
   if @keeping is :until(end) and now < end {
     if load > @load {
       @keeping = :free
     } else if load < @lowest_load {
       // A wheelchair can't have the doorway until the riders are out.
-      @keeping = :until(now + settings.wheelchair_dwell)
       @hold_doors(now + settings.wheelchair_dwell)
+      @keeping = :until(now + settings.wheelchair_dwell)
     }
   }
 
   // A load that only goes back and forth may be a flickering scale, and mustn't hide jammed doors.
-  if @has_open_doors() and not @lowest_load <= load <= @highest_load {
+  if is_open and not @lowest_load <= load <= @highest_load {
     (@lowest_load, @highest_load, @progressed_at) = (min(load, @lowest_load), load, now)
   }
 
   @least_load = min(load, @least_load)
-  @fixed_load = if @may_unload() { min(load, @fixed_load) } else { load }
+  @fixed_load = if may_unload { min(load, @fixed_load) } else { load }
 
   // What's weighed in a shut car is fixed, unless riders may be in it who have yet to press.
-  is_all_fixed = not @has_open_doors() and @earlier_fixed_load == @load
+  is_all_fixed = not is_open and @earlier_fixed_load == @load
   @earlier_fixed_load = if is_all_fixed { load } else { min(load, @earlier_fixed_load) }
   if @load_of_others is some(others) {
     @load_of_others = if @audience is :everyone {

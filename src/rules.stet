@@ -162,8 +162,24 @@ pub spec fn could_be_called(call: Call, top_floor: Int) -> Bool {
   }
 }
 
-// A car is stalled once it has gone for `stall_time` without being free to go on, and without
-// anyone getting in or out.
+// A car's lowest load is the least since it was told to open at this stop, and its highest is the
+// most since that was first reached.
+pub spec fn tracks_loads(before: Car, heard: CarEvent?, told: Action?, after: Car) -> Bool {
+  if told == :open and is_free(before, heard) {
+    extremes(after) == (after.load, after.load)
+  } else if not is_open(before) {
+    extremes(after) == extremes(before)
+  } else if after.load < before.lowest_load {
+    extremes(after) == (after.load, after.load)
+  } else {
+    extremes(after) == (before.lowest_load, max(before.highest_load, after.load))
+  }
+}
+
+spec fn extremes(car: Car) -> (Int, Int) { (car.lowest_load, car.highest_load) }
+
+// A car is stalled once it has gone for `stall_time` without being free to go on, and without a new
+// lowest or highest load.
 pub spec fn is_timed(
   before: Car,
   heard: CarEvent?,
@@ -186,19 +202,31 @@ pub spec fn is_free(car: Car, heard: CarEvent?) -> Bool {
 }
 
 pub spec fn lets_anyone_through(car: Car, heard: CarEvent?) -> Bool {
-  is_open(car) and heard is some(:weighed(load)) and load != car.load
+  is_open(car)
+    and heard is some(:weighed(load))
+    and (load < car.lowest_load or load > car.highest_load)
 }
 
-// **Busy isn't stalled.** A car whose load changes at open doors has a whole `stall_time` from then
-// on, and no report cuts that short.
+// **Busy isn't stalled.** A car that goes on emptying, or goes on to fill, has a whole `stall_time`
+// from each load, and no report cuts that short.
 pub spec fn spares_busy(before: Car, after: Car, now: Moment, settings: Settings) -> Bool {
-  (if is_open(before) and after.load != before.load {
-    not after.is_stalled and after.progressed_at == now
+  goes_on_emptying = has_only_emptied(before) and after.load < before.load
+  goes_on_filling = has_been_steady(before) and after.load > before.load
+  (if is_open(before) and (goes_on_emptying or goes_on_filling) {
+    not after.is_stalled
+      and after.progressed_at == now
+      and has_been_steady(after)
+      and (if goes_on_emptying { has_only_emptied(after) })
   }) and (if now - before.progressed_at < settings.stall_time { not after.is_stalled })
 }
 
-// **Jammed is stalled.** While the doors don't shut and the load stays the same, no report puts off
-// a stall or ends one.
+// Both of these are true of a car that has just been told to open at a stop, by `tracks_loads`.
+spec fn has_only_emptied(car: Car) -> Bool { extremes(car) == (car.load, car.load) }
+
+spec fn has_been_steady(car: Car) -> Bool { car.load == car.highest_load }
+
+// **Jammed is stalled.** While the stop lasts and the load only goes back and forth, no report puts
+// off a stall or ends one.
 pub spec fn notices_jam(
   before: Car,
   heard: CarEvent?,
@@ -206,8 +234,11 @@ pub spec fn notices_jam(
   now: Moment,
   settings: Settings,
 ) -> Bool {
-  if is_open(before) and heard != :closed and after.load == before.load {
+  is_nothing_new =
+    after.load == before.load or before.lowest_load <= after.load <= before.highest_load
+  if is_open(before) and not is_free(before, heard) and is_nothing_new {
     after.progressed_at == before.progressed_at
+      and extremes(after) == extremes(before)
       and (if now - before.progressed_at >= settings.stall_time { after.is_stalled })
   }
 }
@@ -223,8 +254,8 @@ pub spec fn is_as_reported(before: Car, heard: CarEvent?, after: Car) -> Bool {
 }
 
 // **Kept means kept.** A car is kept from a `board` for wheelchairs until it reports a higher load,
-// or its time is up. Pressing again doesn't move that time, and the car is told nothing else before
-// it.
+// or its time is up. Only a new lowest load moves that time, and the car is told nothing else
+// before it.
 pub spec fn stays_kept(
   before: Car,
   heard: CarEvent?,
@@ -233,12 +264,8 @@ pub spec fn stays_kept(
   now: Moment,
   settings: Settings,
 ) -> Bool {
-  follows_keeping(
-    still_kept_until(before, heard, now),
-    told,
-    after,
-    now + settings.wheelchair_dwell,
-  )
+  fresh_end = now + settings.wheelchair_dwell
+  follows_keeping(still_kept_until(before, heard, now, fresh_end), told, after, fresh_end)
 }
 
 spec fn follows_keeping(until: Moment?, told: Action?, after: Car, fresh_end: Moment) -> Bool {
@@ -249,9 +276,11 @@ spec fn follows_keeping(until: Moment?, told: Action?, after: Car, fresh_end: Mo
   }
 }
 
-spec fn still_kept_until(car: Car, heard: CarEvent?, now: Moment) -> Moment? {
+spec fn still_kept_until(car: Car, heard: CarEvent?, now: Moment, fresh_end: Moment) -> Moment? {
   end = try kept_until(car)
-  if now >= end or (heard is some(:weighed(load)) and load > car.load) { none } else { end }
+  load = if heard is some(:weighed(reported)) { reported } else { car.load }
+  if now >= end or load > car.load { return none }
+  if load < car.lowest_load { fresh_end } else { end }
 }
 
 spec fn kept_until(car: Car) -> Moment? {
@@ -406,6 +435,8 @@ pub spec fn has_heard(before: Car, heard: CarEvent?, after: Car) -> Bool {
   is_as_reported(before, heard, after)
     and keeps_going(before, heard, none, after)
     and keeps_stops(before, heard, none, after)
+    and tracks_loads(before, heard, none, after)
+    and (after.phase is :standing | :arriving) == is_free(before, heard)
     and match heard {
       some(:arrived(_)) => before.phase is :moving and after.phase is :arriving
       some(:stopped) => before.phase is :stopping and after.phase is :standing
@@ -426,14 +457,20 @@ pub spec fn was_steered(before: Car, told: Action?, after: Car) -> Bool {
     and keeps_stops(before, none, told, after)
     and travels_safely(before, told, after)
     and minds_skips(told, after)
+    and tracks_loads(before, none, told, after)
     and (after.is_stalled, after.progressed_at) == (before.is_stalled, before.progressed_at)
     and (before.phase is not :reopening or told == :open)
 }
 
-pub spec fn has_watched_keeping(before: Car, heard: CarEvent?, after: Car, now: Moment) -> Bool {
-  kept_until(after) == still_kept_until(before, heard, now)
+pub spec fn has_watched_keeping(
+  before: Car,
+  heard: CarEvent?,
+  after: Car,
+  now: Moment,
+  settings: Settings,
+) -> Bool {
+  kept_until(after) == still_kept_until(before, heard, now, now + settings.wheelchair_dwell)
     and after.has_answered_wheelchair() == before.has_answered_wheelchair()
-    and (if is_free(before, heard) { after.phase is not :reopening })
 }
 
 pub spec fn was_steered_for_wheelchairs(
