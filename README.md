@@ -34,7 +34,7 @@ one for all floors. Five cars for all floors take 38.5 minutes over the same arr
       floor 5           18        75          160
       wheelchairs       28        28          102
       everyone        1500        42          160
-    Exit: 1500 people turned up in 15 min, and were carried in 25.3 min
+    Exit: 1500 people turned up in 15 min, and were carried in 25.4 min
       ...
 
 ## Calling it
@@ -193,9 +193,9 @@ Five smaller steps are proved by themselves. When `Bank.report` takes them is on
 - When a full car passes its own call, the call goes to a car with room, if any working car that suits
   it is shut and has room. That leaves out a call that's keeping to its car, or whose last car nobody
   could get into. Calls that the full car doesn't suit are left as they were.
-- When a wheelchair call's car is chosen, it's one with room, if an idle car that suits it and has room
-  is standing shut at its floor or the next. That leaves out a call that has used up its moves, or is
-  keeping to its car.
+- A wheelchair call that's new or is being reviewed goes to a car with room, if an idle car that suits
+  it and has room is standing shut at its floor or the next. That leaves out a call that has used up
+  its moves, or is keeping to its car.
 - A car that's given the same load again is left just as it was. That the whole report then does what a
   tick would is only tested.
 
@@ -234,7 +234,8 @@ trolleys that are left in cars, slow doorways, loads that are reported late enou
 a few values of every setting, with `full_percent` from 1 to 100. Some have an attendant in the first
 car, someone who never fits and keeps pressing, or riders who only press their floors once the doors
 have shut. Some have cars that skip floors, several destinations at one floor, and a crowd that pushes
-past wheelchairs.
+past wheelchairs. Some have crowds going both ways, people who get in while others get out, a load
+that's reported again before riders press, or a trolley in every car and people who walk away.
 
 There's no limit for someone further back in a queue, for someone whom others keep pushing past, for
 someone who takes over a minute to press again, or for a load of more than half a car. Riders who
@@ -243,6 +244,14 @@ sees only buttons and loads, so it takes an empty car that nobody got into as a 
 gone. A `board` isn't for one destination, so everyone whom a car could carry counts as one queue.
 Someone who keeps stepping in and out of a blocked doorway holds that car and its riders for as long
 as they do, but it stalls, and its calls go to other cars.
+
+A load that's shut in with no floor pressed is taken for a trolley, unless a floor is pressed before
+the car next boards. It's only ruled out by a lower load, so if people always get in while others get
+out, the car may go on keeping no room for a wheelchair.
+
+A kept car only waits for riders whose loads are reported less than `wheelchair_dwell` apart, and it
+takes any rise in load for the wheelchair. So with slower reports, or a scale that flickers, a crowd
+can still push past.
 
 A crowd follows the first wheelchair in, so with `send_empty_car` on, a line of wheelchair users at a
 busy floor mostly gets one car each. If wheelchairs have kept the others at a floor out for

@@ -1,5 +1,8 @@
 # Reviews
 
+Bugs 1 to 5 have since been fixed, and a flickering scale no longer hides jammed doors. The reviews'
+other points stand as limits.
+
 ## 2027-01-09, at 32b1a71
 
 I drove the C library from a simulator of my own, through about 55,000 generated rushes. They had 3 to
