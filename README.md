@@ -180,7 +180,7 @@ and `Bank.report`, and their terms are in src/rules.stet.
   one for wheelchair users only, unless that car has already boarded for them at that visit.
 - After a `board` for wheelchair users only, the car isn't told to close, or to let anyone else in,
   until it reports a higher load or `wheelchair_dwell` has passed. That time starts again with each
-  load that's lower than any before it at that stop, and nothing else adds to it, such as pressing again.
+  load that's lower than any before it at that stop. Pressing again adds no time.
 
 Five smaller steps are proved by themselves. When `Bank.report` takes them is only tested.
 
@@ -210,7 +210,8 @@ Five smaller steps are proved by themselves. When `Bank.report` takes them is on
 - That one `board` answers every call that it could, that a car is only kept for a wheelchair call
   that it suits, and that NOTES.md's misses and turns only count for calls that it suits.
 - That the others get in after a wheelchair, and that the car leaves however often that button is
-  pressed, or its load goes back and forth. Also whether a car is kept a second time at a stop, and when a crowd gets a car first.
+  pressed, or its load goes back and forth. Also whether a car is kept a second time at a stop, and
+  when a crowd gets a car first.
 - How long doors stay open otherwise, and which `Refusal` or `BadSetup` is given.
 - Which car gets a call otherwise, noticing that a full car has passed one, when a car keeps room,
   telling riders from a trolley, what's learned, and where cars park.

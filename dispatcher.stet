@@ -378,6 +378,9 @@ fn Bank.record(edit self, now: Moment, event: Event) fails Refusal {
       if report.event is :closed and car.phase is :standing and car.has_boarded {
         met = @buttons.met_by(car)
         @demand.note_departure(car, met)
+
+        // The prover finds this by itself, but only by its longest search.
+        prove every floor, _ in @demand.by_floor { 0 <= floor <= @top_floor }
         @misses.note_departure(car, met, edit @calls, now)
         @turns.note_departure(car, met, @calls, now, @settings)
       }
