@@ -137,8 +137,7 @@ spec fn serves_beyond(car: Car, way: Direction) -> Bool {
   }
 }
 
-// **The right car.** A car suits a call if it serves the call's floor, and wherever the caller may
-// go.
+// A car suits a call if it serves the call's floor, and wherever the caller may go.
 pub spec fn suits(service: Service, call: Call) -> Bool {
   opaque
 
@@ -207,8 +206,8 @@ pub spec fn lets_anyone_through(car: Car, heard: CarEvent?) -> Bool {
     and (load < car.lowest_load or load > car.highest_load)
 }
 
-// **Busy isn't stalled.** A car that goes on emptying, or goes on to fill, has a whole `stall_time`
-// from each load, and no report cuts that short.
+// **Jammed is stalled, and busy isn't.** A car that goes on emptying, or goes on to fill, has a
+// whole `stall_time` from each load, and no report cuts that short.
 pub spec fn spares_busy(before: Car, after: Car, now: Moment, settings: Settings) -> Bool {
   goes_on_emptying = has_only_emptied(before) and after.load < before.load
   goes_on_filling = has_been_steady(before) and after.load > before.load
@@ -225,8 +224,8 @@ spec fn has_only_emptied(car: Car) -> Bool { extremes(car) == (car.load, car.loa
 
 spec fn has_been_steady(car: Car) -> Bool { car.load == car.highest_load }
 
-// **Jammed is stalled.** While the stop lasts and the load only goes back and forth, no report puts
-// off a stall or ends one.
+// The other half of that rule. While the stop lasts and the load only goes back and forth, no
+// report puts off a stall or ends one.
 pub spec fn notices_jam(
   before: Car,
   heard: CarEvent?,
