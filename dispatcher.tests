@@ -85,6 +85,21 @@ test "a refused report doesn't move the clock" {
   expect bank.report(Moment.epoch(), :tick) fails :time_ran_backward
 }
 
+test "a setup is refused for its floors first, then for having no cars, then for its settings" {
+  settings = Settings { dwell: 0s }
+  expect Bank.new(1, [], settings) fails :too_few_floors
+  expect Bank.new(6, [], settings) fails :no_cars
+  expect Bank.new(6, [CarSpec { ..service_car, capacity: 0 }], settings) fails :bad_setting
+}
+
+test "a report is refused for its time before its car, and for being out of turn before its floor" {
+  var bank = bank_of(service_car)
+  _ = bank.wait(5s)
+  stopped = Event.car(CarReport { car: 9, event: :stopped })
+  expect bank.report(Moment.from_seconds(4), stopped) fails :time_ran_backward
+  expect bank.tell(0, :arrived(3)) fails :out_of_turn
+}
+
 test "a call is assigned once, and answered when its car has opened" {
   var bank = bank_at([0, 5])
   reply = bank.press(up(4))

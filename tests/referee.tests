@@ -99,6 +99,12 @@ pub fn Referee.press(edit self, call: Call) {
 }
 
 pub fn Referee.wait(edit self, time: Duration) {
+  @move_clock(time)
+  @report(:tick)
+}
+
+// Lets time pass, which the bank only learns from the next report.
+pub fn Referee.move_clock(edit self, time: Duration) {
   @now += time
   for edit car in @cars {
     if car.task is none and car.doors_are_shut { car.got_somewhere_at = @now }
@@ -106,8 +112,6 @@ pub fn Referee.wait(edit self, time: Duration) {
       (car.kept_until, car.is_spent) = (none, true)
     }
   }
-
-  @report(:tick)
 }
 
 // Has the car finish what it was told to do, if anything.
