@@ -49,7 +49,7 @@ pub type Bank {
 }
   claim @settings.stall_time > 0s and @settings.wheelchair_dwell > 0s
   claim every car in @cars { car.service.top_floor == @top_floor }
-  claim every car in @cars { not (car.phase is :standing and car.is_stalled) }
+  claim every car in @cars { not (car.phase is :standing and car.progress.is_stalled) }
   claim every call, _ in @calls { rules.could_be_called(call, @top_floor) }
   claim every _, waiting in @calls {
     if waiting.owner is some(owner) { 0 <= owner < @cars.size }
@@ -391,8 +391,12 @@ fn Bank.record(edit self, now: Moment, event: Event) fails Refusal {
   prove every index, car in @cars {
     (earlier, heard) = ((old @cars)[index], heard_by(index, event))
     rules.has_heard(earlier, heard, car)
-      and car.progressed_at
-        == (if rules.lets_anyone_through(earlier, heard) { now } else { earlier.progressed_at })
+      and car.progress.got_somewhere_at
+        == (if rules.lets_anyone_through(earlier, heard) {
+          now
+        } else {
+          earlier.progress.got_somewhere_at
+        })
   }
 
   @now = now

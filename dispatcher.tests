@@ -1355,7 +1355,7 @@ test "the loads of one stop count again at the next" {
   _ = bank.wait(59s)
   expect bank.cars[0].is_working()
   _ = bank.wait(1s)
-  expect bank.cars[0].is_stalled
+  expect bank.cars[0].progress.is_stalled
 }
 
 test "a wheelchair call only leaves an emptying car for an idle one if it has a move left" {

@@ -144,7 +144,7 @@ fn with_owner(
 
 spec fn stands_idle_beside(index: Int, car: Car, call: Call, calls: Calls) -> Bool {
   stands_ready(car, call)
-    and not car.is_stalled
+    and not car.progress.is_stalled
     and car.stops.is_empty()
     and -1 <= car.floor - call.floor <= 1
     and every _, waiting in calls { waiting.owner != index }

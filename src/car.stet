@@ -4,6 +4,7 @@
 import ./boarding { Audience, Boarding, Keeping }
 import ./call { Call, Need }
 import ./direction { Direction }
+import ./progress { Progress }
 import ./refusal { Refusal }
 import ./rules { could_happen, has_heard, is_built_to, was_steered, was_steered_for_wheelchairs }
 import ./service { Service }
@@ -82,10 +83,6 @@ pub type Car {
   pub readonly phase: Phase = :standing,
   pub readonly stops: Set<Int> = Set(),
   pub readonly load: Int = 0,
-  // The lowest load at this stop, including the one that the car opened with.
-  pub readonly lowest_load: Int = 0,
-  // The highest load since that was first reached.
-  pub readonly highest_load: Int = 0,
   // The load apart from those who last boarded, which is what was left once people had got out.
   least_load: Int = 0,
   // The load that stayed in when the car last had nowhere to go, such as an attendant or a trolley.
@@ -102,13 +99,9 @@ pub type Car {
   // turn.
   is_other_ways_turn: Bool = false,
   pub readonly is_in_service: Bool = true,
-  pub readonly is_stalled: Bool = false,
+  pub readonly progress: Progress = Progress.new(),
   // Where the car is to wait while it's idle.
   pub readonly parks_at: Int? = none,
-  // When the car last reached a floor, or was free to leave one. A stop begins then.
-  pub readonly free_at: Moment = Moment.epoch(),
-  // When it last did that, or had a new lowest or highest load at a stop.
-  pub readonly progressed_at: Moment = Moment.epoch(),
   closes_at: Moment = Moment.epoch(),
   // The load that had got in when the doors were last held for a wheelchair, in this boarding.
   boarded_at_hold: Int? = none,
@@ -122,7 +115,9 @@ pub type Car {
   claim 0 < @full_load <= @capacity and 0 <= @fixed_load <= @load
   claim @may_unload() or @fixed_load == @load
   claim @wheelchair_limit <= @full_load and 0 <= @earlier_fixed_load <= @load
-  claim if @has_open_doors() { @lowest_load <= @load <= @highest_load }
+  claim if @has_open_doors() {
+    @progress.lowest_at_stop <= @load <= @progress.highest_since_lowest
+  }
   claim every stop in @stops { @service.serves(stop) }
   claim if @parks_at is some(floor) { @service.serves(floor) }
   claim if @load_of_others is some(others) { 0 <= others <= @load }
@@ -195,7 +190,7 @@ pub fn Car.suits(self, call: Call) -> Bool { @service.suits(call) }
 // Returns true if the call is one that the car suits, at its floor and going its way.
 pub fn Car.meets(self, call: Call) -> Bool { call.is_at(@floor, @heading) and @suits(call) }
 
-pub fn Car.is_working(self) -> Bool { @is_in_service and not @is_stalled }
+pub fn Car.is_working(self) -> Bool { @is_in_service and not @progress.is_stalled }
 
 pub fn Car.is_full(self) -> Bool { @load >= @full_load }
 
@@ -289,18 +284,14 @@ fn Car.weigh(edit self, load: Int, now: Moment, settings: Settings) {
   if @keeping is :until(end) and now < end {
     if load > @load {
       @keeping = :free
-    } else if load < @lowest_load {
+    } else if load < @progress.lowest_at_stop {
       // A wheelchair can't have the doorway until the riders are out.
       @hold_doors(now + settings.wheelchair_dwell)
       @keeping = :until(now + settings.wheelchair_dwell)
     }
   }
 
-  // A load that only goes back and forth may be a flickering scale, and mustn't hide jammed doors.
-  if is_open and not @lowest_load <= load <= @highest_load {
-    (@lowest_load, @highest_load, @progressed_at) = (min(load, @lowest_load), load, now)
-  }
-
+  if is_open { @progress.note_load(load, now) }
   @least_load = min(load, @least_load)
   @fixed_load = if may_unload { min(load, @fixed_load) } else { load }
 
@@ -318,11 +309,10 @@ fn Car.weigh(edit self, load: Int, now: Moment, settings: Settings) {
   @load = load
 }
 
-// Notices whether the car is getting anywhere. This covers doors that are held, an overload that
-// nobody relieves, and a breakdown that nobody reports.
+// Notices whether the car has stalled.
 pub fn Car.watch_progress(edit self, now: Moment, settings: Settings) {
-  if @phase is :standing | :arriving { (@free_at, @progressed_at) = (now, now) }
-  @is_stalled = now - @progressed_at >= settings.stall_time
+  is_free_to_go = @phase is :standing | :arriving
+  @progress.watch(is_free_to_go, now, settings.stall_time)
 }
 
 // Notices that the time for which the car was kept has run out.
@@ -381,7 +371,7 @@ pub fn Car.steer(edit self, goals: Goals, now: Moment, settings: Settings) -> Ac
         (@has_boarded, @is_other_ways_turn) = (false, @has_boarded)
         (@audience, @keeping, @has_retried) = (:everyone, :free, false)
         (@boarded_at_hold, @load_of_others) = (none, none)
-        (@lowest_load, @highest_load) = (@load, @load)
+        @progress.open_with(@load)
       }
 
       @phase = :opening

@@ -50,7 +50,7 @@ pub fn Misses.note_departure(edit self, car: Car, met: [Call], edit calls: Calls
 // Returns true if a missed call has waited all through the car's stop. A tight car may keep opening
 // for other destinations, and mustn't each time take this call from the car that's keeping room.
 pub fn was_passed_over(call: Call, car: Car, calls: Calls) -> Bool {
-  calls.get(call)?.missed_since is some(since) and since < car.free_at
+  calls.get(call)?.missed_since is some(since) and since < car.progress.stop_began_at
 }
 
 fn Misses.note_miss(edit self, car: Car, call: Call, now: Moment) {

@@ -96,7 +96,7 @@ spec fn is_kept(stop: Int, car: Car, lets_out: Bool) -> Bool {
 // A car that has a stop or an overload isn't left standing shut, and only a working car boards.
 pub spec fn strands_nobody(told: Action?, after: Car) -> Bool {
   (if after.phase is :standing { after.stops.is_empty() and after.load <= after.capacity })
-    and (if told is some(:board(_)) { after.is_in_service and not after.is_stalled })
+    and (if told is some(:board(_)) { after.is_in_service and not after.progress.is_stalled })
 }
 
 // **Safe travel.** A car isn't sent out of its shaft, and only carries on with too great a load if
@@ -168,14 +168,17 @@ pub spec fn tracks_loads(before: Car, heard: CarEvent?, told: Action?, after: Ca
     extremes(after) == (after.load, after.load)
   } else if not is_open(before) {
     extremes(after) == extremes(before)
-  } else if after.load < before.lowest_load {
+  } else if after.load < before.progress.lowest_at_stop {
     extremes(after) == (after.load, after.load)
   } else {
-    extremes(after) == (before.lowest_load, max(before.highest_load, after.load))
+    extremes(after)
+      == (before.progress.lowest_at_stop, max(before.progress.highest_since_lowest, after.load))
   }
 }
 
-spec fn extremes(car: Car) -> (Int, Int) { (car.lowest_load, car.highest_load) }
+spec fn extremes(car: Car) -> (Int, Int) {
+  (car.progress.lowest_at_stop, car.progress.highest_since_lowest)
+}
 
 // A car is stalled once it has gone for `stall_time` without being free to go on, and without a new
 // lowest or highest load.
@@ -187,9 +190,9 @@ pub spec fn is_timed(
   settings: Settings,
 ) -> Bool {
   gets_somewhere = is_free(before, heard) or lets_anyone_through(before, heard)
-  progressed_at = if gets_somewhere { now } else { before.progressed_at }
-  after.progressed_at == progressed_at
-    and after.is_stalled == (now - progressed_at >= settings.stall_time)
+  got_somewhere_at = if gets_somewhere { now } else { before.progress.got_somewhere_at }
+  after.progress.got_somewhere_at == got_somewhere_at
+    and after.progress.is_stalled == (now - got_somewhere_at >= settings.stall_time)
 }
 
 // A car is free to go on when it reaches a floor, comes to rest, stands shut, or shuts its doors
@@ -203,7 +206,7 @@ pub spec fn is_free(car: Car, heard: CarEvent?) -> Bool {
 pub spec fn lets_anyone_through(car: Car, heard: CarEvent?) -> Bool {
   is_open(car)
     and heard is some(:weighed(load))
-    and (load < car.lowest_load or load > car.highest_load)
+    and (load < car.progress.lowest_at_stop or load > car.progress.highest_since_lowest)
 }
 
 // **Jammed is stalled, and busy isn't.** A car that goes on emptying, or goes on to fill, has a
@@ -212,17 +215,21 @@ pub spec fn spares_busy(before: Car, after: Car, now: Moment, settings: Settings
   goes_on_emptying = has_only_emptied(before) and after.load < before.load
   goes_on_filling = has_been_steady(before) and after.load > before.load
   (if is_open(before) and (goes_on_emptying or goes_on_filling) {
-    not after.is_stalled
-      and after.progressed_at == now
+    not after.progress.is_stalled
+      and after.progress.got_somewhere_at == now
       and has_been_steady(after)
       and (if goes_on_emptying { has_only_emptied(after) })
-  }) and (if now - before.progressed_at < settings.stall_time { not after.is_stalled })
+  }) and (if not is_out_of_time(before, now, settings) { not after.progress.is_stalled })
+}
+
+spec fn is_out_of_time(car: Car, now: Moment, settings: Settings) -> Bool {
+  now - car.progress.got_somewhere_at >= settings.stall_time
 }
 
 // Both of these are true of a car that has just been told to open at a stop, by `tracks_loads`.
 spec fn has_only_emptied(car: Car) -> Bool { extremes(car) == (car.load, car.load) }
 
-spec fn has_been_steady(car: Car) -> Bool { car.load == car.highest_load }
+spec fn has_been_steady(car: Car) -> Bool { car.load == car.progress.highest_since_lowest }
 
 // The other half of that rule. While the stop lasts and the load only goes back and forth, no
 // report puts off a stall or ends one.
@@ -233,12 +240,12 @@ pub spec fn notices_jam(
   now: Moment,
   settings: Settings,
 ) -> Bool {
-  is_nothing_new =
-    after.load == before.load or before.lowest_load <= after.load <= before.highest_load
+  is_nothing_new = after.load == before.load
+    or before.progress.lowest_at_stop <= after.load <= before.progress.highest_since_lowest
   if is_open(before) and not is_free(before, heard) and is_nothing_new {
-    after.progressed_at == before.progressed_at
+    after.progress.got_somewhere_at == before.progress.got_somewhere_at
       and extremes(after) == extremes(before)
-      and (if now - before.progressed_at >= settings.stall_time { after.is_stalled })
+      and (if is_out_of_time(before, now, settings) { after.progress.is_stalled })
   }
 }
 
@@ -279,7 +286,7 @@ spec fn still_kept_until(car: Car, heard: CarEvent?, now: Moment, fresh_end: Mom
   end = try kept_until(car)
   load = if heard is some(:weighed(reported)) { reported } else { car.load }
   if now >= end or load > car.load { return none }
-  if load < car.lowest_load { fresh_end } else { end }
+  if load < car.progress.lowest_at_stop { fresh_end } else { end }
 }
 
 spec fn kept_until(car: Car) -> Moment? {
@@ -326,8 +333,8 @@ pub spec fn is_new(spec: CarSpec, car: Car) -> Bool {
     and car.phase is :standing
     and car.load == 0
     and car.is_in_service
-    and not car.is_stalled
-    and car.progressed_at == Moment.epoch()
+    and not car.progress.is_stalled
+    and car.progress.got_somewhere_at == Moment.epoch()
     and car.stops.is_empty()
     and car.keeping is :free
     and not car.has_answered_wheelchair()
@@ -369,7 +376,7 @@ pub spec fn is_well_owned(call: Call, owner: Int?, cars: [Car]) -> Bool {
 // open doors, by which somebody could get out.
 spec fn could_serve(car: Car, call: Call, counts_as_open: Bool) -> Bool {
   car.is_in_service
-    and not car.is_stalled
+    and not car.progress.is_stalled
     and suits(car.service, call)
     and (call.need is :standard or car.wheelchair_limit > 0)
     and (has_room(car, call) or not car.stops.is_empty() or counts_as_open)
@@ -457,7 +464,8 @@ pub spec fn was_steered(before: Car, told: Action?, after: Car) -> Bool {
     and travels_safely(before, told, after)
     and minds_skips(told, after)
     and tracks_loads(before, none, told, after)
-    and (after.is_stalled, after.progressed_at) == (before.is_stalled, before.progressed_at)
+    and (after.progress.is_stalled, after.progress.got_somewhere_at)
+      == (before.progress.is_stalled, before.progress.got_somewhere_at)
     and (before.phase is not :reopening or told == :open)
 }
 
