@@ -4,6 +4,7 @@
 import ./boarding { Audience, Boarding, Keeping }
 import ./call { Call, Need }
 import ./direction { Direction }
+import ./fixed_load { FixedLoad }
 import ./progress { Progress }
 import ./refusal { Refusal }
 import ./rules { could_happen, has_heard, is_built_to, was_steered, was_steered_for_wheelchairs }
@@ -85,11 +86,7 @@ pub type Car {
   pub readonly load: Int = 0,
   // The load apart from those who last boarded, which is what was left once people had got out.
   least_load: Int = 0,
-  // The load that stayed in when the car last had nowhere to go, such as an attendant or a trolley.
-  pub readonly fixed_load: Int = 0,
-  // What's left of the fixed load from before the car last boarded. It can't be told from the least
-  // load, since people may get in while others are still getting out.
-  earlier_fixed_load: Int = 0,
+  pub readonly fixed: FixedLoad = FixedLoad.new(),
   // Whether the car has let people in at this floor, for the way that it's heading.
   pub readonly has_boarded: Bool = false,
   // Whom it last boarded for, at this stop.
@@ -112,9 +109,9 @@ pub type Car {
 }
   claim @service.lowest <= @floor <= @service.highest
   claim @capacity > 0 and 0 <= @least_load <= @load
-  claim 0 < @full_load <= @capacity and 0 <= @fixed_load <= @load
-  claim @may_unload() or @fixed_load == @load
-  claim @wheelchair_limit <= @full_load and 0 <= @earlier_fixed_load <= @load
+  claim 0 < @full_load <= @capacity and 0 <= @fixed.load <= @load
+  claim @may_unload() or @fixed.load == @load
+  claim @wheelchair_limit <= @full_load and 0 <= @fixed.load_before_boarding <= @load
   claim if @has_open_doors() {
     @progress.lowest_at_stop <= @load <= @progress.highest_since_lowest
   }
@@ -236,8 +233,7 @@ pub fn Car.record(edit self, event: CarEvent, now: Moment, settings: Settings) f
       if not 0 <= floor <= @service.top_floor { fail :no_such_floor }
       if not @service.serves(floor) { fail :floor_not_served }
 
-      // Those who last got in are going somewhere, even if the doors shut before they said so.
-      @fixed_load = min(@fixed_load, @earlier_fixed_load)
+      @fixed.note_press()
       if floor == @floor and @phase is :opening | :open {
         @hold_doors(now + settings.dwell)
       } else {
@@ -261,7 +257,7 @@ pub fn Car.record(edit self, event: CarEvent, now: Moment, settings: Settings) f
     :closed => {
       if @phase is not :closing { fail :out_of_turn }
       @phase = if @must_open() { :reopening } else { :standing }
-      if @phase is :standing and @stops.is_empty() { @fixed_load = @load }
+      if @phase is :standing and @stops.is_empty() { @fixed.shut_in(@load) }
     }
     :blocked => {
       if not @has_open_doors() { fail :out_of_turn }
@@ -293,11 +289,7 @@ fn Car.weigh(edit self, load: Int, now: Moment, settings: Settings) {
 
   if is_open { @progress.note_load(load, now) }
   @least_load = min(load, @least_load)
-  @fixed_load = if may_unload { min(load, @fixed_load) } else { load }
-
-  // What's weighed in a shut car is fixed, unless riders may be in it who have yet to press.
-  is_all_fixed = not is_open and @earlier_fixed_load == @load
-  @earlier_fixed_load = if is_all_fixed { load } else { min(load, @earlier_fixed_load) }
+  @fixed.note_load(@load, load, is_open, may_unload)
   if @load_of_others is some(others) {
     @load_of_others = if @audience is :everyone {
       max(load - (@load - others), 0)
@@ -387,7 +379,10 @@ pub fn Car.steer(edit self, goals: Goals, now: Moment, settings: Settings) -> Ac
 fn Car.board(edit self, boarding: Boarding, goals: Goals, now: Moment, settings: Settings) {
   proved require @phase is :open
 
-  if not @has_boarded { (@least_load, @earlier_fixed_load) = (@load, @fixed_load) }
+  if not @has_boarded {
+    @least_load = @load
+    @fixed.begin_boarding()
+  }
 
   // Latecomers don't add to the time, or a steady stream of them would keep the car here.
   were_held_back = @audience is :wheelchairs_only and boarding.audience is :everyone

@@ -74,10 +74,10 @@ test "the button for this floor holds doors that were just about to close" {
 
 test "a rider who presses late isn't taken for a fixed load, but an attendant still is" {
   var car = car_at(0)
-  expect car.hear(:weighed(1)) is none and car.hear(:pressed(0)) == :open and car.fixed_load == 1
+  expect car.hear(:weighed(1)) is none and car.hear(:pressed(0)) == :open and car.fixed.load == 1
   expect car.hear(:opened) is none and car.hear(:weighed(5)) is none and car.tick(4) == :close
-  expect car.hear(:closed, 5) is none and car.fixed_load == 5
-  expect car.hear(:pressed(3), 6) == :move(:up) and car.fixed_load == 1
+  expect car.hear(:closed, 5) is none and car.fixed.load == 5
+  expect car.hear(:pressed(3), 6) == :move(:up) and car.fixed.load == 1
 }
 
 test "a report that can't be true is refused" {

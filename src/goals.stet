@@ -168,6 +168,6 @@ fn most_overdue(index: Int, car: Car, calls: Calls, now: Moment) -> Call? {
 // A car that's too tight for a missed call still has to get there with what room it has. That call
 // only counts from the end of its pause, so someone who never fits can't stay ahead of the others.
 fn keeps_room_from(car: Car, call: Call, waiting: Waiting) -> Moment? {
-  if car.fixed_load >= car.limit_for(call.need) { return none }
+  if car.fixed.load >= car.limit_for(call.need) { return none }
   if will_have_room(car, call, waiting) { waiting.due } else { max(waiting.due, waiting.retry_at) }
 }

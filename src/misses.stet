@@ -36,7 +36,7 @@ pub fn Misses.note_departure(edit self, car: Car, met: [Call], edit calls: Calls
   // It says nothing about those who weren't let in.
   if not car.has_invited_others() { return }
 
-  is_as_good_as_empty = is_roomy(car) and car.load == car.fixed_load
+  is_as_good_as_empty = is_roomy(car) and car.load == car.fixed.load
   for call in met {
     if is_as_good_as_empty or car.has_taken_others() {
       @by_call.swap_remove(call)
@@ -109,9 +109,9 @@ pub fn is_too_tight(car: Car, waiting: Waiting) -> Bool {
 // Returns true if the car could take the call, without missing it again, once its passengers had
 // got out.
 pub fn will_have_room(car: Car, call: Call, waiting: Waiting) -> Bool {
-  if car.fixed_load >= car.limit_for(call.need) { return false }
+  if car.fixed.load >= car.limit_for(call.need) { return false }
   too_little = too_little_in(car, waiting) else return true
-  car.capacity - car.fixed_load > too_little
+  car.capacity - car.fixed.load > too_little
 }
 
 // Returns true if a car that's keeping room for a missed call should pick up nobody on its way. A
