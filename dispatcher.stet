@@ -410,8 +410,7 @@ fn Bank.record(edit self, now: Moment, event: Event) fails Refusal {
         and rules.has_watched_keeping(earlier, heard, @cars[index], now, @settings)
     }
 
-    car.watch_progress(now, @settings)
-    car.watch_keeping(now)
+    car.watch_clock(now, @settings)
   }
 }
 
@@ -454,7 +453,7 @@ fn Bank.assign(edit self, event: Event) {
 fn Bank.steer(edit self, index: Int, edit reply: Reply) {
   require 0 <= index < @cars.size
   proved require every each in reply.instructions { each.car < index }
-  proved require if @cars[index].keeping is :until(end) { @now < end }
+  proved require if @cars[index].wheelchair.keeping is :until(end) { @now < end }
   proved require are_over(reply.notices, @calls)
 
   claim @cars.size == old @cars.size

@@ -1,7 +1,7 @@
 // One car: where it is, what its doors are doing, and where its passengers are going. The rest of
 // the library only tells a car where it's wanted, so the rules about motion are all kept here.
 
-import ./boarding { Audience, Boarding, Keeping }
+import ./boarding { Audience, Boarding }
 import ./call { Call, Need }
 import ./direction { Direction }
 import ./fixed_load { FixedLoad }
@@ -10,6 +10,7 @@ import ./refusal { Refusal }
 import ./rules { could_happen, has_heard, is_built_to, was_steered, was_steered_for_wheelchairs }
 import ./service { Service }
 import ./settings { CarSpec, Settings }
+import ./wheelchair_hold { WheelchairHold }
 
 // What the simulator is to do with a car.
 pub type Action =
@@ -91,7 +92,7 @@ pub type Car {
   pub readonly has_boarded: Bool = false,
   // Whom it last boarded for, at this stop.
   pub readonly audience: Audience = :everyone,
-  pub readonly keeping: Keeping = :free,
+  pub readonly wheelchair: WheelchairHold = WheelchairHold.new(),
   // Whether it has opened again at the floor where it last boarded, so that it's the other way's
   // turn.
   is_other_ways_turn: Bool = false,
@@ -100,10 +101,6 @@ pub type Car {
   // Where the car is to wait while it's idle.
   pub readonly parks_at: Int? = none,
   closes_at: Moment = Moment.epoch(),
-  // The load that had got in when the doors were last held for a wheelchair, in this boarding.
-  boarded_at_hold: Int? = none,
-  // Whether the car has been kept afresh in this boarding, with no more load than the time before.
-  has_retried: Bool = false,
   // The load that has got in while everyone could, or none if they couldn't yet in this boarding.
   load_of_others: Int? = none,
 }
@@ -118,11 +115,8 @@ pub type Car {
   claim every stop in @stops { @service.serves(stop) }
   claim if @parks_at is some(floor) { @service.serves(floor) }
   claim if @load_of_others is some(others) { 0 <= others <= @load }
-  claim if @keeping is :until(end) {
-    @phase is :open and end <= @closes_at and @boarded_at_hold is not none
-  }
-  claim if @has_open_doors() and @boarded_at_hold is not none { @has_boarded }
-  claim if @keeping is :spent or @has_retried { @boarded_at_hold is not none }
+  claim if @wheelchair.keeping is :until(_) { @phase is :open }
+  claim if @has_open_doors() and @wheelchair.boarded_at_answer is not none { @has_boarded }
 
   // **Safe travel.** A moving car has a floor to arrive at.
   claim if @phase is :moving { @floor != @service.end(@heading) }
@@ -158,14 +152,14 @@ pub fn Car.has_open_doors(self) -> Bool { @phase is :opening | :open | :closing 
 
 pub fn Car.is_boarding(self) -> Bool { @has_boarded and @phase is :open }
 
-pub fn Car.is_kept(self) -> Bool { @keeping is :until(_) }
+pub fn Car.is_kept(self) -> Bool { @wheelchair.keeping is :until(_) }
 
 // Returns true if the car mustn't answer such a call, because it's boarding for the other kind.
 pub fn Car.holds_back(self, need: Need) -> Bool {
-  if need is :standard { @is_kept() } else { @keeping is :yielded and @phase is :open }
+  if need is :standard { @is_kept() } else { @wheelchair.keeping is :yielded and @phase is :open }
 }
 
-pub fn Car.has_answered_wheelchair(self) -> Bool { @boarded_at_hold is not none }
+pub fn Car.has_answered_wheelchair(self) -> Bool { @wheelchair.boarded_at_answer is not none }
 
 pub fn Car.has_invited_others(self) -> Bool { @load_of_others is not none }
 
@@ -277,14 +271,10 @@ fn Car.weigh(edit self, load: Int, now: Moment, settings: Settings) {
   require load >= 0
 
   (is_open, may_unload) = (@has_open_doors(), @may_unload())
-  if @keeping is :until(end) and now < end {
-    if load > @load {
-      @keeping = :free
-    } else if load < @progress.lowest_at_stop {
-      // A wheelchair can't have the doorway until the riders are out.
-      @hold_doors(now + settings.wheelchair_dwell)
-      @keeping = :until(now + settings.wheelchair_dwell)
-    }
+  if load > @load {
+    @wheelchair.note_rise(now)
+  } else if load < @progress.lowest_at_stop {
+    @wheelchair.note_new_lowest(now, now + settings.wheelchair_dwell)
   }
 
   if is_open { @progress.note_load(load, now) }
@@ -301,15 +291,11 @@ fn Car.weigh(edit self, load: Int, now: Moment, settings: Settings) {
   @load = load
 }
 
-// Notices whether the car has stalled.
-pub fn Car.watch_progress(edit self, now: Moment, settings: Settings) {
+// Notices whether the car has stalled, and whether its time for a wheelchair has run out.
+pub fn Car.watch_clock(edit self, now: Moment, settings: Settings) {
   is_free_to_go = @phase is :standing | :arriving
   @progress.watch(is_free_to_go, now, settings.stall_time)
-}
-
-// Notices that the time for which the car was kept has run out.
-pub fn Car.watch_keeping(edit self, now: Moment) {
-  if @keeping is :until(end) and now >= end { @keeping = :spent }
+  @wheelchair.watch(now)
 }
 
 pub fn Car.park_at(edit self, floor: Int?) {
@@ -320,16 +306,6 @@ pub fn Car.park_at(edit self, floor: Int?) {
 
 fn Car.hold_doors(edit self, until: Moment) { @closes_at = max(@closes_at, until) }
 
-// Returns true if a wheelchair call has been answered here, and nobody has got in and stayed since.
-fn Car.has_waited_in_vain(self) -> Bool {
-  @boarded_at_hold is some(earlier) and @load_boarded() <= earlier
-}
-
-// Someone who backs out again gets one more try, or they could hold the car by trying forever.
-fn Car.may_be_kept(self) -> Bool {
-  @keeping is :free and not (@has_retried and @has_waited_in_vain())
-}
-
 // Returns what the car should do next, if anything, and takes it that the simulator will do that.
 pub fn Car.steer(edit self, goals: Goals, now: Moment, settings: Settings) -> Action? {
   require not (goals.above and @floor == @service.highest)
@@ -338,7 +314,7 @@ pub fn Car.steer(edit self, goals: Goals, now: Moment, settings: Settings) -> Ac
   proved require not (goals.here_going_up and @floor == @service.highest)
   proved require not (goals.here_going_down and @floor == @service.lowest)
   proved require @is_working() or not (goals.here_going_up or goals.here_going_down)
-  proved require if @keeping is :until(end) { now < end }
+  proved require if @wheelchair.keeping is :until(end) { now < end }
   proved require if @holds_back(:wheelchair) {
     goals.first_going_up != :wheelchair and goals.first_going_down != :wheelchair
   }
@@ -361,8 +337,7 @@ pub fn Car.steer(edit self, goals: Goals, now: Moment, settings: Settings) -> Ac
     :open => {
       if @phase is :standing {
         (@has_boarded, @is_other_ways_turn) = (false, @has_boarded)
-        (@audience, @keeping, @has_retried) = (:everyone, :free, false)
-        (@boarded_at_hold, @load_of_others) = (none, none)
+        (@audience, @load_of_others, @wheelchair) = (:everyone, none, WheelchairHold.new())
         @progress.open_with(@load)
       }
 
@@ -391,23 +366,9 @@ fn Car.board(edit self, boarding: Boarding, goals: Goals, now: Moment, settings:
 
   (@heading, @audience, @has_boarded) = (boarding.direction, boarding.audience, true)
   match goals.first(boarding.direction) {
-    some(:wheelchair) => @wait_for_wheelchair(now + settings.wheelchair_dwell)
-    some(:standard) => if @keeping is :free { @keeping = :yielded }
+    some(:wheelchair) => @wheelchair.answer(@load_boarded(), now + settings.wheelchair_dwell)
+    some(:standard) => @wheelchair.yield_to_others()
     none => {}
-  }
-}
-
-// Pressing in vain adds no time, apart from the second try.
-fn Car.wait_for_wheelchair(edit self, until: Moment) {
-  proved require @is_boarding()
-
-  (is_to_be_kept, is_in_vain) = (@may_be_kept(), @has_waited_in_vain())
-  if is_to_be_kept or not is_in_vain { @hold_doors(until) }
-  if not is_in_vain { @boarded_at_hold = @load_boarded() }
-  if is_to_be_kept {
-    (@keeping, @has_retried) = (:until(until), @has_retried or is_in_vain)
-  } else if @keeping is :free {
-    @keeping = :spent
   }
 }
 
@@ -420,7 +381,8 @@ fn Car.choose_action(self, goals: Goals, now: Moment) -> Action? {
         return :board(Boarding { direction, audience: @audience_for(direction, goals) })
       }
 
-      if now >= @closes_at and not @is_overloaded() { :close } else { none }
+      is_held = now < max(@closes_at, @wheelchair.doors_open_until)
+      if not is_held and not @is_overloaded() { :close } else { none }
     }
     :arriving => {
       if not @service.serves(@floor) { return :move(@heading) }
@@ -439,7 +401,7 @@ fn Car.choose_action(self, goals: Goals, now: Moment) -> Action? {
 }
 
 fn Car.audience_for(self, direction: Direction, goals: Goals) -> Audience {
-  is_to_be_kept = goals.first(direction) == :wheelchair and @may_be_kept()
+  is_to_be_kept = goals.first(direction) == :wheelchair and @wheelchair.may_keep(@load_boarded())
   if is_to_be_kept or @is_kept() { :wheelchairs_only } else { :everyone }
 }
 

@@ -97,7 +97,7 @@ fn first_in_line(
   turns: Turns,
   now: Moment,
 ) -> Need? {
-  claim if result == :standard { car.keeping is :free }
+  claim if result == :standard { car.wheelchair.keeping is :free }
   claim if result == :wheelchair { not car.holds_back(:wheelchair) }
 
   // No wheelchair call that the car could answer is overlooked.
@@ -114,7 +114,8 @@ fn first_in_line(
     }
   }
 
-  if car.keeping is :free and others.any(call => turns.goes_first(call, wheelchairs, now)) {
+  if car.wheelchair.keeping is :free
+      and others.any(call => turns.goes_first(call, wheelchairs, now)) {
     return :standard
   }
 

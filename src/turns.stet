@@ -34,7 +34,7 @@ pub fn Turns.note_departure(
   settings: Settings,
 ) {
   for call in met { @settle(call, car, calls, now, settings) }
-  if car.keeping is not :yielded { return }
+  if car.wheelchair.keeping is not :yielded { return }
   for call, _ in calls {
     if call.need is :wheelchair and car.meets(call) { @stood_aside.add(call) }
   }
