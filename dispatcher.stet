@@ -375,7 +375,7 @@ fn Bank.record(edit self, now: Moment, event: Event) fails Refusal {
       if not 0 <= report.car < @cars.size { fail :no_such_car }
       @cars[report.car].record(report.event, now, @settings)
       car = @cars[report.car]
-      if report.event is :closed and car.phase is :standing and car.has_boarded {
+      if report.event is :closed and car.phase is :standing and car.visit.has_boarded {
         met = @buttons.met_by(car)
         @demand.note_departure(car, met)
 
@@ -453,7 +453,7 @@ fn Bank.assign(edit self, event: Event) {
 fn Bank.steer(edit self, index: Int, edit reply: Reply) {
   require 0 <= index < @cars.size
   proved require every each in reply.instructions { each.car < index }
-  proved require if @cars[index].wheelchair.keeping is :until(end) { @now < end }
+  proved require if @cars[index].visit.wheelchair.keeping is :until(end) { @now < end }
   proved require are_over(reply.notices, @calls)
 
   claim @cars.size == old @cars.size

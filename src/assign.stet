@@ -21,7 +21,7 @@ fn is_promising(car: Car, call: Call, waiting: Waiting) -> Bool {
 // A car that's taking people in may fill too, and two such cars could trade a call forever.
 fn can_relieve(car: Car, call: Call, waiting: Waiting) -> Bool {
   has_room = car.has_room_for(call.need) and not is_too_tight(car, waiting)
-  can_serve(car, call) and has_room and not (car.has_boarded and car.has_open_doors())
+  can_serve(car, call) and has_room and not (car.visit.has_boarded and car.has_open_doors())
 }
 
 // Returns true if a car with room and nothing else to do is at the call's floor or the next. The
@@ -34,7 +34,7 @@ fn has_car_at_hand(call: Call, waiting: Waiting, calls: Calls, cars: [Car]) -> B
   claim result or every index, car in cars { not stands_idle_beside(index, car, call, calls) }
 
   for index, car in cars {
-    if not can_take_now(car, call) or (car.has_boarded and car.has_open_doors()) { continue }
+    if not can_take_now(car, call) or (car.visit.has_boarded and car.has_open_doors()) { continue }
     is_near = call.floor - 1 <= car.soonest_stop() and car.soonest_stop() - 1 <= call.floor
     is_own = waiting.owner == index and car.stops.is_empty()
     if is_near and (is_own or is_idle(index, car, calls)) { return true }

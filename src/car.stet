@@ -10,7 +10,7 @@ import ./refusal { Refusal }
 import ./rules { could_happen, has_heard, is_built_to, was_steered, was_steered_for_wheelchairs }
 import ./service { Service }
 import ./settings { CarSpec, Settings }
-import ./wheelchair_hold { WheelchairHold }
+import ./visit { Visit }
 
 // What the simulator is to do with a car.
 pub type Action =
@@ -73,50 +73,46 @@ fn Goals.first(self, direction: Direction) -> Need? {
 pub type Phase = standing | moving | arriving | stopping | opening | open | closing | reopening
 
 pub type Car {
+  // How the car is built, which never changes.
   pub readonly capacity: Int,
   // The least load at which the car is full.
   pub readonly full_load: Int,
   // The least load at which it has no room for a wheelchair, which is 0 if it never has.
   pub readonly wheelchair_limit: Int,
   pub readonly service: Service,
-  // The floor that the car is at, or the last one that it reached.
+
+  // What has been reported of it, and what it has been told. Its floor is the last that it reached.
   pub readonly floor: Int,
   pub readonly heading: Direction = :up,
   pub readonly phase: Phase = :standing,
   pub readonly stops: Set<Int> = Set(),
   pub readonly load: Int = 0,
-  // The load apart from those who last boarded, which is what was left once people had got out.
-  least_load: Int = 0,
-  pub readonly fixed: FixedLoad = FixedLoad.new(),
-  // Whether the car has let people in at this floor, for the way that it's heading.
-  pub readonly has_boarded: Bool = false,
-  // Whom it last boarded for, at this stop.
-  pub readonly audience: Audience = :everyone,
-  pub readonly wheelchair: WheelchairHold = WheelchairHold.new(),
-  // Whether it has opened again at the floor where it last boarded, so that it's the other way's
-  // turn.
-  is_other_ways_turn: Bool = false,
   pub readonly is_in_service: Bool = true,
-  pub readonly progress: Progress = Progress.new(),
   // Where the car is to wait while it's idle.
   pub readonly parks_at: Int? = none,
-  closes_at: Moment = Moment.epoch(),
-  // The load that has got in while everyone could, or none if they couldn't yet in this boarding.
-  load_of_others: Int? = none,
+
+  // What's worked out from that. The visit is forgotten when the car moves off or opens afresh, and
+  // the other two go on from floor to floor.
+  pub readonly visit: Visit = Visit.new(),
+  pub readonly progress: Progress = Progress.new(),
+  pub readonly fixed: FixedLoad = FixedLoad.new(),
 }
+  claim 0 < @full_load <= @capacity and @wheelchair_limit <= @full_load
   claim @service.lowest <= @floor <= @service.highest
-  claim @capacity > 0 and 0 <= @least_load <= @load
-  claim 0 < @full_load <= @capacity and 0 <= @fixed.load <= @load
-  claim @may_unload() or @fixed.load == @load
-  claim @wheelchair_limit <= @full_load and 0 <= @fixed.load_before_boarding <= @load
+  claim every stop in @stops { @service.serves(stop) }
+  claim if @parks_at is some(floor) { @service.serves(floor) }
+
+  claim 0 <= @visit.load_boarded <= @load
+  claim if @visit.load_of_others is some(others) { 0 <= others <= @load }
+  claim if @visit.wheelchair.keeping is :until(_) { @phase is :open }
+  claim if @visit.wheelchair.boarded_at_answer is not none { @visit.has_boarded }
+
   claim if @has_open_doors() {
     @progress.lowest_at_stop <= @load <= @progress.highest_since_lowest
   }
-  claim every stop in @stops { @service.serves(stop) }
-  claim if @parks_at is some(floor) { @service.serves(floor) }
-  claim if @load_of_others is some(others) { 0 <= others <= @load }
-  claim if @wheelchair.keeping is :until(_) { @phase is :open }
-  claim if @has_open_doors() and @wheelchair.boarded_at_answer is not none { @has_boarded }
+
+  claim 0 <= @fixed.load <= @load and 0 <= @fixed.load_before_boarding <= @load
+  claim @may_unload() or @fixed.load == @load
 
   // **Safe travel.** A moving car has a floor to arrive at.
   claim if @phase is :moving { @floor != @service.end(@heading) }
@@ -150,20 +146,20 @@ pub fn Car.new(spec: CarSpec, top_floor: Int, settings: Settings) -> Car {
 // Returns true from when the doors are told to open until they're reported closed.
 pub fn Car.has_open_doors(self) -> Bool { @phase is :opening | :open | :closing | :reopening }
 
-pub fn Car.is_boarding(self) -> Bool { @has_boarded and @phase is :open }
+pub fn Car.is_boarding(self) -> Bool { @visit.has_boarded and @phase is :open }
 
-pub fn Car.is_kept(self) -> Bool { @wheelchair.keeping is :until(_) }
+pub fn Car.is_kept(self) -> Bool { @visit.wheelchair.keeping is :until(_) }
 
 // Returns true if the car mustn't answer such a call, because it's boarding for the other kind.
 pub fn Car.holds_back(self, need: Need) -> Bool {
-  if need is :standard { @is_kept() } else { @wheelchair.keeping is :yielded and @phase is :open }
+  if need is :standard {
+    @is_kept()
+  } else {
+    @visit.wheelchair.keeping is :yielded and @phase is :open
+  }
 }
 
-pub fn Car.has_answered_wheelchair(self) -> Bool { @wheelchair.boarded_at_answer is not none }
-
-pub fn Car.has_invited_others(self) -> Bool { @load_of_others is not none }
-
-pub fn Car.has_taken_others(self) -> Bool { @load_of_others is some(others) and others > 0 }
+pub fn Car.has_answered_wheelchair(self) -> Bool { @visit.wheelchair.boarded_at_answer is not none }
 
 // Returns true if the car hasn't finished its last instruction, and so can't be given another.
 pub fn Car.is_busy(self) -> Bool { @phase is :moving | :stopping | :opening | :closing }
@@ -184,8 +180,6 @@ pub fn Car.meets(self, call: Call) -> Bool { call.is_at(@floor, @heading) and @s
 pub fn Car.is_working(self) -> Bool { @is_in_service and not @progress.is_stalled }
 
 pub fn Car.is_full(self) -> Bool { @load >= @full_load }
-
-pub fn Car.load_boarded(self) -> Int { @load - @least_load }
 
 // Returns the least load at which the car has no room for such a call.
 pub fn Car.limit_for(self, need: Need) -> Int {
@@ -229,7 +223,7 @@ pub fn Car.record(edit self, event: CarEvent, now: Moment, settings: Settings) f
 
       @fixed.note_press()
       if floor == @floor and @phase is :opening | :open {
-        @hold_doors(now + settings.dwell)
+        @visit.hold_doors(now + settings.dwell)
       } else {
         @stops.add(floor)
       }
@@ -246,7 +240,7 @@ pub fn Car.record(edit self, event: CarEvent, now: Moment, settings: Settings) f
     :opened => {
       if @phase is not :opening { fail :out_of_turn }
       @phase = :open
-      @hold_doors(now + settings.dwell)
+      @visit.hold_doors(now + settings.dwell)
     }
     :closed => {
       if @phase is not :closing { fail :out_of_turn }
@@ -256,7 +250,7 @@ pub fn Car.record(edit self, event: CarEvent, now: Moment, settings: Settings) f
     :blocked => {
       if not @has_open_doors() { fail :out_of_turn }
       if @phase is :closing { @phase = :reopening }
-      @hold_doors(now + settings.dwell)
+      @visit.hold_doors(now + settings.dwell)
     }
     :weighed(load) => {
       if load < 0 { fail :negative_load }
@@ -272,22 +266,14 @@ fn Car.weigh(edit self, load: Int, now: Moment, settings: Settings) {
 
   (is_open, may_unload) = (@has_open_doors(), @may_unload())
   if load > @load {
-    @wheelchair.note_rise(now)
+    @visit.wheelchair.note_rise(now)
   } else if load < @progress.lowest_at_stop {
-    @wheelchair.note_new_lowest(now, now + settings.wheelchair_dwell)
+    @visit.wheelchair.note_new_lowest(now, now + settings.wheelchair_dwell)
   }
 
   if is_open { @progress.note_load(load, now) }
-  @least_load = min(load, @least_load)
   @fixed.note_load(@load, load, is_open, may_unload)
-  if @load_of_others is some(others) {
-    @load_of_others = if @audience is :everyone {
-      max(load - (@load - others), 0)
-    } else {
-      min(others, load)
-    }
-  }
-
+  @visit.note_load(@load, load)
   @load = load
 }
 
@@ -295,7 +281,7 @@ fn Car.weigh(edit self, load: Int, now: Moment, settings: Settings) {
 pub fn Car.watch_clock(edit self, now: Moment, settings: Settings) {
   is_free_to_go = @phase is :standing | :arriving
   @progress.watch(is_free_to_go, now, settings.stall_time)
-  @wheelchair.watch(now)
+  @visit.wheelchair.watch(now)
 }
 
 pub fn Car.park_at(edit self, floor: Int?) {
@@ -303,8 +289,6 @@ pub fn Car.park_at(edit self, floor: Int?) {
 
   @parks_at = floor
 }
-
-fn Car.hold_doors(edit self, until: Moment) { @closes_at = max(@closes_at, until) }
 
 // Returns what the car should do next, if anything, and takes it that the simulator will do that.
 pub fn Car.steer(edit self, goals: Goals, now: Moment, settings: Settings) -> Action? {
@@ -314,7 +298,7 @@ pub fn Car.steer(edit self, goals: Goals, now: Moment, settings: Settings) -> Ac
   proved require not (goals.here_going_up and @floor == @service.highest)
   proved require not (goals.here_going_down and @floor == @service.lowest)
   proved require @is_working() or not (goals.here_going_up or goals.here_going_down)
-  proved require if @wheelchair.keeping is :until(end) { now < end }
+  proved require if @visit.wheelchair.keeping is :until(end) { now < end }
   proved require if @holds_back(:wheelchair) {
     goals.first_going_up != :wheelchair and goals.first_going_down != :wheelchair
   }
@@ -324,20 +308,16 @@ pub fn Car.steer(edit self, goals: Goals, now: Moment, settings: Settings) -> Ac
 
   // A car doesn't leave without those here who are going its way, unless it has boarded for them.
   claim if result is some(:move(way)) and goals.wait_here(way) {
-    old @has_boarded and old @heading == way
+    old @visit.has_boarded and old @heading == way
   }
 
   action = try @choose_action(goals, now)
   match action {
-    :move(direction) => {
-      (@heading, @phase) = (direction, :moving)
-      (@has_boarded, @is_other_ways_turn) = (false, false)
-    }
+    :move(direction) => (@heading, @phase, @visit) = (direction, :moving, Visit.new())
     :stop => @phase = :stopping
     :open => {
       if @phase is :standing {
-        (@has_boarded, @is_other_ways_turn) = (false, @has_boarded)
-        (@audience, @load_of_others, @wheelchair) = (:everyone, none, WheelchairHold.new())
+        @visit = @visit.next()
         @progress.open_with(@load)
       }
 
@@ -354,20 +334,13 @@ pub fn Car.steer(edit self, goals: Goals, now: Moment, settings: Settings) -> Ac
 fn Car.board(edit self, boarding: Boarding, goals: Goals, now: Moment, settings: Settings) {
   proved require @phase is :open
 
-  if not @has_boarded {
-    @least_load = @load
-    @fixed.begin_boarding()
-  }
-
-  // Latecomers don't add to the time, or a steady stream of them would keep the car here.
-  were_held_back = @audience is :wheelchairs_only and boarding.audience is :everyone
-  if were_held_back or not @has_boarded { @hold_doors(now + settings.dwell) }
-  if boarding.audience is :everyone and @load_of_others is none { @load_of_others = 0 }
-
-  (@heading, @audience, @has_boarded) = (boarding.direction, boarding.audience, true)
+  if not @visit.has_boarded { @fixed.begin_boarding() }
+  @heading = boarding.direction
+  @visit.board(boarding.audience, now + settings.dwell)
   match goals.first(boarding.direction) {
-    some(:wheelchair) => @wheelchair.answer(@load_boarded(), now + settings.wheelchair_dwell)
-    some(:standard) => @wheelchair.yield_to_others()
+    some(:wheelchair) =>
+      @visit.wheelchair.answer(@visit.load_boarded, now + settings.wheelchair_dwell)
+    some(:standard) => @visit.wheelchair.yield_to_others()
     none => {}
   }
 }
@@ -381,8 +354,7 @@ fn Car.choose_action(self, goals: Goals, now: Moment) -> Action? {
         return :board(Boarding { direction, audience: @audience_for(direction, goals) })
       }
 
-      is_held = now < max(@closes_at, @wheelchair.doors_open_until)
-      if not is_held and not @is_overloaded() { :close } else { none }
+      if @visit.holds_doors(now) or @is_overloaded() { none } else { :close }
     }
     :arriving => {
       if not @service.serves(@floor) { return :move(@heading) }
@@ -394,14 +366,15 @@ fn Car.choose_action(self, goals: Goals, now: Moment) -> Action? {
 
       // A car that's wanted elsewhere doesn't reopen for the people that it has just left behind.
       (boarding, way) = (@way_to_board(goals), @way_to_go(goals))
-      is_leaving = @has_boarded and boarding == @heading and way is not none
+      is_leaving = @visit.has_boarded and boarding == @heading and way is not none
       if boarding is not none and not is_leaving { :open } else { :move(try way) }
     }
   }
 }
 
 fn Car.audience_for(self, direction: Direction, goals: Goals) -> Audience {
-  is_to_be_kept = goals.first(direction) == :wheelchair and @wheelchair.may_keep(@load_boarded())
+  is_to_be_kept =
+    goals.first(direction) == :wheelchair and @visit.wheelchair.may_keep(@visit.load_boarded)
   if is_to_be_kept or @is_kept() { :wheelchairs_only } else { :everyone }
 }
 
@@ -412,11 +385,11 @@ fn Car.way_to_go(self, goals: Goals) -> Direction? {
 }
 
 fn Car.way_to_board(self, goals: Goals) -> Direction? {
-  has_had_turn = @is_other_ways_turn or (@has_boarded and @phase is :standing)
+  has_had_turn = @visit.is_other_ways_turn or (@visit.has_boarded and @phase is :standing)
   if goals.wait_here(@heading) and not has_had_turn { return @heading }
 
   // Until the doors close, people who have just got in may still press a floor that's ahead.
-  is_committed = @is_wanted_toward(@heading, goals) or (@has_boarded and @has_open_doors())
+  is_committed = @is_wanted_toward(@heading, goals) or (@visit.has_boarded and @has_open_doors())
   if goals.wait_here(@heading.opposite()) and not is_committed { return @heading.opposite() }
   if goals.wait_here(@heading) { @heading } else { none }
 }

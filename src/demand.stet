@@ -34,7 +34,7 @@ pub fn Demand.note_call(edit self, call: Call) {
 // it's full, people were probably left behind, so the next car is expected to fill too, and they
 // count as another carload.
 pub fn Demand.note_departure(edit self, car: Car, met: [Call]) {
-  carloads = F64(car.load_boarded()) / F64(car.capacity)
+  carloads = F64(car.visit.load_boarded) / F64(car.capacity)
   @by_floor.get_or_insert(car.floor, 0.0) += if car.is_full() { carloads + 1.0 } else { carloads }
 
   for call in met {
@@ -42,7 +42,7 @@ pub fn Demand.note_departure(edit self, car: Car, met: [Call]) {
     crowd = if car.is_full() {
       Crowd { load: car.load, full_cars: crowd.full_cars + 1.0 }
     } else {
-      Crowd { load: car.load_boarded() }
+      Crowd { load: car.visit.load_boarded }
     }
   }
 }

@@ -29,7 +29,8 @@ fn place_of_call(call: Call, car: Car, crowd: F64) -> Place {
   height = height_of(call.floor, car)
   if call.direction != car.heading { return Place { sweep: :back, height } }
 
-  is_leaving = call.floor == car.floor and car.has_boarded and car.phase is :closing | :standing
+  is_leaving =
+    call.floor == car.floor and car.visit.has_boarded and car.phase is :closing | :standing
   is_behind = is_leaving
     or car.heading.leads(call.floor, car.soonest_stop())
     or load_past(call.floor, car, crowd) >= F64(car.limit_for(call.need))
@@ -41,7 +42,7 @@ fn place_of_call(call: Call, car: Car, crowd: F64) -> Place {
 fn load_past(floor: Int, car: Car, crowd: F64) -> F64 {
   load = max(F64(car.load), crowd)
   if car.stops.is_empty() {
-    return if car.has_boarded { load } else { 0.0 }
+    return if car.visit.has_boarded { load } else { 0.0 }
   }
 
   load * F64(car.stops.count(stop => car.heading.leads(floor, stop))) / F64(car.stops.size)

@@ -48,7 +48,7 @@ fn places_wanted(index: Int, cars: [Car], calls: Calls, demand: Demand, now: Mom
     if not can_answer(index, car, call, waiting, now) { continue }
 
     // Those who stood aside for a wheelchair would otherwise have been let in with it.
-    is_owed = is_in_reach and car.audience is :wheelchairs_only
+    is_owed = is_in_reach and car.visit.audience is :wheelchairs_only
     if room_for is some(overdue) and not is_owed {
       is_elsewhere = not call.is_at(overdue.floor, overdue.direction)
       if overdue.shuts_out(call) or (goes_straight and is_elsewhere) { continue }
@@ -97,7 +97,7 @@ fn first_in_line(
   turns: Turns,
   now: Moment,
 ) -> Need? {
-  claim if result == :standard { car.wheelchair.keeping is :free }
+  claim if result == :standard { car.visit.wheelchair.keeping is :free }
   claim if result == :wheelchair { not car.holds_back(:wheelchair) }
 
   // No wheelchair call that the car could answer is overlooked.
@@ -114,7 +114,7 @@ fn first_in_line(
     }
   }
 
-  if car.wheelchair.keeping is :free
+  if car.visit.wheelchair.keeping is :free
       and others.any(call => turns.goes_first(call, wheelchairs, now)) {
     return :standard
   }

@@ -34,11 +34,11 @@ pub fn Misses.note_departure(edit self, car: Car, met: [Call], edit calls: Calls
   require car.load <= car.capacity
 
   // It says nothing about those who weren't let in.
-  if not car.has_invited_others() { return }
+  if not car.visit.has_invited_others() { return }
 
   is_as_good_as_empty = is_roomy(car) and car.load == car.fixed.load
   for call in met {
-    if is_as_good_as_empty or car.has_taken_others() {
+    if is_as_good_as_empty or car.visit.has_taken_others() {
       @by_call.swap_remove(call)
     } else if met.size == 1 or not was_passed_over(call, car, calls) {
       @note_miss(car, call, now)

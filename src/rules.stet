@@ -290,7 +290,7 @@ spec fn still_kept_until(car: Car, heard: CarEvent?, now: Moment, fresh_end: Mom
 }
 
 spec fn kept_until(car: Car) -> Moment? {
-  if car.wheelchair.keeping is :until(end) { end } else { none }
+  if car.visit.wheelchair.keeping is :until(end) { end } else { none }
 }
 
 pub spec fn is_for_wheelchairs(told: Action?) -> Bool {
@@ -336,7 +336,7 @@ pub spec fn is_new(spec: CarSpec, car: Car) -> Bool {
     and not car.progress.is_stalled
     and car.progress.got_somewhere_at == Moment.epoch()
     and car.stops.is_empty()
-    and car.wheelchair.keeping is :free
+    and car.visit.wheelchair.keeping is :free
     and not car.has_answered_wheelchair()
 }
 

@@ -34,7 +34,7 @@ pub fn Turns.note_departure(
   settings: Settings,
 ) {
   for call in met { @settle(call, car, calls, now, settings) }
-  if car.wheelchair.keeping is not :yielded { return }
+  if car.visit.wheelchair.keeping is not :yielded { return }
   for call, _ in calls {
     if call.need is :wheelchair and car.meets(call) { @stood_aside.add(call) }
   }
@@ -42,14 +42,14 @@ pub fn Turns.note_departure(
 
 // Works out what's owed to a call, now that the car has left.
 fn Turns.settle(edit self, call: Call, car: Car, calls: Calls, now: Moment, settings: Settings) {
-  if car.has_taken_others() or (car.audience is :everyone and is_roomy(car)) {
+  if car.visit.has_taken_others() or (car.visit.audience is :everyone and is_roomy(car)) {
     // A car that was too tight to answer a missed call may have left whoever made it.
     if not was_passed_over(call, car, calls) { @by_call.swap_remove(call) }
     return
   }
 
   earlier = @turn_at(call, now)
-  were_there = calls.has(call) or car.has_invited_others()
+  were_there = calls.has(call) or car.visit.has_invited_others()
   if not were_there or (earlier is none and not car.has_answered_wheelchair()) { return }
 
   var earned_by: List<Service> = earlier?.earned_by else []
