@@ -1,9 +1,12 @@
-// Crowds that never run out fill every car that opens for them. No floor may be starved.
+// Crowds that never run out fill every car that opens for them, at once, and go to any floor. No
+// floor may be starved. Loads are in standing places, and a wait lasts until the call is answered.
 
 import random
 import /src/call { Call }
 import /src/settings { CarSpec, Settings }
+import ./fixtures { down, up, wheelchair }
 import ./referee { Referee }
+import ./sim/traffic { Person, Traffic }
 
 const floors = 5
 const capacity = 4
@@ -14,62 +17,58 @@ type Fleet = Int where 1 <= it <= 3
 fn crowded_buttons(edit rng: random.Rng) -> List<Call> {
   var buttons = List<Call>()
   for floor in 0..floors - 1 {
-    for call in [Call { floor, direction: :up }, Call { floor: floor + 1, direction: :down }] {
+    for call in [up(floor), down(floor + 1)] {
       if rng.below(3) != 0 { buttons.push(call) }
-      if rng.below(6) == 0 { buttons.push(Call { ..call, need: :wheelchair }) }
+      if rng.below(6) == 0 { buttons.push(wheelchair(call)) }
     }
   }
 
   buttons
 }
 
-// Lets people out of an open car, and fills it if it's boarding. Riders are the destination of
-// each place that's taken.
-fn exchange(edit referee: Referee, car: Int, edit riders: List<Int>, edit rng: random.Rng) {
-  floor = referee.cars[car].floor
-  riders.retain(to => to != floor)
-  referee.tell(car, :weighed(riders.size))
+// Lets people out of an open car, and fills it if it's boarding.
+fn empty_and_fill(edit traffic: Traffic, car: Int, edit rng: random.Rng) {
+  from = traffic.referee.cars[car].floor
+  weight_out = traffic.take_all_out(car)
+  traffic.report_change(car, -weight_out)
 
-  while referee.cars[car].audience is some(audience) {
-    places = if audience is :everyone { 1 } else { wheelchair_space }
-    if riders.size + places > capacity { break }
-    to = if referee.cars[car].direction == :up {
-      floor + 1 + rng.below(floors - 1 - floor)
+  while traffic.referee.cars[car].audience is some(audience) {
+    weight = if audience is :everyone { 1 } else { wheelchair_space }
+    if traffic.referee.cars[car].load + weight > capacity { break }
+    to = if traffic.referee.cars[car].direction == :up {
+      from + 1 + rng.below(floors - 1 - from)
     } else {
-      rng.below(floor)
+      rng.below(from)
     }
 
-    riders.grow_by(places, to)
-    referee.tell(car, :weighed(riders.size))
-    referee.tell(car, :pressed(to))
+    traffic.let_in(car, Person { from, to, weight })
   }
 }
 
 fn expect_nobody_starved(fleet: Fleet, seed: u64) {
-  spec = CarSpec { capacity, start_floor: 0, wheelchair_space }
-  var referee = Referee.new(floors, List.filled(fleet, spec), Settings {}), rng = random.new(seed)
-  var riders = List.filled(fleet, List<Int>()), pressed_at = Map<Call, Moment>()
+  cars = List.filled(fleet, CarSpec { capacity, start_floor: 0, wheelchair_space })
+  var traffic = Traffic(Referee.new(floors, cars, Settings {}))
+  var rng = random.new(seed), pressed_at = Map<Call, Moment>()
   buttons = crowded_buttons(edit rng)
 
   // At worst, a call becomes due, and then each of the others has a round of its own first.
   round = 100s
-  longest_wait = referee.settings.long_wait + round * (buttons.size.ceil_div(fleet) + 1)
+  longest_wait = traffic.referee.settings.long_wait + round * (buttons.size.ceil_div(fleet) + 1)
 
-  while referee.now - Moment.epoch() < longest_wait * 2 {
+  while traffic.referee.now - Moment.epoch() < longest_wait * 2 {
     for call in buttons {
-      if not referee.calls.has(call) {
-        pressed_at[call] = referee.now
-        referee.press(call)
+      if not traffic.referee.calls.has(call) {
+        pressed_at[call] = traffic.referee.now
+        traffic.referee.press(call)
       }
 
-      expect referee.now - pressed_at[call] <= longest_wait
+      expect traffic.referee.now - pressed_at[call] <= longest_wait
     }
 
-    referee.wait(2s)
+    traffic.referee.wait(2s)
     for car in 0..fleet {
-      referee.finish_task(car)
-      is_open = not referee.cars[car].doors_are_shut and referee.cars[car].task is none
-      if is_open { exchange(edit referee, car, edit riders[car], edit rng) }
+      traffic.finish_task(car)
+      if traffic.is_open(car) { empty_and_fill(edit traffic, car, edit rng) }
     }
   }
 }
