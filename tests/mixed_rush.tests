@@ -1,230 +1,40 @@
-// Rushes that never end, with any settings, cars that differ and people of different weights. An
-// answer is no use to someone who doesn't fit, so a wait here lasts until they have got in.
+// Rushes that never end, with any settings, cars that differ and people of different weights.
 
 import random
-import /src/call { Call }
 import /src/settings { CarSpec, Settings }
+import ./fixtures { at }
 import ./referee { Referee, SeenCar }
-
-data Person { to: Int, weight: Int }
-
-// The people behind one button, who all go to the same floor.
-data Queue {
-  call: Call,
-  to: Int,
-  // Their weights, in a cycle.
-  weights: List<Int>,
-  // When the one at the front got there, or will.
-  front_since: Moment = Moment.epoch(),
-  // How long after one has got in the next turns up.
-  gap: Duration = 0s,
-  // Whether no car will do for them. They go on pressing, and mustn't hold up anyone else.
-  is_left_out: Bool = false,
-  carried: Int = 0,
-  last_lit_at: Moment = Moment.epoch(),
-}
-
-data Habits {
-  presses_again_after: Duration = 0s,
-  // Whether someone who doesn't fit overloads the car before they give up.
-  steps_in_and_out: Bool = false,
-  // Whether each person who gets out blocks the doorway for 2 s.
-  is_slow: Bool = false,
-  // Whether the load is only reported once they're all out, so that a slow stop can stall the car.
-  weighs_late: Bool = false,
-  // Whether riders only press their floors once the doors have shut.
-  presses_late: Bool = false,
-  // Whether the others get in ahead of wheelchair users whenever they may.
-  pushes_in: Bool = false,
-  // Whether people get in while slow riders are still getting out.
-  shares_doorway: Bool = false,
-  // If the load is reported again before riders press late, how much higher it reads then.
-  reweighs_by: Int? = none,
-}
-
-data Rush {
-  referee: Referee,
-  queues: List<Queue>,
-  habits: Habits,
-  riders: List<List<Person>>,
-  blocked_cars: Set<Int> = Set(),
-  // The weight that has got out of each car since its load was reported.
-  unreported: Map<Int, Int> = Map(),
-}
-
-fn Queue.new(from: Int, to: Int, take weights: List<Int>) -> Queue {
-  Queue { call: Call { floor: from, direction: if to > from { :up } else { :down } }, to, weights }
-}
-
-fn Queue.front(self) -> Person {
-  Person { to: @to, weight: @weights[@carried % @weights.size] }
-}
-
-fn Rush.new(take referee: Referee, take queues: List<Queue>, habits: Habits = Habits {}) -> Rush {
-  riders = List.filled(referee.cars.size, List<Person>())
-  Rush { referee, queues, habits, riders }
-}
-
-// Runs for long enough to show that nobody stays at the front of a queue for over `limit`.
-fn Rush.expect_waits_within(edit self, limit: Duration) {
-  while @referee.now - Moment.epoch() < limit * 2 {
-    @press_buttons()
-    @let_in()  // A press may be answered at once, by a car whose doors will close within the step.
-    @pass_two_seconds()
-    for car in 0..@riders.size {
-      was_closing = @referee.cars[car].task == :close
-      @referee.finish_task(car)
-      if was_closing and @habits.presses_late { @press_floors(car) }
-      if not @referee.cars[car].doors_are_shut and @referee.cars[car].task is none { @let_out(car) }
-    }
-
-    @let_in()
-    for queue in @queues {
-      expect queue.is_left_out or @referee.now - queue.front_since <= limit
-    }
-  }
-}
-
-// A doorway is reported as blocked for as long as someone is in it, and more often than any dwell.
-fn Rush.pass_two_seconds(edit self) {
-  slices = if @blocked_cars.is_empty() { 1 } else { 4 }
-  for slice in 0..slices {
-    // Another car may board and close between these ticks.
-    if slice > 0 { @let_in() }
-    @referee.wait(2s / slices)
-    for car in @blocked_cars { @referee.tell(car, :blocked) }
-  }
-
-  @blocked_cars.clear()
-}
-
-fn Rush.press_buttons(edit self) {
-  now = @referee.now
-  for edit queue in @queues {
-    if @referee.calls.has(queue.call) {
-      queue.last_lit_at = now
-    } else if now >= max(queue.front_since, queue.last_lit_at + @habits.presses_again_after) {
-      @referee.press(queue.call)
-    }
-  }
-}
-
-fn Rush.press_floors(edit self, car: Int) {
-  load = @referee.cars[car].load
-  if @habits.reweighs_by is some(error) {
-    for reading in [load + error, load] { @referee.tell(car, :weighed(reading)) }
-  }
-
-  for rider in @riders[car] {
-    if not @referee.cars[car].stops.has(rider.to) { @referee.tell(car, :pressed(rider.to)) }
-  }
-}
-
-fn Rush.let_out(edit self, car: Int) {
-  (floor, load) = (@referee.cars[car].floor, @referee.cars[car].load)
-  var leaving = @unreported.swap_remove(car) else 0
-  while not @blocked_cars.has(car) {
-    at = @riders[car].find_where(rider => rider.to == floor) else break
-    leaving += @riders[car].remove(at).weight
-    @use_doorway(car)
-  }
-
-  if @habits.weighs_late and @riders[car].any(rider => rider.to == floor) {
-    @unreported[car] = leaving
-  } else if leaving > 0 {
-    @referee.tell(car, :weighed(load - leaving))
-  }
-}
-
-fn Rush.use_doorway(edit self, car: Int) {
-  if not @habits.is_slow { return }
-  @blocked_cars.add(car)
-  @referee.tell(car, :blocked)
-}
-
-// A report about one car can make another board, so this goes on until nobody moves.
-fn Rush.let_in(edit self) {
-  var has_moved = true
-  while has_moved {
-    has_moved = false
-    for car in 0..@riders.size {
-      if @let_one_in(car) { has_moved = true }
-    }
-  }
-}
-
-fn Rush.place_of(self, queue: Queue) -> (Bool, Moment) {
-  (@habits.pushes_in and queue.call.need is :wheelchair, queue.front_since)
-}
-
-// Whoever is first in line for this car tries to get in. Returns true if they do.
-fn Rush.let_one_in(edit self, car: Int) -> Bool {
-  seen = @referee.cars[car]
-  is_in_the_way = @blocked_cars.has(car) and not @habits.shares_doorway
-  if seen.audience is none or is_in_the_way { return false }
-
-  var longest: Int? = none
-  for at, queue in @queues {
-    if queue.call.floor != seen.floor or queue.call.direction != seen.direction { continue }
-    if queue.front_since > @referee.now or queue.is_left_out { continue }
-    if not seen.lets_in(queue.call.need) or not seen.served.has(queue.to) { continue }
-    if longest is some(other) and @place_of(@queues[other]) <= @place_of(queue) { continue }
-    longest = at
-  }
-
-  first = longest else return false
-  edit queue = @queues[first]
-  person = queue.front()
-  if seen.load + person.weight > seen.capacity {
-    if @habits.steps_in_and_out {
-      for load in [seen.load + person.weight, seen.load] { @referee.tell(car, :weighed(load)) }
-    }
-
-    return false
-  }
-
-  (queue.carried, queue.front_since) = (queue.carried + 1, @referee.now + queue.gap)
-  @riders[car].push(person)
-  @referee.tell(car, :weighed(seen.load + person.weight))
-  if not @habits.presses_late { @referee.tell(car, :pressed(person.to)) }
-  true
-}
+import ./sim/rush { Leaving, Queue, Queuing, Rush }
+import ./sim/traffic { Habits, Reweighing, wheelchair_weight }
 
 fn car_of(capacity: Int) -> CarSpec { CarSpec { capacity, start_floor: 0 } }
 
 // Someone on floor 2, who turns up below a crowd on floor 5. They're all going to floor 0.
 fn below_a_crowd(weight: Int) -> List<Queue> {
-  [
-    Queue(5, 0, [75]),
-    Queue { ..Queue(2, 0, [weight]), front_since: Moment.from_seconds(30), gap: 24h },
-  ]
+  var below = Queue { ..Queue(2, 0, [weight]), gap: 24h }
+  below.front.appears_at = at(30)
+  [Queue(5, 0, [75]), below]
 }
 
 test "someone below a crowd gets in, though each car arrives 25 kg short of full" {
   settings = Settings { full_percent: each(80, 99, 100) }
   referee = Referee.new(6, List.filled(each(1..=4), car_of(1600)), settings)
-  habits = Habits { presses_again_after: each(0s, 10s, 30s), steps_in_and_out: each(false, true) }
-  var rush = Rush(referee, below_a_crowd(75), habits)
+  queuing = Queuing { presses_again_after: each(0s, 10s, 30s), steps_in_and_out: each(false, true) }
+  var rush = Rush(referee, below_a_crowd(75), queuing)
   rush.expect_waits_within(3m)
 }
 
-test "so does someone who needs more of a small car than the standard settings keep free" {
+test "someone below a crowd gets in, though they need more of a small car than it keeps free" {
   var rush = Rush(Referee.new(6, [car_of(290)], Settings {}), below_a_crowd(each(75, 290)))
   rush.expect_waits_within(3m)
 }
 
 test "a car with a trolley left in it doesn't keep another from coming" {
   cars = [CarSpec { capacity: 1600, start_floor: 2 }, car_of(1600)]
-  var rush = Rush(Referee.new(6, cars, Settings { full_percent: 100 }), below_a_crowd(75))
-  rush.habits.presses_again_after = each(0s, 10s)
-  rush.referee.tell(0, :weighed(1550))
+  var referee = Referee.new(6, cars, Settings { full_percent: 100 })
+  referee.tell(0, :weighed(1550))
+  var rush = Rush(referee, below_a_crowd(75), Queuing { presses_again_after: each(0s, 10s) })
   rush.expect_waits_within(3m)
-}
-
-fn Queue.wheelchairs(from: Int, to: Int) -> Queue {
-  var queue = Queue(from, to, [wheelchair_weight])
-  queue.call.need = :wheelchair
-  queue
 }
 
 test "no floor is starved when riders only press once the doors have shut" {
@@ -234,7 +44,7 @@ test "no floor is starved when riders only press once the doors have shut" {
   )
 
   cars = List.filled(fleet, CarSpec { ..car_of(1000), wheelchair_space: wheelchair_weight })
-  var rush = Rush(Referee.new(3, cars, Settings {}), queues, Habits { presses_late: true })
+  var rush = Rush(Referee.new(3, cars, Settings {}), queues, habits: Habits { presses_late: true })
   rush.expect_waits_within(10m)
 }
 
@@ -254,8 +64,6 @@ fn any_settings(edit rng: random.Rng) -> Settings {
   }
 }
 
-const wheelchair_weight = 250
-
 // The first car can always take a wheelchair.
 fn any_cars(edit rng: random.Rng, floors: Int) -> List<CarSpec> {
   List.filled_by(1 + rng.below(4), index => CarSpec {
@@ -266,13 +74,11 @@ fn any_cars(edit rng: random.Rng, floors: Int) -> List<CarSpec> {
 }
 
 fn any_queue(edit rng: random.Rng, from: Int, to: Int, wheelchair_odds: Int) -> Queue {
-  var queue = Queue(from, to, List.filled_by(1 + rng.below(5), _ => 30 + rng.below(120)))
-  queue.gap = pick(edit rng, [0s, 0s, 0s, 4s, 1m])
-  if rng.below(wheelchair_odds) == 0 {
-    (queue.call.need, queue.weights) = (:wheelchair, [wheelchair_weight])
-  }
-
-  queue
+  weights = List.filled_by(1 + rng.below(5), _ => 30 + rng.below(120))
+  gap = pick(edit rng, [0s, 0s, 0s, 4s, 1m])
+  is_for_wheelchairs = rng.below(wheelchair_odds) == 0
+  queue = if is_for_wheelchairs { Queue.wheelchairs(from, to) } else { Queue(from, to, weights) }
+  Queue { ..queue, gap }
 }
 
 fn any_queues(edit rng: random.Rng, floors: Int) -> List<Queue> {
@@ -281,7 +87,7 @@ fn any_queues(edit rng: random.Rng, floors: Int) -> List<Queue> {
     from = rng.below(floors)
     to = pick(edit rng, [0, 0, floors - 1, rng.below(floors)])
     queue = any_queue(edit rng, from, to, wheelchair_odds: 6)
-    if to != from and not queues.any(other => other.call == queue.call) { queues.push(queue) }
+    if to != from and not queues.any(other => other.call() == queue.call()) { queues.push(queue) }
   }
 
   queues
@@ -308,8 +114,8 @@ fn any_named_queues(edit rng: random.Rng, floors: Int) -> List<Queue> {
     from = pick(edit rng, [busy_floor, rng.below(floors)])
     to = (from + 1 + rng.below(floors - 1)) % floors
     var queue = any_queue(edit rng, from, to, wheelchair_odds: 4)
-    if rng.below(6) != 0 { queue.call.destination = to }
-    if not queues.any(other => other.call == queue.call) { queues.push(queue) }
+    if rng.below(6) != 0 { queue.front.names_destination = true }
+    if not queues.any(other => other.call() == queue.call()) { queues.push(queue) }
   }
 
   queues
@@ -320,13 +126,13 @@ fn with_two_crowds(edit rng: random.Rng, queues: [Queue], floors: Int) -> List<Q
   from = rng.below(floors)
   wheelchairs = Queue.wheelchairs(from, (from + 1 + rng.below(floors - 1)) % floors)
   added = [Queue(0, floors - 1, [75]), Queue(floors - 1, 0, [75]), Queue { ..wheelchairs, gap: 1m }]
-  added + queues.filter(queue => not added.any(other => other.call == queue.call))
+  added + queues.filter(queue => not added.any(other => other.call() == queue.call()))
 }
 
 // Returns true if the car suits the queue, and has room for each of them beside what stays in it.
 fn could_carry(referee: Referee, car: SeenCar, queue: Queue) -> Bool {
-  referee.suits(car, queue.call)
-    and referee.has_room(car, queue.call)
+  referee.suits(car, queue.call())
+    and referee.has_room(car, queue.call())
     and queue.weights.all(weight => car.load + weight <= car.capacity)
 }
 
@@ -372,15 +178,10 @@ fn expect_everyone_gets_in(
     }
   }
 
-  habits = Habits {
+  queuing = Queuing {
     presses_again_after: pick(edit rng, [0s, 10s, 30s]),
     steps_in_and_out: pick(edit rng, [false, true]),
-    is_slow,
-    weighs_late,
-    presses_late,
     pushes_in,
-    shares_doorway,
-    reweighs_by,
   }
 
   var queues = if has_skips {
@@ -398,8 +199,8 @@ fn expect_everyone_gets_in(
   if has_only_trolleys {
     for edit queue in queues {
       if rng.below(2) == 0 { continue }
-      referee.press(queue.call)
-      queue.front_since += 1s * (20 + rng.below(100))
+      referee.press(queue.call())
+      queue.front.appears_at += 1s * (20 + rng.below(100))
     }
   }
 
@@ -407,12 +208,22 @@ fn expect_everyone_gets_in(
   if has_freight and not queues.is_empty() { queues[rng.below(queues.size)].is_left_out = true }
 
   // This is README.md's limit. A round takes each floor both ways, with two stops.
-  var rush = Rush(referee, queues, habits)
-  most_riders = (rush.referee.cars.map(car => car.capacity).max() else 0) / 75
+  leaving: Leaving = if weighs_late {
+    :slowly_and_weighed_late
+  } else if is_slow {
+    :slowly
+  } else {
+    :together
+  }
+
+  reweighing: Reweighing = if reweighs_by is some(error) { :flickers(error) } else { :nothing }
+  var rush =
+    Rush(referee, queues, queuing, leaving, Habits { presses_late, reweighing, shares_doorway })
+  most_riders = (cars.map(car => car.capacity).max() else 0) / 75
   crowd_time = if is_slow { 2s * most_riders * 2 } else { 0s }
   round = 4s * floors + (6s + crowd_time + max(settings.dwell, settings.wheelchair_dwell)) * 2
   rush.expect_waits_within(
-    (settings.long_wait + habits.presses_again_after + round * (rush.queues.size + 1)) * 2
+    (settings.long_wait + queuing.presses_again_after + round * (queues.size + 1)) * 2
   )
 }
 
@@ -499,8 +310,8 @@ test "the others get in during a short dwell after a wheelchair, while another c
 test "a stream of wheelchairs doesn't keep out the others at its floor" {
   cars = [CarSpec { ..car_of(each(320, 1600)), wheelchair_space: wheelchair_weight }]
   referee = Referee.new(3, cars, Settings { full_percent: each(1, 80) })
-  habits = Habits { presses_again_after: each(0s, 30s) }
-  var rush = Rush(referee, [Queue.wheelchairs(2, 0), Queue(2, 0, [75])], habits)
+  queuing = Queuing { presses_again_after: each(0s, 30s) }
+  var rush = Rush(referee, [Queue.wheelchairs(2, 0), Queue(2, 0, [75])], queuing)
   rush.expect_waits_within(4m)
 }
 
@@ -516,7 +327,7 @@ test "the others get in, and the car leaves, though the wheelchair button is pre
 
   in_vain = Queue { ..Queue.wheelchairs(1, 0), is_left_out: true }
   queues = [Queue(1, 0, [75]), in_vain, Queue(1, 2, [75]), Queue(2, 0, [75])]
-  var rush = Rush(referee, queues, Habits { presses_again_after: each(0s, 10s, 30s) })
+  var rush = Rush(referee, queues, Queuing { presses_again_after: each(0s, 10s, 30s) })
   rush.expect_waits_within(10m)
 }
 
