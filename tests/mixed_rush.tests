@@ -1,11 +1,13 @@
 // Rushes that never end, with any settings, cars that differ and people of different weights.
 
-import random
 import /src/settings { CarSpec, Settings }
 import ./fixtures { at }
-import ./referee { Referee, SeenCar }
-import ./sim/rush { Leaving, Queue, Queuing, Rush }
-import ./sim/traffic { Habits, Reweighing, wheelchair_weight }
+import ./referee { Referee }
+import ./sim/any_rush { Kind, draw_rush }
+import ./sim/rush { Queue, Queuing, Rush }
+import ./sim/traffic { Habits, wheelchair_weight }
+
+const late = Habits { presses_late: true }
 
 fn car_of(capacity: Int) -> CarSpec { CarSpec { capacity, start_floor: 0 } }
 
@@ -44,187 +46,14 @@ test "no floor is starved when riders only press once the doors have shut" {
   )
 
   cars = List.filled(fleet, CarSpec { ..car_of(1000), wheelchair_space: wheelchair_weight })
-  var rush = Rush(Referee.new(3, cars, Settings {}), queues, habits: Habits { presses_late: true })
+  var rush = Rush(Referee.new(3, cars, Settings {}), queues, habits: late)
   rush.expect_waits_within(10m)
 }
 
-fn pick<T: Plain>(edit rng: random.Rng, choices: [T]) -> T { choices[rng.below(choices.size)] }
-
-fn any_settings(edit rng: random.Rng) -> Settings {
-  Settings {
-    dwell: pick(edit rng, [1s, 4s, 8s]),
-    wheelchair_dwell: pick(edit rng, [1s, 12s]),
-    floor_time: pick(edit rng, [1s, 2s, 10s]),
-    stop_time: pick(edit rng, [1s, 14s]),
-    full_percent: pick(edit rng, [1, 50, 80, 95, 100, 100]),
-    long_wait: pick(edit rng, [1s, 30s, 90s, 5m]),
-    stall_time: pick(edit rng, [15s, 30s, 60s, 1h]),
-    demand_half_life: pick(edit rng, [1s, 2m, 1h]),
-    send_empty_car: pick(edit rng, [false, true]),
-  }
-}
-
-// The first car can always take a wheelchair.
-fn any_cars(edit rng: random.Rng, floors: Int) -> List<CarSpec> {
-  List.filled_by(1 + rng.below(4), index => CarSpec {
-    capacity: pick(edit rng, [320, 630, 1000, 1600]),
-    start_floor: rng.below(floors),
-    wheelchair_space: if index == 0 or rng.below(2) == 0 { wheelchair_weight } else { 0 },
-  })
-}
-
-fn any_queue(edit rng: random.Rng, from: Int, to: Int, wheelchair_odds: Int) -> Queue {
-  weights = List.filled_by(1 + rng.below(5), _ => 30 + rng.below(120))
-  gap = pick(edit rng, [0s, 0s, 0s, 4s, 1m])
-  is_for_wheelchairs = rng.below(wheelchair_odds) == 0
-  queue = if is_for_wheelchairs { Queue.wheelchairs(from, to) } else { Queue(from, to, weights) }
-  Queue { ..queue, gap }
-}
-
-fn any_queues(edit rng: random.Rng, floors: Int) -> List<Queue> {
-  var queues = List<Queue>()
-  for _ in 0..2 + rng.below(6) {
-    from = rng.below(floors)
-    to = pick(edit rng, [0, 0, floors - 1, rng.below(floors)])
-    queue = any_queue(edit rng, from, to, wheelchair_odds: 6)
-    if to != from and not queues.any(other => other.call() == queue.call()) { queues.push(queue) }
-  }
-
-  queues
-}
-
-// Has most cars skip some floors.
-fn with_any_skips(edit rng: random.Rng, take car: CarSpec, floors: Int) -> CarSpec {
-  other_floor = (car.start_floor + 1 + rng.below(floors - 1)) % floors
-  odds = pick(edit rng, [0, 1, 2, 3])
-  for floor in 0..floors {
-    if floor != car.start_floor and floor != other_floor and rng.below(4) < odds {
-      car.skips.push(floor)
-    }
-  }
-
-  car
-}
-
-// Most of these name their destinations, and many share a floor.
-fn any_named_queues(edit rng: random.Rng, floors: Int) -> List<Queue> {
-  busy_floor = pick(edit rng, [0, floors - 1, rng.below(floors)])
-  var queues = List<Queue>()
-  for _ in 0..2 + rng.below(8) {
-    from = pick(edit rng, [busy_floor, rng.below(floors)])
-    to = (from + 1 + rng.below(floors - 1)) % floors
-    var queue = any_queue(edit rng, from, to, wheelchair_odds: 4)
-    if rng.below(6) != 0 { queue.front.names_destination = true }
-    if not queues.any(other => other.call() == queue.call()) { queues.push(queue) }
-  }
-
-  queues
-}
-
-// Adds a crowd at each end of the building, bound for the other, and some wheelchairs anywhere.
-fn with_two_crowds(edit rng: random.Rng, queues: [Queue], floors: Int) -> List<Queue> {
-  from = rng.below(floors)
-  wheelchairs = Queue.wheelchairs(from, (from + 1 + rng.below(floors - 1)) % floors)
-  added = [Queue(0, floors - 1, [75]), Queue(floors - 1, 0, [75]), Queue { ..wheelchairs, gap: 1m }]
-  added + queues.filter(queue => not added.any(other => other.call() == queue.call()))
-}
-
-// Returns true if the car suits the queue, and has room for each of them beside what stays in it.
-fn could_carry(referee: Referee, car: SeenCar, queue: Queue) -> Bool {
-  referee.suits(car, queue.call())
-    and referee.has_room(car, queue.call())
-    and queue.weights.all(weight => car.load + weight <= car.capacity)
-}
-
-fn expect_everyone_gets_in(
-  seed: u64,
-  is_slow: Bool = false,
-  has_attendant: Bool = false,
-  has_freight: Bool = false,
-  presses_late: Bool = false,
-  empty_load: Int = 0,
-  pushes_in: Bool = false,
-  has_skips: Bool = false,
-  weighs_late: Bool = false,
-  has_two_crowds: Bool = false,
-  shares_doorway: Bool = false,
-  reweighs_by: Int? = none,
-  has_only_trolleys: Bool = false,
-) {
-  var rng = random.new(seed)
-  floors = 3 + rng.below(4)
-  cars = any_cars(edit rng, floors)
-    .map(car => CarSpec { ..car, empty_load: min(empty_load, car.capacity - car.wheelchair_space) })
-    .map(car => if has_skips { with_any_skips(edit rng, car, floors) } else { car })
-
-  // README.md has no limit for a wheelchair whose time runs out between one rider and the next.
-  var settings = any_settings(edit rng)
-  if is_slow and pushes_in {
-    settings.wheelchair_dwell = max(settings.wheelchair_dwell, 3s)
-  }
-
-  var referee = Referee.new(floors, cars, settings)
-
-  // Any car may have an attendant who never gets out, and any but the first may have a trolley.
-  for car in 1..referee.cars.size {
-    load = pick(edit rng, [80, referee.cars[car].capacity - 10 - rng.below(100)])
-    if rng.below(4) == 0 { referee.tell(car, :weighed(load)) }
-  }
-
-  if has_attendant { referee.tell(0, :weighed(80)) }
-  if has_only_trolleys {
-    for car in 0..cars.size {
-      referee.tell(car, :weighed(cars[car].capacity * pick(edit rng, [45, 50, 50, 60, 75]) / 100))
-    }
-  }
-
-  queuing = Queuing {
-    presses_again_after: pick(edit rng, [0s, 10s, 30s]),
-    steps_in_and_out: pick(edit rng, [false, true]),
-    pushes_in,
-  }
-
-  var queues = if has_skips {
-    any_named_queues(edit rng, floors)
-  } else {
-    any_queues(edit rng, floors)
-  }
-
-  if has_two_crowds { queues = with_two_crowds(edit rng, queues, floors) }
-  for edit queue in queues {
-    queue.is_left_out = not referee.cars.any(car => could_carry(referee, car, queue))
-  }
-
-  // Someone presses each of some buttons and walks away, a while before anyone else turns up there.
-  if has_only_trolleys {
-    for edit queue in queues {
-      if rng.below(2) == 0 { continue }
-      referee.press(queue.call())
-      queue.front.appears_at += 1s * (20 + rng.below(100))
-    }
-  }
-
-  // One queue has loads that are too big for any car.
-  if has_freight and not queues.is_empty() { queues[rng.below(queues.size)].is_left_out = true }
-
-  // This is README.md's limit. A round takes each floor both ways, with two stops.
-  leaving: Leaving = if weighs_late {
-    :slowly_and_weighed_late
-  } else if is_slow {
-    :slowly
-  } else {
-    :together
-  }
-
-  reweighing: Reweighing = if reweighs_by is some(error) { :flickers(error) } else { :nothing }
-  var rush =
-    Rush(referee, queues, queuing, leaving, Habits { presses_late, reweighing, shares_doorway })
-  most_riders = (cars.map(car => car.capacity).max() else 0) / 75
-  crowd_time = if is_slow { 2s * most_riders * 2 } else { 0s }
-  round = 4s * floors + (6s + crowd_time + max(settings.dwell, settings.wheelchair_dwell)) * 2
-  rush.expect_waits_within(
-    (settings.long_wait + queuing.presses_again_after + round * (queues.size + 1)) * 2
-  )
+fn expect_everyone_gets_in(seed: u64, kind: Kind = Kind {}) {
+  var rush = draw_rush(seed, kind)
+  limit = rush.longest_allowed_wait()
+  rush.expect_waits_within(limit)
 }
 
 test "everyone gets in, whatever the settings, the cars and the weights" (seed: u64) {
@@ -232,7 +61,7 @@ test "everyone gets in, whatever the settings, the cars and the weights" (seed: 
 }
 
 test "everyone gets in, though people are slow to get out" (seed: u64) {
-  expect_everyone_gets_in(seed, is_slow: true)
+  expect_everyone_gets_in(seed, Kind { leaving: :slowly })
 }
 
 test "everyone gets in, though people are slow enough to stall cars that weigh late" (
@@ -240,29 +69,30 @@ test "everyone gets in, though people are slow enough to stall cars that weigh l
   presses_late: Bool,
   has_skips: Bool,
 ) {
-  expect_everyone_gets_in(
-    seed,
-    is_slow: true,
-    presses_late: presses_late,
-    has_skips: has_skips,
-    weighs_late: true,
-  )
+  expect_everyone_gets_in(seed, Kind {
+    has_skips,
+    leaving: :slowly_and_weighed_late,
+    habits: Habits { presses_late },
+  })
 }
 
 test "everyone that a car could take gets in, though no car may ever be empty" (seed: u64) {
-  expect_everyone_gets_in(seed, has_attendant: true)
+  expect_everyone_gets_in(seed, Kind { fixed_loads: :attendant })
 }
 
 test "wheelchairs get in beside an attendant that the planner allowed for" (seed: u64) {
-  expect_everyone_gets_in(seed, has_attendant: true, empty_load: each(80, 1600))
+  expect_everyone_gets_in(seed, Kind { fixed_loads: :attendant_allowed_for(each(80, 1600)) })
 }
 
 test "everyone else gets in, though someone who never fits keeps pressing" (seed: u64) {
-  expect_everyone_gets_in(seed, has_attendant: each(false, true), has_freight: true)
+  expect_everyone_gets_in(seed, Kind {
+    fixed_loads: each(:in_some_cars, :attendant),
+    has_freight: true,
+  })
 }
 
 test "everyone gets in, though riders only press once the doors have shut" (seed: u64) {
-  expect_everyone_gets_in(seed, is_slow: each(false, true), presses_late: true)
+  expect_everyone_gets_in(seed, Kind { leaving: each(:together, :slowly), habits: late })
 }
 
 test "a car with a trolley doesn't take a call back while it's open for another" {
@@ -276,19 +106,19 @@ test "cars that stall at each busy stop don't hand a call around forever" {
 }
 
 test "cars that slow people stall don't hand a call around forever" {
-  expect_everyone_gets_in(each(12, 556, 1685, 1981), is_slow: true, weighs_late: each(false, true))
+  expect_everyone_gets_in(each(12, 556, 1685, 1981), Kind {
+    leaving: each(:slowly, :slowly_and_weighed_late),
+  })
 }
 
 test "a car with a trolley doesn't use a call up while a roomier one is stalled" {
-  expect_everyone_gets_in(
-    each(1138, 2052, 5973, 8542, 33954),
-    is_slow: true,
-    weighs_late: each(false, true),
-  )
+  expect_everyone_gets_in(each(1138, 2052, 5973, 8542, 33954), Kind {
+    leaving: each(:slowly, :slowly_and_weighed_late),
+  })
 }
 
 test "a roomy car that found nobody doesn't make every car seem too tight" {
-  expect_everyone_gets_in(each(17719, 35072, 43806, 81731), is_slow: true)
+  expect_everyone_gets_in(each(17719, 35072, 43806, 81731), Kind { leaving: :slowly })
 }
 
 test "a car that's pressed for in vain still takes those who are going the other way" {
@@ -296,15 +126,15 @@ test "a car that's pressed for in vain still takes those who are going the other
 }
 
 test "a wheelchair that never fits doesn't hold a car until it stalls" {
-  expect_everyone_gets_in(each(55, 875), has_freight: true)
+  expect_everyone_gets_in(each(55, 875), Kind { has_freight: true })
 }
 
 test "someone who never fits doesn't outrank everyone, though each car comes with a rider" {
-  expect_everyone_gets_in(35848, has_freight: true)
+  expect_everyone_gets_in(35848, Kind { has_freight: true })
 }
 
 test "the others get in during a short dwell after a wheelchair, while another car is emptying" {
-  expect_everyone_gets_in(each(19553, 30988), is_slow: true, has_freight: true)
+  expect_everyone_gets_in(each(19553, 30988), Kind { has_freight: true, leaving: :slowly })
 }
 
 test "a stream of wheelchairs doesn't keep out the others at its floor" {
@@ -332,56 +162,72 @@ test "the others get in, and the car leaves, though the wheelchair button is pre
 }
 
 test "everyone that a car suits gets in, whatever floors the cars skip" (seed: u64) {
-  expect_everyone_gets_in(seed, pushes_in: each(false, true), has_skips: true)
+  expect_everyone_gets_in(seed, Kind { has_skips: true, pushes_in: each(false, true) })
 }
 
 test "everyone gets in with skips, though people are slow or press late" (seed: u64) {
   is_slow = each(false, true)
-  expect_everyone_gets_in(seed, is_slow: is_slow, presses_late: not is_slow, has_skips: true)
+  expect_everyone_gets_in(seed, Kind {
+    has_skips: true,
+    leaving: if is_slow { :slowly } else { :together },
+    habits: Habits { presses_late: not is_slow },
+  })
 }
 
 test "everyone else gets in with skips, an attendant and someone who never fits" (seed: u64) {
-  expect_everyone_gets_in(seed, has_attendant: true, has_freight: true, has_skips: true)
+  expect_everyone_gets_in(seed, Kind {
+    has_skips: true,
+    fixed_loads: :attendant,
+    has_freight: true,
+  })
 }
 
 test "turns that another car keeps earning don't use up the only car for a wheelchair" {
-  expect_everyone_gets_in(1402, presses_late: true, pushes_in: true, has_skips: true)
-  expect_everyone_gets_in(10667041646557196280, pushes_in: true, has_skips: true)
+  expect_everyone_gets_in(1402, Kind { has_skips: true, pushes_in: true, habits: late })
+  expect_everyone_gets_in(10667041646557196280, Kind { has_skips: true, pushes_in: true })
 }
 
 test "a tight car that keeps opening in vain doesn't shut out the only one that's roomy enough" {
-  expect_everyone_gets_in(33502, is_slow: each(false, true), has_skips: true)
-  expect_everyone_gets_in(20453, is_slow: true, has_skips: true)
+  expect_everyone_gets_in(33502, Kind { has_skips: true, leaving: each(:together, :slowly) })
+  expect_everyone_gets_in(20453, Kind { has_skips: true, leaving: :slowly })
 }
 
 test "a tight car that keeps coming for another destination doesn't put off a missed call forever" {
-  expect_everyone_gets_in(54813, is_slow: true, presses_late: true, has_skips: true)
+  expect_everyone_gets_in(54813, Kind { has_skips: true, leaving: :slowly, habits: late })
 }
 
 test "wheelchairs get in, though riders are slow to get out and crowds push in" (seed: u64) {
-  expect_everyone_gets_in(seed, is_slow: true, pushes_in: true, has_two_crowds: true)
+  expect_everyone_gets_in(seed, Kind { has_two_crowds: true, pushes_in: true, leaving: :slowly })
 }
 
 test "a wheelchair's time doesn't run out at every visit, while riders are getting out" {
-  expect_everyone_gets_in(1169000073991494542, is_slow: true, pushes_in: true, has_two_crowds: true)
+  expect_everyone_gets_in(1169000073991494542, Kind {
+    has_two_crowds: true,
+    pushes_in: true,
+    leaving: :slowly,
+  })
 }
 
 test "everyone gets in, however the load is reported before riders press late" (
   seed: u64,
   shares_doorway: Bool,
 ) {
-  expect_everyone_gets_in(
-    seed,
-    is_slow: shares_doorway,
-    presses_late: true,
+  expect_everyone_gets_in(seed, Kind {
     has_two_crowds: true,
-    shares_doorway: shares_doorway,
-    reweighs_by: if shares_doorway { none } else { Int(seed % 2) },
-  )
+    leaving: if shares_doorway { :slowly } else { :together },
+    habits: Habits {
+      presses_late: true,
+      reweighing: if shares_doorway { :nothing } else { :flickers(Int(seed % 2)) },
+      shares_doorway,
+    },
+  })
 }
 
 test "riders who are weighed again before they press aren't taken for a trolley" {
-  expect_everyone_gets_in(254, presses_late: true, has_two_crowds: true, reweighs_by: each(0, 1))
+  expect_everyone_gets_in(254, Kind {
+    has_two_crowds: true,
+    habits: Habits { presses_late: true, reweighing: :flickers(each(0, 1)) },
+  })
 }
 
 test "everyone gets in, though every car has a trolley and some people walk away" (
@@ -389,25 +235,24 @@ test "everyone gets in, though every car has a trolley and some people walk away
   presses_late: Bool,
   has_skips: Bool,
 ) {
-  expect_everyone_gets_in(
-    seed,
-    presses_late: presses_late,
-    has_skips: has_skips,
-    has_only_trolleys: true,
-  )
+  expect_everyone_gets_in(seed, Kind {
+    has_skips,
+    fixed_loads: :trolleys,
+    habits: Habits { presses_late },
+  })
 }
 
 test "a car with a trolley keeps room for a call that it missed" {
-  expect_everyone_gets_in(85899346170, has_only_trolleys: true)
+  expect_everyone_gets_in(85899346170, Kind { fixed_loads: :trolleys })
 }
 
 test "a missed call's car comes with room, though riders press once it has set off the other way" {
   seed: u64 = each(4376, 12943, 15104, 40625)
-  expect_everyone_gets_in(seed, presses_late: true, has_only_trolleys: true)
-  expect_everyone_gets_in(1079, presses_late: true, has_skips: true, has_only_trolleys: true)
+  expect_everyone_gets_in(seed, Kind { fixed_loads: :trolleys, habits: late })
+  expect_everyone_gets_in(1079, Kind { has_skips: true, fixed_loads: :trolleys, habits: late })
 }
 
 test "a tight car that takes others doesn't use up the turn of a missed call that it passes over" {
   seed: u64 = each(4150, 12043, 36539, 54104)
-  expect_everyone_gets_in(seed, has_skips: true, has_only_trolleys: true)
+  expect_everyone_gets_in(seed, Kind { has_skips: true, fixed_loads: :trolleys })
 }

@@ -54,7 +54,7 @@ pub type Leaving =
 
 pub type Rush {
   traffic: Traffic,
-  queues: List<Queue>,
+  pub readonly queues: List<Queue>,
   queuing: Queuing,
   leaving: Leaving,
   blocked_cars: Set<Int> = Set(),
@@ -72,6 +72,17 @@ pub fn Rush.new(
   Rush { traffic: Traffic(referee, habits), queues, queuing, leaving }
 }
 
+// Returns README.md's limit. A round takes each floor both ways, with two stops.
+pub fn Rush.longest_allowed_wait(self) -> Duration {
+  referee = @traffic.referee
+  settings = referee.settings
+  most_riders = (referee.cars.map(car => car.capacity).max() else 0) / 75
+  crowd_time = if @leaving is :together { 0s } else { 2s * most_riders * 2 }
+  stop = 6s + crowd_time + max(settings.dwell, settings.wheelchair_dwell)
+  round = 4s * referee.floors + stop * 2
+  (settings.long_wait + @queuing.presses_again_after + round * (@queues.size + 1)) * 2
+}
+
 // Runs for long enough to show that nobody stays at the front of a queue for over `limit`.
 pub fn Rush.expect_waits_within(edit self, limit: Duration) {
   while @now() - Moment.epoch() < limit * 2 {
@@ -84,8 +95,9 @@ pub fn Rush.expect_waits_within(edit self, limit: Duration) {
     }
 
     @let_in()
+    now = @now()
     for queue in @queues {
-      expect queue.is_left_out or @now() - queue.front.appears_at <= limit
+      expect queue.is_left_out or now - queue.front.appears_at <= limit
     }
   }
 }
@@ -108,10 +120,11 @@ fn Rush.pass_two_seconds(edit self) {
 fn Rush.press_buttons(edit self) {
   now = @now()
   for edit queue in @queues {
-    if @traffic.referee.calls.has(queue.call()) {
+    call = queue.call()
+    if @traffic.referee.calls.has(call) {
       queue.last_lit_at = now
     } else if now >= max(queue.front.appears_at, queue.last_lit_at + @queuing.presses_again_after) {
-      @traffic.referee.press(queue.call())
+      @traffic.referee.press(call)
     }
   }
 }
@@ -146,7 +159,8 @@ fn Rush.let_in(edit self) {
 
 // Whoever is first in line for this car tries to get in. Returns true if they do.
 fn Rush.let_one_in(edit self, car: Int) -> Bool {
-  if @blocked_cars.has(car) and not @traffic.habits.shares_doorway { return false }
+  is_in_the_way = @blocked_cars.has(car) and not @traffic.habits.shares_doorway
+  if @traffic.referee.cars[car].audience is none or is_in_the_way { return false }
 
   first = @first_in_line(car) else return false
   person = @queues[first].front
@@ -165,12 +179,10 @@ fn Rush.let_one_in(edit self, car: Int) -> Bool {
 
 fn Rush.first_in_line(self, car: Int) -> Int? {
   seen = @traffic.referee.cars[car]
-  if seen.audience is none { return none }
-
   var first: Int? = none
   for at, queue in @queues {
-    if queue.is_left_out or queue.front.appears_at > @now() { continue }
     if not queue.front.is_invited_into(seen) { continue }
+    if queue.is_left_out or queue.front.appears_at > @now() { continue }
     if first is some(other) and @place_of(@queues[other]) <= @place_of(queue) { continue }
     first = at
   }
