@@ -4,9 +4,7 @@
 
 import ./call { Call, Calls, Room, Waiting }
 import ./car { Car }
-
-// A press within this time of a miss is taken to be from someone who was left behind.
-pub const memory_span = 1m
+import ./memory { Memory }
 
 // Each answer in vain ends the call for a while, which can keep a roomier car from ever being sent.
 // So the pause before the next is as long as the misses have gone on, up to this.
@@ -16,15 +14,9 @@ const longest_pause = 5m
 const doubt_after = 1m
 
 // One or more misses in a row at one button.
-data Run {
-  began_at: Moment,
-  most_room: Room,
-  retry_at: Moment,
-  // This is none once the button has been pressed again.
-  forget_after: Moment?,
-}
+data Run { began_at: Moment, most_room: Room, retry_at: Moment }
 
-pub type Misses { by_call: Map<Call, Run> = Map() }
+pub type Misses { recent: Memory<Run> = Memory.new() }
 
 pub fn Misses.new() -> Misses { Misses {} }
 
@@ -39,7 +31,7 @@ pub fn Misses.note_departure(edit self, car: Car, met: [Call], edit calls: Calls
   is_as_good_as_empty = is_roomy(car) and car.load == car.fixed.load
   for call in met {
     if is_as_good_as_empty or car.visit.has_taken_others() {
-      @by_call.swap_remove(call)
+      @recent.forget(call)
     } else if met.size == 1 or not was_passed_over(call, car, calls) {
       @note_miss(car, call, now)
       @make_up_for(call, edit calls, now)
@@ -57,26 +49,27 @@ fn Misses.note_miss(edit self, car: Car, call: Call, now: Moment) {
   require car.load <= car.capacity
 
   // Someone who can't use a roomy car may never fit, and so mustn't stay ahead of everyone else.
-  earlier = @run_at(call, now)
+  earlier = @recent.recall(call, now)
   began_at = if is_roomy(car) { now } else { earlier?.began_at else now }
 
   // A miss may be a fluke, and the car that made it the only one that's any use. So in the end a
   // tighter car's miss gives the roomier ones another try.
   is_in_doubt = now - began_at >= doubt_after
   earlier_room = if is_in_doubt { 0 } else { earlier?.most_room else 0 }
-  @by_call[call] = Run {
+  run = Run {
     began_at,
     most_room: max(car.capacity - car.load, earlier_room),
     retry_at: now + min(now - began_at, longest_pause),
-    forget_after: now + memory_span,
   }
+
+  @recent.store(call, run, is_waiting: false, now: now)
 }
 
 // If the call is waiting and was lately missed, makes it due since the first miss, and has its car
 // chosen anew.
 pub fn Misses.make_up_for(edit self, call: Call, edit calls: Calls, now: Moment) {
   waiting = calls.get(call) else return
-  run = @run_at(call, now) else return
+  run = @recent.recall(call, now) else return
   calls[call] = Waiting {
     due: min(waiting.due, run.began_at),
     too_little_room: run.most_room,
@@ -84,12 +77,7 @@ pub fn Misses.make_up_for(edit self, call: Call, edit calls: Calls, now: Moment)
     missed_since: now,
   }
 
-  @by_call[call] = Run { ..run, forget_after: none }
-}
-
-fn Misses.run_at(self, call: Call, now: Moment) -> Run? {
-  run = try @by_call.get(call)
-  if run.forget_after is some(limit) and now > limit { none } else { run }
+  @recent.note_call(call, now)
 }
 
 // Returns true if the car is over half empty, so that anyone is taken to fit.

@@ -3,21 +3,20 @@
 
 import ./call { Call, Calls }
 import ./car { Car }
-import ./misses { is_roomy, memory_span, was_passed_over }
+import ./memory { Memory }
+import ./misses { is_roomy, was_passed_over }
 import ./service { Service }
 import ./settings { Settings }
 
 // What's owed to the people behind one standard button.
 data Turn {
   begins_at: Moment,
-  // This is none while their call is waiting.
-  forget_after: Moment?,
   // The kinds of car that have answered a wheelchair and left without them.
   earned_by: List<Service>,
 }
 
 pub type Turns {
-  by_call: Map<Call, Turn> = Map(),
+  owed: Memory<Turn> = Memory.new(),
   // The wheelchair calls that have stood aside for a turn, since they were last new.
   stood_aside: Set<Call> = Set(),
 }
@@ -44,33 +43,30 @@ pub fn Turns.note_departure(
 fn Turns.settle(edit self, call: Call, car: Car, calls: Calls, now: Moment, settings: Settings) {
   if car.visit.has_taken_others() or (car.visit.audience is :everyone and is_roomy(car)) {
     // A car that was too tight to answer a missed call may have left whoever made it.
-    if not was_passed_over(call, car, calls) { @by_call.swap_remove(call) }
+    if not was_passed_over(call, car, calls) { @owed.forget(call) }
     return
   }
 
-  earlier = @turn_at(call, now)
-  were_there = calls.has(call) or car.visit.has_invited_others()
+  earlier = @owed.recall(call, now)
+  is_waiting = calls.has(call)
+  were_there = is_waiting or car.visit.has_invited_others()
   if not were_there or (earlier is none and not car.has_answered_wheelchair()) { return }
 
   var earned_by: List<Service> = earlier?.earned_by else []
   if car.has_answered_wheelchair() { earned_by.push_unique(car.service) }
-  @by_call[call] = Turn {
-    begins_at: earlier?.begins_at else now + settings.long_wait,
-    forget_after: if calls.has(call) { none } else { now + memory_span },
-    earned_by,
-  }
+  begins_at = earlier?.begins_at else now + settings.long_wait
+  @owed.store(call, Turn { begins_at, earned_by }, is_waiting, now)
 }
 
 pub fn Turns.note_call(edit self, call: Call, now: Moment) {
   @stood_aside.swap_remove(call)
-  turn = @turn_at(call, now) else return
-  @by_call[call] = Turn { ..turn, forget_after: none }
+  @owed.note_call(call, now)
 }
 
 // Returns true if a car that could answer this standard call, or those wheelchair calls, should
 // answer this one.
 pub fn Turns.goes_first(self, call: Call, wheelchairs: [Call], now: Moment) -> Bool {
-  turn = @turn_at(call, now) else return false
+  turn = @owed.recall(call, now) else return false
   now >= turn.begins_at and wheelchairs.all(wheelchair => @must_stand_aside(wheelchair, turn))
 }
 
@@ -78,9 +74,4 @@ pub fn Turns.goes_first(self, call: Call, wheelchairs: [Call], now: Moment) -> B
 // is. So it only stands aside once for those.
 fn Turns.must_stand_aside(self, wheelchair: Call, turn: Turn) -> Bool {
   not @stood_aside.has(wheelchair) or turn.earned_by.any(service => service.suits(wheelchair))
-}
-
-fn Turns.turn_at(self, call: Call, now: Moment) -> Turn? {
-  turn = try @by_call.get(call)
-  if turn.forget_after is some(limit) and now > limit { none } else { turn }
 }
