@@ -1098,10 +1098,12 @@ test "a car that opens for another destination doesn't miss again a call that it
   bank.call_at_4(2, trip(4, 0), 0, 75)
   _ = [bank.press(trip(4, 2)), bank.wait(1s)]
   retry_at = bank.now + 1m
-  bank.calls[trip(4, 2)].retry_at = retry_at
+  edit missed = bank.calls[trip(4, 2)].missed else panic("car 1 has missed the call")
+  missed.retry_at = retry_at
 
   bank.call_at_4(3, trip(4, 0), 1200, 1200)
-  expect bank.calls[trip(4, 2)].retry_at == retry_at and bank.are_due([trip(4, 0)]) == [true]
+  expect bank.calls[trip(4, 2)].missed?.retry_at == retry_at
+    and bank.are_due([trip(4, 0)]) == [true]
 }
 
 const big_car = CarSpec { ..service_car, capacity: 5000 }
@@ -1224,7 +1226,7 @@ test "a car misses a call that's pressed again during its stop, though someone g
   expect bank.tell(3, :opened).about(trip(4, 0)) == :answered(3)
   _ = [bank.tell(3, :pressed(0)), bank.wait(1s), bank.press(trip(4, 2)), bank.wait(1s)]
   _ = [bank.tell(3, :weighed(1200)), bank.close(3)]
-  expect bank.calls[trip(4, 2)].retry_at == bank.now + (bank.now - first_miss)
+  expect bank.calls[trip(4, 2)].missed?.retry_at == bank.now + (bank.now - first_miss)
 }
 
 // Returns a bank at 3 s, whose car has brought this load to floor 1, and has been told to open.

@@ -200,7 +200,7 @@ spec fn is_relieved(
     and call.floor == cars[index].floor
     and call.direction == cars[index].heading
     and suits(cars[index].service, call)
-  is_free_to_go = earlier.losses_left > 0 and earlier.too_little_room is none
+  is_free_to_go = earlier.losses_left > 0 and earlier.missed is none
   has_relief = any car in cars {
     car.is_working()
       and suits(car.service, call)

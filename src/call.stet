@@ -1,4 +1,5 @@
 import ./direction { Direction }
+import ./misses { Missed }
 import ./rules { has_no_repeats, is_news }
 
 pub type Need = standard | wheelchair
@@ -13,9 +14,6 @@ pub data Call {
   destination: Int? = none,
 }
 
-// The part of a car's capacity that's free.
-pub type Room = Int where it >= 0
-
 // A call that hasn't been answered yet.
 pub data Waiting {
   // This is none if no car can serve the call.
@@ -29,12 +27,8 @@ pub data Waiting {
   // that can serve it. Cars that stall at each busy stop, or fill and shut before anyone has
   // pressed a floor, could otherwise hand it around forever.
   losses_left: Size = 3,
-  // The room in the last car to answer this button, if nobody got into it.
-  too_little_room: Room? = none,
-  // When a car that has no more room than that may try again.
-  retry_at: Moment = Moment.epoch(),
-  // Since when it has been waiting as a missed call, if it is one.
-  missed_since: Moment? = none,
+  // This is none unless a loaded car has lately opened for the call, and taken nobody.
+  missed: Missed? = none,
 }
 
 pub type Calls = Map<Call, Waiting>

@@ -4,7 +4,7 @@ import ./call { Call, Calls, Need, Waiting }
 import ./car { Car, Goals }
 import ./demand { Demand }
 import ./direction { Direction }
-import ./misses { is_too_tight, needs_whole_car, will_have_room }
+import ./misses { is_pausing, is_too_tight, needs_whole_car, will_have_room }
 import ./parking { is_idle }
 import ./turns { Turns }
 
@@ -84,7 +84,7 @@ fn places_wanted(index: Int, cars: [Car], calls: Calls, demand: Demand, now: Mom
 pub fn can_answer(index: Int, car: Car, call: Call, waiting: Waiting, now: Moment) -> Bool {
   if not car.suits(call) or car.holds_back(call.need) { return false }
 
-  is_last_resort = waiting.owner == index and car.stops.is_empty() and now >= waiting.retry_at
+  is_last_resort = waiting.owner == index and car.stops.is_empty() and not is_pausing(waiting, now)
   car.has_room_for(call.need) and (is_last_resort or not is_too_tight(car, waiting))
 }
 
@@ -170,5 +170,6 @@ fn most_overdue(index: Int, car: Car, calls: Calls, now: Moment) -> Call? {
 // only counts from the end of its pause, so someone who never fits can't stay ahead of the others.
 fn keeps_room_from(car: Car, call: Call, waiting: Waiting) -> Moment? {
   if car.fixed.load >= car.limit_for(call.need) { return none }
-  if will_have_room(car, call, waiting) { waiting.due } else { max(waiting.due, waiting.retry_at) }
+  missed = waiting.missed else return waiting.due
+  if will_have_room(car, call, waiting) { waiting.due } else { max(waiting.due, missed.retry_at) }
 }

@@ -2,7 +2,7 @@
 // had too little room for the next person. If their call began afresh each time that they pressed
 // again, it would never fall due, and they could wait for as long as a crowd lasted.
 
-import ./call { Call, Calls, Room, Waiting }
+import ./call { Call, Calls, Waiting }
 import ./car { Car }
 import ./memory { Memory }
 
@@ -13,10 +13,25 @@ const longest_pause = 5m
 // Misses that have gone on for this long may have ruled out the wrong car.
 const doubt_after = 1m
 
-// One or more misses in a row at one button.
-data Run { began_at: Moment, most_room: Room, retry_at: Moment }
+// Once a missed call has waited this long, any car that's keeping room for it goes straight there.
+const go_straight_after = 5m
 
-pub type Misses { recent: Memory<Run> = Memory.new() }
+// The part of a car's capacity that's free.
+type Room = Int where it >= 0
+
+// One or more misses in a row at one button. The bank remembers this between presses, and a call
+// that's waiting has a copy.
+pub data Missed {
+  first_at: Moment,
+  // The most room that any of those cars had, or just the last one's after `doubt_after`.
+  too_little_room: Room,
+  // When a car that has no more room than that may try again.
+  retry_at: Moment,
+  // When the last miss was, or when the button was pressed again if that came later.
+  waiting_since: Moment,
+}
+
+pub type Misses { recent: Memory<Missed> = Memory.new() }
 
 pub fn Misses.new() -> Misses { Misses {} }
 
@@ -29,52 +44,54 @@ pub fn Misses.note_departure(edit self, car: Car, met: [Call], edit calls: Calls
   if not car.visit.has_invited_others() { return }
 
   is_as_good_as_empty = is_roomy(car) and car.load == car.fixed.load
+
+  // A tight car may keep opening for other destinations, and mustn't each time take a call that it
+  // passes over from the car that's keeping room. But if it meets no other standard button, then
+  // its `board` for everyone was to this call's people, and they didn't get in.
+  is_only_button = met.size == 1
   for call in met {
     if is_as_good_as_empty or car.visit.has_taken_others() {
       @recent.forget(call)
-    } else if met.size == 1 or not was_passed_over(call, car, calls) {
-      @note_miss(car, call, now)
+    } else if is_only_button or not was_passed_over(call, car, calls) {
+      @recent.store(call, @with_miss_by(car, call, now), is_waiting: false, now: now)
       @make_up_for(call, edit calls, now)
     }
   }
 }
 
-// Returns true if a missed call has waited all through the car's stop. A tight car may keep opening
-// for other destinations, and mustn't each time take this call from the car that's keeping room.
+// Returns true if a missed call has waited all through the car's stop.
 pub fn was_passed_over(call: Call, car: Car, calls: Calls) -> Bool {
-  calls.get(call)?.missed_since is some(since) and since < car.progress.stop_began_at
+  calls.get(call)?.missed is some(missed) and missed.waiting_since < car.progress.stop_began_at
 }
 
-fn Misses.note_miss(edit self, car: Car, call: Call, now: Moment) {
+// Returns the call's misses, with one more by this car.
+fn Misses.with_miss_by(self, car: Car, call: Call, now: Moment) -> Missed {
   require car.load <= car.capacity
 
   // Someone who can't use a roomy car may never fit, and so mustn't stay ahead of everyone else.
   earlier = @recent.recall(call, now)
-  began_at = if is_roomy(car) { now } else { earlier?.began_at else now }
+  first_at = if is_roomy(car) { now } else { earlier?.first_at else now }
 
   // A miss may be a fluke, and the car that made it the only one that's any use. So in the end a
   // tighter car's miss gives the roomier ones another try.
-  is_in_doubt = now - began_at >= doubt_after
-  earlier_room = if is_in_doubt { 0 } else { earlier?.most_room else 0 }
-  run = Run {
-    began_at,
-    most_room: max(car.capacity - car.load, earlier_room),
-    retry_at: now + min(now - began_at, longest_pause),
+  is_in_doubt = now - first_at >= doubt_after
+  earlier_room = if is_in_doubt { 0 } else { earlier?.too_little_room else 0 }
+  Missed {
+    first_at,
+    too_little_room: max(car.capacity - car.load, earlier_room),
+    retry_at: now + min(now - first_at, longest_pause),
+    waiting_since: now,
   }
-
-  @recent.store(call, run, is_waiting: false, now: now)
 }
 
 // If the call is waiting and was lately missed, makes it due since the first miss, and has its car
 // chosen anew.
 pub fn Misses.make_up_for(edit self, call: Call, edit calls: Calls, now: Moment) {
   waiting = calls.get(call) else return
-  run = @recent.recall(call, now) else return
+  missed = @recent.recall(call, now) else return
   calls[call] = Waiting {
-    due: min(waiting.due, run.began_at),
-    too_little_room: run.most_room,
-    retry_at: run.retry_at,
-    missed_since: now,
+    due: min(waiting.due, missed.first_at),
+    missed: Missed { ..missed, waiting_since: now },
   }
 
   @recent.note_call(call, now)
@@ -102,14 +119,19 @@ pub fn will_have_room(car: Car, call: Call, waiting: Waiting) -> Bool {
   car.capacity - car.fixed.load > too_little
 }
 
+// Returns true if a car that's too tight for the call has yet to wait before it tries again.
+pub fn is_pausing(waiting: Waiting, now: Moment) -> Bool {
+  waiting.missed is some(missed) and now < missed.retry_at
+}
+
 // Returns true if a car that's keeping room for a missed call should pick up nobody on its way. A
 // rider who presses late may be carried the long way round, and so leave it too tight each time.
 pub fn needs_whole_car(car: Car, call: Call, waiting: Waiting, now: Moment) -> Bool {
-  since = waiting.missed_since else return false
-  now - since >= longest_pause or not will_have_room(car, call, waiting)
+  missed = waiting.missed else return false
+  now - missed.waiting_since >= go_straight_after or not will_have_room(car, call, waiting)
 }
 
 // A roomy car most likely took nobody because nobody was there, which mustn't rule out every car.
 fn too_little_in(car: Car, waiting: Waiting) -> Room? {
-  min(try waiting.too_little_room, car.capacity / 2)
+  min(try waiting.missed?.too_little_room, car.capacity / 2)
 }
