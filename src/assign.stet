@@ -7,44 +7,44 @@ import ./misses { is_too_tight, will_have_room }
 import ./parking { is_idle }
 import ./rules { is_well_owned, stands_ready, suits }
 
-// A car with no room can still own a call, so long as somebody is going to get out of it.
-fn can_serve(car: Car, call: Call) -> Bool {
+// A car with no room can still own a call, so long as somebody is going to get out of it. The next
+// three each ask more of a car than this does.
+fn may_own(car: Car, call: Call) -> Bool {
   may_make_room = car.limit_for(call.need) > 0 and car.may_unload()
   car.is_working() and car.suits(call) and (car.has_room_for(call.need) or may_make_room)
 }
 
 // These cars come first, or one with a trolley in it could open in vain while the others stood by.
-fn is_promising(car: Car, call: Call, waiting: Waiting) -> Bool {
-  can_serve(car, call) and will_have_room(car, call, waiting)
+fn has_room_once_riders_leave(car: Car, call: Call, waiting: Waiting) -> Bool {
+  may_own(car, call) and will_have_room(car, call, waiting)
+}
+
+fn has_room_already(car: Car, call: Call) -> Bool {
+  may_own(car, call) and car.has_room_for(call.need)
 }
 
 // A car that's taking people in may fill too, and two such cars could trade a call forever.
-fn can_relieve(car: Car, call: Call, waiting: Waiting) -> Bool {
-  has_room = car.has_room_for(call.need) and not is_too_tight(car, waiting)
-  can_serve(car, call) and has_room and not (car.visit.has_boarded and car.has_open_doors())
+fn may_relieve_full_car(car: Car, call: Call, waiting: Waiting) -> Bool {
+  has_room_already(car, call) and not is_too_tight(car, waiting) and not car.may_still_fill()
 }
 
 // Returns true if a car with room and nothing else to do is at the call's floor or the next. The
 // call's own car counts too, or being given the call would lose it the call.
 fn has_car_at_hand(call: Call, waiting: Waiting, calls: Calls, cars: [Car]) -> Bool {
   claim if result {
-    any car in cars { can_take_now(car, call) }
+    any car in cars { has_room_already(car, call) }
   }
 
   claim result or every index, car in cars { not stands_idle_beside(index, car, call, calls) }
 
   for index, car in cars {
-    if not can_take_now(car, call) or (car.visit.has_boarded and car.has_open_doors()) { continue }
+    if not has_room_already(car, call) or car.may_still_fill() { continue }
     is_near = call.floor - 1 <= car.soonest_stop() and car.soonest_stop() - 1 <= call.floor
     is_own = waiting.owner == index and car.stops.is_empty()
     if is_near and (is_own or is_idle(index, car, calls)) { return true }
   }
 
   false
-}
-
-fn can_take_now(car: Car, call: Call) -> Bool {
-  can_serve(car, call) and car.has_room_for(call.need)
 }
 
 // Finds an owner for each call whose car can't serve it. In a review, the others may move too.
@@ -101,39 +101,88 @@ fn with_owner(
     }
   }
 
-  // The same car gets the call back after each stall, and so gets there in the end.
-  if waiting.losses_left == 0
-      and cars.find_where(car => is_promising(car, call, waiting)) is some(first) {
-    return Waiting { ..waiting, owner: first }
+  if car_to_keep_to(call, waiting, cars) is some(owner) { return Waiting { ..waiting, owner } }
+
+  tie = tie_to_owner(call, waiting, cars, outlook.now)
+  if stays_put(tie, call, waiting, cars, is_review) { return waiting }
+
+  owner = choose_owner(tie, call, waiting, calls, cars, outlook)
+  handed_to(owner, tie, waiting, outlook.now)
+}
+
+// Returns the car that a call keeps to once it has lost too many. The same one gets it back after
+// each stall, and so gets there in the end.
+fn car_to_keep_to(call: Call, waiting: Waiting, cars: [Car]) -> Int? {
+  if waiting.losses_left > 0 { return none }
+  cars.find_where(car => has_room_once_riders_leave(car, call, waiting))
+}
+
+// How firmly a call belongs to its car.
+type Tie =
+  // It has no car, or one that may no longer own it.
+  | broken
+  // A review may move it.
+  | loose
+  // It's due, and has no moves left.
+  | settled
+
+fn tie_to_owner(call: Call, waiting: Waiting, cars: [Car], now: Moment) -> Tie {
+  require if waiting.owner is some(owner) { 0 <= owner < cars.size }
+
+  owner = waiting.owner else return :broken
+  if not may_own(cars[owner], call) { return :broken }
+  if waiting.due <= now and waiting.moves_left == 0 { :settled } else { :loose }
+}
+
+// Returns true if there's no need to look for a better car. Even a settled call leaves a last
+// choice, once there is one.
+fn stays_put(tie: Tie, call: Call, waiting: Waiting, cars: [Car], is_review: Bool) -> Bool {
+  require if waiting.owner is some(owner) { 0 <= owner < cars.size }
+
+  match tie {
+    :broken => false
+    :loose => not is_review
+    :settled => not is_review
+      or (waiting.owner is some(owner) and has_room_once_riders_leave(cars[owner], call, waiting))
   }
+}
 
-  is_served = waiting.owner is some(owner) and can_serve(cars[owner], call)
-  is_due = waiting.due <= outlook.now
-  if is_served and not is_review { return waiting }
+// Returns the best car that will have room. Failing that, a settled call stays where it is, and any
+// other goes to the best car that may own it at all.
+fn choose_owner(
+  tie: Tie,
+  call: Call,
+  waiting: Waiting,
+  calls: Calls,
+  cars: [Car],
+  outlook: Outlook,
+) -> Int? {
+  if best_car_with_room(call, waiting, calls, cars, outlook) is some(best) { return best }
+  if tie is :settled { return waiting.owner }
+  best_car(call, calls, cars, outlook, car => may_own(car, call))
+}
 
-  // A call with no moves left still leaves a last resort, once there's something better.
-  is_settled = is_served and is_due and waiting.moves_left == 0
-  if is_settled and waiting.owner is some(owner) and is_promising(cars[owner], call, waiting) {
-    return waiting
-  }
-
-  // A guess allows nothing for riders to get out, though a wheelchair may wait for all of them.
-  first_choice = if call.need is :wheelchair and has_car_at_hand(call, waiting, calls, cars) {
-    best_car(call, calls, cars, outlook, car => can_take_now(car, call))
+// A guess allows nothing for riders to get out, though a wheelchair may wait for all of them. So if
+// it has a car at hand, only those that have room already count.
+fn best_car_with_room(
+  call: Call,
+  waiting: Waiting,
+  calls: Calls,
+  cars: [Car],
+  outlook: Outlook,
+) -> Int? {
+  if call.need is :wheelchair and has_car_at_hand(call, waiting, calls, cars) {
+    best_car(call, calls, cars, outlook, car => has_room_already(car, call))
   } else {
-    best_car(call, calls, cars, outlook, car => is_promising(car, call, waiting))
+    best_car(call, calls, cars, outlook, car => has_room_once_riders_leave(car, call, waiting))
   }
+}
 
-  best = first_choice
-    else if is_settled {
-      waiting.owner
-    } else {
-      best_car(call, calls, cars, outlook, car => can_serve(car, call))
-    }
-
-  var next = Waiting { ..waiting, owner: best }
-  if not is_due or waiting.owner is none or best == waiting.owner { return next }
-  if is_served and next.moves_left > 0 {
+// Gives the call this owner. If it's due and leaves a car, that uses up a move or a loss.
+fn handed_to(owner: Int?, tie: Tie, waiting: Waiting, now: Moment) -> Waiting {
+  var next = Waiting { ..waiting, owner }
+  if now < waiting.due or waiting.owner is none or owner == waiting.owner { return next }
+  if tie is :loose and next.moves_left > 0 {
     next.moves_left -= 1
   } else if next.losses_left > 0 {
     next.losses_left -= 1
@@ -176,7 +225,7 @@ pub fn reassign_passed(edit calls: Calls, index: Int, cars: [Car], outlook: Outl
     if not cars[index].meets(call) { continue }
     waiting = calls[call]
     relief = if waiting.owner == index and waiting.losses_left > 0 {
-      best_car(call, calls, cars, outlook, car => can_relieve(car, call, waiting))
+      best_car(call, calls, cars, outlook, car => may_relieve_full_car(car, call, waiting))
     } else {
       none
     }

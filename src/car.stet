@@ -148,6 +148,9 @@ pub fn Car.has_open_doors(self) -> Bool { @phase is :opening | :open | :closing 
 
 pub fn Car.is_boarding(self) -> Bool { @visit.has_boarded and @phase is :open }
 
+// Returns true from a `board` until the doors have shut, even while they're closing or reopening.
+pub fn Car.may_still_fill(self) -> Bool { @visit.has_boarded and @has_open_doors() }
+
 pub fn Car.is_kept(self) -> Bool { @visit.wheelchair.keeping is :until(_) }
 
 // Returns true if the car mustn't answer such a call, because it's boarding for the other kind.
@@ -389,7 +392,7 @@ fn Car.way_to_board(self, goals: Goals) -> Direction? {
   if goals.wait_here(@heading) and not has_had_turn { return @heading }
 
   // Until the doors close, people who have just got in may still press a floor that's ahead.
-  is_committed = @is_wanted_toward(@heading, goals) or (@visit.has_boarded and @has_open_doors())
+  is_committed = @is_wanted_toward(@heading, goals) or @may_still_fill()
   if goals.wait_here(@heading.opposite()) and not is_committed { return @heading.opposite() }
   if goals.wait_here(@heading) { @heading } else { none }
 }
