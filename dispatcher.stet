@@ -10,7 +10,7 @@ import ./src/call { Call, Calls, Need, Notice, Waiting, report_changes }
 import ./src/car { Action, Car, CarEvent }
 import ./src/demand { Demand }
 import ./src/estimate { Outlook }
-import ./src/goals { can_answer, goals_for }
+import ./src/goals { would_board_for, goals_for }
 import ./src/misses { Misses }
 import ./src/parking { park_idle_cars }
 import ./src/refusal { Refusal }
@@ -344,7 +344,7 @@ spec fn were_answered(
         or (notice.status == :answered(index)
           and before.has(notice.call)
           and rules.is_open_for(car, notice.call)
-          and can_answer(index, car, notice.call, before[notice.call], now))
+          and would_board_for(index, car, notice.call, before[notice.call], now))
     }
 }
 
@@ -521,7 +521,7 @@ fn Bank.answer_calls(edit self, index: Int, edit notices: List<Notice>) {
 
       if call.need != need or not car.meets(call) { continue }
       waiting = @calls.get(call) else continue
-      if not can_answer(index, car, call, waiting, @now) { continue }
+      if not would_board_for(index, car, call, waiting, @now) { continue }
       @calls.swap_remove(call)
       notices.push(Notice { call, status: :answered(index) })
     }

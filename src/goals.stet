@@ -4,7 +4,8 @@ import ./call { Call, Calls, Need, Waiting }
 import ./car { Car, Goals }
 import ./demand { Demand }
 import ./direction { Direction }
-import ./misses { is_pausing, is_too_tight, needs_whole_car, will_have_room }
+import ./kept_room { room_to_keep }
+import ./misses { is_pausing, is_too_tight }
 import ./parking { is_idle }
 import ./turns { Turns }
 
@@ -34,54 +35,72 @@ fn places_wanted(index: Int, cars: [Car], calls: Calls, demand: Demand, now: Mom
   require 0 <= index < cars.size
 
   car = cars[index]
-  var goals = Goals {}
-  if not car.is_working() or car.is_busy() { return goals }
+  if not car.is_working() or car.is_busy() { return Goals {} }
 
-  room_for = most_overdue(index, car, calls, now)
-  goes_straight = room_for is some(overdue)
-    and calls.get(overdue) is some(waiting)
-    and needs_whole_car(car, overdue, waiting, now)
-  for call, waiting in calls {
-    // People get into whichever car is open in front of them.
-    is_in_reach = call.floor == car.floor and car.phase is :open
-    if waiting.owner != index and not is_in_reach { continue }
-    if not can_answer(index, car, call, waiting, now) { continue }
-
-    // Those who stood aside for a wheelchair would otherwise have been let in with it.
-    is_owed = is_in_reach and car.visit.audience is :wheelchairs_only
-    if room_for is some(overdue) and not is_owed {
-      is_elsewhere = not call.is_at(overdue.floor, overdue.direction)
-      if overdue.shuts_out(call) or (goes_straight and is_elsewhere) { continue }
-    }
-
-    if call.floor > car.floor {
-      goals.above = true
-    } else if call.floor < car.floor {
-      goals.below = true
-    } else if call.direction is :up {
-      goals.here_going_up = true
-    } else {
-      goals.here_going_down = true
-    }
-  }
-
-  if not is_idle(index, car, calls) { return goals }
-
-  if is_needed_for_crowd(index, :up, cars, demand) { goals.here_going_up = true }
-  if is_needed_for_crowd(index, :down, cars, demand) { goals.here_going_down = true }
-
-  // A parking place gives way to anyone who could get in here.
-  is_wanted_here = car.has_open_doors() or goals.here_going_up or goals.here_going_down
-  if car.parks_at is some(floor) and not is_wanted_here {
-    (goals.above, goals.below) = (floor > car.floor, floor < car.floor)
+  var goals = goals_from_calls(index, car, calls, now)
+  if is_idle(index, car, calls) {
+    open_for_crowds(edit goals, index, cars, demand)
+    head_for_parking(edit goals, car)
   }
 
   goals
 }
 
-// Returns true if the car, which is number `index`, should stop for the call as it's loaded now.
+fn goals_from_calls(index: Int, car: Car, calls: Calls, now: Moment) -> Goals {
+  var goals = Goals {}
+  kept_room = room_to_keep(index, car, calls, now)
+  for call, waiting in calls {
+    if waiting.owner != index and not is_in_reach(call, car) { continue }
+    if not would_board_for(index, car, call, waiting, now) { continue }
+    if kept_room is some(kept) and kept.rules_out(call) and not has_stood_aside(call, car) {
+      continue
+    }
+
+    add_call(edit goals, call, car)
+  }
+
+  goals
+}
+
+// People get into whichever car is open in front of them.
+fn is_in_reach(call: Call, car: Car) -> Bool { call.floor == car.floor and car.phase is :open }
+
+// Those who stood aside for a wheelchair would otherwise have been let in with it, so the car keeps
+// no room from them.
+fn has_stood_aside(call: Call, car: Car) -> Bool {
+  is_in_reach(call, car) and car.visit.audience is :wheelchairs_only
+}
+
+fn add_call(edit goals: Goals, call: Call, car: Car) {
+  if call.floor > car.floor {
+    goals.above = true
+  } else if call.floor < car.floor {
+    goals.below = true
+  } else if call.direction is :up {
+    goals.here_going_up = true
+  } else {
+    goals.here_going_down = true
+  }
+}
+
+fn open_for_crowds(edit goals: Goals, index: Int, cars: [Car], demand: Demand) {
+  require 0 <= index < cars.size
+
+  if is_needed_for_crowd(index, :up, cars, demand) { goals.here_going_up = true }
+  if is_needed_for_crowd(index, :down, cars, demand) { goals.here_going_down = true }
+}
+
+// A parking place gives way to anyone who could get in here.
+fn head_for_parking(edit goals: Goals, car: Car) {
+  is_wanted_here = car.has_open_doors() or goals.here_going_up or goals.here_going_down
+  if car.parks_at is some(floor) and not is_wanted_here {
+    (goals.above, goals.below) = (floor > car.floor, floor < car.floor)
+  }
+}
+
+// Returns true if the car, which is number `index`, would answer the call as it's loaded now.
 // In the end an owner with no stops left offers what room it has, or the call could wait forever.
-pub fn can_answer(index: Int, car: Car, call: Call, waiting: Waiting, now: Moment) -> Bool {
+pub fn would_board_for(index: Int, car: Car, call: Call, waiting: Waiting, now: Moment) -> Bool {
   if not car.suits(call) or car.holds_back(call.need) { return false }
 
   is_last_resort = waiting.owner == index and car.stops.is_empty() and not is_pausing(waiting, now)
@@ -104,12 +123,12 @@ fn first_in_line(
   claim result is not none or every call, waiting in calls {
     call.need is :standard
       or not call.is_at(car.floor, direction)
-      or not can_answer(index, car, call, waiting, now)
+      or not would_board_for(index, car, call, waiting, now)
   }
 
   var others = List<Call>(), wheelchairs = List<Call>()
   for call, waiting in calls {
-    if call.is_at(car.floor, direction) and can_answer(index, car, call, waiting, now) {
+    if call.is_at(car.floor, direction) and would_board_for(index, car, call, waiting, now) {
       if call.need is :wheelchair { wheelchairs.push(call) } else { others.push(call) }
     }
   }
@@ -150,26 +169,4 @@ fn lacks_a_doorway(call: Call, cars: [Car], demand: Demand) -> Bool {
 
 fn boards_at(car: Car, floor: Int, direction: Direction) -> Bool {
   car.is_boarding() and car.floor == floor and car.heading == direction
-}
-
-// Returns the call that a car keeps its room for. Without this, a crowd at the top would fill every
-// car, and the floors below would wait until it had gone.
-fn most_overdue(index: Int, car: Car, calls: Calls, now: Moment) -> Call? {
-  var first: Call? = none, earliest = now
-  for call, waiting in calls {
-    if waiting.owner != index { continue }
-    due = keeps_room_from(car, call, waiting) else continue
-    is_earlier = if first is none { due <= now } else { due < earliest }
-    if is_earlier { (first, earliest) = (call, due) }
-  }
-
-  first
-}
-
-// A car that's too tight for a missed call still has to get there with what room it has. That call
-// only counts from the end of its pause, so someone who never fits can't stay ahead of the others.
-fn keeps_room_from(car: Car, call: Call, waiting: Waiting) -> Moment? {
-  if car.fixed.load >= car.limit_for(call.need) { return none }
-  missed = waiting.missed else return waiting.due
-  if will_have_room(car, call, waiting) { waiting.due } else { max(waiting.due, missed.retry_at) }
 }
