@@ -1,57 +1,109 @@
 import ./src/boarding { Boarding }
 import ./src/call { Status }
 import ./src/direction { Direction }
+import ./tests/fixtures {
+  at, big_lift, down, express, lift, lift_at, low_car, trip, up, wheelchair,
+}
 
-const top = 7
+// A bank that a test drives by hand, and can look inside. A test can't share methods that it adds
+// to Bank or Reply themselves.
+pub type TestBank { bank: Bank }
 
-// Returns a bank with eight floors, and a car for ten people at each of the given floors.
-fn bank_at(floors: [Int], settings: Settings = Settings {}) -> Bank {
+pub data SeenReply { instructions: List<Instruction> = [], notices: List<Notice> = [] }
+
+pub fn bank_of(cars: [CarSpec], settings: Settings = Settings {}, floors: Int = 6) -> TestBank {
+  TestBank { bank: Bank.new(floors, cars, settings) }
+}
+
+pub const top = 7
+
+// Returns a bank whose loads are counted in people. It has floors 0 to `top`, and a car for ten at
+// each of these.
+pub fn bank_at(floors: [Int], settings: Settings = Settings {}) -> TestBank {
   cars = floors.map(floor => CarSpec { capacity: 10, start_floor: floor, wheelchair_space: 4 })
-  Bank.new(top + 1, cars, settings)
+  bank_of(cars, settings, top + 1)
 }
 
-fn Bank.tell(edit self, car: Int, event: CarEvent) -> Reply {
-  @report(@now, :car(CarReport { car, event }))
+// ---- Reports ----
+
+pub fn TestBank.report(edit self, now: Moment, event: Event) -> SeenReply {
+  Reply { instructions, notices } = @bank.report(now, event)
+  SeenReply { instructions, notices }
 }
 
-fn Bank.press(edit self, call: Call) -> Reply { @report(@now, :call(call)) }
+pub fn TestBank.tell(edit self, car: Int, event: CarEvent) -> SeenReply {
+  @report(@now(), :car(CarReport { car, event }))
+}
 
-fn Bank.wait(edit self, time: Duration) -> Reply { @report(@now + time, :tick) }
+pub fn TestBank.press(edit self, call: Call) -> SeenReply { @report(@now(), :call(call)) }
 
-fn Reply.to(self, car: Int) -> Action? {
+pub fn TestBank.wait(edit self, time: Duration) -> SeenReply { @report(@now() + time, :tick) }
+
+// Ticks each second until the given one. Only the last tick may get a reply, which is returned.
+pub fn TestBank.tick_until(edit self, seconds: Int) -> SeenReply {
+  while @now() + 1s < at(seconds) { expect @wait(1s) == no_reply }
+  @wait(1s)
+}
+
+// ---- Inside the bank ----
+
+pub fn TestBank.now(self) -> Moment { @bank.now }
+
+pub fn TestBank.settings(self) -> Settings { @bank.settings }
+
+pub fn TestBank.car(self, index: Int) -> read Car { @bank.cars[index] }
+
+pub fn TestBank.waiting_calls(self) -> List<Call> { @bank.calls.keys() }
+
+pub fn TestBank.waiting(self, call: Call) -> edit Waiting { @bank.calls[call] }
+
+// ---- Replies ----
+
+pub fn SeenReply.to(self, car: Int) -> Action? {
   @instructions.first_where(each => each.car == car)?.action
 }
 
-fn Reply.about(self, call: Call) -> Status? {
+pub fn SeenReply.about(self, call: Call) -> Status? {
   @notices.first_where(each => each.call == call)?.status
 }
 
-fn up(floor: Int) -> Call { Call { floor, direction: :up } }
-fn down(floor: Int) -> Call { Call { floor, direction: :down } }
+pub const no_reply = SeenReply {}
 
-fn trip(from: Int, to: Int) -> Call {
-  Call { floor: from, direction: if to > from { :up } else { :down }, destination: to }
+// Returns a reply that has just this instruction.
+pub fn tells(car: Int, action: Action) -> SeenReply {
+  SeenReply { instructions: [Instruction { car, action }] }
 }
 
-fn wheelchair(call: Call) -> Call { Call { ..call, need: :wheelchair } }
+// Returns a reply that has just this notice.
+pub fn notice_of(call: Call, status: Status) -> SeenReply {
+  SeenReply { notices: [Notice { call, status }] }
+}
 
-fn for_everyone(direction: Direction) -> Action {
+// Returns a reply that tells a car to board, and answers just these calls.
+pub fn answers(action: Action, calls: [Call], car: Int = 0) -> SeenReply {
+  notices = calls.map(call => Notice { call, status: :answered(car) })
+  SeenReply { ..tells(car, action), notices }
+}
+
+pub fn for_everyone(direction: Direction) -> Action {
   :board(Boarding { direction, audience: :everyone })
 }
 
-fn for_wheelchairs(direction: Direction) -> Action {
+pub fn for_wheelchairs(direction: Direction) -> Action {
   :board(Boarding { direction, audience: :wheelchairs_only })
 }
 
+// ---- Steps that several subjects use ----
+
 // Has a car that was told to stop do that and open its doors, and returns the last reply.
-fn Bank.stop_and_open(edit self, car: Int) -> Reply {
+pub fn TestBank.stop_and_open(edit self, car: Int) -> SeenReply {
   expect @tell(car, :stopped).to(car) == :open
   @tell(car, :opened)
 }
 
 // Lets an open car's time run out and its doors close, and returns the last reply.
-fn Bank.close(edit self, car: Int) -> Reply {
-  expect @wait(@settings.dwell).to(car) == :close
+pub fn TestBank.close(edit self, car: Int) -> SeenReply {
+  expect @wait(@settings().dwell).to(car) == :close
   @tell(car, :closed)
 }
 
@@ -79,7 +131,7 @@ test "a bank that makes no sense is refused" {
 
 test "a refused report doesn't move the clock" {
   var bank = bank_at([0])
-  later = Moment.from_seconds(9)
+  later = at(9)
   expect bank.report(later, :car(CarReport { car: each(-1, 1), event: :opened })) fails :no_such_car
   expect bank.wait(1s) succeeds
   expect bank.report(Moment.epoch(), :tick) fails :time_ran_backward
@@ -89,14 +141,14 @@ test "a setup is refused for its floors first, then for having no cars, then for
   settings = Settings { dwell: 0s }
   expect Bank.new(1, [], settings) fails :too_few_floors
   expect Bank.new(6, [], settings) fails :no_cars
-  expect Bank.new(6, [CarSpec { ..service_car, capacity: 0 }], settings) fails :bad_setting
+  expect Bank.new(6, [CarSpec { ..lift, capacity: 0 }], settings) fails :bad_setting
 }
 
 test "a report is refused for its time before its car, and for being out of turn before its floor" {
-  var bank = bank_of(service_car)
+  var bank = bank_of([lift])
   _ = bank.wait(5s)
   stopped = Event.car(CarReport { car: 9, event: :stopped })
-  expect bank.report(Moment.from_seconds(4), stopped) fails :time_ran_backward
+  expect bank.report(at(4), stopped) fails :time_ran_backward
   expect bank.tell(0, :arrived(3)) fails :out_of_turn
 }
 
@@ -104,12 +156,9 @@ test "a call is assigned once, and answered when its car has opened" {
   var bank = bank_at([0, 5])
   reply = bank.press(up(4))
   expect reply.about(up(4)) == :assigned(1) and reply.to(1) == :move(:down)
-  expect bank.press(up(4)) == Reply {}
+  expect bank.press(up(4)) == no_reply
   expect bank.tell(1, :arrived(4)).to(1) == :stop
-  expect bank.stop_and_open(1) == Reply {
-    instructions: [Instruction { car: 1, action: for_everyone(:up) }],
-    notices: [Notice { call: up(4), status: :answered(1) }],
-  }
+  expect bank.stop_and_open(1) == answers(for_everyone(:up), [up(4)], car: 1)
 }
 
 test "a call goes to the car that will get there first, which may not be the nearest" {
@@ -142,7 +191,7 @@ test "a car stops for calls that go its way, and comes back for the others" {
 test "a car boards one direction at a time" {
   var bank = bank_at([3])
   _ = [bank.press(up(3)), bank.press(down(3))]
-  expect bank.tell(0, :opened).to(0) == for_everyone(:up) and bank.wait(1s) == Reply {}
+  expect bank.tell(0, :opened).to(0) == for_everyone(:up) and bank.wait(1s) == no_reply
   expect bank.close(0).to(0) == :open and bank.tell(0, :opened).to(0) == for_everyone(:down)
 }
 
@@ -161,7 +210,8 @@ test "no pressing in the hall holds a car that nobody gets into" (presses: List<
   for (gap, is_up, need) in presses {
     for _ in 0..gap % 12 {
       if bank.wait(1s).to(0) == :close { return }
-      expect bank.now - Moment.epoch() < bank.settings.dwell * 2 + bank.settings.wheelchair_dwell
+      expect bank.now() - Moment.epoch()
+        < bank.settings().dwell * 2 + bank.settings().wheelchair_dwell
     }
 
     _ = bank.press(Call { floor: 3, direction: if is_up { :up } else { :down }, need })
@@ -201,7 +251,7 @@ test "a call outlives the cars that go out of service" {
 test "a car that's out of service lets its passengers out, and nobody in" {
   var bank = bank_at([0])
   _ = [bank.tell(0, :pressed(1)), bank.press(up(1)), bank.tell(0, :out_of_service)]
-  expect bank.tell(0, :arrived(1)).to(0) == :stop and bank.stop_and_open(0) == Reply {}
+  expect bank.tell(0, :arrived(1)).to(0) == :stop and bank.stop_and_open(0) == no_reply
 }
 
 test "a button that isn't there is refused" {
@@ -242,8 +292,7 @@ test "a lone car comes back for the call that it passed, before it fills up agai
     bank.press(down(2)),
     bank.press(down(1)),
   ]
-  expect bank.tell(0, :arrived(1))
-    == Reply { instructions: [Instruction { car: 0, action: :move(:down) }] }
+  expect bank.tell(0, :arrived(1)) == tells(0, :move(:down))
   _ = [bank.tell(0, :arrived(0)), bank.stop_and_open(0), bank.tell(0, :weighed(0)), bank.close(0)]
   expect bank.tell(0, :arrived(1)).to(0) == :stop
   expect bank.stop_and_open(0).about(down(1)) == :answered(0)
@@ -253,12 +302,12 @@ test "a car keeps room for a call once that has waited long" {
   var bank = bank_at([5])
   _ = [bank.press(down(2)), bank.press(down(3))]
   _ = [bank.wait(each(89s, 90s)), bank.tell(0, :arrived(4))]
-  is_due = bank.now >= Moment.from_seconds(90)
+  is_due = bank.now() >= at(90)
   expect bank.tell(0, :arrived(3)).to(0) == if is_due { :move(:down) } else { :stop }
 }
 
 // Has a car that's standing at floor 4 take a load down, and answer a call at floor 3 in vain.
-fn Bank.miss_floor_3(edit self, car: Int, load: Int) {
+fn TestBank.miss_floor_3(edit self, car: Int, load: Int) {
   _ = [@tell(car, :pressed(0)), @tell(car, :weighed(load)), @press(down(3))]
   expect @tell(car, :arrived(3)).to(car) == :stop
   expect @stop_and_open(car).about(down(3)) == :answered(car)
@@ -268,7 +317,7 @@ fn Bank.miss_floor_3(edit self, car: Int, load: Int) {
 
 // Returns true if a car that's standing at floor 4 and takes a load down stops for a call at
 // floor 3.
-fn Bank.stops_at_3(edit self, car: Int, load: Int) -> Bool {
+fn TestBank.stops_at_3(edit self, car: Int, load: Int) -> Bool {
   _ = [@tell(car, :pressed(0)), @tell(car, :weighed(load)), @press(down(3))]
   @tell(car, :arrived(3)).to(car) == :stop
 }
@@ -278,7 +327,7 @@ test "after a car took nobody, only one with a quarter of its capacity more room
   bank.miss_floor_3(0, 9)
   load = each(0..=10)
   expect bank.stops_at_3(1, load) == (load <= 7)
-  expect bank.calls[down(3)].due == bank.now
+  expect bank.waiting(down(3)).due == bank.now()
 }
 
 test "a second miss by a tighter car doesn't undo what the first showed" {
@@ -296,11 +345,11 @@ test "a call is due since its first miss, unless a car that's over half empty ha
   load = each(4, 5)
   _ = bank.tell(1, :out_of_service)
   bank.miss_floor_3(0, 7)
-  first_miss = bank.now
+  first_miss = bank.now()
   _ = bank.tell(1, :in_service)
   bank.miss_floor_3(1, load)
   _ = bank.press(down(3))
-  expect bank.calls[down(3)].due == if load == 4 { bank.now } else { first_miss }
+  expect bank.waiting(down(3)).due == if load == 4 { bank.now() } else { first_miss }
 }
 
 test "an open car with no stops answers another's missed call if it has any more room" {
@@ -318,7 +367,7 @@ test "a full car only hands a missed call to one that's roomy enough" {
   load = each(7, 8)
   _ = [bank.tell(2, :pressed(0)), bank.tell(2, :weighed(load)), bank.press(down(3))]
   expect not bank.stops_at_3(1, 10)
-  expect bank.calls[down(3)].owner == if load == 7 { 2 } else { 1 }
+  expect bank.waiting(down(3)).owner == if load == 7 { 2 } else { 1 }
 }
 
 test "a car that boards for a wheelchair doesn't end a missed call that it's too tight for" {
@@ -361,11 +410,11 @@ test "a lone car with a trolley in it still opens for the next person" {
 test "a car with a trolley pauses for as long as it has been trying, up to five minutes" {
   var bank = bank_at([3])
   _ = [bank.tell(0, :weighed(7)), bank.press(down(3)), bank.tell(0, :opened), bank.close(0)]
-  first_miss = bank.now
+  first_miss = bank.now()
   _ = bank.press(down(3))
   for pause in [4s, 12s, 28s, 60s, 124s, 252s, 5m, 5m] {
     _ = [bank.tell(0, :opened), bank.close(0)]
-    expect bank.press(down(3)).to(0) is none and bank.calls[down(3)].due == first_miss
+    expect bank.press(down(3)).to(0) is none and bank.waiting(down(3)).due == first_miss
     expect bank.wait(pause - 1s).to(0) is none and bank.wait(1s).to(0) == :open
   }
 }
@@ -395,7 +444,7 @@ test "a missed call leaves a car with a trolley for a better one, even with no m
   }
 
   expect bank.press(down(3)).about(down(3)) == :assigned(0)
-  bank.calls[down(3)].moves_left = 0
+  bank.waiting(down(3)).moves_left = 0
   _ = bank.tell(1, :in_service)
   expect bank.wait(1s).about(down(3)) == :assigned(1)
 }
@@ -403,14 +452,14 @@ test "a missed call leaves a car with a trolley for a better one, even with no m
 test "a car that arrives full takes people in once it has emptied" {
   var bank = bank_at([1])
   _ = [bank.tell(0, :pressed(0)), bank.tell(0, :weighed(10)), bank.press(up(0))]
-  expect bank.tell(0, :arrived(0)).to(0) == :stop and bank.stop_and_open(0) == Reply {}
+  expect bank.tell(0, :arrived(0)).to(0) == :stop and bank.stop_and_open(0) == no_reply
   expect bank.tell(0, :weighed(7)).about(up(0)) == :answered(0)
 }
 
 test "a full car with nowhere to go can't own a call" {
   var bank = bank_at([0])
   _ = bank.tell(0, :weighed(9))
-  expect bank.press(up(3)) == Reply { notices: [Notice { call: up(3), status: :unservable }] }
+  expect bank.press(up(3)) == notice_of(up(3), :unservable)
   expect bank.tell(0, :pressed(1)).about(up(3)) == :assigned(0)
 }
 
@@ -418,7 +467,7 @@ test "a car loses its calls when it shuts its doors on a full load with nowhere 
   var bank = bank_at([0])
   _ = [bank.tell(0, :pressed(0)), bank.tell(0, :opened), bank.tell(0, :weighed(9))]
   expect bank.press(up(3)).about(up(3)) == :assigned(0)
-  expect bank.close(0) == Reply { notices: [Notice { call: up(3), status: :unservable }] }
+  expect bank.close(0) == notice_of(up(3), :unservable)
 }
 
 test "a wheelchair gets an empty car, though one with a passenger is nearer" {
@@ -469,8 +518,8 @@ test "a crowd isn't let in ahead of a wheelchair while the car is still emptying
     bank.press(up(0)),
     bank.press(wheelchair(up(0))),
   ]
-  expect bank.tell(0, :arrived(0)).to(0) == :stop and bank.stop_and_open(0) == Reply {}
-  expect bank.tell(0, :weighed(1)) == Reply {}
+  expect bank.tell(0, :arrived(0)).to(0) == :stop and bank.stop_and_open(0) == no_reply
+  expect bank.tell(0, :weighed(1)) == no_reply
   expect bank.tell(0, :weighed(0)) == answers(for_wheelchairs(:up), [wheelchair(up(0))])
   expect bank.tell(0, :weighed(4)) == answers(for_everyone(:up), [up(0)])
 }
@@ -483,13 +532,8 @@ test "a car with an attendant takes others, though a wheelchair is waiting for a
   expect bank.tell(0, :opened).about(down(3)) == :answered(0)
 }
 
-const lift = CarSpec { capacity: 1600, start_floor: 5, wheelchair_space: 450 }
-
-// Returns a bank with six floors and one car.
-fn bank_of(car: CarSpec, settings: Settings = Settings {}) -> Bank { Bank.new(6, [car], settings) }
-
 test "a car counts as empty for a wheelchair up to its empty load" {
-  var bank = bank_of(CarSpec { ..lift, empty_load: 80 })
+  var bank = bank_of([CarSpec { ..lift_at(5), empty_load: 80 }])
   call = wheelchair(down(4))
   _ = bank.tell(0, :weighed(81))
   expect bank.press(call).about(call) == :unservable
@@ -502,34 +546,20 @@ test "a car counts as empty for a wheelchair up to its empty load" {
 
 test "an empty load has to leave the wheelchair's space free" {
   settings = Settings { send_empty_car: each(false, true) }
-  expect bank_of(CarSpec { ..lift, empty_load: 1150 }, settings) succeeds
-  expect bank_of(CarSpec { ..lift, empty_load: each(1151, -1) }, settings) fails :bad_car
+  expect bank_of([CarSpec { ..lift_at(5), empty_load: 1150 }], settings) succeeds
+  expect bank_of([CarSpec { ..lift_at(5), empty_load: each(1151, -1) }], settings) fails :bad_car
 }
 
 test "a full car has no room for a wheelchair, whatever its empty load" {
-  var bank = bank_of(CarSpec { ..lift, empty_load: 1150 }, Settings { full_percent: 50 })
+  var bank = bank_of([CarSpec { ..lift_at(5), empty_load: 1150 }], Settings { full_percent: 50 })
   (call, load) = (wheelchair(down(4)), each(799, 800))
   _ = bank.tell(0, :weighed(load))
   expect bank.press(call).about(call) == if load == 799 { :assigned(0) } else { :unservable }
 }
 
-// Ticks each second until the given one. Only the last tick may get a reply, which is returned.
-fn Bank.tick_until(edit self, seconds: Int) -> Reply {
-  while @now + 1s < Moment.from_seconds(seconds) { expect @wait(1s) == Reply {} }
-  @wait(1s)
-}
-
-// Returns a reply that tells car 0 to board, and answers just these calls.
-fn answers(action: Action, calls: [Call]) -> Reply {
-  Reply {
-    instructions: [Instruction { car: 0, action }],
-    notices: calls.map(call => Notice { call, status: :answered(0) }),
-  }
-}
-
 // Returns a bank at 2 s, whose car has just opened for both down buttons at floor 5.
-fn kept_bank(car: CarSpec = lift, settings: Settings = Settings {}) -> Bank {
-  var bank = bank_of(car, settings)
+fn kept_bank(car: CarSpec = lift_at(5), settings: Settings = Settings {}) -> TestBank {
+  var bank = bank_of([car], settings)
   _ = [bank.press(down(5)), bank.press(wheelchair(down(5))), bank.tick_until(2)]
   expect bank.tell(0, :opened) == answers(for_wheelchairs(:down), [wheelchair(down(5))])
   bank
@@ -537,7 +567,7 @@ fn kept_bank(car: CarSpec = lift, settings: Settings = Settings {}) -> Bank {
 
 test "a car is kept for a wheelchair until that's in, and then boards for everyone" {
   var bank = kept_bank()
-  expect bank.tick_until(7) == Reply {}
+  expect bank.tick_until(7) == no_reply
   expect bank.tell(0, :weighed(300)) == answers(for_everyone(:down), [down(5)])
   expect bank.tick_until(14).to(0) == :close
 }
@@ -546,7 +576,7 @@ test "or until its time is up, however often the wheelchair button is pressed" {
   var bank = kept_bank()
   (call, presses_again) = (wheelchair(down(5)), each(false, true))
   for _ in 3..=13 {
-    expect bank.wait(1s) == Reply {}
+    expect bank.wait(1s) == no_reply
     if presses_again {
       expect bank.press(call) == answers(for_wheelchairs(:down), [call])
     }
@@ -567,22 +597,22 @@ test "a car whose time ran out isn't kept again at that stop" {
 }
 
 test "a car that a wheelchair fills doesn't board for everyone" {
-  var bank = kept_bank(CarSpec { ..lift, capacity: 500 })
-  expect bank.tick_until(7) == Reply {} and bank.tell(0, :weighed(450)) == Reply {}
-  expect bank.tick_until(14).to(0) == :close and bank.calls.has(down(5))
+  var bank = kept_bank(CarSpec { ..lift_at(5), capacity: 500 })
+  expect bank.tick_until(7) == no_reply and bank.tell(0, :weighed(450)) == no_reply
+  expect bank.tick_until(14).to(0) == :close and bank.waiting_calls().has(down(5))
 }
 
 test "a car that's boarding for everyone is kept for a wheelchair too" {
-  var bank = bank_of(lift, Settings { send_empty_car: false })
+  var bank = bank_of([lift_at(5)], Settings { send_empty_car: false })
   call = wheelchair(down(5))
   _ = [bank.press(down(5)), bank.tick_until(2)]
   expect bank.tell(0, :opened) == answers(for_everyone(:down), [down(5)])
   _ = [bank.tick_until(3), bank.tell(0, :weighed(600)), bank.tell(0, :pressed(0))]
   expect bank.press(call) == answers(for_wheelchairs(:down), [call])
-  expect bank.tick_until(4) == Reply {}
-  expect bank.press(down(5)) == Reply { notices: [Notice { call: down(5), status: :assigned(0) }] }
-  expect bank.tick_until(5) == Reply {} and bank.tell(0, :weighed(525)) == Reply {}
-  expect bank.tick_until(7) == Reply {}
+  expect bank.tick_until(4) == no_reply
+  expect bank.press(down(5)) == notice_of(down(5), :assigned(0))
+  expect bank.tick_until(5) == no_reply and bank.tell(0, :weighed(525)) == no_reply
+  expect bank.tick_until(7) == no_reply
   expect bank.tell(0, :weighed(each(526, 825))) == answers(for_everyone(:down), [down(5)])
 }
 
@@ -606,12 +636,12 @@ test "a wheelchair that backs out again gets a second try, and then the others g
 }
 
 test "no going in and out holds a car" (tries: List<(u8, u16)>, send_empty_car: Bool) {
-  var bank = kept_bank(lift, Settings { send_empty_car })
-  deadline = bank.now + (bank.settings.wheelchair_dwell + bank.settings.dwell) * 2
+  var bank = kept_bank(lift_at(5), Settings { send_empty_car })
+  deadline = bank.now() + (bank.settings().wheelchair_dwell + bank.settings().dwell) * 2
   for (gap, weight) in tries {
     for _ in 0..gap % 12 {
       if bank.wait(1s).to(0) == :close { return }
-      expect bank.now < deadline
+      expect bank.now() < deadline
     }
 
     for load in [Int(weight), 0] {
@@ -623,9 +653,9 @@ test "no going in and out holds a car" (tries: List<(u8, u16)>, send_empty_car: 
 }
 
 test "someone who presses after the wheelchair is in gets a whole dwell" {
-  var bank = bank_of(lift)
+  var bank = bank_of([lift_at(5)])
   _ = [bank.press(wheelchair(down(5))), bank.tell(0, :opened)]
-  expect bank.tell(0, :weighed(300)) == Reply {} and bank.tick_until(11) == Reply {}
+  expect bank.tell(0, :weighed(300)) == no_reply and bank.tick_until(11) == no_reply
   expect bank.press(down(5)) == answers(for_everyone(:down), [down(5)])
   expect bank.tick_until(15).to(0) == :close
 }
@@ -647,16 +677,16 @@ test "a car that only boarded for wheelchairs hasn't missed anyone else" {
 
 // Has car 0, which is open at floor 5, fill up and carry its load to floor 4. It then comes back,
 // and opens at the given time. Returns the last reply.
-fn Bank.shuttle(edit self, seconds: Int) -> Reply {
+fn TestBank.shuttle(edit self, seconds: Int) -> SeenReply {
   _ = [@tell(0, :weighed(450)), @tell(0, :pressed(4)), @wait(12s), @tell(0, :closed)]
   _ = [@press(down(5)), @press(wheelchair(down(5))), @tell(0, :arrived(4)), @stop_and_open(0)]
-  _ = [@tell(0, :weighed(0)), @close(0), @report(Moment.from_seconds(seconds), :tick)]
+  _ = [@tell(0, :weighed(0)), @close(0), @report(at(seconds), :tick)]
   expect @tell(0, :arrived(5)).to(0) == :stop
   @stop_and_open(0)
 }
 
 test "people whom wheelchairs have kept out for a long wait get one car first" {
-  var bank = kept_bank(CarSpec { ..lift, capacity: 500 })
+  var bank = kept_bank(CarSpec { ..lift_at(5), capacity: 500 })
   kept = answers(for_wheelchairs(:down), [wheelchair(down(5))])
 
   // The first car left without them at 14 s.
@@ -665,15 +695,15 @@ test "people whom wheelchairs have kept out for a long wait get one car first" {
     expect bank.shuttle(103) == kept
   } else {
     expect bank.shuttle(104) == answers(for_everyone(:down), [down(5)])
-    expect bank.wait(1s) == Reply {} and bank.shuttle(150) == kept
+    expect bank.wait(1s) == no_reply and bank.shuttle(150) == kept
   }
 }
 
 test "a crowd isn't owed a car if some of them got in before the wheelchair" {
-  var bank = bank_of(
-    CarSpec { ..lift, capacity: 500, wheelchair_space: 300 },
-    Settings { send_empty_car: false },
-  )
+  var bank = bank_of([CarSpec { ..lift_at(5), capacity: 500, wheelchair_space: 300 }], Settings {
+    send_empty_car: false,
+  })
+
   load = each(0, 75)
   _ = [bank.press(down(5)), bank.tell(0, :opened), bank.tell(0, :weighed(load))]
   expect bank.press(wheelchair(down(5))).to(0) == for_wheelchairs(:down)
@@ -683,11 +713,8 @@ test "a crowd isn't owed a car if some of them got in before the wheelchair" {
 
 test "a wheelchair call is unservable while no car that can take one works" {
   narrow = CarSpec { capacity: 10, start_floor: 3 }
-  var bank = Bank.new(
-    4,
-    [narrow, CarSpec { capacity: 10, start_floor: 0, wheelchair_space: 4 }],
-    Settings {},
-  )
+  wide = CarSpec { capacity: 10, start_floor: 0, wheelchair_space: 4 }
+  var bank = bank_of([narrow, wide], floors: 4)
   expect bank.press(wheelchair(down(3))).about(wheelchair(down(3))) == :assigned(1)
   expect bank.tell(1, :out_of_service).about(wheelchair(down(3))) == :unservable
   expect bank.press(down(3)).to(0) == :open
@@ -699,7 +726,7 @@ test "a car whose doors are held loses its calls, until they shut" {
   _ = [bank.tell(0, :pressed(0)), bank.tell(0, :opened), bank.press(up(3))]
   is_by_button = each(false, true)
   for _ in 0..11 {
-    expect bank.wait(5s) == Reply { instructions: [Instruction { car: 0, action: :close }] }
+    expect bank.wait(5s) == tells(0, :close)
     if is_by_button { _ = bank.tell(0, :pressed(0)) }
     expect bank.tell(0, if is_by_button { :closed } else { :blocked }).to(0) == :open
     _ = bank.tell(0, :opened)
@@ -713,7 +740,7 @@ test "a car whose doors are held loses its calls, until they shut" {
 test "a car that never arrives loses its calls" {
   var bank = bank_at([3, 0])
   expect bank.press(up(4)).about(up(4)) == :assigned(0)
-  expect bank.wait(59s) == Reply {} and bank.wait(1s).about(up(4)) == :assigned(1)
+  expect bank.wait(59s) == no_reply and bank.wait(1s).about(up(4)) == :assigned(1)
 }
 
 test "a due call that has lost three owners keeps to the first car that can serve it" {
@@ -723,11 +750,11 @@ test "a due call that has lost three owners keeps to the first car that can serv
   // Car 0 has a trolley in it, and so will never be empty, though its doors are opening.
   _ = [bank.tell(0, :weighed(1)), bank.tell(0, :pressed(0)), bank.press(call)]
   for _ in 0..losses {
-    owner = bank.calls[call].owner else panic("three cars could serve the call")
+    owner = bank.waiting(call).owner else panic("three cars could serve the call")
     _ = [bank.tell(owner, :out_of_service), bank.tell(owner, :in_service)]
   }
 
-  expect bank.calls[call].owner == if losses == 3 { 1 } else { 2 }
+  expect bank.waiting(call).owner == if losses == 3 { 1 } else { 2 }
   _ = bank.tell(1, :out_of_service)
   expect bank.tell(1, :in_service).about(call) == if losses == 3 { :assigned(1) } else { none }
 }
@@ -735,18 +762,18 @@ test "a due call that has lost three owners keeps to the first car that can serv
 test "a call that's keeping to a car isn't handed on, only to come back, when that passes full" {
   var bank = bank_at([5, 0])
   _ = [bank.tell(0, :pressed(0)), bank.press(down(4)), bank.tell(0, :weighed(8))]
-  bank.calls[down(4)].losses_left = 0
+  bank.waiting(down(4)).losses_left = 0
   expect bank.tell(0, :arrived(4)).notices == []
 }
 
 test "a car that has stood idle for hours isn't stalled" {
   var bank = bank_at([0])
-  expect bank.report(Moment.from_seconds(9000), :call(up(0))).about(up(0)) == :assigned(0)
+  expect bank.report(at(9000), :call(up(0))).about(up(0)) == :assigned(0)
   expect bank.tell(0, :opened).to(0) == for_everyone(:up)
 }
 
 // Has the car, which is standing at the call's floor, take on a load there and shut its doors.
-fn Bank.carry_off(edit self, car: Int, call: Call, load: Int, to: Int) -> Reply {
+fn TestBank.carry_off(edit self, car: Int, call: Call, load: Int, to: Int) -> SeenReply {
   expect @press(call).to(car) == :open and @tell(car, :opened).about(call) == :answered(car)
   _ = [@tell(car, :weighed(load)), @tell(car, :pressed(to))]
   @close(car)
@@ -773,7 +800,7 @@ test "a parking car stops with its doors shut, and stays" {
   var bank = bank_at([5, 4])
   _ = bank.carry_off(0, down(5), 10, 0)
   expect bank.wait(1s).to(1) == :move(:up) and bank.tell(1, :arrived(5)).to(1) == :stop
-  expect bank.tell(1, :stopped) == Reply {} and bank.wait(1h) == Reply {}
+  expect bank.tell(1, :stopped) == no_reply and bank.wait(1h) == no_reply
 }
 
 test "a parking car turns back for a call" {
@@ -800,120 +827,108 @@ test "after a car has left full, a second opens beside the next, until one leave
 
   reply = bank.tell(1, :opened)
   expect reply.to(1) == for_everyone(:up) and reply.to(2) == :open and reply.to(3) is none
-  expect bank.tell(2, :opened)
-    == Reply { instructions: [Instruction { car: 2, action: for_everyone(:up) }] }
+  expect bank.tell(2, :opened) == tells(2, for_everyone(:up))
 
   _ = [bank.close(1), bank.tell(2, :closed), bank.press(up(0))]
   expect bank.tell(1, :opened).instructions == [Instruction { car: 1, action: for_everyone(:up) }]
 }
 
-const service_car = CarSpec { ..lift, start_floor: 0 }
-const low_car = CarSpec { ..service_car, skips: [4, 5] }
-const express = CarSpec { ..service_car, skips: [1, 2, 3] }
-
-// Returns a bank with six floors and these cars.
-fn bank_with(cars: [CarSpec]) -> Bank { Bank.new(6, cars, Settings {}) }
-
 test "a car has to serve its start floor and one more, and only skips floors that are there" {
   skips: List<Int> = each([6], [-1], [0], [1, 2, 3, 4, 5])
-  expect bank_of(CarSpec { ..service_car, skips }) fails :bad_car
-  expect bank_of(CarSpec { ..service_car, skips: [3, 1, 3] }) succeeds
-  expect bank_of(CarSpec { ..service_car, skips: [1, 1, 2, 2, 3, 3, 5] }) succeeds
+  expect bank_of([CarSpec { ..lift, skips }]) fails :bad_car
+  expect bank_of([CarSpec { ..lift, skips: [3, 1, 3] }]) succeeds
+  expect bank_of([CarSpec { ..lift, skips: [1, 1, 2, 2, 3, 3, 5] }]) succeeds
 }
 
 test "a bank of any height can have cars that skip its ends" {
   floors = Int.max_value()
   car = CarSpec { capacity: 10, start_floor: 1, skips: [0, floors - 1] }
-  var bank = Bank.new(floors, [car], Settings {})
+  var bank = bank_of([car], floors: floors)
   expect bank.press(each(up(1), down(2))).notices[0].status == :unservable
   expect bank.tell(0, :pressed(floors - 2)).to(0) == :move(:up)
 }
 
 test "a floor that the car skips can't be pressed in it" {
-  var bank = bank_of(express)
+  var bank = bank_of([express])
   expect bank.tell(0, :pressed(each(1, 2, 3))) fails :floor_not_served
   expect bank.tell(0, :pressed(each(-1, 6))) fails :no_such_floor
 }
 
 test "an express that loses its call stops at the next floor that it serves" {
-  var bank = bank_of(express)
+  var bank = bank_of([express])
   call = each(up(4), trip(5, 0))
   expect bank.press(call).to(0) == :move(:up)
   expect bank.tell(0, :out_of_service).about(call) == :unservable
   for floor in 1..=3 { expect bank.tell(0, :arrived(floor)).to(0) == :move(:up) }
   expect bank.tell(0, :arrived(4)).to(0) == :stop
-  expect bank.tell(0, :stopped) == Reply {} and bank.tick_until(60) == Reply {}
+  expect bank.tell(0, :stopped) == no_reply and bank.tick_until(60) == no_reply
 }
 
 test "an express only turns back for a passenger at a floor that it serves" {
-  var bank = bank_of(express)
+  var bank = bank_of([express])
   _ = [bank.press(up(4)), bank.tell(0, :out_of_service), bank.tell(0, :pressed(0))]
   for floor in 1..=3 { expect bank.tell(0, :arrived(floor)).to(0) == :move(:up) }
   expect bank.tell(0, :arrived(4)).to(0) == :stop and bank.tell(0, :stopped).to(0) == :move(:down)
 }
 
 test "a call with no destination needs a car that serves every floor that way" {
-  var bank = bank_with([low_car, express])
+  var bank = bank_of([low_car, express])
   expect bank.press(each(up(0), up(3), down(4))).notices[0].status == :unservable
   expect bank.press(down(2)).about(down(2)) == :assigned(0)
   expect bank.press(up(4)).about(up(4)) == :assigned(1)
 }
 
 test "a car that's open doesn't board for a call that it doesn't suit" {
-  var bank = bank_of(low_car)
+  var bank = bank_of([low_car])
   _ = [bank.tell(0, :pressed(0)), bank.press(each(up(0), wheelchair(up(0))))]
-  expect bank.tell(0, :opened) == Reply {} and bank.close(0) == Reply {}
+  expect bank.tell(0, :opened) == no_reply and bank.close(0) == no_reply
 }
 
 test "an express that has set off isn't taken to be near the floor that it left" {
-  var bank = bank_with([CarSpec { ..express, start_floor: 4 }, service_car])
+  var bank = bank_of([CarSpec { ..express, start_floor: 4 }, lift])
   _ = [bank.tell(0, :pressed(0)), bank.tell(0, :arrived(3))]
-  expect bank.cars[0].soonest_stop() == 0
+  expect bank.car(0).soonest_stop() == 0
   expect bank.press(up(4)).about(up(4)) == :assigned(1)
 }
 
 test "an idle car only goes to park at a floor that it serves" {
-  var bank = bank_with([CarSpec { ..service_car, start_floor: 2 }, express, low_car])
+  var bank = bank_of([lift_at(2), express, low_car])
   _ = bank.carry_off(0, down(2), 1600, 0)
   expect bank.wait(1s).instructions == [Instruction { car: 2, action: :move(:up) }]
 }
 
 test "an idle car doesn't open beside another for a way in which it serves no floor" {
-  (any_floor, low) =
-    (CarSpec { ..service_car, start_floor: 3 }, CarSpec { ..low_car, start_floor: 3 })
-  var bank = bank_with([any_floor, any_floor, low])
+  (any_floor, low) = (lift_at(3), CarSpec { ..low_car, start_floor: 3 })
+  var bank = bank_of([any_floor, any_floor, low])
   _ = [bank.carry_off(0, up(3), 1600, 5), bank.press(up(3))]
   expect bank.tell(1, :opened).instructions == [Instruction { car: 1, action: for_everyone(:up) }]
 }
 
 test "a destination has to be a floor that lies the call's way" {
-  var bank = bank_of(service_car)
+  var bank = bank_of([lift])
   expect bank.press(Call { ..each(up(2), down(2)), destination: each(6, -1) }) fails :no_such_floor
   expect bank.press(Call { ..up(2), destination: each(2, 1) }) fails :no_such_button
   expect bank.press(Call { ..down(2), destination: each(2, 3) }) fails :no_such_button
 }
 
 test "calls at one floor go to the cars that serve their destinations" {
-  var bank = bank_with([low_car, express])
+  var bank = bank_of([low_car, express])
   for car, call in [trip(0, 2), trip(0, 5)] {
     reply = bank.press(call)
     expect reply.about(call) == :assigned(car) and reply.to(car) == :open
   }
 
-  expect bank.tell(1, :opened) == Reply {
-    instructions: [Instruction { car: 1, action: for_everyone(:up) }],
-    notices: [Notice { call: trip(0, 5), status: :answered(1) }],
-  }
+  expect bank.tell(1, :opened) == answers(for_everyone(:up), [trip(0, 5)], car: 1)
 
   expect bank.tell(1, :pressed(2)) fails :floor_not_served
-  expect bank.tell(1, :pressed(5)) == Reply {} and bank.tick_until(4).to(1) == :close
+  expect bank.tell(1, :pressed(5)) == no_reply and bank.tick_until(4).to(1) == :close
   expect bank.tell(1, :closed).to(1) == :move(:up)
   for floor in 1..=4 { expect bank.tell(1, :arrived(floor)).to(1) == :move(:up) }
   expect bank.tell(1, :arrived(5)).to(1) == :stop
 }
 
 test "a call is unservable until a car that suits it is in service" {
-  var bank = bank_with([low_car, express, service_car])
+  var bank = bank_of([low_car, express, lift])
   _ = bank.tell(2, :out_of_service)
   for call in [trip(2, 5), up(0)] { expect bank.press(call).about(call) == :unservable }
   expect bank.press(down(2)).about(down(2)) == :assigned(0)
@@ -922,29 +937,29 @@ test "a call is unservable until a car that suits it is in service" {
 }
 
 test "one board answers the calls for every destination, and they make no stops" {
-  var bank = bank_of(service_car)
+  var bank = bank_of([lift])
   calls = [trip(0, 2), trip(0, 4), up(0)]
   for call in calls {
     expect bank.press(call).notices == [Notice { call, status: :assigned(0) }]
   }
 
-  expect bank.press(trip(0, 4)) == Reply {}
+  expect bank.press(trip(0, 4)) == no_reply
   expect bank.tell(0, :opened) == answers(for_everyone(:up), calls)
   expect bank.tick_until(4).to(0) == :close
-  expect bank.tell(0, :closed) == Reply {} and bank.tick_until(600) == Reply {}
+  expect bank.tell(0, :closed) == no_reply and bank.tick_until(600) == no_reply
 }
 
 test "a car is only kept for a wheelchair call that it suits" {
-  var bank = bank_with([low_car, CarSpec { ..express, wheelchair_space: 0 }])
+  var bank = bank_of([low_car, CarSpec { ..express, wheelchair_space: 0 }])
   (far, near) = (wheelchair(trip(0, 5)), wheelchair(trip(0, 3)))
   expect bank.press(far).about(far) == :unservable and bank.press(trip(0, 2)).to(0) == :open
   expect bank.tell(0, :opened) == answers(for_everyone(:up), [trip(0, 2)])
   expect bank.press(near) == answers(for_wheelchairs(:up), [near])
-  expect bank.calls.keys() == [far]
+  expect bank.waiting_calls() == [far]
 }
 
 test "a car is kept once for all the wheelchair calls, and then takes all the others" {
-  var bank = bank_of(service_car)
+  var bank = bank_of([lift])
   others = [trip(0, 2), trip(0, 5)]
   for call in others.map(wheelchair) + others { _ = bank.press(call) }
   expect bank.tell(0, :opened) == answers(for_wheelchairs(:up), others.map(wheelchair))
@@ -954,16 +969,17 @@ test "a car is kept once for all the wheelchair calls, and then takes all the ot
 }
 
 test "a full car only passes the calls that it suits" {
-  var bank = bank_with([CarSpec { ..express, start_floor: 5 }, service_car])
+  var bank = bank_of([CarSpec { ..express, start_floor: 5 }, lift])
   calls = [trip(4, 0), wheelchair(trip(4, 0)), trip(4, 2), down(4), trip(3, 0)]
   _ = [bank.tell(0, :pressed(0)), bank.tell(0, :weighed(1600))]
   for call in calls { _ = bank.press(call) }
   _ = [bank.tell(0, :arrived(4)), bank.tell(0, :arrived(3))]
-  expect calls.map(call => bank.calls[call].due == bank.now) == [true, true, false, false, false]
+  expect calls.map(call => bank.waiting(call).due == bank.now())
+    == [true, true, false, false, false]
 }
 
 test "a full car hands on each call that it passes, to a car that suits it" {
-  var bank = bank_with([lift, express, CarSpec { ..service_car, skips: [0, 1], start_floor: 2 }])
+  var bank = bank_of([lift_at(5), express, CarSpec { ..lift, skips: [0, 1], start_floor: 2 }])
   _ = [bank.tell(0, :pressed(0)), bank.press(trip(4, 0)), bank.press(trip(4, 2))]
   _ = [bank.press(trip(4, 1)), bank.tell(0, :weighed(1600))]
   expect bank.tell(0, :arrived(4)).notices == [
@@ -974,7 +990,7 @@ test "a full car hands on each call that it passes, to a car that suits it" {
 
 // Has a car that's standing at floor 4 answer a call there, go from one load to another, and shut
 // its doors. It's then taken out of service.
-fn Bank.call_at_4(edit self, car: Int, call: Call, load: Int, new_load: Int) {
+fn TestBank.call_at_4(edit self, car: Int, call: Call, load: Int, new_load: Int) {
   _ = [@tell(car, :weighed(load)), @tell(car, :in_service), @press(call)]
   expect @tell(car, :opened).about(call) == :answered(car)
   _ = [@tell(car, :weighed(new_load)), @tell(car, :pressed(0)), @wait(12s), @tell(car, :closed)]
@@ -983,8 +999,8 @@ fn Bank.call_at_4(edit self, car: Int, call: Call, load: Int, new_load: Int) {
 
 // Returns a bank whose cars stand at floor 4, out of service, where people have lately called for
 // floors 0 and 2. Car 0 took them.
-fn bank_at_4(cars: [CarSpec]) -> Bank {
-  var bank = bank_with(([service_car] + cars).map(car => CarSpec { ..car, start_floor: 4 }))
+fn bank_at_4(cars: [CarSpec]) -> TestBank {
+  var bank = bank_of(([lift] + cars).map(car => CarSpec { ..car, start_floor: 4 }))
   for car in 0..=cars.size { _ = bank.tell(car, :out_of_service) }
   _ = bank.press(trip(4, 2))
   bank.call_at_4(0, trip(4, 0), 0, 75)
@@ -992,43 +1008,43 @@ fn bank_at_4(cars: [CarSpec]) -> Bank {
 }
 
 // Presses each button, and returns whether its call is due at once.
-fn Bank.are_due(edit self, calls: [Call]) -> List<Bool> {
+fn TestBank.are_due(edit self, calls: [Call]) -> List<Bool> {
   for call in calls { _ = @press(call) }
-  calls.map(call => @calls[call].due <= @now)
+  calls.map(call => @waiting(call).due <= @now())
 }
 
 test "a car only misses the calls that it suits" {
   is_express = each(false, true)
-  var bank = bank_at_4([if is_express { express } else { service_car }])
+  var bank = bank_at_4([if is_express { express } else { lift }])
   if each(false, true) and is_express { _ = bank.press(trip(4, 2)) }
   bank.call_at_4(1, trip(4, 0), 1200, 1200)
   expect bank.are_due([trip(4, 0), trip(4, 2), down(4)]) == [true, not is_express, not is_express]
 }
 
 test "a car that takes people only makes up for the misses of the calls that it suits" {
-  var bank = bank_at_4([service_car, express])
+  var bank = bank_at_4([lift, express])
   bank.call_at_4(1, trip(4, 2), 1200, 1200)
   bank.call_at_4(2, trip(4, 0), 0, 75)
   expect bank.are_due([trip(4, 0), trip(4, 2), down(4)]) == [false, true, true]
 }
 
 // Has a wheelchair fill a car that's standing at floor 4, while people wait for floors 0 and 2.
-fn Bank.keep_out_at_4(edit self, car: Int) {
+fn TestBank.keep_out_at_4(edit self, car: Int) {
   _ = [@press(trip(4, 0)), @press(trip(4, 2))]
   @call_at_4(car, wheelchair(trip(4, 0)), 0, 1500)
 }
 
 // Returns whom a car that's standing at floor 4 boards for, if a wheelchair wants it too.
-fn Bank.audience_at_4(edit self, car: Int) -> Action? {
+fn TestBank.audience_at_4(edit self, car: Int) -> Action? {
   _ = [@press(wheelchair(trip(4, 2))), @tell(car, :in_service)]
   @tell(car, :opened).to(car)
 }
 
-const skips_0 = CarSpec { ..service_car, skips: [0] }
+const skips_0 = CarSpec { ..lift, skips: [0] }
 
 test "a wheelchair's car only earns a turn for the calls that it suits" {
   is_express = each(false, true)
-  var bank = bank_at_4([if is_express { express } else { service_car }, skips_0])
+  var bank = bank_at_4([if is_express { express } else { lift }, skips_0])
   bank.keep_out_at_4(1)
   _ = bank.wait(90s)
   expect bank.audience_at_4(2)
@@ -1036,15 +1052,15 @@ test "a wheelchair's car only earns a turn for the calls that it suits" {
 }
 
 test "a turn is owed by any car that suits the call, whichever earned it" {
-  var bank = bank_at_4([express, service_car])
+  var bank = bank_at_4([express, lift])
   bank.keep_out_at_4(1)
   _ = bank.wait(90s)
   expect bank.audience_at_4(2) == for_everyone(:down)
-  expect bank.calls.keys() == [wheelchair(trip(4, 2))]
+  expect bank.waiting_calls() == [wheelchair(trip(4, 2))]
 }
 
 test "a car only uses up the turns of the calls that it suits" {
-  var bank = bank_at_4([service_car, express, service_car])
+  var bank = bank_at_4([lift, express, lift])
   bank.keep_out_at_4(1)
   _ = bank.wait(90s)
   bank.call_at_4(2, trip(4, 0), 0, 75)
@@ -1052,14 +1068,14 @@ test "a car only uses up the turns of the calls that it suits" {
 }
 
 test "a second car only opens for a crowd that it could carry" {
-  var bank = bank_with([express, express, low_car, express])
+  var bank = bank_of([express, express, low_car, express])
   _ = [bank.carry_off(0, trip(0, 5), 1600, 5), bank.press(trip(0, 5))]
   expect bank.tell(1, :opened).instructions
     == [Instruction { car: 1, action: for_everyone(:up) }, Instruction { car: 3, action: :open }]
 }
 
 test "a car that can't carry a crowd doesn't show that it has gone" {
-  var bank = bank_with([express, express, low_car, express])
+  var bank = bank_of([express, express, low_car, express])
   _ = [bank.carry_off(0, trip(0, 5), 1600, 5), bank.carry_off(2, trip(0, 2), 75, 2)]
   _ = bank.press(trip(0, 5))
   expect bank.tell(1, :opened).to(3) == :open
@@ -1067,12 +1083,12 @@ test "a car that can't carry a crowd doesn't show that it has gone" {
 
 test "a wheelchair stands aside only once for turns that were earned by cars that don't suit it" {
   is_express = each(false, true)
-  earner = if is_express { express } else { service_car }
-  var bank = bank_at_4([express, service_car, earner, service_car])
+  earner = if is_express { express } else { lift }
+  var bank = bank_at_4([express, lift, earner, lift])
   bank.keep_out_at_4(1)
   _ = [bank.wait(90s), bank.press(wheelchair(trip(4, 2)))]
   bank.call_at_4(2, trip(4, 0), 0, 1500)
-  expect bank.calls.has(wheelchair(trip(4, 2)))
+  expect bank.waiting_calls().has(wheelchair(trip(4, 2)))
 
   // An express leaves that call waiting. A service car answers it, so the next is a new one.
   bank.keep_out_at_4(3)
@@ -1083,8 +1099,7 @@ test "a wheelchair stands aside only once for turns that were earned by cars tha
 
 test "a tighter car's miss after a minute gives a roomier one a try, whichever cars suit the call" {
   (is_split, is_late) = (each(false, true), each(false, true))
-  var bank =
-    bank_at_4([service_car, service_car, service_car, if is_split { express } else { lift }])
+  var bank = bank_at_4([lift, lift, lift, if is_split { express } else { lift_at(5) }])
   bank.call_at_4(1, trip(4, 2), 1000, 1000)
   _ = [bank.press(trip(4, 2)), bank.wait(if is_late { 48s } else { 47s })]
   bank.call_at_4(2, trip(4, 2), 1200, 1200)
@@ -1093,64 +1108,60 @@ test "a tighter car's miss after a minute gives a roomier one a try, whichever c
 }
 
 test "a car that opens for another destination doesn't miss again a call that it's too tight for" {
-  var bank = bank_at_4([service_car, express, service_car])
+  var bank = bank_at_4([lift, express, lift])
   bank.call_at_4(1, trip(4, 2), 1200, 1200)
   bank.call_at_4(2, trip(4, 0), 0, 75)
   _ = [bank.press(trip(4, 2)), bank.wait(1s)]
-  retry_at = bank.now + 1m
-  edit missed = bank.calls[trip(4, 2)].missed else panic("car 1 has missed the call")
+  retry_at = bank.now() + 1m
+  edit missed = bank.waiting(trip(4, 2)).missed else panic("car 1 has missed the call")
   missed.retry_at = retry_at
 
   bank.call_at_4(3, trip(4, 0), 1200, 1200)
-  expect bank.calls[trip(4, 2)].missed?.retry_at == retry_at
+  expect bank.waiting(trip(4, 2)).missed?.retry_at == retry_at
     and bank.are_due([trip(4, 0)]) == [true]
 }
 
-const big_car = CarSpec { ..service_car, capacity: 5000 }
-
 // Reports someone going through car 0's doorway, and returns the reply to the load after that.
-fn Bank.pass_through(edit self, load: Int) -> Reply {
-  expect @tell(0, :blocked) == Reply {}
+fn TestBank.pass_through(edit self, load: Int) -> SeenReply {
+  expect @tell(0, :blocked) == no_reply
   @tell(0, :weighed(load))
 }
 
 // Reports one of these loads every 2 s from the given time, and expects no reply meanwhile.
-fn Bank.pass_quietly(edit self, first_second: Int, loads: [Int]) {
-  for at, load in loads {
-    expect @tick_until(first_second + 2 * at) == Reply {} and @pass_through(load) == Reply {}
+fn TestBank.pass_quietly(edit self, first_second: Int, loads: [Int]) {
+  for step, load in loads {
+    expect @tick_until(first_second + 2 * step) == no_reply and @pass_through(load) == no_reply
   }
 }
 
 // Returns the load after each step from one number of people to another.
 fn loads_from(first: Int, last: Int) -> List<Int> {
-  List.filled_by((last - first).abs() + 1, at => 75 * (first + at * (last - first).sign()))
+  List.filled_by((last - first).abs() + 1, step => 75 * (first + step * (last - first).sign()))
 }
 
-fn notice_of(call: Call, status: Status) -> Reply { Reply { notices: [Notice { call, status }] } }
-
 // Returns a bank at 3 s, whose big car has just taken one person at floor 0, and is wanted at 4.
-fn filling_bank() -> Bank {
-  var bank = bank_of(big_car)
-  expect bank.press(up(0)).to(0) == :open and bank.tick_until(2) == Reply {}
+fn filling_bank() -> TestBank {
+  var bank = bank_of([big_lift])
+  expect bank.press(up(0)).to(0) == :open and bank.tick_until(2) == no_reply
   expect bank.tell(0, :opened) == answers(for_everyone(:up), [up(0)])
   expect bank.press(down(4)) == notice_of(down(4), :assigned(0))
   bank.pass_quietly(3, [75])
-  expect bank.tell(0, :pressed(5)) == Reply {}
+  expect bank.tell(0, :pressed(5)) == no_reply
   bank
 }
 
 test "a car keeps its calls while a crowd is getting in" {
   var bank = filling_bank()
   bank.pass_quietly(5, loads_from(2, 45))
-  expect bank.tick_until(95) == Reply { instructions: [Instruction { car: 0, action: :close }] }
+  expect bank.tick_until(95) == tells(0, :close)
 }
 
 // Returns a bank at 71 s, whose big car has been letting 45 people out at floor 1, and has 12 left.
-fn emptying_bank() -> Bank {
-  var bank = bank_opening_at_1(big_car, 3375)
-  expect bank.tick_until(5) == Reply {} and bank.tell(0, :opened) == Reply {}
+fn emptying_bank() -> TestBank {
+  var bank = bank_opening_at_1(big_lift, 3375)
+  expect bank.tick_until(5) == no_reply and bank.tell(0, :opened) == no_reply
   bank.pass_quietly(6, loads_from(44, 12))
-  expect bank.tick_until(71) == Reply {}
+  expect bank.tick_until(71) == no_reply
   bank
 }
 
@@ -1164,7 +1175,7 @@ test "a wheelchair gets a car that a crowd is leaving, once the last of them is 
   call = wheelchair(up(1))
   expect bank.press(call) == notice_of(call, :assigned(0))
   bank.pass_quietly(72, loads_from(11, 1))
-  expect bank.tick_until(94) == Reply {}
+  expect bank.tick_until(94) == no_reply
   expect bank.pass_through(0) == answers(for_wheelchairs(:up), [call])
 }
 
@@ -1172,44 +1183,44 @@ test "a car stalls a minute after the last person got in, and works again with t
   var bank = filling_bank()
   bank.pass_quietly(5, loads_from(2, 10) + List.filled(29, 750))
   expect bank.tick_until(81) == notice_of(down(4), :unservable)
-  expect bank.pass_through(750) == Reply {}
+  expect bank.pass_through(750) == no_reply
   bank.pass_quietly(83, List.filled(9, 750))
-  expect bank.tick_until(101) == Reply {}
-  expect bank.pass_through(675) == Reply {} and bank.pass_through(750) == Reply {}
+  expect bank.tick_until(101) == no_reply
+  expect bank.pass_through(675) == no_reply and bank.pass_through(750) == no_reply
   expect bank.pass_through(825) == notice_of(down(4), :assigned(0))
 }
 
 test "a car that's out of service takes no calls, however many get in" {
   var bank = filling_bank()
   bank.pass_quietly(5, loads_from(2, 4))
-  expect bank.tick_until(10) == Reply {}
+  expect bank.tick_until(10) == no_reply
   expect bank.tell(0, :out_of_service) == notice_of(down(4), :unservable)
   bank.pass_quietly(11, loads_from(5, 45))
 }
 
 test "a change of load doesn't keep a car that never arrives from stalling" {
-  var bank = bank_of(big_car)
+  var bank = bank_of([big_lift])
   expect bank.press(down(4)).to(0) == :move(:up)
   for (second, load) in [(30, 75), (50, 150)] {
-    expect bank.tick_until(second) == Reply {} and bank.tell(0, :weighed(load)) == Reply {}
+    expect bank.tick_until(second) == no_reply and bank.tell(0, :weighed(load)) == no_reply
   }
 
   expect bank.tick_until(60) == notice_of(down(4), :unservable)
 }
 
 test "a change of load counts while the doors are opening or closing too" {
-  var bank = bank_of(big_car)
+  var bank = bank_of([big_lift])
   _ = [bank.tell(0, :pressed(0)), bank.press(down(4))]
   if each(false, true) {
-    expect bank.tell(0, :opened) == Reply {} and bank.wait(4s).to(0) == :close
+    expect bank.tell(0, :opened) == no_reply and bank.wait(4s).to(0) == :close
   }
 
-  expect bank.tick_until(30) == Reply {} and bank.tell(0, :weighed(75)) == Reply {}
+  expect bank.tick_until(30) == no_reply and bank.tell(0, :weighed(75)) == no_reply
   expect bank.tick_until(90) == notice_of(down(4), :unservable)
 }
 
 test "a stalled car boards those in front of it as soon as somebody gets out" {
-  var bank = bank_of(big_car)
+  var bank = bank_of([big_lift])
   _ = [bank.tell(0, :weighed(150)), bank.tell(0, :pressed(0)), bank.tell(0, :opened)]
   bank.pass_quietly(2, List.filled(30, 150))
   expect bank.press(up(0)) == notice_of(up(0), :unservable)
@@ -1217,30 +1228,30 @@ test "a stalled car boards those in front of it as soon as somebody gets out" {
 }
 
 test "a car misses a call that's pressed again during its stop, though someone gets out later" {
-  var bank = bank_at_4([express, service_car, service_car])
+  var bank = bank_at_4([express, lift, lift])
   bank.call_at_4(2, trip(4, 2), 1100, 1100)
-  first_miss = bank.now
+  first_miss = bank.now()
   bank.call_at_4(1, trip(4, 0), 0, 75)
 
   _ = [bank.tell(3, :weighed(1275)), bank.tell(3, :in_service), bank.press(trip(4, 0))]
   expect bank.tell(3, :opened).about(trip(4, 0)) == :answered(3)
   _ = [bank.tell(3, :pressed(0)), bank.wait(1s), bank.press(trip(4, 2)), bank.wait(1s)]
   _ = [bank.tell(3, :weighed(1200)), bank.close(3)]
-  expect bank.calls[trip(4, 2)].missed?.retry_at == bank.now + (bank.now - first_miss)
+  expect bank.waiting(trip(4, 2)).missed?.retry_at == bank.now() + (bank.now() - first_miss)
 }
 
 // Returns a bank at 3 s, whose car has brought this load to floor 1, and has been told to open.
-fn bank_opening_at_1(car: CarSpec, load: Int, settings: Settings = Settings {}) -> Bank {
-  var bank = bank_of(car, settings)
+fn bank_opening_at_1(car: CarSpec, load: Int, settings: Settings = Settings {}) -> TestBank {
+  var bank = bank_of([car], settings)
   _ = [bank.tell(0, :weighed(load)), bank.tell(0, :pressed(1)), bank.tick_until(2)]
-  expect bank.tell(0, :arrived(1)).to(0) == :stop and bank.tick_until(3) == Reply {}
+  expect bank.tell(0, :arrived(1)).to(0) == :stop and bank.tick_until(3) == no_reply
   expect bank.tell(0, :stopped).to(0) == :open
   bank
 }
 
 // Returns a bank at 5 s, whose car has opened with 12 riders, and is kept for a wheelchair.
-fn bank_kept_with_riders() -> Bank {
-  var bank = bank_opening_at_1(service_car, 900, Settings { send_empty_car: false })
+fn bank_kept_with_riders() -> TestBank {
+  var bank = bank_opening_at_1(lift, 900, Settings { send_empty_car: false })
   _ = [bank.tick_until(4), bank.press(up(1)), bank.press(wheelchair(up(1))), bank.tick_until(5)]
   expect bank.tell(0, :opened) == answers(for_wheelchairs(:up), [wheelchair(up(1))])
   bank
@@ -1253,7 +1264,7 @@ test "a wheelchair's time starts again with each rider who gets out" {
 }
 
 test "only a load that's lower than any before it at that stop adds to a wheelchair's time" {
-  var bank = bank_opening_at_1(service_car, 900, Settings { send_empty_car: false })
+  var bank = bank_opening_at_1(lift, 900, Settings { send_empty_car: false })
   call = wheelchair(up(1))
   _ = [bank.tick_until(5), bank.tell(0, :opened)]
   bank.pass_quietly(6, [750, 900])
@@ -1265,14 +1276,14 @@ test "only a load that's lower than any before it at that stop adds to a wheelch
 
 test "a rider who gets out once the time is up doesn't start it again" {
   var bank = bank_kept_with_riders()
-  expect bank.report(Moment.from_seconds(17), :car(CarReport { car: 0, event: :weighed(825) }))
+  expect bank.report(at(17), :car(CarReport { car: 0, event: :weighed(825) }))
     == answers(for_everyone(:up), [up(1)])
 }
 
 // Returns a bank at 2 s with 12 floors. Car 0 has taken on 750 kg at floor 0, and has the call from
 // floor 1. If its riders are going there, it keeps that even when full. Car 1 is idle at the top.
-fn bank_with_spare_car(stop: Int) -> Bank {
-  var bank = Bank.new(12, [service_car, CarSpec { ..service_car, start_floor: 11 }], Settings {})
+fn bank_with_spare_car(stop: Int) -> TestBank {
+  var bank = bank_of([lift, lift_at(11)], floors: 12)
   _ = [bank.press(up(0)), bank.tick_until(2), bank.tell(0, :opened)]
   _ = [bank.tell(0, :weighed(750)), bank.tell(0, :pressed(stop))]
   expect bank.press(up(1)) == notice_of(up(1), :assigned(0))
@@ -1281,12 +1292,12 @@ fn bank_with_spare_car(stop: Int) -> Bank {
 
 // Has car 0 report these loads in a cycle, one each second, and never finish closing. Returns when
 // the call from floor 1 goes to car 1, if it does within ten minutes.
-fn Bank.jam_with(edit self, loads: [Int]) -> Moment? {
+fn TestBank.jam_with(edit self, loads: [Int]) -> Moment? {
   for second in 0..600 {
     notices = @wait(1s).notices + @tell(0, :weighed(loads[second % loads.size])).notices
     if notices.is_empty() { continue }
     expect notices == [Notice { call: up(1), status: :assigned(1) }]
-    return @now
+    return @now()
   }
 
   none
@@ -1295,16 +1306,16 @@ fn Bank.jam_with(edit self, loads: [Int]) -> Moment? {
 test "a load that flickers, steps in and out or overloads by turns doesn't hide jammed doors" {
   (stop, load) = each((5, 751), (5, 825), (1, 1700))
   var bank = bank_with_spare_car(stop)
-  expect bank.jam_with([load, 750]) == Moment.from_seconds(63)
+  expect bank.jam_with([load, 750]) == at(63)
 }
 
 test "a car that empties and fills only stalls once someone is just stepping out and in" {
-  var bank = bank_opening_at_1(big_car, 3375)
-  expect bank.tick_until(5) == Reply {} and bank.tell(0, :opened) == Reply {}
+  var bank = bank_opening_at_1(big_lift, 3375)
+  expect bank.tick_until(5) == no_reply and bank.tell(0, :opened) == no_reply
   expect bank.press(up(1)) == answers(for_everyone(:up), [up(1)])
   expect bank.press(down(4)) == notice_of(down(4), :assigned(0))
   bank.pass_quietly(6, loads_from(44, 0) + [75])
-  expect bank.tell(0, :pressed(5)) == Reply {}
+  expect bank.tell(0, :pressed(5)) == no_reply
   bank.pass_quietly(98, loads_from(2, 45))
   bank.pass_quietly(186, List.filled_by(29, step => if step % 2 == 0 { 3300 } else { 3375 }))
   expect bank.tick_until(244) == notice_of(down(4), :unservable)
@@ -1314,7 +1325,7 @@ type Loads = List<u16> where 1 <= it.size <= 8
 
 test "no loads that only go round hold a jammed car's calls" (loads: Loads) {
   var bank = bank_with_spare_car(1)
-  latest = bank.now + 2s * loads.size + bank.settings.stall_time
+  latest = bank.now() + 2s * loads.size + bank.settings().stall_time
   expect bank.jam_with(loads.map(load => Int(load))) is some(moved_at) and moved_at <= latest
 }
 
@@ -1325,7 +1336,7 @@ test "nor do they keep a car for a wheelchair, however often that's pressed" (lo
     _ = bank.press(wheelchair(up(1)))
 
     // That's time for the loads to go round a few times, and for both of the wheelchair's tries.
-    if step >= 60 { expect not bank.cars[0].is_kept() }
+    if step >= 60 { expect not bank.car(0).is_kept() }
   }
 }
 
@@ -1334,11 +1345,11 @@ type Steps = List<(u8, u8)> where it.size <= 20
 // Each step is the seconds until the next person goes through the doors, and their weight.
 test "a car that steadily empties and then fills never stalls" (out: Steps, into: Steps) {
   var load = out.sum(((_, weight)) => 1 + Int(weight))
-  var bank = bank_opening_at_1(CarSpec { ..big_car, capacity: 10_000 }, load)
+  var bank = bank_opening_at_1(CarSpec { ..big_lift, capacity: 10_000 }, load)
   expect bank.press(down(4)) == notice_of(down(4), :assigned(0))
   for step, (gap, weight) in out + into {
     load += (1 + Int(weight)) * if step < out.size { -1 } else { 1 }
-    expect bank.wait(1s * (Int(gap) % 60)) == Reply {} and bank.pass_through(load) == Reply {}
+    expect bank.wait(1s * (Int(gap) % 60)) == no_reply and bank.pass_through(load) == no_reply
   }
 }
 
@@ -1346,8 +1357,8 @@ test "a stop's loads still count for nothing once its doors have had to reopen" 
   var bank = bank_with_spare_car(1)
   expect bank.tick_until(6).to(0) == :close
   _ = bank.tell(0, :weighed(1700))
-  expect bank.tell(0, each(:blocked, :closed)).to(0) == :open and bank.tell(0, :opened) == Reply {}
-  expect bank.jam_with([750, 1700]) == Moment.from_seconds(66)
+  expect bank.tell(0, each(:blocked, :closed)).to(0) == :open and bank.tell(0, :opened) == no_reply
+  expect bank.jam_with([750, 1700]) == at(66)
 }
 
 test "the loads of one stop count again at the next" {
@@ -1355,25 +1366,25 @@ test "the loads of one stop count again at the next" {
   _ = [bank.close(0), bank.tell(0, :arrived(1)), bank.stop_and_open(0), bank.press(down(3))]
   _ = [bank.wait(30s), bank.tell(0, :weighed(675))]
   _ = bank.wait(59s)
-  expect bank.cars[0].is_working()
+  expect bank.car(0).is_working()
   _ = bank.wait(1s)
-  expect bank.cars[0].progress.is_stalled
+  expect bank.car(0).progress.is_stalled
 }
 
 test "a wheelchair call only leaves an emptying car for an idle one if it has a move left" {
-  var bank = bank_with([big_car, big_car])
+  var bank = bank_of([big_lift, big_lift])
   (call, moves_left) = (wheelchair(up(0)), each(0, 1))
   _ = [bank.tell(1, :out_of_service), bank.tell(0, :pressed(0)), bank.tell(0, :weighed(4500))]
   expect bank.press(call).about(call) == :assigned(0)
-  bank.calls[call].moves_left = moves_left
+  bank.waiting(call).moves_left = moves_left
   _ = bank.tell(1, :in_service)
   expect bank.wait(1s).about(call) == if moves_left == 1 { :assigned(1) } else { none }
 }
 
 test "a wheelchair call stays with an idle car at the next floor while that's working its doors" {
   settings = Settings { floor_time: 10s, stop_time: 1s }
-  var bank = Bank.new(6, [big_car, CarSpec { ..big_car, start_floor: 1 }], settings)
+  var bank = bank_of([big_lift, CarSpec { ..big_lift, start_floor: 1 }], settings)
   call = wheelchair(up(0))
   _ = [bank.tell(0, :pressed(0)), bank.tell(0, :weighed(4500)), bank.tell(1, :pressed(1))]
-  expect bank.press(call).about(call) == :assigned(1) and bank.tick_until(10) == Reply {}
+  expect bank.press(call).about(call) == :assigned(1) and bank.tick_until(10) == no_reply
 }

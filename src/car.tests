@@ -1,4 +1,4 @@
-fn at(seconds: Int) -> Moment { Moment.from_seconds(seconds) }
+import /tests/fixtures { at }
 
 // Reports an event, and returns the answer.
 fn Car.hear(edit self, event: CarEvent, seconds: Int = 0) -> Action? {

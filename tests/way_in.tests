@@ -1,7 +1,7 @@
 // Crowds that name their destinations, and get in turn into the first car that will carry them.
 
 import /src/settings { CarSpec, Settings }
-import ./fixtures { at, lift }
+import ./fixtures { at, express, lift, low_car }
 import ./referee { Referee }
 import ./sim/crowd { Crowd, Pace }
 import ./sim/traffic { Person }
@@ -26,11 +26,10 @@ fn carry_in(floors: Int, cars: [CarSpec], people: [Person]) -> Crowd {
 }
 
 test "a crowd for the upper deck keeps nobody from the low cars, or from the service car" {
-  (low, express) = (car_that_skips([4, 5]), car_that_skips([1, 2, 3]))
   (to_floor_2, from_floor_2) = (caller(0, 2, at(120)), caller(2, 5, at(120)))
   arrival = carry_in(
     6,
-    [low, low, express, express, lift],
+    [low_car, low_car, express, express, lift],
     crowd_for([4, 5], 1500) + [to_floor_2, from_floor_2],
   )
 
