@@ -1,3 +1,5 @@
+// Helpers for the tests in tests/bank/, which has a file for each subject.
+
 import ./src/boarding { Boarding }
 import ./src/call { Status }
 import ./src/direction { Direction }
@@ -107,204 +109,68 @@ pub fn TestBank.close(edit self, car: Int) -> SeenReply {
   @tell(car, :closed)
 }
 
-test "each car follows its own passengers" {
-  var bank = bank_at([0, 5])
-  expect bank.tell(1, :pressed(4)).instructions == [Instruction { car: 1, action: :move(:down) }]
-  expect bank.tell(0, :pressed(0)).to(0) == :open and bank.tell(0, :opened).to(0) is none
-  expect bank.wait(4s).instructions == [Instruction { car: 0, action: :close }]
+// Has the car, which is standing at the call's floor, take on a load there and shut its doors.
+pub fn TestBank.carry_off(edit self, car: Int, call: Call, load: Int, to: Int) -> SeenReply {
+  expect @press(call).to(car) == :open and @tell(car, :opened).about(call) == :answered(car)
+  _ = [@tell(car, :weighed(load)), @tell(car, :pressed(to))]
+  @close(car)
 }
 
-test "a bank that makes no sense is refused" {
-  car = CarSpec { capacity: 10, start_floor: 0 }
-  expect Bank.new(each(-1, 0, 1), [car], Settings {}) fails :too_few_floors
-  expect Bank.new(2, [], Settings {}) fails :no_cars
-  expect Bank.new(2, [car, CarSpec { ..car, capacity: 0 }], Settings {}) fails :bad_car
-  expect Bank.new(2, [CarSpec { ..car, start_floor: each(-1, 2) }], Settings {}) fails :bad_car
-  expect Bank.new(
-    2,
-    [CarSpec { ..car, wheelchair_space: each(-1, 11) }],
-    Settings {},
-  ) fails :bad_car
-  expect Bank.new(2, [car], Settings { dwell: each(0s, 60s) }) fails :bad_setting
-  expect Bank.new(2, [car], Settings { full_percent: each(0, 101) }) fails :bad_setting
+// Returns a bank at 2 s, whose car has just opened for both down buttons at floor 5.
+pub fn kept_bank(car: CarSpec = lift_at(5), settings: Settings = Settings {}) -> TestBank {
+  var bank = bank_of([car], settings)
+  _ = [bank.press(down(5)), bank.press(wheelchair(down(5))), bank.tick_until(2)]
+  expect bank.tell(0, :opened) == answers(for_wheelchairs(:down), [wheelchair(down(5))])
+  bank
 }
 
-test "a refused report doesn't move the clock" {
-  var bank = bank_at([0])
-  later = at(9)
-  expect bank.report(later, :car(CarReport { car: each(-1, 1), event: :opened })) fails :no_such_car
-  expect bank.wait(1s) succeeds
-  expect bank.report(Moment.epoch(), :tick) fails :time_ran_backward
+// Has a car that's standing at floor 4 answer a call there, go from one load to another, and shut
+// its doors. It's then taken out of service.
+pub fn TestBank.call_at_4(edit self, car: Int, call: Call, load: Int, new_load: Int) {
+  _ = [@tell(car, :weighed(load)), @tell(car, :in_service), @press(call)]
+  expect @tell(car, :opened).about(call) == :answered(car)
+  _ = [@tell(car, :weighed(new_load)), @tell(car, :pressed(0)), @wait(12s), @tell(car, :closed)]
+  _ = @tell(car, :out_of_service)
 }
 
-test "a setup is refused for its floors first, then for having no cars, then for its settings" {
-  settings = Settings { dwell: 0s }
-  expect Bank.new(1, [], settings) fails :too_few_floors
-  expect Bank.new(6, [], settings) fails :no_cars
-  expect Bank.new(6, [CarSpec { ..lift, capacity: 0 }], settings) fails :bad_setting
+// Returns a bank whose cars stand at floor 4, out of service, where people have lately called for
+// floors 0 and 2. Car 0 took them.
+pub fn bank_at_4(cars: [CarSpec]) -> TestBank {
+  var bank = bank_of(([lift] + cars).map(car => CarSpec { ..car, start_floor: 4 }))
+  for car in 0..=cars.size { _ = bank.tell(car, :out_of_service) }
+  _ = bank.press(trip(4, 2))
+  bank.call_at_4(0, trip(4, 0), 0, 75)
+  bank
 }
 
-test "a report is refused for its time before its car, and for being out of turn before its floor" {
-  var bank = bank_of([lift])
-  _ = bank.wait(5s)
-  stopped = Event.car(CarReport { car: 9, event: :stopped })
-  expect bank.report(at(4), stopped) fails :time_ran_backward
-  expect bank.tell(0, :arrived(3)) fails :out_of_turn
+// Returns a bank at 3 s, whose car has brought this load to floor 1, and has been told to open.
+pub fn bank_opening_at_1(car: CarSpec, load: Int, settings: Settings = Settings {}) -> TestBank {
+  var bank = bank_of([car], settings)
+  _ = [bank.tell(0, :weighed(load)), bank.tell(0, :pressed(1)), bank.tick_until(2)]
+  expect bank.tell(0, :arrived(1)).to(0) == :stop and bank.tick_until(3) == no_reply
+  expect bank.tell(0, :stopped).to(0) == :open
+  bank
 }
 
-test "a call is assigned once, and answered when its car has opened" {
-  var bank = bank_at([0, 5])
-  reply = bank.press(up(4))
-  expect reply.about(up(4)) == :assigned(1) and reply.to(1) == :move(:down)
-  expect bank.press(up(4)) == no_reply
-  expect bank.tell(1, :arrived(4)).to(1) == :stop
-  expect bank.stop_and_open(1) == answers(for_everyone(:up), [up(4)], car: 1)
+// Reports someone going through car 0's doorway, and returns the reply to the load after that.
+pub fn TestBank.pass_through(edit self, load: Int) -> SeenReply {
+  expect @tell(0, :blocked) == no_reply
+  @tell(0, :weighed(load))
 }
 
-test "a call goes to the car that will get there first, which may not be the nearest" {
-  var bank = bank_at([0, 3])
-  _ = bank.tell(1, :pressed(top))
-  expect bank.press(down(2)).about(down(2)) == :assigned(0)
-}
-
-test "a call moves when its car has become much the slower, and not for a small gain" {
-  var bank = bank_at([2, 1])
-  expect bank.press(down(6)).about(down(6)) == :assigned(0)
-  _ = [bank.tell(1, :pressed(6)), bank.tell(1, :arrived(2)), bank.tell(1, :arrived(3))]
-  expect bank.wait(1s).notices == []
-
-  _ = bank.tell(0, :pressed(4))
-  expect bank.wait(1s).about(down(6)) == :assigned(1)
-}
-
-test "a car stops for calls that go its way, and comes back for the others" {
-  var bank = bank_at([0])
-  _ = [bank.tell(0, :pressed(3)), bank.press(down(1)), bank.press(up(2))]
-  expect bank.tell(0, :arrived(1)).to(0) == :move(:up)
-  expect bank.tell(0, :arrived(2)).to(0) == :stop
-    and bank.stop_and_open(0).to(0) == for_everyone(:up)
-  expect bank.close(0).to(0) == :move(:up)
-  expect bank.tell(0, :arrived(3)).to(0) == :stop and bank.stop_and_open(0).to(0) is none
-  expect bank.close(0).to(0) == :move(:down)
-}
-
-test "a car boards one direction at a time" {
-  var bank = bank_at([3])
-  _ = [bank.press(up(3)), bank.press(down(3))]
-  expect bank.tell(0, :opened).to(0) == for_everyone(:up) and bank.wait(1s) == no_reply
-  expect bank.close(0).to(0) == :open and bank.tell(0, :opened).to(0) == for_everyone(:down)
-}
-
-test "pressing again and again doesn't keep a car from its other work" {
-  var bank = bank_at([3])
-  _ = [bank.press(up(3)), bank.tell(0, :opened), bank.press(up(each(0, 5))), bank.wait(3s)]
-  expect bank.press(up(3)).about(up(3)) == :answered(0)
-  expect bank.wait(1s).to(0) == :close
-  expect bank.press(up(3)).about(up(3)) == :assigned(0)
-  expect bank.tell(0, :closed).to(0) is some(:move(_))
-}
-
-test "no pressing in the hall holds a car that nobody gets into" (presses: List<(u8, Bool, Need)>) {
-  var bank = bank_at([3])
-  _ = [bank.press(up(3)), bank.tell(0, :opened)]
-  for (gap, is_up, need) in presses {
-    for _ in 0..gap % 12 {
-      if bank.wait(1s).to(0) == :close { return }
-      expect bank.now() - Moment.epoch()
-        < bank.settings().dwell * 2 + bank.settings().wheelchair_dwell
-    }
-
-    _ = bank.press(Call { floor: 3, direction: if is_up { :up } else { :down }, need })
+// Reports one of these loads every 2 s from the given time, and expects no reply meanwhile.
+pub fn TestBank.pass_quietly(edit self, first_second: Int, loads: [Int]) {
+  for step, load in loads {
+    expect @tick_until(first_second + 2 * step) == no_reply and @pass_through(load) == no_reply
   }
 }
 
-test "pressing again doesn't keep a car from those at its floor who are going the other way" {
-  var bank = bank_at([3])
-  _ = [bank.press(up(3)), bank.press(down(3))]
-  for call in [up(3), down(3), up(3)] {
-    expect bank.tell(0, :opened).about(call) == :answered(0)
-    expect bank.wait(4s).to(0) == :close and bank.press(call).about(call) == :assigned(0)
-    expect bank.tell(0, :closed).to(0) == :open
-  }
+// Returns the load after each step from one number of people to another.
+pub fn loads_from(first: Int, last: Int) -> List<Int> {
+  List.filled_by((last - first).abs() + 1, step => 75 * (first + step * (last - first).sign()))
 }
 
-test "nor does it make a car turn back without those who are going that way" {
-  var bank = bank_at([3])
-  _ = [bank.press(up(3)), bank.press(down(3)), bank.press(up(0)), bank.tell(0, :opened)]
-  expect bank.wait(4s).to(0) == :close and bank.press(up(3)).about(up(3)) == :assigned(0)
-  expect bank.tell(0, :closed).to(0) == :open
-  expect bank.tell(0, :opened).about(down(3)) == :answered(0)
-}
-
-test "a call outlives the cars that go out of service" {
-  var bank = bank_at([0, 5])
-  expect bank.press(up(3)).about(up(3)) == :assigned(1)
-  expect bank.tell(1, :out_of_service).about(up(3)) == :assigned(0)
-  expect bank.tell(0, :out_of_service).about(up(3)) == :unservable
-  expect bank.press(up(2)).about(up(2)) == :unservable
-  expect bank.tell(1, :arrived(4)).to(1) == :stop
-
-  reply = bank.tell(1, :in_service)
-  expect reply.about(up(3)) == :assigned(1) and reply.about(up(2)) == :assigned(1)
-}
-
-test "a car that's out of service lets its passengers out, and nobody in" {
-  var bank = bank_at([0])
-  _ = [bank.tell(0, :pressed(1)), bank.press(up(1)), bank.tell(0, :out_of_service)]
-  expect bank.tell(0, :arrived(1)).to(0) == :stop and bank.stop_and_open(0) == no_reply
-}
-
-test "a button that isn't there is refused" {
-  var bank = bank_at([0])
-  expect bank.press(each(up(-1), down(top + 1))) fails :no_such_floor
-  expect bank.press(each(up(top), down(0))) fails :no_such_button
-}
-
-test "a call that a full car passes goes to another car" {
-  var bank = bank_at([5, 0])
-  _ = bank.tell(0, :pressed(0))
-  expect bank.press(down(4)).about(down(4)) == :assigned(0)
-  _ = bank.tell(0, :weighed(8))
-
-  reply = bank.tell(0, :arrived(4))
-  expect reply.to(0) == :move(:down)
-  expect reply.about(down(4)) == :assigned(1) and reply.to(1) == :move(:up)
-}
-
-test "a passed call goes to an idle car that last opened for nobody" {
-  var bank = bank_at([5, 0])
-  _ = [bank.press(up(0)), bank.tell(1, :opened), bank.close(1), bank.wait(1h)]
-  _ = [bank.tell(0, :pressed(0)), bank.press(down(4)), bank.tell(0, :weighed(8))]
-  expect bank.tell(0, :arrived(4)).about(down(4)) == :assigned(1)
-}
-
-test "a car that's nearly full still stops" {
-  var bank = bank_at([5])
-  _ = [bank.tell(0, :pressed(0)), bank.press(down(4)), bank.tell(0, :weighed(7))]
-  expect bank.tell(0, :arrived(4)).to(0) == :stop
-}
-
-test "a lone car comes back for the call that it passed, before it fills up again" {
-  var bank = bank_at([2])
-  _ = [
-    bank.tell(0, :pressed(0)),
-    bank.tell(0, :weighed(10)),
-    bank.press(down(2)),
-    bank.press(down(1)),
-  ]
-  expect bank.tell(0, :arrived(1)) == tells(0, :move(:down))
-  _ = [bank.tell(0, :arrived(0)), bank.stop_and_open(0), bank.tell(0, :weighed(0)), bank.close(0)]
-  expect bank.tell(0, :arrived(1)).to(0) == :stop
-  expect bank.stop_and_open(0).about(down(1)) == :answered(0)
-}
-
-test "a car keeps room for a call once that has waited long" {
-  var bank = bank_at([5])
-  _ = [bank.press(down(2)), bank.press(down(3))]
-  _ = [bank.wait(each(89s, 90s)), bank.tell(0, :arrived(4))]
-  is_due = bank.now() >= at(90)
-  expect bank.tell(0, :arrived(3)).to(0) == if is_due { :move(:down) } else { :stop }
-}
+pub type Loads = List<u16> where 1 <= it.size <= 8
 
 // Has a car that's standing at floor 4 take a load down, and answer a call at floor 3 in vain.
 fn TestBank.miss_floor_3(edit self, car: Int, load: Int) {
@@ -449,27 +315,6 @@ test "a missed call leaves a car with a trolley for a better one, even with no m
   expect bank.wait(1s).about(down(3)) == :assigned(1)
 }
 
-test "a car that arrives full takes people in once it has emptied" {
-  var bank = bank_at([1])
-  _ = [bank.tell(0, :pressed(0)), bank.tell(0, :weighed(10)), bank.press(up(0))]
-  expect bank.tell(0, :arrived(0)).to(0) == :stop and bank.stop_and_open(0) == no_reply
-  expect bank.tell(0, :weighed(7)).about(up(0)) == :answered(0)
-}
-
-test "a full car with nowhere to go can't own a call" {
-  var bank = bank_at([0])
-  _ = bank.tell(0, :weighed(9))
-  expect bank.press(up(3)) == notice_of(up(3), :unservable)
-  expect bank.tell(0, :pressed(1)).about(up(3)) == :assigned(0)
-}
-
-test "a car loses its calls when it shuts its doors on a full load with nowhere to go" {
-  var bank = bank_at([0])
-  _ = [bank.tell(0, :pressed(0)), bank.tell(0, :opened), bank.tell(0, :weighed(9))]
-  expect bank.press(up(3)).about(up(3)) == :assigned(0)
-  expect bank.close(0) == notice_of(up(3), :unservable)
-}
-
 test "a wheelchair gets an empty car, though one with a passenger is nearer" {
   var bank = bank_at([5, 0])
   _ = [bank.tell(0, :pressed(0)), bank.tell(0, :weighed(1))]
@@ -544,25 +389,11 @@ test "a car counts as empty for a wheelchair up to its empty load" {
   expect bank.stop_and_open(0).about(call) == :answered(0)
 }
 
-test "an empty load has to leave the wheelchair's space free" {
-  settings = Settings { send_empty_car: each(false, true) }
-  expect bank_of([CarSpec { ..lift_at(5), empty_load: 1150 }], settings) succeeds
-  expect bank_of([CarSpec { ..lift_at(5), empty_load: each(1151, -1) }], settings) fails :bad_car
-}
-
 test "a full car has no room for a wheelchair, whatever its empty load" {
   var bank = bank_of([CarSpec { ..lift_at(5), empty_load: 1150 }], Settings { full_percent: 50 })
   (call, load) = (wheelchair(down(4)), each(799, 800))
   _ = bank.tell(0, :weighed(load))
   expect bank.press(call).about(call) == if load == 799 { :assigned(0) } else { :unservable }
-}
-
-// Returns a bank at 2 s, whose car has just opened for both down buttons at floor 5.
-fn kept_bank(car: CarSpec = lift_at(5), settings: Settings = Settings {}) -> TestBank {
-  var bank = bank_of([car], settings)
-  _ = [bank.press(down(5)), bank.press(wheelchair(down(5))), bank.tick_until(2)]
-  expect bank.tell(0, :opened) == answers(for_wheelchairs(:down), [wheelchair(down(5))])
-  bank
 }
 
 test "a car is kept for a wheelchair until that's in, and then boards for everyone" {
@@ -743,40 +574,10 @@ test "a car that never arrives loses its calls" {
   expect bank.wait(59s) == no_reply and bank.wait(1s).about(up(4)) == :assigned(1)
 }
 
-test "a due call that has lost three owners keeps to the first car that can serve it" {
-  var bank = bank_at([0, 0, 6, 6])
-  (call, losses) = (wheelchair(down(top)), each(2, 3))
-
-  // Car 0 has a trolley in it, and so will never be empty, though its doors are opening.
-  _ = [bank.tell(0, :weighed(1)), bank.tell(0, :pressed(0)), bank.press(call)]
-  for _ in 0..losses {
-    owner = bank.waiting(call).owner else panic("three cars could serve the call")
-    _ = [bank.tell(owner, :out_of_service), bank.tell(owner, :in_service)]
-  }
-
-  expect bank.waiting(call).owner == if losses == 3 { 1 } else { 2 }
-  _ = bank.tell(1, :out_of_service)
-  expect bank.tell(1, :in_service).about(call) == if losses == 3 { :assigned(1) } else { none }
-}
-
-test "a call that's keeping to a car isn't handed on, only to come back, when that passes full" {
-  var bank = bank_at([5, 0])
-  _ = [bank.tell(0, :pressed(0)), bank.press(down(4)), bank.tell(0, :weighed(8))]
-  bank.waiting(down(4)).losses_left = 0
-  expect bank.tell(0, :arrived(4)).notices == []
-}
-
 test "a car that has stood idle for hours isn't stalled" {
   var bank = bank_at([0])
   expect bank.report(at(9000), :call(up(0))).about(up(0)) == :assigned(0)
   expect bank.tell(0, :opened).to(0) == for_everyone(:up)
-}
-
-// Has the car, which is standing at the call's floor, take on a load there and shut its doors.
-fn TestBank.carry_off(edit self, car: Int, call: Call, load: Int, to: Int) -> SeenReply {
-  expect @press(call).to(car) == :open and @tell(car, :opened).about(call) == :answered(car)
-  _ = [@tell(car, :weighed(load)), @tell(car, :pressed(to))]
-  @close(car)
 }
 
 test "a car that's expected to fill up at one floor isn't given the call below it" {
@@ -833,25 +634,12 @@ test "after a car has left full, a second opens beside the next, until one leave
   expect bank.tell(1, :opened).instructions == [Instruction { car: 1, action: for_everyone(:up) }]
 }
 
-test "a car has to serve its start floor and one more, and only skips floors that are there" {
-  skips: List<Int> = each([6], [-1], [0], [1, 2, 3, 4, 5])
-  expect bank_of([CarSpec { ..lift, skips }]) fails :bad_car
-  expect bank_of([CarSpec { ..lift, skips: [3, 1, 3] }]) succeeds
-  expect bank_of([CarSpec { ..lift, skips: [1, 1, 2, 2, 3, 3, 5] }]) succeeds
-}
-
 test "a bank of any height can have cars that skip its ends" {
   floors = Int.max_value()
   car = CarSpec { capacity: 10, start_floor: 1, skips: [0, floors - 1] }
   var bank = bank_of([car], floors: floors)
   expect bank.press(each(up(1), down(2))).notices[0].status == :unservable
   expect bank.tell(0, :pressed(floors - 2)).to(0) == :move(:up)
-}
-
-test "a floor that the car skips can't be pressed in it" {
-  var bank = bank_of([express])
-  expect bank.tell(0, :pressed(each(1, 2, 3))) fails :floor_not_served
-  expect bank.tell(0, :pressed(each(-1, 6))) fails :no_such_floor
 }
 
 test "an express that loses its call stops at the next floor that it serves" {
@@ -902,13 +690,6 @@ test "an idle car doesn't open beside another for a way in which it serves no fl
   var bank = bank_of([any_floor, any_floor, low])
   _ = [bank.carry_off(0, up(3), 1600, 5), bank.press(up(3))]
   expect bank.tell(1, :opened).instructions == [Instruction { car: 1, action: for_everyone(:up) }]
-}
-
-test "a destination has to be a floor that lies the call's way" {
-  var bank = bank_of([lift])
-  expect bank.press(Call { ..each(up(2), down(2)), destination: each(6, -1) }) fails :no_such_floor
-  expect bank.press(Call { ..up(2), destination: each(2, 1) }) fails :no_such_button
-  expect bank.press(Call { ..down(2), destination: each(2, 3) }) fails :no_such_button
 }
 
 test "calls at one floor go to the cars that serve their destinations" {
@@ -966,45 +747,6 @@ test "a car is kept once for all the wheelchair calls, and then takes all the ot
 
   reply = bank.tell(0, :weighed(300))
   expect reply.to(0) == for_everyone(:up) and others.all(call => reply.about(call) == :answered(0))
-}
-
-test "a full car only passes the calls that it suits" {
-  var bank = bank_of([CarSpec { ..express, start_floor: 5 }, lift])
-  calls = [trip(4, 0), wheelchair(trip(4, 0)), trip(4, 2), down(4), trip(3, 0)]
-  _ = [bank.tell(0, :pressed(0)), bank.tell(0, :weighed(1600))]
-  for call in calls { _ = bank.press(call) }
-  _ = [bank.tell(0, :arrived(4)), bank.tell(0, :arrived(3))]
-  expect calls.map(call => bank.waiting(call).due == bank.now())
-    == [true, true, false, false, false]
-}
-
-test "a full car hands on each call that it passes, to a car that suits it" {
-  var bank = bank_of([lift_at(5), express, CarSpec { ..lift, skips: [0, 1], start_floor: 2 }])
-  _ = [bank.tell(0, :pressed(0)), bank.press(trip(4, 0)), bank.press(trip(4, 2))]
-  _ = [bank.press(trip(4, 1)), bank.tell(0, :weighed(1600))]
-  expect bank.tell(0, :arrived(4)).notices == [
-    Notice { call: trip(4, 0), status: :assigned(1) },
-    Notice { call: trip(4, 2), status: :assigned(2) },
-  ]
-}
-
-// Has a car that's standing at floor 4 answer a call there, go from one load to another, and shut
-// its doors. It's then taken out of service.
-fn TestBank.call_at_4(edit self, car: Int, call: Call, load: Int, new_load: Int) {
-  _ = [@tell(car, :weighed(load)), @tell(car, :in_service), @press(call)]
-  expect @tell(car, :opened).about(call) == :answered(car)
-  _ = [@tell(car, :weighed(new_load)), @tell(car, :pressed(0)), @wait(12s), @tell(car, :closed)]
-  _ = @tell(car, :out_of_service)
-}
-
-// Returns a bank whose cars stand at floor 4, out of service, where people have lately called for
-// floors 0 and 2. Car 0 took them.
-fn bank_at_4(cars: [CarSpec]) -> TestBank {
-  var bank = bank_of(([lift] + cars).map(car => CarSpec { ..car, start_floor: 4 }))
-  for car in 0..=cars.size { _ = bank.tell(car, :out_of_service) }
-  _ = bank.press(trip(4, 2))
-  bank.call_at_4(0, trip(4, 0), 0, 75)
-  bank
 }
 
 // Presses each button, and returns whether its call is due at once.
@@ -1121,24 +863,6 @@ test "a car that opens for another destination doesn't miss again a call that it
     and bank.are_due([trip(4, 0)]) == [true]
 }
 
-// Reports someone going through car 0's doorway, and returns the reply to the load after that.
-fn TestBank.pass_through(edit self, load: Int) -> SeenReply {
-  expect @tell(0, :blocked) == no_reply
-  @tell(0, :weighed(load))
-}
-
-// Reports one of these loads every 2 s from the given time, and expects no reply meanwhile.
-fn TestBank.pass_quietly(edit self, first_second: Int, loads: [Int]) {
-  for step, load in loads {
-    expect @tick_until(first_second + 2 * step) == no_reply and @pass_through(load) == no_reply
-  }
-}
-
-// Returns the load after each step from one number of people to another.
-fn loads_from(first: Int, last: Int) -> List<Int> {
-  List.filled_by((last - first).abs() + 1, step => 75 * (first + step * (last - first).sign()))
-}
-
 // Returns a bank at 3 s, whose big car has just taken one person at floor 0, and is wanted at 4.
 fn filling_bank() -> TestBank {
   var bank = bank_of([big_lift])
@@ -1240,15 +964,6 @@ test "a car misses a call that's pressed again during its stop, though someone g
   expect bank.waiting(trip(4, 2)).missed?.retry_at == bank.now() + (bank.now() - first_miss)
 }
 
-// Returns a bank at 3 s, whose car has brought this load to floor 1, and has been told to open.
-fn bank_opening_at_1(car: CarSpec, load: Int, settings: Settings = Settings {}) -> TestBank {
-  var bank = bank_of([car], settings)
-  _ = [bank.tell(0, :weighed(load)), bank.tell(0, :pressed(1)), bank.tick_until(2)]
-  expect bank.tell(0, :arrived(1)).to(0) == :stop and bank.tick_until(3) == no_reply
-  expect bank.tell(0, :stopped).to(0) == :open
-  bank
-}
-
 // Returns a bank at 5 s, whose car has opened with 12 riders, and is kept for a wheelchair.
 fn bank_kept_with_riders() -> TestBank {
   var bank = bank_opening_at_1(lift, 900, Settings { send_empty_car: false })
@@ -1320,8 +1035,6 @@ test "a car that empties and fills only stalls once someone is just stepping out
   bank.pass_quietly(186, List.filled_by(29, step => if step % 2 == 0 { 3300 } else { 3375 }))
   expect bank.tick_until(244) == notice_of(down(4), :unservable)
 }
-
-type Loads = List<u16> where 1 <= it.size <= 8
 
 test "no loads that only go round hold a jammed car's calls" (loads: Loads) {
   var bank = bank_with_spare_car(1)
