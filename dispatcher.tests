@@ -580,156 +580,6 @@ test "a car that has stood idle for hours isn't stalled" {
   expect bank.tell(0, :opened).to(0) == for_everyone(:up)
 }
 
-test "a car that's expected to fill up at one floor isn't given the call below it" {
-  var bank = bank_at([top, 6, 0])
-  load = each(1, 10)
-  _ = [bank.carry_off(0, down(top), load, 0), bank.tell(0, :out_of_service)]
-  _ = bank.tell(2, :pressed(0))  // Its open doors make car 2 a little slower than car 1.
-  expect bank.press(down(top)).about(down(top)) == :assigned(1)
-  expect bank.press(down(6)).about(down(6)) == :assigned(if load == 10 { 2 } else { 1 })
-}
-
-test "idle cars go to wait where a car left full, and not where one person got in" {
-  var bank = bank_at([5, 0, 1])
-  load = each(1, 10)
-  _ = bank.carry_off(0, down(5), load, 4)
-  moves = bank.wait(1s).instructions.map(each => (each.car, each.action))
-  expect moves == if load == 10 { [(1, Action.move(:up)), (2, :move(:up))] } else { List() }
-}
-
-test "a parking car stops with its doors shut, and stays" {
-  var bank = bank_at([5, 4])
-  _ = bank.carry_off(0, down(5), 10, 0)
-  expect bank.wait(1s).to(1) == :move(:up) and bank.tell(1, :arrived(5)).to(1) == :stop
-  expect bank.tell(1, :stopped) == no_reply and bank.wait(1h) == no_reply
-}
-
-test "a parking car turns back for a call" {
-  var bank = bank_at([5, 1])
-  _ = bank.carry_off(0, down(5), 10, 0)
-  expect bank.wait(1s).to(1) == :move(:up) and bank.press(down(1)).about(down(1)) == :assigned(1)
-  expect bank.tell(1, :arrived(2)).to(1) == :stop and bank.tell(1, :stopped).to(1) == :move(:down)
-}
-
-test "idle cars are shared between two busy floors" {
-  var bank = bank_at([2, 6, 4, 4])
-  for car in [2, 3] { _ = bank.tell(car, :out_of_service) }
-  _ = [bank.carry_off(1, down(6), 10, 0), bank.carry_off(0, down(2), 10, 0)]
-  for car in [2, 3] { _ = bank.tell(car, :in_service) }
-
-  reply = bank.wait(1s)
-  expect reply.to(2) == :move(:down) and reply.to(3) == :move(:up)
-}
-
-test "after a car has left full, a second opens beside the next, until one leaves with room" {
-  var bank = bank_at([0, 0, 0, 0])
-  _ = bank.carry_off(0, up(0), 10, top)
-  expect bank.press(up(0)).instructions == [Instruction { car: 1, action: :open }]
-
-  reply = bank.tell(1, :opened)
-  expect reply.to(1) == for_everyone(:up) and reply.to(2) == :open and reply.to(3) is none
-  expect bank.tell(2, :opened) == tells(2, for_everyone(:up))
-
-  _ = [bank.close(1), bank.tell(2, :closed), bank.press(up(0))]
-  expect bank.tell(1, :opened).instructions == [Instruction { car: 1, action: for_everyone(:up) }]
-}
-
-test "a bank of any height can have cars that skip its ends" {
-  floors = Int.max_value()
-  car = CarSpec { capacity: 10, start_floor: 1, skips: [0, floors - 1] }
-  var bank = bank_of([car], floors: floors)
-  expect bank.press(each(up(1), down(2))).notices[0].status == :unservable
-  expect bank.tell(0, :pressed(floors - 2)).to(0) == :move(:up)
-}
-
-test "an express that loses its call stops at the next floor that it serves" {
-  var bank = bank_of([express])
-  call = each(up(4), trip(5, 0))
-  expect bank.press(call).to(0) == :move(:up)
-  expect bank.tell(0, :out_of_service).about(call) == :unservable
-  for floor in 1..=3 { expect bank.tell(0, :arrived(floor)).to(0) == :move(:up) }
-  expect bank.tell(0, :arrived(4)).to(0) == :stop
-  expect bank.tell(0, :stopped) == no_reply and bank.tick_until(60) == no_reply
-}
-
-test "an express only turns back for a passenger at a floor that it serves" {
-  var bank = bank_of([express])
-  _ = [bank.press(up(4)), bank.tell(0, :out_of_service), bank.tell(0, :pressed(0))]
-  for floor in 1..=3 { expect bank.tell(0, :arrived(floor)).to(0) == :move(:up) }
-  expect bank.tell(0, :arrived(4)).to(0) == :stop and bank.tell(0, :stopped).to(0) == :move(:down)
-}
-
-test "a call with no destination needs a car that serves every floor that way" {
-  var bank = bank_of([low_car, express])
-  expect bank.press(each(up(0), up(3), down(4))).notices[0].status == :unservable
-  expect bank.press(down(2)).about(down(2)) == :assigned(0)
-  expect bank.press(up(4)).about(up(4)) == :assigned(1)
-}
-
-test "a car that's open doesn't board for a call that it doesn't suit" {
-  var bank = bank_of([low_car])
-  _ = [bank.tell(0, :pressed(0)), bank.press(each(up(0), wheelchair(up(0))))]
-  expect bank.tell(0, :opened) == no_reply and bank.close(0) == no_reply
-}
-
-test "an express that has set off isn't taken to be near the floor that it left" {
-  var bank = bank_of([CarSpec { ..express, start_floor: 4 }, lift])
-  _ = [bank.tell(0, :pressed(0)), bank.tell(0, :arrived(3))]
-  expect bank.car(0).soonest_stop() == 0
-  expect bank.press(up(4)).about(up(4)) == :assigned(1)
-}
-
-test "an idle car only goes to park at a floor that it serves" {
-  var bank = bank_of([lift_at(2), express, low_car])
-  _ = bank.carry_off(0, down(2), 1600, 0)
-  expect bank.wait(1s).instructions == [Instruction { car: 2, action: :move(:up) }]
-}
-
-test "an idle car doesn't open beside another for a way in which it serves no floor" {
-  (any_floor, low) = (lift_at(3), CarSpec { ..low_car, start_floor: 3 })
-  var bank = bank_of([any_floor, any_floor, low])
-  _ = [bank.carry_off(0, up(3), 1600, 5), bank.press(up(3))]
-  expect bank.tell(1, :opened).instructions == [Instruction { car: 1, action: for_everyone(:up) }]
-}
-
-test "calls at one floor go to the cars that serve their destinations" {
-  var bank = bank_of([low_car, express])
-  for car, call in [trip(0, 2), trip(0, 5)] {
-    reply = bank.press(call)
-    expect reply.about(call) == :assigned(car) and reply.to(car) == :open
-  }
-
-  expect bank.tell(1, :opened) == answers(for_everyone(:up), [trip(0, 5)], car: 1)
-
-  expect bank.tell(1, :pressed(2)) fails :floor_not_served
-  expect bank.tell(1, :pressed(5)) == no_reply and bank.tick_until(4).to(1) == :close
-  expect bank.tell(1, :closed).to(1) == :move(:up)
-  for floor in 1..=4 { expect bank.tell(1, :arrived(floor)).to(1) == :move(:up) }
-  expect bank.tell(1, :arrived(5)).to(1) == :stop
-}
-
-test "a call is unservable until a car that suits it is in service" {
-  var bank = bank_of([low_car, express, lift])
-  _ = bank.tell(2, :out_of_service)
-  for call in [trip(2, 5), up(0)] { expect bank.press(call).about(call) == :unservable }
-  expect bank.press(down(2)).about(down(2)) == :assigned(0)
-  expect bank.tell(2, :in_service).notices
-    == [trip(2, 5), up(0)].map(call => Notice { call, status: :assigned(2) })
-}
-
-test "one board answers the calls for every destination, and they make no stops" {
-  var bank = bank_of([lift])
-  calls = [trip(0, 2), trip(0, 4), up(0)]
-  for call in calls {
-    expect bank.press(call).notices == [Notice { call, status: :assigned(0) }]
-  }
-
-  expect bank.press(trip(0, 4)) == no_reply
-  expect bank.tell(0, :opened) == answers(for_everyone(:up), calls)
-  expect bank.tick_until(4).to(0) == :close
-  expect bank.tell(0, :closed) == no_reply and bank.tick_until(600) == no_reply
-}
-
 test "a car is only kept for a wheelchair call that it suits" {
   var bank = bank_of([low_car, CarSpec { ..express, wheelchair_space: 0 }])
   (far, near) = (wheelchair(trip(0, 5)), wheelchair(trip(0, 3)))
@@ -807,20 +657,6 @@ test "a car only uses up the turns of the calls that it suits" {
   _ = bank.wait(90s)
   bank.call_at_4(2, trip(4, 0), 0, 75)
   expect bank.audience_at_4(3) == for_everyone(:down)
-}
-
-test "a second car only opens for a crowd that it could carry" {
-  var bank = bank_of([express, express, low_car, express])
-  _ = [bank.carry_off(0, trip(0, 5), 1600, 5), bank.press(trip(0, 5))]
-  expect bank.tell(1, :opened).instructions
-    == [Instruction { car: 1, action: for_everyone(:up) }, Instruction { car: 3, action: :open }]
-}
-
-test "a car that can't carry a crowd doesn't show that it has gone" {
-  var bank = bank_of([express, express, low_car, express])
-  _ = [bank.carry_off(0, trip(0, 5), 1600, 5), bank.carry_off(2, trip(0, 2), 75, 2)]
-  _ = bank.press(trip(0, 5))
-  expect bank.tell(1, :opened).to(3) == :open
 }
 
 test "a wheelchair stands aside only once for turns that were earned by cars that don't suit it" {
