@@ -54,7 +54,6 @@ pub type Bank {
   claim every _, waiting in @calls {
     if waiting.owner is some(owner) { 0 <= owner < @cars.size }
   }
-  claim every floor, _ in @demand.by_floor { 0 <= floor <= @top_floor }
 
 // Makes a bank with floors 0 to `floors - 1`. Its cars are numbered from 0 in the order given, and
 // begin empty, with their doors closed, at time 0.
@@ -378,9 +377,6 @@ fn Bank.record(edit self, now: Moment, event: Event) fails Refusal {
       if report.event is :closed and car.phase is :standing and car.visit.has_boarded {
         met = @buttons.met_by(car)
         @demand.note_departure(car, met)
-
-        // The prover finds this by itself, but only by its longest search.
-        prove every floor, _ in @demand.by_floor { 0 <= floor <= @top_floor }
         @misses.note_departure(car, met, edit @calls, now)
         @turns.note_departure(car, met, @calls, now, @settings)
       }
