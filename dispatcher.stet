@@ -388,7 +388,7 @@ fn Bank.record(edit self, now: Moment, event: Event) fails Refusal {
     (earlier, heard) = ((old @cars)[index], heard_by(index, event))
     rules.has_heard(earlier, heard, car)
       and car.progress.got_somewhere_at
-        == (if rules.lets_anyone_through(earlier, heard) {
+        == (if rules.is_new_extreme(earlier, heard) {
           now
         } else {
           earlier.progress.got_somewhere_at

@@ -80,16 +80,17 @@ pub spec fn keeps_going(before: Car, heard: CarEvent?, told: Action?, after: Car
 // **Nobody is forgotten.** A stop lasts until the doors open there, and the car doesn't go past it.
 // It ends then, and there's none that nobody pressed.
 pub spec fn keeps_stops(before: Car, heard: CarEvent?, told: Action?, after: Car) -> Bool {
-  (every stop in before.stops { is_kept(stop, after, told == :open) })
+  (every stop in before.stops { honors_stop(stop, after, told == :open) })
     and (if heard is some(:pressed(stop)) {
-      is_kept(stop, after, told == :open or before.phase is :opening | :open)
+      honors_stop(stop, after, told == :open or before.phase is :opening | :open)
     })
     and not (told is some(:move(_) | :open) and after.stops.has(after.floor))
     and every stop in after.stops { before.stops.has(stop) or heard == :pressed(stop) }
 }
 
-// Doors that are closing let nobody out, so they don't end a stop.
-spec fn is_kept(stop: Int, car: Car, lets_out: Bool) -> Bool {
+// A car honors a stop by still having it, or by letting people out there. Doors that are closing
+// let nobody out, so they don't end a stop.
+spec fn honors_stop(stop: Int, car: Car, lets_out: Bool) -> Bool {
   car.stops.has(stop) or (car.floor == stop and is_open(car) and lets_out)
 }
 
@@ -189,7 +190,7 @@ pub spec fn is_timed(
   now: Moment,
   settings: Settings,
 ) -> Bool {
-  gets_somewhere = is_free(before, heard) or lets_anyone_through(before, heard)
+  gets_somewhere = is_free(before, heard) or is_new_extreme(before, heard)
   got_somewhere_at = if gets_somewhere { now } else { before.progress.got_somewhere_at }
   after.progress.got_somewhere_at == got_somewhere_at
     and after.progress.is_stalled == (now - got_somewhere_at >= settings.stall_time)
@@ -203,7 +204,8 @@ pub spec fn is_free(car: Car, heard: CarEvent?) -> Bool {
     or (heard == :closed and not car.stops.has(car.floor) and car.load <= car.capacity)
 }
 
-pub spec fn lets_anyone_through(car: Car, heard: CarEvent?) -> Bool {
+// Returns true if an open car reports a load that's a new lowest, or a new highest since.
+pub spec fn is_new_extreme(car: Car, heard: CarEvent?) -> Bool {
   is_open(car)
     and heard is some(:weighed(load))
     and (load < car.progress.lowest_at_stop or load > car.progress.highest_since_lowest)
