@@ -52,7 +52,7 @@ fn goals_from_calls(index: Int, car: Car, calls: Calls, now: Moment) -> Goals {
   for call, waiting in calls {
     if waiting.owner != index and not is_in_reach(call, car) { continue }
     if not would_board_for(index, car, call, waiting, now) { continue }
-    if kept_room is some(kept) and kept.rules_out(call) and not has_stood_aside(call, car) {
+    if kept_room is some(kept) and kept.rules_out(call) and not was_held_back(call, car) {
       continue
     }
 
@@ -67,7 +67,7 @@ fn is_in_reach(call: Call, car: Car) -> Bool { call.floor == car.floor and car.p
 
 // Those who stood aside for a wheelchair would otherwise have been let in with it, so the car keeps
 // no room from them.
-fn has_stood_aside(call: Call, car: Car) -> Bool {
+fn was_held_back(call: Call, car: Car) -> Bool {
   is_in_reach(call, car) and car.visit.audience is :wheelchairs_only
 }
 
