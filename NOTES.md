@@ -69,8 +69,8 @@ then, so long as it has no destination, or one that has been named at that floor
 ### Keeping a car for a wheelchair
 - Once a car is no longer kept, it boards for the others there even if it's keeping room for another
   call. They get at least 4 s.
-- If its 12 s run out, the car isn't kept again at that stop, and answers wheelchair calls with a
-  `board` for everyone.
+- If the 12 s for which it's kept run out, the car isn't kept again at that stop, and answers
+  wheelchair calls with a `board` for everyone.
 - Someone who goes in and backs out again gets two tries, so the car is kept once more. After that, it
   goes on as if its time had run out, unless it has taken on more load than when it was kept before.
 - A wheelchair call holds the doors for 12 s. Another at that stop only does so if the car is kept for

@@ -11,6 +11,11 @@ compile() {
 compile api_test
 dist/api_test
 
+# README.md's example runs as shown.
+awk '/^```$/ { inside = 0 } inside; /^```c$/ { inside = 1 }' README.md >dist/example.c
+cc -Wall -Wextra -Werror -iquote dist/c dist/example.c dist/c/libdispatcher.a -pthread -lm -o dist/example
+[ "$(dist/example)" = "car 0 moves" ]
+
 # The simulator fails if a rule is broken or anyone is stranded. Its arguments are floors, cars,
 # people and a seed.
 compile stadium
